@@ -1,0 +1,15 @@
+// The shape of every list: `?from=CURSOR&limit=N` asks for a page, and `next` is the next cursor.
+import json { Json }
+import server/http
+import server/store
+
+pub type PageSize = Int where 1 <= it <= 200
+
+pub data Wanted is http.Query { from: Text = "", limit: PageSize = 50 }
+
+pub data Page<T> { items: List<T>, next: Text? }
+pub Page<T: Json> is Json { writes_null = true }
+
+pub fn Page.of<T: Owned>(take page: store.Page<T>) -> Page<T> {
+  Page { items: page.items, next: page.next }
+}
