@@ -1,4 +1,5 @@
 // These tests run the real server on a simulated network, disk and clock.
+import json
 import server/scenarios { anonymous }
 import ./plant { hire, log_in }
 
@@ -42,5 +43,43 @@ test "a person replaces the password that they were given" {
       == 401
     expect anonymous().post("/login", `{"name":"wen","password":"only wen knows this"}`).status()
       == 200
+  })
+}
+
+// ## Designs
+
+test "an engineer enters a design once, and everyone in the plant can read it" {
+  with_server(() => {
+    (eva, wen) = (hire("eva", :engineer), hire("wen", :worker))
+    door = json.encode(plant.door())
+    expect wen.put("/designs/door", door).status() == 403
+    expect eva.put("/designs/door", door).status() == 201
+    expect eva.put("/designs/door", json.encode(plant.door(9))).status() == 409
+    expect wen.get("/designs/door").body == door
+    expect wen.get("/designs").int_at("items.0.groups") == 5
+    expect wen.get("/designs/roof").status() == 404
+  })
+}
+
+test "a design that makes no sense is refused, with the reason" {
+  with_server(() => {
+    eva = hire("eva", :engineer)
+    sound = `{"connectors":{"A":2,"B":2},"groups":[["A.1","B.1"]],"reinsertion_limit":1}`
+    for (right, wrong, reason) in [
+      (`"B.1"`, `"B.3"`, "isn't in a connector"),
+      (`"B.1"`, `"C.1"`, "isn't in a connector"),
+      (`"B.1"`, `"B1"`, "as in J1.4"),
+      (`"B.1"`, `"A.1"`, "a pin twice"),
+      (`"B.1"`, `"B.1"],["A.2","B.1"`, "a pin twice"),
+      (`,"B.1"`, "", "at least two pins"),
+      (`["A.1","B.1"]`, "", "at least one group"),
+      (`:1}`, `:-1}`, "reinsertion_limit"),
+      (`,"reinsertion_limit":1`, "", "reinsertion_limit"),
+    ] {
+      reply = eva.put("/designs/door", sound.replace(right, wrong))
+      expect reply.status() == 400 and reply.contains(reason)
+    }
+
+    expect eva.put("/designs/door", sound).status() == 201
   })
 }

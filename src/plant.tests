@@ -1,6 +1,8 @@
 // Helpers for the scenes, which run the real server on a simulated network, disk and clock.
 import json
 import server/scenarios { TestClient, anonymous, as_user }
+import ./design { Design }
+import ./notation
 import ./roles { Role, Skill }
 
 pub const environment: List<Text> = ["ADMIN_NAME=admin", "ADMIN_PASSWORD=admin long password"]
@@ -24,4 +26,16 @@ pub fn add_person(name: Str, role: Role, skills: [Skill] = []) -> Text {
 pub fn hire(name: Str, role: Role, skills: [Skill] = []) -> TestClient {
   _ = add_person(name, role, skills)
   log_in(name)
+}
+
+// Two wires that run side by side from A to B, one each from A to C and D, and a splice. A.6, B.4
+// and D.2 are spares.
+pub const door_groups = "A.1 B.1, A.2 B.2, A.3 C.1, A.4 D.1, A.5 B.3 C.2"
+
+pub fn door(reinsertion_limit: Size = 2) -> Design {
+  Design {
+    connectors: Map.of_pairs([("A", 6), ("B", 4), ("C", 2), ("D", 2)]),
+    groups: notation.groups(door_groups),
+    reinsertion_limit,
+  }
 }

@@ -1,5 +1,6 @@
 // These tests break each rule in `State.rules` on purpose. The routes never do, so nothing else
 // would notice if a rule were weakened or removed.
+import ./plant { door }
 
 // Returns the name of the rule that refuses this edit, if any does.
 fn broken_rule(before: State, make_edit: fn(edit State), by: Str = "wen", role: Int = 0) -> Text? {
@@ -15,4 +16,17 @@ test "only the administrator gives out roles and skills" {
     is none
   expect broken_rule(State {}, state => state.people.put("wen", wen))
     == "only the administrator gives out roles and skills"
+}
+
+fn with_design() -> State {
+  var state = State {}
+  state.designs.insert("door", door())
+  state
+}
+
+test "a design never changes" {
+  rule = "a design never changes"
+  expect broken_rule(with_design(), state => state.designs.put("door-b", door(3))) is none
+  expect broken_rule(with_design(), state => state.designs.put("door", door(3))) == rule
+  expect broken_rule(with_design(), state => state.designs.remove("door")) == rule
 }
