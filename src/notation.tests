@@ -1,4 +1,5 @@
 // A short way for tests to write pins and groups, as in "A.1 B.1, A.2 B.2".
+import ./fault { AtPins, Between }
 import ./wiring { Pin, Wiring }
 
 pub fn pin(text: Str) -> Pin { Pin.read(text) else panic("that isn't a pin") }
@@ -7,4 +8,10 @@ pub fn pins(text: Str) -> List<Pin> { text.words().map(word => pin(word)) }
 
 pub fn groups(text: Str) -> Wiring {
   text.split(',').map(part => pins(part)).filter(group => not group.is_empty())
+}
+
+pub fn at(text: Str) -> AtPins { AtPins { pins: pins(text) } }
+
+pub fn between(first: Str, second: Str) -> Between {
+  Between { groups: (pins(first), pins(second)) }
 }

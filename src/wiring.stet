@@ -32,6 +32,11 @@ pub Pin is FromText {
 // Pins that are all connected to each other, by a wire or through a splice.
 pub type Group = List<Pin>
 
+pub fn without(pins: [Pin], unwanted: [Pin]) -> List<Pin> {
+  left_out = Set.of(unwanted)
+  pins.filter(pin => not left_out.has(pin))
+}
+
 // How a harness is wired. A pin that's in no group is connected to nothing.
 pub type Wiring = List<Group> where has_no_repeats(it), "can't have a pin twice"
 

@@ -1,0 +1,23 @@
+// What can be wrong with a harness.
+import json { Json }
+import ./wiring { Group, Pin }
+
+// - In a `swap`, a `cycle` and a `shift`, the wire that's now in each pin belongs in the next one.
+//   The last of a swap's two pins, or of a cycle's three or more, has the first one's wire. The
+//   last pin of a shift is empty.
+// - `broken` has both ends of a plain wire, or the pins that are cut off from their splice.
+pub type Fault = swap(AtPins) | cycle(AtPins) | shift(AtPins) | broken(AtPins) | short(Between)
+
+pub Fault is Json {
+  tag = :member("type")
+  broken as "break"
+}
+
+pub data AtPins { pins: List<Pin> }
+pub data Between { groups: (Group, Group) }
+
+// Some of a design's groups, and the groups that a bench found in their place.
+pub data Mismatch { expected: List<Group> = [], measured: List<Group> = [] }
+
+// A mismatch that a person has to look at.
+pub data Inspection { mismatch: Mismatch }
