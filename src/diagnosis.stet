@@ -1,25 +1,57 @@
 // Works out what's wrong with a harness from a full test.
 import graph
 import ./fault { AtPins, Between, Fault, Inspection, Mismatch }
+import ./misplacement { Moves }
 import ./wiring { Group, Wiring }
 
-pub data Diagnosis { faults: List<Fault> = [], inspections: List<Inspection> = [] }
+pub data Diagnosis { faults: List<Fault> = [], inspection: Inspection? = none }
 
 pub fn diagnose(expected: Wiring, measured: Wiring) -> Diagnosis {
-  var diagnosis = Diagnosis {}, unexplained = List<Mismatch>()
+  var explained = List<(Mismatch, List<Fault>)>(), unclear = List<Mismatch>()
   for mismatch in separate_mismatches(in_order(expected), in_order(measured)) {
-    if (as_break(mismatch) else as_short(mismatch)) is some(damage) {
-      diagnosis.faults.push(damage)
-    } else {
-      unexplained.push(mismatch)
+    match only_explanation(mismatch) {
+      some(faults) => explained.push((mismatch, faults))
+      none => unclear.push(mismatch)
     }
   }
 
-  if not unexplained.is_empty() {
-    diagnosis.inspections.push(Inspection { mismatch: combined(unexplained) })
+  // A wire that seems broken may be whole and in other pins, if a stray one has the same route.
+  stray_routes = Set.of(combined(unclear).measured.map(group => misplacement.route(group)))
+  var diagnosis = Diagnosis {}
+  for (mismatch, faults) in explained {
+    may_be_elsewhere = mismatch.measured.is_empty()
+      and mismatch.expected.any(wire => stray_routes.has(misplacement.route(wire)))
+    if may_be_elsewhere { unclear.push(mismatch) } else { diagnosis.faults.extend(faults) }
   }
 
+  // What's unclear may have one cause, so one person looks at all of it.
+  if not unclear.is_empty() { diagnosis.inspection = inspection_of(combined(unclear)) }
   diagnosis
+}
+
+fn only_explanation(mismatch: Mismatch) -> List<Fault>? {
+  match misplacement.simplest(mismatch) {
+    :one(moves) if has_anchors(mismatch, moves) => misplacement.as_faults(moves)
+    :one(_) | :tie(_, _) => none
+    :impossible => [try (as_break(mismatch) else as_short(mismatch))]
+  }
+}
+
+// A wire is known by an end that's where it belongs. One that has none could be any wire that has
+// the same route.
+fn has_anchors(mismatch: Mismatch, moves: Moves) -> Bool {
+  out_of_place = Set.of(moves.values())
+  mismatch.expected.all(group => group.any(pin => not out_of_place.has(pin)))
+}
+
+fn inspection_of(take mismatch: Mismatch) -> Inspection {
+  candidates: List<Moves> = match misplacement.simplest(mismatch) {
+    :impossible => []
+    :one(moves) => [moves]
+    :tie(first, second) => [first, second]
+  }
+
+  Inspection { mismatch, candidates: candidates.map(moves => misplacement.as_faults(moves)) }
 }
 
 // Leaves out pins that are alone and sorts the rest, so that the order of a report doesn't matter.

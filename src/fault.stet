@@ -19,5 +19,6 @@ pub data Between { groups: (Group, Group) }
 // Some of a design's groups, and the groups that a bench found in their place.
 pub data Mismatch { expected: List<Group> = [], measured: List<Group> = [] }
 
-// A mismatch that a person has to look at.
-pub data Inspection { mismatch: Mismatch }
+// A mismatch that a person has to look at. `candidates` has up to two ways in which misplaced wires
+// would explain it, as hints. There may be others.
+pub data Inspection { mismatch: Mismatch, candidates: List<List<Fault>> }
