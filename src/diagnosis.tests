@@ -1,4 +1,5 @@
-import ./notation { at, between, groups }
+import ./board { Board }
+import ./notation { at, between, groups, pins }
 import ./plant { door_groups }
 
 fn of_door(measured: Str) -> Diagnosis { diagnose(groups(door_groups), groups(measured)) }
@@ -62,4 +63,62 @@ test "an open wire isn't called broken while one like it has turned up in spare 
   expect diagnosis.faults == [:broken(at("A.3 C.1"))]
   expect diagnosis.inspection?.mismatch
     == Mismatch { expected: groups("A.1 B.1"), measured: groups("A.6 B.4") }
+}
+
+// ## Against every way to misassemble a small harness
+
+// Where these faults say that each stray wire belongs.
+fn strays_of(faults: [Fault]) -> Moves {
+  var strays = Moves()
+  for fault in faults {
+    chain = match fault {
+      :swap(it) | :cycle(it) => it.pins + [it.pins[0]]
+      :shift(it) => copy it.pins
+      :broken(_) | :short(_) => panic("no wire is damaged")
+    }
+
+    for index in 1..chain.size { strays[chain[index - 1]] = chain[index] }
+  }
+
+  strays
+}
+
+fn has_lost_wire(assembly: Board) -> Bool {
+  assembly.groups.any(group => group.all(end => assembly.places.get(end) != end))
+}
+
+test "misplaced wires are named exactly when one assembly is the simplest to measure that way" {
+  set_time_limit(120s)
+  (design, spares) = each(
+    ("A.1 B.1, A.2 B.2, A.3 B.3", "A.4 B.4"),
+    ("A.1 B.1, A.2 B.2", "A.3 A.4 B.3 B.4"),
+    ("A.1 B.1, A.2 B.2, A.3 C.1, A.4 B.3 C.2", "A.5"),
+    ("A.1 B.1 C.1, A.2 B.2 C.2, A.3 B.3 C.3", "C.4"),
+    ("A.1 A.2 B.1, A.3 A.4 B.2, A.5 B.3", ""),
+    ("A.1 A.2 B.1, A.3 A.4 C.1", "A.5"),
+    ("A.1 A.2, A.3 A.4, A.5 B.1", "A.6"),
+    ("A.1 B.1 C.1 D.1, A.2 B.2 C.2 D.2", "A.3 B.3 C.3"),
+  )
+
+  assemblies = board.every_assembly(groups(design), pins(spares))
+  for measured, alike in assemblies.group_by(assembly => assembly.measure()) {
+    fewest = alike.map(assembly => assembly.strays().size).min()
+    simplest = alike.filter(assembly => assembly.strays().size == fewest)
+    diagnosis = diagnose(groups(design), measured)
+    named = strays_of(diagnosis.faults)
+
+    // Whatever is named has to be so in each of them.
+    expect simplest.all(assembly => named.all((pin, home) => assembly.strays().get(pin) == home))
+    if simplest.size == 1 and not has_lost_wire(simplest[0]) {
+      expect diagnosis.inspection is none and named == simplest[0].strays()
+    } else {
+      candidates = diagnosis.inspection?.candidates else []
+      expect candidates.size == min(simplest.size, 2)
+      for candidate in candidates {
+        expect simplest.any(
+          assembly => assembly.strays() == strays_of(diagnosis.faults + candidate)
+        )
+      }
+    }
+  }
 }
