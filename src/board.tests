@@ -1,8 +1,14 @@
 // A model of a physical harness, which uses none of the code that it checks.
+import ./repair { Action }
 import ./wiring { Group, Pin, Wiring }
 
 // Where each wire end is. An end is named by the pin that it belongs in.
-pub data Board { groups: List<Group>, places: Map<Pin, Pin> = Map() }
+pub data Board {
+  groups: List<Group>,
+  places: Map<Pin, Pin> = Map(),
+  in_hand: Pin? = none,    // the end that's been set aside
+  pushed: List<Pin> = [],  // each pin that a repair has pushed a wire into
+}
 
 // What a bench would report.
 pub fn Board.measure(self) -> Wiring {
@@ -31,4 +37,39 @@ pub fn every_assembly(groups: [Group], spares: [Pin]) -> List<Board> {
   }
 
   boards
+}
+
+// Does what a worker would, and panics if that's physically impossible.
+pub fn Board.perform(edit self, action: Action) {
+  match action {
+    :pull(at) => {
+      if @in_hand is not none { panic("another wire has been set aside") }
+      @in_hand = @pull(at.pin)
+    }
+    :move(move) => {
+      end = @pull(move.from)
+      @push(end, move.to)
+    }
+    :insert(at) => {
+      end = @in_hand.take() else panic("no wire has been set aside")
+      @push(end, at.pin)
+    }
+    :replace(at) => for pin in at.pins {
+      _ = @places.swap_remove(pin)
+      @push(pin, pin)
+    }
+    :inspect | :separate(_) => {}
+  }
+}
+
+fn Board.pull(edit self, pin: Pin) -> Pin {
+  end = @places.keys().first_where(end => @places.get(end) == pin) else panic("the pin is empty")
+  _ = @places.swap_remove(end)
+  end
+}
+
+fn Board.push(edit self, end: Pin, pin: Pin) {
+  if @places.values().has(pin) { panic("the pin is occupied") }
+  @places[end] = pin
+  @pushed.push(pin)
 }

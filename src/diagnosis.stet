@@ -7,34 +7,27 @@ import ./wiring { Group, Wiring }
 pub data Diagnosis { faults: List<Fault> = [], inspection: Inspection? = none }
 
 pub fn diagnose(expected: Wiring, measured: Wiring) -> Diagnosis {
-  var explained = List<(Mismatch, List<Fault>)>(), unclear = List<Mismatch>()
+  var faults = List<Fault>(), damaged = List<(Mismatch, Fault)>(), unclear = List<Mismatch>()
   for mismatch in separate_mismatches(in_order(expected), in_order(measured)) {
-    match only_explanation(mismatch) {
-      some(faults) => explained.push((mismatch, faults))
-      none => unclear.push(mismatch)
+    if misplacement.simplest(mismatch) is :one(moves) and has_anchors(mismatch, moves) {
+      faults.append(misplacement.as_faults(moves))
+    } else if (as_break(mismatch) else as_short(mismatch)) is some(damage) {
+      damaged.push((mismatch, damage))
+    } else {
+      unclear.push(mismatch)
     }
   }
 
-  // A wire that seems broken may be whole and in other pins, if a stray one has the same route.
+  // A wire that seems damaged may be whole and in other pins, if a stray one has the same route.
   stray_routes = Set.of(combined(unclear).measured.map(group => misplacement.route(group)))
-  var diagnosis = Diagnosis {}
-  for (mismatch, faults) in explained {
-    may_be_elsewhere = mismatch.measured.is_empty()
-      and mismatch.expected.any(wire => stray_routes.has(misplacement.route(wire)))
-    if may_be_elsewhere { unclear.push(mismatch) } else { diagnosis.faults.extend(faults) }
+  for (mismatch, damage) in damaged {
+    may_be_elsewhere = mismatch.expected.any(group => stray_routes.has(misplacement.route(group)))
+    if may_be_elsewhere { unclear.push(mismatch) } else { faults.push(damage) }
   }
 
   // What's unclear may have one cause, so one person looks at all of it.
-  if not unclear.is_empty() { diagnosis.inspection = inspection_of(combined(unclear)) }
-  diagnosis
-}
-
-fn only_explanation(mismatch: Mismatch) -> List<Fault>? {
-  match misplacement.simplest(mismatch) {
-    :one(moves) if has_anchors(mismatch, moves) => misplacement.as_faults(moves)
-    :one(_) | :tie(_, _) => none
-    :impossible => [try (as_break(mismatch) else as_short(mismatch))]
-  }
+  if unclear.is_empty() { return Diagnosis { faults } }
+  Diagnosis { faults, inspection: inspection_of(combined(unclear)) }
 }
 
 // A wire is known by an end that's where it belongs. One that has none could be any wire that has

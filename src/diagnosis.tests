@@ -65,6 +65,11 @@ test "an open wire isn't called broken while one like it has turned up in spare 
     == Mismatch { expected: groups("A.1 B.1"), measured: groups("A.6 B.4") }
 }
 
+test "a splice isn't called broken while one like it has turned up in other pins" {
+  design = groups("A.1 B.1, A.2 B.2, A.3 C.1, A.4 B.3 C.2")
+  expect diagnose(design, groups("A.1 B.1, A.2 C.1, A.3 B.2 C.3, A.4 B.3")).faults.is_empty()
+}
+
 // ## Against every way to misassemble a small harness
 
 // Where these faults say that each stray wire belongs.

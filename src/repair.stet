@@ -1,0 +1,64 @@
+// The things that a worker does to a harness, and which of them mend each fault.
+import json { Json }
+import ./fault { AtPins, Between, Fault }
+import ./roles { Skill }
+import ./wiring { Pin }
+
+pub type Action =
+  | inspect            // Look at the job's pins, and report what's wrong.
+  | pull(AtPin)        // Take the wire out of this pin, and set it aside.
+  | move(Move)         // Take the wire out of one pin, and push it into an empty one.
+  | insert(AtPin)      // Push the wire that was set aside into this pin.
+  | replace(AtPins)    // Fit a new wire at each of these pins.
+  | separate(Between)  // Find where the two groups touch, and insulate them.
+
+pub Action is Json { tag = :member("type") }
+
+pub data AtPin { pin: Pin }
+pub data Move { from: Pin, to: Pin }
+
+pub fn Action.skill(self) -> Skill {
+  match self {
+    :inspect => :inspect
+    :pull(_) | :move(_) | :insert(_) => :repin
+    :replace(_) => :rewire
+    :separate(_) => :insulate
+  }
+}
+
+// The pins that this pushes a wire into.
+pub fn Action.reinserted(self) -> List<Pin> {
+  match self {
+    :move(move) => [move.to]
+    :insert(at) => [at.pin]
+    :replace(at) => at.pins
+    :inspect | :pull(_) | :separate(_) => []
+  }
+}
+
+// What mends a fault, in order. No pin is reinserted more than once.
+pub fn actions_for(fault: Fault) -> List<Action> {
+  match fault {
+    :swap(AtPins { pins }) | :cycle(AtPins { pins }) => {
+      // With its last wire set aside, a cycle is a shift.
+      var actions: List<Action> = [:pull(AtPin { pin: pins[pins.size - 1] })]
+      actions.append(move_along(pins))
+      actions.push(:insert(AtPin { pin: pins[0] }))
+      actions
+    }
+    :shift(at) => move_along(at.pins)
+    :broken(at) => [:replace(at)]
+    :short(between) => [:separate(between)]
+  }
+}
+
+// Moves each wire to the next pin, starting at the empty end so that each move makes room for the
+// next.
+fn move_along(pins: [Pin]) -> List<Action> {
+  var actions = List<Action>()
+  for index in reverse 1..pins.size {
+    actions.push(:move(Move { from: pins[index - 1], to: pins[index] }))
+  }
+
+  actions
+}
