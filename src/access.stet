@@ -3,12 +3,13 @@ import error
 import ./roles { Person, Role }
 import ./state { State }
 
-pub type Permission = look | enter_designs
+pub type Permission = look | enter_designs | test_harnesses
 
 table may(role: Role, permission: Permission) -> Bool {
-  _         | :look          => true
-  :engineer | :enter_designs => true
-  _         | _              => false
+  _         | :look           => true
+  :engineer | :enter_designs  => true
+  :bench    | :test_harnesses => true
+  _         | _               => false
 }
 
 // Returns the person who has this account, or fails with 403. A write calls this inside its change,

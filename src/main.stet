@@ -8,8 +8,10 @@ import server/config
 import server/http
 import server/members
 import server/saved_state
+import server/saved_state_disk
 import ./api/accounts
 import ./api/designs
+import ./api/harnesses
 import ./api/people
 import ./roles
 import ./state { database }
@@ -18,6 +20,7 @@ fn add_routes(edit router: http.Router<Text>) {
   accounts.add_routes(edit router)
   people.add_routes(edit router)
   designs.add_routes(edit router)
+  harnesses.add_routes(edit router)
   router.health("/healthz", () => true)
 }
 
@@ -32,12 +35,12 @@ fn main() {
   http_config = http.Config {
     max_body: 65_536,
     staff_role: roles.administrator,
-    logged_params: ["id", "name"],
+    logged_params: ["id", "name", "serial"],
   }
 
   // Check the settings first, since opening the data may upgrade it, and that can't be undone.
   http_config.validate(host)
-  with saved_state.Store = database.open() {
+  with saved_state.Store = saved_state_disk.open(database) {
     members.add_admin_from_env("ADMIN_NAME", "ADMIN_PASSWORD", database, roles.administrator)
     cores.each(config.core_count(port), _ => {
       http.serve(

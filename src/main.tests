@@ -1,7 +1,8 @@
 // These tests run the real server on a simulated network, disk and clock.
 import json
 import server/scenarios { anonymous }
-import ./plant { hire, log_in }
+import ./notation { partial }
+import ./plant { door_groups, hire, log_in, open_plant, register, run_test }
 
 with scenarios
 
@@ -81,5 +82,63 @@ test "a design that makes no sense is refused, with the reason" {
     }
 
     expect eva.put("/designs/door", sound).status() == 201
+  })
+}
+
+// ## Tests
+
+test "a bench registers a harness once, under a design that exists" {
+  with_server(() => {
+    bench = open_plant()
+    expect register(bench, "h1").status() == 409
+    expect register(bench, "h2", "roof").text_at("error") == "unknown_design"
+    expect bench.get("/harnesses?status=untested").text_at("items.0.serial") == "h1"
+  })
+}
+
+test "the latest full test decides" {
+  with_server(() => {
+    bench = open_plant()
+    expect run_test(bench, "h1", door_groups).text_at("harness.status") == "passed"
+    expect run_test(bench, "h1", "A.1 B.1").text_at("harness.status") == "in_rework"
+    expect bench.get("/harnesses?status=passed").int_at("items.size") == 0
+
+    history = bench.get("/harnesses/h1/tests")
+    expect history.json_at("items.0.report") == `{"scope":"full","groups":[["A.1","B.1"]]}`
+    expect history.json_at("items.1.matches") == "true"
+  })
+}
+
+test "a partial test never passes a harness, but can take a pass away" {
+  with_server(() => {
+    bench = open_plant()
+    good = json.encode(partial("A.5 B.3 A.1", "A.5 B.3"))
+    first = bench.post("/harnesses/h1/tests", good)
+    expect first.json_at("matches") == "true" and first.text_at("harness.status") == "untested"
+
+    _ = run_test(bench, "h1", door_groups)
+    expect bench.post("/harnesses/h1/tests", good).text_at("harness.status") == "passed"
+    bad = json.encode(partial("A.5 B.3", ""))
+    expect bench.post("/harnesses/h1/tests", bad).text_at("harness.status") == "awaiting_retest"
+  })
+}
+
+test "a report that can't be of this harness is refused, and isn't saved" {
+  with_server(() => {
+    bench = open_plant()
+    expect run_test(bench, "h1", "{door_groups}, A.7").text_at("field") == "A.7"
+    expect run_test(bench, "h2", door_groups).status() == 404
+    for report in [
+      `{"groups":[]}`,
+      `{"scope":"full"}`,
+      `{"scope":"full","probed":["A.1"],"groups":[]}`,
+      `{"scope":"full","groups":[["A.1","B.1"],["B.1","A.2"]]}`,
+      `{"scope":"partial","probed":["A.1"],"groups":[["A.1","B.1"]]}`,
+      `{"scope":"partial","probed":["A.7"],"groups":[]}`,
+    ] {
+      expect bench.post("/harnesses/h1/tests", report).status() == 400
+    }
+
+    expect bench.get("/harnesses/h1/tests").int_at("items.size") == 0
   })
 }

@@ -1,5 +1,6 @@
 // A short way for tests to write pins and groups, as in "A.1 B.1, A.2 B.2".
 import ./fault { AtPins, Between }
+import ./report { Full, Partial, Report }
 import ./wiring { Pin, Wiring }
 
 pub fn pin(text: Str) -> Pin { Pin.read(text) else panic("that isn't a pin") }
@@ -14,4 +15,10 @@ pub fn at(text: Str) -> AtPins { AtPins { pins: pins(text) } }
 
 pub fn between(first: Str, second: Str) -> Between {
   Between { groups: (pins(first), pins(second)) }
+}
+
+pub fn full(measured: Str) -> Report { :full(Full { groups: groups(measured) }) }
+
+pub fn partial(probed: Str, measured: Str) -> Report {
+  :partial(Partial { probed: pins(probed), groups: groups(measured) })
 }

@@ -1,6 +1,6 @@
 // Helpers for the scenes, which run the real server on a simulated network, disk and clock.
 import json
-import server/scenarios { TestClient, anonymous, as_user }
+import server/scenarios { Reply, TestClient, anonymous, as_user }
 import ./design { Design }
 import ./notation
 import ./roles { Role, Skill }
@@ -38,4 +38,21 @@ pub fn door(reinsertion_limit: Size = 2) -> Design {
     groups: notation.groups(door_groups),
     reinsertion_limit,
   }
+}
+
+// Enters the door's design, and returns a bench that has registered harness h1.
+pub fn open_plant(reinsertion_limit: Size = 2) -> TestClient {
+  expect hire("eva", :engineer).put("/designs/door", json.encode(door(reinsertion_limit))).status()
+    == 201
+  bench = hire("bench", :bench)
+  expect register(bench, "h1").status() == 201
+  bench
+}
+
+pub fn register(bench: TestClient, serial: Str, design_name: Str = "door") -> Reply {
+  bench.post("/harnesses", json.object().put("serial", serial).put("design", design_name).finish())
+}
+
+pub fn run_test(bench: TestClient, serial: Str, measured: Str) -> Reply {
+  bench.post("/harnesses/{serial}/tests", json.encode(notation.full(measured)))
 }

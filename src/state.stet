@@ -2,23 +2,46 @@
 import server/saved_state { Tx }
 import server/store
 import ./design { Design }
+import ./harness { Harness }
+import ./report { Report }
 import ./roles { Person }
+import ./wiring
 
+pub data TestRecord { bench: Text, at: Moment, report: Report, matches: Bool }
+
+pub data HarnessIndexes { status: store.Index<(Text, Moment)> }
+
+pub HarnessIndexes is store.Indexes<Text, Harness> {
+  fn add_keys(edit self, _serial: Text, harness: Harness) {
+    @status.add((harness.status.name, harness.since))
+  }
+}
+
+// The tables that grow with every harness are on disk.
 pub type State {
   pub people: store.Table<Text, Person> = store.Table(),   // by account id
   pub designs: store.Table<Text, Design> = store.Table(),  // by name
+  // by serial
+  pub harnesses: store.Table<Text, Harness, store.OnDisk, HarnessIndexes> = store.Table(),
+  // by serial and number
+  pub tests: store.Table<(Text, Int), TestRecord, store.OnDisk> = store.Table(),
 }
 
 pub State is store.Tables
 
 pub const database = saved_state.Database<State>.new()
 
+pub fn State.design_of(self, harness: Harness) -> Design {
+  @designs.get(harness.design) else panic("a design is never removed")
+}
+
 pub State is saved_state.Stored {
   keeps_members = true
 
   // This runs after every change, whichever route made it. If a rule is broken, nothing is saved.
   fn rules(before: State, after: State, edit tx: Tx) {
-    State { people, designs } = after  // A new table won't compile until it's listed here.
+    // A new table won't compile until it's listed here.
+    State { people, designs, harnesses, tests } = after
 
     by_administrator =
       people.all_changes(before.people, (_, _, _) => tx.role >= roles.administrator)
@@ -26,5 +49,38 @@ pub State is saved_state.Stored {
 
     designs_are_fixed = designs.all_old_rows(before.designs, _ => false)
     tx.guard_rule("a design never changes", designs_are_fixed)
+
+    history_is_fixed = tests.all_old_rows(before.tests, _ => false)
+    tx.guard_rule("history is never rewritten", history_is_fixed)
+
+    knows_latest = tests.all_changes(before.tests, ((serial, number), _, test) => {
+      test?.report is not some(:full(_)) or harnesses.get(serial)?.latest_full_test == number
+    })
+
+    never_goes_back = harnesses.all_changes(before.harnesses, (_, was, now) => {
+      earlier = was else return true
+      later = now else return false
+      later.design == earlier.design
+        and (later.latest_full_test else 0) >= (earlier.latest_full_test else 0)
+    })
+
+    tx.guard_rule(
+      "a harness knows its design and its latest full test",
+      knows_latest and never_goes_back,
+    )
+
+    passes_are_earned = harnesses.all_changes(before.harnesses, (serial, _, now) => {
+      harness = now else return true
+      harness.status != :passed or after.has_matching_test(serial, harness)
+    })
+
+    tx.guard_rule("a harness passes only on its latest full test", passes_are_earned)
   }
+}
+
+fn State.has_matching_test(self, serial: Str, harness: Harness) -> Bool {
+  harness.latest_full_test is some(number)
+    and @tests.get((serial, number))?.report is some(:full(full))
+    and @designs.get(harness.design) is some(intended)
+    and wiring.matches(intended.groups, full.groups)
 }

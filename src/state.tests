@@ -1,6 +1,7 @@
 // These tests break each rule in `State.rules` on purpose. The routes never do, so nothing else
 // would notice if a rule were weakened or removed.
-import ./plant { door }
+import ./notation { full }
+import ./plant { door, door_groups }
 
 // Returns the name of the rule that refuses this edit, if any does.
 fn broken_rule(before: State, make_edit: fn(edit State), by: Str = "wen", role: Int = 0) -> Text? {
@@ -29,4 +30,47 @@ test "a design never changes" {
   expect broken_rule(with_design(), state => state.designs.put("door-b", door(3))) is none
   expect broken_rule(with_design(), state => state.designs.put("door", door(3))) == rule
   expect broken_rule(with_design(), state => state.designs.remove("door")) == rule
+}
+
+// Tests harness h1 as a route would, except that it may save another report than it goes by.
+fn add_test(edit state: State, measured: Str, saved: Str? = none) {
+  now = Moment.epoch()
+  var h1 = state.harnesses.get("h1") else Harness("door", now)
+  matches = h1.record_test(door(), full(measured), now)
+  state.tests.put(("h1", h1.test_count), TestRecord {
+    bench: "b1",
+    at: now,
+    report: full(saved else measured),
+    matches,
+  })
+
+  state.harnesses.put("h1", h1)
+}
+
+fn with_test(measured: Str) -> State {
+  var state = with_design()
+  add_test(edit state, measured)
+  state
+}
+
+test "a test is never removed" {
+  expect broken_rule(with_test(""), state => state.tests.remove(("h1", 1)))
+    == "history is never rewritten"
+}
+
+test "a pass needs a saved test that matches" {
+  expect broken_rule(with_design(), state => add_test(edit state, door_groups)) is none
+  expect broken_rule(with_design(), state => add_test(edit state, door_groups, saved: "A.1 B.1"))
+    == "a harness passes only on its latest full test"
+}
+
+test "a pass can't ignore a later test, or be brought back after one" {
+  rule = "a harness knows its design and its latest full test"
+  var state = with_test(door_groups)
+  passed = state.harnesses.get("h1") else panic("it was just tested")
+  failed = TestRecord { bench: "b1", at: Moment.epoch(), report: full(""), matches: false }
+  expect broken_rule(state, after => after.tests.put(("h1", 2), failed)) == rule
+
+  add_test(edit state, "")
+  expect broken_rule(state, after => after.harnesses.put("h1", passed)) == rule
 }

@@ -32,6 +32,8 @@ pub Pin is FromText {
 // Pins that are all connected to each other, by a wire or through a splice.
 pub type Group = List<Pin>
 
+pub fn pins_in(groups: [Group]) -> List<Pin> { groups.flat_map(group => group) }
+
 pub fn without(pins: [Pin], unwanted: [Pin]) -> List<Pin> {
   left_out = Set.of(unwanted)
   pins.filter(pin => not left_out.has(pin))

@@ -1,0 +1,116 @@
+// Registering harnesses, testing them and seeing where they are.
+import error
+import json { Json }
+import server/http { Created, Reply, Request, Response, SignedIn }
+import server/verbs { Verbs }
+import ./designs { whole_harness }
+import ./paging { Page, PageSize, Wanted }
+import /src/access
+import /src/harness { Harness, Status }
+import /src/report { Report }
+import /src/state { database, TestRecord }
+import /src/wiring { Name }
+
+pub fn add_routes(edit router: http.Router<Text>) {
+  router.write("POST /harnesses", register)
+  router.read("GET /harnesses", list)
+  router.read("GET /harnesses/:serial", show)
+  router.with(whole_harness, group => group.write("POST /harnesses/:serial/tests", add_test))
+  router.read("GET /harnesses/:serial/tests", list_tests)
+}
+
+data Summary is Json { serial: Text, design: Text, status: Status, since: Moment }
+
+fn summary(serial: Str, harness: Harness) -> Summary {
+  Summary { serial, design: harness.design, status: harness.status, since: harness.since }
+}
+
+data NewHarness is Json { serial: Name, design: Name }
+
+fn register(caller: SignedIn<Text>, request: Request, new: NewHarness) -> Response {
+  database.write(request, caller, (state, tx) => {
+    _ = access.permit(state, tx.user_id, :test_harnesses)
+    if not state.designs.has(new.design) {
+      fail error.bad_request("there's no such design", code: "unknown_design")
+    }
+
+    if state.harnesses.has(new.serial) {
+      fail error.conflict("that serial is in use", code: "taken")
+    }
+
+    harness = Harness(new.design, tx.now)
+    state.harnesses.insert(new.serial, harness)
+    Created(summary(new.serial, harness)).respond()
+  })
+}
+
+data WithStatus is http.Query { status: Status, from: Text = "", limit: PageSize = 50 }
+
+// Those that have waited longest come first, so `?status=awaiting_retest` is the benches' queue.
+fn list(caller: SignedIn<Text>, request: Request, wanted: WithStatus) -> Page<Summary> {
+  database.read(request, state => {
+    _ = access.permit(state, caller.id, :look)
+    rows = state.harnesses.all_by(it => it.status).under(wanted.status.name)
+    Page.of(rows.page(wanted.from, wanted.limit, (serial, harness) => summary(serial, harness)))
+  })
+}
+
+fn show(caller: SignedIn<Text>, request: Request, serial: Name) -> Summary {
+  database.read(request, state => {
+    _ = access.permit(state, caller.id, :look)
+    summary(serial, error.found(state.harnesses.get(serial)))
+  })
+}
+
+data Verdict is Json { test: Int, matches: Bool, harness: Summary }
+
+fn add_test(caller: SignedIn<Text>, request: Request, serial: Name, report: Report) -> Response {
+  database.write(request, caller, (state, tx) => {
+    bench = access.permit(state, tx.user_id, :test_harnesses)
+    var harness = error.found(state.harnesses.get(serial))
+    design = state.design_of(harness)
+    if report.unknown_pin(design) is some(pin) {
+      fail error.with_field(
+        error.bad_request("isn't a pin of the design", code: "unknown_pin"),
+        "{pin}",
+      )
+    }
+
+    matches = harness.record_test(design, report, tx.now)
+    state.tests.insert((serial, harness.test_count), TestRecord {
+      bench: bench.name,
+      at: tx.now,
+      report,
+      matches,
+    })
+
+    state.harnesses.put(serial, harness)
+    Created(Verdict { test: harness.test_count, matches, harness: summary(serial, harness) })
+      .respond()
+  })
+}
+
+data TestView is Json { test: Int, bench: Text, at: Moment, matches: Bool, report: Report }
+
+// The latest comes first.
+fn list_tests(
+  caller: SignedIn<Text>,
+  request: Request,
+  serial: Name,
+  wanted: Wanted,
+) -> Page<TestView> {
+  database.read(request, state => {
+    _ = access.permit(state, caller.id, :look)
+    if not state.harnesses.has(serial) { fail error.not_found() }
+    rows = state.tests.all().under(serial).reversed()
+    Page.of(
+      rows.page(
+        wanted.from,
+        wanted.limit,
+        ((_, test), TestRecord { bench, at, report, matches }) => {
+          TestView { test, bench, at, matches, report }
+        },
+      )
+    )
+  })
+}
