@@ -44,7 +44,7 @@ fn inspection_of(take mismatch: Mismatch) -> Inspection {
     :tie(first, second) => [first, second]
   }
 
-  Inspection { mismatch, candidates: candidates.map(moves => misplacement.as_faults(moves)) }
+  Inspection { mismatch, candidates: candidates.map(moves => misplacement.as_faults(copy moves)) }
 }
 
 // Leaves out pins that are alone and sorts the rest, so that the order of a report doesn't matter.

@@ -1,9 +1,12 @@
 // One physical harness, from its first test until it passes.
 import server/store
 import ./design { Design }
+import ./diagnosis { Diagnosis }
 import ./report { Report }
+import ./rework { Rework }
 
-pub type Status = untested | in_rework | awaiting_retest | passed
+// A harness is `held` if repairing it would take a pin past the limit on reinsertions.
+pub type Status = untested | in_rework | held | awaiting_retest | passed
 
 pub type Harness {
   pub readonly design: Text,
@@ -11,12 +14,13 @@ pub type Harness {
   pub readonly since: Moment,         // when it got that status
   pub readonly test_count: Size = 0,  // Tests are numbered from 1.
   pub readonly latest_full_test: Size? = none,
+  pub readonly rework: Rework,
 }
 
 pub Harness is store.Row
 
-pub fn Harness.new(design_name: Str, now: Moment) -> Harness {
-  Harness { design: design_name, since: now }
+pub fn Harness.new(design_name: Str, intended: Design, now: Moment) -> Harness {
+  Harness { design: design_name, since: now, rework: Rework(intended.reinsertion_limit) }
 }
 
 // A harness whose status stays the same keeps its place in the queue.
@@ -25,14 +29,33 @@ fn Harness.become(edit self, status: Status, now: Moment) {
   @status = status
 }
 
-// Returns whether the test matches the design.
-pub fn Harness.record_test(edit self, intended: Design, test: Report, now: Moment) -> Bool {
+// The status of a harness whose latest full test failed.
+fn status_after_failure(work: Rework) -> Status {
+  if not work.worn_pins.is_empty() { return :held }
+  if work.steps.is_empty() { :awaiting_retest } else { :in_rework }
+}
+
+// Returns whether the test matches the design. `found` gives a full test's jobs, and has no say in
+// whether it passes.
+pub fn Harness.record_test(
+  edit self,
+  intended: Design,
+  test: Report,
+  found: Diagnosis,
+  now: Moment,
+) -> Bool {
   matches = test.matches(intended)
   @test_count += 1
   match test {
     :full(_) => {
       @latest_full_test = @test_count
-      @become(if matches { :passed } else { :in_rework }, now)
+      if matches {
+        @rework.cancel()
+        @become(:passed, now)
+      } else {
+        @rework.start(found)
+        @become(status_after_failure(@rework), now)
+      }
     }
     // A partial test can cast doubt on a pass, but only a full one shows what to repair.
     :partial(_) => if @status == :passed and not matches { @become(:awaiting_retest, now) }

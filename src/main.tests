@@ -2,7 +2,7 @@
 import json
 import server/scenarios { anonymous }
 import ./notation { partial }
-import ./plant { door_groups, hire, log_in, open_plant, register, run_test }
+import ./plant { door_groups, hire, log_in, open_plant, register, run_test, swapped }
 
 with scenarios
 
@@ -140,5 +140,27 @@ test "a report that can't be of this harness is refused, and isn't saved" {
     }
 
     expect bench.get("/harnesses/h1/tests").int_at("items.size") == 0
+  })
+}
+
+// ## Jobs
+
+test "a failed test becomes a job, which a later test withdraws" {
+  with_server(() => {
+    bench = open_plant()
+    verdict = run_test(bench, "h1", swapped)
+    expect verdict.json_at("harness.jobs.0.fault") == `{"type":"swap","pins":["A.3","A.4"]}`
+    expect verdict.json_at("harness.jobs.0.steps.1")
+      == `{"step":2,"skill":"repin","action":{"type":"move","from":"A.3","to":"A.4"}}`
+    expect run_test(bench, "h1", door_groups).int_at("harness.jobs.size") == 0
+  })
+}
+
+test "a harness that can't be repaired within the limit is held" {
+  with_server(() => {
+    verdict = run_test(open_plant(reinsertion_limit: 0), "h1", swapped)
+    expect verdict.text_at("harness.status") == "held"
+    expect verdict.json_at("harness.worn_pins") == `["A.4","A.3"]`
+    expect verdict.int_at("harness.jobs.0.steps.size") == 0
   })
 }

@@ -32,6 +32,9 @@ pub fn hire(name: Str, role: Role, skills: [Skill] = []) -> TestClient {
 // and D.2 are spares.
 pub const door_groups = "A.1 B.1, A.2 B.2, A.3 C.1, A.4 D.1, A.5 B.3 C.2"
 
+// A door whose wires in A.3 and A.4 are swapped.
+pub const swapped = "A.1 B.1, A.2 B.2, A.4 C.1, A.3 D.1, A.5 B.3 C.2"
+
 pub fn door(reinsertion_limit: Size = 2) -> Design {
   Design {
     connectors: Map.of_pairs([("A", 6), ("B", 4), ("C", 2), ("D", 2)]),

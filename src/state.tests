@@ -1,5 +1,6 @@
 // These tests break each rule in `State.rules` on purpose. The routes never do, so nothing else
 // would notice if a rule were weakened or removed.
+import ./diagnosis { Diagnosis }
 import ./notation { full }
 import ./plant { door, door_groups }
 
@@ -35,8 +36,8 @@ test "a design never changes" {
 // Tests harness h1 as a route would, except that it may save another report than it goes by.
 fn add_test(edit state: State, measured: Str, saved: Str? = none) {
   now = Moment.epoch()
-  var h1 = state.harnesses.get("h1") else Harness("door", now)
-  matches = h1.record_test(door(), full(measured), now)
+  var h1 = state.harnesses.get("h1") else Harness("door", door(), now)
+  matches = h1.record_test(door(), full(measured), Diagnosis {}, now)
   state.tests.put(("h1", h1.test_count), TestRecord {
     bench: "b1",
     at: now,

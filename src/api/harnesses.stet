@@ -5,7 +5,9 @@ import server/http { Created, Reply, Request, Response, SignedIn }
 import server/verbs { Verbs }
 import ./designs { whole_harness }
 import ./paging { Page, PageSize, Wanted }
+import ./views { HarnessView }
 import /src/access
+import /src/diagnosis { Diagnosis }
 import /src/harness { Harness, Status }
 import /src/report { Report }
 import /src/state { database, TestRecord }
@@ -30,15 +32,13 @@ data NewHarness is Json { serial: Name, design: Name }
 fn register(caller: SignedIn<Text>, request: Request, new: NewHarness) -> Response {
   database.write(request, caller, (state, tx) => {
     _ = access.permit(state, tx.user_id, :test_harnesses)
-    if not state.designs.has(new.design) {
-      fail error.bad_request("there's no such design", code: "unknown_design")
-    }
-
+    design = state.designs.get(new.design)
+      else fail error.bad_request("there's no such design", code: "unknown_design")
     if state.harnesses.has(new.serial) {
       fail error.conflict("that serial is in use", code: "taken")
     }
 
-    harness = Harness(new.design, tx.now)
+    harness = Harness(new.design, design, tx.now)
     state.harnesses.insert(new.serial, harness)
     Created(summary(new.serial, harness)).respond()
   })
@@ -55,28 +55,36 @@ fn list(caller: SignedIn<Text>, request: Request, wanted: WithStatus) -> Page<Su
   })
 }
 
-fn show(caller: SignedIn<Text>, request: Request, serial: Name) -> Summary {
+fn show(caller: SignedIn<Text>, request: Request, serial: Name) -> HarnessView {
   database.read(request, state => {
     _ = access.permit(state, caller.id, :look)
-    summary(serial, error.found(state.harnesses.get(serial)))
+    views.of_harness(serial, error.found(state.harnesses.get(serial)))
   })
 }
 
-data Verdict is Json { test: Int, matches: Bool, harness: Summary }
+data Verdict is Json { test: Int, matches: Bool, harness: HarnessView }
 
 fn add_test(caller: SignedIn<Text>, request: Request, serial: Name, report: Report) -> Response {
+  // A harness's design never changes, so the slow part needn't hold up other writers.
+  design = database.read(request, state => {
+    _ = access.permit(state, caller.id, :test_harnesses)
+    state.design_of(error.found(state.harnesses.get(serial)))
+  })
+
+  if report.unknown_pin(design) is some(pin) {
+    refusal = error.bad_request("isn't a pin of the design", code: "unknown_pin")
+    fail error.with_field(refusal, "{pin}")
+  }
+
+  found = match report {
+    :full(full) => request.compute(() => diagnosis.diagnose(design.groups, full.groups))
+    :partial(_) => Diagnosis {}
+  }
+
   database.write(request, caller, (state, tx) => {
     bench = access.permit(state, tx.user_id, :test_harnesses)
     var harness = error.found(state.harnesses.get(serial))
-    design = state.design_of(harness)
-    if report.unknown_pin(design) is some(pin) {
-      fail error.with_field(
-        error.bad_request("isn't a pin of the design", code: "unknown_pin"),
-        "{pin}",
-      )
-    }
-
-    matches = harness.record_test(design, report, tx.now)
+    matches = harness.record_test(state.design_of(harness), report, found, tx.now)
     state.tests.insert((serial, harness.test_count), TestRecord {
       bench: bench.name,
       at: tx.now,
@@ -85,8 +93,11 @@ fn add_test(caller: SignedIn<Text>, request: Request, serial: Name, report: Repo
     })
 
     state.harnesses.put(serial, harness)
-    Created(Verdict { test: harness.test_count, matches, harness: summary(serial, harness) })
-      .respond()
+    Created(Verdict {
+      test: harness.test_count,
+      matches,
+      harness: views.of_harness(serial, harness),
+    }).respond()
   })
 }
 

@@ -1,0 +1,53 @@
+// How a harness is shown to callers.
+import json { Json }
+import /src/fault { Fault, Inspection }
+import /src/harness { Harness, Status }
+import /src/repair { Action }
+import /src/rework { Rework, Step }
+import /src/roles { Skill }
+import /src/wiring { Pin }
+
+pub data StepView is Json { step: Int, skill: Skill, action: Action }
+
+pub fn of_step(step: Step) -> StepView {
+  StepView { step: step.number, skill: step.action.skill(), action: step.action }
+}
+
+// A job has either a `fault` or an `inspection`. Its `steps` are those still to do.
+pub data JobView {
+  fault: Fault? = none,
+  inspection: Inspection? = none,
+  steps: List<StepView> = [],
+}
+
+fn of_jobs(work: Rework) -> List<JobView> {
+  var views = work.jobs.map(job => match job {
+    :repair(fault) => JobView { fault }
+    :inspection(inspection) => JobView { inspection }
+  })
+
+  for step in work.steps { views[step.job].steps.push(of_step(step)) }
+  views
+}
+
+pub data HarnessView is Json {
+  serial: Text,
+  design: Text,
+  status: Status,
+  since: Moment,
+  jobs: List<JobView>,
+  reinsertions: Map<Pin, Int>,
+  worn_pins: List<Pin>,
+}
+
+pub fn of_harness(serial: Str, harness: Harness) -> HarnessView {
+  HarnessView {
+    serial,
+    design: harness.design,
+    status: harness.status,
+    since: harness.since,
+    jobs: of_jobs(harness.rework),
+    reinsertions: harness.rework.reinsertions,
+    worn_pins: harness.rework.worn_pins,
+  }
+}
