@@ -3,12 +3,13 @@ import error
 import ./roles { Person, Role }
 import ./state { State }
 
-pub type Permission = look | enter_designs | test_harnesses
+pub type Permission = look | enter_designs | test_harnesses | do_steps
 
 table may(role: Role, permission: Permission) -> Bool {
   _         | :look           => true
   :engineer | :enter_designs  => true
   :bench    | :test_harnesses => true
+  :worker   | :do_steps       => true
   _         | _               => false
 }
 

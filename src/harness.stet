@@ -2,8 +2,9 @@
 import server/store
 import ./design { Design }
 import ./diagnosis { Diagnosis }
+import ./repair { Action }
 import ./report { Report }
-import ./rework { Rework }
+import ./rework { Rework, Worker }
 
 // A harness is `held` if repairing it would take a pin past the limit on reinsertions.
 pub type Status = untested | in_rework | held | awaiting_retest | passed
@@ -62,4 +63,15 @@ pub fn Harness.record_test(
   }
 
   matches
+}
+
+pub fn Harness.claim_step(edit self, number: Int, worker: Worker, now: Moment) {
+  @rework.claim_step(number, worker, now)
+}
+
+// Returns what was done.
+pub fn Harness.finish_step(edit self, number: Int, worker: Worker, now: Moment) -> Action {
+  action = @rework.finish_step(number, worker)
+  @become(status_after_failure(@rework), now)
+  action
 }

@@ -13,6 +13,7 @@ import ./api/accounts
 import ./api/designs
 import ./api/harnesses
 import ./api/people
+import ./api/steps
 import ./roles
 import ./state { database }
 
@@ -21,6 +22,7 @@ fn add_routes(edit router: http.Router<Text>) {
   people.add_routes(edit router)
   designs.add_routes(edit router)
   harnesses.add_routes(edit router)
+  steps.add_routes(edit router)
   router.health("/healthz", () => true)
 }
 
@@ -35,7 +37,7 @@ fn main() {
   http_config = http.Config {
     max_body: 65_536,
     staff_role: roles.administrator,
-    logged_params: ["id", "name", "serial"],
+    logged_params: ["id", "name", "serial", "number"],
   }
 
   // Check the settings first, since opening the data may upgrade it, and that can't be undone.

@@ -1,8 +1,11 @@
 // These tests run the real server on a simulated network, disk and clock.
 import json
-import server/scenarios { anonymous }
+import tasks
+import server/scenarios { anonymous, wait }
 import ./notation { partial }
-import ./plant { door_groups, hire, log_in, open_plant, register, run_test, swapped }
+import ./plant {
+  act, door_groups, hire, log_in, open_plant, register, run_test, swapped, work_through_queue,
+}
 
 with scenarios
 
@@ -162,5 +165,74 @@ test "a harness that can't be repaired within the limit is held" {
     expect verdict.text_at("harness.status") == "held"
     expect verdict.json_at("harness.worn_pins") == `["A.4","A.3"]`
     expect verdict.int_at("harness.jobs.0.steps.size") == 0
+  })
+}
+
+// ## Steps
+
+test "steps are done in order, by the qualified worker who claimed each" {
+  with_server(() => {
+    _ = run_test(open_plant(), "h1", swapped)
+    (wen, ana) = (hire("wen", :worker, [:repin]), hire("ana", :worker, [:repin]))
+    ivo = hire("ivo", :worker, [:inspect, :rewire, :insulate])
+    expect ivo.get("/steps").int_at("items.size") == 0
+    expect act(ivo, "claim", 1).text_at("error") == "unqualified"
+    expect act(wen, "claim", 2).text_at("error") == "out_of_order"
+    expect act(wen, "finish", 1).text_at("error") == "not_yours"
+
+    expect act(wen, "claim", 1).text_at("claimed.by") == "wen"
+    expect wen.get("/steps/mine").text_at("items.0.action.type") == "pull"
+    expect ana.get("/steps").int_at("items.size") == 0
+    expect ana.get("/steps/mine").int_at("items.size") == 0
+    expect act(ana, "claim", 1).text_at("error") == "claimed"
+    expect act(ana, "finish", 1).text_at("error") == "not_yours"
+
+    expect act(wen, "finish", 1).status() == 200
+    expect act(wen, "finish", 1).status() == 404
+    expect ana.get("/steps").int_at("items.0.step") == 2
+    expect ana.get("/harnesses/h1/steps").text_at("items.0.worker") == "wen"
+  })
+}
+
+test "when several workers claim a step at once, one gets it" {
+  with_server(() => {
+    _ = run_test(open_plant(), "h1", swapped)
+    workers = ["wen", "ana", "ivo"].map(name => hire(name, :worker, [:repin]))
+    statuses =
+      simulate(only: [], () => tasks.map_index(3, i => act(workers[i], "claim", 1).status()))
+    expect statuses.sorted() == [200, 409, 409]
+  })
+}
+
+test "repaired harnesses queue for another test, in the order that they were finished" {
+  with_server(() => {
+    (bench, wen) = (open_plant(), hire("wen", :worker, [:repin]))
+    _ = register(bench, "h2")
+    for serial in ["h2", "h1"] {
+      _ = run_test(bench, serial, swapped)
+      work_through_queue(wen)
+      wait(1m)
+    }
+
+    first = bench.get("/harnesses?status=awaiting_retest&limit=1")
+    second = bench.get("/harnesses?status=awaiting_retest&from={first.text_at("next")}")
+    expect first.text_at("items.0.serial") == "h2" and second.text_at("items.0.serial") == "h1"
+    expect run_test(bench, "h2", door_groups).text_at("harness.status") == "passed"
+    expect bench.get("/harnesses?status=awaiting_retest").int_at("items.size") == 1
+  })
+}
+
+test "reinsertions add up over a harness's life, even across a pass" {
+  with_server(() => {
+    (bench, wen) = (open_plant(reinsertion_limit: 2), hire("wen", :worker, [:repin]))
+    for _ in 0..2 {
+      expect run_test(bench, "h1", swapped).text_at("harness.status") == "in_rework"
+      work_through_queue(wen)
+      _ = run_test(bench, "h1", door_groups)
+    }
+
+    expect run_test(bench, "h1", swapped).text_at("harness.status") == "held"
+    expect wen.get("/harnesses/h1").json_at("reinsertions") == `{"A.4":2,"A.3":2}`
+    expect wen.get("/steps").int_at("items.size") == 0 and act(wen, "claim", 7).status() == 404
   })
 }

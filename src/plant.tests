@@ -59,3 +59,20 @@ pub fn register(bench: TestClient, serial: Str, design_name: Str = "door") -> Re
 pub fn run_test(bench: TestClient, serial: Str, measured: Str) -> Reply {
   bench.post("/harnesses/{serial}/tests", json.encode(notation.full(measured)))
 }
+
+// Sends "claim", "finish" or "release" for a step of h1.
+pub fn act(client: TestClient, verb: Str, step: Int) -> Reply {
+  client.post("/harnesses/h1/steps/{step}/{verb}", "")
+}
+
+// Has the worker do whatever their queue offers, until it's empty.
+pub fn work_through_queue(worker: TestClient) {
+  loop {
+    queue = worker.get("/steps")
+    if queue.int_at("items.size") == 0 { return }
+    (serial, step) = (queue.text_at("items.0.serial"), queue.int_at("items.0.step"))
+    for verb in ["claim", "finish"] {
+      expect worker.post("/harnesses/{serial}/steps/{step}/{verb}", "").status() == 200
+    }
+  }
+}

@@ -1,8 +1,10 @@
 // A harness's repair jobs, and the wear that repairs have put on its pins.
+import error
 import server/store
 import ./diagnosis { Diagnosis }
 import ./fault { Fault, Inspection }
 import ./repair { Action }
+import ./roles { Skill }
 import ./wiring { Pin }
 
 pub type Job = repair(Fault) | inspection(Inspection)
@@ -18,11 +20,16 @@ fn Job.actions(self) -> List<Action> {
 // `job` is an index in `Rework.jobs`.
 pub data Step { number: Int, job: Size, action: Action }
 
+pub data Worker { id: Text, name: Text, skills: List<Skill> }
+pub data Holder { id: Text, name: Text, since: Moment }
+
+// A harness is on one table at a time, so only the first of its steps can be claimed.
 pub type Rework {
   pub readonly reinsertion_limit: Size,
   pub readonly reinsertions: Map<Pin, Int> = Map(),  // by finished steps, over the harness's life
   pub readonly jobs: List<Job> = [],  // since the latest full test
   pub readonly steps: List<Step> = [],  // those still to do, in order
+  pub readonly holder: Holder? = none,  // who has claimed the first of them
   pub readonly worn_pins: List<Pin> = [],  // those that the jobs would take past the limit
   steps_issued: Size = 0,
 }
@@ -35,6 +42,7 @@ pub fn Rework.new(reinsertion_limit: Size) -> Rework { Rework { reinsertion_limi
 pub fn Rework.cancel(edit self) {
   @jobs = []
   @steps = []
+  @holder = none
   @worn_pins = []
 }
 
@@ -62,6 +70,53 @@ fn Rework.add_jobs(edit self, jobs: [Job]) {
 
   @worn_pins = pins_past_limit(copy @reinsertions, steps, @reinsertion_limit)
   @steps = if @worn_pins.is_empty() { steps } else { [] }
+}
+
+pub fn Rework.is_ready(self) -> Bool { not @steps.is_empty() and @holder is none }
+
+// Fails unless this is the number of the next step.
+fn Rework.next_step(self, number: Int) -> Step {
+  position = @steps.find_where(step => step.number == number)
+    else fail error.not_found("no such step is waiting")
+  if position > 0 {
+    fail error.conflict("an earlier step isn't finished", code: "out_of_order")
+  }
+
+  @steps[0]
+}
+
+fn check_qualified(worker: Worker, step: Step) {
+  skill = step.action.skill()
+  if not worker.skills.has(skill) {
+    fail error.forbidden("this step needs the skill {skill}", code: "unqualified")
+  }
+}
+
+pub fn Rework.check_holder(self, worker_id: Str) {
+  if @holder?.id != worker_id {
+    fail error.conflict("you haven't claimed this step", code: "not_yours")
+  }
+}
+
+pub fn Rework.claim_step(edit self, number: Int, worker: Worker, now: Moment) {
+  check_qualified(worker, @next_step(number))
+  if @holder is not none {
+    fail error.conflict("this step has been claimed", code: "claimed")
+  }
+
+  @holder = Holder { id: worker.id, name: worker.name, since: now }
+}
+
+// Returns what was done.
+pub fn Rework.finish_step(edit self, number: Int, worker: Worker) -> Action {
+  step = @next_step(number)
+  @check_holder(worker.id)
+  check_qualified(worker, step)  // They may have lost the skill since they claimed it.
+
+  count_reinsertions(edit @reinsertions, step.action)
+  _ = @steps.remove(0)
+  @holder = none
+  step.action
 }
 
 fn pins_past_limit(take reinsertions: Map<Pin, Int>, steps: [Step], limit: Size) -> List<Pin> {

@@ -3,17 +3,25 @@ import server/saved_state { Tx }
 import server/store
 import ./design { Design }
 import ./harness { Harness }
+import ./repair { Action }
 import ./report { Report }
 import ./roles { Person }
 import ./wiring
 
 pub data TestRecord { bench: Text, at: Moment, report: Report, matches: Bool }
+pub data FinishedStep { action: Action, worker: Text, at: Moment }
 
-pub data HarnessIndexes { status: store.Index<(Text, Moment)> }
+pub data HarnessIndexes {
+  status: store.Index<(Text, Moment)>,
+  ready: store.Index<Moment>,  // those that have a step to claim
+  holder: store.Index<Text>,
+}
 
 pub HarnessIndexes is store.Indexes<Text, Harness> {
   fn add_keys(edit self, _serial: Text, harness: Harness) {
     @status.add((harness.status.name, harness.since))
+    if harness.rework.is_ready() { @ready.add(harness.since) }
+    if harness.rework.holder is some(holder) { @holder.add(holder.id) }
   }
 }
 
@@ -25,6 +33,7 @@ pub type State {
   pub harnesses: store.Table<Text, Harness, store.OnDisk, HarnessIndexes> = store.Table(),
   // by serial and number
   pub tests: store.Table<(Text, Int), TestRecord, store.OnDisk> = store.Table(),
+  pub finished_steps: store.Table<(Text, Int), FinishedStep, store.OnDisk> = store.Table(),
 }
 
 pub State is store.Tables
@@ -41,7 +50,7 @@ pub State is saved_state.Stored {
   // This runs after every change, whichever route made it. If a rule is broken, nothing is saved.
   fn rules(before: State, after: State, edit tx: Tx) {
     // A new table won't compile until it's listed here.
-    State { people, designs, harnesses, tests } = after
+    State { people, designs, harnesses, tests, finished_steps } = after
 
     by_administrator =
       people.all_changes(before.people, (_, _, _) => tx.role >= roles.administrator)
@@ -51,6 +60,7 @@ pub State is saved_state.Stored {
     tx.guard_rule("a design never changes", designs_are_fixed)
 
     history_is_fixed = tests.all_old_rows(before.tests, _ => false)
+      and finished_steps.all_old_rows(before.finished_steps, _ => false)
     tx.guard_rule("history is never rewritten", history_is_fixed)
 
     knows_latest = tests.all_changes(before.tests, ((serial, number), _, test) => {
@@ -75,6 +85,14 @@ pub State is saved_state.Stored {
     })
 
     tx.guard_rule("a harness passes only on its latest full test", passes_are_earned)
+
+    within_limit = harnesses.all_changes(before.harnesses, (_, _, now) => {
+      harness = now else return true
+      intended = designs.get(harness.design) else return false
+      harness.rework.reinsertions.all((_, count) => count <= intended.reinsertion_limit)
+    })
+
+    tx.guard_rule("no pin is reinserted more often than its design allows", within_limit)
   }
 }
 

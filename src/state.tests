@@ -1,8 +1,9 @@
 // These tests break each rule in `State.rules` on purpose. The routes never do, so nothing else
 // would notice if a rule were weakened or removed.
 import ./diagnosis { Diagnosis }
-import ./notation { full }
+import ./notation { at, full }
 import ./plant { door, door_groups }
+import ./rework { Worker }
 
 // Returns the name of the rule that refuses this edit, if any does.
 fn broken_rule(before: State, make_edit: fn(edit State), by: Str = "wen", role: Int = 0) -> Text? {
@@ -74,4 +75,20 @@ test "a pass can't ignore a later test, or be brought back after one" {
 
   add_test(edit state, "")
   expect broken_rule(state, after => after.harnesses.put("h1", passed)) == rule
+}
+
+test "reinsertions are held to the saved design's limit, whatever the harness was told" {
+  (now, wen) = (Moment.epoch(), Worker { id: "wen", name: "wen", skills: [:rewire] })
+  var h1 = Harness("door", door(reinsertion_limit: 3), now)
+  for step in 1..=3 {
+    _ = h1.record_test(door(), full(""), Diagnosis { faults: [:broken(at("A.1 B.1"))] }, now)
+    h1.claim_step(step, wen, now)
+    _ = h1.finish_step(step, wen, now)
+    rule = broken_rule(with_design(), state => state.harnesses.put("h1", h1))
+    expect if step <= 2 {
+      rule is none
+    } else {
+      rule == "no pin is reinserted more often than its design allows"
+    }
+  }
 }

@@ -30,24 +30,33 @@ fn of_jobs(work: Rework) -> List<JobView> {
   views
 }
 
+pub data ClaimView { step: Int, by: Text, since: Moment }
+
 pub data HarnessView is Json {
   serial: Text,
   design: Text,
   status: Status,
   since: Moment,
   jobs: List<JobView>,
+  claimed: ClaimView?,
   reinsertions: Map<Pin, Int>,
   worn_pins: List<Pin>,
 }
 
 pub fn of_harness(serial: Str, harness: Harness) -> HarnessView {
+  work = harness.rework
   HarnessView {
     serial,
     design: harness.design,
     status: harness.status,
     since: harness.since,
-    jobs: of_jobs(harness.rework),
-    reinsertions: harness.rework.reinsertions,
-    worn_pins: harness.rework.worn_pins,
+    jobs: of_jobs(work),
+    claimed: work.holder.map(holder => ClaimView {
+      step: work.steps[0].number,
+      by: holder.name,
+      since: holder.since,
+    }),
+    reinsertions: work.reinsertions,
+    worn_pins: work.worn_pins,
   }
 }

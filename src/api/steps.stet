@@ -1,0 +1,105 @@
+// The workers' queue of repair steps.
+import error
+import json { Json }
+import server/http { Request, Response, SignedIn }
+import server/verbs { Verbs }
+import ./paging { Page, Wanted }
+import ./views
+import /src/access
+import /src/harness { Harness }
+import /src/repair { Action }
+import /src/rework { Worker }
+import /src/roles { Skill }
+import /src/state { database, FinishedStep, State }
+import /src/wiring { Name }
+
+pub fn add_routes(edit router: http.Router<Text>) {
+  router.read("GET /steps", list_ready)
+  router.read("GET /steps/mine", list_claimed)
+  router.write("POST /harnesses/:serial/steps/:number/claim", claim_step)
+  router.write("POST /harnesses/:serial/steps/:number/finish", finish_step)
+  router.read("GET /harnesses/:serial/steps", list_finished)
+}
+
+fn worker_for(state: State, id: Str) -> Worker {
+  person = access.permit(state, id, :do_steps)
+  Worker { id, name: person.name, skills: person.skills }
+}
+
+data QueuedStep is Json { serial: Text, design: Text, step: Int, skill: Skill, action: Action }
+
+fn next_step_of(serial: Str, harness: Harness) -> QueuedStep {
+  step = harness.rework.steps.first() else panic("a harness that's in a queue has a step")
+  QueuedStep {
+    serial,
+    design: harness.design,
+    step: step.number,
+    skill: step.action.skill(),
+    action: step.action,
+  }
+}
+
+// The steps that the caller could claim now. The harness that has been in rework longest is first.
+fn list_ready(caller: SignedIn<Text>, request: Request, wanted: Wanted) -> Page<QueuedStep> {
+  database.read(request, state => {
+    worker = worker_for(state, caller.id)
+    rows = state.harnesses.all_by(it => it.ready)
+    Page.of(rows.page<QueuedStep>(wanted.from, wanted.limit, (serial, harness) => {
+      step = next_step_of(serial, harness)
+      if worker.skills.has(step.skill) { step } else { none }
+    }))
+  })
+}
+
+fn list_claimed(caller: SignedIn<Text>, request: Request, wanted: Wanted) -> Page<QueuedStep> {
+  database.read(request, state => {
+    rows = state.harnesses.all_with_key(it => it.holder, worker_for(state, caller.id).id)
+    Page.of(
+      rows.page(wanted.from, wanted.limit, (serial, harness) => next_step_of(serial, harness))
+    )
+  })
+}
+
+fn claim_step(caller: SignedIn<Text>, request: Request, serial: Name, number: Int) -> Response {
+  database.write(request, caller, (state, tx) => {
+    worker = worker_for(state, tx.user_id)
+    var harness = error.found(state.harnesses.get(serial))
+    harness.claim_step(number, worker, tx.now)
+    state.harnesses.put(serial, harness)
+    http.json_of(200, views.of_harness(serial, harness))
+  })
+}
+
+fn finish_step(caller: SignedIn<Text>, request: Request, serial: Name, number: Int) -> Response {
+  database.write(request, caller, (state, tx) => {
+    worker = worker_for(state, tx.user_id)
+    var harness = error.found(state.harnesses.get(serial))
+    action = harness.finish_step(number, worker, tx.now)
+    state.finished_steps.insert((serial, number), FinishedStep {
+      action,
+      worker: worker.name,
+      at: tx.now,
+    })
+
+    state.harnesses.put(serial, harness)
+    http.json_of(200, views.of_harness(serial, harness))
+  })
+}
+
+data FinishedView is Json { step: Int, action: Action, worker: Text, at: Moment }
+
+fn list_finished(
+  caller: SignedIn<Text>,
+  request: Request,
+  serial: Name,
+  wanted: Wanted,
+) -> Page<FinishedView> {
+  database.read(request, state => {
+    _ = access.permit(state, caller.id, :look)
+    if not state.harnesses.has(serial) { fail error.not_found() }
+    rows = state.finished_steps.all().under(serial)
+    Page.of(rows.page(wanted.from, wanted.limit, ((_, step), done) => {
+      FinishedView { step, action: done.action, worker: done.worker, at: done.at }
+    }))
+  })
+}
