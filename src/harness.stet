@@ -1,4 +1,5 @@
-// One physical harness, from its first test until it passes.
+// One physical harness, from its first test until it passes or is scrapped.
+import error
 import server/store
 import ./design { Design }
 import ./diagnosis { Diagnosis }
@@ -7,7 +8,7 @@ import ./report { Report }
 import ./rework { Rework, Worker }
 
 // A harness is `held` if repairing it would take a pin past the limit on reinsertions.
-pub type Status = untested | in_rework | held | awaiting_retest | passed
+pub type Status = untested | in_rework | held | awaiting_retest | passed | scrapped
 
 pub type Harness {
   pub readonly design: Text,
@@ -30,6 +31,18 @@ fn Harness.become(edit self, status: Status, now: Moment) {
   @status = status
 }
 
+fn Harness.check_not_scrapped(self) {
+  if @status == :scrapped {
+    fail error.conflict("this harness was scrapped", code: "scrapped")
+  }
+}
+
+pub fn Harness.scrap(edit self, now: Moment) {
+  @check_not_scrapped()
+  @rework.cancel()
+  @become(:scrapped, now)
+}
+
 // The status of a harness whose latest full test failed.
 fn status_after_failure(work: Rework) -> Status {
   if not work.worn_pins.is_empty() { return :held }
@@ -45,6 +58,13 @@ pub fn Harness.record_test(
   found: Diagnosis,
   now: Moment,
 ) -> Bool {
+  @check_not_scrapped()
+
+  // Withdrawing a step that a worker may have done would lose count of its reinsertions.
+  if test is :full(_) and @rework.is_under_way() {
+    fail error.conflict("a job on this harness is under way", code: "job_under_way")
+  }
+
   matches = test.matches(intended)
   @test_count += 1
   match test {
@@ -68,6 +88,8 @@ pub fn Harness.record_test(
 pub fn Harness.claim_step(edit self, number: Int, worker: Worker, now: Moment) {
   @rework.claim_step(number, worker, now)
 }
+
+pub fn Harness.release_step(edit self, number: Int) { @rework.release_step(number) }
 
 // Returns what was done.
 pub fn Harness.finish_step(edit self, number: Int, worker: Worker, now: Moment) -> Action {

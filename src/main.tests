@@ -236,3 +236,59 @@ test "reinsertions add up over a harness's life, even across a pass" {
     expect wen.get("/steps").int_at("items.size") == 0 and act(wen, "claim", 7).status() == 404
   })
 }
+
+test "a step is released by its holder or a supervisor" {
+  with_server(() => {
+    _ = run_test(open_plant(), "h1", swapped)
+    (wen, ana) = (hire("wen", :worker, [:repin]), hire("ana", :worker, [:repin]))
+    sol = hire("sol", :supervisor)
+    _ = act(wen, "claim", 1)
+    expect act(ana, "release", 1).text_at("error") == "not_yours"
+    expect act(wen, "release", 1).status() == 200
+
+    _ = act(ana, "claim", 1)
+    expect sol.get("/harnesses?status=in_rework").text_at("items.0.claimed_by") == "ana"
+    expect act(sol, "release", 1).status() == 200
+    expect act(sol, "release", 1).text_at("error") == "unclaimed"
+    expect act(ana, "finish", 1).text_at("error") == "not_yours"
+  })
+}
+
+test "a worker who loses a skill can't finish the step that they hold" {
+  with_server(() => {
+    _ = run_test(open_plant(), "h1", swapped)
+    id = plant.add_person("wen", :worker, [:repin])
+    wen = log_in("wen")
+    _ = act(wen, "claim", 1)
+    _ = log_in("admin").put("/people/{id}", `{"role":"worker","skills":[]}`)
+    expect act(wen, "finish", 1).text_at("error") == "unqualified"
+    expect act(wen, "release", 1).status() == 200
+  })
+}
+
+test "a full test has to wait for a job that's under way, but a partial one doesn't" {
+  with_server(() => {
+    (bench, wen) = (open_plant(), hire("wen", :worker, [:repin]))
+    _ = run_test(bench, "h1", swapped)
+    for verb in ["claim", "finish"] {
+      _ = act(wen, verb, 1)
+      expect run_test(bench, "h1", door_groups).text_at("error") == "job_under_way"
+    }
+
+    spot_check = bench.post("/harnesses/h1/tests", json.encode(partial("A.4 D.1", "")))
+    expect spot_check.int_at("harness.jobs.0.steps.size") == 2
+  })
+}
+
+test "a supervisor scraps a harness for good" {
+  with_server(() => {
+    (bench, wen, sol) = (open_plant(), hire("wen", :worker, [:repin]), hire("sol", :supervisor))
+    _ = run_test(bench, "h1", swapped)
+    _ = act(wen, "claim", 1)
+    expect wen.post("/harnesses/h1/scrap", "").status() == 403
+    expect sol.post("/harnesses/h1/scrap", "").text_at("status") == "scrapped"
+    expect wen.get("/steps/mine").int_at("items.size") == 0
+      and act(wen, "finish", 1).status() == 404
+    expect run_test(bench, "h1", door_groups).text_at("error") == "scrapped"
+  })
+}

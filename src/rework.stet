@@ -31,6 +31,7 @@ pub type Rework {
   pub readonly steps: List<Step> = [],  // those still to do, in order
   pub readonly holder: Holder? = none,  // who has claimed the first of them
   pub readonly worn_pins: List<Pin> = [],  // those that the jobs would take past the limit
+  is_job_half_done: Bool = false,
   steps_issued: Size = 0,
 }
 
@@ -43,6 +44,7 @@ pub fn Rework.cancel(edit self) {
   @jobs = []
   @steps = []
   @holder = none
+  @is_job_half_done = false
   @worn_pins = []
 }
 
@@ -73,6 +75,9 @@ fn Rework.add_jobs(edit self, jobs: [Job]) {
 }
 
 pub fn Rework.is_ready(self) -> Bool { not @steps.is_empty() and @holder is none }
+
+// Whether a worker has the harness, or has left it with a wire out of its pin.
+pub fn Rework.is_under_way(self) -> Bool { @holder is not none or @is_job_half_done }
 
 // Fails unless this is the number of the next step.
 fn Rework.next_step(self, number: Int) -> Step {
@@ -107,6 +112,16 @@ pub fn Rework.claim_step(edit self, number: Int, worker: Worker, now: Moment) {
   @holder = Holder { id: worker.id, name: worker.name, since: now }
 }
 
+// Puts a step that wasn't done back in the queue.
+pub fn Rework.release_step(edit self, number: Int) {
+  _ = @next_step(number)
+  if @holder is none {
+    fail error.conflict("nobody has claimed this step", code: "unclaimed")
+  }
+
+  @holder = none
+}
+
 // Returns what was done.
 pub fn Rework.finish_step(edit self, number: Int, worker: Worker) -> Action {
   step = @next_step(number)
@@ -116,6 +131,7 @@ pub fn Rework.finish_step(edit self, number: Int, worker: Worker) -> Action {
   count_reinsertions(edit @reinsertions, step.action)
   _ = @steps.remove(0)
   @holder = none
+  @is_job_half_done = @steps.first()?.job == step.job
   step.action
 }
 

@@ -19,12 +19,25 @@ pub fn add_routes(edit router: http.Router<Text>) {
   router.read("GET /harnesses/:serial", show)
   router.with(whole_harness, group => group.write("POST /harnesses/:serial/tests", add_test))
   router.read("GET /harnesses/:serial/tests", list_tests)
+  router.write("POST /harnesses/:serial/scrap", scrap)
 }
 
-data Summary is Json { serial: Text, design: Text, status: Status, since: Moment }
+data Summary is Json {
+  serial: Text,
+  design: Text,
+  status: Status,
+  since: Moment,
+  claimed_by: Text?,
+}
 
 fn summary(serial: Str, harness: Harness) -> Summary {
-  Summary { serial, design: harness.design, status: harness.status, since: harness.since }
+  Summary {
+    serial,
+    design: harness.design,
+    status: harness.status,
+    since: harness.since,
+    claimed_by: harness.rework.holder?.name,
+  }
 }
 
 data NewHarness is Json { serial: Name, design: Name }
@@ -59,6 +72,16 @@ fn show(caller: SignedIn<Text>, request: Request, serial: Name) -> HarnessView {
   database.read(request, state => {
     _ = access.permit(state, caller.id, :look)
     views.of_harness(serial, error.found(state.harnesses.get(serial)))
+  })
+}
+
+fn scrap(caller: SignedIn<Text>, request: Request, serial: Name) -> Response {
+  database.write(request, caller, (state, tx) => {
+    _ = access.permit(state, tx.user_id, :supervise)
+    var harness = error.found(state.harnesses.get(serial))
+    harness.scrap(tx.now)
+    state.harnesses.put(serial, harness)
+    http.json_of(200, views.of_harness(serial, harness))
   })
 }
 

@@ -17,6 +17,7 @@ pub fn add_routes(edit router: http.Router<Text>) {
   router.read("GET /steps", list_ready)
   router.read("GET /steps/mine", list_claimed)
   router.write("POST /harnesses/:serial/steps/:number/claim", claim_step)
+  router.write("POST /harnesses/:serial/steps/:number/release", release_step)
   router.write("POST /harnesses/:serial/steps/:number/finish", finish_step)
   router.read("GET /harnesses/:serial/steps", list_finished)
 }
@@ -65,6 +66,18 @@ fn claim_step(caller: SignedIn<Text>, request: Request, serial: Name, number: In
     worker = worker_for(state, tx.user_id)
     var harness = error.found(state.harnesses.get(serial))
     harness.claim_step(number, worker, tx.now)
+    state.harnesses.put(serial, harness)
+    http.json_of(200, views.of_harness(serial, harness))
+  })
+}
+
+// A supervisor can release anyone's step, as when its worker has gone home.
+fn release_step(caller: SignedIn<Text>, request: Request, serial: Name, number: Int) -> Response {
+  database.write(request, caller, (state, tx) => {
+    _ = access.permit(state, tx.user_id, :release_steps)
+    var harness = error.found(state.harnesses.get(serial))
+    if not access.allows(state, tx.user_id, :supervise) { harness.rework.check_holder(tx.user_id) }
+    harness.release_step(number)
     state.harnesses.put(serial, harness)
     http.json_of(200, views.of_harness(serial, harness))
   })
