@@ -16,6 +16,23 @@ pub Fault is Json {
 pub data AtPins { pins: List<Pin> }
 pub data Between { groups: (Group, Group) }
 
+pub type Kind = misplaced | broken | shorted
+
+pub fn Fault.kind(self) -> Kind {
+  match self {
+    :swap(_) | :cycle(_) | :shift(_) => :misplaced
+    :broken(_) => :broken
+    :short(_) => :shorted
+  }
+}
+
+pub fn Fault.pins(self) -> List<Pin> {
+  match self {
+    :swap(at) | :cycle(at) | :shift(at) | :broken(at) => at.pins
+    :short(between) => between.groups.0 + between.groups.1
+  }
+}
+
 // Some of a design's groups, and the groups that a bench found in their place.
 pub data Mismatch { expected: List<Group> = [], measured: List<Group> = [] }
 

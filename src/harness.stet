@@ -3,6 +3,7 @@ import error
 import server/store
 import ./design { Design }
 import ./diagnosis { Diagnosis }
+import ./fault { Fault }
 import ./repair { Action }
 import ./report { Report }
 import ./rework { Rework, Worker }
@@ -92,8 +93,14 @@ pub fn Harness.claim_step(edit self, number: Int, worker: Worker, now: Moment) {
 pub fn Harness.release_step(edit self, number: Int) { @rework.release_step(number) }
 
 // Returns what was done.
-pub fn Harness.finish_step(edit self, number: Int, worker: Worker, now: Moment) -> Action {
-  action = @rework.finish_step(number, worker)
+pub fn Harness.finish_step(
+  edit self,
+  number: Int,
+  worker: Worker,
+  found: List<Fault>?,
+  now: Moment,
+) -> Action {
+  action = @rework.finish_step(number, worker, found)
   @become(status_after_failure(@rework), now)
   action
 }

@@ -2,9 +2,10 @@
 import json
 import tasks
 import server/scenarios { anonymous, wait }
-import ./notation { partial }
+import ./notation { at, partial }
 import ./plant {
-  act, door_groups, hire, log_in, open_plant, register, run_test, swapped, work_through_queue,
+  act, crossed, door_groups, hire, log_in, open_plant, register, report_findings, run_test, swapped,
+  work_through_queue,
 }
 
 with scenarios
@@ -290,5 +291,45 @@ test "a supervisor scraps a harness for good" {
     expect wen.get("/steps/mine").int_at("items.size") == 0
       and act(wen, "finish", 1).status() == 404
     expect run_test(bench, "h1", door_groups).text_at("error") == "scrapped"
+  })
+}
+
+// ## Inspections
+
+test "an inspector says which explanation is true, and that becomes the repair" {
+  with_server(() => {
+    verdict = run_test(open_plant(), "h1", crossed)
+    expect verdict.int_at("harness.jobs.size") == 1
+    expect verdict.int_at("harness.jobs.0.inspection.candidates.size") == 2
+
+    ivo = hire("ivo", :worker, [:inspect, :repin])
+    _ = act(ivo, "claim", 1)
+    expect act(ivo, "finish", 1).text_at("error") == "needs_findings"
+    expect report_findings(ivo, 1, [:swap(at("A.3 A.4"))]).text_at("field") == "faults[0]"
+    expect report_findings(ivo, 1, [:swap(at("B.1 B.2"))]).int_at("jobs.1.steps.size") == 3
+    expect ivo.get("/harnesses/h1/steps").text_at("items.0.found.0.type") == "swap"
+
+    _ = act(ivo, "claim", 2)
+    expect report_findings(ivo, 2, []).text_at("error") == "not_an_inspection"
+  })
+}
+
+test "an inspection that finds nothing sends the harness back to the bench" {
+  with_server(() => {
+    _ = run_test(open_plant(), "h1", crossed)
+    ivo = hire("ivo", :worker, [:inspect])
+    _ = act(ivo, "claim", 1)
+    expect report_findings(ivo, 1, []).text_at("status") == "awaiting_retest"
+  })
+}
+
+test "findings that would pass the limit hold the harness, and withdraw its other steps" {
+  with_server(() => {
+    _ = run_test(open_plant(reinsertion_limit: 1), "h1", "A.1 B.2, A.4 D.1, A.5 B.3 C.2")
+    ivo = hire("ivo", :worker, [:inspect, :repin, :rewire])
+    expect act(ivo, "claim", 1).text_at("jobs.1.steps.0.action.type") == "replace"
+    held = report_findings(ivo, 1, [:swap(at("B.1 B.2")), :broken(at("A.2 B.2"))])
+    expect held.text_at("status") == "held" and held.json_at("worn_pins") == `["B.2"]`
+    expect ivo.get("/steps").int_at("items.size") == 0
   })
 }

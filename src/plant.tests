@@ -2,6 +2,7 @@
 import json
 import server/scenarios { Reply, TestClient, anonymous, as_user }
 import ./design { Design }
+import ./fault { Fault }
 import ./notation
 import ./roles { Role, Skill }
 
@@ -35,6 +36,9 @@ pub const door_groups = "A.1 B.1, A.2 B.2, A.3 C.1, A.4 D.1, A.5 B.3 C.2"
 // A door whose wires in A.3 and A.4 are swapped.
 pub const swapped = "A.1 B.1, A.2 B.2, A.4 C.1, A.3 D.1, A.5 B.3 C.2"
 
+// A door whose first two wires are swapped, at A or at B.
+pub const crossed = "A.1 B.2, A.2 B.1, A.3 C.1, A.4 D.1, A.5 B.3 C.2"
+
 pub fn door(reinsertion_limit: Size = 2) -> Design {
   Design {
     connectors: Map.of_pairs([("A", 6), ("B", 4), ("C", 2), ("D", 2)]),
@@ -63,6 +67,13 @@ pub fn run_test(bench: TestClient, serial: Str, measured: Str) -> Reply {
 // Sends "claim", "finish" or "release" for a step of h1.
 pub fn act(client: TestClient, verb: Str, step: Int) -> Reply {
   client.post("/harnesses/h1/steps/{step}/{verb}", "")
+}
+
+pub fn report_findings(inspector: TestClient, step: Int, faults: List<Fault>) -> Reply {
+  inspector.post(
+    "/harnesses/h1/steps/{step}/findings",
+    json.object().put("faults", faults).finish(),
+  )
 }
 
 // Has the worker do whatever their queue offers, until it's empty.

@@ -3,6 +3,7 @@ import error
 import server/store
 import ./diagnosis { Diagnosis }
 import ./fault { Fault, Inspection }
+import ./findings
 import ./repair { Action }
 import ./roles { Skill }
 import ./wiring { Pin }
@@ -14,6 +15,17 @@ fn Job.actions(self) -> List<Action> {
     :repair(fault) => repair.actions_for(fault)
     :inspection(_) => [:inspect]
   }
+}
+
+// The jobs for what a worker says that they found in a step of this one.
+fn Job.follow_up(self, found: List<Fault>?) -> List<Job> {
+  :inspection(inspection) = self else {
+    if found is none { return [] }
+    fail error.conflict("this step isn't an inspection", code: "not_an_inspection")
+  }
+
+  faults = found else fail error.conflict("send this inspection's findings", code: "needs_findings")
+  findings.accept(inspection.mismatch, faults).map(fault => Job.repair(fault))
 }
 
 // A harness never uses a `number` twice, so a request about a withdrawn step can't reach a new one.
@@ -122,16 +134,19 @@ pub fn Rework.release_step(edit self, number: Int) {
   @holder = none
 }
 
-// Returns what was done.
-pub fn Rework.finish_step(edit self, number: Int, worker: Worker) -> Action {
+// Returns what was done. An inspection, and no other step, ends with the faults that were `found`,
+// which become new jobs.
+pub fn Rework.finish_step(edit self, number: Int, worker: Worker, found: List<Fault>?) -> Action {
   step = @next_step(number)
   @check_holder(worker.id)
   check_qualified(worker, step)  // They may have lost the skill since they claimed it.
+  new_jobs = @jobs[step.job].follow_up(found)
 
   count_reinsertions(edit @reinsertions, step.action)
   _ = @steps.remove(0)
   @holder = none
   @is_job_half_done = @steps.first()?.job == step.job
+  if not new_jobs.is_empty() { @add_jobs(new_jobs) }
   step.action
 }
 

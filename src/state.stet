@@ -2,6 +2,7 @@
 import server/saved_state { Tx }
 import server/store
 import ./design { Design }
+import ./fault { Fault }
 import ./harness { Harness }
 import ./repair { Action }
 import ./report { Report }
@@ -9,7 +10,7 @@ import ./roles { Person }
 import ./wiring
 
 pub data TestRecord { bench: Text, at: Moment, report: Report, matches: Bool }
-pub data FinishedStep { action: Action, worker: Text, at: Moment }
+pub data FinishedStep { action: Action, worker: Text, at: Moment, found: List<Fault>? }
 
 pub data HarnessIndexes {
   status: store.Index<(Text, Moment)>,

@@ -3,9 +3,11 @@ import error
 import json { Json }
 import server/http { Request, Response, SignedIn }
 import server/verbs { Verbs }
+import ./designs { whole_harness }
 import ./paging { Page, Wanted }
 import ./views
 import /src/access
+import /src/fault { Fault }
 import /src/harness { Harness }
 import /src/repair { Action }
 import /src/rework { Worker }
@@ -19,6 +21,10 @@ pub fn add_routes(edit router: http.Router<Text>) {
   router.write("POST /harnesses/:serial/steps/:number/claim", claim_step)
   router.write("POST /harnesses/:serial/steps/:number/release", release_step)
   router.write("POST /harnesses/:serial/steps/:number/finish", finish_step)
+  router.with(whole_harness, group => {
+    group.write("POST /harnesses/:serial/steps/:number/findings", finish_inspection)
+  })
+
   router.read("GET /harnesses/:serial/steps", list_finished)
 }
 
@@ -84,22 +90,46 @@ fn release_step(caller: SignedIn<Text>, request: Request, serial: Name, number: 
 }
 
 fn finish_step(caller: SignedIn<Text>, request: Request, serial: Name, number: Int) -> Response {
+  finish(caller, request, serial, number, found: none)
+}
+
+data Findings is Json { faults: List<Fault> }
+
+fn finish_inspection(
+  caller: SignedIn<Text>,
+  request: Request,
+  serial: Name,
+  number: Int,
+  findings: Findings,
+) -> Response {
+  finish(caller, request, serial, number, found: findings.faults)
+}
+
+fn finish(
+  caller: SignedIn<Text>,
+  request: Request,
+  serial: Name,
+  number: Int,
+  found: List<Fault>?,
+) -> Response {
   database.write(request, caller, (state, tx) => {
     worker = worker_for(state, tx.user_id)
     var harness = error.found(state.harnesses.get(serial))
-    action = harness.finish_step(number, worker, tx.now)
-    state.finished_steps.insert((serial, number), FinishedStep {
-      action,
-      worker: worker.name,
-      at: tx.now,
-    })
-
+    action = harness.finish_step(number, worker, found, tx.now)
+    record = FinishedStep { action, worker: worker.name, at: tx.now, found }
+    state.finished_steps.insert((serial, number), record)
     state.harnesses.put(serial, harness)
     http.json_of(200, views.of_harness(serial, harness))
   })
 }
 
-data FinishedView is Json { step: Int, action: Action, worker: Text, at: Moment }
+data FinishedView is Json {
+  step: Int,
+  action: Action,
+  worker: Text,
+  at: Moment,
+  found: List<Fault>?,
+}
 
 fn list_finished(
   caller: SignedIn<Text>,
@@ -112,7 +142,13 @@ fn list_finished(
     if not state.harnesses.has(serial) { fail error.not_found() }
     rows = state.finished_steps.all().under(serial)
     Page.of(rows.page(wanted.from, wanted.limit, ((_, step), done) => {
-      FinishedView { step, action: done.action, worker: done.worker, at: done.at }
+      FinishedView {
+        step,
+        action: done.action,
+        worker: done.worker,
+        at: done.at,
+        found: done.found,
+      }
     }))
   })
 }
