@@ -13,6 +13,7 @@ import ./api/accounts
 import ./api/designs
 import ./api/harnesses
 import ./api/people
+import ./api/ranking
 import ./api/steps
 import ./roles
 import ./state { database }
@@ -23,6 +24,7 @@ fn add_routes(edit router: http.Router<Text>) {
   designs.add_routes(edit router)
   harnesses.add_routes(edit router)
   steps.add_routes(edit router)
+  ranking.add_routes(edit router)
   router.health("/healthz", () => true)
 }
 

@@ -333,3 +333,41 @@ test "findings that would pass the limit hold the harness, and withdraw its othe
     expect ivo.get("/steps").int_at("items.size") == 0
   })
 }
+
+// ## The supervisors' ranking
+
+test "pins are ranked by how many harnesses they went wrong in" {
+  with_server(() => {
+    (bench, sol) = (open_plant(), hire("sol", :supervisor))
+    _ = log_in("eva").put("/designs/roof", json.encode(plant.door()))
+    _ = register(bench, "h2")
+    _ = register(bench, "r1", "roof")
+    for _ in 0..3 { _ = run_test(bench, "h1", swapped) }
+    for serial in ["h2", "r1"] {
+      _ = run_test(bench, serial, door_groups.replace("A.4 D.1", ""))
+    }
+
+    doors = sol.get("/faulty-pins?design=door")
+    expect doors.int_at("items.size") == 3
+    expect doors.json_at("items.0")
+      == `{"design":"door","pin":"A.4","harnesses":2,"misplaced":1,"broken":1,"shorted":0}`
+
+    all = sol.get("/faulty-pins")
+    expect all.int_at("items.size") == 5 and all.json_at("items.0") == doors.json_at("items.0")
+    expect sol.get("/faulty-pins?design=seat").status() == 404
+    expect bench.get("/faulty-pins").status() == 403
+  })
+}
+
+test "an unclear fault counts only against the pins that its inspector names" {
+  with_server(() => {
+    _ = run_test(open_plant(), "h1", crossed)
+    (sol, ivo) = (hire("sol", :supervisor), hire("ivo", :worker, [:inspect]))
+    expect sol.get("/faulty-pins").int_at("items.size") == 0
+
+    _ = act(ivo, "claim", 1)
+    _ = report_findings(ivo, 1, [:swap(at("B.1 B.2"))])
+    ranking = sol.get("/faulty-pins")
+    expect ranking.int_at("items.size") == 2 and not ranking.contains(`"A.`)
+  })
+}

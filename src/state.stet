@@ -4,6 +4,7 @@ import server/store
 import ./design { Design }
 import ./fault { Fault }
 import ./harness { Harness }
+import ./pin_faults { PinFaults }
 import ./repair { Action }
 import ./report { Report }
 import ./roles { Person }
@@ -35,6 +36,7 @@ pub type State {
   // by serial and number
   pub tests: store.Table<(Text, Int), TestRecord, store.OnDisk> = store.Table(),
   pub finished_steps: store.Table<(Text, Int), FinishedStep, store.OnDisk> = store.Table(),
+  pub pin_faults: PinFaults = PinFaults(),
 }
 
 pub State is store.Tables
@@ -51,7 +53,7 @@ pub State is saved_state.Stored {
   // This runs after every change, whichever route made it. If a rule is broken, nothing is saved.
   fn rules(before: State, after: State, edit tx: Tx) {
     // A new table won't compile until it's listed here.
-    State { people, designs, harnesses, tests, finished_steps } = after
+    State { people, designs, harnesses, tests, finished_steps, pin_faults: _ } = after
 
     by_administrator =
       people.all_changes(before.people, (_, _, _) => tx.role >= roles.administrator)

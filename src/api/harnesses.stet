@@ -108,19 +108,12 @@ fn add_test(caller: SignedIn<Text>, request: Request, serial: Name, report: Repo
     bench = access.permit(state, tx.user_id, :test_harnesses)
     var harness = error.found(state.harnesses.get(serial))
     matches = harness.record_test(state.design_of(harness), report, found, tx.now)
-    state.tests.insert((serial, harness.test_count), TestRecord {
-      bench: bench.name,
-      at: tx.now,
-      report,
-      matches,
-    })
-
+    test = harness.test_count
+    record = TestRecord { bench: bench.name, at: tx.now, report, matches }
+    state.tests.insert((serial, test), record)
+    state.pin_faults.add(harness.design, serial, found.faults)
     state.harnesses.put(serial, harness)
-    Created(Verdict {
-      test: harness.test_count,
-      matches,
-      harness: views.of_harness(serial, harness),
-    }).respond()
+    Created(Verdict { test, matches, harness: views.of_harness(serial, harness) }).respond()
   })
 }
 

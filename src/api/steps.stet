@@ -118,6 +118,7 @@ fn finish(
     action = harness.finish_step(number, worker, found, tx.now)
     record = FinishedStep { action, worker: worker.name, at: tx.now, found }
     state.finished_steps.insert((serial, number), record)
+    if found is some(faults) { state.pin_faults.add(harness.design, serial, faults) }
     state.harnesses.put(serial, harness)
     http.json_of(200, views.of_harness(serial, harness))
   })
