@@ -1,7 +1,9 @@
 // These tests run the real server on a simulated network, disk and clock.
 import json
 import tasks
-import server/scenarios { anonymous, wait }
+import server/access_test { Customer }
+import server/request_search
+import server/scenarios { Reply, TestClient, anonymous, wait }
 import ./notation { at, partial }
 import ./plant {
   act, crossed, door_groups, hire, log_in, open_plant, register, report_findings, run_test, swapped,
@@ -370,4 +372,91 @@ test "an unclear fault counts only against the pins that its inspector names" {
     ranking = sol.get("/faulty-pins")
     expect ranking.int_at("items.size") == 2 and not ranking.contains(`"A.`)
   })
+}
+
+// ## The whole server
+
+// A failed test, its three steps and a test that passes, until a request goes wrong. Each request
+// has its own idempotency key.
+fn repair_and_pass(bench: TestClient, worker: TestClient) -> List<Reply> {
+  var replies = List<Reply>()
+  for i in 0..8 {
+    client =
+      (if i == 0 or i == 7 { bench } else { worker }).with_header("idempotency-key", "key-{i}")
+    reply = match i {
+      0 => run_test(client, "h1", swapped)
+      7 => run_test(client, "h1", door_groups)
+      else => act(client, if i % 2 == 1 { "claim" } else { "finish" }, (i + 1) / 2)
+    }
+
+    if reply.end is not :status(200 | 201) { break }
+    replies.push(reply)
+  }
+
+  replies
+}
+
+test "whatever fails, what was acknowledged is kept, and a retry counts nothing twice" {
+  set_time_limit(5m)
+  with_server(() => {
+    (bench, wen) = (open_plant(), hire("wen", :worker, [:repin]))
+    acknowledged = simulate(() => repair_and_pass(bench, wen)).size
+    expect bench.get("/harnesses/h1/tests").int_at("items.size")
+      >= [1, 8].count(n => n <= acknowledged)
+    expect bench.get("/harnesses/h1/steps").int_at("items.size")
+      >= [3, 5, 7].count(n => n <= acknowledged)
+
+    expect repair_and_pass(bench, wen).size == 8
+    harness = bench.get("/harnesses/h1")
+    expect harness.text_at("status") == "passed"
+    expect harness.json_at("reinsertions") == `{"A.4":1,"A.3":1}`
+    expect bench.get("/harnesses/h1/tests").int_at("items.size") == 2
+  })
+}
+
+// A person in each role, who take a harness through an inspection and into its repair.
+fn set_up_shift(name: Str) -> Customer {
+  (admin, engineer) = (log_in("admin"), hire("{name}-engineer", :engineer))
+  (bench, supervisor) = (hire("{name}-bench", :bench), hire("{name}-supervisor", :supervisor))
+  worker = hire("{name}-worker", :worker, [:inspect, :repin, :rewire, :insulate])
+  _ = engineer.put("/designs/{name}-door", json.encode(plant.door(reinsertion_limit: 1)))
+  _ = register(bench, "{name}-1", "{name}-door")
+  _ = run_test(bench, "{name}-1", crossed)
+  for (action, body) in [
+    ("1/claim", ""),
+    ("1/findings", `{"faults":[{"type":"swap","pins":["B.1","B.2"]}]}`),
+    ("2/claim", ""),
+    ("2/release", ""),
+    ("2/claim", ""),
+    ("2/finish", ""),
+    ("3/claim", ""),
+  ] {
+    expect worker.post("/harnesses/{name}-1/steps/{action}", body).status() == 200
+  }
+
+  _ = register(bench, "{name}-2", "{name}-door")
+  _ = run_test(bench, "{name}-2", swapped)
+
+  anyone = "POST PUT DELETE /* except /login /logout /password"
+  Customer {
+    people: [admin, supervisor, engineer, bench, worker],
+    refused: [
+      (admin, "/* except /login /logout /password /healthz /people/*"),
+      (supervisor, "{anyone} /harnesses/:serial/scrap /harnesses/:serial/steps/:number/release"),
+      (engineer, "{anyone} /designs/*"),
+      (bench, "{anyone} /harnesses /harnesses/:serial/tests"),
+      (worker, "{anyone} /harnesses/:serial/steps/*"),
+      (worker, "GET /people"),
+      (worker, "GET /faulty-pins"),
+    ],
+  }
+}
+
+test "each role is refused by the routes that aren't for it" {
+  set_time_limit(5m)
+  access_test.run(with_server, set_up_shift, [:shared("/*")])
+}
+
+test "no sequence of requests breaks a rule" (seed: request_search.Seed) {
+  request_search.run(with_server, seed, set_up_shift)
 }
