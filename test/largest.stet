@@ -1,0 +1,166 @@
+// Takes the largest designs, with the longest names, through the built server, and then kills it.
+import exec
+import json
+import random
+import settings
+import unix
+import web
+
+const connector_count = 20
+const pins_each = 250
+
+type Groups = List<List<Text>>
+
+fn connector(index: Int) -> Text { "{index}".pad_start(40, 'J') }
+
+fn pin(connector_index: Int, index: Int) -> Text { "{connector(connector_index)}.{index + 1}" }
+
+// The connectors are taken `width` at a time, and a group joins one pin of each. `place` says where
+// the end that belongs in a connector's pin has been put.
+fn assemble(width: Size, place: fn(Int, Int) -> Int) -> Groups {
+  var groups = Groups()
+  for bundle in 0..connector_count / width {
+    for index in 0..pins_each {
+      first = bundle * width
+      groups.push(List.filled_by(width, i => pin(first + i, place(first + i, index))))
+    }
+  }
+
+  groups
+}
+
+fn scrambled(width: Size) -> Groups {
+  var rng = random.new(1), orders = List.filled(connector_count, List.filled_by(pins_each, i => i))
+  for edit order in orders { rng.shuffle(edit order) }
+  assemble(width, (at, index) => orders[at][index])
+}
+
+fn start() -> exec.Child {
+  program = settings.program("PROGRAM") else panic("PROGRAM isn't set")
+  options = exec.Start {
+    output: :pipe,
+    error: :inherit,
+    env: [
+      exec.Variable { name: "ADMIN_NAME", value: "admin" },
+      exec.Variable { name: "ADMIN_PASSWORD", value: "admin long password" },
+    ],
+    overrides: exec.any_environment(),
+  }
+
+  :started(server) = exec.start(program, options) else panic("the server didn't start")
+  if Exec.stream(server, :output)?.next() is none { panic("the server didn't start") }
+  server
+}
+
+fn send(client: web.Client, method: Str, path: Url, body: Str = "") -> json.Tree {
+  began = Clock.monotonic()
+  reply = client.request(path, web.Request { method, body: :bytes("application/json", body) })
+  Console.print(
+    "{method} {Str(path)}: {body.size} bytes in, {reply.body.size} out, {Clock.monotonic() - began}"
+  )
+  json.decode<json.Tree>(reply.body)
+}
+
+fn log_in(name: Str) -> web.Client {
+  url = settings.url("URL") else panic("URL isn't set")
+  var client = web.Client { site: web.site(url) }
+  login = json.object().put("name", name).put("password", "{name} long password").finish()
+  client.auth =
+    web.bearer_from_secret(send(client, "POST", "/login", login).at("token").text(), url)
+  client
+}
+
+fn hire(role: Str) -> web.Client {
+  person = json.object()
+    .put("name", role)
+    .put("password", "{role} long password")
+    .put("role", role)
+    .put("skills", ["inspect", "repin"])
+    .finish()
+  _ = send(log_in("admin"), "POST", "/people", person)
+  log_in(role)
+}
+
+// Returns the harness.
+fn run_test(bench: web.Client, serial: Str, groups: Groups) -> json.Tree {
+  report = json.object().put("scope", "full").put("groups", groups).finish()
+  send(bench, "POST", "/harnesses/{serial}/tests", report).at("harness").tree()
+}
+
+fn try_design(engineer: web.Client, bench: web.Client, worker: web.Client, name: Str, width: Size) {
+  right = assemble(width, (_, index) => index)
+  connectors = Map.of_pairs(List.filled_by(connector_count, i => (connector(i), pins_each)))
+  design = json.object()
+    .put("connectors", connectors)
+    .put("groups", right)
+    .put("reinsertion_limit", 3)
+    .finish()
+  _ = send(engineer, "PUT", "/designs/{name}", design)
+  _ = send(
+    bench,
+    "POST",
+    "/harnesses",
+    json.object().put("serial", name).put("design", name).finish(),
+  )
+
+  every_pin = right.flat_map(group => group)
+  if run_test(bench, name, right).at("status").text() != "passed" { panic("a good harness failed") }
+  partial =
+    json.object().put("scope", "partial").put("probed", every_pin).put("groups", right).finish()
+  _ = send(bench, "POST", "/harnesses/{name}/tests", partial)
+
+  rotated =
+    assemble(width, (at, index) => if at % width == 0 { (index + 1) % pins_each } else { index })
+  nearly_all_open = right.filter(group => group[0].ends_with(".1"))
+  wrong_ones: List<Groups> = [[], nearly_all_open, [every_pin], rotated, scrambled(width)]
+  for wrong in wrong_ones {
+    if run_test(bench, name, wrong).at("status").text() != "in_rework" {
+      panic("a bad harness got no jobs")
+    }
+  }
+
+  // The inspector finds every wire both misplaced and broken.
+  job = send(worker, "GET", "/harnesses/{name}").at("jobs").item(0).tree()
+  step = job.at("steps").item(0).at("step").int()
+  var faults = job.at("inspection").at("candidates").item(0).decode<List<json.RawJson>>()
+  for group in job.at("inspection").at("mismatch").at("expected").decode<Groups>() {
+    faults.push(
+      json.decode<json.RawJson>(json.object().put("type", "break").put("pins", group).finish())
+    )
+  }
+
+  _ = send(worker, "POST", "/harnesses/{name}/steps/{step}/claim")
+  _ = send(
+    worker,
+    "POST",
+    "/harnesses/{name}/steps/{step}/findings",
+    json.object().put("faults", faults).finish(),
+  )
+  for verb in ["claim", "release", "claim", "finish"] {
+    _ = send(worker, "POST", "/harnesses/{name}/steps/{step + 1}/{verb}")
+  }
+
+  for history in ["tests", "steps"] { _ = send(worker, "GET", "/harnesses/{name}/{history}") }
+  _ = send(worker, "GET", "/designs/{name}")
+}
+
+fn main() {
+  var server = start()
+  (engineer, bench, worker) = (hire("engineer"), hire("bench"), hire("worker"))
+  try_design(engineer, bench, worker, "wires", width: 2)
+  try_design(engineer, bench, worker, "splices", width: connector_count)
+  queue = send(worker, "GET", "/steps")
+
+  _ = exec.stop(server, :kill, 0s)
+  server = start()
+  if send(worker, "GET", "/steps") != queue { panic("the queue was lost") }
+  supervisor = hire("supervisor")
+  _ = send(supervisor, "GET", "/faulty-pins?limit=200")
+  _ = send(supervisor, "POST", "/harnesses/wires/scrap")
+
+  // On Windows, :term is a kill.
+  stopped = exec.stop(server, :term, 10s)
+  if stopped is not :exited(0) and Process.system() is not :windows {
+    panic("the server didn't stop cleanly")
+  }
+}
