@@ -20,9 +20,11 @@ pub fn diagnose(expected: Wiring, measured: Wiring) -> Diagnosis {
 
   // A wire that seems damaged may be whole and in other pins, if a stray one has the same route.
   stray_routes = Set.of(combined(unclear).measured.map(group => misplacement.route(group)))
+  dead = dead_connectors(expected, measured)
   for (mismatch, damage) in damaged {
     may_be_elsewhere = mismatch.expected.any(group => stray_routes.has(misplacement.route(group)))
-    if may_be_elsewhere { unclear.push(mismatch) } else { faults.push(damage) }
+    may_be_unplugged = damage.pins().any(pin => dead.has(pin.connector))
+    if may_be_elsewhere or may_be_unplugged { unclear.push(mismatch) } else { faults.push(damage) }
   }
 
   // What's unclear may have one cause, so one person looks at all of it.
@@ -35,6 +37,18 @@ pub fn diagnose(expected: Wiring, measured: Wiring) -> Diagnosis {
 fn has_anchors(mismatch: Mismatch, moves: Moves) -> Bool {
   out_of_place = Set.of(moves.values())
   mismatch.expected.all(group => group.any(pin => not out_of_place.has(pin)))
+}
+
+// The connectors that have several wires, all of them open. Those may just not have been plugged
+// into the bench.
+fn dead_connectors(expected: [Group], measured: [Group]) -> Set<Text> {
+  live = Set.of(wiring.pins_in(measured.filter(group => group.size >= 2)).map(pin => pin.connector))
+  wired = wiring.pins_in(expected).group_by(pin => pin.connector)
+  Set.of(wired.filter_map((name, pins) => if pins.size >= 2 and not live.has(name) {
+    name
+  } else {
+    none
+  }))
 }
 
 fn inspection_of(take mismatch: Mismatch) -> Inspection {

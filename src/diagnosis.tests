@@ -70,6 +70,12 @@ test "a splice isn't called broken while one like it has turned up in other pins
   expect diagnose(design, groups("A.1 B.1, A.2 C.1, A.3 B.2 C.3, A.4 B.3")).faults.is_empty()
 }
 
+test "a connector whose wires are all open may be unplugged, so they aren't called broken" {
+  diagnosis = of_door("A.3 C.1, A.5 C.2, B.1")
+  expect diagnosis.faults == [:broken(at("A.4 D.1"))]
+  expect diagnosis.inspection?.mismatch.expected == groups("A.1 B.1, A.2 B.2, A.5 B.3 C.2")
+}
+
 // ## Against every way to misassemble a small harness
 
 // Where these faults say that each stray wire belongs.
