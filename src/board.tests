@@ -12,7 +12,10 @@ pub data Board {
 
 // What a bench would report.
 pub fn Board.measure(self) -> Wiring {
-  @groups.map(group => group.filter_map(end => @places.get(end)).sorted()).sorted()
+  @groups
+    .map(group => group.filter_map(end => @places.get(end)).sorted())
+    .filter(group => group.size >= 2)
+    .sorted()
 }
 
 // For each pin that has a misplaced end, the pin where that end belongs.
@@ -54,10 +57,7 @@ pub fn Board.perform(edit self, action: Action) {
       end = @in_hand.take() else panic("no wire has been set aside")
       @push(end, at.pin)
     }
-    :replace(at) => for pin in at.pins {
-      _ = @places.swap_remove(pin)
-      @push(pin, pin)
-    }
+    :replace(at) => @replace(at.pins)
     :inspect | :separate(_) => {}
   }
 }
@@ -72,4 +72,26 @@ fn Board.push(edit self, end: Pin, pin: Pin) {
   if @places.values().has(pin) { panic("the pin is occupied") }
   @places[end] = pin
   @pushed.push(pin)
+}
+
+// The old wire is whichever one is in these pins. One pin is a branch of a splice, and two are a
+// plain wire.
+fn Board.replace(edit self, pins: [Pin]) {
+  for pin in pins { @cut(pin) }
+  if pins is [branch] { return @push(branch, branch) }
+
+  ends = pins.map(pin => Pin { ..pin, connector: "new-{@groups.size}-{pin.connector}" })
+  for index, end in ends { @push(end, pins[index]) }
+  @groups.push(ends)
+}
+
+// Cuts off the end that's in this pin.
+pub fn Board.cut(edit self, pin: Pin) { @places.retain((_, place) => place != pin) }
+
+// Exchanges whatever is in two pins.
+pub fn Board.mix_up(edit self, a: Pin, b: Pin) {
+  for end, place in copy @places {
+    if place == a { @places[end] = b }
+    if place == b { @places[end] = a }
+  }
 }
