@@ -26,8 +26,22 @@ pub fn Action.skill(self) -> Skill {
   }
 }
 
+// How often this pushes a wire into `pin`.
+pub spec fn Action.reinsertions_of(self, pin: Pin) -> Int {
+  claim result >= 0
+
+  match self {
+    :move(move) => if move.to == pin { 1 } else { 0 }
+    :insert(at) => if at.pin == pin { 1 } else { 0 }
+    :replace(at) => at.pins.count(each => each == pin)
+    :inspect | :pull(_) | :separate(_) => 0
+  }
+}
+
 // The pins that this pushes a wire into.
 pub fn Action.reinserted(self) -> List<Pin> {
+  claim every pin: Pin { result.count(each => each == pin) == @reinsertions_of(pin) }
+
   match self {
     :move(move) => [move.to]
     :insert(at) => [at.pin]

@@ -46,10 +46,32 @@ pub type Rework {
   is_job_half_done: Bool = false,
   steps_issued: Size = 0,
 }
+  claim every pub method { @reinsertion_limit == old @reinsertion_limit }
+  claim every pub method {
+    if (old self).is_within_limit() { @is_within_limit() }
+  }
+  claim every pub method except [finish_step] { identical(@reinsertions, old @reinsertions) }
 
 pub Rework is store.Row
 
-pub fn Rework.new(reinsertion_limit: Size) -> Rework { Rework { reinsertion_limit } }
+spec fn count_of(reinsertions: Map<Pin, Int>, pin: Pin) -> Int { reinsertions.get(pin) else 0 }
+
+// Whether no pin would be past the limit once all of these steps were done.
+spec fn fit_limit(reinsertions: Map<Pin, Int>, steps: [Step], limit: Int) -> Bool {
+  every pin: Pin {
+    count_of(reinsertions, pin) + steps.sum(step => step.action.reinsertions_of(pin)) <= limit
+  }
+}
+
+pub spec fn Rework.is_within_limit(self) -> Bool {
+  fit_limit(@reinsertions, @steps, @reinsertion_limit)
+}
+
+pub fn Rework.new(reinsertion_limit: Size) -> Rework {
+  claim result.reinsertion_limit == reinsertion_limit and result.is_within_limit()
+
+  Rework { reinsertion_limit }
+}
 
 // Withdraws the jobs that are left.
 pub fn Rework.cancel(edit self) {
@@ -116,6 +138,13 @@ pub fn Rework.check_holder(self, worker_id: Str) {
 }
 
 pub fn Rework.claim_step(edit self, number: Int, worker: Worker, now: Moment) {
+  claim succeeds
+    == (old @holder is none
+      and (old @steps).first() is some(next)
+      and next.number == number
+      and worker.skills.has(next.action.skill()))
+  claim if succeeds { @holder?.id == worker.id } else { @holder == old @holder }
+
   check_qualified(worker, @next_step(number))
   if @holder is not none {
     fail error.conflict("this step has been claimed", code: "claimed")
@@ -137,6 +166,20 @@ pub fn Rework.release_step(edit self, number: Int) {
 // Returns what was done. An inspection, and no other step, ends with the faults that were `found`,
 // which become new jobs.
 pub fn Rework.finish_step(edit self, number: Int, worker: Worker, found: List<Fault>?) -> Action {
+  claim if succeeds {
+    (old @holder)?.id == worker.id and worker.skills.has(result.skill())
+  }
+
+  claim if succeeds {
+    (old @steps).first() is some(next) and next.number == number and next.action == result
+  }
+
+  claim if succeeds {
+    every pin: Pin {
+      count_of(@reinsertions, pin) == count_of(old @reinsertions, pin) + result.reinsertions_of(pin)
+    }
+  }
+
   step = @next_step(number)
   @check_holder(worker.id)
   check_qualified(worker, step)  // They may have lost the skill since they claimed it.
@@ -151,10 +194,24 @@ pub fn Rework.finish_step(edit self, number: Int, worker: Worker, found: List<Fa
 }
 
 fn pins_past_limit(take reinsertions: Map<Pin, Int>, steps: [Step], limit: Size) -> List<Pin> {
+  claim result.is_empty() == fit_limit(old reinsertions, steps, limit)
+
   for step in steps { count_reinsertions(edit reinsertions, step.action) }
   reinsertions.filter_map((pin, count) => if count > limit { pin } else { none })
 }
 
 fn count_reinsertions(edit reinsertions: Map<Pin, Int>, action: Action) {
-  for pin in action.reinserted() { reinsertions.increment(pin) }
+  claim every pin: Pin {
+    count_of(reinsertions, pin) == count_of(old reinsertions, pin) + action.reinsertions_of(pin)
+  }
+
+  pins = action.reinserted()
+  for done, reinserted in pins {
+    invariant every pin: Pin {
+      count_of(reinsertions, pin)
+        == count_of(old reinsertions, pin) + pins[..done].count(each => each == pin)
+    }
+
+    reinsertions.get_or_insert(reinserted, 0) += 1
+  }
 }

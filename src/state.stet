@@ -96,6 +96,10 @@ pub State is saved_state.Stored {
     })
 
     tx.guard_rule("no pin is reinserted more often than its design allows", within_limit)
+
+    if not tx.skips_proof {
+      proved require if before.respects_limits() { after.respects_limits() }
+    }
   }
 }
 
@@ -105,3 +109,16 @@ fn State.has_matching_test(self, serial: Str, harness: Harness) -> Bool {
     and @designs.get(harness.design) is some(intended)
     and wiring.matches(intended.groups, full.groups)
 }
+
+// For every harness, the steps that are finished and those that are waiting, taken together, keep
+// each pin within its design's limit. A new store starts that way, and every change keeps it so.
+spec fn State.respects_limits(self) -> Bool {
+  every serial: Text {
+    if @harnesses.row(serial) is some(harness) {
+      harness.rework.is_within_limit()
+        and @designs.row(harness.design)?.reinsertion_limit == harness.rework.reinsertion_limit
+    }
+  }
+}
+
+pub proof fn new_state_respects_limits() { claim State {}.respects_limits() }
