@@ -7,6 +7,7 @@ import ./fault { Fault }
 import ./repair { Action }
 import ./report { Report }
 import ./rework { Rework, Worker }
+import ./wiring
 
 // A harness is `held` if repairing it would take a pin past the limit on reinsertions.
 pub type Status = untested | in_rework | held | awaiting_retest | passed | scrapped
@@ -18,7 +19,11 @@ pub type Harness {
   pub readonly test_count: Size = 0,  // Tests are numbered from 1.
   pub readonly latest_full_test: Size? = none,
   pub readonly rework: Rework,
-}
+} where (latest_full_test else 0) <= test_count
+  // Nothing but a test passes a harness.
+  claim every pub method except [record_test] {
+    if @status == :passed { old @status == :passed }
+  }
 
 pub Harness is store.Row
 
@@ -59,6 +64,13 @@ pub fn Harness.record_test(
   found: Diagnosis,
   now: Moment,
 ) -> Bool {
+  claim fails == (old @status == :scrapped or (test is :full(_) and (old @rework).is_under_way()))
+  claim if succeeds and test is :full(full) {
+    (@status == :passed) == wiring.join_same_pins(intended.groups, full.groups)
+  }
+
+  claim if test is :partial(_) and @status == :passed { old @status == :passed }
+
   @check_not_scrapped()
 
   // Withdrawing a step that a worker may have done would lose count of its reinsertions.

@@ -1,7 +1,7 @@
 // What a test bench sends.
 import json { Json }
 import ./design { Design }
-import ./wiring { Pin, Wiring }
+import ./wiring { Group, Pin, Wiring }
 
 // A full test probes every pin of the design, including the spares.
 pub type Report = full(Full) | partial(Partial)
@@ -11,7 +11,12 @@ pub data Full { groups: Wiring }
 
 pub data Partial { probed: List<Pin>, groups: Wiring }
   where not probed.is_empty(), "needs at least one probed pin",
-    wiring.without(wiring.pins_in(groups), probed).is_empty(), "has a pin that wasn't probed"
+    are_among(groups, probed), "has a pin that wasn't probed"
+
+fn are_among(groups: [Group], pins: [Pin]) -> Bool {
+  known = Set.of(pins)
+  groups.all(group => group.all(pin => known.has(pin)))
+}
 
 // A pin of the report that the design doesn't have, as when a bench has the wrong fixture.
 pub fn Report.unknown_pin(self, intended: Design) -> Pin? {

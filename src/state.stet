@@ -60,11 +60,13 @@ pub State is saved_state.Stored {
     tx.guard_rule("only the administrator gives out roles and skills", by_administrator)
 
     designs_are_fixed = designs.all_old_rows(before.designs, _ => false)
-    tx.guard_rule("a design never changes", designs_are_fixed)
+    kept_designs_are_fixed = tx.keeps_rule("a design never changes", designs_are_fixed)
+    proved require kept_designs_are_fixed
 
     history_is_fixed = tests.all_old_rows(before.tests, _ => false)
       and finished_steps.all_old_rows(before.finished_steps, _ => false)
-    tx.guard_rule("history is never rewritten", history_is_fixed)
+    kept_history_is_fixed = tx.keeps_rule("history is never rewritten", history_is_fixed)
+    proved require kept_history_is_fixed
 
     knows_latest = tests.all_changes(before.tests, ((serial, number), _, test) => {
       test?.report is not some(:full(_)) or harnesses.get(serial)?.latest_full_test == number
@@ -77,10 +79,11 @@ pub State is saved_state.Stored {
         and (later.latest_full_test else 0) >= (earlier.latest_full_test else 0)
     })
 
-    tx.guard_rule(
+    kept_latest = tx.keeps_rule(
       "a harness knows its design and its latest full test",
       knows_latest and never_goes_back,
     )
+    proved require kept_latest
 
     passes_are_earned = harnesses.all_changes(before.harnesses, (serial, _, now) => {
       harness = now else return true
@@ -98,6 +101,7 @@ pub State is saved_state.Stored {
     tx.guard_rule("no pin is reinserted more often than its design allows", within_limit)
 
     if not tx.skips_proof {
+      proved require if before.has_true_passes() { after.has_true_passes() }
       proved require if before.respects_limits() { after.respects_limits() }
     }
   }
@@ -110,8 +114,31 @@ fn State.has_matching_test(self, serial: Str, harness: Harness) -> Bool {
     and wiring.matches(intended.groups, full.groups)
 }
 
+// ## What's true of every state
+// A new store starts out this way, and `State.rules` proves that every change keeps it so.
+
+// No harness has a full test after the one that it calls its latest, and if it has passed, that
+// test joins exactly the pins that its design does.
+spec fn State.has_true_passes(self) -> Bool {
+  every serial: Text {
+    every number: Int {
+      if @tests.row((serial, number))?.report is some(:full(_)) {
+        @harnesses.row(serial)?.latest_full_test is some(latest) and number <= latest
+      }
+    }
+  }
+    and every serial: Text {
+      if @harnesses.row(serial) is some(harness) and harness.status == :passed {
+        harness.latest_full_test is some(latest)
+          and @tests.row((serial, latest))?.report is some(:full(full))
+          and @designs.row(harness.design) is some(intended)
+          and wiring.join_same_pins(intended.groups, full.groups)
+      }
+    }
+}
+
 // For every harness, the steps that are finished and those that are waiting, taken together, keep
-// each pin within its design's limit. A new store starts that way, and every change keeps it so.
+// each pin within its design's limit.
 spec fn State.respects_limits(self) -> Bool {
   every serial: Text {
     if @harnesses.row(serial) is some(harness) {
@@ -121,4 +148,6 @@ spec fn State.respects_limits(self) -> Bool {
   }
 }
 
-pub proof fn new_state_respects_limits() { claim State {}.respects_limits() }
+pub proof fn new_state_is_valid() {
+  claim State {}.has_true_passes() and State {}.respects_limits()
+}
