@@ -21,6 +21,8 @@ pub fn accept(inspected: Mismatch, faults: [Fault]) -> List<Fault> {
   shorts = faults.filter(fault => fault.kind() == :shorted)
   error.check(share_no_pin(misplaced), "a pin can be in only one swap, cycle or shift")
   error.check(share_no_pin(breaks), "a pin can be in only one break")
+  distinct_shorts = Set.of(shorts.map(short => short.pins().sorted()))
+  error.check(distinct_shorts.size == shorts.size, "a short can be listed only once")
 
   // Breaks and shorts name wires by the pins that they belong in, so the wires go there first.
   misplaced + breaks + shorts

@@ -39,6 +39,6 @@ test "a fault that no steps could mend is refused" {
 }
 
 test "the same repair can't be asked for twice" {
-  fault: Fault = each(:swap(at("A.1 A.2")), :broken(at("C.1")))
+  fault: Fault = each(:swap(at("A.1 A.2")), :broken(at("C.1")), :short(between("A.1 B.1", "A.4")))
   expect accept(inspected(), [fault, fault]) fails error.Error { status: 400, .. }
 }
