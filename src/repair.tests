@@ -31,3 +31,12 @@ test "the steps put every misplaced wire right, and reinsert each pin at most on
     expect Set.of(repaired.pushed).size == repaired.pushed.size
   }
 }
+
+test "each kind of fault needs its own skill" {
+  (fault, skill) = each(
+    (Fault.cycle(at("A.1 A.2 A.3")), Skill.repin),
+    (Fault.broken(at("A.1 B.1")), Skill.rewire),
+    (Fault.short(between("A.1 B.1", "A.2 B.2")), Skill.insulate),
+  )
+  expect actions_for(fault).all(action => action.skill() == skill)
+}
