@@ -4,12 +4,26 @@
 - **Which explanations count as "possible"?** Enough breaks and shorts explain any measurement, so only the simplest explanations count: misplaced wires before damage, and the fewest misplaced wire ends, each within its own connector. A tie is an inspection. So is a swap of two wires that run between the same two connectors, since no bench can tell which end it's at.
 - **What counts as a reinsertion?** Every step that pushes a wire into a pin, including a new wire that replaces a broken one. The first assembly doesn't count. There's one limit for each design, which applies to each pin of each harness over its whole life.
 - **What happens at the limit?** The harness is held and gets no steps at all. A supervisor can scrap it, or a bench can test it again. Nobody can waive the limit, and there's no step that replaces a connector.
+- **Who should know passwords?** The service sends no mail, so the administrator chooses each first password, and could act as that person until they change it. A forgotten password takes a new account. Benches log in as people do, at least every 30 days.
 
 ## Rules that must always hold
 1. A harness is passed only while its latest full test shows exactly the design's groups of connected pins.
 2. Nobody is told to repair on a guess: a fault with several explanations becomes an inspection.
 3. No step reinserts a pin more often than the engineer allows, however many times the harness comes back.
-4. Doing the steps in order mends the fault, and no step puts a wire into a pin that's still occupied.
+4. If a fault is as it was diagnosed, doing its steps in order mends it, and no step puts a wire into a pin that's still occupied.
 5. A step goes to one worker at a time, who is qualified for it, and only after the steps before it are done.
 6. A repaired harness waits for another test, and never passes on a worker's word.
 7. A design, a test or a finished step that was acknowledged is never lost or rewritten.
+
+## Other rules
+- These are inspections too: three or more groups shorted together, a splice that has lost more than one pin, a connected spare that no shift explains, a wire with no end in its right pin, misplacement mixed with damage, damage to a wire while an unexplained one joins the same connectors, and a connector whose two or more wires are all open, since it may be unplugged.
+- A test makes at most one inspection, which covers all that's unclear and comes before the repairs.
+- Findings may name only the inspection's pins. They may move a wire between connectors, and needn't explain the measurement, since the retest decides.
+- A full test withdraws the jobs that haven't begun, and can fail a harness that had passed. It's refused while a step is claimed or a job is half done.
+- A partial test makes no jobs. If it fails on a passed harness, that harness queues for a full test.
+- A claim never expires, even if its worker loses the skill or is removed, since the step may have been done. They can't finish it then, and a supervisor releases it.
+- A worker may hold steps of several harnesses.
+- A harness's design and serial are permanent. It can be scrapped in any status, and then takes no tests.
+- The ranking counts a pin once for each harness, when a test or an inspector names it in a fault. A short names every pin of both groups.
+- The administrator only manages accounts, and can't see designs or harnesses.
+- Serials and the names of designs and connectors have 1 to 40 ASCII letters, digits, hyphens or underscores, and case matters.

@@ -1,3 +1,102 @@
 # Wire harness rework queue
 
-An HTTP service that turns failed wire harness tests into repair jobs.
+An HTTP service that turns failed wire harness tests into repair jobs. Engineers enter which pins should be joined, and test benches report which are. The service recognizes swaps, longer cycles, breaks and shorts, and queues ordered steps for qualified workers. What it can't be sure of goes to an inspector. Repaired harnesses queue for another test, and supervisors see which pins go wrong most often.
+
+## Running it
+
+    stet build
+    ADMIN_NAME=admin ADMIN_PASSWORD='admin long password' tmp/main
+
+It listens on `HOST`:`PORT` (127.0.0.1:8080), and keeps its data in the folder `DATA` (data). Set `HOSTS` to the names that it's called by, and put TLS in front of it.
+
+This takes one harness from a failed test to a pass:
+
+```sh
+api=127.0.0.1:8080
+log_in() {
+  curl -s $api/login --json "{\"name\":\"$1\",\"password\":\"$1 long password\"}" |
+    sed 's/.*"token":"\([^"]*\)".*/\1/'
+}
+call() { curl -s -w '\n' -H "Authorization: Bearer $1" -X "$2" "$api$3" ${4:+--json "$4"}; }
+
+admin=$(log_in admin)
+call $admin POST /people '{"name":"eva","password":"eva long password","role":"engineer"}'
+call $admin POST /people '{"name":"bench","password":"bench long password","role":"bench"}'
+call $admin POST /people '{"name":"ana","password":"ana long password","role":"worker","skills":["repin"]}'
+call $admin POST /people '{"name":"sol","password":"sol long password","role":"supervisor"}'
+eva=$(log_in eva) bench=$(log_in bench) ana=$(log_in ana) sol=$(log_in sol)
+
+call $eva PUT /designs/door-r1 \
+  '{"connectors":{"A":4,"B":2,"C":2},"groups":[["A.1","B.1"],["A.2","C.1"]],"reinsertion_limit":2}'
+call $bench POST /harnesses '{"serial":"H1","design":"door-r1"}'
+
+# The reply has the job {"type":"swap","pins":["A.1","A.2"]}, with three steps.
+call $bench POST /harnesses/H1/tests '{"scope":"full","groups":[["A.2","B.1"],["A.1","C.1"]]}'
+for step in 1 2 3; do
+  call $ana GET /steps
+  call $ana POST /harnesses/H1/steps/$step/claim
+  call $ana POST /harnesses/H1/steps/$step/finish
+done
+
+call $bench GET '/harnesses?status=awaiting_retest'
+call $bench POST /harnesses/H1/tests '{"scope":"full","groups":[["A.1","B.1"],["A.2","C.1"]]}'
+call $sol GET /faulty-pins
+```
+
+## Routes
+
+| Who | Route | What it does |
+|-|-|-|
+| anyone | `POST /login`, `GET /healthz` | A login returns a bearer `token`, which lasts 30 days |
+| signed in | `POST /logout`, `POST /password` | The second takes `password` and `new_password` |
+| administrator | `POST /people`, `GET /people`, `PUT /people/:id`, `DELETE /people/:id` | Manages accounts. `PUT` takes `role` and `skills` |
+| engineer | `PUT /designs/:name` | Enters a design. It can't change, so a revision takes a new name |
+| bench | `POST /harnesses` | Registers a harness |
+| bench | `POST /harnesses/:serial/tests` | Reports a test |
+| worker | `GET /steps`, `GET /steps/mine` | The steps that they could claim, oldest harness first, and those that they hold |
+| worker | `POST /harnesses/:serial/steps/:number/claim`, `…/finish`, `…/release` | Release a step only if it wasn't done. A supervisor can release anyone's |
+| worker | `POST /harnesses/:serial/steps/:number/findings` | Finishes an inspection, with `{"faults":[…]}` |
+| supervisor | `POST /harnesses/:serial/scrap` | Scraps a harness for good |
+| supervisor | `GET /faulty-pins` | Pins by the number of harnesses that they went wrong in. `?design=` narrows it |
+| every role | `GET /designs`, `GET /designs/:name` | Designs |
+| every role | `GET /harnesses?status=` | Longest waiting first: `untested`, `in_rework`, `held`, `awaiting_retest`, `passed` or `scrapped` |
+| every role | `GET /harnesses/:serial`, `…/tests`, `…/steps` | A harness and its jobs, its tests, and its finished steps |
+
+A list has `items` and a `next` cursor, and takes `?from=CURSOR&limit=N`. A refusal has an `error` code and a `message`. Send an `Idempotency-Key` header with a write that you may retry, as a bench should with each test.
+
+**A design** gives each connector's number of pins (up to 250, and 5,000 in all), and the groups that are joined. A pin that's in no group is a spare, and has to stay unconnected.
+
+**A test** lists the groups that were found connected, with no pin twice. A `full` test covers every pin. A partial one names those that it covers, as in `{"scope":"partial","probed":["A.1","B.1"],"groups":[]}`, and never passes a harness.
+
+**A job** has either a `fault` or an `inspection`, and the steps that are left.
+
+| Fault | Meaning | Steps | Skill |
+|-|-|-|-|
+| `{"type":"swap","pins":[a,b]}` | Each has the other's wire | `pull` one and set it aside, `move` the other, `insert` the first | `repin` |
+| `{"type":"cycle","pins":[a,b,c]}` | Each one's wire belongs in the next, and the last one's in the first | `pull`, a `move` for each of the others, `insert` | `repin` |
+| `{"type":"shift","pins":[a,b,c]}` | Each one's wire belongs in the next, and the last is empty | A `move` for each wire | `repin` |
+| `{"type":"break","pins":[a,b]}` | An open wire, or pins cut off from their splice | `replace` the wire | `rewire` |
+| `{"type":"short","groups":[[a,b],[c,d]]}` | Two groups touch | `separate` and insulate them | `insulate` |
+
+An inspection needs the skill `inspect`. It shows the expected and measured groups, and up to two `candidates`. The inspector sends back a candidate or other faults, which become jobs, or an empty list if nothing is wrong.
+
+NOTES.md has the finer rules, and the open questions.
+
+## What's proved
+
+The first three hold for every route, taking it on trust that the store keeps what it's given.
+
+- A harness is `passed` only if the latest full test that's saved for it joins exactly the pairs of pins that its design does.
+- A harness's counted reinsertions, plus those of its waiting steps, never exceed its design's limit for any pin.
+- No design, test or finished step is changed or removed.
+- Recording a full test that matches does pass the harness, unless it's scrapped or a job is under way. No step and no partial test passes one.
+- Finishing a step adds exactly its reinsertions to the count. Planning, withdrawing, claiming and releasing steps leave the count alone.
+- A step can be claimed exactly when it's the harness's next one, nobody holds it and the worker has its skill. Only its holder can finish it. Looking up the worker, and which skill each step needs, are only tested.
+
+Every write is also checked at run time against the first rule, the third, and the counted reinsertions of the second.
+
+## What's only tested
+
+- The diagnosis, including that a fault with several explanations becomes an inspection. Misplaced wires are compared with every way to misassemble eight small designs, and damage with examples.
+- That the steps mend a model harness without using an occupied pin, and that a harness is held only when it has to be.
+- Reading requests and writing replies, roles, queues, the ranking, simultaneous claims, crashes and retries, and the largest designs.
