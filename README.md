@@ -87,7 +87,7 @@ NOTES.md has the finer rules, and the open questions.
 The first three hold for every route, taking it on trust that the store keeps what it's given.
 
 - A harness is `passed` only if the latest full test that's saved for it joins exactly the pairs of pins that its design does.
-- A harness's counted reinsertions, plus those of its waiting steps, never exceed its design's limit for any pin.
+- A harness's counted reinsertions, plus those of its waiting steps, never exceed its design's limit for any pin, and no count ever goes down.
 - No design, test or finished step is changed or removed.
 - Recording a full test that matches does pass the harness, unless it's scrapped or a job is under way. No step and no partial test passes one.
 - Finishing a step adds exactly its reinsertions to the count. Planning, withdrawing, claiming and releasing steps leave the count alone.

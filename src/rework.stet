@@ -54,7 +54,7 @@ pub type Rework {
 
 pub Rework is store.Row
 
-spec fn count_of(reinsertions: Map<Pin, Int>, pin: Pin) -> Int { reinsertions.get(pin) else 0 }
+pub spec fn count_of(reinsertions: Map<Pin, Int>, pin: Pin) -> Int { reinsertions.get(pin) else 0 }
 
 // Whether no pin would be past the limit once all of these steps were done.
 spec fn fit_limit(reinsertions: Map<Pin, Int>, steps: [Step], limit: Int) -> Bool {

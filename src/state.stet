@@ -7,8 +7,9 @@ import ./harness { Harness }
 import ./pin_faults { PinFaults }
 import ./repair { Action }
 import ./report { Report }
+import ./rework { count_of }
 import ./roles { Person }
-import ./wiring
+import ./wiring { Pin }
 
 pub data TestRecord { bench: Text, at: Moment, report: Report, matches: Bool }
 pub data FinishedStep { action: Action, worker: Text, at: Moment, found: List<Fault>? }
@@ -103,6 +104,7 @@ pub State is saved_state.Stored {
     if not tx.skips_proof {
       proved require if before.has_true_passes() { after.has_true_passes() }
       proved require if before.respects_limits() { after.respects_limits() }
+      proved require forgets_no_reinsertion(before, after)
     }
   }
 }
@@ -112,6 +114,17 @@ fn State.has_matching_test(self, serial: Str, harness: Harness) -> Bool {
     and @tests.get((serial, number))?.report is some(:full(full))
     and @designs.get(harness.design) is some(intended)
     and wiring.matches(intended.groups, full.groups)
+}
+
+// Without this, a harness could stay within its limit by starting its count again.
+spec fn forgets_no_reinsertion(before: State, after: State) -> Bool {
+  every serial: Text {
+    if before.harnesses.row(serial) is some(earlier) {
+      after.harnesses.row(serial) is some(later) and every pin: Pin {
+        count_of(later.rework.reinsertions, pin) >= count_of(earlier.rework.reinsertions, pin)
+      }
+    }
+  }
 }
 
 // ## What's true of every state
