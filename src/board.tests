@@ -1,26 +1,83 @@
 // A model of a physical harness, which uses none of the code that it checks.
+import ./fault { Fault }
 import ./repair { Action }
 import ./wiring { Group, Pin, Wiring }
 
-// Where each wire end is. An end is named by the pin that it belongs in.
+// A wire end is named by the pin that it belongs in.
+pub type Defect =
+  | stray(Pin, Pin)      // a pin, and the misplaced end that's in it
+  | open(Pin)            // an end whose wire is broken
+  | touch(Group, Group)  // Each is a whole group or a spare pin, and the lesser is first.
+
 pub data Board {
   groups: List<Group>,
-  places: Map<Pin, Pin> = Map(),
+  places: Map<Pin, Pin> = Map(),  // where each end is, unless it was cut off
+  damage: List<Defect> = [],
   in_hand: Pin? = none,    // the end that's been set aside
   pushed: List<Pin> = [],  // each pin that a repair has pushed a wire into
 }
 
+pub fn touching(first: Group, second: Group) -> Defect {
+  sides = [first.sorted(), second.sorted()].sorted()
+  :touch(sides[0], sides[1])
+}
+
 // What a bench would report.
 pub fn Board.measure(self) -> Wiring {
-  @groups
-    .map(group => group.filter_map(end => @places.get(end)).sorted())
+  var nets = copy @groups
+  for defect in @damage {
+    :touch(first, second) = defect else continue
+    joined = nets.filter(net => net.has(first[0]) or net.has(second[0]))
+    nets.retain(net => not joined.has(net))
+    nets.push(Set.of(joined.flat_map(net => net) + first + second).keys())
+  }
+
+  nets
+    .map(net => net.filter_map(end => @contact(end)).sorted())
     .filter(group => group.size >= 2)
     .sorted()
+}
+
+// The pin at which a bench can reach this end, or this spare. If a spare has a wire in it, the
+// bench reaches that wire instead.
+fn Board.contact(self, end: Pin) -> Pin? {
+  if not @groups.any(group => group.has(end)) {
+    return if @end_in(end) is none { end } else { none }
+  }
+
+  if @damage.has(:open(end)) { return none }
+  @places.get(end)
 }
 
 // For each pin that has a misplaced end, the pin where that end belongs.
 pub fn Board.strays(self) -> Map<Pin, Pin> {
   Map.of_pairs(@places.filter_map((end, place) => if place != end { (place, end) } else { none }))
+}
+
+// All that's really wrong.
+pub fn Board.defects(self) -> Set<Defect> {
+  damage = @damage.map(defect => if defect is :open(end) { @break_at(end) } else { defect })
+  Set.of(@strays().map((place, end) => Defect.stray(place, end)) + damage)
+}
+
+// A plain wire is replaced whole, so it makes no difference which end it's broken at.
+fn Board.break_at(self, end: Pin) -> Defect {
+  group = @groups.first_where(group => group.has(end)) else panic("a spare has no wire")
+  :open(if group.size == 2 { group[0] } else { end })
+}
+
+// What these faults say is wrong.
+pub fn Board.defects_in(self, faults: [Fault]) -> Set<Defect> {
+  Set.of(faults.flat_map(fault => match fault {
+    :swap(at) | :cycle(at) => strays_along(at.pins + [at.pins[0]])
+    :shift(at) => strays_along(at.pins)
+    :broken(at) => at.pins.map(end => @break_at(end))
+    :short(between) => [touching(between.groups.0, between.groups.1)]
+  }))
+}
+
+fn strays_along(pins: [Pin]) -> List<Defect> {
+  List.filled_by(pins.size - 1, index => Defect.stray(pins[index], pins[index + 1]))
 }
 
 // Every way to put the ends into their own connectors, which also have these spare pins.
@@ -42,6 +99,40 @@ pub fn every_assembly(groups: [Group], spares: [Pin]) -> List<Board> {
   boards
 }
 
+// Every assembly, and every way to damage one that leaves it with at most this many defects in all.
+pub fn every_damaged_assembly(groups: [Group], spares: [Pin], most: Size) -> List<Board> {
+  var possible = Set<Defect>()
+  for index, group in groups {
+    for end in group { possible.add(:open(end)) }
+    for other in groups[..index] { possible.add(touching(group, other)) }
+    for spare in spares { possible.add(touching(group, [spare])) }
+  }
+
+  var choices: List<List<Defect>> = [[]]
+  for defect in possible {
+    choices.append(choices.filter(chosen => chosen.size < most).map(chosen => chosen + [defect]))
+  }
+
+  every_assembly(groups, spares).flat_map(board => {
+    room = max(most - board.strays().size, 0)
+    choices.filter(damage => damage.size <= room).map(damage => Board { ..board, damage })
+  })
+}
+
+// For each measurement, the simplest of the boards that give it. Those without damage come first,
+// and then those with the fewest defects.
+pub fn simplest_by_measurement(boards: [Board]) -> Map<Wiring, List<Board>> {
+  var simplest = Map<Wiring, List<Board>>()
+  for measured, alike in boards.group_by(board => board.measure()) {
+    least = alike.map(board => board.complexity()).min()
+    simplest[measured] = alike.filter(board => board.complexity() == least)
+  }
+
+  simplest
+}
+
+fn Board.complexity(self) -> (Bool, Int) { (not @damage.is_empty(), @damage.size + @strays().size) }
+
 // Does what a worker would, and panics if that's physically impossible.
 pub fn Board.perform(edit self, action: Action) {
   match action {
@@ -58,12 +149,17 @@ pub fn Board.perform(edit self, action: Action) {
       @push(end, at.pin)
     }
     :replace(at) => @replace(at.pins)
-    :inspect | :separate(_) => {}
+    :separate(between) => @mend(touching(between.groups.0, between.groups.1))
+    :inspect => {}
   }
 }
 
+fn Board.end_in(self, pin: Pin) -> Pin? {
+  @places.keys().first_where(end => @places.get(end) == pin)
+}
+
 fn Board.pull(edit self, pin: Pin) -> Pin {
-  end = @places.keys().first_where(end => @places.get(end) == pin) else panic("the pin is empty")
+  end = @end_in(pin) else panic("the pin is empty")
   _ = @places.swap_remove(end)
   end
 }
@@ -74,19 +170,23 @@ fn Board.push(edit self, end: Pin, pin: Pin) {
   @pushed.push(pin)
 }
 
-// The old wire is whichever one is in these pins. One pin is a branch of a splice, and two are a
-// plain wire.
+// The old wire is taken out wherever it is, and any other that's in the way is cut off.
 fn Board.replace(edit self, pins: [Pin]) {
   for pin in pins { @cut(pin) }
-  if pins is [branch] { return @push(branch, branch) }
-
-  ends = pins.map(pin => Pin { ..pin, connector: "new-{@groups.size}-{pin.connector}" })
-  for index, end in ends { @push(end, pins[index]) }
-  @groups.push(ends)
+  for pin in pins {
+    @push(pin, pin)
+    @mend(:open(pin))
+  }
 }
 
-// Cuts off the end that's in this pin.
-pub fn Board.cut(edit self, pin: Pin) { @places.retain((_, place) => place != pin) }
+fn Board.mend(edit self, mended: Defect) { @damage.retain(defect => defect != mended) }
+
+// Cuts off the end that's in this pin, which leaves the pin empty.
+pub fn Board.cut(edit self, pin: Pin) {
+  if @end_in(pin) is none { return }
+  end = @pull(pin)
+  @damage.push_unique(:open(end))
+}
 
 // Exchanges whatever is in two pins.
 pub fn Board.mix_up(edit self, a: Pin, b: Pin) {

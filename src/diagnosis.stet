@@ -18,13 +18,9 @@ pub fn diagnose(expected: Wiring, measured: Wiring) -> Diagnosis {
     }
   }
 
-  // A wire that seems damaged may be whole and in other pins, if a stray one has the same route.
-  stray_routes = Set.of(combined(unclear).measured.map(group => misplacement.route(group)))
-  dead = dead_connectors(expected, measured)
-  for (mismatch, damage) in damaged {
-    may_be_elsewhere = mismatch.expected.any(group => stray_routes.has(misplacement.route(group)))
-    may_be_unplugged = damage.pins().any(pin => dead.has(pin.connector))
-    if may_be_elsewhere or may_be_unplugged { unclear.push(mismatch) } else { faults.push(damage) }
+  doubted = doubted_damage(damaged, unclear, dead_connectors(expected, measured))
+  for index, (mismatch, damage) in damaged {
+    if doubted[index] { unclear.push(mismatch) } else { faults.push(damage) }
   }
 
   // What's unclear may have one cause, so one person looks at all of it.
@@ -37,6 +33,38 @@ pub fn diagnose(expected: Wiring, measured: Wiring) -> Diagnosis {
 fn has_anchors(mismatch: Mismatch, moves: Moves) -> Bool {
   out_of_place = Set.of(moves.values())
   mismatch.expected.all(group => group.any(pin => not out_of_place.has(pin)))
+}
+
+// Whether each part that seems damaged may not be. Its connector may be unplugged, or its wire may
+// be in other pins, if an unexplained group reaches the connectors of two of its ends. What was
+// measured in a doubted part is unexplained too, so one doubt can raise another.
+fn doubted_damage(
+  damaged: [(Mismatch, Fault)],
+  unclear: [Mismatch],
+  dead: Set<Text>,
+) -> List<Bool> {
+  var doubted = damaged.map(((_, damage)) => damage.pins().any(pin => dead.has(pin.connector)))
+  var unexplained = unclear.flat_map(mismatch => mismatch.measured)
+  for index, (mismatch, _) in damaged {
+    if doubted[index] { unexplained.extend(mismatch.measured) }
+  }
+
+  var routes_tried = Set<List<Text>>()
+  while unexplained.pop() is some(stray) {
+    route = misplacement.route(stray)
+    if not routes_tried.add(route) { continue }
+
+    reached = Set.of(route)
+    for index, (mismatch, _) in damaged {
+      if doubted[index] { continue }
+      if mismatch.expected.any(group => group.count(pin => reached.has(pin.connector)) >= 2) {
+        doubted[index] = true
+        unexplained.extend(mismatch.measured)
+      }
+    }
+  }
+
+  doubted
 }
 
 // The connectors that have several wires, all of them open. Those may just not have been plugged

@@ -70,6 +70,16 @@ test "a splice isn't called broken while one like it has turned up in other pins
   expect diagnose(design, groups("A.1 B.1, A.2 C.1, A.3 B.2 C.3, A.4 B.3")).faults.is_empty()
 }
 
+test "an open wire isn't called broken while it may be in the pins of a splice that's in doubt" {
+  design = groups("A.1 B.1, A.2 B.2 C.1")
+  expect diagnose(design, groups("A.2 B.2, A.3 B.3 C.2")).faults.is_empty()
+}
+
+test "an open wire isn't called broken while it may be in spare pins, and shorted there" {
+  design = groups("A.1 B.1, A.2 B.2 C.1")
+  expect diagnose(design, groups("A.2 B.2 C.1 A.3 B.3")).faults.is_empty()
+}
+
 test "a connector whose wires are all open may be unplugged, so they aren't called broken" {
   diagnosis = of_door("A.3 C.1, A.5 C.2, B.1")
   expect diagnosis.faults == [:broken(at("A.4 D.1"))]
@@ -77,22 +87,6 @@ test "a connector whose wires are all open may be unplugged, so they aren't call
 }
 
 // ## Against every way to misassemble a small harness
-
-// Where these faults say that each stray wire belongs.
-fn strays_of(faults: [Fault]) -> Moves {
-  var strays = Moves()
-  for fault in faults {
-    chain = match fault {
-      :swap(it) | :cycle(it) => it.pins + [it.pins[0]]
-      :shift(it) => copy it.pins
-      :broken(_) | :short(_) => panic("no wire is damaged")
-    }
-
-    for index in 1..chain.size { strays[chain[index - 1]] = chain[index] }
-  }
-
-  strays
-}
 
 fn has_lost_wire(assembly: Board) -> Bool {
   assembly.groups.any(group => group.all(end => assembly.places.get(end) != end))
@@ -112,24 +106,79 @@ test "misplaced wires are named exactly when one assembly is the simplest to mea
   )
 
   assemblies = board.every_assembly(groups(design), pins(spares))
-  for measured, alike in assemblies.group_by(assembly => assembly.measure()) {
-    fewest = alike.map(assembly => assembly.strays().size).min()
-    simplest = alike.filter(assembly => assembly.strays().size == fewest)
+  for measured, simplest in board.simplest_by_measurement(assemblies) {
     diagnosis = diagnose(groups(design), measured)
-    named = strays_of(diagnosis.faults)
+    named = simplest[0].defects_in(diagnosis.faults)
 
     // Whatever is named has to be so in each of them.
-    expect simplest.all(assembly => named.all((pin, home) => assembly.strays().get(pin) == home))
+    expect simplest.all(assembly => assembly.defects().has_all(named))
     if simplest.size == 1 and not has_lost_wire(simplest[0]) {
-      expect diagnosis.inspection is none and named == simplest[0].strays()
+      expect diagnosis.inspection is none and named == simplest[0].defects()
     } else {
       candidates = diagnosis.inspection?.candidates else []
       expect candidates.size == min(simplest.size, 2)
       for candidate in candidates {
         expect simplest.any(
-          assembly => assembly.strays() == strays_of(diagnosis.faults + candidate)
+          assembly => assembly.defects() == assembly.defects_in(diagnosis.faults + candidate)
         )
       }
     }
+  }
+}
+
+// ## Against every way to damage one as well
+
+// The cases that NOTES.md makes inspections even if they have one simplest explanation.
+fn needs_inspector(assembly: Board) -> Bool {
+  has_lost_wire(assembly)
+    or has_dead_connector(assembly)
+    or assembly.damage.any(defect => defect is :touch(a, b) and min(a.size, b.size) == 1)
+    or assembly.groups.any(group => has_several_troubles(assembly, group))
+}
+
+fn has_dead_connector(assembly: Board) -> Bool {
+  live = assembly.measure().flat_map(group => group.map(pin => pin.connector))
+  wired = assembly.groups.flat_map(group => group.map(pin => pin.connector))
+  wired.any(name => wired.count(other => other == name) >= 2 and not live.has(name))
+}
+
+fn has_several_troubles(assembly: Board, group: Group) -> Bool {
+  damage = assembly.damage.count(defect => match defect {
+    :open(end) => group.has(end)
+    :touch(first, second) => first.has(group[0]) or second.has(group[0])
+    :stray(_, _) => false
+  })
+
+  damage >= 2 or (damage == 1 and group.any(end => assembly.places.get(end) != end))
+}
+
+test "breaks, shorts and mixtures are named only if every simplest explanation has them" {
+  set_time_limit(120s)
+  (design, spares) = each(
+    ("A.1 B.1, A.2 B.2, A.3 C.1", "A.4"),
+    ("A.1 B.1, A.2 B.2, A.3 B.3", ""),
+    ("A.1 B.1, A.2 C.1, A.3 D.1, A.4 E.1", ""),
+    ("A.1 B.1, A.2 C.1, A.3 B.2 C.2", "B.3"),
+    ("A.1 B.1 C.1, A.2 B.2 C.2", "A.3"),
+    ("A.1 B.1 C.1 D.1, A.2 B.2, C.2 D.2", ""),
+    ("A.1 A.2 B.1, A.3 B.2", "A.4"),
+    ("A.1 B.1, A.2 B.2 C.1", "A.3 B.3 C.2"),
+    ("A.1 B.1 C.1, A.2 D.1 E.1", "A.3 B.3 C.2 D.2"),
+    ("A.1 B.1 C.1, A.2 D.1, B.2 D.2", "A.3 B.3 C.2"),
+    ("A.1 B.1, B.2 C.1, C.2 D.1, D.2 A.2", "A.3 C.3"),
+    ("A.1 B.1, C.1 D.1, A.2 B.2 C.2 D.2", "A.3 B.3"),
+    ("A.1 A.2, A.3 B.1, A.4 B.2", "A.5"),
+  )
+
+  boards = board.every_damaged_assembly(groups(design), pins(spares), most: 5)
+  for measured, simplest in board.simplest_by_measurement(boards) {
+    diagnosis = diagnose(groups(design), measured)
+    named = simplest[0].defects_in(diagnosis.faults)
+    expect simplest.all(assembly => assembly.defects().has_all(named))
+
+    is_certain = simplest.all(assembly => assembly.defects() == simplest[0].defects())
+      and not needs_inspector(simplest[0])
+    expect (diagnosis.inspection is none) == is_certain
+    if is_certain { expect named == simplest[0].defects() }
   }
 }
