@@ -76,6 +76,14 @@ pub fn Board.defects_in(self, faults: [Fault]) -> Set<Defect> {
   }))
 }
 
+// Whether these faults are all true, which a shift is only if its last pin is empty.
+pub fn Board.has_all(self, faults: [Fault]) -> Bool {
+  @defects().has_all(@defects_in(faults))
+    and not faults.any(
+      fault => fault is :shift(at) and @end_in(at.pins[at.pins.size - 1]) is not none
+    )
+}
+
 fn strays_along(pins: [Pin]) -> List<Defect> {
   List.filled_by(pins.size - 1, index => Defect.stray(pins[index], pins[index + 1]))
 }
@@ -133,6 +141,16 @@ pub fn simplest_by_measurement(boards: [Board]) -> Map<Wiring, List<Board>> {
 
 fn Board.complexity(self) -> (Bool, Int) { (not @damage.is_empty(), @damage.size + @strays().size) }
 
+// Whether a worker would find a wire to take out, and an empty pin to put it in.
+pub fn Board.allows(self, action: Action) -> Bool {
+  match action {
+    :pull(at) => @end_in(at.pin) is not none
+    :move(move) => @end_in(move.from) is not none and @end_in(move.to) is none
+    :insert(at) => @end_in(at.pin) is none
+    :replace(_) | :separate(_) | :inspect => true
+  }
+}
+
 // Does what a worker would, and panics if that's physically impossible.
 pub fn Board.perform(edit self, action: Action) {
   match action {
@@ -149,7 +167,7 @@ pub fn Board.perform(edit self, action: Action) {
       @push(end, at.pin)
     }
     :replace(at) => @replace(at.pins)
-    :separate(between) => @mend(touching(between.groups.0, between.groups.1))
+    :separate(between) => @separate(between.groups.0 + between.groups.1)
     :inspect => {}
   }
 }
@@ -173,13 +191,23 @@ fn Board.push(edit self, end: Pin, pin: Pin) {
 // The old wire is taken out wherever it is, and any other that's in the way is cut off.
 fn Board.replace(edit self, pins: [Pin]) {
   for pin in pins { @cut(pin) }
-  for pin in pins {
-    @push(pin, pin)
-    @mend(:open(pin))
-  }
+  for pin in pins { @push(pin, pin) }
+  new = Set.of(pins)
+  @damage.retain(defect => match defect {
+    :open(end) => not new.has(end)
+    :touch(first, second) => new != Set.of(first) and new != Set.of(second)
+    :stray(_, _) => true
+  })
 }
 
-fn Board.mend(edit self, mended: Defect) { @damage.retain(defect => defect != mended) }
+// Insulates whichever wires are in these pins from each other.
+fn Board.separate(edit self, pins: [Pin]) {
+  ends = pins.map(pin => @end_in(pin) else pin)
+  @damage.retain(defect => {
+    :touch(first, second) = defect else return true
+    not (first.any(end => ends.has(end)) and second.any(end => ends.has(end)))
+  })
+}
 
 // Cuts off the end that's in this pin, which leaves the pin empty.
 pub fn Board.cut(edit self, pin: Pin) {

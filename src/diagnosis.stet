@@ -1,31 +1,47 @@
 // Works out what's wrong with a harness from a full test.
 import graph
-import ./fault { AtPins, Between, Fault, Inspection, Mismatch }
+import ./doubts
+import ./fault { AtPins, Between, Explained, Fault, Inspection, Mismatch }
 import ./misplacement { Moves }
 import ./wiring { Group, Wiring }
 
 pub data Diagnosis { faults: List<Fault> = [], inspection: Inspection? = none }
 
 pub fn diagnose(expected: Wiring, measured: Wiring) -> Diagnosis {
-  var faults = List<Fault>(), damaged = List<(Mismatch, Fault)>(), unclear = List<Mismatch>()
+  var misplaced = List<Explained>(), damaged = List<Explained>(), unclear = List<Mismatch>()
   for mismatch in separate_mismatches(in_order(expected), in_order(measured)) {
     if misplacement.simplest(mismatch) is :one(moves) and has_anchors(mismatch, moves) {
-      faults.append(misplacement.as_faults(moves))
+      misplaced.push(Explained { mismatch, faults: misplacement.as_faults(moves) })
     } else if (as_break(mismatch) else as_short(mismatch)) is some(damage) {
-      damaged.push((mismatch, damage))
+      damaged.push(Explained { mismatch, faults: [damage] })
     } else {
       unclear.push(mismatch)
     }
   }
 
-  doubted = doubted_damage(damaged, unclear, dead_connectors(expected, measured))
-  for index, (mismatch, damage) in damaged {
-    if doubted[index] { unclear.push(mismatch) } else { faults.push(damage) }
-  }
+  doubted =
+    doubts.about_damage(damaged, combined(unclear), doubts.dead_connectors(expected, measured))
+  damage = unless_doubted(damaged, doubted, edit unclear)
+  blocked = doubts.about_shifts(misplaced, combined(unclear))
+  faults = unless_doubted(misplaced, blocked, edit unclear) + damage
 
   // What's unclear may have one cause, so one person looks at all of it.
   if unclear.is_empty() { return Diagnosis { faults } }
   Diagnosis { faults, inspection: inspection_of(combined(unclear)) }
+}
+
+// Returns the faults of the parts that aren't doubted, and adds the other parts to `unclear`.
+fn unless_doubted(
+  parts: [Explained],
+  doubted: [Bool],
+  edit unclear: List<Mismatch>,
+) -> List<Fault> {
+  var faults = List<Fault>()
+  for index, part in parts {
+    if doubted[index] { unclear.push(part.mismatch) } else { faults.extend(part.faults) }
+  }
+
+  faults
 }
 
 // A wire is known by an end that's where it belongs. One that has none could be any wire that has
@@ -33,50 +49,6 @@ pub fn diagnose(expected: Wiring, measured: Wiring) -> Diagnosis {
 fn has_anchors(mismatch: Mismatch, moves: Moves) -> Bool {
   out_of_place = Set.of(moves.values())
   mismatch.expected.all(group => group.any(pin => not out_of_place.has(pin)))
-}
-
-// Whether each part that seems damaged may not be. Its connector may be unplugged, or its wire may
-// be in other pins, if an unexplained group reaches the connectors of two of its ends. What was
-// measured in a doubted part is unexplained too, so one doubt can raise another.
-fn doubted_damage(
-  damaged: [(Mismatch, Fault)],
-  unclear: [Mismatch],
-  dead: Set<Text>,
-) -> List<Bool> {
-  var doubted = damaged.map(((_, damage)) => damage.pins().any(pin => dead.has(pin.connector)))
-  var unexplained = unclear.flat_map(mismatch => mismatch.measured)
-  for index, (mismatch, _) in damaged {
-    if doubted[index] { unexplained.extend(mismatch.measured) }
-  }
-
-  var routes_tried = Set<List<Text>>()
-  while unexplained.pop() is some(stray) {
-    route = misplacement.route(stray)
-    if not routes_tried.add(route) { continue }
-
-    reached = Set.of(route)
-    for index, (mismatch, _) in damaged {
-      if doubted[index] { continue }
-      if mismatch.expected.any(group => group.count(pin => reached.has(pin.connector)) >= 2) {
-        doubted[index] = true
-        unexplained.extend(mismatch.measured)
-      }
-    }
-  }
-
-  doubted
-}
-
-// The connectors that have several wires, all of them open. Those may just not have been plugged
-// into the bench.
-fn dead_connectors(expected: [Group], measured: [Group]) -> Set<Text> {
-  live = Set.of(wiring.pins_in(measured.filter(group => group.size >= 2)).map(pin => pin.connector))
-  wired = wiring.pins_in(expected).group_by(pin => pin.connector)
-  Set.of(wired.filter_map((name, pins) => if pins.size >= 2 and not live.has(name) {
-    name
-  } else {
-    none
-  }))
 }
 
 fn inspection_of(take mismatch: Mismatch) -> Inspection {

@@ -80,6 +80,16 @@ test "an open wire isn't called broken while it may be in spare pins, and shorte
   expect diagnose(design, groups("A.2 B.2 C.1 A.3 B.3")).faults.is_empty()
 }
 
+test "a shift is inspected while a dead wire that has lost its pin may be in the way" {
+  // The wire for A.2 may be in A.3, or in A.1, where the wire in A.6 belongs.
+  diagnosis = of_door("A.6 B.1, A.2 C.1, A.4 D.1, A.5 B.3 C.2")
+  expect diagnosis.faults.is_empty()
+  expect diagnosis.inspection?.mismatch.measured == groups("A.2 C.1, A.6 B.1")
+
+  // No wire has gone dead in D.
+  expect of_door("A.1 B.1, A.2 C.1, A.4 D.2, A.5 B.3 C.2").faults == [:shift(at("D.2 D.1"))]
+}
+
 test "a connector whose wires are all open may be unplugged, so they aren't called broken" {
   diagnosis = of_door("A.3 C.1, A.5 C.2, B.1")
   expect diagnosis.faults == [:broken(at("A.4 D.1"))]
@@ -111,7 +121,7 @@ test "misplaced wires are named exactly when one assembly is the simplest to mea
     named = simplest[0].defects_in(diagnosis.faults)
 
     // Whatever is named has to be so in each of them.
-    expect simplest.all(assembly => assembly.defects().has_all(named))
+    expect simplest.all(assembly => assembly.has_all(diagnosis.faults))
     if simplest.size == 1 and not has_lost_wire(simplest[0]) {
       expect diagnosis.inspection is none and named == simplest[0].defects()
     } else {
@@ -174,7 +184,7 @@ test "breaks, shorts and mixtures are named only if every simplest explanation h
   for measured, simplest in board.simplest_by_measurement(boards) {
     diagnosis = diagnose(groups(design), measured)
     named = simplest[0].defects_in(diagnosis.faults)
-    expect simplest.all(assembly => assembly.defects().has_all(named))
+    expect simplest.all(assembly => assembly.has_all(diagnosis.faults))
 
     is_certain = simplest.all(assembly => assembly.defects() == simplest[0].defects())
       and not needs_inspector(simplest[0])

@@ -36,6 +36,9 @@ pub fn Fault.pins(self) -> List<Pin> {
 // Some of a design's groups, and the groups that a bench found in their place.
 pub data Mismatch { expected: List<Group> = [], measured: List<Group> = [] }
 
+// A mismatch, and the faults that explain it.
+pub data Explained { mismatch: Mismatch, faults: List<Fault> }
+
 // A mismatch that a person has to look at. `candidates` has up to two ways in which misplaced wires
 // would explain it, as hints. There may be others.
 pub data Inspection { mismatch: Mismatch, candidates: List<List<Fault>> }

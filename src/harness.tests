@@ -1,67 +1,187 @@
 // Takes a model harness through mishaps, tests and repairs, and compares what was done to it with
 // what the Harness says.
 import ./board { Board }
-import ./plant { door }
+import ./inspector
+import ./notation { groups, pins }
+import ./plant { door_groups }
 import ./report { Full }
-
-type Limit = Int where 0 <= it <= 3
-type End = Int where 0 <= it < 11  // one of the door's wired pins
-type Event = mix_up(End, End) | cut(End) | run_test | do_step | do_all_steps
+import ./roles { Skill }
+import ./wiring { Group, Name, Pin, PinNumber }
 
 const now = Moment.epoch()
 
-type Life { harness: Harness, physical: Board, last_test_matched: Bool = false }
+// A `hasty` inspector takes the first hint, or else finds nothing.
+type Inspector = careful | hasty
 
-fn Life.run_test(edit self, intended: Design) {
-  if @harness.rework.is_under_way() { return }
-  groups = @physical.measure()
-  found = diagnosis.diagnose(intended.groups, groups)
-  _ = @harness.record_test(intended, :full(Full { groups }), found, now)
-  @last_test_matched = groups == intended.groups
+type Life {
+  intended: Design,
+  harness: Harness,
+  physical: Board,
+  last_test_matched: Bool = false,
+  is_as_diagnosed: Bool = true,  // whether it has the faults that a test or a hint named
+}
+
+fn Life.new(physical: Board, reinsertion_limit: Size) -> Life {
+  connectors =
+    Map.of(physical.groups.flat_map(group => group), pin => (Name(pin.connector), PinNumber(9)))
+  intended = Design { connectors, groups: physical.groups, reinsertion_limit }
+  Life { intended, harness: Harness("any", intended, now), physical }
+}
+
+fn Life.run_test(edit self) {
+  if @harness.rework.is_under_way() or @harness.status == :scrapped { return }
+  measured = @physical.measure()
+  found = diagnosis.diagnose(@intended.groups, measured)
+  _ = @harness.record_test(@intended, :full(Full { groups: measured }), found, now)
+  @last_test_matched = measured == @intended.groups
+  @is_as_diagnosed = @physical.has_all(found.faults)
   expect @last_test_matched or @harness.status is :in_rework | :held
 }
 
-// The inspector takes the first hint, or else finds nothing.
-fn Life.do_step(edit self) {
+fn Life.do_step(edit self, by: Inspector) {
   step = @harness.rework.steps.first() else return
-  found: List<Fault>? = match @harness.rework.jobs[step.job] {
-    :repair(_) => none
-    :inspection(it) => it.candidates.first() else []
+
+  // A bench can't see a dead wire that's in the way of a shift. Nothing else scraps a harness here.
+  if not @physical.allows(step.action) {
+    expect @harness.rework.jobs[step.job] is :repair(:shift(_)) and not @is_as_diagnosed
+    return @harness.scrap(now)
   }
 
-  worker = Worker { id: "wen", name: "wen", skills: [:inspect, :repin, :rewire] }
+  found: List<Fault>? = match (@harness.rework.jobs[step.job], by) {
+    (:repair(_), _) => none
+    (:inspection(it), :careful) => inspector.findings(@physical, it.mismatch)
+    (:inspection(it), :hasty) => it.candidates.first() else []
+  }
+
+  if by == :hasty and found is some(faults) and not @physical.has_all(faults) {
+    @is_as_diagnosed = false
+  }
+
+  worker = Worker { id: "wen", name: "wen", skills: copy Skill.all }
   @harness.claim_step(step.number, worker, now)
   @physical.perform(step.action)
   _ = @harness.finish_step(step.number, worker, found, now)
+}
+
+fn Life.do_all_steps(edit self, by: Inspector) {
+  while not @harness.rework.steps.is_empty() { @do_step(by) }
+}
+
+// Tests and repairs the harness until it needs no more work, and returns how often it was repaired.
+fn Life.see_through(edit self) -> Int {
+  for repairs in 0..10 {
+    @run_test()
+    if @harness.status != :in_rework { return repairs }
+    @do_all_steps(:careful)
+  }
+
+  panic("the harness keeps coming back")
+}
+
+// ## Every small harness
+
+test "a harness passes after one repair, if nothing simpler explains its test" {
+  set_time_limit(120s)
+  (design, spares) = each(
+    ("A.1 B.1, A.2 B.2, A.3 C.1", "A.4"),
+    ("A.1 B.1, A.2 C.1, A.3 B.2 C.2", "B.3"),
+    ("A.1 B.1, A.2 B.2 C.1", "A.3 B.3 C.2"),
+    ("A.1 B.1 C.1 D.1, A.2 B.2 C.2 D.2", "A.3"),
+    ("A.1 A.2 B.1, A.3 A.4", "A.5"),
+  )
+
+  boards = board.every_damaged_assembly(groups(design), pins(spares), most: 4)
+  for _, simplest in board.simplest_by_measurement(boards) {
+    for physical in simplest {
+      // A wire that's both misplaced and broken is moved, and then replaced.
+      var life = Life(physical, reinsertion_limit: 2)
+      expect life.see_through() <= 1 and life.harness.status == :passed
+      expect life.physical.defects().is_empty()
+    }
+  }
+
+  // The others may have faults that show only once the first are mended.
+  for physical in boards {
+    var life = Life(physical, reinsertion_limit: 9)
+    expect life.see_through() <= 3 and life.harness.status is :passed | :scrapped
+  }
+}
+
+// ## Random lives
+
+table Layout | groups: Str                                 | spares: Str {
+  door       | door_groups                                 | "A.6 B.4 D.2"
+  ribbon     | "A.1 B.1, A.2 B.2, A.3 B.3, A.4 B.4"        | "A.5 B.5"
+  fan        | "A.1 B.1, A.2 C.1, A.3 D.1, A.4 E.1"        | "A.5 A.6"
+  splices    | "A.1 B.1 C.1 D.1, A.2 B.2 C.2 D.2, A.3 B.3" | "C.3"
+  jumpers    | "A.1 A.2, A.3 A.4 B.1, A.5 B.2"             | "A.6 B.3"
+}
+
+type Limit = Int where 0 <= it <= 3
+type Choice = Int where 0 <= it < 14  // The door has the most pins.
+type Mishap = mix_up(Choice, Choice) | cut(Choice) | snap(Choice) | chafe(Choice, Choice)
+type Event = suffer(Mishap) | run_test | do_step(Inspector) | do_all_steps(Inspector)
+
+fn Layout.assemble(self) -> Board {
+  Board {
+    groups: groups(@groups),
+    places: Map.of(pins(@groups.replace(",", "")), end => (end, end)),
+  }
+}
+
+fn pick<T: Copy>(items: [T], choice: Choice) -> T { items[choice % items.size] }
+
+fn suffer(edit physical: Board, mishap: Mishap, spares: [Pin]) {
+  ends = physical.groups.flat_map(group => group)
+  match mishap {
+    :mix_up(a, b) => {
+      first = pick(ends + spares, a)
+      neighbors = (ends + spares).filter(pin => pin.connector == first.connector)
+      physical.mix_up(first, pick(neighbors, b))
+    }
+    :cut(a) => physical.cut(pick(ends + spares, a))
+    :snap(a) => _ = physical.damage.push_unique(:open(pick(ends, a)))
+    :chafe(a, b) => {
+      first = pick(physical.groups, a)
+      others: List<Group> =
+        physical.groups.filter(group => group != first) + spares.map(pin => copy [pin][..])
+      physical.damage.push_unique(board.touching(first, pick(others, b)))
+    }
+  }
 }
 
 test "a harness passes only when it's right, and no pin is pushed past the limit" (
   limit: Limit,
   events: List<Event>,
 ) {
-  intended = door(limit)
-  ends = intended.groups.flat_map(group => group)
-  var life = Life {
-    harness: Harness("door", intended, now),
-    physical: Board { groups: intended.groups, places: Map.of(ends, end => (end, end)) },
-  }
-
-  for event in events {
-    is_left_alone = life.harness.rework.steps.is_empty()
-    match event {
-      :mix_up(a, b) => if is_left_alone and ends[a].connector == ends[b].connector {
-        life.physical.mix_up(ends[a], ends[b])
+  for layout in Layout.all {
+    var life = Life(layout.assemble(), limit)
+    for event in events {
+      match event {
+        :suffer(mishap) => if life.harness.rework.steps.is_empty() {
+          suffer(edit life.physical, mishap, pins(layout.spares))
+        }
+        :run_test => life.run_test()
+        :do_step(by) => life.do_step(by)
+        :do_all_steps(by) => life.do_all_steps(by)
       }
-      :cut(end) => if is_left_alone { life.physical.cut(ends[end]) }
-      :run_test => life.run_test(intended)
-      :do_step => life.do_step()
-      :do_all_steps => while not life.harness.rework.steps.is_empty() { life.do_step() }
-    }
 
-    expect (life.harness.status == :passed) == life.last_test_matched
-    for pin in ends {
-      pushes = life.physical.pushed.count(pushed => pushed == pin)
-      expect pushes <= limit and pushes == (life.harness.rework.reinsertions.get(pin) else 0)
+      expect (life.harness.status == :passed) == life.last_test_matched
+      for pin in life.intended.groups.flat_map(group => group) + pins(layout.spares) {
+        pushes = life.physical.pushed.count(pushed => pushed == pin)
+        expect pushes <= limit and pushes == (life.harness.rework.reinsertions.get(pin) else 0)
+      }
+    }
+  }
+}
+
+test "whatever happens to a harness, it passes once it's repaired" (accidents: List<List<Mishap>>) {
+  for layout in Layout.all {
+    var life = Life(layout.assemble(), reinsertion_limit: 1_000_000)
+    for mishaps in accidents {
+      for mishap in mishaps { suffer(edit life.physical, mishap, pins(layout.spares)) }
+      _ = life.see_through()
+      expect life.harness.status is :passed | :scrapped
     }
   }
 }
