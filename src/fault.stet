@@ -26,7 +26,28 @@ pub fn Fault.kind(self) -> Kind {
   }
 }
 
+pub spec fn Fault.names(self, pin: Pin) -> Bool {
+  match self {
+    :swap(at) | :cycle(at) | :shift(at) | :broken(at) => at.pins.has(pin)
+    :short(between) => between.groups.0.has(pin) or between.groups.1.has(pin)
+  }
+}
+
+pub spec fn is_named(faults: [Fault], kind: Kind, pin: Pin) -> Bool {
+  any fault in faults { fault.kind() == kind and fault.names(pin) }
+}
+
+// A swap, a cycle or a shift has at least two pins, and none twice.
+pub spec fn Fault.is_well_formed(self) -> Bool {
+  match self {
+    :swap(at) | :cycle(at) | :shift(at) => at.pins.size >= 2 and at.pins.all_distinct(pin => pin)
+    :broken(_) | :short(_) => true
+  }
+}
+
 pub fn Fault.pins(self) -> List<Pin> {
+  claim every pin: Pin { result.has(pin) == @names(pin) }
+
   match self {
     :swap(at) | :cycle(at) | :shift(at) | :broken(at) => at.pins
     :short(between) => between.groups.0 + between.groups.1
