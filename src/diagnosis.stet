@@ -7,6 +7,8 @@ import ./wiring { Group, Wiring }
 
 pub data Diagnosis { faults: List<Fault> = [], inspection: Inspection? = none }
 
+pub spec fn Diagnosis.is_empty(self) -> Bool { @faults.is_empty() and @inspection is none }
+
 pub fn diagnose(expected: Wiring, measured: Wiring) -> Diagnosis {
   var misplaced = List<Explained>(), damaged = List<Explained>(), unclear = List<Mismatch>()
   for mismatch in separate_mismatches(in_order(expected), in_order(measured)) {

@@ -45,6 +45,34 @@ pub spec fn Fault.is_well_formed(self) -> Bool {
   }
 }
 
+// Whether no wire that `later` moves is disturbed by repairing `earlier` first.
+pub spec fn can_follow(earlier: [Fault], later: Fault) -> Bool {
+  later.kind() != :misplaced or every fault in earlier {
+    every pin: Pin { not (fault.names(pin) and later.names(pin)) }
+  }
+}
+
+// Whether these can be repaired one after another.
+pub spec fn are_workable(faults: [Fault]) -> Bool {
+  every index, fault in faults {
+    fault.is_well_formed() and can_follow(faults[..index], fault)
+  }
+}
+
+pub spec fn are_apart(faults: [Fault]) -> Bool {
+  every i, first in faults {
+    every j, second in faults {
+      i == j or every pin: Pin { not (first.names(pin) and second.names(pin)) }
+    }
+  }
+}
+
+pub fn share_no_pin(faults: [Fault]) -> Bool {
+  claim if result { are_apart(faults) }
+
+  wiring.has_no_repeats(faults.map(fault => fault.pins()))
+}
+
 pub fn Fault.pins(self) -> List<Pin> {
   claim every pin: Pin { result.has(pin) == @names(pin) }
 
@@ -56,6 +84,22 @@ pub fn Fault.pins(self) -> List<Pin> {
 
 // Some of a design's groups, and the groups that a bench found in their place.
 pub data Mismatch { expected: List<Group> = [], measured: List<Group> = [] }
+
+pub spec fn Mismatch.has(self, pin: Pin) -> Bool {
+  wiring.has_pin(@expected, pin) or wiring.has_pin(@measured, pin)
+}
+
+pub spec fn Fault.is_within(self, mismatch: Mismatch) -> Bool {
+  every pin: Pin {
+    if @names(pin) { mismatch.has(pin) }
+  }
+}
+
+pub spec fn Fault.is_outside(self, mismatch: Mismatch) -> Bool {
+  every pin: Pin {
+    if @names(pin) { not mismatch.has(pin) }
+  }
+}
 
 // A mismatch, and the faults that explain it.
 pub data Explained { mismatch: Mismatch, faults: List<Fault> }

@@ -1,11 +1,20 @@
 // Checks that the faults an inspector reports can be turned into steps. Whether they're true is for
 // the next test to say.
 import error
-import ./fault { Fault, Mismatch }
+import ./fault { Fault, Mismatch, are_workable, share_no_pin }
 import ./wiring { Group, Pin }
 
 // Returns the faults in the order to repair them, or fails with 400.
 pub fn accept(inspected: Mismatch, faults: [Fault]) -> List<Fault> {
+  claim if succeeds { are_workable(result) }
+  claim if succeeds {
+    every fault: Fault { result.has(fault) == faults.has(fault) }
+  }
+
+  claim if succeeds {
+    every fault in faults { fault.is_within(inspected) }
+  }
+
   scope = Scope {
     expected: inspected.expected,
     homes: wiring.group_indexes(inspected.expected),
@@ -28,14 +37,17 @@ pub fn accept(inspected: Mismatch, faults: [Fault]) -> List<Fault> {
   misplaced + breaks + shorts
 }
 
-fn share_no_pin(faults: [Fault]) -> Bool {
-  wiring.has_no_repeats(faults.map(fault => fault.pins()))
-}
-
 // The part of a harness that an inspection is about.
 type Scope { expected: List<Group>, homes: Map<Pin, Size>, connected: Set<Pin> }
 
 fn Scope.check(self, fault: Fault) {
+  claim if succeeds { fault.is_well_formed() }
+  claim if succeeds {
+    every pin: Pin {
+      if fault.names(pin) { @homes.has(pin) or @connected.has(pin) }
+    }
+  }
+
   pins = fault.pins()
   error.check(Set.of(pins).size == pins.size, "has a pin twice")
   error.check(

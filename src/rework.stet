@@ -1,8 +1,11 @@
 // A harness's repair jobs, and the wear that repairs have put on its pins.
+part proofs/rework
+
 import error
 import server/store
+import ./assembly { mends }
 import ./diagnosis { Diagnosis }
-import ./fault { Fault, Inspection }
+import ./fault { Fault, Inspection, Mismatch, are_workable, can_follow }
 import ./findings
 import ./repair { Action }
 import ./roles { Skill }
@@ -10,7 +13,20 @@ import ./wiring { Pin }
 
 pub type Job = repair(Fault) | inspection(Inspection)
 
+spec fn faults_of(jobs: [Job]) -> [Fault] {
+  last = jobs.last() else return []
+  earlier = faults_of(jobs[..jobs.size - 1])
+  if last is :repair(fault) { earlier + [fault] } else { earlier }
+}
+
 fn Job.actions(self) -> List<Action> {
+  claim if self is :repair(fault) and fault.is_well_formed() {
+    not result.is_empty() and mends(result, [fault])
+  }
+
+  claim if self is :inspection(_) { result == [:inspect] and mends(result, []) }
+
+  proof assembly.looking_changes_nothing()
   match self {
     :repair(fault) => repair.actions_for(fault)
     :inspection(_) => [:inspect]
@@ -19,18 +35,42 @@ fn Job.actions(self) -> List<Action> {
 
 // The jobs for what a worker says that they found in a step of this one.
 fn Job.follow_up(self, found: List<Fault>?) -> List<Job> {
+  claim if succeeds and found is none { result.is_empty() }
+  claim if succeeds and found is some(reported) {
+    are_workable(faults_of(result))
+      and every fault: Fault { faults_of(result).has(fault) == reported.has(fault) }
+  }
+
+  claim if succeeds and found is some(reported) {
+    self is :inspection(it) and every fault in reported { fault.is_within(it.mismatch) }
+  }
+
   :inspection(inspection) = self else {
     if found is none { return [] }
     fail error.conflict("this step isn't an inspection", code: "not_an_inspection")
   }
 
   faults = found else fail error.conflict("send this inspection's findings", code: "needs_findings")
-  findings.accept(inspection.mismatch, faults).map(fault => Job.repair(fault))
+  repairs_of(findings.accept(inspection.mismatch, faults))
+}
+
+fn repairs_of(faults: [Fault]) -> List<Job> {
+  claim result.size == faults.size and faults_of(result) == faults
+
+  jobs = faults.map(fault => Job.repair(fault))
+  prove every count in 0..=jobs.size { faults_of(jobs[..count]) == faults[..count] }
+  jobs
 }
 
 // A harness never uses a `number` twice, so a request about a withdrawn step can't reach a new one.
 // `job` is an index in `Rework.jobs`.
 pub data Step { number: Int, job: Size, action: Action }
+
+pub spec fn actions_of(steps: [Step]) -> [Action] { steps.map(step => step.action) }
+
+spec fn inspects_at(steps: [Step], index: Int, job: Int) -> Bool {
+  steps.get(index) is some(step) and step.action == :inspect and step.job == job
+}
 
 pub data Worker { id: Text, name: Text, skills: List<Skill> }
 pub data Holder { id: Text, name: Text, since: Moment }
@@ -85,8 +125,28 @@ pub fn Rework.cancel(edit self) {
 // Replaces the jobs with those for a new test. An inspection comes first, since it may show that
 // the harness can't be repaired.
 pub fn Rework.start(edit self, found: Diagnosis) {
-  var jobs = found.faults.map(fault => Job.repair(fault))
-  if found.inspection is some(inspection) { jobs.insert(0, :inspection(inspection)) }
+  claim faults_of(@jobs) == found.faults
+  claim if found.inspection is some(inspection) { @jobs.first() == Job.inspection(inspection) }
+
+  // Unless the harness is held, its steps mend the faults, and any job gives it a step.
+  claim if are_workable(found.faults) and @worn_pins.is_empty() {
+    mends(actions_of(@steps), found.faults) and @steps.is_empty() == found.is_empty()
+  }
+
+  // An inspection is the first step, and leaves all of the repairs waiting.
+  claim if are_workable(found.faults) and @worn_pins.is_empty() and found.inspection is not none {
+    inspects_at(@steps, 0, job: 0) and mends(actions_of(@steps[1..]), found.faults)
+  } by {
+    prove actions_of(@steps) == [Action.inspect] + actions_of(@steps[1..])
+    assembly.looking_can_be_skipped(actions_of(@steps[1..]), found.faults)
+  }
+
+  var jobs = repairs_of(found.faults)
+  if found.inspection is some(inspection) {
+    proof inspection_has_no_faults(inspection, jobs)
+    jobs.insert(0, :inspection(inspection))
+  }
+
   @cancel()
   @add_jobs(jobs)
 }
@@ -94,11 +154,43 @@ pub fn Rework.start(edit self, found: Diagnosis) {
 // If one pin would go past the limit then the harness can't pass, so it's left with no steps at
 // all.
 fn Rework.add_jobs(edit self, jobs: [Job]) {
+  claim @jobs == old @jobs + jobs
+  claim if are_workable(faults_of(jobs)) and @worn_pins.is_empty() {
+    adds_steps_for(jobs, old @steps, @steps)
+  }
+
+  claim if jobs.first() is some(:inspection(_)) and @worn_pins.is_empty() {
+    inspects_at(@steps, (old @steps).size, job: (old @jobs).size)
+  }
+
   var steps = copy @steps
-  for job in jobs {
-    for action in job.actions() {
+  proof assembly.looking_changes_nothing()
+  for done, job in jobs {
+    invariant @jobs == old @jobs + jobs[..done]
+    invariant if done == 0 {
+      steps == old @steps
+    } else if jobs[0] is :inspection(_) {
+      inspects_at(steps, (old @steps).size, job: (old @jobs).size)
+    }
+
+    invariant if are_workable(faults_of(jobs)) { adds_steps_for(jobs[..done], old @steps, steps) }
+
+    spec earlier = steps
+    actions = job.actions()
+    for issued, action in actions {
+      invariant every index in earlier.size..steps.size { steps[index].job == @jobs.size }
+      invariant earlier.is_prefix_of(steps)
+        and actions_of(steps[earlier.size..]) == actions[..issued]
+
       @steps_issued += 1
       steps.push(Step { number: @steps_issued, job: @jobs.size, action })
+    }
+
+    prove if are_workable(faults_of(jobs)) {
+      adds_steps_for(jobs[..done + 1], old @steps, steps)
+    } by {
+      first_jobs_are_workable(jobs, done + 1)
+      one_more_job(jobs[..done + 1], old @steps, earlier, steps, actions)
     }
 
     @jobs.push(job)
@@ -180,6 +272,18 @@ pub fn Rework.finish_step(edit self, number: Int, worker: Worker, found: List<Fa
     }
   }
 
+  claim if succeeds and found is none { @steps == (old @steps)[1..] }
+
+  // Whatever findings are accepted, the steps mend those as well as the faults that were waiting.
+  claim if succeeds and found is some(reported) and @worn_pins.is_empty() {
+    (old @jobs)[(old @steps)[0].job] is :inspection(it) and every waiting: List<Fault> {
+      if mends(actions_of((old @steps)[1..]), waiting)
+          and every fault in waiting { fault.is_outside(it.mismatch) } {
+        mends(actions_of(@steps), waiting + reported)
+      }
+    }
+  }
+
   step = @next_step(number)
   @check_holder(worker.id)
   check_qualified(worker, step)  // They may have lost the skill since they claimed it.
@@ -189,7 +293,15 @@ pub fn Rework.finish_step(edit self, number: Int, worker: Worker, found: List<Fa
   _ = @steps.remove(0)
   @holder = none
   @is_job_half_done = @steps.first()?.job == step.job
+  prove @steps == (old @steps)[1..]
+  proof assembly.looking_changes_nothing()
   if not new_jobs.is_empty() { @add_jobs(new_jobs) }
+  proof {
+    if found is some(reported) and @worn_pins.is_empty() and @jobs[step.job] is :inspection(it) {
+      findings_are_mended_too(it.mismatch, reported, new_jobs, (old @steps)[1..], @steps)
+    }
+  }
+
   step.action
 }
 

@@ -32,7 +32,15 @@ pub Pin is FromText {
 // Pins that are all connected to each other, by a wire or through a splice.
 pub type Group = List<Pin>
 
-pub fn pins_in(groups: [Group]) -> List<Pin> { groups.flat_map(group => group) }
+pub spec fn has_pin(groups: [Group], pin: Pin) -> Bool {
+  any group in groups { group.has(pin) }
+}
+
+pub fn pins_in(groups: [Group]) -> List<Pin> {
+  claim every pin: Pin { result.has(pin) == has_pin(groups, pin) }
+
+  groups.flat_map(group => group)
+}
 
 pub fn without(pins: [Pin], unwanted: [Pin]) -> List<Pin> {
   left_out = Set.of(unwanted)

@@ -1,4 +1,4 @@
-// Why each kind of fault's steps mend it.
+// Why each kind of fault's steps mend it, and why jobs that follow each other don't interfere.
 part of assembly
 
 proof fn after_both(start: Assembly, first: [Action], second: [Action]) {
@@ -83,4 +83,114 @@ pub proof fn cycle_is_mended(fault: Fault, pins: [Pin], actions: [Action]) {
 pub proof fn damage_is_mended(fault: Fault) {
   claim if fault is :broken(at) { mends([:replace(at)], [fault]) }
   claim if fault is :short(between) { mends([:separate(between)], [fault]) }
+}
+
+pub proof fn looking_changes_nothing() { claim mends([], []) and mends([:inspect], []) }
+
+pub proof fn looking_can_be_skipped(actions: [Action], faults: [Fault]) {
+  require mends([Action.inspect] + actions, faults)
+  claim mends(actions, faults)
+
+  prove every before: Assembly {
+    identical(before.after_all([Action.inspect] + actions), before.after_all(actions))
+  } by {
+    after_both(before, [:inspect], actions)
+  }
+}
+
+pub proof fn order_is_ignored(actions: [Action], faults: [Fault], reordered: [Fault]) {
+  require mends(actions, faults)
+  require every fault in faults { reordered.has(fault) },
+    every fault in reordered { faults.has(fault) }
+  claim mends(actions, reordered)
+
+  prove every pin: Pin {
+    is_refitted(faults, pin) == is_refitted(reordered, pin)
+      and is_named(faults, :misplaced, pin) == is_named(reordered, :misplaced, pin)
+      and is_named(faults, :broken, pin) == is_named(reordered, :broken, pin)
+  }
+
+  prove every before: Assembly {
+    if before.has_faults(reordered) {
+      before.after_all(actions) is some(after) and are_mended(reordered, before, after)
+    }
+  } by {
+    prove before.has_faults(faults)
+  }
+}
+
+pub proof fn one_after_another(
+  first: [Action],
+  earlier: [Fault],
+  second: [Action],
+  later: [Fault],
+) {
+  require mends(first, earlier), mends(second, later)
+  require every fault in later { can_follow(earlier, fault) }
+  claim mends(first + second, earlier + later)
+
+  prove every before: Assembly {
+    if before.has_faults(earlier + later) {
+      before.after_all(first + second) is some(after) and are_mended(earlier + later, before, after)
+    }
+  } by {
+    has_earlier_faults(before, earlier, later)
+    after_both(before, first, second)
+    if before.after_all(first) is some(middle) {
+      keeps_later_faults(before, middle, earlier, later)
+      if middle.after_all(second) is some(end) {
+        both_are_mended(before, middle, end, earlier, later)
+      }
+    }
+  }
+}
+
+proof fn named_in_either(earlier: [Fault], later: [Fault]) {
+  claim every pin: Pin {
+    is_refitted(earlier + later, pin) == (is_refitted(earlier, pin) or is_refitted(later, pin))
+  }
+
+  claim every pin: Pin {
+    every kind: Kind {
+      is_named(earlier + later, kind, pin)
+        == (is_named(earlier, kind, pin) or is_named(later, kind, pin))
+    }
+  }
+}
+
+proof fn has_earlier_faults(before: Assembly, earlier: [Fault], later: [Fault]) {
+  require before.has_faults(earlier + later), every fault in later { can_follow(earlier, fault) }
+  claim before.has_faults(earlier)
+
+  named_in_either(earlier, later)
+}
+
+proof fn keeps_later_faults(before: Assembly, middle: Assembly, earlier: [Fault], later: [Fault]) {
+  require before.has_faults(earlier + later), every fault in later { can_follow(earlier, fault) }
+  require are_mended(earlier, before, middle)
+  claim middle.has_faults(later)
+
+  named_in_either(earlier, later)
+  prove every fault in later { middle.agrees_with(fault) } by {
+    prove before.agrees_with(fault)
+    prove every pin: Pin {
+      if fault.kind() == :misplaced and fault.names(pin) {
+        middle.ends.get(pin) == before.ends.get(pin)
+      }
+    }
+  }
+}
+
+proof fn both_are_mended(
+  before: Assembly,
+  middle: Assembly,
+  after: Assembly,
+  earlier: [Fault],
+  later: [Fault],
+) {
+  require are_mended(earlier, before, middle), are_mended(later, middle, after)
+  require every fault in later { can_follow(earlier, fault) }
+  claim are_mended(earlier + later, before, after)
+
+  named_in_either(earlier, later)
 }
