@@ -1,9 +1,9 @@
 // Works out what's wrong with a harness from a full test.
-import graph
 import ./doubts
 import ./fault { AtPins, Between, Explained, Fault, Inspection, Mismatch }
+import ./mismatches
 import ./misplacement { Moves }
-import ./wiring { Group, Wiring }
+import ./wiring { Wiring }
 
 pub data Diagnosis { faults: List<Fault> = [], inspection: Inspection? = none }
 
@@ -11,7 +11,7 @@ pub spec fn Diagnosis.is_empty(self) -> Bool { @faults.is_empty() and @inspectio
 
 pub fn diagnose(expected: Wiring, measured: Wiring) -> Diagnosis {
   var misplaced = List<Explained>(), damaged = List<Explained>(), unclear = List<Mismatch>()
-  for mismatch in separate_mismatches(in_order(expected), in_order(measured)) {
+  for mismatch in mismatches.separate(expected, measured) {
     if misplacement.simplest(mismatch) is :one(moves) and has_anchors(mismatch, moves) {
       misplaced.push(Explained { mismatch, faults: misplacement.as_faults(moves) })
     } else if (as_break(mismatch) else as_short(mismatch)) is some(damage) {
@@ -63,38 +63,10 @@ fn inspection_of(take mismatch: Mismatch) -> Inspection {
   Inspection { mismatch, candidates: candidates.map(moves => misplacement.as_faults(copy moves)) }
 }
 
-// Leaves out pins that are alone and sorts the rest, so that the order of a report doesn't matter.
-fn in_order(groups: [Group]) -> List<Group> {
-  groups.filter(group => group.size >= 2).map(group => group.sorted()).sorted()
-}
-
-// Splits the differences into the smallest parts that share no pin.
-fn separate_mismatches(expected: [Group], measured: [Group]) -> List<Mismatch> {
-  // The measured groups are numbered after the expected ones.
-  var overlapping = graph.UnionFind.new()
-  homes = wiring.group_indexes(expected)
-  for index, group in measured {
-    for pin in group {
-      if homes.get(pin) is some(home) { _ = overlapping.union(home, expected.size + index) }
-    }
-  }
-
-  var parts = Map<Size, Mismatch>()
-  for index, group in expected {
-    parts.get_or_insert(overlapping.find(index), Mismatch {}).expected.push(group)
-  }
-
-  for index, group in measured {
-    parts.get_or_insert(overlapping.find(expected.size + index), Mismatch {}).measured.push(group)
-  }
-
-  parts.values().filter(part => part.expected != part.measured)
-}
-
-fn combined(mismatches: [Mismatch]) -> Mismatch {
+fn combined(parts: [Mismatch]) -> Mismatch {
   Mismatch {
-    expected: mismatches.flat_map(mismatch => mismatch.expected),
-    measured: mismatches.flat_map(mismatch => mismatch.measured),
+    expected: parts.flat_map(part => part.expected),
+    measured: parts.flat_map(part => part.measured),
   }
 }
 

@@ -85,6 +85,10 @@ pub fn Fault.pins(self) -> List<Pin> {
 // Some of a design's groups, and the groups that a bench found in their place.
 pub data Mismatch { expected: List<Group> = [], measured: List<Group> = [] }
 
+pub spec fn Mismatch.is_tidy(self) -> Bool {
+  wiring.are_tidy(@expected) and wiring.are_tidy(@measured)
+}
+
 pub spec fn Mismatch.has(self, pin: Pin) -> Bool {
   wiring.has_pin(@expected, pin) or wiring.has_pin(@measured, pin)
 }

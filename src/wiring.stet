@@ -73,8 +73,17 @@ pub spec fn are_disjoint(groups: [Group]) -> Bool {
   }
 }
 
+// Whether no pin is there twice, and none is alone.
+pub spec fn are_tidy(groups: [Group]) -> Bool {
+  are_disjoint(groups)
+    and every group in groups { group.size >= 2 and group.all_distinct(pin => pin) }
+}
+
 pub fn has_no_repeats(groups: [Group]) -> Bool {
   claim if result { are_disjoint(groups) }
+  claim if result {
+    every group in groups { group.all_distinct(pin => pin) }
+  }
 
   indexes = group_indexes(groups)
   every index, group in groups {
