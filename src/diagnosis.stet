@@ -1,6 +1,7 @@
 // Works out what's wrong with a harness from a full test.
+import ./damage
 import ./doubts
-import ./fault { AtPins, Between, Explained, Fault, Inspection, Mismatch }
+import ./fault { Explained, Fault, Inspection, Mismatch }
 import ./mismatches
 import ./misplacement { Moves }
 import ./wiring { Wiring }
@@ -14,8 +15,8 @@ pub fn diagnose(expected: Wiring, measured: Wiring) -> Diagnosis {
   for mismatch in mismatches.separate(expected, measured) {
     if misplacement.simplest(mismatch) is :one(moves) and has_anchors(mismatch, moves) {
       misplaced.push(Explained { mismatch, faults: misplacement.as_faults(moves) })
-    } else if (as_break(mismatch) else as_short(mismatch)) is some(damage) {
-      damaged.push(Explained { mismatch, faults: [damage] })
+    } else if damage.recognize(mismatch) is some(fault) {
+      damaged.push(Explained { mismatch, faults: [fault] })
     } else {
       unclear.push(mismatch)
     }
@@ -23,9 +24,9 @@ pub fn diagnose(expected: Wiring, measured: Wiring) -> Diagnosis {
 
   doubted =
     doubts.about_damage(damaged, combined(unclear), doubts.dead_connectors(expected, measured))
-  damage = unless_doubted(damaged, doubted, edit unclear)
+  breaks_and_shorts = unless_doubted(damaged, doubted, edit unclear)
   blocked = doubts.about_shifts(misplaced, combined(unclear))
-  faults = unless_doubted(misplaced, blocked, edit unclear) + damage
+  faults = unless_doubted(misplaced, blocked, edit unclear) + breaks_and_shorts
 
   // What's unclear may have one cause, so one person looks at all of it.
   if unclear.is_empty() { return Diagnosis { faults } }
@@ -67,28 +68,5 @@ fn combined(parts: [Mismatch]) -> Mismatch {
   Mismatch {
     expected: parts.flat_map(part => part.expected),
     measured: parts.flat_map(part => part.measured),
-  }
-}
-
-// A plain wire that's open, or one pin that has come off a splice. If a splice has lost more than
-// one, either its branches or the splice itself may have failed, so that isn't recognized here.
-fn as_break(mismatch: Mismatch) -> Fault? {
-  [group] = mismatch.expected else return none
-  match mismatch.measured {
-    [] if group.size == 2 => :broken(AtPins { pins: group })
-    [rest] if rest.size == group.size - 1 and wiring.without(rest, group).is_empty() =>
-      :broken(AtPins { pins: wiring.without(group, rest) })
-    else => none
-  }
-}
-
-// Two whole groups that have become one. With three, there's no telling which touches which.
-fn as_short(mismatch: Mismatch) -> Fault? {
-  [first, second] = mismatch.expected else return none
-  [joined] = mismatch.measured else return none
-  if joined == (first + second).sorted() {
-    :short(Between { groups: (first, second) })
-  } else {
-    none
   }
 }

@@ -43,6 +43,8 @@ pub fn pins_in(groups: [Group]) -> List<Pin> {
 }
 
 pub fn without(pins: [Pin], unwanted: [Pin]) -> List<Pin> {
+  claim result == pins.filter(pin => not unwanted.has(pin))
+
   left_out = Set.of(unwanted)
   pins.filter(pin => not left_out.has(pin))
 }

@@ -1,0 +1,100 @@
+// What it means for faults to explain a test, and to be its only explanation. Only claims use this.
+import ./fault { Fault, Mismatch, is_named }
+import ./wiring { Group, Pin, are_joined }
+
+// Whether a fault says that the wire in `place` belongs in `home`.
+pub spec fn misplaces(fault: Fault, place: Pin, home: Pin) -> Bool {
+  match fault {
+    :swap(at) | :cycle(at) =>
+      are_adjacent(at.pins, place, home) or (at.pins.last() == place and at.pins.first() == home)
+    :shift(at) => are_adjacent(at.pins, place, home)
+    :broken(_) | :short(_) => false
+  }
+}
+
+pub spec fn are_adjacent(pins: [Pin], first: Pin, second: Pin) -> Bool {
+  any index in 1..pins.size { pins[index - 1] == first and pins[index] == second }
+}
+
+// Whether, with just these faults, a probe at `place` reaches the wire that belongs in `home`.
+pub spec fn reaches(faults: [Fault], place: Pin, home: Pin) -> Bool {
+  is_there = if is_named(faults, :misplaced, place) {
+    any fault in faults { misplaces(fault, place, home) }
+  } else {
+    place == home
+  }
+
+  is_there and not is_named(faults, :broken, home)
+}
+
+pub spec fn are_shorted(faults: [Fault], a: Pin, b: Pin) -> Bool {
+  any fault in faults { fault is :short(_) and fault.names(a) and fault.names(b) }
+}
+
+// Whether a bench would find these two pins connected, in a harness that has just these faults.
+pub spec fn would_join(design: [Group], faults: [Fault], a: Pin, b: Pin) -> Bool {
+  a == b or any x: Pin {
+    any y: Pin {
+      reaches(faults, a, x)
+        and reaches(faults, b, y)
+        and (are_joined(design, x, y) or are_shorted(faults, x, y))
+    }
+  }
+}
+
+// Whether a harness that has just these faults would measure as this one did.
+pub spec fn explain(faults: [Fault], mismatch: Mismatch) -> Bool {
+  every a: Pin {
+    every b: Pin {
+      would_join(mismatch.expected, faults, a, b) == are_joined(mismatch.measured, a, b)
+    }
+  }
+}
+
+// ## Other explanations
+
+// Whole wires, in any pins. `wires` has the design's group that each measured group really is.
+pub spec data Misassembly { homes: SpecMap<Pin, Pin>, wires: List<Group> }
+
+// Where the wire that's in this pin belongs.
+pub spec fn Misassembly.home(self, pin: Pin) -> Pin { @homes.get(pin) else pin }
+
+// Whether this measures as the mismatch did, with each wire end in its own connector.
+pub spec fn Misassembly.gives(self, mismatch: Mismatch) -> Bool {
+  is_permutation(@wires, mismatch.expected)
+    and @wires.size == mismatch.measured.size
+    and every index, found in mismatch.measured { @turns_into(found, @wires[index]) }
+}
+
+pub spec fn Misassembly.turns_into(self, found: [Pin], wire: [Pin]) -> Bool {
+  is_permutation(found.map(pin => @home(pin)), wire)
+    and every pin in found { @home(pin).connector == pin.connector }
+}
+
+// Whether this is one break or one short, misplaced wires alone can't give the mismatch, and any
+// other break or short that would is of the same kind and in the same wires.
+pub spec fn is_only_damage(fault: Fault, mismatch: Mismatch) -> Bool {
+  is_one_defect(fault, mismatch.expected)
+    and (every rival: Misassembly { not rival.gives(mismatch) })
+    and every rival: Fault {
+      if rival.kind() != :misplaced and explain([rival], mismatch) {
+        is_covered(rival, fault, mismatch)
+      }
+    }
+}
+
+pub spec fn is_covered(rival: Fault, fault: Fault, mismatch: Mismatch) -> Bool {
+  rival.kind() == fault.kind() and every pin: Pin {
+    if rival.names(pin) and mismatch.has(pin) { fault.names(pin) }
+  }
+}
+
+spec fn is_one_defect(fault: Fault, design: [Group]) -> Bool {
+  match fault {
+    :broken(at) => any group in design {
+      if group.size == 2 { at.pins == group } else { at.pins is [branch] and group.has(branch) }
+    }
+    :short(between) => design.has(between.groups.0) and design.has(between.groups.1)
+    :swap(_) | :cycle(_) | :shift(_) => false
+  }
+}
