@@ -1,4 +1,5 @@
 // Works out what's wrong with a harness from a full test.
+import ./certainty
 import ./damage
 import ./doubts
 import ./fault { Explained, Fault, Inspection, Mismatch }
@@ -13,8 +14,8 @@ pub spec fn Diagnosis.is_empty(self) -> Bool { @faults.is_empty() and @inspectio
 pub fn diagnose(expected: Wiring, measured: Wiring) -> Diagnosis {
   var misplaced = List<Explained>(), damaged = List<Explained>(), unclear = List<Mismatch>()
   for mismatch in mismatches.separate(expected, measured) {
-    if misplacement.simplest(mismatch) is :one(moves) and has_anchors(mismatch, moves) {
-      misplaced.push(Explained { mismatch, faults: misplacement.as_faults(moves) })
+    if as_misplacement(mismatch) is some(faults) {
+      misplaced.push(Explained { mismatch, faults })
     } else if damage.recognize(mismatch) is some(fault) {
       damaged.push(Explained { mismatch, faults: [fault] })
     } else {
@@ -45,6 +46,17 @@ fn unless_doubted(
   }
 
   faults
+}
+
+fn as_misplacement(mismatch: Mismatch) -> List<Fault>? {
+  proved require mismatch.is_tidy()
+  claim if result is some(named) { certainty.are_certain(named, mismatch) }
+
+  :one(moves) = misplacement.simplest(mismatch) else return none
+  if not has_anchors(mismatch, moves) { return none }
+
+  faults = misplacement.as_faults(moves)
+  if certainty.confirms(faults, mismatch) { faults } else { none }
 }
 
 // A wire is known by an end that's where it belongs. One that has none could be any wire that has

@@ -69,6 +69,9 @@ pub spec fn are_apart(faults: [Fault]) -> Bool {
 
 pub fn share_no_pin(faults: [Fault]) -> Bool {
   claim if result { are_apart(faults) }
+  claim if result {
+    every fault in faults { fault.pins().all_distinct(pin => pin) }
+  }
 
   wiring.has_no_repeats(faults.map(fault => fault.pins()))
 }

@@ -16,7 +16,7 @@ proof fn order_of_pins_is_ignored(groups: [Group], reordered: [Group]) {
   }
 }
 
-proof fn order_of_groups_is_ignored(groups: [Group], reordered: [Group]) {
+pub proof fn order_of_groups_is_ignored(groups: [Group], reordered: [Group]) {
   require are_tidy(groups), is_permutation(reordered, groups)
   claim are_tidy(reordered) and join_same_pins(reordered, groups)
 

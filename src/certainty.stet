@@ -1,0 +1,98 @@
+// Checks the swaps, cycles and shifts that `misplacement` proposes. Its search isn't proved, so the
+// claims rest on this check, which uses none of its code.
+part proofs/certainty
+
+import ./explanation { Misassembly, are_adjacent, explain, misplaces, reaches, would_join }
+import ./fault { Fault, Mismatch, are_apart, is_named, share_no_pin }
+import ./misplacement { Moves }
+import ./mismatches
+import ./wiring { Group, Pin, are_joined, are_tidy, has_pin }
+
+pub spec fn are_certain(faults: [Fault], mismatch: Mismatch) -> Bool {
+  are_apart(faults)
+    and (every fault in faults { fault.is_well_formed() and fault.is_within(mismatch) })
+    and explain(faults, mismatch)
+}
+
+pub fn confirms(faults: [Fault], mismatch: Mismatch) -> Bool {
+  proved require mismatch.is_tidy()
+  claim if result { are_certain(faults, mismatch) }
+
+  moves = moves_of(faults) else return false
+  wires = wires_after(moves, mismatch) else return false
+  proof moves_explain(faults, Misassembly { homes: SpecMap.of(moves), wires }, mismatch)
+  true
+}
+
+// This is none unless the faults are swaps, cycles and shifts that share no pin.
+fn moves_of(faults: [Fault]) -> Moves? {
+  claim if result is some(found) {
+    are_chains(faults) and are_moves_of(SpecMap.of(found), faults)
+  }
+
+  are_all_chains = faults.all(fault => fault.kind() == :misplaced and fault.pins().size >= 2)
+  if not are_all_chains or not share_no_pin(faults) { return none }
+
+  prove every fault in faults { fault.is_well_formed() } by {
+    prove fault.pins().all_distinct(pin => pin)
+    if fault is :swap(at) | :cycle(at) | :shift(at) { prove identical(fault.pins(), at.pins) }
+  }
+
+  proof homes_are_unique(faults)
+  pairs = faults.flat_map(fault => links_of(fault))
+  prove every place: Pin {
+    every home: Pin {
+      pairs.has((place, home)) == any fault in faults { misplaces(fault, place, home) }
+    }
+  }
+
+  Map.of_pairs(pairs)
+}
+
+// Each pin that has a misplaced wire, and the pin where that wire belongs.
+fn links_of(fault: Fault) -> List<(Pin, Pin)> {
+  claim every place: Pin {
+    every home: Pin { result.has((place, home)) == misplaces(fault, place, home) }
+  }
+
+  :swap(at) | :cycle(at) | :shift(at) = fault else return []
+  var links = List<(Pin, Pin)>()
+  for index in 1..at.pins.size {
+    invariant links.size == index - 1
+    invariant every done in 1..index { links[done - 1] == (at.pins[done - 1], at.pins[done]) }
+
+    links.push((at.pins[index - 1], at.pins[index]))
+  }
+
+  if fault is not :shift(_) and at.pins.last() is some(last) { links.push((last, at.pins[0])) }
+  links
+}
+
+// The group that the moves turn each measured group into. This is none unless those are the
+// design's groups, and each move takes a connected wire to a pin of the same connector.
+fn wires_after(moves: Moves, mismatch: Mismatch) -> List<Group>? {
+  claim if result is some(turned) {
+    Misassembly { homes: SpecMap.of(moves), wires: turned }.gives(mismatch) and every place: Pin {
+      if moves.has(place) { has_pin(mismatch.measured, place) }
+    }
+  }
+
+  connected = Set.of(wiring.pins_in(mismatch.measured))
+  if not moves.all((place, home) => connected.has(place) and place.connector == home.connector) {
+    return none
+  }
+
+  wires = mismatch.measured.map(found => wire_after(moves, found))
+  spec actual = Misassembly { homes: SpecMap.of(moves), wires }
+  prove every index, found in mismatch.measured { actual.turns_into(found, wires[index]) } by {
+    prove identical(found.map(pin => actual.home(pin)), found.map(pin => moves.get(pin) else pin))
+  }
+
+  if wires.sorted() == mismatch.expected.sorted() { wires } else { none }
+}
+
+fn wire_after(moves: Moves, found: Group) -> Group {
+  claim is_permutation(found.map(pin => moves.get(pin) else pin), result)
+
+  found.map(pin => moves.get(pin) else pin).sorted()
+}
