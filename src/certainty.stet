@@ -2,16 +2,20 @@
 // claims rest on this check, which uses none of its code.
 part proofs/certainty
 
-import ./explanation { Misassembly, are_adjacent, explain, misplaces, reaches, would_join }
+import ./explanation {
+  Misassembly, are_moves_of, are_only_misplacement, explain, misplaces, reaches, would_join,
+}
 import ./fault { Fault, Mismatch, are_apart, is_named, share_no_pin }
 import ./misplacement { Moves }
 import ./mismatches
+import ./ties
 import ./wiring { Group, Pin, are_joined, are_tidy, has_pin }
 
 pub spec fn are_certain(faults: [Fault], mismatch: Mismatch) -> Bool {
   are_apart(faults)
     and (every fault in faults { fault.is_well_formed() and fault.is_within(mismatch) })
     and explain(faults, mismatch)
+    and are_only_misplacement(faults, mismatch)
 }
 
 pub fn confirms(faults: [Fault], mismatch: Mismatch) -> Bool {
@@ -20,8 +24,9 @@ pub fn confirms(faults: [Fault], mismatch: Mismatch) -> Bool {
 
   moves = moves_of(faults) else return false
   wires = wires_after(moves, mismatch) else return false
-  proof moves_explain(faults, Misassembly { homes: SpecMap.of(moves), wires }, mismatch)
-  true
+  spec actual = Misassembly { homes: SpecMap.of(moves), wires }
+  proof moves_explain(faults, actual, mismatch)
+  ties.are_ruled_out(mismatch, moves, wires)
 }
 
 // This is none unless the faults are swaps, cycles and shifts that share no pin.
@@ -33,11 +38,7 @@ fn moves_of(faults: [Fault]) -> Moves? {
   are_all_chains = faults.all(fault => fault.kind() == :misplaced and fault.pins().size >= 2)
   if not are_all_chains or not share_no_pin(faults) { return none }
 
-  prove every fault in faults { fault.is_well_formed() } by {
-    prove fault.pins().all_distinct(pin => pin)
-    if fault is :swap(at) | :cycle(at) | :shift(at) { prove identical(fault.pins(), at.pins) }
-  }
-
+  prove are_chains(faults)
   proof homes_are_unique(faults)
   pairs = faults.flat_map(fault => links_of(fault))
   prove every place: Pin {
@@ -46,7 +47,13 @@ fn moves_of(faults: [Fault]) -> Moves? {
     }
   }
 
-  Map.of_pairs(pairs)
+  spec links = pairs
+  moves = Map.of_pairs(pairs)
+  prove every link in links {
+    moves.get(link.0) is some(home) and links.has((link.0, home))
+  }
+
+  moves
 }
 
 // Each pin that has a misplaced wire, and the pin where that wire belongs.

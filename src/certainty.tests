@@ -21,3 +21,23 @@ test "faults are confirmed only if they give what was measured" {
   )
   expect not confirms(wrong, rotated)
 }
+
+test "faults that explain a test aren't confirmed if others are as simple" {
+  (expected, measured, faults): (Str, Str, List<Fault>) = each(
+    // It could be at the other end.
+    ("A.1 B.1, A.2 B.2", "A.1 B.2, A.2 B.1", [:swap(at("A.1 A.2"))]),
+    // One swap in C is simpler.
+    (
+      "A.1 B.1 C.1, A.2 B.2 C.2",
+      "A.1 B.1 C.2, A.2 B.2 C.1",
+      [:swap(at("A.1 A.2")), :swap(at("B.1 B.2"))],
+    ),
+    // Either end could be in either spare.
+    ("A.1 A.2 B.1", "A.3 A.4 B.1", [:shift(at("A.3 A.1")), :shift(at("A.4 A.2"))]),
+    // A.2 needn't move.
+    ("A.1 A.2 B.1", "A.2 A.3 B.1", [:shift(at("A.3 A.2 A.1"))]),
+    // A wire is taken to be in its own connector.
+    ("A.1 B.1, A.2 C.1", "A.1 C.1, A.2 B.1", [:swap(at("B.1 C.1"))]),
+  )
+  expect not confirms(faults, mismatch(expected, measured))
+}

@@ -71,6 +71,43 @@ pub spec fn Misassembly.turns_into(self, found: [Pin], wire: [Pin]) -> Bool {
     and every pin in found { @home(pin).connector == pin.connector }
 }
 
+pub spec fn Misassembly.strays_in(self, found: [Pin]) -> Int {
+  found.count(pin => @home(pin) != pin)
+}
+
+pub spec fn Misassembly.stray_count(self, measured: [Group]) -> Int {
+  measured.sum(found => @strays_in(found))
+}
+
+pub spec fn Misassembly.agrees_on(self, other: Misassembly, found: [Pin]) -> Bool {
+  every pin in found { @home(pin) == other.home(pin) }
+}
+
+// Whether every other misassembly that gives the mismatch has more ends out of place.
+pub spec fn Misassembly.has_no_rival(self, mismatch: Mismatch) -> Bool {
+  every rival: Misassembly {
+    if rival.gives(mismatch)
+        and rival.stray_count(mismatch.measured) <= @stray_count(mismatch.measured) {
+      every found in mismatch.measured { @agrees_on(rival, found) }
+    }
+  }
+}
+
+pub spec fn are_moves_of(homes: SpecMap<Pin, Pin>, faults: [Fault]) -> Bool {
+  every place: Pin {
+    every home: Pin {
+      (homes.get(place) == home) == any fault in faults { misplaces(fault, place, home) }
+    }
+  }
+}
+
+// Whether these faults describe the one simplest misassembly that gives the mismatch.
+pub spec fn are_only_misplacement(faults: [Fault], mismatch: Mismatch) -> Bool {
+  (every fault in faults { fault.kind() == :misplaced }) and any actual: Misassembly {
+    are_moves_of(actual.homes, faults) and actual.gives(mismatch) and actual.has_no_rival(mismatch)
+  }
+}
+
 // Whether this is one break or one short, misplaced wires alone can't give the mismatch, and any
 // other break or short that would is of the same kind and in the same wires.
 pub spec fn is_only_damage(fault: Fault, mismatch: Mismatch) -> Bool {

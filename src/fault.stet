@@ -70,14 +70,22 @@ pub spec fn are_apart(faults: [Fault]) -> Bool {
 pub fn share_no_pin(faults: [Fault]) -> Bool {
   claim if result { are_apart(faults) }
   claim if result {
-    every fault in faults { fault.pins().all_distinct(pin => pin) }
+    every fault in faults {
+      if fault is :swap(at) | :cycle(at) | :shift(at) { at.pins.all_distinct(pin => pin) }
+    }
   }
 
-  wiring.has_no_repeats(faults.map(fault => fault.pins()))
+  pins = faults.map(fault => fault.pins())
+  prove every index, fault in faults {
+    if fault is :swap(at) | :cycle(at) | :shift(at) { identical(pins[index], at.pins) }
+  }
+
+  wiring.has_no_repeats(pins)
 }
 
 pub fn Fault.pins(self) -> List<Pin> {
   claim every pin: Pin { result.has(pin) == @names(pin) }
+  claim if self is :swap(at) | :cycle(at) | :shift(at) { identical(result, at.pins) }
 
   match self {
     :swap(at) | :cycle(at) | :shift(at) | :broken(at) => at.pins

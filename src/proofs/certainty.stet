@@ -6,14 +6,6 @@ spec fn are_chains(faults: [Fault]) -> Bool {
     and every fault in faults { fault.kind() == :misplaced and fault.is_well_formed() }
 }
 
-spec fn are_moves_of(homes: SpecMap<Pin, Pin>, faults: [Fault]) -> Bool {
-  every place: Pin {
-    every home: Pin {
-      (homes.get(place) == home) == any fault in faults { misplaces(fault, place, home) }
-    }
-  }
-}
-
 proof fn links_are_named(fault: Fault) {
   require fault.kind() == :misplaced, fault.is_well_formed()
   claim every place: Pin {
@@ -95,21 +87,6 @@ proof fn what_is_named(homes: SpecMap<Pin, Pin>, faults: [Fault]) {
   }
 }
 
-proof fn ends_correspond(actual: Misassembly, found: [Pin], wire: [Pin]) {
-  require actual.turns_into(found, wire)
-  claim every pin in found { wire.has(actual.home(pin)) }
-  claim every home in wire {
-    any pin in found { actual.home(pin) == home }
-  }
-
-  claim if wire.all_distinct(pin => pin) { found.all_distinct(pin => actual.home(pin)) }
-
-  homes = found.map(pin => actual.home(pin))
-  permutation_distinct(homes, wire, pin => pin)
-  permutation_has_same_items(homes, wire)
-  prove every index, pin in found { homes[index] == actual.home(pin) }
-}
-
 proof fn connections_correspond(actual: Misassembly, mismatch: Mismatch) {
   require mismatch.is_tidy(), actual.gives(mismatch)
   claim every pin: Pin {
@@ -138,7 +115,7 @@ proof fn connections_correspond(actual: Misassembly, mismatch: Mismatch) {
     found.all_distinct(pin => actual.home(pin))
       and every pin in found { actual.wires[index].has(actual.home(pin)) }
   } by {
-    ends_correspond(actual, found, actual.wires[index])
+    ties.ends_correspond(actual, found, actual.wires[index])
   }
 
   prove every index, wire in actual.wires {
@@ -146,7 +123,7 @@ proof fn connections_correspond(actual: Misassembly, mismatch: Mismatch) {
       any pin in mismatch.measured[index] { actual.home(pin) == home }
     }
   } by {
-    ends_correspond(actual, mismatch.measured[index], wire)
+    ties.ends_correspond(actual, mismatch.measured[index], wire)
   }
 }
 
