@@ -1,19 +1,89 @@
 // Works out what's wrong with a harness from a full test.
+part proofs/diagnosis
+
 import ./certainty
 import ./damage
 import ./doubts
-import ./fault { Explained, Fault, Inspection, Mismatch }
-import ./mismatches
+import ./explanation { are_shorted, explain, misplaces, reaches, would_join }
+import ./fault { Explained, Fault, Inspection, Kind, Mismatch, are_apart, are_workable, is_named }
+import ./mismatches { count_with_pin, divide, is_part_of }
 import ./misplacement { Moves }
-import ./wiring { Wiring }
+import ./wiring { Group, Pin, Wiring, are_joined }
 
 pub data Diagnosis { faults: List<Fault> = [], inspection: Inspection? = none }
 
 pub spec fn Diagnosis.is_empty(self) -> Bool { @faults.is_empty() and @inspection is none }
 
+spec fn Diagnosis.inspects(self, pin: Pin) -> Bool {
+  @inspection is some(it) and it.mismatch.has(pin)
+}
+
+// Whether the part's faults explain it, and nothing else that's as simple does.
+spec fn is_certain(part: Explained) -> Bool {
+  certainty.are_certain(part.faults, part.mismatch)
+    or (part.faults is [fault] and damage.is_certain(fault, part.mismatch))
+}
+
 pub fn diagnose(expected: Wiring, measured: Wiring) -> Diagnosis {
+  // A fault is named only if it's in the one simplest explanation of its part of the test. Whether
+  // the rest of the test casts doubt on that is only tested.
+  claim every fault in result.faults {
+    any part: Explained {
+      part.faults.has(fault) and is_part_of(part.mismatch, expected, measured) and is_certain(part)
+    }
+  }
+
+  // Outside the inspection, a harness with just the named faults would measure as this one did.
+  claim every a: Pin {
+    result.inspects(a) or every b: Pin {
+      would_join(expected, result.faults, a, b) == are_joined(measured, a, b)
+    }
+  }
+
+  // A connection that's missing or extra is inspected, or else one of its pins is repaired.
+  claim every a: Pin {
+    every b: Pin {
+      if are_joined(expected, a, b) != are_joined(measured, a, b) {
+        (result.inspects(a) and result.inspects(b))
+          or any fault in result.faults { fault.names(a) or fault.names(b) }
+      }
+    }
+  }
+
+  claim if result.is_empty() { wiring.join_same_pins(expected, measured) }
+
+  // No job disturbs another.
+  claim are_apart(result.faults) and are_workable(result.faults)
+  claim if result.inspection is some(it) {
+    every fault in result.faults { fault.is_outside(it.mismatch) }
+  }
+
+  parts = mismatches.separate(expected, measured)
+  (explained, unclear) = sort_out(parts, doubts.dead_connectors(expected, measured))
+  faults = explained.flat_map(part => part.faults)
+  inspected = combined(unclear)
+  proof parts_add_up(parts, explained, unclear, faults, inspected, expected, measured)
+
+  // What's unclear may have one cause, so one person looks at all of it.
+  if unclear.is_empty() { return Diagnosis { faults } }
+  Diagnosis { faults, inspection: inspection_of(inspected) }
+}
+
+// Returns the parts to repair, and those to inspect.
+fn sort_out(parts: [Mismatch], dead: Set<Text>) -> (List<Explained>, List<Mismatch>) {
+  proved require every part in parts { part.is_tidy() }
+  claim are_drawn_from(parts, result.0) and are_shared_out(parts, result.0, result.1)
+
   var misplaced = List<Explained>(), damaged = List<Explained>(), unclear = List<Mismatch>()
-  for mismatch in mismatches.separate(expected, measured) {
+  for done, mismatch in parts {
+    invariant are_drawn_from(parts, misplaced) and are_drawn_from(parts, damaged)
+    invariant every pin: Pin {
+      count_explaining(misplaced, pin)
+          + count_explaining(damaged, pin)
+          + count_with_pin(unclear, pin)
+        == count_with_pin(parts[..done], pin)
+    }
+
     if as_misplacement(mismatch) is some(faults) {
       misplaced.push(Explained { mismatch, faults })
     } else if damage.recognize(mismatch) is some(fault) {
@@ -23,29 +93,37 @@ pub fn diagnose(expected: Wiring, measured: Wiring) -> Diagnosis {
     }
   }
 
-  doubted =
-    doubts.about_damage(damaged, combined(unclear), doubts.dead_connectors(expected, measured))
-  breaks_and_shorts = unless_doubted(damaged, doubted, edit unclear)
+  doubted = doubts.about_damage(damaged, combined(unclear), dead)
+  surely_damaged = unless_doubted(damaged, doubted, edit unclear)
   blocked = doubts.about_shifts(misplaced, combined(unclear))
-  faults = unless_doubted(misplaced, blocked, edit unclear) + breaks_and_shorts
-
-  // What's unclear may have one cause, so one person looks at all of it.
-  if unclear.is_empty() { return Diagnosis { faults } }
-  Diagnosis { faults, inspection: inspection_of(combined(unclear)) }
+  surely_misplaced = unless_doubted(misplaced, blocked, edit unclear)
+  (surely_misplaced + surely_damaged, unclear)
 }
 
-// Returns the faults of the parts that aren't doubted, and adds the other parts to `unclear`.
+// Returns the parts that aren't doubted, and adds the others to `unclear`.
 fn unless_doubted(
   parts: [Explained],
   doubted: [Bool],
   edit unclear: List<Mismatch>,
-) -> List<Fault> {
-  var faults = List<Fault>()
-  for index, part in parts {
-    if doubted[index] { unclear.push(part.mismatch) } else { faults.extend(part.faults) }
+) -> List<Explained> {
+  claim every part in result { parts.has(part) }
+  claim every pin: Pin {
+    count_explaining(result, pin) + count_with_pin(unclear, pin)
+      == count_explaining(parts, pin) + count_with_pin(old unclear, pin)
   }
 
-  faults
+  var kept = List<Explained>()
+  for index, part in parts {
+    invariant every earlier in kept { parts.has(earlier) }
+    invariant every pin: Pin {
+      count_explaining(kept, pin) + count_with_pin(unclear, pin)
+        == count_explaining(parts[..index], pin) + count_with_pin(old unclear, pin)
+    }
+
+    if doubted[index] { unclear.push(part.mismatch) } else { kept.push(part) }
+  }
+
+  kept
 }
 
 fn as_misplacement(mismatch: Mismatch) -> List<Fault>? {
@@ -67,6 +145,8 @@ fn has_anchors(mismatch: Mismatch, moves: Moves) -> Bool {
 }
 
 fn inspection_of(take mismatch: Mismatch) -> Inspection {
+  claim result.mismatch == old mismatch
+
   candidates: List<Moves> = match misplacement.simplest(mismatch) {
     :impossible => []
     :one(moves) => [moves]
@@ -77,6 +157,10 @@ fn inspection_of(take mismatch: Mismatch) -> Inspection {
 }
 
 fn combined(parts: [Mismatch]) -> Mismatch {
+  claim every pin: Pin {
+    result.has(pin) == any part in parts { part.has(pin) }
+  }
+
   Mismatch {
     expected: parts.flat_map(part => part.expected),
     measured: parts.flat_map(part => part.measured),

@@ -1,7 +1,6 @@
 import ./board { Board }
 import ./notation { at, between, groups, pins }
 import ./plant { door_groups }
-import ./wiring { Group }
 
 fn of_door(measured: Str) -> Diagnosis { diagnose(groups(door_groups), groups(measured)) }
 
