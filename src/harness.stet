@@ -1,12 +1,13 @@
 // One physical harness, from its first test until it passes or is scrapped.
 import error
 import server/store
+import ./assembly { mends }
 import ./design { Design }
 import ./diagnosis { Diagnosis }
-import ./fault { Fault }
+import ./fault { Fault, are_workable }
 import ./repair { Action }
 import ./report { Report }
-import ./rework { Rework, Worker }
+import ./rework { Rework, Worker, actions_of }
 import ./wiring
 
 // A harness is `held` if repairing it would take a pin past the limit on reinsertions.
@@ -71,6 +72,24 @@ pub fn Harness.record_test(
 
   claim if test is :partial(_) and @status == :passed { old @status == :passed }
 
+  // A failed full test gets the jobs that were found, and steps that mend them unless it's held.
+  // `diagnose` claims that what it finds for such a test is workable, and isn't empty.
+  claim if succeeds
+      and test is :full(_)
+      and not result
+      and are_workable(found.faults)
+      and not found.is_empty() {
+    @rework.has_jobs_for(found)
+      and not @rework.jobs.is_empty()
+      and if @rework.worn_pins.is_empty() {
+        @status == :in_rework
+          and @rework.is_ready()
+          and mends(actions_of(@rework.steps), found.faults)
+      } else {
+        @status == :held
+      }
+  }
+
   @check_not_scrapped()
 
   // Withdrawing a step that a worker may have done would lose count of its reinsertions.
@@ -112,6 +131,11 @@ pub fn Harness.finish_step(
   found: List<Fault>?,
   now: Moment,
 ) -> Action {
+  // The last step sends the harness back to the bench, and no earlier one does.
+  claim if succeeds {
+    (@status == :awaiting_retest) == (@rework.steps.is_empty() and @rework.worn_pins.is_empty())
+  }
+
   action = @rework.finish_step(number, worker, found)
   @become(status_after_failure(@rework), now)
   action

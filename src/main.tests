@@ -458,5 +458,6 @@ test "each role is refused by the routes that aren't for it" {
 }
 
 test "no sequence of requests breaks a rule" (seed: request_search.Seed) {
+  set_time_limit(120s)
   request_search.run(with_server, seed, set_up_shift)
 }

@@ -122,11 +122,15 @@ pub fn Rework.cancel(edit self) {
   @worn_pins = []
 }
 
+pub spec fn Rework.has_jobs_for(self, found: Diagnosis) -> Bool {
+  faults_of(@jobs) == found.faults
+    and if found.inspection is some(inspection) { @jobs.first() == Job.inspection(inspection) }
+}
+
 // Replaces the jobs with those for a new test. An inspection comes first, since it may show that
 // the harness can't be repaired.
 pub fn Rework.start(edit self, found: Diagnosis) {
-  claim faults_of(@jobs) == found.faults
-  claim if found.inspection is some(inspection) { @jobs.first() == Job.inspection(inspection) }
+  claim @has_jobs_for(found) and @holder is none
 
   // Unless the harness is held, its steps mend the faults, and any job gives it a step.
   claim if are_workable(found.faults) and @worn_pins.is_empty() {

@@ -93,6 +93,15 @@ pub State is saved_state.Stored {
 
     tx.guard_rule("a harness passes only on its latest full test", passes_are_earned)
 
+    failures_get_jobs = tests.all_changes(before.tests, ((serial, _), _, test) => {
+      if test?.report is not some(:full(_)) { return true }
+      harness = harnesses.get(serial) else return false
+      harness.status == :passed
+        or (harness.status is :in_rework | :held and not harness.rework.jobs.is_empty())
+    })
+
+    tx.guard_rule("a failed full test gets a job", failures_get_jobs)
+
     within_limit = harnesses.all_changes(before.harnesses, (_, _, now) => {
       harness = now else return true
       intended = designs.get(harness.design) else return false

@@ -35,10 +35,10 @@ test "a design never changes" {
 }
 
 // Tests harness h1 as a route would, except that it may save another report than it goes by.
-fn add_test(edit state: State, measured: Str, saved: Str? = none) {
+fn add_test(edit state: State, measured: Str, saved: Str? = none, found: Diagnosis = Diagnosis {}) {
   now = Moment.epoch()
   var h1 = state.harnesses.get("h1") else Harness("door", door(), now)
-  matches = h1.record_test(door(), full(measured), Diagnosis {}, now)
+  matches = h1.record_test(door(), full(measured), found, now)
   state.tests.put(("h1", h1.test_count), TestRecord {
     bench: "b1",
     at: now,
@@ -58,6 +58,24 @@ fn with_test(measured: Str) -> State {
 test "a test is never removed" {
   expect broken_rule(with_test(""), state => state.tests.remove(("h1", 1)))
     == "history is never rewritten"
+}
+
+test "a finished step is never changed or removed" {
+  var state = with_test("")
+  done = FinishedStep { action: :inspect, worker: "wen", at: Moment.epoch(), found: [] }
+  expect broken_rule(state, after => after.finished_steps.put(("h1", 1), done)) is none
+
+  state.finished_steps.put(("h1", 1), done)
+  (rule, forged) = ("history is never rewritten", FinishedStep { ..done, worker: "ana" })
+  expect broken_rule(state, after => after.finished_steps.put(("h1", 1), forged)) == rule
+  expect broken_rule(state, after => after.finished_steps.remove(("h1", 1))) == rule
+}
+
+test "a failed full test gets a job" {
+  found = Diagnosis { faults: [:broken(at("A.1 B.1"))] }
+  expect broken_rule(with_design(), state => add_test(edit state, "", found: found)) is none
+  expect broken_rule(with_design(), state => add_test(edit state, ""))
+    == "a failed full test gets a job"
 }
 
 test "a pass needs a saved test that matches" {

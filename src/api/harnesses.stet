@@ -88,6 +88,15 @@ fn scrap(caller: SignedIn<Text>, request: Request, serial: Name) -> Response {
 data Verdict is Json { test: Int, matches: Bool, harness: HarnessView }
 
 fn add_test(caller: SignedIn<Text>, request: Request, serial: Name, report: Report) -> Response {
+  // A full test's jobs come from the diagnosis of that same test.
+  claim before Harness.record_test(_, _, recorded, jobs, _) {
+    if recorded is :full(full) {
+      any diagnosis.diagnose(_, measured) returned given {
+        measured == full.groups and given == jobs
+      }
+    }
+  }
+
   // A harness's design never changes, so the slow part needn't hold up other writers.
   design = database.read(request, state => {
     _ = access.permit(state, caller.id, :test_harnesses)
