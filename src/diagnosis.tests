@@ -1,3 +1,4 @@
+import random
 import ./board { Board }
 import ./notation { at, between, groups, pins }
 import ./plant { door_groups }
@@ -134,6 +135,38 @@ test "misplaced wires are named exactly when one assembly is the simplest to mea
       }
     }
   }
+}
+
+// The claims would hold even if the check refused everything, and sent it all to an inspector.
+test "the check confirms whatever the search is sure of, in larger harnesses too" {
+  var rng = random.new(1), confirmed = 0
+  for _ in 0..300 {
+    (wires, width) = (2 + rng.below(30), 3 + rng.below(6))
+    design =
+      List.filled_by(wires, wire => List.filled_by(width, end => notation.pin("J{end}.{wire + 1}")))
+    var physical = Board {
+      groups: design,
+      places: Map.of(wiring.pins_in(design), end => (end, end)),
+    }
+
+    for _ in 0..rng.below(wires * width) {
+      end = rng.below(width)
+      physical.mix_up(design[rng.below(wires)][end], design[rng.below(wires)][end])
+    }
+
+    for part in mismatches.separate(design, physical.measure()) {
+      (moves, is_sure) = match misplacement.simplest(part) {
+        :one(only) => (only, has_anchors(part, only))
+        :tie(first, _) => (first, false)
+        :impossible => panic("no wire is damaged")
+      }
+
+      expect certainty.confirms(misplacement.as_faults(moves), part) == is_sure
+      if is_sure and part.expected.size >= 10 { confirmed += 1 }
+    }
+  }
+
+  expect confirmed >= 50
 }
 
 // ## Against every way to damage one as well

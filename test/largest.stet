@@ -87,12 +87,17 @@ fn run_test(bench: web.Client, serial: Str, groups: Groups) -> json.Tree {
   send(bench, "POST", "/harnesses/{serial}/tests", report).at("harness").tree()
 }
 
-fn try_design(engineer: web.Client, bench: web.Client, worker: web.Client, name: Str, width: Size) {
-  right = assemble(width, (_, index) => index)
-  connectors = Map.of_pairs(List.filled_by(connector_count, i => (connector(i), pins_each)))
+// Enters a design, and registers a harness of the same name.
+fn enter(
+  engineer: web.Client,
+  bench: web.Client,
+  name: Str,
+  connectors: Map<Text, Int>,
+  groups: Groups,
+) {
   design = json.object()
     .put("connectors", connectors)
-    .put("groups", right)
+    .put("groups", groups)
     .put("reinsertion_limit", 3)
     .finish()
   _ = send(engineer, "PUT", "/designs/{name}", design)
@@ -102,6 +107,12 @@ fn try_design(engineer: web.Client, bench: web.Client, worker: web.Client, name:
     "/harnesses",
     json.object().put("serial", name).put("design", name).finish(),
   )
+}
+
+fn try_design(engineer: web.Client, bench: web.Client, worker: web.Client, name: Str, width: Size) {
+  right = assemble(width, (_, index) => index)
+  connectors = Map.of_pairs(List.filled_by(connector_count, i => (connector(i), pins_each)))
+  enter(engineer, bench, name, connectors, right)
 
   every_pin = right.flat_map(group => group)
   if run_test(bench, name, right).at("status").text() != "passed" { panic("a good harness failed") }
@@ -109,6 +120,7 @@ fn try_design(engineer: web.Client, bench: web.Client, worker: web.Client, name:
     json.object().put("scope", "partial").put("probed", every_pin).put("groups", right).finish()
   _ = send(bench, "POST", "/harnesses/{name}/tests", partial)
 
+  if width == connector_count { try_certain_tangle(bench, name) }
   rotated =
     assemble(width, (at, index) => if at % width == 0 { (index + 1) % pins_each } else { index })
   nearly_all_open = right.filter(group => group[0].ends_with(".1"))
@@ -144,11 +156,33 @@ fn try_design(engineer: web.Client, bench: web.Client, worker: web.Client, name:
   _ = send(worker, "GET", "/designs/{name}")
 }
 
+// Half of the connectors are scrambled, but the others show which splice is which.
+fn try_certain_tangle(bench: web.Client, serial: Str) {
+  var rng = random.new(2), orders = List.filled(connector_count, List.filled_by(pins_each, i => i))
+  for at in 0..connector_count / 2 { rng.shuffle(edit orders[at]) }
+  harness = run_test(bench, serial, assemble(connector_count, (at, index) => orders[at][index]))
+  if json.encode(harness).contains("inspection") { panic("certain faults went to an inspector") }
+}
+
+// Each wire has connectors of its own. Half are open and the rest are crossed, so that every break
+// is compared with every unexplained route.
+fn try_many_routes(engineer: web.Client, bench: web.Client) {
+  wires = connector_count * pins_each / 2
+  connectors = Map.of_pairs(List.filled_by(2 * wires, i => (connector(i), 1)))
+  right: Groups = List.filled_by(wires, i => [pin(2 * i, 0), pin(2 * i + 1, 0)])
+  enter(engineer, bench, "routes", connectors, right)
+
+  crossed: Groups = List.filled_by(wires / 2, i => [pin(2 * i + 1, 0), pin((2 * i + 2) % wires, 0)])
+  jobs = run_test(bench, "routes", crossed).at("jobs").decode<List<json.RawJson>>()
+  if jobs.size != wires / 2 + 1 { panic("the breaks weren't all named") }
+}
+
 fn main() {
   var server = start()
   (engineer, bench, worker) = (hire("engineer"), hire("bench"), hire("worker"))
   try_design(engineer, bench, worker, "wires", width: 2)
   try_design(engineer, bench, worker, "splices", width: connector_count)
+  try_many_routes(engineer, bench)
   queue = send(worker, "GET", "/steps")
 
   _ = exec.stop(server, :kill, 0s)
