@@ -17,6 +17,11 @@ pub data Board {
   pushed: List<Pin> = [],  // each pin that a repair has pushed a wire into
 }
 
+// A harness that has nothing wrong with it.
+pub fn assemble(groups: [Group]) -> Board {
+  Board { groups, places: Map.of(groups.flat_map(group => group), end => (end, end)) }
+}
+
 pub fn touching(first: Group, second: Group) -> Defect {
   sides = [first.sorted(), second.sorted()].sorted()
   :touch(sides[0], sides[1])

@@ -122,13 +122,6 @@ type Choice = Int where 0 <= it < 14  // The door has the most pins.
 type Mishap = mix_up(Choice, Choice) | cut(Choice) | snap(Choice) | chafe(Choice, Choice)
 type Event = suffer(Mishap) | run_test | do_step(Inspector) | do_all_steps(Inspector)
 
-fn Layout.assemble(self) -> Board {
-  Board {
-    groups: groups(@groups),
-    places: Map.of(pins(@groups.replace(",", "")), end => (end, end)),
-  }
-}
-
 fn pick<T: Copy>(items: [T], choice: Choice) -> T { items[choice % items.size] }
 
 fn suffer(edit physical: Board, mishap: Mishap, spares: [Pin]) {
@@ -155,7 +148,7 @@ test "a harness passes only when it's right, and no pin is pushed past the limit
   events: List<Event>,
 ) {
   for layout in Layout.all {
-    var life = Life(layout.assemble(), limit)
+    var life = Life(board.assemble(groups(layout.groups)), limit)
     for event in events {
       match event {
         :suffer(mishap) => if life.harness.rework.steps.is_empty() {
@@ -177,7 +170,7 @@ test "a harness passes only when it's right, and no pin is pushed past the limit
 
 test "whatever happens to a harness, it passes once it's repaired" (accidents: List<List<Mishap>>) {
   for layout in Layout.all {
-    var life = Life(layout.assemble(), reinsertion_limit: 1_000_000)
+    var life = Life(board.assemble(groups(layout.groups)), reinsertion_limit: 1_000_000)
     for mishaps in accidents {
       for mishap in mishaps { suffer(edit life.physical, mishap, pins(layout.spares)) }
       _ = life.see_through()

@@ -4,11 +4,16 @@ import tasks
 import server/access_test { Customer }
 import server/request_search
 import server/scenarios { Reply, TestClient, anonymous, wait }
-import ./notation { at, partial }
+import ./board { Board }
+import ./fault { Mismatch }
+import ./inspector
+import ./notation { at, partial, pin, pins }
 import ./plant {
   act, crossed, door_groups, hire, log_in, open_plant, register, report_findings, run_test, swapped,
   work_through_queue,
 }
+import ./repair { Action }
+import ./report { Full, Report }
 
 with scenarios
 
@@ -334,6 +339,39 @@ test "findings that would pass the limit hold the harness, and withdraw its othe
     expect held.text_at("status") == "held" and held.json_at("worn_pins") == `["B.2"]`
     expect ivo.get("/steps").int_at("items.size") == 0
   })
+}
+
+test "a harness with every kind of fault passes after the steps that the server hands out" {
+  with_server(() => {
+    var door = board.assemble(plant.door().groups)
+    for (a, b) in [("A.1", "A.3"), ("B.3", "B.4"), ("D.1", "D.2")] { door.mix_up(pin(a), pin(b)) }
+    door.damage = [:open(pin("C.1")), board.touching(pins("A.2 B.2"), pins("A.5 B.3 C.2"))]
+
+    (bench, ivo) = (open_plant(), hire("ivo", :worker, [:inspect, :repin, :rewire, :insulate]))
+    verdict = measure(bench, door)
+    expect verdict.text_at("harness.jobs.1.fault.type") == "shift"
+    inspected = json.decode<Inspected>(verdict.json_at("harness.jobs.0.inspection")).mismatch
+    _ = act(ivo, "claim", 1)
+    expect report_findings(ivo, 1, inspector.findings(door, inspected)).int_at("jobs.size") == 6
+
+    loop {
+      queue = ivo.get("/steps")
+      if queue.int_at("items.size") == 0 { break }
+      door.perform(json.decode<Action>(queue.json_at("items.0.action")))
+      for verb in ["claim", "finish"] {
+        expect act(ivo, verb, queue.int_at("items.0.step")).status() == 200
+      }
+    }
+
+    expect door.defects().is_empty()
+    expect measure(bench, door).text_at("harness.status") == "passed"
+  })
+}
+
+data Inspected is json.Json { mismatch: Mismatch }
+
+fn measure(bench: TestClient, physical: Board) -> Reply {
+  bench.post("/harnesses/h1/tests", json.encode(Report.full(Full { groups: physical.measure() })))
 }
 
 // ## The supervisors' ranking
