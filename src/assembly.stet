@@ -1,7 +1,7 @@
 // What steps do to a physical harness, and what it means for them to mend it. Only claims use this.
 part proofs/assembly
 
-import ./fault { Between, Fault, Kind, can_follow, is_named }
+import ./fault { Between, Fault, can_follow, is_named }
 import ./repair { Action }
 import ./wiring { Pin }
 

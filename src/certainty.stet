@@ -3,13 +3,13 @@
 part proofs/certainty
 
 import ./explanation {
-  Misassembly, are_moves_of, are_only_misplacement, explain, misplaces, reaches, would_join,
+  Misassembly, are_moves_of, are_only_misplacement, explain, misplaces, reaches,
 }
 import ./fault { Fault, Mismatch, are_apart, is_named, share_no_pin }
 import ./misplacement { Moves }
 import ./mismatches
 import ./ties
-import ./wiring { Group, Pin, are_joined, are_tidy, has_pin }
+import ./wiring { Group, Pin, are_joined, has_pin }
 
 pub spec fn are_certain(faults: [Fault], mismatch: Mismatch) -> Bool {
   are_apart(faults)
@@ -38,7 +38,6 @@ fn moves_of(faults: [Fault]) -> Moves? {
   are_all_chains = faults.all(fault => fault.kind() == :misplaced and fault.pins().size >= 2)
   if not are_all_chains or not share_no_pin(faults) { return none }
 
-  prove are_chains(faults)
   proof homes_are_unique(faults)
   pairs = faults.flat_map(fault => links_of(fault))
   prove every place: Pin {
@@ -64,12 +63,7 @@ fn links_of(fault: Fault) -> List<(Pin, Pin)> {
 
   :swap(at) | :cycle(at) | :shift(at) = fault else return []
   var links = List<(Pin, Pin)>()
-  for index in 1..at.pins.size {
-    invariant links.size == index - 1
-    invariant every done in 1..index { links[done - 1] == (at.pins[done - 1], at.pins[done]) }
-
-    links.push((at.pins[index - 1], at.pins[index]))
-  }
+  for index in 1..at.pins.size { links.push((at.pins[index - 1], at.pins[index])) }
 
   if fault is not :shift(_) and at.pins.last() is some(last) { links.push((last, at.pins[0])) }
   links

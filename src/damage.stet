@@ -1,7 +1,7 @@
 // Explains a mismatch by one break or one short.
 part proofs/damage
 
-import ./explanation { Misassembly, explain, is_covered, is_only_damage, reaches, would_join }
+import ./explanation { explain, is_covered, is_only_damage, would_join }
 import ./fault { AtPins, Between, Fault, Mismatch }
 import ./wiring { Group, Pin, are_joined }
 
@@ -45,7 +45,6 @@ fn as_short(mismatch: Mismatch) -> Fault? {
   [joined] = mismatch.measured else return none
   if joined != (first + second).sorted() { return none }
 
-  proof permutation_has_same_items(joined, first + second)
   proof short_is_certain(first, second, joined, mismatch)
   :short(Between { groups: (first, second) })
 }

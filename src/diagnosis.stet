@@ -4,8 +4,8 @@ part proofs/diagnosis
 import ./certainty
 import ./damage
 import ./doubts
-import ./explanation { are_shorted, explain, misplaces, reaches, would_join }
-import ./fault { Explained, Fault, Inspection, Kind, Mismatch, are_apart, are_workable, is_named }
+import ./explanation { are_shorted, explain, reaches, would_join }
+import ./fault { Explained, Fault, Inspection, Mismatch, are_apart, are_workable }
 import ./mismatches { count_with_pin, divide, is_part_of }
 import ./misplacement { Moves }
 import ./wiring { Group, Pin, Wiring, are_joined }
@@ -115,10 +115,6 @@ fn unless_doubted(
   var kept = List<Explained>()
   for index, part in parts {
     invariant every earlier in kept { parts.has(earlier) }
-    invariant every pin: Pin {
-      count_explaining(kept, pin) + count_with_pin(unclear, pin)
-        == count_explaining(parts[..index], pin) + count_with_pin(old unclear, pin)
-    }
 
     if doubted[index] { unclear.push(part.mismatch) } else { kept.push(part) }
   }

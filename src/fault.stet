@@ -75,12 +75,7 @@ pub fn share_no_pin(faults: [Fault]) -> Bool {
     }
   }
 
-  pins = faults.map(fault => fault.pins())
-  prove every index, fault in faults {
-    if fault is :swap(at) | :cycle(at) | :shift(at) { identical(pins[index], at.pins) }
-  }
-
-  wiring.has_no_repeats(pins)
+  wiring.has_no_repeats(faults.map(fault => fault.pins()))
 }
 
 pub fn Fault.pins(self) -> List<Pin> {

@@ -76,7 +76,7 @@ pub fn Harness.record_test(
   // `diagnose` claims that what it finds for such a test is workable, and isn't empty.
   claim if succeeds
       and test is :full(_)
-      and not result
+      and @status != :passed
       and are_workable(found.faults)
       and not found.is_empty() {
     @rework.has_jobs_for(found)

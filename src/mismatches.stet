@@ -49,12 +49,8 @@ fn in_order(groups: Wiring) -> List<Group> {
   joining = groups.filter(group => group.size >= 2)
   each_sorted = joining.map(group => group.sorted())
   prove are_tidy(joining) and join_same_pins(joining, groups)
-  prove every index, group in joining { is_permutation(each_sorted[index], group) }
   proof order_of_pins_is_ignored(joining, each_sorted)
-  spec unordered = each_sorted
-  ordered = each_sorted.sorted()
-  proof order_of_groups_is_ignored(unordered, ordered)
-  ordered
+  each_sorted.sorted()
 }
 
 // A label for each expected group, and then for each measured one.

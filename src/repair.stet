@@ -56,28 +56,19 @@ pub fn actions_for(fault: Fault) -> List<Action> {
   claim not result.is_empty() or not fault.is_well_formed()
   claim if fault.is_well_formed() { mends(result, [fault]) }
 
-  proof assembly.damage_is_mended(fault)
   match fault {
     :swap(AtPins { pins }) | :cycle(AtPins { pins }) => {
       // With its last wire set aside, a cycle is a shift.
       var actions: List<Action> = [:pull(AtPin { pin: pins[pins.size - 1] })]
       actions.append(move_along(pins))
       actions.push(:insert(AtPin { pin: pins[0] }))
-      prove actions[1..pins.size] == move_along(pins)
       prove if fault.is_well_formed() { mends(actions, [fault]) } by {
         assembly.cycle_is_mended(fault, pins, actions)
       }
 
       actions
     }
-    :shift(at) => {
-      moves = move_along(at.pins)
-      prove if fault.is_well_formed() { mends(moves, [fault]) } by {
-        assembly.shift_is_mended(fault, moves)
-      }
-
-      moves
-    }
+    :shift(at) => move_along(at.pins)
     :broken(at) => [:replace(at)]
     :short(between) => [:separate(between)]
   }
@@ -92,10 +83,6 @@ fn move_along(pins: [Pin]) -> List<Action> {
 
   var actions = List<Action>()
   for index in reverse 1..pins.size {
-    invariant if pins.size > 0 {
-      actions.size == pins.size - index and are_moves_along(actions, pins)
-    }
-
     actions.push(:move(Move { from: pins[index - 1], to: pins[index] }))
   }
 

@@ -5,7 +5,7 @@ import error
 import server/store
 import ./assembly { mends }
 import ./diagnosis { Diagnosis }
-import ./fault { Fault, Inspection, Mismatch, are_workable, can_follow }
+import ./fault { Fault, Inspection, Mismatch, are_workable }
 import ./findings
 import ./repair { Action }
 import ./roles { Skill }
@@ -26,7 +26,6 @@ fn Job.actions(self) -> List<Action> {
 
   claim if self is :inspection(_) { result == [:inspect] and mends(result, []) }
 
-  proof assembly.looking_changes_nothing()
   match self {
     :repair(fault) => repair.actions_for(fault)
     :inspection(_) => [:inspect]
@@ -141,7 +140,6 @@ pub fn Rework.start(edit self, found: Diagnosis) {
   claim if are_workable(found.faults) and @worn_pins.is_empty() and found.inspection is not none {
     inspects_at(@steps, 0, job: 0) and mends(actions_of(@steps[1..]), found.faults)
   } by {
-    prove actions_of(@steps) == [Action.inspect] + actions_of(@steps[1..])
     assembly.looking_can_be_skipped(actions_of(@steps[1..]), found.faults)
   }
 

@@ -8,7 +8,6 @@ part proofs/ties
 
 import ./explanation { Misassembly }
 import ./fault { Mismatch }
-import ./mismatches
 import ./misplacement { Moves }
 import ./wiring { Group, Pin, are_tidy }
 
@@ -18,7 +17,6 @@ pub fn are_ruled_out(mismatch: Mismatch, moves: Moves, wires: [Group]) -> Bool {
   proved require mismatch.is_tidy(), actual.gives(mismatch)
   claim if result { actual.has_no_rival(mismatch) }
 
-  proof mismatches.order_of_groups_is_ignored(mismatch.expected, wires)
   choices = choices_for(mismatch.measured, wires)
   prices = propose_prices(choices)
   is_alone = prices.size == wires.size
@@ -32,14 +30,12 @@ pub fn are_ruled_out(mismatch: Mismatch, moves: Moves, wires: [Group]) -> Bool {
   if not is_alone { return false }
 
   prove every own, found in mismatch.measured { is_favored(found, wires, prices, own) } by {
-    prove choices[own].is_cheapest(own, prices)
     cheapest_is_favored(choices[own], found, wires, prices, own)
   }
 
   prove every own, found in mismatch.measured {
     actual.strays_in(found) == count_outside(found, wires[own])
   } by {
-    prove are_all_needed(moves, found, wires[own])
     count_same(found, pin => actual.home(pin) != pin, pin => not wires[own].has(pin))
   }
 
@@ -80,7 +76,6 @@ fn choices_for(measured: [Group], wires: [Group]) -> List<Choice> {
   var choices = List<Choice>()
   for own, found in measured {
     invariant choices.size == own
-    invariant every index in 0..own { choices[index].describes(measured[index], wires, index) }
 
     choices.push(choice_for(found, own, wires, owners, routes))
   }
@@ -127,8 +122,6 @@ fn choice_for(
 
   prove every other, wire in wires {
     if have_same_route(wire, wires[own]) { routes[other] == routes[own] }
-  } by {
-    same_connectors(wire, wires[own], routes[other], routes[own])
   }
 
   Choice { ends: found.size, strays: count_strays(found, wires[own]), others }

@@ -1,4 +1,4 @@
-// Why each kind of fault's steps mend it, and why jobs that follow each other don't interfere.
+// Why a cycle's steps mend it, and why jobs that follow each other don't interfere.
 part of assembly
 
 proof fn after_both(start: Assembly, first: [Action], second: [Action]) {
@@ -6,10 +6,7 @@ proof fn after_both(start: Assembly, first: [Action], second: [Action]) {
     identical(start.after_all(first + second), middle.after_all(second))
   }
 
-  if second.size > 0 {
-    after_both(start, first, second[..second.size - 1])
-    prove (first + second)[..first.size + second.size - 1] == first + second[..second.size - 1]
-  }
+  if second.size > 0 { after_both(start, first, second[..second.size - 1]) }
 }
 
 // Whether these move each wire to the next pin, starting with the last but one.
@@ -44,21 +41,6 @@ proof fn gap_moves_back(before: Assembly, pins: [Pin], moves: [Action]) {
   }
 }
 
-pub proof fn shift_is_mended(fault: Fault, moves: [Action]) {
-  require fault.is_well_formed()
-  require fault is :shift(at) and are_moves_along(moves, at.pins) and moves.size == at.pins.size - 1
-  claim mends(moves, [fault])
-
-  :shift(shifted) = fault else return
-  prove every before: Assembly {
-    if before.has_faults([fault]) {
-      before.after_all(moves) is some(after) and are_mended([fault], before, after)
-    }
-  } by {
-    gap_moves_back(before, shifted.pins, moves)
-  }
-}
-
 pub proof fn cycle_is_mended(fault: Fault, pins: [Pin], actions: [Action]) {
   require fault.is_well_formed(), fault is :swap(at) | :cycle(at) and at.pins == pins
   require actions.size == pins.size + 1, are_moves_along(actions[1..pins.size], pins)
@@ -78,11 +60,6 @@ pub proof fn cycle_is_mended(fault: Fault, pins: [Pin], actions: [Action]) {
     if before.after(actions[0]) is some(opened) { gap_moves_back(opened, pins, moves) }
     after_both(before, pull, moves)
   }
-}
-
-pub proof fn damage_is_mended(fault: Fault) {
-  claim if fault is :broken(at) { mends([:replace(at)], [fault]) }
-  claim if fault is :short(between) { mends([:separate(between)], [fault]) }
 }
 
 pub proof fn looking_changes_nothing() { claim mends([], []) and mends([:inspect], []) }
@@ -108,14 +85,6 @@ pub proof fn order_is_ignored(actions: [Action], faults: [Fault], reordered: [Fa
     is_refitted(faults, pin) == is_refitted(reordered, pin)
       and is_named(faults, :misplaced, pin) == is_named(reordered, :misplaced, pin)
       and is_named(faults, :broken, pin) == is_named(reordered, :broken, pin)
-  }
-
-  prove every before: Assembly {
-    if before.has_faults(reordered) {
-      before.after_all(actions) is some(after) and are_mended(reordered, before, after)
-    }
-  } by {
-    prove before.has_faults(faults)
   }
 }
 
@@ -145,24 +114,9 @@ pub proof fn one_after_another(
   }
 }
 
-proof fn named_in_either(earlier: [Fault], later: [Fault]) {
-  claim every pin: Pin {
-    is_refitted(earlier + later, pin) == (is_refitted(earlier, pin) or is_refitted(later, pin))
-  }
-
-  claim every pin: Pin {
-    every kind: Kind {
-      is_named(earlier + later, kind, pin)
-        == (is_named(earlier, kind, pin) or is_named(later, kind, pin))
-    }
-  }
-}
-
 proof fn has_earlier_faults(before: Assembly, earlier: [Fault], later: [Fault]) {
   require before.has_faults(earlier + later), every fault in later { can_follow(earlier, fault) }
   claim before.has_faults(earlier)
-
-  named_in_either(earlier, later)
 }
 
 proof fn keeps_later_faults(before: Assembly, middle: Assembly, earlier: [Fault], later: [Fault]) {
@@ -170,9 +124,7 @@ proof fn keeps_later_faults(before: Assembly, middle: Assembly, earlier: [Fault]
   require are_mended(earlier, before, middle)
   claim middle.has_faults(later)
 
-  named_in_either(earlier, later)
   prove every fault in later { middle.agrees_with(fault) } by {
-    prove before.agrees_with(fault)
     prove every pin: Pin {
       if fault.kind() == :misplaced and fault.names(pin) {
         middle.ends.get(pin) == before.ends.get(pin)
@@ -191,6 +143,4 @@ proof fn both_are_mended(
   require are_mended(earlier, before, middle), are_mended(later, middle, after)
   require every fault in later { can_follow(earlier, fault) }
   claim are_mended(earlier + later, before, after)
-
-  named_in_either(earlier, later)
 }

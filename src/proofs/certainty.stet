@@ -31,7 +31,6 @@ proof fn links_are_named(fault: Fault) {
   }
 
   :swap(at) | :cycle(at) | :shift(at) = fault else return
-  prove misplaces(fault, at.pins[0], at.pins[1])
   prove every index in 1..at.pins.size { misplaces(fault, at.pins[index - 1], at.pins[index]) }
 }
 

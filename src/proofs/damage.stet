@@ -23,10 +23,6 @@ proof fn what_damage_joins(design: [Group], fault: Fault) {
         }
     }
   }
-
-  prove every pin: Pin {
-    reaches([fault], pin, pin) == (fault is :short(_) or not fault.names(pin))
-  }
 }
 
 proof fn break_is_certain(cut: AtPins, group: Group, mismatch: Mismatch) {
@@ -43,7 +39,6 @@ proof fn break_is_certain(cut: AtPins, group: Group, mismatch: Mismatch) {
 
   claim is_certain(:broken(cut), mismatch)
 
-  what_damage_joins(mismatch.expected, :broken(cut))
   prove every rival: Fault {
     if rival.kind() != :misplaced and explain([rival], mismatch) {
       is_covered(rival, :broken(cut), mismatch)
@@ -68,14 +63,9 @@ proof fn short_is_certain(first: Group, second: Group, joined: Group, mismatch: 
   claim is_certain(:short(Between { groups: (first, second) }), mismatch)
 
   short = Fault.short(Between { groups: (first, second) })
-  what_damage_joins(mismatch.expected, short)
   prove every rival: Fault {
     if rival.kind() != :misplaced and explain([rival], mismatch) {
       is_covered(rival, short, mismatch)
     }
-  } by {
-    what_damage_joins(mismatch.expected, rival)
-    prove would_join(mismatch.expected, [rival], first[0], second[0])
-    prove not are_joined(mismatch.expected, first[0], second[0])
   }
 }

@@ -50,29 +50,10 @@ proof fn faults_stay_apart(parts: [Explained], faults: [Fault]) {
   last = parts.last() else return
   others = parts[..parts.size - 1]
   earlier = others.flat_map(part => part.faults)
-  prove every pin: Pin {
-    count_explaining(others, pin) + Int(last.mismatch.has(pin)) == count_explaining(parts, pin)
-  }
 
   faults_stay_apart(others, earlier)
-  prove faults == earlier + last.faults
-  prove every part in others {
-    every pin: Pin { not (part.mismatch.has(pin) and last.mismatch.has(pin)) }
-  } by {
-    prove if part.mismatch.has(pin) { count_explaining(others, pin) > 0 }
-  }
 
   prove every fault in earlier { fault.is_outside(last.mismatch) }
-}
-
-proof fn moves_are_named(faults: [Fault]) {
-  claim every fault in faults {
-    every place: Pin {
-      every home: Pin {
-        if misplaces(fault, place, home) { fault.names(place) and fault.names(home) }
-      }
-    }
-  }
 }
 
 proof fn probes_stay_inside(faults: [Fault], part: Mismatch) {
@@ -82,25 +63,12 @@ proof fn probes_stay_inside(faults: [Fault], part: Mismatch) {
       if reaches(faults, place, home) { part.has(place) == part.has(home) }
     }
   }
-
-  moves_are_named(faults)
 }
 
 proof fn other_faults_are_unseen(part: Explained, faults: [Fault], a: Pin) {
   require is_contained(part), is_left_alone(part, faults), part.mismatch.has(a)
   claim every b: Pin { reaches(faults, a, b) == reaches(part.faults, a, b) }
   claim every b: Pin { are_shorted(faults, a, b) == are_shorted(part.faults, a, b) }
-
-  moves_are_named(faults)
-  probes_stay_inside(faults, part.mismatch)
-  probes_stay_inside(part.faults, part.mismatch)
-  prove every pin: Pin {
-    every kind: Kind {
-      if part.mismatch.has(pin) {
-        is_named(faults, kind, pin) == is_named(part.faults, kind, pin)
-      }
-    }
-  }
 }
 
 proof fn part_is_accounted_for(
@@ -137,26 +105,6 @@ proof fn part_is_accounted_for(
 proof fn unnamed_pins_are_as_designed(design: [Group], faults: [Fault], a: Pin, b: Pin) {
   require every fault in faults { not fault.names(a) and not fault.names(b) }
   claim would_join(design, faults, a, b) == are_joined(design, a, b)
-
-  prove reaches(faults, a, a) and reaches(faults, b, b)
-}
-
-proof fn unnamed_group_is_as_designed(design: [Group], faults: [Fault], a: Pin) {
-  require every b: Pin {
-    if are_joined(design, a, b) {
-      every fault in faults { not fault.names(b) }
-    }
-  }
-
-  claim every b: Pin { would_join(design, faults, a, b) == are_joined(design, a, b) }
-
-  moves_are_named(faults)
-  prove are_joined(design, a, a)
-  prove every b: Pin {
-    if are_joined(design, a, b) { would_join(design, faults, a, b) }
-  } by {
-    unnamed_pins_are_as_designed(design, faults, a, b)
-  }
 }
 
 proof fn good_pin_is_accounted_for(
@@ -177,12 +125,7 @@ proof fn good_pin_is_accounted_for(
     every b: Pin {
       if are_joined(expected, a, b) { not part.has(b) }
     }
-  } by {
-    prove not part.has(a)
-    prove are_joined(expected, b, a)
   }
-
-  unnamed_group_is_as_designed(expected, faults, a)
 }
 
 proof fn parts_add_up(
@@ -225,11 +168,6 @@ proof fn parts_add_up(
   prove every pin: Pin { inspected.has(pin) == (count_with_pin(unclear, pin) > 0) }
 
   faults_stay_apart(explained, faults)
-  prove every part in explained {
-    every pin: Pin {
-      if part.mismatch.has(pin) { count_explaining(explained, pin) > 0 }
-    }
-  }
 
   prove every a: Pin {
     if not inspected.has(a) { is_accounted_for(a, faults, expected, measured) }
@@ -237,7 +175,6 @@ proof fn parts_add_up(
     if explained.find_where(part => part.mismatch.has(a)) is some(index) {
       part_is_accounted_for(explained[index], faults, expected, measured, a)
     } else {
-      prove count_explaining(explained, a) == 0
       good_pin_is_accounted_for(parts, faults, expected, measured, a)
     }
   }

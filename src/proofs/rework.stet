@@ -39,10 +39,7 @@ proof fn one_more_job(
   claim adds_steps_for(jobs, before, after)
 
   (first, earlier) = (actions_of(middle[before.size..]), faults_of(jobs[..jobs.size - 1]))
-  prove after[before.size..] == middle[before.size..] + after[middle.size..]
-  prove actions_of(after[before.size..]) == first + actions
   if jobs[jobs.size - 1] is :repair(fault) {
-    prove faults_of(jobs)[earlier.size] == fault and faults_of(jobs)[..earlier.size] == earlier
     assembly.one_after_another(first, earlier, actions, [fault])
   } else {
     assembly.one_after_another(first, earlier, actions, [])
@@ -66,8 +63,6 @@ proof fn findings_are_mended_too(
     }
   } by {
     added = actions_of(after[before.size..])
-    prove actions_of(after) == actions_of(before) + added
-    prove every fault in faults_of(jobs) { reported.has(fault) and fault.is_within(inspected) }
     assembly.one_after_another(actions_of(before), waiting, added, faults_of(jobs))
     assembly.order_is_ignored(actions_of(after), waiting + faults_of(jobs), waiting + reported)
   }

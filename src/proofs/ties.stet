@@ -21,14 +21,6 @@ spec fn are_connectors_of(connectors: [Text], wire: [Pin]) -> Bool {
   is_permutation(connectors, route_of(wire)) and connectors.sorted((a, b) => a < b)
 }
 
-proof fn same_connectors(first: [Pin], second: [Pin], of_first: [Text], of_second: [Text]) {
-  require have_same_route(first, second)
-  require are_connectors_of(of_first, first), are_connectors_of(of_second, second)
-  claim of_first == of_second
-
-  permutation_sorted(of_first, of_second, (a, b) => a < b)
-}
-
 spec fn Choice.describes(self, found: [Pin], wires: [Group], own: Int) -> Bool {
   0 <= own < wires.size
     and @ends == found.size
@@ -53,11 +45,6 @@ pub proof fn ends_correspond(actual: Misassembly, found: [Pin], wire: [Pin]) {
   }
 
   claim if wire.all_distinct(pin => pin) { found.all_distinct(pin => actual.home(pin)) }
-
-  homes = found.map(pin => actual.home(pin))
-  permutation_distinct(homes, wire, pin => pin)
-  permutation_has_same_items(homes, wire)
-  prove every index, pin in found { homes[index] == actual.home(pin) }
 }
 
 proof fn route_is_kept(actual: Misassembly, found: [Pin], wire: [Pin]) {
@@ -88,8 +75,6 @@ proof fn one_way_to_be_a_wire(actual: Misassembly, rival: Misassembly, found: [P
 
   ends_correspond(actual, found, wire)
   ends_correspond(rival, found, wire)
-  fewest_strays(actual, found, wire)
-  fewest_strays(rival, found, wire)
 }
 
 spec fn price_of(wire: Group, wires: [Group], prices: [Int]) -> Int {
@@ -99,8 +84,6 @@ spec fn price_of(wire: Group, wires: [Group], prices: [Int]) -> Int {
 proof fn price_is_found(wires: [Group], prices: [Int], index: Int) {
   require are_tidy(wires), prices.size == wires.size, 0 <= index < wires.size
   claim price_of(wires[index], wires, prices) == prices[index]
-
-  prove wires[index].has(wires[index][0])
 }
 
 // How much more the rival pays for one measured group.
@@ -150,19 +133,6 @@ proof fn cheapest_is_favored(
   require prices.size == wires.size, every price in prices { price >= 0 }
   require has_one_stray_per_connector(found, wires[own])
   claim is_favored(found, wires, prices, own)
-
-  prove every other, wire in wires {
-    if other != own and have_same_route(wire, wires[own]) {
-      prices.size * choice.strays + prices[own]
-        < prices.size * count_outside(found, wire) + prices[other]
-    }
-  } by {
-    if choice.others.get(Size(other)) is some(strays) and any pin in found { wire.has(pin) } {
-      prove count_outside(found, wire) == strays
-    } else {
-      prove count_outside(found, wire) == choice.ends
-    }
-  }
 }
 
 spec fn pays_more_or_agrees(
@@ -191,7 +161,6 @@ proof fn rival_pays_more(
   claim pays_more_or_agrees(actual, rival, mismatch.measured, prices, own)
 
   (found, wires) = (mismatch.measured[own], actual.wires)
-  permutation_has_same_items(rival.wires, wires)
   prove wires.has(rival.wires[own])
   other = wires.find_where(wire => wire == rival.wires[own]) else return
   price_is_found(wires, prices, own)
@@ -243,7 +212,6 @@ proof fn excess_adds_up(
     prove total_excess(actual, rival, measured, prices, count)
       == total_excess(actual, rival, measured, prices, count - 1)
         + excess(actual, rival, measured, prices, count - 1)
-    prove pays_more_or_agrees(actual, rival, measured, prices, count - 1)
   }
 }
 
@@ -268,6 +236,7 @@ proof fn prices_rule_out_ties(actual: Misassembly, mismatch: Mismatch, prices: [
       rival_pays_more(actual, rival, mismatch, prices, own)
     }
 
+    // Both use each wire once, so the prices cancel out.
     permutation_sum(rival.wires, actual.wires, wire => price_of(wire, actual.wires, prices))
     excess_adds_up(actual, rival, measured, prices, measured.size)
   }
