@@ -84,19 +84,43 @@ NOTES.md has the finer rules, and the open questions.
 
 ## What's proved
 
-The first three hold for every route, taking it on trust that the store keeps what it's given.
+**For every route,** taking it on trust that the store keeps what it's given:
 
 - A harness is `passed` only if the latest full test that's saved for it joins exactly the pairs of pins that its design does.
 - A harness's counted reinsertions, plus those of its waiting steps, never exceed its design's limit for any pin, and no count ever goes down.
 - No design, test or finished step is changed or removed.
+
+**The diagnosis,** in the terms of src/explanation.stet:
+
+- A test that doesn't match its design gets a fault or an inspection. For each connection that's missing or extra, both pins are in the inspection, or one of them is in a fault.
+- Outside the inspection, a harness with just the named faults would measure exactly as this one did.
+- No two of those faults share a pin, and none has a pin of the inspection.
+- A test is split into parts that share no pin, and a fault is named only if it's in the one simplest explanation of its part. For misplaced wires, every other way to misassemble the part has more ends out of place. For a break or a short, misplaced wires alone can't explain the part, and nor can one break or short in other wires. An end is taken to be in its own connector. Explanations that span several parts are only tested.
+
+These would also hold if everything went to an inspector, and for misplaced wires they rest on a check that runs on every call (see below).
+
+**The steps,** on the model of a harness in src/assembly.stet:
+
+- If the faults are as diagnosed, and no unreported wire is in a broken wire's pins, a failed test's steps can be done in order, and none puts a wire into an occupied pin. They leave each misplaced wire in its own pin, mend each break and short that was named, and change nothing else. A held harness has no steps.
+- The same holds for any findings that are accepted from an inspector, together with the repairs that were already waiting. Findings name only the inspection's pins.
+
+**A harness's progress:**
+
 - Recording a full test that matches does pass the harness, unless it's scrapped or a job is under way. No step and no partial test passes one.
+- Recording one that fails gives the harness the jobs of that test's diagnosis, and either a step to claim or the status `held`.
+- Finishing a step queues the harness for a retest exactly when no step is left and it isn't held.
 - Finishing a step adds exactly its reinsertions to the count. Planning, withdrawing, claiming and releasing steps leave the count alone.
 - A step can be claimed exactly when it's the harness's next one, nobody holds it and the worker has its skill. Only its holder can finish it. Looking up the worker, and which skill each step needs, are only tested.
 
-Every write is also checked at run time against the first rule, the third, and the counted reinsertions of the second.
+## What's checked at run time
+
+- The search for swaps, cycles and shifts isn't proved. A proved check confirms that each of its answers explains the test and has no rival, and anything that it refuses goes to an inspector.
+- Every write is checked for the first and third rules above, for the counted reinsertions of the second, that a failed full test gets a job, and that only the administrator gives out roles and skills.
 
 ## What's only tested
 
-- The diagnosis, including that a fault with several explanations becomes an inspection. Misplaced wires are compared with every way to misassemble eight small designs, and damage with examples.
-- That the steps mend a model harness without using an occupied pin, and that a harness is held only when it has to be.
+- That a certain fault is named and not inspected, that a fault is inspected when the rest of the test casts doubt on it, the other inspections that NOTES.md lists, and the groups and hints that an inspection shows. The diagnosis is compared with every way to misassemble eight small designs, and with every mixture of up to five misplaced ends, breaks and shorts in thirteen.
+- That true findings are accepted, and that a repaired harness passes. A model harness goes through every mixture of up to four defects in five designs, and through random mishaps in five more. It passes unless a step proves impossible because of a defect that no bench could see (see NOTES.md).
+- That a harness is held only when it has to be.
+- That the routes diagnose a test against its harness's own design, and hand out the steps that were planned.
 - Reading requests and writing replies, roles, queues, the ranking, simultaneous claims, crashes and retries, and the largest designs.
