@@ -101,7 +101,7 @@ These would also hold if everything went to an inspector, and for misplaced wire
 
 **The steps,** on the model of a harness in src/assembly.stet:
 
-- If the faults are as diagnosed, and no unreported wire is in a broken wire's pins, a failed test's steps can be done in order, and none puts a wire into an occupied pin. They leave each misplaced wire in its own pin, mend each break and short that was named, and change nothing else. A held harness has no steps.
+- If the faults are as diagnosed, and no unreported wire is in a broken wire's pins, a failed test's steps can be done in order, and none puts a wire into an occupied pin. They leave each misplaced wire in its own pin, mend each break and short that was named, and change nothing else. This leaves out a harness that's held.
 - The same holds for any findings that are accepted from an inspector, together with the repairs that were already waiting. Findings name only the inspection's pins.
 
 **A harness's progress:**
@@ -115,7 +115,7 @@ These would also hold if everything went to an inspector, and for misplaced wire
 ## What's checked at run time
 
 - The search for swaps, cycles and shifts isn't proved. A proved check confirms that each of its answers explains the test and has no rival, and anything that it refuses goes to an inspector.
-- Every write is checked for the first and third rules above, for the counted reinsertions of the second, that a failed full test gets a job, and that only the administrator gives out roles and skills.
+- Every write is checked for the first and third of the rules for every route, for the counted reinsertions of the second, that a failed full test gets a job, and that only the administrator gives out roles and skills.
 
 ## What's only tested
 
