@@ -78,6 +78,17 @@ fn Life.see_through(edit self) -> Int {
   panic("the harness keeps coming back")
 }
 
+test "two wires have slipped along by one pin, and the one that's now in the way is broken" {
+  var door = board.assemble(groups(door_groups))
+  door.mix_up(notation.pin("A.5"), notation.pin("A.6"))
+  door.mix_up(notation.pin("A.4"), notation.pin("A.5"))
+  door.damage = [:open(notation.pin("A.4"))]
+
+  var life = Life(door, reinsertion_limit: 1)
+  expect life.see_through() == 1
+  expect life.harness.status == :passed and life.physical.defects().is_empty()
+}
+
 // ## Every small harness
 
 test "a harness passes after one repair, if nothing simpler explains its test" {
