@@ -5,6 +5,7 @@ import ./inspector
 import ./notation { groups, pins }
 import ./plant { door_groups }
 import ./report { Full }
+import ./rework { Step }
 import ./roles { Skill }
 import ./wiring { Group, Name, Pin, PinNumber }
 
@@ -18,6 +19,7 @@ type Life {
   harness: Harness,
   physical: Board,
   last_test_matched: Bool = false,
+  jobs_from_test: Size = 0,
   is_as_diagnosed: Bool = true,  // whether it has the faults that a test or a hint named
 }
 
@@ -34,6 +36,7 @@ fn Life.run_test(edit self) {
   found = diagnosis.diagnose(@intended.groups, measured)
   _ = @harness.record_test(@intended, :full(Full { groups: measured }), found, now)
   @last_test_matched = measured == @intended.groups
+  @jobs_from_test = @harness.rework.jobs.size
   @is_as_diagnosed = @physical.has_all(found.faults)
   expect @last_test_matched or @harness.status is :in_rework | :held
 }
@@ -44,6 +47,7 @@ fn Life.do_step(edit self, by: Inspector) {
   // A bench can't see a dead wire that's in the way of a shift. Nothing else scraps a harness here.
   if not @physical.allows(step.action) {
     expect @harness.rework.jobs[step.job] is :repair(:shift(_)) and not @is_as_diagnosed
+    expect not @would_other_jobs_clear(step)
     return @harness.scrap(now)
   }
 
@@ -61,6 +65,18 @@ fn Life.do_step(edit self, by: Inspector) {
   @harness.claim_step(step.number, worker, now)
   @physical.perform(step.action)
   _ = @harness.finish_step(step.number, worker, found, now)
+}
+
+// Whether a step that's blocked could have been done if the test's other jobs had come first. That
+// leaves out an inspector's findings, which weren't known when the steps were put in order.
+fn Life.would_other_jobs_clear(self, blocked: Step) -> Bool {
+  var physical = copy @physical
+  for step in @harness.rework.steps {
+    is_other_job = step.job != blocked.job and step.job < @jobs_from_test
+    if is_other_job and physical.allows(step.action) { physical.perform(step.action) }
+  }
+
+  physical.allows(blocked.action)
 }
 
 fn Life.do_all_steps(edit self, by: Inspector) {
