@@ -4,7 +4,7 @@
 - **Which explanations count as "possible"?** Enough breaks and shorts explain any measurement, so only the simplest explanations count: those without damage first, and then those with the fewest misplaced wire ends, breaks and shorts in all. An end is taken to be in its own connector. A tie is an inspection. So is a swap of two wires that run between the same two connectors, since no bench can tell which end it's at.
 - **What counts as a reinsertion?** Every step that pushes a wire into a pin, including a new wire that replaces a broken one. The first assembly doesn't count. There's one limit for each design, which applies to each pin of each harness over its whole life.
 - **What happens at the limit?** The harness is held and gets no steps at all. A supervisor can scrap it, or a bench can test it again. Nobody can waive the limit, and there's no step that replaces a connector.
-- **What if a worker finds that a step can't be done?** A bench can't see a broken wire that's also in the wrong pin, so one may be in the way of a shift. The worker can't turn the job into an inspection. They can release the step, and a supervisor can scrap the harness.
+- **What if a worker finds that a step can't be done?** A bench can't tell an empty pin from one that has a dead wire, so a shift can be impossible, as when a wire is both broken and shorted to a spare. Another test gives the same shift, so the harness can only be scrapped. The alternative is to let the worker turn the job into an inspection.
 - **Who should know passwords?** The service sends no mail, so the administrator chooses each first password, and could act as that person until they change it. A forgotten password takes a new account. Benches log in as people do, at least every 30 days.
 
 ## Rules that must always hold
@@ -19,6 +19,7 @@
 ## Other rules
 - These are inspections too: three or more groups shorted together, a splice that has lost more than one pin, a connected spare that no shift explains, a wire with no end in its right pin, misplacement mixed with damage, a splice that's both broken and shorted, damage to a wire while an unexplained group reaches the connectors of two of its ends, a shift in a connector where unexplained damage has left a pin dead, and a connector whose two or more wires are all open, since it may be unplugged.
 - A test makes at most one inspection, which covers all that's unclear and comes before the repairs.
+- A test's shifts come after its other repairs, since a broken wire may be in a shift's way until it's replaced.
 - Findings may name only the inspection's pins. They may move a wire between connectors, and needn't explain the measurement, since the retest decides.
 - A full test withdraws the jobs that haven't begun, and can fail a harness that had passed. It's refused while a step is claimed or a job is half done.
 - A partial test makes no jobs. If it fails on a passed harness, that harness queues for a full test.

@@ -75,7 +75,7 @@ A list has `items` and a `next` cursor, and takes `?from=CURSOR&limit=N`. A refu
 | `{"type":"swap","pins":[a,b]}` | Each has the other's wire | `pull` one and set it aside, `move` the other, `insert` the first | `repin` |
 | `{"type":"cycle","pins":[a,b,c]}` | Each one's wire belongs in the next, and the last one's in the first | `pull`, a `move` for each of the others, `insert` | `repin` |
 | `{"type":"shift","pins":[a,b,c]}` | Each one's wire belongs in the next, and the last is empty | A `move` for each wire | `repin` |
-| `{"type":"break","pins":[a,b]}` | An open wire, or pins cut off from their splice | `replace` the wire | `rewire` |
+| `{"type":"break","pins":[a,b]}` | An open wire, or pins cut off from their splice | `replace` the wire, taking the old one out wherever its ends are | `rewire` |
 | `{"type":"short","groups":[[a,b],[c,d]]}` | Two groups touch | `separate` and insulate them | `insulate` |
 
 An inspection needs the skill `inspect`. It shows the expected and measured groups, and up to two `candidates`. The inspector sends back a candidate or other faults, which become jobs, or an empty list if nothing is wrong.
@@ -120,7 +120,7 @@ These would also hold if everything went to an inspector, and for misplaced wire
 ## What's only tested
 
 - That a certain fault is named and not inspected, that a fault is inspected when the rest of the test casts doubt on it, the other inspections that NOTES.md lists, and the groups and hints that an inspection shows. The diagnosis is compared with every way to misassemble eight small designs, and with every mixture of up to five misplaced ends, breaks and shorts in thirteen.
-- That true findings are accepted, and that a repaired harness passes. A model harness goes through every mixture of up to four defects in five designs, and through random mishaps in five more. It passes unless a step proves impossible because of a defect that no bench could see (see NOTES.md).
+- That true findings are accepted, and that a repaired harness passes. A model harness goes through every mixture of up to four defects in five designs, and through random mishaps in five more. It passes unless a shift proves impossible because of a defect that no bench could see, and that none of the test's other jobs would clear (see NOTES.md).
 - That a harness is held only when it has to be.
 - That the routes diagnose a test against its harness's own design, and hand out the steps that were planned.
 - Reading requests and writing replies, roles, queues, the ranking, simultaneous claims, crashes and retries, and the largest designs.

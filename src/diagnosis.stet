@@ -60,13 +60,21 @@ pub fn diagnose(expected: Wiring, measured: Wiring) -> Diagnosis {
 
   parts = mismatches.separate(expected, measured)
   (explained, unclear) = sort_out(parts, doubts.dead_connectors(expected, measured))
-  faults = explained.flat_map(part => part.faults)
+  faults = with_shifts_last(explained.flat_map(part => part.faults))
   inspected = combined(unclear)
   proof parts_add_up(parts, explained, unclear, faults, inspected, expected, measured)
 
   // What's unclear may have one cause, so one person looks at all of it.
   if unclear.is_empty() { return Diagnosis { faults } }
   Diagnosis { faults, inspection: inspection_of(inspected) }
+}
+
+// A shift's last pin seems empty even if a broken wire has strayed into it. Replacing that wire
+// first clears the way.
+fn with_shifts_last(faults: [Fault]) -> List<Fault> {
+  claim is_reordering(result, faults)
+
+  faults.filter(fault => fault is not :shift(_)) + faults.filter(fault => fault is :shift(_))
 }
 
 // Returns the parts to repair, and those to inspect.

@@ -10,7 +10,7 @@ pub type Action =
   | pull(AtPin)        // Take the wire out of this pin, and set it aside.
   | move(Move)         // Take the wire out of one pin, and push it into an empty one.
   | insert(AtPin)      // Push the wire that was set aside into this pin.
-  | replace(AtPins)    // Fit a new wire at each of these pins.
+  | replace(AtPins)    // Take the old wire out wherever it is, and fit a new one at these pins.
   | separate(Between)  // Find where the two groups touch, and insulate them.
 
 pub Action is Json { tag = :member("type") }

@@ -38,6 +38,11 @@ spec fn are_from(faults: [Fault], parts: [Explained]) -> Bool {
   }
 }
 
+spec fn is_reordering(reordered: [Fault], faults: [Fault]) -> Bool {
+  (every fault: Fault { reordered.has(fault) == faults.has(fault) })
+    and if are_apart(faults) { are_apart(reordered) }
+}
+
 proof fn faults_stay_apart(parts: [Explained], faults: [Fault]) {
   require faults == parts.flat_map(part => part.faults)
   require every part in parts { is_contained(part) }
@@ -139,7 +144,7 @@ proof fn parts_add_up(
 ) {
   require divide(parts, expected, measured)
   require are_drawn_from(parts, explained), are_shared_out(parts, explained, unclear)
-  require faults == explained.flat_map(part => part.faults)
+  require is_reordering(faults, explained.flat_map(part => part.faults))
   require every pin: Pin {
     inspected.has(pin) == any part in unclear { part.has(pin) }
   }
@@ -167,7 +172,11 @@ proof fn parts_add_up(
   prove every part in explained { is_contained(part) and explain(part.faults, part.mismatch) }
   prove every pin: Pin { inspected.has(pin) == (count_with_pin(unclear, pin) > 0) }
 
-  faults_stay_apart(explained, faults)
+  faults_stay_apart(explained, explained.flat_map(part => part.faults))
+  prove are_from(faults, explained) and every part in explained { is_left_alone(part, faults) }
+  prove every fault in faults {
+    any part in parts { fault.is_within(part) }
+  }
 
   prove every a: Pin {
     if not inspected.has(a) { is_accounted_for(a, faults, expected, measured) }
