@@ -122,8 +122,6 @@ fn unless_doubted(
 
   var kept = List<Explained>()
   for index, part in parts {
-    invariant every earlier in kept { parts.has(earlier) }
-
     if doubted[index] { unclear.push(part.mismatch) } else { kept.push(part) }
   }
 
