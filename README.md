@@ -7,7 +7,7 @@ An HTTP service that turns failed wire harness tests into repair jobs. Engineers
     stet build
     ADMIN_NAME=admin ADMIN_PASSWORD='admin long password' tmp/main
 
-It listens on `HOST`:`PORT` (127.0.0.1:8080), and keeps its data in the folder `DATA` (data). Set `HOSTS` to the names that it's called by, and put TLS in front of it.
+It listens on `HOST`:`PORT` (127.0.0.1:8080), and keeps its data in the folder `DATA` (data). Set `HOSTS` to the names that it's called by, and put TLS in front of it. Then set `STET_BEHIND_PROXY=https`, or all callers count as one client for the limits on wrong passwords.
 
 This takes one harness from a failed test to a pass:
 
@@ -87,7 +87,7 @@ NOTES.md has the finer rules, and the open questions.
 **For every route,** taking it on trust that the store keeps what it's given:
 
 - A harness is `passed` only if the latest full test that's saved for it joins exactly the pairs of pins that its design does.
-- A harness's counted reinsertions, plus those of its waiting steps, never exceed its design's limit for any pin, and no count ever goes down.
+- A harness's counted reinsertions, plus those of its waiting steps, never exceed its design's limit for any pin, and no count ever goes down. A step that's done and then released isn't counted.
 - No design, test or finished step is changed or removed.
 
 **The diagnosis,** in the terms of src/explanation.stet:
@@ -102,7 +102,7 @@ These would also hold if everything went to an inspector, and for misplaced wire
 **The steps,** on the model of a harness in src/assembly.stet:
 
 - If the faults are as diagnosed, and no unreported wire is in a broken wire's pins, a failed test's steps can be done in order, and none puts a wire into an occupied pin. They leave each misplaced wire in its own pin, mend each break and short that was named, and change nothing else. This leaves out a harness that's held.
-- The same holds for any findings that are accepted from an inspector, together with the repairs that were already waiting. Findings name only the inspection's pins.
+- The same holds for any findings that are accepted from an inspector, together with the repairs that were already waiting. Findings name only the inspection's pins, but nothing checks that they're true or complete.
 
 **A harness's progress:**
 
@@ -121,6 +121,7 @@ These would also hold if everything went to an inspector, and for misplaced wire
 
 - That a certain fault is named and not inspected, that a fault is inspected when the rest of the test casts doubt on it, the other inspections that NOTES.md lists, and the groups and hints that an inspection shows. The diagnosis is compared with every way to misassemble eight small designs, and with every mixture of up to five misplaced ends, breaks and shorts in thirteen.
 - That true findings are accepted, and that a repaired harness passes. A model harness goes through every mixture of up to four defects in five designs, and through random mishaps in five more. It passes unless a shift proves impossible because of a defect that no bench could see, and that none of the test's other jobs would clear (see NOTES.md).
-- That a harness is held only when it has to be.
+- That a harness is held only if its planned steps would pass the limit. Another plan might not (see NOTES.md).
+- When a job counts as under way, so that a full test has to wait for it.
 - That the routes diagnose a test against its harness's own design, and hand out the steps that were planned.
 - Reading requests and writing replies, roles, queues, the ranking, simultaneous claims, crashes and retries, and the largest designs.
