@@ -1,16 +1,8 @@
 # Notes
 
 ## Open questions for the owner
-- **Which explanations count as "possible"?** Enough breaks and shorts explain any measurement, so only the simplest explanations of each part of a test count: those without damage first, and then those with the fewest misplaced wire ends, breaks and shorts in all. So five misplaced ends are repaired even where four defects with damage would measure the same. A tie is an inspection. So is a swap of two wires that run between the same two connectors, since no bench can tell which end it's at.
 - **Can a wire be in the wrong connector, or a connector in the wrong socket of a bench?** Both are taken not to happen. If every wire for B turns up in C and the reverse, the service orders swaps at their other ends, even on a good harness whose two plugs were mixed up. An unplugged connector that has only one wire is called a break. The alternative is to inspect these, which takes knowing which connectors are alike.
-- **What counts as a reinsertion?** Every step that pushes a wire into a pin, including a new wire that replaces a broken one. The first assembly doesn't count. There's one limit for each design, which applies to each pin of each harness over its whole life.
 - **What if a step was done, and its worker can't finish it?** That happens if they've left or lost the skill. A supervisor can only release it, which counts no reinsertion. Unless another worker then claims and finishes it without doing it again, and before the next full test, the count is one short and a later repair can take the pin past the limit. The alternatives are to let a supervisor finish the step, or to count every step that a supervisor releases.
-- **What happens at the limit?** The harness is held and gets no steps at all. A supervisor can scrap it, or a bench can test it again. Nobody can waive the limit, and there's no step that replaces a connector.
-- **Should a wire that's both misplaced and broken cost two reinsertions?** It's moved to its pin and then replaced, so with one reinsertion left the harness is held, though discarding the wire at once would fit. The alternative is a step that discards it.
-- **Should findings have to explain the test?** They don't, since the retest decides. So if an inspector reports one of two crossed wires as broken and omits the swap, a worker is told to fit a new wire in a pin that has the other. The alternative is to refuse such findings.
-- **What if a worker finds that a step can't be done?** A bench can't tell an empty pin from one that has a dead wire, so a shift can be impossible, as when a wire is both broken and shorted to a spare. Another test gives the same shift, so the harness can only be scrapped. The alternative is to let the worker turn the job into an inspection.
-- **Who should know passwords?** The service sends no mail, so the administrator chooses each first password, and could act as that person until they change it. A forgotten password takes a new account. Benches log in as people do, at least every 30 days.
-- **Should an administrator be removable?** Starting the service with a new `ADMIN_NAME` adds another, but no route removes the first, so one who leaves keeps their access. The alternative is to let a later administrator remove an earlier one.
 
 ## Rules that must always hold
 1. A harness is passed only while its latest full test shows exactly the design's groups of connected pins.
@@ -20,17 +12,25 @@
 5. A step goes to one worker at a time, who is qualified for it, and only after the steps before it are done.
 6. A repaired harness waits for another test, and never passes on a worker's word.
 7. A design, a test or a finished step that was acknowledged is never lost or rewritten.
+8. After a blocked step, that harness gets no repair step until an inspector has reported or it has passed a full test.
 
 ## Other rules
+- Only the simplest explanations of each part of a test count: those without damage first, and then those with the fewest misplaced wire ends, breaks and shorts in all. So five misplaced ends are repaired even where four defects with damage would measure the same. A tie is an inspection. So is a swap of two wires that run between the same two connectors, since no bench can tell which end it's at.
 - These are inspections too: three or more groups shorted together, a splice that has lost more than one pin, a connected spare that no shift explains, a wire with no end in its right pin, misplacement mixed with damage, a splice that's both broken and shorted, damage to a wire while an unexplained group reaches the connectors of two of its ends, a shift in a connector where unexplained damage has left a pin dead, and a connector whose two or more wires are all open, since it may be unplugged.
 - A test makes at most one inspection, which covers all that's unclear and comes before the repairs.
 - A test's shifts come after its other repairs, since a broken wire may be in a shift's way until it's replaced.
-- Findings may name only the inspection's pins. They may move a wire between connectors.
+- Findings may name only the inspection's pins. They may move a wire between connectors. They needn't explain the test, since a worker can block a step that can't be done.
+- Every step that pushes a wire into a pin is a reinsertion, including a new wire that replaces a broken one. The first assembly isn't. A wire that's both misplaced and broken may cost two, since it's moved and then replaced.
+- A design's limit applies to each pin of each harness over its whole life, and nobody waives it. A harness whose steps would pass it is held, and gets no steps at all. A supervisor can scrap it, or a bench can test it again.
 - A full test withdraws the jobs that haven't begun, and can fail a harness that had passed. It's refused while a step is claimed or a job is half done.
 - A partial test makes no jobs. If it fails on a passed harness, that harness queues for a full test.
 - A claim never expires, even if its worker loses the skill or is removed, since the step may have been done. They can't finish it then, and a supervisor releases it.
+- A worker who has lost the skill can still release or block the step that they hold.
+- A wire that was set aside when a step was blocked is an open wire to the next test, and findings can only mend it as a break.
 - A worker may hold steps of several harnesses.
 - A harness's design and serial are permanent. It can be scrapped in any status, and then takes no tests.
 - The ranking counts a pin once for each harness, when a test or an inspector names it in a fault. A short names every pin of both groups.
-- The administrator only manages accounts, and can't see designs or harnesses.
+- An administrator only manages accounts, and can't see designs or harnesses.
+- The administrator chooses each first password, and could act as that person until they change it, even after being removed. A forgotten password takes a new account. Benches log in as people do, at least every 30 days.
+- An administrator can remove an earlier one, but never themselves or a later one. Those who were added before that was possible rank equally, so it takes a new one to remove any of them.
 - Serials and the names of designs and connectors have 1 to 40 ASCII letters, digits, hyphens or underscores, and case matters.
