@@ -10,7 +10,7 @@ import ./inspector
 import ./notation { at, partial, pin, pins }
 import ./plant {
   act, crossed, door_groups, hire, log_in, open_plant, register, report_findings, run_test, swapped,
-  work_through_queue,
+  work_through_queue, open_plant_for, small_door,
 }
 import ./repair { Action }
 import ./report { Full, Report }
@@ -18,6 +18,10 @@ import ./report { Full, Report }
 with scenarios
 
 fn with_server(scene: fn()) { scenarios.run(main, settings: plant.environment, scene) }
+
+fn is_conflict(reply: Reply, code: Str) -> Bool {
+  reply.status() == 409 and reply.text_at("error") == code
+}
 
 // ## People
 
@@ -271,6 +275,30 @@ test "a worker who loses a skill can't finish the step that they hold" {
     _ = log_in("admin").put("/people/{id}", `{"role":"worker","skills":[]}`)
     expect act(wen, "finish", 1).text_at("error") == "unqualified"
     expect act(wen, "release", 1).status() == 200
+  })
+}
+
+test "a supervisor finishes the step of a worker who has left, and it counts toward the limit" {
+  with_server(() => {
+    bench = open_plant_for("door", small_door(reinsertion_limit: 1))
+    (id, sol) = (plant.add_person("wen", :worker, [:repin]), hire("sol", :supervisor))
+    expect run_test(bench, "h1", "A.3 B.1, A.2 C.1").json_at("harness.jobs.0.steps")
+      == `[{"step":1,"skill":"repin","action":{"type":"move","from":"A.3","to":"A.1"}}]`
+    too_early = act(sol, "finish", 1)
+
+    _ = act(log_in("wen"), "claim", 1)
+    _ = log_in("admin").delete("/people/{id}")
+    finished = act(sol, "finish", 1)
+    expect finished.status() == 200 and finished.text_at("status") == "awaiting_retest"
+    expect finished.json_at("reinsertions") == `{"A.1":1}`
+    record = sol.get("/harnesses/h1/steps")
+    expect record.text_at("items.0.worker") == "wen"
+    expect record.text_at("items.0.finished_by") == "sol"
+    expect is_conflict(too_early, "unclaimed") and act(sol, "finish", 1).status() == 404
+
+    verdict = run_test(bench, "h1", "A.2 C.1")
+    expect verdict.text_at("harness.status") == "held"
+    expect verdict.json_at("harness.worn_pins") == `["A.1"]`
   })
 }
 

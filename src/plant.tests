@@ -47,13 +47,25 @@ pub fn door(reinsertion_limit: Size = 2) -> Design {
   }
 }
 
-// Enters the door's design, and returns a bench that has registered harness h1.
-pub fn open_plant(reinsertion_limit: Size = 2) -> TestClient {
-  expect hire("eva", :engineer).put("/designs/door", json.encode(door(reinsertion_limit))).status()
-    == 201
+// One wire from A to each of B and C.
+pub fn small_door(reinsertion_limit: Size = 2) -> Design {
+  Design {
+    connectors: Map.of_pairs([("A", 4), ("B", 2), ("C", 2)]),
+    groups: notation.groups("A.1 B.1, A.2 C.1"),
+    reinsertion_limit,
+  }
+}
+
+// Enters the design, and returns a bench that has registered harness h1.
+pub fn open_plant_for(name: Str, intended: Design) -> TestClient {
+  expect hire("eva", :engineer).put("/designs/{name}", json.encode(intended)).status() == 201
   bench = hire("bench", :bench)
-  expect register(bench, "h1").status() == 201
+  expect register(bench, "h1", name).status() == 201
   bench
+}
+
+pub fn open_plant(reinsertion_limit: Size = 2) -> TestClient {
+  open_plant_for("door", door(reinsertion_limit))
 }
 
 pub fn register(bench: TestClient, serial: Str, design_name: Str = "door") -> Reply {
