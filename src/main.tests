@@ -14,6 +14,7 @@ import ./plant {
 }
 import ./repair { Action }
 import ./report { Full, Report }
+import ./wiring { Pin }
 
 with scenarios
 
@@ -299,6 +300,46 @@ test "a supervisor finishes the step of a worker who has left, and it counts tow
     verdict = run_test(bench, "h1", "A.2 C.1")
     expect verdict.text_at("harness.status") == "held"
     expect verdict.json_at("harness.worn_pins") == `["A.1"]`
+  })
+}
+
+// What becomes of a worker between doing a step and reporting it.
+type Fate = stays | goes_home | loses_skill | changes_role | is_removed
+
+test "whatever becomes of its worker, a step that was done is counted once" {
+  fate = each(Fate.all)
+  with_server(() => {
+    var door = board.assemble(plant.door().groups)
+    door.mix_up(pin("A.3"), pin("A.4"))
+    door.damage = [:open(pin("C.2")), board.touching(pins("A.1 B.1"), pins("A.2 B.2"))]
+    (bench, admin, sol) = (open_plant(), log_in("admin"), hire("sol", :supervisor))
+    _ = measure(bench, door)
+
+    // There's one step of each kind.
+    for step in 1..=5 {
+      name = "worker-{step}"
+      (id, worker) = (plant.add_person(name, :worker, [:repin, :rewire, :insulate]), log_in(name))
+      _ = act(worker, "claim", step)
+      door.perform(json.decode<Action>(worker.get("/steps/mine").json_at("items.0.action")))
+      match fate {
+        :stays | :goes_home => {}
+        :loses_skill => _ = admin.put("/people/{id}", `{"role":"worker","skills":[]}`)
+        :changes_role => _ = admin.put("/people/{id}", `{"role":"engineer","skills":[]}`)
+        :is_removed => _ = admin.delete("/people/{id}")
+      }
+
+      if fate != :goes_home { _ = act(worker, "finish", step) }
+      _ = act(sol, "finish", step)
+      counts = json.decode<Map<Pin, Int>>(sol.get("/harnesses/h1").json_at("reinsertions"))
+      expect counts == Map.of(door.pushed, pushed => (pushed, 1))
+
+      record = json.parse(sol.get("/harnesses/h1/steps").json_at("items.{step - 1}"))
+      expect record.at("worker").text() == name
+      expect record.at("finished_by").opt_text()
+        == (if fate == :stays { none } else { some("sol") })
+    }
+
+    expect measure(bench, door).text_at("harness.status") == "passed"
   })
 }
 
