@@ -2,7 +2,6 @@
 
 ## Open questions for the owner
 - **Can a wire be in the wrong connector, or a connector in the wrong socket of a bench?** Both are taken not to happen. If every wire for B turns up in C and the reverse, the service orders swaps at their other ends, even on a good harness whose two plugs were mixed up. An unplugged connector that has only one wire is called a break. The alternative is to inspect these, which takes knowing which connectors are alike.
-- **What if a step was done, and its worker can't finish it?** That happens if they've left or lost the skill. A supervisor can only release it, which counts no reinsertion. Unless another worker then claims and finishes it without doing it again, and before the next full test, the count is one short and a later repair can take the pin past the limit. The alternatives are to let a supervisor finish the step, or to count every step that a supervisor releases.
 
 ## Rules that must always hold
 1. A harness is passed only while its latest full test shows exactly the design's groups of connected pins.
@@ -13,6 +12,7 @@
 6. A repaired harness waits for another test, and never passes on a worker's word.
 7. A design, a test or a finished step that was acknowledged is never lost or rewritten.
 8. After a blocked step, that harness gets no repair step until an inspector has reported or it has passed a full test.
+9. A finished step's reinsertions count exactly once, whoever finishes it, and blocking a later step loses none.
 
 ## Other rules
 - Only the simplest explanations of each part of a test count: those without damage first, and then those with the fewest misplaced wire ends, breaks and shorts in all. So five misplaced ends are repaired even where four defects with damage would measure the same. A tie is an inspection. So is a swap of two wires that run between the same two connectors, since no bench can tell which end it's at.
@@ -24,7 +24,7 @@
 - A design's limit applies to each pin of each harness over its whole life, and nobody waives it. A harness whose steps would pass it is held, and gets no steps at all. A supervisor can scrap it, or a bench can test it again.
 - A full test withdraws the jobs that haven't begun, and can fail a harness that had passed. It's refused while a step is claimed or a job is half done.
 - A partial test makes no jobs. If it fails on a passed harness, that harness queues for a full test.
-- A claim never expires, even if its worker loses the skill or is removed, since the step may have been done. They can't finish it then, and a supervisor releases it.
+- A claim never expires, even if its worker loses the skill or is removed, since the step may have been done. They can't finish it then. A supervisor finishes it if it was done, and releases it if it wasn't.
 - A worker who has lost the skill can still release or block the step that they hold.
 - A wire that was set aside when a step was blocked is an open wire to the next test, and findings can only mend it as a break.
 - A worker may hold steps of several harnesses.

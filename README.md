@@ -54,8 +54,9 @@ call $sol GET /faulty-pins
 | bench | `POST /harnesses` | Registers a harness |
 | bench | `POST /harnesses/:serial/tests` | Reports a test |
 | worker | `GET /steps`, `GET /steps/mine` | The steps that they could claim, oldest harness first, and those that they hold |
-| worker | `POST /harnesses/:serial/steps/:number/claim`, `…/finish`, `…/release` | Release a step only if it wasn't done. A supervisor can release anyone's |
+| worker | `POST /harnesses/:serial/steps/:number/claim`, `…/finish`, `…/release` | Release a step only if it wasn't done |
 | worker | `POST /harnesses/:serial/steps/:number/findings` | Finishes an inspection, with `{"faults":[…]}` |
+| supervisor | `POST /harnesses/:serial/steps/:number/finish`, `…/release` | Finishes anyone's claimed repair step if it was done, or releases any step that wasn't. The record shows the holder as `worker`, and the supervisor as `finished_by` |
 | supervisor | `POST /harnesses/:serial/scrap` | Scraps a harness for good |
 | supervisor | `GET /faulty-pins` | Pins by the number of harnesses that they went wrong in. `?design=` narrows it |
 | every role | `GET /designs`, `GET /designs/:name` | Designs |
@@ -110,7 +111,7 @@ These would also hold if everything went to an inspector, and for misplaced wire
 - Recording one that fails gives the harness the jobs of that test's diagnosis, and either a step to claim or the status `held`.
 - Finishing a step queues the harness for a retest exactly when no step is left and it isn't held.
 - Finishing a step adds exactly its reinsertions to the count. Planning, withdrawing, claiming and releasing steps leave the count alone.
-- A step can be claimed exactly when it's the harness's next one, nobody holds it and the worker has its skill. Only its holder can finish it. Looking up the worker, and which skill each step needs, are only tested.
+- A step can be claimed exactly when it's the harness's next one, nobody holds it and the worker has its skill. Only a claimed step can be finished, by its holder or a supervisor. Looking up the caller, and which skill each step needs, are only tested.
 
 ## What's checked at run time
 

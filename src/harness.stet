@@ -7,7 +7,7 @@ import ./diagnosis { Diagnosis }
 import ./fault { Fault, are_workable }
 import ./repair { Action }
 import ./report { Report }
-import ./rework { Rework, Worker, actions_of }
+import ./rework { Finisher, Rework, Worker, actions_of }
 import ./wiring
 
 // A harness is `held` if repairing it would take a pin past the limit on reinsertions.
@@ -127,7 +127,7 @@ pub fn Harness.release_step(edit self, number: Int) { @rework.release_step(numbe
 pub fn Harness.finish_step(
   edit self,
   number: Int,
-  worker: Worker,
+  by: Finisher,
   found: List<Fault>?,
   now: Moment,
 ) -> Action {
@@ -136,7 +136,7 @@ pub fn Harness.finish_step(
     (@status == :awaiting_retest) == (@rework.steps.is_empty() and @rework.worn_pins.is_empty())
   }
 
-  action = @rework.finish_step(number, worker, found)
+  action = @rework.finish_step(number, by, found)
   @become(status_after_failure(@rework), now)
   action
 }

@@ -64,7 +64,7 @@ fn Life.do_step(edit self, by: Inspector) {
   worker = Worker { id: "wen", name: "wen", skills: copy Skill.all }
   @harness.claim_step(step.number, worker, now)
   @physical.perform(step.action)
-  _ = @harness.finish_step(step.number, worker, found, now)
+  _ = @harness.finish_step(step.number, :worker(worker), found, now)
 }
 
 // Whether a step that's blocked could have been done if the test's other jobs had come first. That

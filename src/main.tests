@@ -343,6 +343,18 @@ test "whatever becomes of its worker, a step that was done is counted once" {
   })
 }
 
+test "when a worker and two supervisors finish a step at once, it counts once" {
+  with_server(() => {
+    _ = run_test(open_plant_for("door", small_door()), "h1", "A.3 B.1, A.2 C.1")
+    callers = [hire("wen", :worker, [:repin]), hire("sol", :supervisor), hire("sam", :supervisor)]
+    _ = act(callers[0], "claim", 1)
+    statuses =
+      simulate(only: [], () => tasks.map_index(3, i => act(callers[i], "finish", 1).status()))
+    expect statuses.sorted() == [200, 404, 404]
+    expect callers[0].get("/harnesses/h1").json_at("reinsertions") == `{"A.1":1}`
+  })
+}
+
 test "a full test has to wait for a job that's under way, but a partial one doesn't" {
   with_server(() => {
     (bench, wen) = (open_plant(), hire("wen", :worker, [:repin]))
@@ -387,6 +399,16 @@ test "an inspector says which explanation is true, and that becomes the repair" 
 
     _ = act(ivo, "claim", 2)
     expect report_findings(ivo, 2, []).text_at("error") == "not_an_inspection"
+  })
+}
+
+test "a supervisor can't finish an inspection, or report its findings" {
+  with_server(() => {
+    _ = run_test(open_plant(), "h1", crossed)
+    _ = act(hire("ivo", :worker, [:inspect]), "claim", 1)
+    sol = hire("sol", :supervisor)
+    expect is_conflict(act(sol, "finish", 1), "needs_findings")
+    expect report_findings(sol, 1, []).status() == 403
   })
 }
 
@@ -545,11 +567,12 @@ fn set_up_shift(name: Str) -> Customer {
   _ = run_test(bench, "{name}-2", swapped)
 
   anyone = "POST PUT DELETE /* except /login /logout /password"
+  step = "/harnesses/:serial/steps/:number"
   Customer {
     people: [admin, supervisor, engineer, bench, worker],
     refused: [
       (admin, "/* except /login /logout /password /healthz /people/*"),
-      (supervisor, "{anyone} /harnesses/:serial/scrap /harnesses/:serial/steps/:number/release"),
+      (supervisor, "{anyone} /harnesses/:serial/scrap {step}/release {step}/finish"),
       (engineer, "{anyone} /designs/*"),
       (bench, "{anyone} /harnesses /harnesses/:serial/tests"),
       (worker, "{anyone} /harnesses/:serial/steps/*"),

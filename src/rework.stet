@@ -74,6 +74,9 @@ spec fn inspects_at(steps: [Step], index: Int, job: Int) -> Bool {
 pub data Worker { id: Text, name: Text, skills: List<Skill> }
 pub data Holder { id: Text, name: Text, since: Moment }
 
+// A supervisor finishes a step on behalf of its holder, who may have left since they did it.
+pub type Finisher = worker(Worker) | supervisor(name: Text)
+
 // A harness is on one table at a time, so only the first of its steps can be claimed.
 pub type Rework {
   pub readonly reinsertion_limit: Size,
@@ -231,6 +234,12 @@ pub fn Rework.check_holder(self, worker_id: Str) {
   }
 }
 
+fn Rework.check_claimed(self) {
+  if @holder is none {
+    fail error.conflict("nobody has claimed this step", code: "unclaimed")
+  }
+}
+
 pub fn Rework.claim_step(edit self, number: Int, worker: Worker, now: Moment) {
   claim succeeds
     == (old @holder is none
@@ -250,17 +259,15 @@ pub fn Rework.claim_step(edit self, number: Int, worker: Worker, now: Moment) {
 // Puts a step that wasn't done back in the queue.
 pub fn Rework.release_step(edit self, number: Int) {
   _ = @next_step(number)
-  if @holder is none {
-    fail error.conflict("nobody has claimed this step", code: "unclaimed")
-  }
-
+  @check_claimed()
   @holder = none
 }
 
 // Returns what was done. An inspection, and no other step, ends with the faults that were `found`,
 // which become new jobs.
-pub fn Rework.finish_step(edit self, number: Int, worker: Worker, found: List<Fault>?) -> Action {
-  claim if succeeds {
+pub fn Rework.finish_step(edit self, number: Int, by: Finisher, found: List<Fault>?) -> Action {
+  claim if succeeds { old @holder is not none }
+  claim if succeeds and by is :worker(worker) {
     (old @holder)?.id == worker.id and worker.skills.has(result.skill())
   }
 
@@ -287,8 +294,14 @@ pub fn Rework.finish_step(edit self, number: Int, worker: Worker, found: List<Fa
   }
 
   step = @next_step(number)
-  @check_holder(worker.id)
-  check_qualified(worker, step)  // They may have lost the skill since they claimed it.
+  match by {
+    :worker(worker) => {
+      @check_holder(worker.id)
+      check_qualified(worker, step)  // They may have lost the skill since they claimed it.
+    }
+    :supervisor(_) => @check_claimed()
+  }
+
   new_jobs = @jobs[step.job].follow_up(found)
 
   count_reinsertions(edit @reinsertions, step.action)

@@ -12,7 +12,14 @@ import ./roles { Person }
 import ./wiring { Pin }
 
 pub data TestRecord { bench: Text, at: Moment, report: Report, matches: Bool }
-pub data FinishedStep { action: Action, worker: Text, at: Moment, found: List<Fault>? }
+
+pub data FinishedStep {
+  action: Action,
+  worker: Text,
+  at: Moment,
+  found: List<Fault>?,
+  finished_by: Text? = none,  // a supervisor who finished it for the worker
+}
 
 pub data HarnessIndexes {
   status: store.Index<(Text, Moment)>,

@@ -101,7 +101,7 @@ test "reinsertions are held to the saved design's limit, whatever the harness wa
   for step in 1..=3 {
     _ = h1.record_test(door(), full(""), Diagnosis { faults: [:broken(at("A.1 B.1"))] }, now)
     h1.claim_step(step, wen, now)
-    _ = h1.finish_step(step, wen, none, now)
+    _ = h1.finish_step(step, :worker(wen), none, now)
     rule = broken_rule(with_design(), state => state.harnesses.put("h1", h1))
     expect if step <= 2 {
       rule is none

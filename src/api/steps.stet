@@ -10,7 +10,7 @@ import /src/access
 import /src/fault { Fault }
 import /src/harness { Harness }
 import /src/repair { Action }
-import /src/rework { Worker }
+import /src/rework { Finisher, Worker }
 import /src/roles { Skill }
 import /src/state { database, FinishedStep, State }
 import /src/wiring { Name }
@@ -105,6 +105,15 @@ fn finish_inspection(
   finish(caller, request, serial, number, found: findings.faults)
 }
 
+// A supervisor can finish anyone's step, but can't report findings.
+fn finisher_for(state: State, id: Str, found: List<Fault>?) -> Finisher {
+  if found is none and access.allows(state, id, :supervise) {
+    return :supervisor(access.permit(state, id, :supervise).name)
+  }
+
+  :worker(worker_for(state, id))
+}
+
 fn finish(
   caller: SignedIn<Text>,
   request: Request,
@@ -113,10 +122,18 @@ fn finish(
   found: List<Fault>?,
 ) -> Response {
   database.write(request, caller, (state, tx) => {
-    worker = worker_for(state, tx.user_id)
+    by = finisher_for(state, tx.user_id, found)
     var harness = error.found(state.harnesses.get(serial))
-    action = harness.finish_step(number, worker, found, tx.now)
-    record = FinishedStep { action, worker: worker.name, at: tx.now, found }
+    holder = harness.rework.holder
+    action = harness.finish_step(number, by, found, tx.now)
+    record = FinishedStep {
+      action,
+      worker: holder?.name else panic("only a claimed step can be finished"),
+      at: tx.now,
+      found,
+      finished_by: if by is :supervisor(name) { name } else { none },
+    }
+
     state.finished_steps.insert((serial, number), record)
     if found is some(faults) { state.pin_faults.add(harness.design, serial, faults) }
     state.harnesses.put(serial, harness)
@@ -128,6 +145,7 @@ data FinishedView is Json {
   step: Int,
   action: Action,
   worker: Text,
+  finished_by: Text?,
   at: Moment,
   found: List<Fault>?,
 }
@@ -147,6 +165,7 @@ fn list_finished(
         step,
         action: done.action,
         worker: done.worker,
+        finished_by: done.finished_by,
         at: done.at,
         found: done.found,
       }
