@@ -7,7 +7,7 @@ import server/scenarios { Reply, TestClient, anonymous, wait }
 import ./board { Board }
 import ./fault { Mismatch }
 import ./inspector
-import ./notation { at, partial, pin, pins }
+import ./notation { at, groups, partial, pin, pins }
 import ./plant {
   act, crossed, door_groups, hire, log_in, open_plant, register, report_findings, run_test, swapped,
   work_through_queue, open_plant_for, small_door,
@@ -418,6 +418,25 @@ test "an inspection that finds nothing sends the harness back to the bench" {
     ivo = hire("ivo", :worker, [:inspect])
     _ = act(ivo, "claim", 1)
     expect report_findings(ivo, 1, []).text_at("status") == "awaiting_retest"
+  })
+}
+
+test "a good harness whose plugs were mixed up on the bench is inspected, and not repaired" {
+  with_server(() => {
+    bench = open_plant_for("lamps", plant.lamps())
+    verdict = run_test(bench, "h1", "A.1 C.1, A.2 C.2, A.3 B.1, A.4 B.2, A.5 D.1")
+    expect verdict.int_at("harness.jobs.size") == 1
+    inspected = json.decode<Inspected>(verdict.json_at("harness.jobs.0.inspection")).mismatch
+    expect inspected.expected.sorted() == groups("A.1 B.1, A.2 B.2, A.3 C.1, A.4 C.2")
+
+    (ivo, sol) = (hire("ivo", :worker, [:inspect]), hire("sol", :supervisor))
+    _ = act(ivo, "claim", 1)
+    expect is_conflict(act(sol, "finish", 1), "needs_findings")
+    _ = report_findings(ivo, 1, [])
+    passed = run_test(bench, "h1", plant.lamps_groups)
+    expect passed.text_at("harness.status") == "passed"
+    expect passed.json_at("harness.reinsertions") == `{}`
+    expect sol.get("/faulty-pins").int_at("items.size") == 0
   })
 }
 

@@ -56,6 +56,17 @@ pub fn small_door(reinsertion_limit: Size = 2) -> Design {
   }
 }
 
+// B and C are alike, so their plugs can be mixed up on the bench.
+pub const lamps_groups = "A.1 B.1, A.2 B.2, A.3 C.1, A.4 C.2, A.5 D.1"
+
+pub fn lamps() -> Design {
+  Design {
+    connectors: Map.of_pairs([("A", 6), ("B", 2), ("C", 2), ("D", 2)]),
+    groups: notation.groups(lamps_groups),
+    reinsertion_limit: 2,
+  }
+}
+
 // Enters the design, and returns a bench that has registered harness h1.
 pub fn open_plant_for(name: Str, intended: Design) -> TestClient {
   expect hire("eva", :engineer).put("/designs/{name}", json.encode(intended)).status() == 201
