@@ -1,4 +1,5 @@
 // A model of a physical harness, which uses none of the code that it checks.
+import ./design { Design }
 import ./fault { Fault }
 import ./repair { Action }
 import ./wiring { Group, Pin, Wiring }
@@ -41,6 +42,30 @@ pub fn Board.measure(self) -> Wiring {
     .map(net => net.filter_map(end => @contact(end)).sorted())
     .filter(group => group.size >= 2)
     .sorted()
+}
+
+// How a bench would report these groups, with each of the plugs in the socket that's listed for it.
+pub fn plugged_into(groups: [Group], plugs: [Text], sockets: [Text]) -> Wiring {
+  groups.map(group => {
+    group
+      .map(pin => {
+        index = plugs.find(pin.connector) else return pin
+        Pin { ..pin, connector: sockets[index] }
+      })
+      .sorted()
+  })
+}
+
+// The connectors that look exchanged with another, found by trying every pair.
+pub fn exchanged_connectors(intended: Design, measured: [Group]) -> List<Text> {
+  ends = intended.groups.flat_map(group => group.map(pin => pin.connector))
+  names = Set.of(ends).keys().filter(name => ends.count(other => other == name) >= 2)
+  names.filter(a => names.any(b => {
+    theirs = intended.groups.filter(group => group.any(pin => [a, b].has(pin.connector)))
+    a != b
+      and intended.connectors.get(a) == intended.connectors.get(b)
+      and plugged_into(theirs, [a, b], [b, a]).all(group => measured.has(group))
+  }))
 }
 
 // The pin at which a bench can reach this end, or this spare. If a spare has a wire in it, the

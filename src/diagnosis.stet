@@ -3,8 +3,9 @@ part proofs/diagnosis
 
 import ./certainty
 import ./damage
+import ./design { Design }
 import ./doubts
-import ./explanation { are_shorted, explain, reaches, would_join }
+import ./explanation { are_shorted, explain, may_be_misplugged, reaches, would_join }
 import ./fault { Explained, Fault, Inspection, Mismatch, are_apart, are_workable }
 import ./mismatches { count_with_pin, divide, is_part_of }
 import ./misplacement { Moves }
@@ -24,33 +25,44 @@ spec fn is_certain(part: Explained) -> Bool {
     or (part.faults is [fault] and damage.is_certain(fault, part.mismatch))
 }
 
-pub fn diagnose(expected: Wiring, measured: Wiring) -> Diagnosis {
+pub fn diagnose(intended: Design, measured: Wiring) -> Diagnosis {
   // A fault is named only if it's in the one simplest explanation of its part of the test. Whether
   // the rest of the test casts doubt on that is only tested.
   claim every fault in result.faults {
     any part: Explained {
-      part.faults.has(fault) and is_part_of(part.mismatch, expected, measured) and is_certain(part)
+      part.faults.has(fault)
+        and is_part_of(part.mismatch, intended.groups, measured)
+        and is_certain(part)
     }
   }
 
   // Outside the inspection, a harness with just the named faults would measure as this one did.
   claim every a: Pin {
     result.inspects(a) or every b: Pin {
-      would_join(expected, result.faults, a, b) == are_joined(measured, a, b)
+      would_join(intended.groups, result.faults, a, b) == are_joined(measured, a, b)
     }
   }
 
   // A connection that's missing or extra is inspected, or else one of its pins is repaired.
   claim every a: Pin {
     every b: Pin {
-      if are_joined(expected, a, b) != are_joined(measured, a, b) {
+      if are_joined(intended.groups, a, b) != are_joined(measured, a, b) {
         (result.inspects(a) and result.inspects(b))
           or any fault in result.faults { fault.names(a) or fault.names(b) }
       }
     }
   }
 
-  claim if result.is_empty() { wiring.join_same_pins(expected, measured) }
+  claim if result.is_empty() { wiring.join_same_pins(intended.groups, measured) }
+
+  // No wire of two connectors that look exchanged is repaired, at any of its ends.
+  claim every group in intended.groups {
+    if may_be_misplugged(group, intended, measured) {
+      every fault in result.faults {
+        every pin in group { not fault.names(pin) }
+      }
+    }
+  }
 
   // No job disturbs another.
   claim are_apart(result.faults) and are_workable(result.faults)
@@ -58,6 +70,7 @@ pub fn diagnose(expected: Wiring, measured: Wiring) -> Diagnosis {
     every fault in result.faults { fault.is_outside(it.mismatch) }
   }
 
+  expected = intended.groups
   parts = mismatches.separate(expected, measured)
   (explained, unclear) = sort_out(parts, doubts.dead_connectors(expected, measured))
   faults = with_shifts_last(explained.flat_map(part => part.faults))

@@ -1,9 +1,10 @@
 import random
 import ./board { Board }
-import ./notation { at, between, groups, pins }
+import ./notation { at, between, design_of, groups, pins }
 import ./plant { door_groups }
+import ./wiring { Name, PinNumber }
 
-fn of_door(measured: Str) -> Diagnosis { diagnose(groups(door_groups), groups(measured)) }
+fn of_door(measured: Str) -> Diagnosis { diagnose(plant.door(), groups(measured)) }
 
 fn certain(take faults: List<Fault>) -> Diagnosis { Diagnosis { faults } }
 
@@ -68,17 +69,18 @@ test "an open wire isn't called broken while one like it has turned up in spare 
 
 test "a splice isn't called broken while one like it has turned up in other pins" {
   design = groups("A.1 B.1, A.2 B.2, A.3 C.1, A.4 B.3 C.2")
-  expect diagnose(design, groups("A.1 B.1, A.2 C.1, A.3 B.2 C.3, A.4 B.3")).faults.is_empty()
+  expect diagnose(design_of(design), groups("A.1 B.1, A.2 C.1, A.3 B.2 C.3, A.4 B.3")).faults
+    .is_empty()
 }
 
 test "an open wire isn't called broken while it may be in the pins of a splice that's in doubt" {
   design = groups("A.1 B.1, A.2 B.2 C.1")
-  expect diagnose(design, groups("A.2 B.2, A.3 B.3 C.2")).faults.is_empty()
+  expect diagnose(design_of(design), groups("A.2 B.2, A.3 B.3 C.2")).faults.is_empty()
 }
 
 test "an open wire isn't called broken while it may be in spare pins, and shorted there" {
   design = groups("A.1 B.1, A.2 B.2 C.1")
-  expect diagnose(design, groups("A.2 B.2 C.1 A.3 B.3")).faults.is_empty()
+  expect diagnose(design_of(design), groups("A.2 B.2 C.1 A.3 B.3")).faults.is_empty()
 }
 
 test "a shift is inspected while a dead wire that has lost its pin may be in the way" {
@@ -118,7 +120,7 @@ test "misplaced wires are named exactly when one assembly is the simplest to mea
 
   assemblies = board.every_assembly(groups(design), pins(spares))
   for measured, simplest in board.simplest_by_measurement(assemblies) {
-    diagnosis = diagnose(groups(design), measured)
+    diagnosis = diagnose(design_of(groups(design)), measured)
     named = simplest[0].defects_in(diagnosis.faults)
 
     // Whatever is named has to be so in each of them.
@@ -215,7 +217,7 @@ test "breaks, shorts and mixtures are named only if every simplest explanation h
 
   boards = board.every_damaged_assembly(groups(design), pins(spares), most: 5)
   for measured, simplest in board.simplest_by_measurement(boards) {
-    diagnosis = diagnose(groups(design), measured)
+    diagnosis = diagnose(design_of(groups(design)), measured)
     named = simplest[0].defects_in(diagnosis.faults)
     expect simplest.all(assembly => assembly.has_all(diagnosis.faults))
 
@@ -224,4 +226,74 @@ test "breaks, shorts and mixtures are named only if every simplest explanation h
     expect (diagnosis.inspection is none) == is_certain
     if is_certain { expect named == simplest[0].defects() }
   }
+}
+
+// ## Against random harnesses whose plugs are mixed up
+
+// Wires, jumpers and splices among some connectors, most of which have the same number of pins.
+fn random_design(edit rng: random.Rng) -> Design {
+  var connectors = Map<Name, PinNumber>(), free = List<Pin>()
+  for name in ["A", "B", "C", "D", "E"][..2 + rng.below(4)] {
+    count = [3, 3, 3, 3, 4, 6][rng.below(6)]
+    connectors[Name(name)] = count
+    for number in 1..=count { free.push(Pin { connector: name, number }) }
+  }
+
+  rng.shuffle(edit free)
+  var wired = List<Group>()
+  while free.size >= 3 + rng.below(3) {
+    wired.push(free.split_off(free.size - [2, 2, 2, 3][rng.below(4)]))
+  }
+
+  Design { connectors, groups: wired, reinsertion_limit: 2 }
+}
+
+fn random_test(intended: Design, edit rng: random.Rng) -> Wiring {
+  var physical = board.assemble(intended.groups)
+  ends = wiring.pins_in(intended.groups)
+  for _ in 0..rng.below(3) {
+    end = ends[rng.below(ends.size)]
+    neighbor = Pin { ..end, number: 1 + rng.below(3) }
+    if neighbor == end { physical.cut(end) } else { physical.mix_up(end, neighbor) }
+  }
+
+  plugs = intended.connectors.keys().map(name => Text(name))
+  var sockets = copy plugs
+  for _ in 0..=rng.below(2) { sockets.swap(rng.below(plugs.size), rng.below(plugs.size)) }
+  board.plugged_into(physical.measure(), plugs, sockets)
+}
+
+// The same design, except that no two of its connectors have the same number of pins.
+fn with_unlike_connectors(intended: Design) -> Design {
+  var connectors = Map<Name, PinNumber>()
+  for index, name in intended.connectors.keys() { connectors[name] = 10 + index }
+  Design { ..intended, connectors }
+}
+
+test "each part that reaches connectors that look exchanged is inspected, and no other changes" {
+  var rng = random.new(1), repairs_avoided = 0
+  for _ in 0..30_000 {
+    intended = random_design(edit rng)
+    measured = random_test(intended, edit rng)
+    exchanged = board.exchanged_connectors(intended, measured)
+    otherwise = diagnose(with_unlike_connectors(intended), measured)
+
+    var inspected = pins_inspected(otherwise)
+    for part in mismatches.separate(intended.groups, measured) {
+      reached = wiring.pins_in(part.expected + part.measured)
+      if reached.any(pin => exchanged.has(pin.connector)) { inspected.extend(reached) }
+    }
+
+    diagnosis = diagnose(intended, measured)
+    expect diagnosis.faults == otherwise.faults.filter(fault => not inspected.has(fault.pins()[0]))
+    expect pins_inspected(diagnosis) == inspected
+    if diagnosis != otherwise { repairs_avoided += 1 }
+  }
+
+  expect repairs_avoided >= 100
+}
+
+fn pins_inspected(diagnosis: Diagnosis) -> Set<Pin> {
+  mismatch = diagnosis.inspection?.mismatch else Mismatch {}
+  Set.of(wiring.pins_in(mismatch.expected + mismatch.measured))
 }

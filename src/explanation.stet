@@ -1,6 +1,7 @@
 // What it means for faults to explain a test, and to be its only explanation. Only claims use this.
+import ./design { Design }
 import ./fault { Fault, Mismatch, is_named }
-import ./wiring { Group, Pin, are_joined }
+import ./wiring { Group, Pin, are_joined, has_pin }
 
 // Whether a fault says that the wire in `place` belongs in `home`.
 pub spec fn misplaces(fault: Fault, place: Pin, home: Pin) -> Bool {
@@ -133,5 +134,51 @@ spec fn is_one_defect(fault: Fault, design: [Group]) -> Bool {
     }
     :short(between) => design.has(between.groups.0) and design.has(between.groups.1)
     :swap(_) | :cycle(_) | :shift(_) => false
+  }
+}
+
+// ## Plugs that were mixed up on the bench
+
+// Whether the test is as it would be if each of these connectors were in the other's socket.
+pub spec fn look_exchanged(first: Text, second: Text, intended: Design, measured: [Group]) -> Bool {
+  first != second
+    and intended.connectors.get(first) == intended.connectors.get(second)
+    and has_two_wired_pins(first, intended.groups)
+    and has_two_wired_pins(second, intended.groups)
+    and every group in intended.groups {
+      if any pin in group { pin.connector == first or pin.connector == second } {
+        any found in measured { is_seen_as(group, found, first, second) }
+      }
+    }
+}
+
+pub spec fn has_two_wired_pins(connector: Text, design: [Group]) -> Bool {
+  any a: Pin {
+    any b: Pin {
+      a != b
+        and a.connector == connector
+        and b.connector == connector
+        and has_pin(design, a)
+        and has_pin(design, b)
+    }
+  }
+}
+
+// Whether `found` is exactly this group, but with the two connectors' names exchanged.
+pub spec fn is_seen_as(group: [Pin], found: [Pin], first: Text, second: Text) -> Bool {
+  (every pin in group { found.has(seen_at(pin, first, second)) })
+    and every pin in found { group.has(seen_at(pin, first, second)) }
+}
+
+pub spec fn seen_at(pin: Pin, first: Text, second: Text) -> Pin {
+  if pin.connector == first { return Pin { ..pin, connector: second } }
+  if pin.connector == second { return Pin { ..pin, connector: first } }
+  pin
+}
+
+// Whether the group has a pin in either of two connectors that look exchanged.
+pub spec fn may_be_misplugged(group: [Pin], intended: Design, measured: [Group]) -> Bool {
+  any pin in group {
+    any other: Text { look_exchanged(pin.connector, other, intended, measured) }
   }
 }

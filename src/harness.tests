@@ -7,7 +7,7 @@ import ./plant { door_groups }
 import ./report { Full }
 import ./rework { Step }
 import ./roles { Skill }
-import ./wiring { Group, Name, Pin, PinNumber }
+import ./wiring { Group, Pin }
 
 const now = Moment.epoch()
 
@@ -24,16 +24,14 @@ type Life {
 }
 
 fn Life.new(physical: Board, reinsertion_limit: Size) -> Life {
-  connectors =
-    Map.of(physical.groups.flat_map(group => group), pin => (Name(pin.connector), PinNumber(9)))
-  intended = Design { connectors, groups: physical.groups, reinsertion_limit }
+  intended = notation.design_of(physical.groups, reinsertion_limit)
   Life { intended, harness: Harness("any", intended, now), physical }
 }
 
 fn Life.run_test(edit self) {
   if @harness.rework.is_under_way() or @harness.status == :scrapped { return }
   measured = @physical.measure()
-  found = diagnosis.diagnose(@intended.groups, measured)
+  found = diagnosis.diagnose(@intended, measured)
   _ = @harness.record_test(@intended, :full(Full { groups: measured }), found, now)
   @last_test_matched = measured == @intended.groups
   @jobs_from_test = @harness.rework.jobs.size

@@ -1,7 +1,8 @@
 // A short way for tests to write pins and groups, as in "A.1 B.1, A.2 B.2".
+import ./design { Design }
 import ./fault { AtPins, Between }
 import ./report { Full, Partial, Report }
-import ./wiring { Pin, Wiring }
+import ./wiring { Name, Pin, PinNumber, Wiring }
 
 pub fn pin(text: Str) -> Pin { Pin.read(text) else panic("that isn't a pin") }
 
@@ -9,6 +10,12 @@ pub fn pins(text: Str) -> List<Pin> { text.words().map(word => pin(word)) }
 
 pub fn groups(text: Str) -> Wiring {
   text.split(',').map(part => pins(part)).filter(group => not group.is_empty())
+}
+
+// A design whose connectors are all alike.
+pub fn design_of(wired: Wiring, reinsertion_limit: Size = 2) -> Design {
+  connectors = Map.of(wiring.pins_in(wired), end => (Name(end.connector), PinNumber(9)))
+  Design { connectors, groups: wired, reinsertion_limit }
 }
 
 pub fn at(text: Str) -> AtPins { AtPins { pins: pins(text) } }

@@ -19,7 +19,7 @@ test "the steps put every misplaced wire right, and reinsert each pin at most on
   design = groups("A.1 B.1, A.2 B.2, A.3 C.1, A.4 B.3 C.2")
   for assembly in board.every_assembly(design, pins("A.5 C.3")) {
     // Where there's a tie, any candidate gives the right connections.
-    found = diagnosis.diagnose(design, assembly.measure())
+    found = diagnosis.diagnose(notation.design_of(design), assembly.measure())
     var faults = copy found.faults
     if found.inspection is some(inspection) { faults.extend(inspection.candidates[0]) }
 

@@ -109,7 +109,7 @@ fn add_test(caller: SignedIn<Text>, request: Request, serial: Name, report: Repo
   }
 
   found = match report {
-    :full(full) => request.compute(() => diagnosis.diagnose(design.groups, full.groups))
+    :full(full) => request.compute(() => diagnosis.diagnose(design, full.groups))
     :partial(_) => Diagnosis {}
   }
 
