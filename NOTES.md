@@ -1,7 +1,7 @@
 # Notes
 
 ## Open questions for the owner
-- **Can a wire be in the wrong connector, or a connector in the wrong socket of a bench?** Both are taken not to happen. If every wire for B turns up in C and the reverse, the service orders swaps at their other ends, even on a good harness whose two plugs were mixed up. An unplugged connector that has only one wire is called a break. The alternative is to inspect these, which takes knowing which connectors are alike.
+None.
 
 ## Rules that must always hold
 1. A harness is passed only while its latest full test shows exactly the design's groups of connected pins.
@@ -13,10 +13,12 @@
 7. A design, a test or a finished step that was acknowledged is never lost or rewritten.
 8. After a blocked step, that harness gets no repair step until an inspector has reported or it has passed a full test.
 9. A finished step's reinsertions count exactly once, whoever finishes it, and blocking a later step loses none.
+10. No test orders a repair of the wires of two connectors that look exchanged.
 
 ## Other rules
 - Only the simplest explanations of each part of a test count: those without damage first, and then those with the fewest misplaced wire ends, breaks and shorts in all. So five misplaced ends are repaired even where four defects with damage would measure the same. A tie is an inspection. So is a swap of two wires that run between the same two connectors, since no bench can tell which end it's at.
 - These are inspections too: three or more groups shorted together, a splice that has lost more than one pin, a connected spare that no shift explains, a wire with no end in its right pin, misplacement mixed with damage, a splice that's both broken and shorted, damage to a wire while an unexplained group reaches the connectors of two of its ends, a shift in a connector where unexplained damage has left a pin dead, and a connector whose two or more wires are all open, since it may be unplugged.
+- Connectors that look exchanged raise no new doubt about the other parts of a test.
 - A test makes at most one inspection, which covers all that's unclear and comes before the repairs.
 - A test's shifts come after its other repairs, since a broken wire may be in a shift's way until it's replaced.
 - Findings may name only the inspection's pins. They may move a wire between connectors. They needn't explain the test, since a worker can block a step that can't be done.

@@ -81,7 +81,9 @@ A list has `items` and a `next` cursor, and takes `?from=CURSOR&limit=N`. A refu
 
 An inspection needs the skill `inspect`. It shows the expected and measured groups, and up to two `candidates`. The inspector sends back a candidate or other faults, which become jobs, or an empty list if nothing is wrong.
 
-NOTES.md has the finer rules, and the open questions.
+**Two connectors look exchanged,** as when their plugs are mixed up on the bench, if they have the same number of pins, each has at least two wired pins, and every design group with a pin in either is measured exactly, but with the two names exchanged. Every part of the test that has a pin in either then goes to the inspection. Its candidates are still about misplaced wires, so the inspector sends an empty list if it was only the plugs. Other mix-ups, and one-wire connectors that are exchanged or unplugged, may still be called repairs.
+
+NOTES.md has the finer rules.
 
 ## What's proved
 

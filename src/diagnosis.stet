@@ -72,7 +72,7 @@ pub fn diagnose(intended: Design, measured: Wiring) -> Diagnosis {
 
   expected = intended.groups
   parts = mismatches.separate(expected, measured)
-  (explained, unclear) = sort_out(parts, doubts.dead_connectors(expected, measured))
+  (explained, unclear) = sort_out(parts, intended, measured)
   faults = with_shifts_last(explained.flat_map(part => part.faults))
   inspected = combined(unclear)
   proof parts_add_up(parts, explained, unclear, faults, inspected, expected, measured)
@@ -91,7 +91,11 @@ fn with_shifts_last(faults: [Fault]) -> List<Fault> {
 }
 
 // Returns the parts to repair, and those to inspect.
-fn sort_out(parts: [Mismatch], dead: Set<Text>) -> (List<Explained>, List<Mismatch>) {
+fn sort_out(
+  parts: [Mismatch],
+  intended: Design,
+  measured: Wiring,
+) -> (List<Explained>, List<Mismatch>) {
   proved require every part in parts { part.is_tidy() }
   claim are_drawn_from(parts, result.0) and are_shared_out(parts, result.0, result.1)
 
@@ -114,11 +118,17 @@ fn sort_out(parts: [Mismatch], dead: Set<Text>) -> (List<Explained>, List<Mismat
     }
   }
 
+  dead = doubts.dead_connectors(intended.groups, measured)
   doubted = doubts.about_damage(damaged, combined(unclear), dead)
   surely_damaged = unless_doubted(damaged, doubted, edit unclear)
   blocked = doubts.about_shifts(misplaced, combined(unclear))
   surely_misplaced = unless_doubted(misplaced, blocked, edit unclear)
-  (surely_misplaced + surely_damaged, unclear)
+
+  // This comes last, so that it changes nothing for the other parts.
+  explained = surely_misplaced + surely_damaged
+  misplugged = doubts.about_plugs(explained, intended, measured)
+  to_repair = unless_doubted(explained, misplugged, edit unclear)
+  (to_repair, unclear)
 }
 
 // Returns the parts that aren't doubted, and adds the others to `unclear`.

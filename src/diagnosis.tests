@@ -99,6 +99,28 @@ test "a connector whose wires are all open may be unplugged, so they aren't call
   expect diagnosis.inspection?.mismatch.expected == groups("A.1 B.1, A.2 B.2, A.5 B.3 C.2")
 }
 
+// The lamps, with B and C in each other's sockets, and without the wire to D.
+const misplugged = "A.1 C.1, A.2 C.2, A.3 B.1, A.4 B.2"
+
+test "a break is still named beside two connectors that look exchanged" {
+  diagnosis = diagnose(plant.lamps(), groups(misplugged))
+  expect diagnosis.faults == [:broken(at("A.5 D.1"))]
+  expect diagnosis.inspection == diagnose(plant.lamps(), groups("{misplugged}, A.5 D.1")).inspection
+}
+
+test "swaps are still named unless they exchange all the wires of two connectors that are alike" {
+  expect diagnose(plant.lamps(), groups("A.1 C.1, A.2 B.2, A.3 B.1, A.4 C.2, A.5 D.1"))
+    == certain([:swap(at("A.1 A.3"))])
+
+  unlike = Design {
+    ..plant.lamps(),
+    connectors: Map.of_pairs([("A", 6), ("B", 2), ("C", 3), ("D", 2)]),
+  }
+
+  expect diagnose(unlike, groups("{misplugged}, A.5 D.1"))
+    == certain([:swap(at("A.1 A.3")), :swap(at("A.2 A.4"))])
+}
+
 // ## Against every way to misassemble a small harness
 
 fn has_lost_wire(assembly: Board) -> Bool {
@@ -177,6 +199,7 @@ test "the check confirms whatever the search is sure of, in larger harnesses too
 fn needs_inspector(assembly: Board) -> Bool {
   has_lost_wire(assembly)
     or has_dead_connector(assembly)
+    or seems_misplugged(assembly)
     or assembly.damage.any(defect => defect is :touch(a, b) and min(a.size, b.size) == 1)
     or assembly.groups.any(group => has_several_troubles(assembly, group))
 }
@@ -185,6 +208,14 @@ fn has_dead_connector(assembly: Board) -> Bool {
   live = assembly.measure().flat_map(group => group.map(pin => pin.connector))
   wired = assembly.groups.flat_map(group => group.map(pin => pin.connector))
   wired.any(name => wired.count(other => other == name) >= 2 and not live.has(name))
+}
+
+fn seems_misplugged(assembly: Board) -> Bool {
+  measured = assembly.measure()
+  exchanged = board.exchanged_connectors(design_of(assembly.groups), measured)
+  assembly.groups.any(group => {
+    not measured.has(group.sorted()) and group.any(pin => exchanged.has(pin.connector))
+  })
 }
 
 fn has_several_troubles(assembly: Board, group: Group) -> Bool {

@@ -1,7 +1,9 @@
 // A part of a test may have one explanation by itself, and others in view of the rest of the test.
+import ./design { Design }
 import ./fault { Explained, Mismatch }
 import ./misplacement
-import ./wiring { Group }
+import ./plugs
+import ./wiring { Group, Wiring }
 
 // Whether each part that seems damaged may not be. Its connector may be unplugged, or its wire may
 // be in other pins, if an unexplained group reaches the connectors of two of its ends. What was
@@ -55,4 +57,10 @@ pub fn about_shifts(misplaced: [Explained], unclear: Mismatch) -> List<Bool> {
 
   if doubted.has(true) and misplacement.simplest(unclear) is :impossible { return doubted }
   List.filled(misplaced.size, false)
+}
+
+// Whether each part may only be due to two plugs that were mixed up on the bench.
+pub fn about_plugs(parts: [Explained], intended: Design, measured: Wiring) -> List<Bool> {
+  comparison = plugs.Comparison(intended, measured)
+  parts.map(part => part.mismatch.expected.any(group => comparison.reaches_exchanged(group)))
 }

@@ -87,6 +87,8 @@ fn run_test(bench: web.Client, serial: Str, groups: Groups) -> json.Tree {
   send(bench, "POST", "/harnesses/{serial}/tests", report).at("harness").tree()
 }
 
+fn job_count(harness: json.Tree) -> Int { harness.at("jobs").decode<List<json.RawJson>>().size }
+
 // Enters a design, and registers a harness of the same name.
 fn enter(
   engineer: web.Client,
@@ -173,8 +175,41 @@ fn try_many_routes(engineer: web.Client, bench: web.Client) {
   enter(engineer, bench, "routes", connectors, right)
 
   crossed: Groups = List.filled_by(wires / 2, i => [pin(2 * i + 1, 0), pin((2 * i + 2) % wires, 0)])
-  jobs = run_test(bench, "routes", crossed).at("jobs").decode<List<json.RawJson>>()
-  if jobs.size != wires / 2 + 1 { panic("the breaks weren't all named") }
+  if job_count(run_test(bench, "routes", crossed)) != wires / 2 + 1 {
+    panic("the breaks weren't all named")
+  }
+}
+
+// Each bundle's far end is in another's socket, which would otherwise be 1,250 certain swaps.
+fn try_exchanged_plugs(engineer: web.Client, bench: web.Client) {
+  half = pins_each / 2
+  var connectors = Map<Text, Int>(), right = Groups(), misplugged = Groups()
+  for hub in 0..30 by 3 {
+    for i, count in [pins_each, half, half] { connectors[connector(hub + i)] = count }
+    for index in 0..pins_each {
+      right.push([pin(hub, index), pin(hub + 1 + index / half, index % half)])
+      misplugged.push([pin(hub, index), pin(hub + 2 - index / half, index % half)])
+    }
+  }
+
+  enter(engineer, bench, "plugs", connectors, right)
+  if job_count(run_test(bench, "plugs", misplugged)) != 1 { panic("a good harness got repairs") }
+}
+
+// In these, every connector is like every other, so any two might be exchanged.
+fn try_many_alike(engineer: web.Client, bench: web.Client) {
+  count = connector_count * pins_each / 3
+  connectors = Map.of_pairs(List.filled_by(count, i => (connector(i), 3)))
+  var buses: Groups = List.filled_by(3, index => List.filled_by(count, i => pin(i, index)))
+  enter(engineer, bench, "buses", connectors, buses)
+  for index in 0..3 { _ = buses[index].remove(count - 1 - index) }
+  if job_count(run_test(bench, "buses", buses)) != 3 { panic("the breaks weren't all named") }
+
+  enter(engineer, bench, "jumpers", connectors, List.filled_by(count, i => [pin(i, 0), pin(i, 1)]))
+  slipped: Groups = List.filled_by(count, i => [pin(i, 0), pin(i, 2)])
+  if job_count(run_test(bench, "jumpers", slipped)) != count {
+    panic("the shifts weren't all named")
+  }
 }
 
 fn main() {
@@ -183,6 +218,8 @@ fn main() {
   try_design(engineer, bench, worker, "wires", width: 2)
   try_design(engineer, bench, worker, "splices", width: connector_count)
   try_many_routes(engineer, bench)
+  try_exchanged_plugs(engineer, bench)
+  try_many_alike(engineer, bench)
   queue = send(worker, "GET", "/steps")
 
   _ = exec.stop(server, :kill, 0s)
