@@ -55,6 +55,7 @@ call $sol GET /faulty-pins
 | bench | `POST /harnesses/:serial/tests` | Reports a test |
 | worker | `GET /steps`, `GET /steps/mine` | The steps that they could claim, oldest harness first, and those that they hold |
 | worker | `POST /harnesses/:serial/steps/:number/claim`, `…/finish`, `…/release` | Release a step only if it wasn't done |
+| worker | `POST /harnesses/:serial/steps/:number/blocked` | Says that the repair step they hold can't be done |
 | worker | `POST /harnesses/:serial/steps/:number/findings` | Finishes an inspection, with `{"faults":[…]}` |
 | supervisor | `POST /harnesses/:serial/steps/:number/finish`, `…/release` | Finishes anyone's claimed repair step if it was done, or releases any step that wasn't. The record shows the holder as `worker`, and the supervisor as `finished_by` |
 | supervisor | `POST /harnesses/:serial/scrap` | Scraps a harness for good |
@@ -82,6 +83,8 @@ A list has `items` and a `next` cursor, and takes `?from=CURSOR&limit=N`. A refu
 An inspection needs the skill `inspect`. It shows the expected and measured groups, and up to two `candidates`. The inspector sends back a candidate or other faults, which become jobs, or an empty list if nothing is wrong.
 
 **Two connectors look exchanged,** as when their plugs are mixed up on the bench, if they have the same number of pins, each has at least two wired pins, and every design group with a pin in either is measured exactly, but with the two names exchanged. Every part of the test that has a pin in either then goes to the inspection. Its candidates are still about misplaced wires, so the inspector sends an empty list if it was only the plugs. Other mix-ups, and one-wire connectors that are exchanged or unplugged, may still be called repairs.
+
+**A blocked step** counts as not done. All the harness's jobs are withdrawn, even a half-done one, and it becomes `awaiting_retest`, with `needs_inspection` true. While that's true, a failed full test makes one inspection of everything that differs from the design, and no repair. It turns false when findings are accepted, even empty ones, or a full test passes.
 
 NOTES.md has the finer rules.
 

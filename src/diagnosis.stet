@@ -82,6 +82,20 @@ pub fn diagnose(intended: Design, measured: Wiring) -> Diagnosis {
   Diagnosis { faults, inspection: inspection_of(inspected) }
 }
 
+// One inspection of all that differs from the design, and no repair.
+pub fn inspect_all(intended: Design, measured: Wiring) -> Diagnosis {
+  claim result.faults.is_empty()
+  claim every a: Pin {
+    every b: Pin {
+      if are_joined(intended.groups, a, b) != are_joined(measured, a, b) { result.inspects(a) }
+    }
+  }
+
+  parts = mismatches.separate(intended.groups, measured)
+  if parts.is_empty() { return Diagnosis {} }
+  Diagnosis { inspection: inspection_of(combined(parts)) }
+}
+
 // A shift's last pin seems empty even if a broken wire has strayed into it. Replacing that wire
 // first clears the way.
 fn with_shifts_last(faults: [Fault]) -> List<Fault> {

@@ -20,6 +20,8 @@ pub type Harness {
   pub readonly test_count: Size = 0,  // Tests are numbered from 1.
   pub readonly latest_full_test: Size? = none,
   pub readonly rework: Rework,
+  // A step was blocked, so a test alone can't say what to repair.
+  pub readonly needs_inspection: Bool = false,
 } where (latest_full_test else 0) <= test_count
   // Nothing but a test passes a harness.
   claim every pub method except [record_test] {
@@ -65,12 +67,16 @@ pub fn Harness.record_test(
   found: Diagnosis,
   now: Moment,
 ) -> Bool {
+  proved require if @needs_inspection { found.faults.is_empty() }
   claim fails == (old @status == :scrapped or (test is :full(_) and (old @rework).is_under_way()))
   claim if succeeds and test is :full(full) {
     (@status == :passed) == wiring.join_same_pins(intended.groups, full.groups)
   }
 
   claim if test is :partial(_) and @status == :passed { old @status == :passed }
+  claim if succeeds {
+    @needs_inspection == (old @needs_inspection and not (test is :full(_) and @status == :passed))
+  }
 
   // A failed full test gets the jobs that were found, and steps that mend them unless it's held.
   // `diagnose` claims that what it finds for such a test is workable, and isn't empty.
@@ -104,6 +110,7 @@ pub fn Harness.record_test(
       @latest_full_test = @test_count
       if matches {
         @rework.cancel()
+        @needs_inspection = false
         @become(:passed, now)
       } else {
         @rework.start(found)
@@ -123,6 +130,19 @@ pub fn Harness.claim_step(edit self, number: Int, worker: Worker, now: Moment) {
 
 pub fn Harness.release_step(edit self, number: Int) { @rework.release_step(number) }
 
+pub fn Harness.block_step(edit self, number: Int, worker_id: Str, now: Moment) {
+  claim if succeeds {
+    @needs_inspection
+      and @status == :awaiting_retest
+      and @rework.jobs.is_empty()
+      and not @rework.is_under_way()
+  }
+
+  @rework.block_step(number, worker_id)
+  @needs_inspection = true
+  @become(:awaiting_retest, now)
+}
+
 // Returns what was done.
 pub fn Harness.finish_step(
   edit self,
@@ -136,7 +156,12 @@ pub fn Harness.finish_step(
     (@status == :awaiting_retest) == (@rework.steps.is_empty() and @rework.worn_pins.is_empty())
   }
 
+  claim if succeeds {
+    @needs_inspection == (old @needs_inspection and found is none)
+  }
+
   action = @rework.finish_step(number, by, found)
+  if found is not none { @needs_inspection = false }
   @become(status_after_failure(@rework), now)
   action
 }

@@ -3,11 +3,11 @@ import json
 import tasks
 import server/access_test { Customer }
 import server/request_search
-import server/scenarios { Reply, TestClient, anonymous, wait }
+import server/scenarios { Reply, TestClient, anonymous, kill, start, wait }
 import ./board { Board }
 import ./fault { Mismatch }
 import ./inspector
-import ./notation { at, groups, partial, pin, pins }
+import ./notation { at, between, groups, partial, pin, pins }
 import ./plant {
   act, crossed, door_groups, hire, log_in, open_plant, register, report_findings, run_test, swapped,
   work_through_queue, open_plant_for, small_door,
@@ -425,12 +425,12 @@ test "a good harness whose plugs were mixed up on the bench is inspected, and no
   with_server(() => {
     bench = open_plant_for("lamps", plant.lamps())
     verdict = run_test(bench, "h1", "A.1 C.1, A.2 C.2, A.3 B.1, A.4 B.2, A.5 D.1")
-    expect verdict.int_at("harness.jobs.size") == 1
-    inspected = json.decode<Inspected>(verdict.json_at("harness.jobs.0.inspection")).mismatch
-    expect inspected.expected.sorted() == groups("A.1 B.1, A.2 B.2, A.3 C.1, A.4 C.2")
+    expect sole_inspection(verdict).expected.sorted()
+      == groups("A.1 B.1, A.2 B.2, A.3 C.1, A.4 C.2")
 
     (ivo, sol) = (hire("ivo", :worker, [:inspect]), hire("sol", :supervisor))
     _ = act(ivo, "claim", 1)
+    expect is_conflict(act(ivo, "blocked", 1), "needs_findings")
     expect is_conflict(act(sol, "finish", 1), "needs_findings")
     _ = report_findings(ivo, 1, [])
     passed = run_test(bench, "h1", plant.lamps_groups)
@@ -482,6 +482,115 @@ data Inspected is json.Json { mismatch: Mismatch }
 
 fn measure(bench: TestClient, physical: Board) -> Reply {
   bench.post("/harnesses/h1/tests", json.encode(Report.full(Full { groups: physical.measure() })))
+}
+
+// ## Blocked steps
+
+// A small door whose first wire is in a spare pin, or else is broken and shorted to it.
+const shifted = "A.3 B.1, A.2 C.1"
+
+fn sole_inspection(verdict: Reply) -> Mismatch {
+  expect verdict.int_at("harness.jobs.size") == 1
+  json.decode<Inspected>(verdict.json_at("harness.jobs.0.inspection")).mismatch
+}
+
+test "only the worker who holds a step can block it" {
+  with_server(() => {
+    _ = run_test(open_plant_for("door", small_door()), "h1", shifted)
+    (wen, ana) = (hire("wen", :worker, [:repin]), hire("ana", :worker, [:repin]))
+    sol = hire("sol", :supervisor)
+    _ = act(wen, "claim", 1)
+    expect is_conflict(act(ana, "blocked", 1), "not_yours")
+    expect act(sol, "release", 1).json_at("reinsertions") == `{}`
+    expect is_conflict(act(wen, "blocked", 1), "not_yours")
+    expect act(sol, "blocked", 1).status() == 403
+    expect act(wen, "claim", 1).json_at("needs_inspection") == "false"
+  })
+}
+
+test "after a blocked step, a failed test gets only an inspection until an inspector reports" {
+  with_server(() => {
+    bench = open_plant_for("door", small_door())
+    wen = hire("wen", :worker, [:inspect, :repin, :rewire, :insulate])
+    _ = run_test(bench, "h1", shifted)
+    _ = act(wen, "claim", 1)
+    blocked = act(wen, "blocked", 1)
+    expect blocked.status() == 200 and blocked.text_at("status") == "awaiting_retest"
+    expect blocked.json_at("jobs") == "[]" and blocked.json_at("reinsertions") == `{}`
+    expect blocked.json_at("needs_inspection") == "true"
+
+    kill()
+    start([])
+    expect wen.get("/harnesses/h1").body == blocked.body
+    spot_check = json.encode(partial("A.2 C.1", "A.2 C.1"))
+    expect bench.post("/harnesses/h1/tests", spot_check).json_at("harness") == blocked.body
+    for _ in 0..2 {
+      expect sole_inspection(run_test(bench, "h1", shifted))
+        == Mismatch { expected: groups("A.1 B.1"), measured: groups("A.3 B.1") }
+    }
+
+    _ = act(wen, "claim", 3)
+    expect report_findings(wen, 3, [:broken(at("A.2 C.1"))]).status() == 400
+    expect wen.get("/harnesses/h1").json_at("needs_inspection") == "true"
+    reported = report_findings(wen, 3, [:broken(at("A.1 B.1")), :short(between("A.1 B.1", "A.3"))])
+    expect reported.text_at("jobs.1.steps.0.action.type") == "replace"
+    expect reported.text_at("jobs.2.steps.0.action.type") == "separate"
+    expect reported.json_at("needs_inspection") == "false"
+
+    work_through_queue(wen)
+    verdict = run_test(bench, "h1", "A.1 B.1, A.2 C.1")
+    expect verdict.text_at("harness.status") == "passed"
+    expect verdict.json_at("harness.reinsertions") == `{"A.1":1,"B.1":1}`
+  })
+}
+
+test "blocking a job that's half done keeps its finished steps, their counts and the ranking" {
+  with_server(() => {
+    bench = open_plant_for("door", small_door())
+    (wen, sol) = (hire("wen", :worker, [:inspect, :repin]), hire("sol", :supervisor))
+    _ = run_test(bench, "h1", "A.2 B.1, A.1 C.1")
+    ranking = sol.get("/faulty-pins").body
+    for step in 1..=3 {
+      _ = act(wen, "claim", step)
+      expect act(wen, if step < 3 { "finish" } else { "blocked" }, step).status() == 200
+    }
+
+    expect wen.get("/harnesses/h1").json_at("reinsertions") == `{"A.2":1}`
+    expect wen.get("/harnesses/h1/steps").int_at("items.size") == 2
+    expect sole_inspection(run_test(bench, "h1", "A.2 C.1"))
+      == Mismatch { expected: groups("A.1 B.1") }
+    expect sol.get("/faulty-pins").body == ranking
+
+    _ = act(wen, "claim", 4)
+    _ = report_findings(wen, 4, [])
+    expect run_test(bench, "h1", "A.2 C.1").json_at("harness.jobs.0.fault")
+      == `{"type":"break","pins":["A.1","B.1"]}`
+  })
+}
+
+test "a harness that passes after a blocked step no longer needs an inspection" {
+  with_server(() => {
+    (bench, wen) = (open_plant(), hire("wen", :worker, [:repin]))
+    _ = run_test(bench, "h1", swapped)
+    for verb in ["claim", "blocked"] { expect act(wen, verb, 1).status() == 200 }
+    expect run_test(bench, "h1", door_groups).json_at("harness.needs_inspection") == "false"
+    expect run_test(bench, "h1", swapped).text_at("harness.jobs.0.fault.type") == "swap"
+  })
+}
+
+test "a test that arrives as a step is blocked orders no repair" {
+  with_server(() => {
+    (bench, wen) = (open_plant(), hire("wen", :worker, [:repin]))
+    _ = run_test(bench, "h1", swapped)
+    _ = act(wen, "claim", 1)
+    replies = simulate(only: [], () => tasks.map_index(2, i => {
+      if i == 0 { act(wen, "blocked", 1) } else { run_test(bench, "h1", swapped) }
+    }))
+
+    expect replies[0].status() == 200
+    expect is_conflict(replies[1], "job_under_way")
+      or sole_inspection(replies[1]).expected == groups("A.3 C.1, A.4 D.1")
+  })
 }
 
 // ## The supervisors' ranking
@@ -584,6 +693,12 @@ fn set_up_shift(name: Str) -> Customer {
 
   _ = register(bench, "{name}-2", "{name}-door")
   _ = run_test(bench, "{name}-2", swapped)
+
+  _ = register(bench, "{name}-3", "{name}-door")
+  _ = run_test(bench, "{name}-3", swapped)
+  for verb in ["claim", "blocked"] {
+    expect worker.post("/harnesses/{name}-3/steps/1/{verb}", "").status() == 200
+  }
 
   anyone = "POST PUT DELETE /* except /login /logout /password"
   step = "/harnesses/:serial/steps/:number"

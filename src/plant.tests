@@ -87,7 +87,7 @@ pub fn run_test(bench: TestClient, serial: Str, measured: Str) -> Reply {
   bench.post("/harnesses/{serial}/tests", json.encode(notation.full(measured)))
 }
 
-// Sends "claim", "finish" or "release" for a step of h1.
+// Sends "claim", "finish", "release" or "blocked" for a step of h1.
 pub fn act(client: TestClient, verb: Str, step: Int) -> Reply {
   client.post("/harnesses/h1/steps/{step}/{verb}", "")
 }

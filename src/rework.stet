@@ -49,8 +49,12 @@ fn Job.follow_up(self, found: List<Fault>?) -> List<Job> {
     fail error.conflict("this step isn't an inspection", code: "not_an_inspection")
   }
 
-  faults = found else fail error.conflict("send this inspection's findings", code: "needs_findings")
+  faults = found else fail needs_findings()
   repairs_of(findings.accept(inspection.mismatch, faults))
+}
+
+fn needs_findings() -> error.Error {
+  error.conflict("send this inspection's findings", code: "needs_findings")
 }
 
 fn repairs_of(faults: [Fault]) -> List<Job> {
@@ -207,6 +211,8 @@ fn Rework.add_jobs(edit self, jobs: [Job]) {
 
 pub fn Rework.is_ready(self) -> Bool { not @steps.is_empty() and @holder is none }
 
+pub fn Rework.has_repair_step(self) -> Bool { @steps.any(step => step.action != :inspect) }
+
 // Whether a worker has the harness, or has left it with a wire out of its pin.
 pub fn Rework.is_under_way(self) -> Bool { @holder is not none or @is_job_half_done }
 
@@ -261,6 +267,23 @@ pub fn Rework.release_step(edit self, number: Int) {
   _ = @next_step(number)
   @check_claimed()
   @holder = none
+}
+
+// Withdraws every job, because the worker who holds this step has found that it can't be done.
+pub fn Rework.block_step(edit self, number: Int, worker_id: Str) {
+  claim succeeds
+    == ((old @holder)?.id == worker_id
+      and (old @steps).first() is some(next)
+      and next.number == number
+      and next.action != :inspect)
+  claim if succeeds {
+    @jobs.is_empty() and @steps.is_empty() and not @is_under_way()
+  }
+
+  step = @next_step(number)
+  @check_holder(worker_id)
+  if step.action == :inspect { fail needs_findings() }
+  @cancel()
 }
 
 // Returns what was done. An inspection, and no other step, ends with the faults that were `found`,

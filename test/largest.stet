@@ -154,6 +154,14 @@ fn try_design(engineer: web.Client, bench: web.Client, worker: web.Client, name:
     _ = send(worker, "POST", "/harnesses/{name}/steps/{step + 1}/{verb}")
   }
 
+  for verb in ["claim", "blocked"] {
+    _ = send(worker, "POST", "/harnesses/{name}/steps/{step + 2}/{verb}")
+  }
+
+  for wrong in wrong_ones {
+    if job_count(run_test(bench, name, wrong)) != 1 { panic("a blocked harness got repairs") }
+  }
+
   for history in ["tests", "steps"] { _ = send(worker, "GET", "/harnesses/{name}/{history}") }
   _ = send(worker, "GET", "/designs/{name}")
 }

@@ -7,6 +7,7 @@ import ./designs { whole_harness }
 import ./paging { Page, PageSize, Wanted }
 import ./views { HarnessView }
 import /src/access
+import /src/design { Design }
 import /src/diagnosis { Diagnosis }
 import /src/harness { Harness, Status }
 import /src/report { Report }
@@ -89,18 +90,25 @@ data Verdict is Json { test: Int, matches: Bool, harness: HarnessView }
 
 fn add_test(caller: SignedIn<Text>, request: Request, serial: Name, report: Report) -> Response {
   // A full test's jobs come from the diagnosis of that same test.
-  claim before Harness.record_test(_, _, recorded, jobs, _) {
+  claim before Harness.record_test(tested, _, recorded, jobs, _) {
     if recorded is :full(full) {
-      any diagnosis.diagnose(_, measured) returned given {
-        measured == full.groups and given == jobs
+      if tested.needs_inspection {
+        any diagnosis.inspect_all(_, measured) returned given {
+          measured == full.groups and given == jobs
+        }
+      } else {
+        any diagnosis.diagnose(_, measured) returned given {
+          measured == full.groups and given == jobs
+        }
       }
     }
   }
 
   // A harness's design never changes, so the slow part needn't hold up other writers.
-  design = database.read(request, state => {
+  (design, needed_inspection) = database.read(request, state => {
     _ = access.permit(state, caller.id, :test_harnesses)
-    state.design_of(error.found(state.harnesses.get(serial)))
+    harness = error.found(state.harnesses.get(serial))
+    (state.design_of(harness), harness.needs_inspection)
   })
 
   if report.unknown_pin(design) is some(pin) {
@@ -108,14 +116,18 @@ fn add_test(caller: SignedIn<Text>, request: Request, serial: Name, report: Repo
     fail error.with_field(refusal, "{pin}")
   }
 
-  found = match report {
-    :full(full) => request.compute(() => diagnosis.diagnose(design, full.groups))
-    :partial(_) => Diagnosis {}
-  }
-
+  prepared = request.compute(() => jobs_for(report, design, needed_inspection))
   database.write(request, caller, (state, tx) => {
     bench = access.permit(state, tx.user_id, :test_harnesses)
     var harness = error.found(state.harnesses.get(serial))
+
+    // A step may have been blocked meanwhile, or an inspector may have reported.
+    found = if harness.needs_inspection == needed_inspection {
+      prepared
+    } else {
+      jobs_for(report, design, harness.needs_inspection)
+    }
+
     matches = harness.record_test(state.design_of(harness), report, found, tx.now)
     test = harness.test_count
     record = TestRecord { bench: bench.name, at: tx.now, report, matches }
@@ -124,6 +136,12 @@ fn add_test(caller: SignedIn<Text>, request: Request, serial: Name, report: Repo
     state.harnesses.put(serial, harness)
     Created(Verdict { test, matches, harness: views.of_harness(serial, harness) }).respond()
   })
+}
+
+fn jobs_for(report: Report, design: Design, needs_inspection: Bool) -> Diagnosis {
+  :full(full) = report else return Diagnosis {}
+  if needs_inspection { return diagnosis.inspect_all(design, full.groups) }
+  diagnosis.diagnose(design, full.groups)
 }
 
 data TestView is Json { test: Int, bench: Text, at: Moment, matches: Bool, report: Report }

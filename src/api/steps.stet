@@ -21,6 +21,7 @@ pub fn add_routes(edit router: http.Router<Text>) {
   router.write("POST /harnesses/:serial/steps/:number/claim", claim_step)
   router.write("POST /harnesses/:serial/steps/:number/release", release_step)
   router.write("POST /harnesses/:serial/steps/:number/finish", finish_step)
+  router.write("POST /harnesses/:serial/steps/:number/blocked", block_step)
   router.with(whole_harness, group => {
     group.write("POST /harnesses/:serial/steps/:number/findings", finish_inspection)
   })
@@ -84,6 +85,16 @@ fn release_step(caller: SignedIn<Text>, request: Request, serial: Name, number: 
     var harness = error.found(state.harnesses.get(serial))
     if not access.allows(state, tx.user_id, :supervise) { harness.rework.check_holder(tx.user_id) }
     harness.release_step(number)
+    state.harnesses.put(serial, harness)
+    http.json_of(200, views.of_harness(serial, harness))
+  })
+}
+
+fn block_step(caller: SignedIn<Text>, request: Request, serial: Name, number: Int) -> Response {
+  database.write(request, caller, (state, tx) => {
+    _ = access.permit(state, tx.user_id, :do_steps)
+    var harness = error.found(state.harnesses.get(serial))
+    harness.block_step(number, tx.user_id, tx.now)
     state.harnesses.put(serial, harness)
     http.json_of(200, views.of_harness(serial, harness))
   })

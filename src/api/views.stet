@@ -37,6 +37,7 @@ pub data HarnessView is Json {
   design: Text,
   status: Status,
   since: Moment,
+  needs_inspection: Bool,
   jobs: List<JobView>,
   claimed: ClaimView?,
   reinsertions: Map<Pin, Int>,
@@ -50,6 +51,7 @@ pub fn of_harness(serial: Str, harness: Harness) -> HarnessView {
     design: harness.design,
     status: harness.status,
     since: harness.since,
+    needs_inspection: harness.needs_inspection,
     jobs: of_jobs(work),
     claimed: work.holder.map(holder => ClaimView {
       step: work.steps[0].number,
