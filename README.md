@@ -126,7 +126,7 @@ These would also hold if everything went to an inspector, and for misplaced wire
 ## What's only tested
 
 - That a certain fault is named and not inspected, that a fault is inspected when the rest of the test casts doubt on it, the other inspections that NOTES.md lists, and the groups and hints that an inspection shows. The diagnosis is compared with every way to misassemble eight small designs, and with every mixture of up to five misplaced ends, breaks and shorts in thirteen.
-- That true findings are accepted, and that a repaired harness passes. A model harness goes through every mixture of up to four defects in five designs, and through random mishaps in five more. It passes unless a shift proves impossible because of a defect that no bench could see, and that none of the test's other jobs would clear (see NOTES.md).
+- That true findings are accepted, and that a repaired harness passes. A model harness goes through every mixture of up to four defects in five designs, and through random mishaps in five more. Its worker blocks any step that proves impossible, and given enough reinsertions it always passes in the end.
 - That a harness is held only if its planned steps would pass the limit. Another plan might not (see NOTES.md).
 - When a job counts as under way, so that a full test has to wait for it.
 - That the routes diagnose a test against its harness's own design, and hand out the steps that were planned.

@@ -246,6 +246,11 @@ pub fn Board.cut(edit self, pin: Pin) {
   @damage.push_unique(:open(end))
 }
 
+// Leaves any end that was set aside hanging loose, which is as good as cut off.
+pub fn Board.let_go(edit self) {
+  if @in_hand.take() is some(end) { @damage.push_unique(:open(end)) }
+}
+
 // Exchanges whatever is in two pins.
 pub fn Board.mix_up(edit self, a: Pin, b: Pin) {
   for end, place in copy @places {

@@ -10,6 +10,7 @@ import ./roles { Skill }
 import ./wiring { Group, Pin }
 
 const now = Moment.epoch()
+const worker: Worker = Worker { id: "wen", name: "wen", skills: copy Skill.all }
 
 // A `hasty` inspector takes the first hint, or else finds nothing.
 type Inspector = careful | hasty
@@ -21,6 +22,7 @@ type Life {
   last_test_matched: Bool = false,
   jobs_from_test: Size = 0,
   is_as_diagnosed: Bool = true,  // whether it has the faults that a test or a hint named
+  is_blocked: Bool = false,      // since the last findings or pass
 }
 
 fn Life.new(physical: Board, reinsertion_limit: Size) -> Life {
@@ -29,11 +31,17 @@ fn Life.new(physical: Board, reinsertion_limit: Size) -> Life {
 }
 
 fn Life.run_test(edit self) {
-  if @harness.rework.is_under_way() or @harness.status == :scrapped { return }
+  if @harness.rework.is_under_way() { return }
   measured = @physical.measure()
-  found = diagnosis.diagnose(@intended, measured)
+  found = if @harness.needs_inspection {
+    diagnosis.inspect_all(@intended, measured)
+  } else {
+    diagnosis.diagnose(@intended, measured)
+  }
+
   _ = @harness.record_test(@intended, :full(Full { groups: measured }), found, now)
   @last_test_matched = measured == @intended.groups
+  if @last_test_matched { @is_blocked = false }
   @jobs_from_test = @harness.rework.jobs.size
   @is_as_diagnosed = @physical.has_all(found.faults)
   expect @last_test_matched or @harness.status is :in_rework | :held
@@ -41,12 +49,13 @@ fn Life.run_test(edit self) {
 
 fn Life.do_step(edit self, by: Inspector) {
   step = @harness.rework.steps.first() else return
+  expect step.action == :inspect or not @is_blocked
 
-  // A bench can't see a dead wire that's in the way of a shift. Nothing else scraps a harness here.
+  // A bench can't see a dead wire that's in the way of a shift. No other step is impossible here.
   if not @physical.allows(step.action) {
     expect @harness.rework.jobs[step.job] is :repair(:shift(_)) and not @is_as_diagnosed
     expect not @would_other_jobs_clear(step)
-    return @harness.scrap(now)
+    return @block_step()
   }
 
   found: List<Fault>? = match (@harness.rework.jobs[step.job], by) {
@@ -59,10 +68,20 @@ fn Life.do_step(edit self, by: Inspector) {
     @is_as_diagnosed = false
   }
 
-  worker = Worker { id: "wen", name: "wen", skills: copy Skill.all }
+  if found is not none { @is_blocked = false }
   @harness.claim_step(step.number, worker, now)
   @physical.perform(step.action)
   _ = @harness.finish_step(step.number, :worker(worker), found, now)
+}
+
+fn Life.block_step(edit self) {
+  step = @harness.rework.steps.first() else return
+  if step.action == :inspect { return }
+
+  @harness.claim_step(step.number, worker, now)
+  @harness.block_step(step.number, worker.id, now)
+  @physical.let_go()
+  @is_blocked = true
 }
 
 // Whether a step that's blocked could have been done if the test's other jobs had come first. That
@@ -103,6 +122,15 @@ test "two wires have slipped along by one pin, and the one that's now in the way
   expect life.harness.status == :passed and life.physical.defects().is_empty()
 }
 
+test "a wire that's broken and shorted to a spare is mended once its shift has been blocked" {
+  var door = board.assemble(groups(door_groups))
+  door.damage = [:open(notation.pin("A.4")), board.touching(pins("A.4 D.1"), pins("A.6"))]
+
+  var life = Life(door, reinsertion_limit: 1)
+  expect life.see_through() == 2
+  expect life.harness.status == :passed and life.physical.defects().is_empty()
+}
+
 // ## Every small harness
 
 test "a harness passes after one repair, if nothing simpler explains its test" {
@@ -128,7 +156,7 @@ test "a harness passes after one repair, if nothing simpler explains its test" {
   // The others may have faults that show only once the first are mended.
   for physical in boards {
     var life = Life(physical, reinsertion_limit: 9)
-    expect life.see_through() <= 3 and life.harness.status is :passed | :scrapped
+    expect life.see_through() <= 3 and life.harness.status == :passed
   }
 }
 
@@ -145,7 +173,7 @@ table Layout | groups: Str                                 | spares: Str {
 type Limit = Int where 0 <= it <= 3
 type Choice = Int where 0 <= it < 14  // The door has the most pins.
 type Mishap = mix_up(Choice, Choice) | cut(Choice) | snap(Choice) | chafe(Choice, Choice)
-type Event = suffer(Mishap) | run_test | do_step(Inspector) | do_all_steps(Inspector)
+type Event = suffer(Mishap) | run_test | do_step(Inspector) | do_all_steps(Inspector) | block_step
 
 fn pick<T: Copy>(items: [T], choice: Choice) -> T { items[choice % items.size] }
 
@@ -182,9 +210,11 @@ test "a harness passes only when it's right, and no pin is pushed past the limit
         :run_test => life.run_test()
         :do_step(by) => life.do_step(by)
         :do_all_steps(by) => life.do_all_steps(by)
+        :block_step => life.block_step()
       }
 
       expect (life.harness.status == :passed) == life.last_test_matched
+      expect life.harness.needs_inspection == life.is_blocked
       for pin in life.intended.groups.flat_map(group => group) + pins(layout.spares) {
         pushes = life.physical.pushed.count(pushed => pushed == pin)
         expect pushes <= limit and pushes == (life.harness.rework.reinsertions.get(pin) else 0)
@@ -199,7 +229,7 @@ test "whatever happens to a harness, it passes once it's repaired" (accidents: L
     for mishaps in accidents {
       for mishap in mishaps { suffer(edit life.physical, mishap, pins(layout.spares)) }
       _ = life.see_through()
-      expect life.harness.status is :passed | :scrapped
+      expect life.harness.status == :passed
     }
   }
 }
