@@ -43,6 +43,22 @@ call $bench POST /harnesses/H1/tests '{"scope":"full","groups":[["A.1","B.1"],["
 call $sol GET /faulty-pins
 ```
 
+### Replacing an administrator
+
+Start the service again on the same data, with a name that no person has and no administrator has ever had:
+
+    ADMIN_NAME=second ADMIN_PASSWORD='second long password' tmp/main
+
+The new administrator can remove any earlier one. This removes the earliest:
+
+```sh
+second=$(log_in second)
+id=$(call $second GET /administrators | sed 's/^{"items":\[{"id":"\([^"]*\)".*/\1/')
+call $second DELETE /administrators/$id
+```
+
+That one's password and tokens stop working for good, even after a start with their settings, and the people they added stay. Removing oneself or a later administrator gets 403.
+
 ## Routes
 
 | Who | Route | What it does |
@@ -50,6 +66,7 @@ call $sol GET /faulty-pins
 | anyone | `POST /login`, `GET /healthz` | A login returns a bearer `token`, which lasts 30 days |
 | signed in | `POST /logout`, `POST /password` | The second takes `password` and `new_password` |
 | administrator | `POST /people`, `GET /people`, `PUT /people/:id`, `DELETE /people/:id` | Manages accounts. `PUT` takes `role` and `skills` |
+| administrator | `GET /administrators`, `DELETE /administrators/:id` | Lists them all on one page, earliest first, and removes an earlier one |
 | engineer | `PUT /designs/:name` | Enters a design. It can't change, so a revision takes a new name |
 | bench | `POST /harnesses` | Registers a harness |
 | bench | `POST /harnesses/:serial/tests` | Reports a test |

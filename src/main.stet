@@ -10,6 +10,7 @@ import server/members
 import server/saved_state
 import server/saved_state_disk
 import ./api/accounts
+import ./api/administrators
 import ./api/designs
 import ./api/harnesses
 import ./api/people
@@ -20,6 +21,7 @@ import ./state { database }
 
 fn add_routes(edit router: http.Router<Text>) {
   accounts.add_routes(edit router)
+  administrators.add_routes(edit router)
   people.add_routes(edit router)
   designs.add_routes(edit router)
   harnesses.add_routes(edit router)
@@ -45,7 +47,7 @@ fn main() {
   // Check the settings first, since opening the data may upgrade it, and that can't be undone.
   http_config.validate(host)
   with saved_state.Store = saved_state_disk.open(database) {
-    members.add_admin_from_env("ADMIN_NAME", "ADMIN_PASSWORD", database, roles.administrator)
+    administrators.add_from_settings()
     cores.each(config.core_count(port), _ => {
       http.serve(
         host,

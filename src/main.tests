@@ -63,6 +63,61 @@ test "a person replaces the password that they were given" {
   })
 }
 
+// ## Administrators
+
+fn start_with_administrator(name: Str) {
+  start(["ADMIN_NAME={name}", "ADMIN_PASSWORD={name} long password"])
+}
+
+fn administrator_path(client: TestClient, index: Int) -> Text {
+  "/administrators/{client.get("/administrators").text_at("items.{index}.id")}"
+}
+
+test "a new administrator removes an earlier one for good, and the people they added stay" {
+  with_server(() => {
+    (first, wen) = (log_in("admin"), plant.add_person("wen", :worker))
+    start_with_administrator("second")
+    second = log_in("second")
+    expect second.delete("/administrators/{wen}").status() == 404
+    expect second.delete(administrator_path(second, 0)).status() == 204
+    expect first.get("/people").status() == 401
+
+    for name in ["second", "admin", "ADMIN"] {
+      start_with_administrator(name)
+      expect first.get("/people").status() == 401
+      expect anonymous()
+          .post("/login", `{"name":"admin","password":"admin long password"}`)
+          .status()
+        == 401
+      expect second.get("/administrators").int_at("items.size") == 1
+      expect log_in("wen").get("/steps").status() == 200
+    }
+  })
+}
+
+test "an administrator can remove only those who came before them" {
+  (caller, target) = (each(0..3), each(0..3))
+  with_server(() => {
+    // Starting with the first one's settings again doesn't make them the latest.
+    for name in ["second", "third", "admin"] { start_with_administrator(name) }
+    client = log_in(["admin", "second", "third"][caller])
+    expect client.delete(administrator_path(client, target)).status()
+      == (if target < caller { 204 } else { 403 })
+  })
+}
+
+test "a later administrator manages people as the first did" {
+  with_server(() => {
+    wen = plant.add_person("wen", :worker)
+    start_with_administrator("second")
+    second = log_in("second")
+    eva = `{"name":"eva","password":"eva long password","role":"engineer"}`
+    expect second.post("/people", eva).status() == 201
+    expect second.put("/people/{wen}", `{"role":"bench","skills":[]}`).status() == 200
+    expect second.delete("/people/{wen}").status() == 204
+  })
+}
+
 // ## Designs
 
 test "an engineer enters a design once, and everyone in the plant can read it" {
@@ -705,23 +760,32 @@ fn set_up_shift(name: Str) -> Customer {
   Customer {
     people: [admin, supervisor, engineer, bench, worker],
     refused: [
-      (admin, "/* except /login /logout /password /healthz /people/*"),
+      (admin, "/* except /login /logout /password /healthz /people/* /administrators/*"),
       (supervisor, "{anyone} /harnesses/:serial/scrap {step}/release {step}/finish"),
       (engineer, "{anyone} /designs/*"),
       (bench, "{anyone} /harnesses /harnesses/:serial/tests"),
       (worker, "{anyone} /harnesses/:serial/steps/*"),
       (worker, "GET /people"),
+      (worker, "GET /administrators"),
       (worker, "GET /faulty-pins"),
     ],
   }
 }
 
+// The administrator has a predecessor to remove.
+fn with_inherited_server(scene: fn()) {
+  scenarios.run(main, autostart: false, () => {
+    for name in ["former", "admin"] { start_with_administrator(name) }
+    scene()
+  })
+}
+
 test "each role is refused by the routes that aren't for it" {
   set_time_limit(5m)
-  access_test.run(with_server, set_up_shift, [:shared("/*")])
+  access_test.run(with_inherited_server, set_up_shift, [:shared("/*")])
 }
 
 test "no sequence of requests breaks a rule" (seed: request_search.Seed) {
   set_time_limit(120s)
-  request_search.run(with_server, seed, set_up_shift)
+  request_search.run(with_inherited_server, seed, set_up_shift)
 }

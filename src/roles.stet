@@ -7,6 +7,6 @@ pub type Skill = inspect | repin | rewire | insulate
 
 pub data Person { name: Text, role: Role, skills: List<Skill> }
 
-// The role that server/members gives the administrator, who manages the accounts and isn't a
-// Person.
+// The role that server/members gives the first administrator. Later ones get higher roles. An
+// administrator manages the accounts, and isn't a Person.
 pub const administrator = 1
