@@ -85,10 +85,10 @@ pub fn diagnose(intended: Design, measured: Wiring) -> Diagnosis {
 // One inspection of all that differs from the design, and no repair.
 pub fn inspect_all(intended: Design, measured: Wiring) -> Diagnosis {
   claim result.faults.is_empty()
-  claim every a: Pin {
-    every b: Pin {
-      if are_joined(intended.groups, a, b) != are_joined(measured, a, b) { result.inspects(a) }
-    }
+  claim if result.inspection is some(it) {
+    it.mismatch.covers(intended.groups, measured)
+  } else {
+    wiring.join_same_pins(intended.groups, measured)
   }
 
   parts = mismatches.separate(intended.groups, measured)

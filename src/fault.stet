@@ -99,6 +99,15 @@ pub spec fn Mismatch.has(self, pin: Pin) -> Bool {
   wiring.has_pin(@expected, pin) or wiring.has_pin(@measured, pin)
 }
 
+// Whether this has the pins of every connection that's missing or extra.
+pub spec fn Mismatch.covers(self, design: [Group], test: [Group]) -> Bool {
+  every a: Pin {
+    every b: Pin {
+      if wiring.are_joined(design, a, b) != wiring.are_joined(test, a, b) { @has(a) }
+    }
+  }
+}
+
 pub spec fn Fault.is_within(self, mismatch: Mismatch) -> Bool {
   every pin: Pin {
     if @names(pin) { mismatch.has(pin) }

@@ -27,8 +27,15 @@ pub type Harness {
   claim every pub method except [record_test] {
     if @status == :passed { old @status == :passed }
   }
+  claim every pub method {
+    if (old self).withholds_repairs() { @withholds_repairs() }
+  }
 
 pub Harness is store.Row
+
+pub spec fn Harness.withholds_repairs(self) -> Bool {
+  if @needs_inspection { @rework.only_inspects() }
+}
 
 pub fn Harness.new(design_name: Str, intended: Design, now: Moment) -> Harness {
   Harness { design: design_name, since: now, rework: Rework(intended.reinsertion_limit) }
@@ -58,8 +65,8 @@ fn status_after_failure(work: Rework) -> Status {
   if work.steps.is_empty() { :awaiting_retest } else { :in_rework }
 }
 
-// Returns whether the test matches the design. `found` gives a full test's jobs, and has no say in
-// whether it passes.
+// Returns whether the test matches the design. `found` gives a full test's jobs, unless the harness
+// needs an inspection. It has no say in whether the test passes.
 pub fn Harness.record_test(
   edit self,
   intended: Design,
@@ -67,7 +74,6 @@ pub fn Harness.record_test(
   found: Diagnosis,
   now: Moment,
 ) -> Bool {
-  proved require if @needs_inspection { found.faults.is_empty() }
   claim fails == (old @status == :scrapped or (test is :full(_) and (old @rework).is_under_way()))
   claim if succeeds and test is :full(full) {
     (@status == :passed) == wiring.join_same_pins(intended.groups, full.groups)
@@ -83,6 +89,7 @@ pub fn Harness.record_test(
   claim if succeeds
       and test is :full(_)
       and @status != :passed
+      and not @needs_inspection
       and are_workable(found.faults)
       and not found.is_empty() {
     @rework.has_jobs_for(found)
@@ -96,6 +103,11 @@ pub fn Harness.record_test(
       }
   }
 
+  // After a blocked step, its one job is to inspect every connection that's missing or extra.
+  claim if succeeds and test is :full(full) and @needs_inspection {
+    @rework.jobs is [:inspection(it)] and it.mismatch.covers(intended.groups, full.groups)
+  }
+
   @check_not_scrapped()
 
   // Withdrawing a step that a worker may have done would lose count of its reinsertions.
@@ -106,14 +118,16 @@ pub fn Harness.record_test(
   matches = test.matches(intended)
   @test_count += 1
   match test {
-    :full(_) => {
+    :full(full) => {
       @latest_full_test = @test_count
       if matches {
         @rework.cancel()
         @needs_inspection = false
         @become(:passed, now)
       } else {
-        @rework.start(found)
+        @rework.start(
+          if @needs_inspection { diagnosis.inspect_all(intended, full.groups) } else { found }
+        )
         @become(status_after_failure(@rework), now)
       }
     }

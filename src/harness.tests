@@ -33,12 +33,7 @@ fn Life.new(physical: Board, reinsertion_limit: Size) -> Life {
 fn Life.run_test(edit self) {
   if @harness.rework.is_under_way() { return }
   measured = @physical.measure()
-  found = if @harness.needs_inspection {
-    diagnosis.inspect_all(@intended, measured)
-  } else {
-    diagnosis.diagnose(@intended, measured)
-  }
-
+  found = diagnosis.diagnose(@intended, measured)
   _ = @harness.record_test(@intended, :full(Full { groups: measured }), found, now)
   @last_test_matched = measured == @intended.groups
   if @last_test_matched { @is_blocked = false }

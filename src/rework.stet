@@ -71,6 +71,10 @@ pub data Step { number: Int, job: Size, action: Action }
 
 pub spec fn actions_of(steps: [Step]) -> [Action] { steps.map(step => step.action) }
 
+spec fn are_inspections(steps: [Step]) -> Bool {
+  every step in steps { step.action == :inspect }
+}
+
 spec fn inspects_at(steps: [Step], index: Int, job: Int) -> Bool {
   steps.get(index) is some(step) and step.action == :inspect and step.job == job
 }
@@ -137,6 +141,7 @@ pub spec fn Rework.has_jobs_for(self, found: Diagnosis) -> Bool {
 // the harness can't be repaired.
 pub fn Rework.start(edit self, found: Diagnosis) {
   claim @has_jobs_for(found) and @holder is none
+  claim if found.faults.is_empty() { @jobs.size <= 1 and @only_inspects() }
 
   // Unless the harness is held, its steps mend the faults, and any job gives it a step.
   claim if are_workable(found.faults) and @worn_pins.is_empty() {
@@ -172,10 +177,14 @@ fn Rework.add_jobs(edit self, jobs: [Job]) {
     inspects_at(@steps, (old @steps).size, job: (old @jobs).size)
   }
 
+  spec has_no_repair = are_inspections(old @steps) and every job in jobs { job is :inspection(_) }
+  claim if has_no_repair { are_inspections(@steps) }
+
   var steps = copy @steps
   proof assembly.looking_changes_nothing()
   for done, job in jobs {
     invariant @jobs == old @jobs + jobs[..done]
+    invariant if has_no_repair { are_inspections(steps) }
     invariant if done == 0 {
       steps == old @steps
     } else if jobs[0] is :inspection(_) {
@@ -211,7 +220,7 @@ fn Rework.add_jobs(edit self, jobs: [Job]) {
 
 pub fn Rework.is_ready(self) -> Bool { not @steps.is_empty() and @holder is none }
 
-pub fn Rework.has_repair_step(self) -> Bool { @steps.any(step => step.action != :inspect) }
+pub spec fn Rework.only_inspects(self) -> Bool { are_inspections(@steps) }
 
 // Whether a worker has the harness, or has left it with a wire out of its pin.
 pub fn Rework.is_under_way(self) -> Bool { @holder is not none or @is_job_half_done }

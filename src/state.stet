@@ -121,6 +121,9 @@ pub State is saved_state.Stored {
       proved require if before.has_true_passes() { after.has_true_passes() }
       proved require if before.respects_limits() { after.respects_limits() }
       proved require forgets_no_reinsertion(before, after)
+      proved require counts_each_step_once(before, after)
+      proved require if before.withholds_repairs() { after.withholds_repairs() }
+      proved require forgets_no_block(before, after)
     }
   }
 }
@@ -139,6 +142,47 @@ spec fn forgets_no_reinsertion(before: State, after: State) -> Bool {
       after.harnesses.row(serial) is some(later) and every pin: Pin {
         count_of(later.rework.reinsertions, pin) >= count_of(earlier.rework.reinsertions, pin)
       }
+    }
+  }
+}
+
+// The step that this change has recorded as finished, if it has.
+spec fn newly_finished(before: State, after: State, serial: Text, number: Int) -> FinishedStep? {
+  if before.finished_steps.row((serial, number)) is not none { return none }
+  after.finished_steps.row((serial, number))
+}
+
+// Recording a step as finished adds just its reinsertions to the counts, and nothing else moves
+// them.
+spec fn counts_each_step_once(before: State, after: State) -> Bool {
+  every serial: Text {
+    if before.harnesses.row(serial)?.rework.reinsertions is some(earlier)
+        and after.harnesses.row(serial)?.rework.reinsertions is some(later) {
+      (every number: Int {
+        if newly_finished(before, after, serial, number) is some(done) {
+          every pin: Pin {
+            count_of(later, pin) == count_of(earlier, pin) + done.action.reinsertions_of(pin)
+          }
+        }
+      })
+        and (identical(later, earlier)
+          or any number: Int { newly_finished(before, after, serial, number) is not none })
+    }
+  }
+}
+
+// A harness goes on needing an inspection until findings are recorded, or a new full test passes
+// it.
+spec fn forgets_no_block(before: State, after: State) -> Bool {
+  every serial: Text {
+    if before.harnesses.row(serial) is some(earlier)
+        and after.harnesses.row(serial) is some(later)
+        and earlier.needs_inspection
+        and not later.needs_inspection {
+      (later.status == :passed and later.latest_full_test != earlier.latest_full_test)
+        or any number: Int {
+          newly_finished(before, after, serial, number) is some(done) and done.found is not none
+        }
     }
   }
 }
@@ -177,6 +221,13 @@ spec fn State.respects_limits(self) -> Bool {
   }
 }
 
+// No harness that needs an inspection has a repair step.
+spec fn State.withholds_repairs(self) -> Bool {
+  every serial: Text {
+    if @harnesses.row(serial) is some(harness) { harness.withholds_repairs() }
+  }
+}
+
 pub proof fn new_state_is_valid() {
-  claim State {}.has_true_passes() and State {}.respects_limits()
+  claim State {}.has_true_passes() and State {}.respects_limits() and State {}.withholds_repairs()
 }

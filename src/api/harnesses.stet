@@ -7,7 +7,6 @@ import ./designs { whole_harness }
 import ./paging { Page, PageSize, Wanted }
 import ./views { HarnessView }
 import /src/access
-import /src/design { Design }
 import /src/diagnosis { Diagnosis }
 import /src/harness { Harness, Status }
 import /src/report { Report }
@@ -90,25 +89,18 @@ data Verdict is Json { test: Int, matches: Bool, harness: HarnessView }
 
 fn add_test(caller: SignedIn<Text>, request: Request, serial: Name, report: Report) -> Response {
   // A full test's jobs come from the diagnosis of that same test.
-  claim before Harness.record_test(tested, _, recorded, jobs, _) {
+  claim before Harness.record_test(_, _, recorded, jobs, _) {
     if recorded is :full(full) {
-      if tested.needs_inspection {
-        any diagnosis.inspect_all(_, measured) returned given {
-          measured == full.groups and given == jobs
-        }
-      } else {
-        any diagnosis.diagnose(_, measured) returned given {
-          measured == full.groups and given == jobs
-        }
+      any diagnosis.diagnose(_, measured) returned given {
+        measured == full.groups and given == jobs
       }
     }
   }
 
   // A harness's design never changes, so the slow part needn't hold up other writers.
-  (design, needed_inspection) = database.read(request, state => {
+  design = database.read(request, state => {
     _ = access.permit(state, caller.id, :test_harnesses)
-    harness = error.found(state.harnesses.get(serial))
-    (state.design_of(harness), harness.needs_inspection)
+    state.design_of(error.found(state.harnesses.get(serial)))
   })
 
   if report.unknown_pin(design) is some(pin) {
@@ -116,32 +108,22 @@ fn add_test(caller: SignedIn<Text>, request: Request, serial: Name, report: Repo
     fail error.with_field(refusal, "{pin}")
   }
 
-  prepared = request.compute(() => jobs_for(report, design, needed_inspection))
+  found = match report {
+    :full(full) => request.compute(() => diagnosis.diagnose(design, full.groups))
+    :partial(_) => Diagnosis {}
+  }
+
   database.write(request, caller, (state, tx) => {
     bench = access.permit(state, tx.user_id, :test_harnesses)
     var harness = error.found(state.harnesses.get(serial))
-
-    // A step may have been blocked meanwhile, or an inspector may have reported.
-    found = if harness.needs_inspection == needed_inspection {
-      prepared
-    } else {
-      jobs_for(report, design, harness.needs_inspection)
-    }
-
     matches = harness.record_test(state.design_of(harness), report, found, tx.now)
     test = harness.test_count
     record = TestRecord { bench: bench.name, at: tx.now, report, matches }
     state.tests.insert((serial, test), record)
-    state.pin_faults.add(harness.design, serial, found.faults)
+    if not harness.needs_inspection { state.pin_faults.add(harness.design, serial, found.faults) }
     state.harnesses.put(serial, harness)
     Created(Verdict { test, matches, harness: views.of_harness(serial, harness) }).respond()
   })
-}
-
-fn jobs_for(report: Report, design: Design, needs_inspection: Bool) -> Diagnosis {
-  :full(full) = report else return Diagnosis {}
-  if needs_inspection { return diagnosis.inspect_all(design, full.groups) }
-  diagnosis.diagnose(design, full.groups)
 }
 
 data TestView is Json { test: Int, bench: Text, at: Moment, matches: Bool, report: Report }
