@@ -5,7 +5,9 @@ import ./certainty
 import ./damage
 import ./design { Design }
 import ./doubts
-import ./explanation { are_shorted, explain, may_be_misplugged, reaches, would_join }
+import ./explanation {
+  are_shorted, explain, is_clear_of_exchanges, may_be_misplugged, reaches, would_join,
+}
 import ./fault { Explained, Fault, Inspection, Mismatch, are_apart, are_workable }
 import ./mismatches { count_with_pin, divide, is_part_of }
 import ./misplacement { Moves }
@@ -110,7 +112,8 @@ fn sort_out(
   intended: Design,
   measured: Wiring,
 ) -> (List<Explained>, List<Mismatch>) {
-  proved require every part in parts { part.is_tidy() }
+  proved require every part in parts { is_part_of(part, intended.groups, measured) }
+  claim every part in result.0 { is_clear_of_exchanges(part.mismatch, intended, measured) }
   claim are_drawn_from(parts, result.0) and are_shared_out(parts, result.0, result.1)
 
   var misplaced = List<Explained>(), damaged = List<Explained>(), unclear = List<Mismatch>()
@@ -151,7 +154,10 @@ fn unless_doubted(
   doubted: [Bool],
   edit unclear: List<Mismatch>,
 ) -> List<Explained> {
-  claim every part in result { parts.has(part) }
+  claim every part in result {
+    any index in 0..parts.size { parts[index] == part and doubted.get(index) == false }
+  }
+
   claim every pin: Pin {
     count_explaining(result, pin) + count_with_pin(unclear, pin)
       == count_explaining(parts, pin) + count_with_pin(old unclear, pin)

@@ -1,6 +1,8 @@
 // A part of a test may have one explanation by itself, and others in view of the rest of the test.
 import ./design { Design }
+import ./explanation { is_clear_of_exchanges }
 import ./fault { Explained, Mismatch }
+import ./mismatches { is_part_of }
 import ./misplacement
 import ./plugs
 import ./wiring { Group, Wiring }
@@ -61,6 +63,11 @@ pub fn about_shifts(misplaced: [Explained], unclear: Mismatch) -> List<Bool> {
 
 // Whether each part may only be due to two plugs that were mixed up on the bench.
 pub fn about_plugs(parts: [Explained], intended: Design, measured: Wiring) -> List<Bool> {
+  proved require every part in parts { is_part_of(part.mismatch, intended.groups, measured) }
+  claim result.size == parts.size and every index, part in parts {
+    result[index] or is_clear_of_exchanges(part.mismatch, intended, measured)
+  }
+
   comparison = plugs.Comparison(intended, measured)
-  parts.map(part => part.mismatch.expected.any(group => comparison.reaches_exchanged(group)))
+  parts.map(part => comparison.has_exchange_in(part.mismatch))
 }

@@ -182,3 +182,11 @@ pub spec fn may_be_misplugged(group: [Pin], intended: Design, measured: [Group])
     any other: Text { look_exchanged(pin.connector, other, intended, measured) }
   }
 }
+
+pub spec fn is_clear_of_exchanges(part: Mismatch, intended: Design, measured: [Group]) -> Bool {
+  every group in intended.groups {
+    if may_be_misplugged(group, intended, measured) {
+      every pin in group { not part.has(pin) }
+    }
+  }
+}

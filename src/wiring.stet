@@ -38,6 +38,7 @@ pub spec fn has_pin(groups: [Group], pin: Pin) -> Bool {
 
 pub fn pins_in(groups: [Group]) -> List<Pin> {
   claim every pin: Pin { result.has(pin) == has_pin(groups, pin) }
+  claim if are_tidy(groups) { result.all_distinct(pin => pin) }
 
   groups.flat_map(group => group)
 }
