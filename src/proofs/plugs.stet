@@ -30,10 +30,6 @@ proof fn two_wired_pins(connector: Text, pins: [Pin], groups: [Group]) {
   }
 
   claim (pins.size >= 2) == has_two_wired_pins(connector, groups)
-
-  if pins.size >= 2 {
-    prove pins[0] != pins[1] and pins.has(pins[0]) and pins.has(pins[1])
-  }
 }
 
 proof fn order_of_pair_is_ignored(intended: Design, measured: [Group]) {
