@@ -171,7 +171,7 @@ fn try_certain_tangle(bench: web.Client, serial: Str) {
   var rng = random.new(2), orders = List.filled(connector_count, List.filled_by(pins_each, i => i))
   for at in 0..connector_count / 2 { rng.shuffle(edit orders[at]) }
   harness = run_test(bench, serial, assemble(connector_count, (at, index) => orders[at][index]))
-  if json.encode(harness).contains("inspection") { panic("certain faults went to an inspector") }
+  if json.encode(harness).contains(`"inspection"`) { panic("certain faults went to an inspector") }
 }
 
 // Each wire has connectors of its own. Half are open and the rest are crossed, so that every break
