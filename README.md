@@ -110,14 +110,17 @@ NOTES.md has the finer rules.
 **For every route,** taking it on trust that the store keeps what it's given:
 
 - A harness is `passed` only if the latest full test that's saved for it joins exactly the pairs of pins that its design does.
-- A harness's counted reinsertions, plus those of its waiting steps, never exceed its design's limit for any pin, and no count ever goes down. A step that's done and then released isn't counted.
+- A harness's counted reinsertions, plus those of its waiting steps, never exceed its design's limit for any pin, and no count ever goes down. A step that's done and then released or blocked isn't counted.
+- Recording a step as finished adds exactly its reinsertions to the counts, whoever finishes it. Nothing else changes them, so blocking a later step loses none.
+- A harness that needs an inspection has no repair step. It needs one until findings are recorded or a full test passes it.
 - No design, test or finished step is changed or removed.
 
 **The diagnosis,** in the terms of src/explanation.stet:
 
 - A test that doesn't match its design gets a fault or an inspection. For each connection that's missing or extra, both pins are in the inspection, or one of them is in a fault.
 - Outside the inspection, a harness with just the named faults would measure exactly as this one did.
-- No two of those faults share a pin, and none has a pin of the inspection.
+- No fault names a pin of a design group that reaches either of two connectors that look exchanged.
+- No two faults share a pin, and none has a pin of the inspection.
 - A test is split into parts that share no pin, and a fault is named only if it's in the one simplest explanation of its part. For misplaced wires, every other way to misassemble the part has more ends out of place. For a break or a short, misplaced wires alone can't explain the part, and nor can one break or short in other wires. An end is taken to be in its own connector. Explanations that span several parts are only tested.
 
 These would also hold if everything went to an inspector, and for misplaced wires they rest on a check that runs on every call (see below).
@@ -130,19 +133,23 @@ These would also hold if everything went to an inspector, and for misplaced wire
 **A harness's progress:**
 
 - Recording a full test that matches does pass the harness, unless it's scrapped or a job is under way. No step and no partial test passes one.
-- Recording one that fails gives the harness the jobs of that test's diagnosis, and either a step to claim or the status `held`.
+- Recording one that fails gives the harness the jobs of that test's diagnosis, and either a step to claim or the status `held`. If the harness needs an inspection, that's its only job, and it has the pins of every missing or extra connection.
+- A step can be blocked exactly when the worker holds it and it isn't an inspection. The harness then has no jobs, awaits a retest and needs an inspection.
 - Finishing a step queues the harness for a retest exactly when no step is left and it isn't held.
-- Finishing a step adds exactly its reinsertions to the count. Planning, withdrawing, claiming and releasing steps leave the count alone.
+- Finishing a step adds exactly its reinsertions to the count. Planning, withdrawing, claiming, releasing and blocking steps leave the count alone.
 - A step can be claimed exactly when it's the harness's next one, nobody holds it and the worker has its skill. Only a claimed step can be finished, by its holder or a supervisor. Looking up the caller, and which skill each step needs, are only tested.
 
 ## What's checked at run time
 
 - The search for swaps, cycles and shifts isn't proved. A proved check confirms that each of its answers explains the test and has no rival, and anything that it refuses goes to an inspector.
-- Every write is checked for the first and third of the rules for every route, for the counted reinsertions of the second, that a failed full test gets a job, and that only the administrator gives out roles and skills.
+- Every write is checked for the first and third of the rules for every route, for the counted reinsertions of the second, that a failed full test gets a job, and that only an administrator gives out roles and skills.
 
 ## What's only tested
 
 - That a certain fault is named and not inspected, that a fault is inspected when the rest of the test casts doubt on it, the other inspections that NOTES.md lists, and the groups and hints that an inspection shows. The diagnosis is compared with every way to misassemble eight small designs, and with every mixture of up to five misplaced ends, breaks and shorts in thirteen.
+- That just the parts with a pin in connectors that look exchanged go to the inspection because of them, and no other part's verdict changes. That's compared with trying every pair, on 30,000 random harnesses.
+- That a supervisor can finish a claimed step whatever has become of its holder, and that its record names both.
+- Who can remove an administrator, and that they stay removed.
 - That true findings are accepted, and that a repaired harness passes. A model harness goes through every mixture of up to four defects in five designs, and through random mishaps in five more. Its worker blocks any step that proves impossible, and given enough reinsertions it always passes in the end.
 - That a harness is held only if its planned steps would pass the limit. Another plan might not (see NOTES.md).
 - When a job counts as under way, so that a full test has to wait for it.
