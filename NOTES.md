@@ -6,7 +6,7 @@ None.
 ## Rules that must always hold
 1. A harness is passed only while its latest full test shows exactly the design's groups of connected pins.
 2. Nobody is told to repair on a guess: a fault with several explanations becomes an inspection.
-3. No step reinserts a pin more often than the engineer allows, however many times the harness comes back.
+3. No pin is reinserted more often than the engineer allows since its connector was fitted, however many times the harness comes back. Its count goes down only when that connector's replacement is finished.
 4. If a fault is as it was diagnosed, doing its steps in order mends it, and no step puts a wire into a pin that's still occupied.
 5. A step goes to one worker at a time, who is qualified for it, and only after the steps before it are done.
 6. A repaired harness waits for another test, and never passes on a worker's word.
@@ -14,6 +14,8 @@ None.
 8. After a blocked step, that harness gets no repair step until an inspector has reported or it has passed a full test.
 9. A finished step's reinsertions count exactly once, whoever finishes it, and blocking a later step loses none.
 10. No test orders a repair of the wires of two connectors that look exchanged.
+11. No connector of a harness is replaced without a supervisor's order, or more often than its design allows.
+12. If the faults are as diagnosed, an order's steps can be done in turn and mend them all, and the harness then waits for a retest.
 
 ## Other rules
 - Only the simplest explanations of each part of a test count: those without damage first, and then those with the fewest misplaced wire ends, breaks and shorts in all. So five misplaced ends are repaired even where four defects with damage would measure the same. A tie is an inspection. So is a swap of two wires that run between the same two connectors, since no bench can tell which end it's at.
@@ -23,7 +25,10 @@ None.
 - A test's shifts come after its other repairs, since a broken wire may be in a shift's way until it's replaced.
 - Findings may name only the inspection's pins. They may move a wire between connectors. They needn't explain the test, since a worker can block a step that can't be done.
 - Every step that pushes a wire into a pin is a reinsertion, including a new wire that replaces a broken one. The first assembly isn't. A wire that's both misplaced and broken may cost two, since it's moved and then replaced.
-- A design's limit applies to each pin of each harness over its whole life, and nobody waives it. A harness whose steps would pass it is held, and gets no steps at all. A supervisor can scrap it, or a bench can test it again.
+- A design's reinsertion limit applies to each pin of each harness for as long as its connector is fitted, and nobody waives it. A harness whose steps would pass it is held, and gets no steps at all. A supervisor can order new connectors or scrap it, or a bench can test it again.
+- An order's jobs are listed after any inspection and before the faults. Their connectors' names are in ASCII order, so J10 comes before J2.
+- Each connector of an order is a job of its own, so a full test can come between two of them. Those that were finished stay counted, and the rest use up nothing.
+- Findings that come after an order never change its moves or add a connector to it. If their steps would pass the limit, the order is withdrawn, and the next one covers them too.
 - A full test withdraws the jobs that haven't begun, and can fail a harness that had passed. It's refused while a step is claimed or a job is half done.
 - A partial test makes no jobs. If it fails on a passed harness, that harness queues for a full test.
 - A claim never expires, even if its worker loses the skill or is removed, since the step may have been done. They can't finish it then. A supervisor finishes it if it was done, and releases it if it wasn't.
@@ -37,3 +42,4 @@ None.
 - The administrator chooses each first password, and could act as that person until they change it, even after being removed. A forgotten password takes a new account. Benches log in as people do, at least every 30 days.
 - An administrator can remove an earlier one, but never themselves or a later one. Those who were added before that was possible rank equally, so it takes a new one to remove any of them.
 - Serials and the names of designs and connectors have 1 to 40 ASCII letters, digits, hyphens or underscores, and case matters.
+- A design is shown as it was entered, so one without `replacement_limits` has no such field. A null there gets 400.
