@@ -156,6 +156,30 @@ test "a design that makes no sense is refused, with the reason" {
   })
 }
 
+test "a design's replacement limits are whole numbers from 0, for its own connectors" {
+  with_server(() => {
+    eva = hire("eva", :engineer)
+    plain = `{"connectors":{"A":4,"B":2,"C":2},"groups":[["A.1","B.1"]],"reinsertion_limit":1}`
+    limited = plain.replace(`:1}`, `:1,"replacement_limits":LIMITS}`)
+    for wrong in [
+      `{"Z":1}`,
+      `{"a":0}`,
+      `{"A":-1}`,
+      `{"A":1.5}`,
+      `{"A":"1"}`,
+      `{"A":null}`,
+      "null",
+    ] {
+      expect eva.put("/designs/door", limited.replace("LIMITS", wrong)).status() == 400
+    }
+
+    for index, sound in [plain, limited.replace("LIMITS", `{"A":1,"B":0}`)] {
+      expect eva.put("/designs/door-{index}", sound).status() == 201
+      expect eva.get("/designs/door-{index}").body == sound
+    }
+  })
+}
+
 // ## Tests
 
 test "a bench registers a harness once, under a design that exists" {
