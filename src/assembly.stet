@@ -2,7 +2,7 @@
 part proofs/assembly
 
 import ./fault { Between, Fault, can_follow, is_named }
-import ./repair { Action }
+import ./repair { Action, Move }
 import ./wiring { Pin }
 
 // A wire end is named by the pin that it belongs in.
@@ -38,6 +38,7 @@ pub spec fn Assembly.after(self, action: Action) -> Assembly? {
       @with_new_wires(at.pins)
     }
     :separate(between) => Assembly { ..self, shorts: @shorts.without(between) }
+    :reterminate(new) => if @can_fill(new.moves) { @refilled(new.moves) } else { none }
   }
 }
 
@@ -61,6 +62,24 @@ spec fn Assembly.with_new_wires(self, pins: [Pin]) -> Assembly {
   last = pins.last() else return self
   rest = @with_new_wires(pins[..pins.size - 1])
   Assembly { ..rest, ends: rest.ends.with_entry(last, last), broken: rest.broken.without(last) }
+}
+
+// Whether each move has a wire to take, and no two disagree about a wire or a pin.
+spec fn Assembly.can_fill(self, moves: [Move]) -> Bool {
+  every move in moves {
+    @ends.has(move.from)
+      and every other in moves { (move.from == other.from) == (move.to == other.to) }
+  }
+}
+
+// The moves are made all at once, so each takes the wire that its pin had in the old connector.
+spec fn Assembly.refilled(self, moves: [Move]) -> Assembly {
+  var ends = @ends.filter((pin, _) => not moves.any(move => move.from == pin))
+  for move in moves {
+    if @ends.get(move.from) is some(end) { ends = ends.with_entry(move.to, end) }
+  }
+
+  Assembly { ..self, ends }
 }
 
 // Whether each of these pins but the last has the wire that belongs in the next.

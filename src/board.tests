@@ -1,7 +1,7 @@
 // A model of a physical harness, which uses none of the code that it checks.
 import ./design { Design }
 import ./fault { Fault }
-import ./repair { Action }
+import ./repair { Action, Retermination }
 import ./wiring { Group, Pin, Wiring }
 
 // A wire end is named by the pin that it belongs in.
@@ -14,8 +14,10 @@ pub data Board {
   groups: List<Group>,
   places: Map<Pin, Pin> = Map(),  // where each end is, unless it was cut off
   damage: List<Defect> = [],
-  in_hand: Pin? = none,    // the end that's been set aside
-  pushed: List<Pin> = [],  // each pin that a repair has pushed a wire into
+  in_hand: Pin? = none,  // the end that's been set aside
+  // each pin that a repair has pushed a wire into, in the connectors that it has now
+  pushed: List<Pin> = [],
+  cut_off: List<Text> = [],  // each connector that has been replaced
 }
 
 // A harness that has nothing wrong with it.
@@ -177,6 +179,7 @@ pub fn Board.allows(self, action: Action) -> Bool {
     :pull(at) => @end_in(at.pin) is not none
     :move(move) => @end_in(move.from) is not none and @end_in(move.to) is none
     :insert(at) => @end_in(at.pin) is none
+    :reterminate(new) => new.moves.all(move => @end_in(move.from) is not none)
     :replace(_) | :separate(_) | :inspect => true
   }
 }
@@ -198,6 +201,7 @@ pub fn Board.perform(edit self, action: Action) {
     }
     :replace(at) => @replace(at.pins)
     :separate(between) => @separate(between.groups.0 + between.groups.1)
+    :reterminate(new) => @reterminate(new)
     :inspect => {}
   }
 }
@@ -228,6 +232,22 @@ fn Board.replace(edit self, pins: [Pin]) {
     :touch(first, second) => new != Set.of(first) and new != Set.of(second)
     :stray(_, _) => true
   })
+}
+
+// A wire that's left out is as good as cut off.
+fn Board.reterminate(edit self, new: Retermination) {
+  ends = new.moves.map(move => @pull(move.from))
+  for move in new.moves { @cut(move.to) }
+  for index, move in new.moves {
+    if [move.from, move.to].any(pin => pin.connector != new.connector) {
+      panic("the pin is in another connector")
+    }
+
+    @push(ends[index], move.to)
+  }
+
+  @pushed.retain(pin => pin.connector != new.connector)
+  @cut_off.push(new.connector)
 }
 
 // Insulates whichever wires are in these pins from each other.

@@ -6,17 +6,22 @@ import ./roles { Skill }
 import ./wiring { Pin }
 
 pub type Action =
-  | inspect            // Look at the job's pins, and report what's wrong.
-  | pull(AtPin)        // Take the wire out of this pin, and set it aside.
-  | move(Move)         // Take the wire out of one pin, and push it into an empty one.
-  | insert(AtPin)      // Push the wire that was set aside into this pin.
-  | replace(AtPins)    // Take the old wire out wherever it is, and fit a new one at these pins.
+  | inspect  // Look at the job's pins, and report what's wrong.
+  | pull(AtPin)  // Take the wire out of this pin, and set it aside.
+  | move(Move)  // Take the wire out of one pin, and push it into an empty one.
+  | insert(AtPin)  // Push the wire that was set aside into this pin.
+  | replace(AtPins)  // Take the old wire out wherever it is, and fit a new one at these pins.
   | separate(Between)  // Find where the two groups touch, and insulate them.
+  | reterminate(Retermination)  // Cut the connector off, and fill a new one.
 
 pub Action is Json { tag = :member("type") }
 
 pub data AtPin { pin: Pin }
 pub data Move { from: Pin, to: Pin }
+
+// The wire from each move's `from` goes into its `to`. Every other wire keeps its pin number, or is
+// left out if a move takes that pin.
+pub data Retermination { connector: Text, moves: List<Move> }
 
 pub fn Action.skill(self) -> Skill {
   match self {
@@ -24,10 +29,12 @@ pub fn Action.skill(self) -> Skill {
     :pull(_) | :move(_) | :insert(_) => :repin
     :replace(_) => :rewire
     :separate(_) => :insulate
+    :reterminate(_) => :crimp
   }
 }
 
-// How often this pushes a wire into `pin`.
+// How often this pushes a wire into `pin`. Filling a new connector is a first assembly, and doesn't
+// count.
 pub spec fn Action.reinsertions_of(self, pin: Pin) -> Int {
   claim result >= 0
 
@@ -35,7 +42,7 @@ pub spec fn Action.reinsertions_of(self, pin: Pin) -> Int {
     :move(move) => if move.to == pin { 1 } else { 0 }
     :insert(at) => if at.pin == pin { 1 } else { 0 }
     :replace(at) => at.pins.count(each => each == pin)
-    :inspect | :pull(_) | :separate(_) => 0
+    :inspect | :pull(_) | :separate(_) | :reterminate(_) => 0
   }
 }
 
@@ -47,7 +54,7 @@ pub fn Action.reinserted(self) -> List<Pin> {
     :move(move) => [move.to]
     :insert(at) => [at.pin]
     :replace(at) => at.pins
-    :inspect | :pull(_) | :separate(_) => []
+    :inspect | :pull(_) | :separate(_) | :reterminate(_) => []
   }
 }
 

@@ -3,7 +3,7 @@
 pub type Role = engineer | bench | worker | supervisor
 
 // What a worker can be qualified to do.
-pub type Skill = inspect | repin | rewire | insulate
+pub type Skill = inspect | repin | rewire | insulate | crimp
 
 pub data Person { name: Text, role: Role, skills: List<Skill> }
 
