@@ -138,6 +138,15 @@ pub fn Harness.record_test(
   matches
 }
 
+pub fn Harness.order_connectors(edit self, intended: Design, now: Moment) {
+  if @status != :held {
+    fail error.conflict("this harness isn't held", code: "not_held")
+  }
+
+  @rework.order_connectors(intended)
+  @become(:in_rework, now)
+}
+
 pub fn Harness.claim_step(edit self, number: Int, worker: Worker, now: Moment) {
   @rework.claim_step(number, worker, now)
 }

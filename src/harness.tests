@@ -54,7 +54,7 @@ fn Life.do_step(edit self, by: Inspector) {
   }
 
   found: List<Fault>? = match (@harness.rework.jobs[step.job], by) {
-    (:repair(_), _) => none
+    (:repair(_) | :connector(_), _) => none
     (:inspection(it), :careful) => inspector.findings(@physical, it.mismatch)
     (:inspection(it), :hasty) => it.candidates.first() else []
   }

@@ -4,7 +4,9 @@ import tasks
 import server/access_test { Customer }
 import server/request_search
 import server/scenarios { Reply, TestClient, anonymous, kill, start, wait }
+import ./api/views { StepView }
 import ./board { Board }
+import ./design { Design }
 import ./fault { Mismatch }
 import ./inspector
 import ./notation { at, between, groups, partial, pin, pins }
@@ -14,6 +16,7 @@ import ./plant {
 }
 import ./repair { Action }
 import ./report { Full, Report }
+import ./roles { Skill }
 import ./wiring { Pin }
 
 with scenarios
@@ -672,6 +675,228 @@ test "a test that arrives as a step is blocked orders no repair" {
   })
 }
 
+// ## Replacing connectors
+
+const swap_test = "A.2 B.1, A.1 C.1"
+
+// Lamps whose first two wires are swapped, at A or at B, and whose last one is in a spare pin.
+const crossed_and_shifted = "A.1 B.2, A.2 B.1, A.3 C.1, A.4 C.2, A.6 D.1"
+
+// Those who work on harness h1. Wen has every skill, and Sol is a supervisor.
+type Crew { bench: TestClient, wen: TestClient, sol: TestClient }
+
+fn Crew.new(intended: Design, replaceable: Str = "A") -> Crew {
+  Crew {
+    bench: open_plant_for("any", plant.replaceable(intended, replaceable)),
+    wen: hire("wen", :worker, Skill.all),
+    sol: hire("sol", :supervisor),
+  }
+}
+
+fn Crew.harness(self) -> Reply { @sol.get("/harnesses/h1") }
+fn Crew.order(self) -> Reply { @sol.post("/harnesses/h1/replace-connectors", "") }
+
+fn Crew.hold(self, measured: Str) {
+  expect run_test(@bench, "h1", measured).text_at("harness.status") == "held"
+}
+
+fn Crew.repair(self, measured: Str) {
+  expect run_test(@bench, "h1", measured).text_at("harness.status") == "in_rework"
+  work_through_queue(@wen)
+}
+
+fn Crew.expect_refusal(self, code: Str) {
+  before = @harness().body
+  expect is_conflict(@order(), code) and @harness().body == before
+}
+
+// Does the steps that are left, after which the harness has to await a retest with these counts.
+fn Crew.expect_end(self, reinsertions: Str, replacements: Str) {
+  work_through_queue(@wen)
+  harness = @harness()
+  expect harness.text_at("status") == "awaiting_retest"
+  expect json.decode<Map<Pin, Int>>(harness.json_at("reinsertions"))
+    == json.decode<Map<Pin, Int>>(reinsertions)
+  expect harness.json_at("replacements") == replacements
+}
+
+// A.1 and A.2 have each had their one reinsertion.
+fn worn_door() -> Crew {
+  crew = Crew(small_door(reinsertion_limit: 1))
+  crew.repair(swap_test)
+  crew
+}
+
+// The steps of each job, as in "reterminate A A.3>A.1" or "pull, move, insert". They have to be
+// listed in the order of their numbers.
+fn steps_by_job(harness: Reply) -> List<Text> {
+  jobs = json.decode<List<ListedJob>>(harness.json_at("jobs"))
+  expect jobs.flat_map(job => job.steps.map(it => it.step)).is_sorted()
+  jobs.map(job => job.steps.map(it => notation.in_brief(it.action)).join(", "))
+}
+
+data ListedJob is json.Json { steps: List<StepView> }
+
+test "a supervisor saves a held harness by ordering a new connector" {
+  with_server(() => {
+    crew = worn_door()
+    crew.hold(swap_test)
+    ranking = crew.sol.get("/faulty-pins")
+    expect crew.wen.post("/harnesses/h1/replace-connectors", "").status() == 403
+
+    ordered = crew.order()
+    expect ordered.status() == 200 and ordered.text_at("status") == "in_rework"
+    expect steps_by_job(ordered) == ["reterminate A A.1>A.2 A.2>A.1", ""]
+    expect ordered.json_at("jobs.1.fault") == `{"type":"swap","pins":["A.1","A.2"]}`
+    expect ordered.json_at("worn_pins") == "[]" and ordered.json_at("replacements") == `{}`
+    expect ordered.json_at("reinsertions") == `{"A.2":1,"A.1":1}`
+    crew.expect_refusal("not_held")
+
+    ivo = hire("ivo", :worker, [:inspect, :repin, :rewire, :insulate])
+    refused = act(ivo, "claim", ordered.int_at("jobs.0.steps.0.step"))
+    expect refused.status() == 403 and refused.text_at("error") == "unqualified"
+    expect ivo.get("/steps").int_at("items.size") == 0
+
+    crew.expect_end(`{}`, replacements: `{"A":1}`)
+    finished = crew.harness().body
+    kill()
+    start([])
+    expect crew.harness().body == finished
+    expect crew.sol.get("/harnesses/h1/steps").int_at("items.size") == 4
+
+    expect run_test(crew.bench, "h1", "A.1 B.1, A.2 C.1").text_at("harness.status") == "passed"
+    expect crew.sol.get("/faulty-pins").body == ranking.body
+    expect ranking.int_at("items.size") == 2 and ranking.int_at("items.0.harnesses") == 1
+  })
+}
+
+test "a new connector wears out like the first, and is replaced only as often as its design says" {
+  with_server(() => {
+    crew = worn_door()
+    crew.hold(swap_test)
+    _ = crew.order()
+    work_through_queue(crew.wen)
+
+    _ = run_test(crew.bench, "h1", swap_test)
+    expect steps_by_job(crew.harness()) == ["pull, move, insert"]
+    crew.expect_end(`{"A.1":1,"A.2":1}`, replacements: `{"A":1}`)
+    crew.hold(swap_test)
+    crew.expect_refusal("no_replacement_left")
+    _ = crew.sol.post("/harnesses/h1/scrap", "")
+    crew.expect_refusal("not_held")
+  })
+}
+
+test "a break is mended after its connector is replaced, and counts from zero" {
+  with_server(() => {
+    crew = worn_door()
+    crew.hold("A.2 C.1")
+    expect crew.harness().json_at("worn_pins") == `["A.1"]`
+    expect steps_by_job(crew.order()) == ["reterminate A", "replace A.1 B.1"]
+    crew.expect_end(`{"A.1":1,"B.1":1}`, replacements: `{"A":1}`)
+  })
+}
+
+test "a new connector mends a shift, and leaves a break to its own step" {
+  with_server(() => {
+    crew = worn_door()
+    crew.hold("A.3 B.1")
+    ordered = crew.order()
+    expect steps_by_job(ordered) == ["reterminate A A.3>A.1", "replace A.2 C.1", ""]
+    action = `{"type":"reterminate","connector":"A","moves":[{"from":"A.3","to":"A.1"}]}`
+    expect ordered.json_at("jobs.0")
+      == `{"connector":"A","steps":[{"step":6,"skill":"crimp","action":` + action + `}]}`
+    crew.expect_end(`{"A.2":1,"C.1":1}`, replacements: `{"A":1}`)
+  })
+}
+
+test "with a reinsertion limit of 0, a new connector mends a shift but not a break" {
+  with_server(() => {
+    crew = Crew(small_door(reinsertion_limit: 0), "A B")
+    crew.expect_refusal("not_held")
+    crew.hold("A.2 C.1")
+    crew.expect_refusal("still_worn")
+    crew.hold("A.1 B.1")
+    crew.expect_refusal("no_replacement_left")
+    crew.hold(shifted)
+    expect steps_by_job(crew.order()) == ["reterminate A A.3>A.1", ""]
+    crew.expect_end(`{}`, replacements: `{"A":1}`)
+  })
+}
+
+test "a design without replacement limits allows no replacement" {
+  with_server(() => {
+    held = run_test(open_plant(reinsertion_limit: 0), "h1", swapped)
+    expect held.json_at("harness.replacements") == `{}`
+    refusal = hire("sol", :supervisor).post("/harnesses/h1/replace-connectors", "")
+    expect is_conflict(refusal, "no_replacement_left")
+  })
+}
+
+test "an order that's withdrawn by a test or a blocked step resets nothing and uses up nothing" {
+  with_server(() => {
+    crew = worn_door()
+    crew.hold(swap_test)
+    withdrawn = crew.order().int_at("jobs.0.steps.0.step")
+    crew.hold(swap_test)
+    expect steps_by_job(crew.harness()) == [""] and not crew.harness().contains("connector")
+
+    step = crew.order().int_at("jobs.0.steps.0.step")
+    expect act(crew.wen, "claim", withdrawn).status() == 404
+    for verb in ["claim", "release", "claim"] { expect act(crew.wen, verb, step).status() == 200 }
+    expect is_conflict(run_test(crew.bench, "h1", swap_test), "job_under_way")
+    expect act(crew.wen, "blocked", step).json_at("needs_inspection") == "true"
+    crew.expect_end(`{"A.1":1,"A.2":1}`, replacements: `{}`)
+  })
+}
+
+test "a supervisor finishes a claimed replacement" {
+  with_server(() => {
+    crew = worn_door()
+    crew.hold(swap_test)
+    step = crew.order().int_at("jobs.0.steps.0.step")
+    _ = act(crew.wen, "claim", step)
+    expect act(crew.sol, "finish", step).status() == 200
+    crew.expect_end(`{}`, replacements: `{"A":1}`)
+  })
+}
+
+test "when several people order or finish a replacement at once, it happens once" {
+  with_server(() => {
+    crew = Crew(small_door(reinsertion_limit: 0))
+    crew.hold(shifted)
+    (supervisors, finishers) = ([crew.sol, hire("sam", :supervisor)], [crew.wen, crew.sol])
+    simulate(only: [], () => {
+      orders = tasks.map_index(
+        2,
+        i => supervisors[i].post("/harnesses/h1/replace-connectors", "").status(),
+      )
+      expect orders.sorted() == [200, 409]
+      _ = act(crew.wen, "claim", 2)
+      finishes = tasks.map_index(2, i => act(finishers[i], "finish", 2).status())
+      expect finishes.sorted() == [200, 404]
+    })
+
+    crew.expect_end(`{}`, replacements: `{"A":1}`)
+  })
+}
+
+test "findings that come after an order get their usual steps, against the new connector" {
+  with_server(() => {
+    crew = Crew(Design { ..plant.lamps(), reinsertion_limit: 1 })
+    crew.repair("A.1 C.1, A.2 B.2, A.3 B.1, A.4 C.2, A.6 D.1")
+    crew.repair("A.1 B.1, A.2 B.2, A.3 C.1, A.4 C.2, A.5 D.2")
+    crew.expect_end(`{"A.1":1,"A.3":1,"A.5":1,"D.1":1}`, replacements: `{}`)
+    crew.hold(crossed_and_shifted)
+    step = crew.order().int_at("jobs.0.steps.0.step")
+    _ = act(crew.wen, "claim", step)
+    reported = report_findings(crew.wen, step, [:swap(at("A.1 A.2"))])
+    expect reported.text_at("status") == "in_rework"
+    expect steps_by_job(reported) == ["", "reterminate A A.6>A.5", "", "pull, move, insert"]
+    crew.expect_end(`{"A.1":1,"A.2":1,"D.1":1}`, replacements: `{"A":1}`)
+  })
+}
+
 // ## The supervisors' ranking
 
 test "pins are ranked by how many harnesses they went wrong in" {
@@ -779,13 +1004,24 @@ fn set_up_shift(name: Str) -> Customer {
     expect worker.post("/harnesses/{name}-3/steps/1/{verb}", "").status() == 200
   }
 
+  // Both of these are held, and one gets an order.
+  fragile = plant.replaceable(plant.door(reinsertion_limit: 0), "A")
+  _ = engineer.put("/designs/{name}-fragile", json.encode(fragile))
+  for serial in ["{name}-4", "{name}-5"] {
+    _ = register(bench, serial, "{name}-fragile")
+    _ = run_test(bench, serial, swapped)
+  }
+
+  expect supervisor.post("/harnesses/{name}-4/replace-connectors", "").status() == 200
+
   anyone = "POST PUT DELETE /* except /login /logout /password"
   step = "/harnesses/:serial/steps/:number"
+  order = "/harnesses/:serial/replace-connectors"
   Customer {
     people: [admin, supervisor, engineer, bench, worker],
     refused: [
       (admin, "/* except /login /logout /password /healthz /people/* /administrators/*"),
-      (supervisor, "{anyone} /harnesses/:serial/scrap {step}/release {step}/finish"),
+      (supervisor, "{anyone} /harnesses/:serial/scrap {order} {step}/release {step}/finish"),
       (engineer, "{anyone} /designs/*"),
       (bench, "{anyone} /harnesses /harnesses/:serial/tests"),
       (worker, "{anyone} /harnesses/:serial/steps/*"),

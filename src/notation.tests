@@ -1,6 +1,7 @@
 // A short way for tests to write pins and groups, as in "A.1 B.1, A.2 B.2".
 import ./design { Design }
 import ./fault { AtPins, Between }
+import ./repair { Action }
 import ./report { Full, Partial, Report }
 import ./wiring { Name, Pin, PinNumber, Wiring }
 
@@ -28,4 +29,17 @@ pub fn full(measured: Str) -> Report { :full(Full { groups: groups(measured) }) 
 
 pub fn partial(probed: Str, measured: Str) -> Report {
   :partial(Partial { probed: pins(probed), groups: groups(measured) })
+}
+
+pub fn in_brief(action: Action) -> Text {
+  match action {
+    :inspect => "inspect"
+    :pull(_) => "pull"
+    :move(_) => "move"
+    :insert(_) => "insert"
+    :separate(_) => "separate"
+    :replace(wire) => "replace" + wire.pins.map(end => " {end}").join("")
+    :reterminate(new) =>
+      "reterminate {new.connector}" + new.moves.map(move => " {move.from}>{move.to}").join("")
+  }
 }

@@ -5,6 +5,7 @@ import ./design { Design }
 import ./fault { Fault }
 import ./notation
 import ./roles { Role, Skill }
+import ./wiring { Name }
 
 pub const environment: List<Text> = ["ADMIN_NAME=admin", "ADMIN_PASSWORD=admin long password"]
 
@@ -64,6 +65,14 @@ pub fn lamps() -> Design {
     connectors: Map.of_pairs([("A", 6), ("B", 2), ("C", 2), ("D", 2)]),
     groups: notation.groups(lamps_groups),
     reinsertion_limit: 2,
+  }
+}
+
+// The same design, in which each of these connectors may be replaced.
+pub fn replaceable(intended: Design, connectors: Str, times: Size = 1) -> Design {
+  Design {
+    ..intended,
+    replacement_limits: Map.of(connectors.words().list(), name => (Name(name), times)),
   }
 }
 

@@ -58,6 +58,10 @@ pub fn Action.reinserted(self) -> List<Pin> {
   }
 }
 
+pub fn Action.new_connector(self) -> Text? {
+  if self is :reterminate(new) { new.connector } else { none }
+}
+
 // What mends a fault, in order. No pin is reinserted more than once.
 pub fn actions_for(fault: Fault) -> List<Action> {
   claim not result.is_empty() or not fault.is_well_formed()

@@ -1,11 +1,11 @@
 // Works out how to fill new connectors, so that the wires that were misplaced in them end up right.
 import ./fault { AtPins, Fault }
-import ./repair { Move, Retermination }
+import ./repair { Action, Move, Retermination }
 import ./wiring { Pin }
 
 // The connector whose replacement would mend this fault, which is so for a swap, a cycle or a shift
 // that lies wholly in one.
-pub fn connector_for(fault: Fault) -> Text? {
+fn connector_for(fault: Fault) -> Text? {
   if fault.kind() != :misplaced { return none }
   pins = fault.pins()
   connector = (try pins.first()).connector
@@ -16,6 +16,12 @@ pub fn connector_for(fault: Fault) -> Text? {
 pub fn plan(connectors: [Text], faults: [Fault]) -> List<Retermination> {
   by_connector = faults.group_by(fault => connector_for(fault))
   connectors.map(connector => mending(connector, by_connector.get(some(connector)) else []))
+}
+
+// What the fault still needs once these connectors have been replaced.
+pub fn actions_left(fault: Fault, replaced: Set<Text>) -> List<Action> {
+  if connector_for(fault) is some(connector) and replaced.has(connector) { return [] }
+  repair.actions_for(fault)
 }
 
 fn mending(connector: Str, faults: [Fault]) -> Retermination {

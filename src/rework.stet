@@ -4,14 +4,16 @@ part proofs/rework
 import error
 import server/store
 import ./assembly { mends }
+import ./design { Design }
 import ./diagnosis { Diagnosis }
 import ./fault { Fault, Inspection, Mismatch, are_workable }
 import ./findings
-import ./repair { Action }
+import ./repair { Action, Retermination }
+import ./retermination
 import ./roles { Skill }
 import ./wiring { Pin }
 
-pub type Job = repair(Fault) | inspection(Inspection)
+pub type Job = repair(Fault) | inspection(Inspection) | connector(Retermination)
 
 spec fn faults_of(jobs: [Job]) -> [Fault] {
   last = jobs.last() else return []
@@ -29,6 +31,7 @@ fn Job.actions(self) -> List<Action> {
   match self {
     :repair(fault) => repair.actions_for(fault)
     :inspection(_) => [:inspect]
+    :connector(new) => [:reterminate(new)]
   }
 }
 
@@ -88,13 +91,16 @@ pub type Finisher = worker(Worker) | supervisor(name: Text)
 // A harness is on one table at a time, so only the first of its steps can be claimed.
 pub type Rework {
   pub readonly reinsertion_limit: Size,
-  pub readonly reinsertions: Map<Pin, Int> = Map(),  // by finished steps, over the harness's life
-  pub readonly jobs: List<Job> = [],  // since the latest full test
-  pub readonly steps: List<Step> = [],  // those still to do, in order
-  pub readonly holder: Holder? = none,  // who has claimed the first of them
+  // by finished steps, since each connector was fitted
+  pub readonly reinsertions: Map<Pin, Int> = Map(),
+  pub readonly jobs: List<Job> = [],       // since the latest full test
+  pub readonly steps: List<Step> = [],     // those still to do, in order
+  pub readonly holder: Holder? = none,     // who has claimed the first of them
   pub readonly worn_pins: List<Pin> = [],  // those that the jobs would take past the limit
   is_job_half_done: Bool = false,
   steps_issued: Size = 0,
+  pub readonly replacements: Map<Text, Int> = Map(),  // of each connector, by finished steps
+  has_findings: Bool = false,  // whether the inspection among the jobs has been reported
 }
   claim every pub method { @reinsertion_limit == old @reinsertion_limit }
   claim every pub method {
@@ -130,6 +136,7 @@ pub fn Rework.cancel(edit self) {
   @holder = none
   @is_job_half_done = false
   @worn_pins = []
+  @has_findings = false
 }
 
 pub spec fn Rework.has_jobs_for(self, found: Diagnosis) -> Bool {
@@ -180,42 +187,72 @@ fn Rework.add_jobs(edit self, jobs: [Job]) {
   spec has_no_repair = are_inspections(old @steps) and every job in jobs { job is :inspection(_) }
   claim if has_no_repair { are_inspections(@steps) }
 
-  var steps = copy @steps
   proof assembly.looking_changes_nothing()
   for done, job in jobs {
     invariant @jobs == old @jobs + jobs[..done]
-    invariant if has_no_repair { are_inspections(steps) }
+    invariant if has_no_repair { are_inspections(@steps) }
     invariant if done == 0 {
-      steps == old @steps
+      @steps == old @steps
     } else if jobs[0] is :inspection(_) {
-      inspects_at(steps, (old @steps).size, job: (old @jobs).size)
+      inspects_at(@steps, (old @steps).size, job: (old @jobs).size)
     }
 
-    invariant if are_workable(faults_of(jobs)) { adds_steps_for(jobs[..done], old @steps, steps) }
+    invariant if are_workable(faults_of(jobs)) { adds_steps_for(jobs[..done], old @steps, @steps) }
 
-    spec earlier = steps
+    spec earlier = @steps
     actions = job.actions()
-    for issued, action in actions {
-      invariant every index in earlier.size..steps.size { steps[index].job == @jobs.size }
-      invariant earlier.is_prefix_of(steps)
-        and actions_of(steps[earlier.size..]) == actions[..issued]
-
-      @steps_issued += 1
-      steps.push(Step { number: @steps_issued, job: @jobs.size, action })
-    }
-
+    @add_job(job, actions)
     prove if are_workable(faults_of(jobs)) {
-      adds_steps_for(jobs[..done + 1], old @steps, steps)
+      adds_steps_for(jobs[..done + 1], old @steps, @steps)
     } by {
       first_jobs_are_workable(jobs, done + 1)
-      one_more_job(jobs[..done + 1], old @steps, earlier, steps, actions)
+      one_more_job(jobs[..done + 1], old @steps, earlier, @steps, actions)
     }
-
-    @jobs.push(job)
   }
 
-  @worn_pins = pins_past_limit(copy @reinsertions, steps, @reinsertion_limit)
-  @steps = if @worn_pins.is_empty() { steps } else { [] }
+  @worn_pins = pins_past_limit(@reinsertions, @steps, @reinsertion_limit)
+  if not @worn_pins.is_empty() { @steps = [] }
+}
+
+// Lists a job, with a step for each of these actions.
+fn Rework.add_job(edit self, job: Job, actions: [Action]) {
+  for action in actions {
+    @steps_issued += 1
+    @steps.push(Step { number: @steps_issued, job: @jobs.size, action })
+  }
+
+  @jobs.push(job)
+}
+
+// Plans a held harness's jobs again, with a new connector for each that has a worn pin.
+pub fn Rework.order_connectors(edit self, intended: Design) {
+  worn = Set.of(@worn_pins.map(pin => pin.connector))
+  if worn.any(name => (@replacements.get(name) else 0) >= intended.replacement_limit(name)) {
+    fail error.conflict(
+      "the design allows no more replacements of a worn connector",
+      code: "no_replacement_left",
+    )
+  }
+
+  var ordered = Rework { ..self, jobs: [], steps: [], worn_pins: [] }
+  if @jobs.first() is some(:inspection(_)) {
+    ordered.add_job(@jobs[0], if @has_findings { [] } else { [:inspect] })
+  }
+
+  faults = @jobs.filter_map(job => if job is :repair(fault) { fault } else { none })
+  for new in retermination.plan(worn.keys().sorted(), faults) {
+    ordered.add_job(:connector(new), [:reterminate(new)])
+  }
+
+  for fault in faults {
+    ordered.add_job(:repair(fault), retermination.actions_left(fault, worn))
+  }
+
+  if not pins_past_limit(@reinsertions, ordered.steps, @reinsertion_limit).is_empty() {
+    fail error.conflict("the repairs would wear out new connectors too", code: "still_worn")
+  }
+
+  self = ordered
 }
 
 pub fn Rework.is_ready(self) -> Bool { not @steps.is_empty() and @holder is none }
@@ -337,6 +374,12 @@ pub fn Rework.finish_step(edit self, number: Int, by: Finisher, found: List<Faul
   new_jobs = @jobs[step.job].follow_up(found)
 
   count_reinsertions(edit @reinsertions, step.action)
+  if step.action is :reterminate(new) {
+    @reinsertions.retain((pin, _) => pin.connector != new.connector)
+    @replacements.increment(new.connector)
+  }
+
+  if found is not none { @has_findings = true }
   _ = @steps.remove(0)
   @holder = none
   @is_job_half_done = @steps.first()?.job == step.job
@@ -352,11 +395,14 @@ pub fn Rework.finish_step(edit self, number: Int, by: Finisher, found: List<Faul
   step.action
 }
 
-fn pins_past_limit(take reinsertions: Map<Pin, Int>, steps: [Step], limit: Size) -> List<Pin> {
-  claim result.is_empty() == fit_limit(old reinsertions, steps, limit)
+// New connectors come before any reinsertion, so their pins count from zero.
+fn pins_past_limit(reinsertions: Map<Pin, Int>, steps: [Step], limit: Size) -> List<Pin> {
+  claim result.is_empty() == fit_limit(reinsertions, steps, limit)
 
-  for step in steps { count_reinsertions(edit reinsertions, step.action) }
-  reinsertions.filter_map((pin, count) => if count > limit { pin } else { none })
+  replaced = Set.of(steps.filter_map(step => step.action.new_connector()))
+  var counts = reinsertions.filter((pin, _) => not replaced.has(pin.connector))
+  for step in steps { count_reinsertions(edit counts, step.action) }
+  counts.filter_map((pin, count) => if count > limit { pin } else { none })
 }
 
 fn count_reinsertions(edit reinsertions: Map<Pin, Int>, action: Action) {

@@ -20,6 +20,7 @@ pub fn add_routes(edit router: http.Router<Text>) {
   router.with(whole_harness, group => group.write("POST /harnesses/:serial/tests", add_test))
   router.read("GET /harnesses/:serial/tests", list_tests)
   router.write("POST /harnesses/:serial/scrap", scrap)
+  router.write("POST /harnesses/:serial/replace-connectors", order_connectors)
 }
 
 data Summary is Json {
@@ -80,6 +81,16 @@ fn scrap(caller: SignedIn<Text>, request: Request, serial: Name) -> Response {
     _ = access.permit(state, tx.user_id, :supervise)
     var harness = error.found(state.harnesses.get(serial))
     harness.scrap(tx.now)
+    state.harnesses.put(serial, harness)
+    http.json_of(200, views.of_harness(serial, harness))
+  })
+}
+
+fn order_connectors(caller: SignedIn<Text>, request: Request, serial: Name) -> Response {
+  database.write(request, caller, (state, tx) => {
+    _ = access.permit(state, tx.user_id, :supervise)
+    var harness = error.found(state.harnesses.get(serial))
+    harness.order_connectors(state.design_of(harness), tx.now)
     state.harnesses.put(serial, harness)
     http.json_of(200, views.of_harness(serial, harness))
   })

@@ -13,10 +13,12 @@ pub fn of_step(step: Step) -> StepView {
   StepView { step: step.number, skill: step.action.skill(), action: step.action }
 }
 
-// A job has either a `fault` or an `inspection`. Its `steps` are those still to do.
+// A job has a `fault`, an `inspection` or a `connector` to replace. Its `steps` are those still to
+// do.
 pub data JobView {
   fault: Fault? = none,
   inspection: Inspection? = none,
+  connector: Text? = none,
   steps: List<StepView> = [],
 }
 
@@ -24,6 +26,7 @@ fn of_jobs(work: Rework) -> List<JobView> {
   var views = work.jobs.map(job => match job {
     :repair(fault) => JobView { fault }
     :inspection(inspection) => JobView { inspection }
+    :connector(new) => JobView { connector: new.connector }
   })
 
   for step in work.steps { views[step.job].steps.push(of_step(step)) }
@@ -41,6 +44,7 @@ pub data HarnessView is Json {
   jobs: List<JobView>,
   claimed: ClaimView?,
   reinsertions: Map<Pin, Int>,
+  replacements: Map<Text, Int>,
   worn_pins: List<Pin>,
 }
 
@@ -59,6 +63,7 @@ pub fn of_harness(serial: Str, harness: Harness) -> HarnessView {
       since: holder.since,
     }),
     reinsertions: work.reinsertions,
+    replacements: work.replacements,
     worn_pins: work.worn_pins,
   }
 }
