@@ -897,6 +897,29 @@ test "findings that come after an order get their usual steps, against the new c
   })
 }
 
+test "findings that would pass the limit withdraw an order, and the next one covers them too" {
+  with_server(() => {
+    crew = Crew(Design { ..plant.lamps(), reinsertion_limit: 0 }, "A B")
+    crew.hold(crossed_and_shifted)
+    expect crew.harness().json_at("worn_pins") == `["A.5"]`
+    ordered = crew.order()
+    expect steps_by_job(ordered) == ["inspect", "reterminate A A.6>A.5", ""]
+
+    step = ordered.int_at("jobs.0.steps.0.step")
+    _ = act(crew.wen, "claim", step)
+    held = report_findings(crew.wen, step, [:swap(at("B.1 B.2"))])
+    expect held.text_at("status") == "held" and steps_by_job(held) == ["", "", ""]
+    expect json.decode<List<Pin>>(held.json_at("worn_pins")).sorted() == pins("A.5 B.1 B.2")
+    expect not held.contains("connector")
+
+    kill()
+    start([])
+    expect steps_by_job(crew.order())
+      == ["", "reterminate A A.6>A.5", "reterminate B B.1>B.2 B.2>B.1", "", ""]
+    crew.expect_end(`{}`, replacements: `{"A":1,"B":1}`)
+  })
+}
+
 // ## The supervisors' ranking
 
 test "pins are ranked by how many harnesses they went wrong in" {

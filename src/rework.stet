@@ -255,6 +255,15 @@ pub fn Rework.order_connectors(edit self, intended: Design) {
   self = ordered
 }
 
+// Holds the harness as if there had been no order. Findings come before any repair, so all of its
+// faults are still waiting.
+fn Rework.withdraw_order(edit self) {
+  jobs = @jobs.filter(job => job is not :connector(_))
+  @jobs = []
+  @add_jobs(jobs)
+  if @worn_pins.is_empty() { panic("an order's pins are still worn without it") }
+}
+
 pub fn Rework.is_ready(self) -> Bool { not @steps.is_empty() and @holder is none }
 
 pub spec fn Rework.only_inspects(self) -> Bool { are_inspections(@steps) }
@@ -385,7 +394,11 @@ pub fn Rework.finish_step(edit self, number: Int, by: Finisher, found: List<Faul
   @is_job_half_done = @steps.first()?.job == step.job
   prove @steps == (old @steps)[1..]
   proof assembly.looking_changes_nothing()
-  if not new_jobs.is_empty() { @add_jobs(new_jobs) }
+  if not new_jobs.is_empty() {
+    @add_jobs(new_jobs)
+    if not @worn_pins.is_empty() and @jobs.any(job => job is :connector(_)) { @withdraw_order() }
+  }
+
   proof {
     if found is some(reported) and @worn_pins.is_empty() and @jobs[step.job] is :inspection(it) {
       findings_are_mended_too(it.mismatch, reported, new_jobs, (old @steps)[1..], @steps)

@@ -1,5 +1,6 @@
 import ./fault { Mismatch }
 import ./notation { at, between, groups, pins }
+import ./plant
 
 fn started(limit: Size, take faults: List<Fault>, take inspection: Inspection? = none) -> Rework {
   var work = Rework(limit)
@@ -36,4 +37,53 @@ test "jobs that share a pin are counted together" {
   faults: List<Fault> = [:swap(at("A.3 A.4")), :broken(at("A.3 C.1"))]
   expect started(1, faults).worn_pins == pins("A.3")
   expect started(2, faults).steps.size == 4
+}
+
+fn Rework.order(edit self) {
+  @order_connectors(plant.replaceable(plant.door(), "A B C D"))
+}
+
+fn Rework.do_step(edit self, found: List<Fault>? = none) {
+  (number, wen) = (@steps[0].number, Worker { id: "wen", name: "wen", skills: copy Skill.all })
+  @claim_step(number, wen, Moment.epoch())
+  _ = @finish_step(number, :worker(wen), found)
+}
+
+fn Rework.in_brief(self) -> Text {
+  @steps.map(step => notation.in_brief(step.action)).join(", ")
+}
+
+test "an order replaces just the worn connectors, by name, and a fault that spans two keeps its steps" {
+  var work = started(1, [:broken(at("C.1 A.3"))])
+  work.do_step()
+  work.start(Diagnosis { faults: [:swap(at("C.1 A.3")), :shift(at("D.2 D.1"))] })
+  work.order()
+  expect work.in_brief() == "reterminate A, reterminate C, pull, move, insert, move"
+}
+
+test "a test between two replacements keeps the first, and withdraws the second" {
+  var work = started(1, [:broken(at("A.1 B.1"))])
+  work.do_step()
+  work.start(Diagnosis { faults: [:broken(at("A.1 B.1"))] })
+  work.order()
+  work.do_step()
+  expect not work.is_under_way()
+
+  work.start(Diagnosis { faults: [:broken(at("A.1 B.1"))] })
+  expect work.worn_pins == pins("B.1") and work.replacements.keys() == ["A"]
+  work.order()
+  expect work.in_brief() == "reterminate B, replace A.1 B.1"
+}
+
+test "an order includes an inspection only if the latest test's is unreported" {
+  var work = started(0, [], crossed_pair())
+  work.do_step(found: [:swap(at("B.1 B.2"))])
+  work.order()
+  expect work.in_brief() == "reterminate B B.1>B.2 B.2>B.1"
+
+  work.start(Diagnosis { faults: [:shift(at("D.2 D.1"))], inspection: crossed_pair() })
+  work.order()
+  expect work.in_brief() == "inspect, reterminate D D.2>D.1"
+  work.do_step(found: [])
+  expect work.in_brief() == "reterminate D D.2>D.1"
 }
