@@ -1,6 +1,7 @@
 // Takes a model harness through mishaps, tests and repairs, and compares what was done to it with
 // what the Harness says.
 import ./board { Board }
+import ./fault { AtPins }
 import ./inspector
 import ./notation { groups, pins }
 import ./plant { door_groups }
@@ -23,10 +24,12 @@ type Life {
   jobs_from_test: Size = 0,
   is_as_diagnosed: Bool = true,  // whether it has the faults that a test or a hint named
   is_blocked: Bool = false,      // since the last findings or pass
+  is_disturbed: Bool = false,    // by a mishap since its last test, as it may be while it's held
 }
 
-fn Life.new(physical: Board, reinsertion_limit: Size) -> Life {
-  intended = notation.design_of(physical.groups, reinsertion_limit)
+fn Life.new(physical: Board, reinsertion_limit: Size, replacement_limit: Size = 0) -> Life {
+  plain = notation.design_of(physical.groups, reinsertion_limit)
+  intended = plant.replaceable(plain, plain.connectors.keys().join(" "), replacement_limit)
   Life { intended, harness: Harness("any", intended, now), physical }
 }
 
@@ -37,6 +40,7 @@ fn Life.run_test(edit self) {
   _ = @harness.record_test(@intended, :full(Full { groups: measured }), found, now)
   @last_test_matched = measured == @intended.groups
   if @last_test_matched { @is_blocked = false }
+  @is_disturbed = false
   @jobs_from_test = @harness.rework.jobs.size
   @is_as_diagnosed = @physical.has_all(found.faults)
   expect @last_test_matched or @harness.status is :in_rework | :held
@@ -46,9 +50,11 @@ fn Life.do_step(edit self, by: Inspector) {
   step = @harness.rework.steps.first() else return
   expect step.action == :inspect or not @is_blocked
 
-  // A bench can't see a dead wire that's in the way of a shift. No other step is impossible here.
+  // A bench can't see a dead wire that's in the way of a shift. No other step is impossible,
+  // unless the harness has changed since its test.
   if not @physical.allows(step.action) {
-    expect @harness.rework.jobs[step.job] is :repair(:shift(_)) and not @is_as_diagnosed
+    if @is_disturbed { return @block_step() }
+    expect @is_for_shift(step) and not @is_as_diagnosed
     expect not @would_other_jobs_clear(step)
     return @block_step()
   }
@@ -66,7 +72,23 @@ fn Life.do_step(edit self, by: Inspector) {
   if found is not none { @is_blocked = false }
   @harness.claim_step(step.number, worker, now)
   @physical.perform(step.action)
-  _ = @harness.finish_step(step.number, :worker(worker), found, now)
+  _ = @harness.finish_step(step.number, :worker(worker), found, now) catch e {
+    // Findings that contradict the test are refused, so the inspector leaves those to the next one.
+    expect @is_disturbed and by == :careful and e.status == 400
+    @harness.finish_step(step.number, :worker(worker), [], now)
+  }
+}
+
+fn Life.is_for_shift(self, step: Step) -> Bool {
+  jobs = @harness.rework.jobs
+  :reterminate(new) = step.action else return jobs[step.job] is :repair(:shift(_))
+  jobs.any(job => job is :repair(:shift(at)) and new.moves.any(move => move.from == at.pins[0]))
+}
+
+// A refusal has to leave the harness as it was.
+fn Life.order_connectors(edit self) {
+  before = copy @harness
+  @harness.order_connectors(@intended, now) catch _ { expect @harness == before }
 }
 
 fn Life.block_step(edit self) {
@@ -99,11 +121,26 @@ fn Life.do_all_steps(edit self, by: Inspector) {
 fn Life.see_through(edit self) -> Int {
   for repairs in 0..10 {
     @run_test()
+    @order_connectors()
     if @harness.status != :in_rework { return repairs }
+    @do_all_steps(:careful)
+    @order_connectors()  // Findings may have held it.
     @do_all_steps(:careful)
   }
 
   panic("the harness keeps coming back")
+}
+
+// A sound harness whose wires have been replaced until no pin of theirs has a reinsertion left.
+fn worn_out(wired: [Group], reinsertion_limit: Size) -> Life {
+  var life = Life(board.assemble(wired), reinsertion_limit, replacement_limit: 1)
+  all_open = Diagnosis { faults: wired.map(ends => Fault.broken(AtPins { pins: ends })) }
+  for _ in 0..reinsertion_limit {
+    _ = life.harness.record_test(life.intended, notation.full(""), all_open, now)
+    life.do_all_steps(:careful)
+  }
+
+  life
 }
 
 test "two wires have slipped along by one pin, and the one that's now in the way is broken" {
@@ -126,6 +163,27 @@ test "a wire that's broken and shorted to a spare is mended once its shift has b
   expect life.harness.status == :passed and life.physical.defects().is_empty()
 }
 
+test "a new connector leaves out a broken wire that's in a shift's way" {
+  var life = worn_out(groups("A.1 B.1, A.2 C.1"), reinsertion_limit: 1)
+  life.physical.mix_up(notation.pin("A.1"), notation.pin("A.3"))
+  life.physical.mix_up(notation.pin("A.2"), notation.pin("A.1"))
+  life.physical.damage = [:open(notation.pin("A.2"))]
+  expect life.see_through() == 1 and life.physical.cut_off == ["A", "C"]
+  expect life.harness.status == :passed and life.physical.defects().is_empty()
+}
+
+test "if a wire is cut while its harness is held, the order is blocked and uses up nothing" {
+  var life = worn_out(groups("A.1 B.1, A.2 C.1"), reinsertion_limit: 1)
+  life.physical.mix_up(notation.pin("A.1"), notation.pin("A.3"))
+  life.run_test()
+  life.physical.cut(notation.pin("A.3"))
+  life.is_disturbed = true
+  life.order_connectors()
+  life.do_all_steps(:careful)
+  expect life.harness.needs_inspection and life.harness.rework.replacements.is_empty()
+  expect life.see_through() == 1 and life.harness.status == :passed
+}
+
 // ## Every small harness
 
 test "a harness passes after one repair, if nothing simpler explains its test" {
@@ -139,10 +197,16 @@ test "a harness passes after one repair, if nothing simpler explains its test" {
   )
 
   boards = board.every_damaged_assembly(groups(design), pins(spares), most: 4)
+  worn = worn_out(groups(design), reinsertion_limit: 2)
   for _, simplest in board.simplest_by_measurement(boards) {
     for physical in simplest {
       // A wire that's both misplaced and broken is moved, and then replaced.
       var life = Life(physical, reinsertion_limit: 2)
+      expect life.see_through() <= 1 and life.harness.status == :passed
+      expect life.physical.defects().is_empty()
+
+      // On a harness that's worn out, that repair is an order's.
+      life = Life { ..worn, physical }
       expect life.see_through() <= 1 and life.harness.status == :passed
       expect life.physical.defects().is_empty()
     }
@@ -168,7 +232,14 @@ table Layout | groups: Str                                 | spares: Str {
 type Limit = Int where 0 <= it <= 3
 type Choice = Int where 0 <= it < 14  // The door has the most pins.
 type Mishap = mix_up(Choice, Choice) | cut(Choice) | snap(Choice) | chafe(Choice, Choice)
-type Event = suffer(Mishap) | run_test | do_step(Inspector) | do_all_steps(Inspector) | block_step
+
+type Event =
+  | suffer(Mishap)
+  | run_test
+  | do_step(Inspector)
+  | do_all_steps(Inspector)
+  | block_step
+  | order
 
 fn pick<T: Copy>(items: [T], choice: Choice) -> T { items[choice % items.size] }
 
@@ -191,21 +262,24 @@ fn suffer(edit physical: Board, mishap: Mishap, spares: [Pin]) {
   }
 }
 
-test "a harness passes only when it's right, and no pin is pushed past the limit" (
+test "a harness passes only when it's right, and no pin or connector goes past its limit" (
   limit: Limit,
+  replacement_limit: Limit,
   events: List<Event>,
 ) {
   for layout in Layout.all {
-    var life = Life(board.assemble(groups(layout.groups)), limit)
+    var life = Life(board.assemble(groups(layout.groups)), limit, replacement_limit)
     for event in events {
       match event {
         :suffer(mishap) => if life.harness.rework.steps.is_empty() {
           suffer(edit life.physical, mishap, pins(layout.spares))
+          life.is_disturbed = true
         }
         :run_test => life.run_test()
         :do_step(by) => life.do_step(by)
         :do_all_steps(by) => life.do_all_steps(by)
         :block_step => life.block_step()
+        :order => life.order_connectors()
       }
 
       expect (life.harness.status == :passed) == life.last_test_matched
@@ -213,6 +287,9 @@ test "a harness passes only when it's right, and no pin is pushed past the limit
       for pin in life.intended.groups.flat_map(group => group) + pins(layout.spares) {
         pushes = life.physical.pushed.count(pushed => pushed == pin)
         expect pushes <= limit and pushes == (life.harness.rework.reinsertions.get(pin) else 0)
+        fitted = life.physical.cut_off.count(name => name == pin.connector)
+        expect fitted <= replacement_limit
+          and fitted == (life.harness.rework.replacements.get(pin.connector) else 0)
       }
     }
   }
@@ -225,6 +302,26 @@ test "whatever happens to a harness, it passes once it's repaired" (accidents: L
       for mishap in mishaps { suffer(edit life.physical, mishap, pins(layout.spares)) }
       _ = life.see_through()
       expect life.harness.status == :passed
+    }
+  }
+}
+
+test "whatever happens to a harness, enough new connectors save it" (
+  accidents: List<List<Mishap>>,
+) {
+  for layout in Layout.all {
+    var life = Life(
+      board.assemble(groups(layout.groups)),
+      reinsertion_limit: 2,
+      replacement_limit: 1_000_000,
+    )
+    for mishaps in accidents {
+      for mishap in mishaps { suffer(edit life.physical, mishap, pins(layout.spares)) }
+      _ = life.see_through()
+      expect life.harness.status == :passed
+      pushes = life.physical.pushed.group_by(pin => pin).map((pin, all) => (pin, Int(all.size)))
+      expect life.harness.rework.reinsertions == Map.of_pairs(pushes)
+      expect pushes.all(((_, count)) => count <= 2)
     }
   }
 }
