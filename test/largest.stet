@@ -75,7 +75,7 @@ fn hire(role: Str) -> web.Client {
     .put("name", role)
     .put("password", "{role} long password")
     .put("role", role)
-    .put("skills", ["inspect", "repin"])
+    .put("skills", ["inspect", "repin", "rewire", "crimp"])
     .finish()
   _ = send(log_in("admin"), "POST", "/people", person)
   log_in(role)
@@ -96,11 +96,13 @@ fn enter(
   name: Str,
   connectors: Map<Text, Int>,
   groups: Groups,
+  reinsertion_limit: Int = 3,
 ) {
   design = json.object()
     .put("connectors", connectors)
     .put("groups", groups)
-    .put("reinsertion_limit", 3)
+    .put("reinsertion_limit", reinsertion_limit)
+    .put("replacement_limits", Map.of(connectors.keys(), key => (key, 1)))
     .finish()
   _ = send(engineer, "PUT", "/designs/{name}", design)
   _ = send(
@@ -220,6 +222,43 @@ fn try_many_alike(engineer: web.Client, bench: web.Client) {
   }
 }
 
+// Orders new connectors for a held harness, and fits the first. Returns the harness as ordered.
+fn order(supervisor: web.Client, worker: web.Client, serial: Str) -> json.Tree {
+  ordered = send(supervisor, "POST", "/harnesses/{serial}/replace-connectors")
+  step = ordered.at("jobs").item(0).at("steps").item(0).at("step").int()
+  for verb in ["claim", "finish"] {
+    _ = send(worker, "POST", "/harnesses/{serial}/steps/{step}/{verb}")
+  }
+
+  ordered
+}
+
+// One order has the most connectors, and the other has the fullest.
+fn try_orders(engineer: web.Client, bench: web.Client, worker: web.Client, supervisor: web.Client) {
+  count = connector_count * pins_each / 2
+  small = Map.of_pairs(List.filled_by(count, i => (connector(i), 2)))
+  enter(
+    engineer,
+    bench,
+    "bus",
+    small,
+    [List.filled_by(count, i => pin(i, 0))],
+    reinsertion_limit: 0,
+  )
+  _ = run_test(bench, "bus", [List.filled_by(count, i => pin(i, min(i, 1)))])
+  if job_count(order(supervisor, worker, "bus")) != 2 * (count - 1) {
+    panic("not every shift got a connector")
+  }
+
+  large = Map.of_pairs(List.filled_by(connector_count, i => (connector(i), pins_each)))
+  right = assemble(connector_count, (_, index) => index)
+  enter(engineer, bench, "tangle", large, right, reinsertion_limit: 0)
+  try_certain_tangle(bench, "tangle")
+  if json.encode(order(supervisor, worker, "tangle")).count("reterminate") != connector_count / 2 {
+    panic("not every scrambled connector is replaced")
+  }
+}
+
 fn main() {
   var server = start()
   (engineer, bench, worker) = (hire("engineer"), hire("bench"), hire("worker"))
@@ -228,12 +267,13 @@ fn main() {
   try_many_routes(engineer, bench)
   try_exchanged_plugs(engineer, bench)
   try_many_alike(engineer, bench)
+  supervisor = hire("supervisor")
+  try_orders(engineer, bench, worker, supervisor)
   queue = send(worker, "GET", "/steps")
 
   _ = exec.stop(server, :kill, 0s)
   server = start()
   if send(worker, "GET", "/steps") != queue { panic("the queue was lost") }
-  supervisor = hire("supervisor")
   _ = send(supervisor, "GET", "/faulty-pins?limit=200")
   _ = send(supervisor, "POST", "/harnesses/wires/scrap")
 
