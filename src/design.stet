@@ -21,8 +21,7 @@ pub data Design {
     groups.all(group => group.size >= 2), "needs at least two pins in each group",
     groups.all(group => group.all(pin => exists(pin, connectors))),
     "has a pin in a group that isn't in a connector",
-    replacement_limits is not some(limits) or limits.all((name, _) => connectors.has(name)),
-    "has a replacement limit for an unknown connector"
+    are_known(replacement_limits, connectors), "has a replacement limit for an unknown connector"
 
 pub Design is Json { null_is_none = false }
 
@@ -32,4 +31,9 @@ pub fn Design.replacement_limit(self, connector: Str) -> Size {
 
 pub fn exists(pin: Pin, connectors: Connectors) -> Bool {
   connectors.get(pin.connector) is some(count) and pin.number <= count
+}
+
+fn are_known(limits: Map<Name, Size>?, connectors: Connectors) -> Bool {
+  named = limits else return true
+  named.all((name, _) => connectors.has(name))
 }

@@ -28,13 +28,16 @@ pub type Harness {
     if @status == :passed { old @status == :passed }
   }
   claim every pub method {
-    if (old self).withholds_repairs() { @withholds_repairs() }
+    if (old self).withholds_repairs() and (old @rework).is_within_limit() { @withholds_repairs() }
   }
 
 pub Harness is store.Row
 
+// A harness that was held could get repairs by an order.
 pub spec fn Harness.withholds_repairs(self) -> Bool {
-  if @needs_inspection { @rework.only_inspects() }
+  if @needs_inspection {
+    @rework.only_inspects() and @rework.worn_pins.is_empty() and @status != :held
+  }
 }
 
 pub fn Harness.new(design_name: Str, intended: Design, now: Moment) -> Harness {
@@ -139,6 +142,11 @@ pub fn Harness.record_test(
 }
 
 pub fn Harness.order_connectors(edit self, intended: Design, now: Moment) {
+  claim if fails { identical(self, old self) }
+  claim if succeeds {
+    old @status == :held and @status == :in_rework and @rework.has_order_for(old @rework, intended)
+  }
+
   if @status != :held {
     fail error.conflict("this harness isn't held", code: "not_held")
   }

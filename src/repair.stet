@@ -58,6 +58,15 @@ pub fn Action.reinserted(self) -> List<Pin> {
   }
 }
 
+pub spec fn Action.replaces(self, connector: Text) -> Bool {
+  self is :reterminate(new) and new.connector == connector
+}
+
+// What a pin's count of reinsertions becomes once this is done.
+pub spec fn Action.count_after(self, pin: Pin, count: Int) -> Int {
+  if @replaces(pin.connector) { 0 } else { count + @reinsertions_of(pin) }
+}
+
 pub fn Action.new_connector(self) -> Text? {
   if self is :reterminate(new) { new.connector } else { none }
 }
@@ -66,6 +75,7 @@ pub fn Action.new_connector(self) -> Text? {
 pub fn actions_for(fault: Fault) -> List<Action> {
   claim not result.is_empty() or not fault.is_well_formed()
   claim if fault.is_well_formed() { mends(result, [fault]) }
+  claim every action in result { action is not :reterminate(_) }
 
   match fault {
     :swap(AtPins { pins }) | :cycle(AtPins { pins }) => {

@@ -14,6 +14,8 @@ fn connector_for(fault: Fault) -> Text? {
 
 // One for each of the connectors, in their order.
 pub fn plan(connectors: [Text], faults: [Fault]) -> List<Retermination> {
+  claim result.map(new => new.connector) == connectors
+
   by_connector = faults.group_by(fault => connector_for(fault))
   connectors.map(connector => mending(connector, by_connector.get(some(connector)) else []))
 }

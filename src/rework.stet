@@ -38,6 +38,10 @@ fn Job.actions(self) -> List<Action> {
 // The jobs for what a worker says that they found in a step of this one.
 fn Job.follow_up(self, found: List<Fault>?) -> List<Job> {
   claim if succeeds and found is none { result.is_empty() }
+  claim if succeeds {
+    every job in result { job is :repair(_) }
+  }
+
   claim if succeeds and found is some(reported) {
     are_workable(faults_of(result))
       and every fault: Fault { faults_of(result).has(fault) == reported.has(fault) }
@@ -106,25 +110,72 @@ pub type Rework {
   claim every pub method {
     if (old self).is_within_limit() { @is_within_limit() }
   }
-  claim every pub method except [finish_step] { identical(@reinsertions, old @reinsertions) }
+  claim every pub method except [finish_step] { @has_counts_of(old self) }
+  claim every pub method except [order_connectors] {
+    every connector: Text {
+      @times_ordered(connector) <= (old self).times_ordered(connector)
+    }
+  }
 
 pub Rework is store.Row
 
 pub spec fn count_of(reinsertions: Map<Pin, Int>, pin: Pin) -> Int { reinsertions.get(pin) else 0 }
 
+spec fn replacements_in(steps: [Step], connector: Text) -> Int {
+  steps.count(step => step.action.replaces(connector))
+}
+
+// Whether no repair comes before a new connector.
+spec fn have_connectors_first(steps: [Step]) -> Bool {
+  every later, step in steps {
+    if step.action is :reterminate(_) {
+      every earlier in 0..later { steps[earlier].action is :inspect | :reterminate(_) }
+    }
+  }
+}
+
 // Whether no pin would be past the limit once all of these steps were done.
 spec fn fit_limit(reinsertions: Map<Pin, Int>, steps: [Step], limit: Int) -> Bool {
   every pin: Pin {
-    count_of(reinsertions, pin) + steps.sum(step => step.action.reinsertions_of(pin)) <= limit
+    (if replacements_in(steps, pin.connector) > 0 { 0 } else { count_of(reinsertions, pin) })
+        + steps.sum(step => step.action.reinsertions_of(pin))
+      <= limit
   }
 }
 
 pub spec fn Rework.is_within_limit(self) -> Bool {
-  fit_limit(@reinsertions, @steps, @reinsertion_limit)
+  (every pin: Pin { count_of(@reinsertions, pin) <= @reinsertion_limit })
+    and have_connectors_first(@steps)
+    and fit_limit(@reinsertions, @steps, @reinsertion_limit)
+}
+
+pub spec fn Rework.times_replaced(self, connector: Text) -> Int {
+  @replacements.get(connector) else 0
+}
+
+// The replacements that are finished or waiting.
+pub spec fn Rework.times_ordered(self, connector: Text) -> Int {
+  @times_replaced(connector) + replacements_in(@steps, connector)
+}
+
+pub spec fn Rework.has_counts_of(self, earlier: Rework) -> Bool {
+  identical(@reinsertions, earlier.reinsertions) and identical(@replacements, earlier.replacements)
+}
+
+// Whether the counts differ from the earlier ones by just this action.
+pub spec fn Rework.has_counted(self, action: Action, earlier: Rework) -> Bool {
+  (every pin: Pin {
+    count_of(@reinsertions, pin) == action.count_after(pin, count_of(earlier.reinsertions, pin))
+  })
+    and every connector: Text {
+      @times_replaced(connector)
+        == earlier.times_replaced(connector) + (if action.replaces(connector) { 1 } else { 0 })
+    }
 }
 
 pub fn Rework.new(reinsertion_limit: Size) -> Rework {
   claim result.reinsertion_limit == reinsertion_limit and result.is_within_limit()
+  claim every connector: Text { result.times_ordered(connector) == 0 }
 
   Rework { reinsertion_limit }
 }
@@ -149,6 +200,7 @@ pub spec fn Rework.has_jobs_for(self, found: Diagnosis) -> Bool {
 pub fn Rework.start(edit self, found: Diagnosis) {
   claim @has_jobs_for(found) and @holder is none
   claim if found.faults.is_empty() { @jobs.size <= 1 and @only_inspects() }
+  claim if found.faults.is_empty() and (old self).is_within_limit() { @worn_pins.is_empty() }
 
   // Unless the harness is held, its steps mend the faults, and any job gives it a step.
   claim if are_workable(found.faults) and @worn_pins.is_empty() {
@@ -175,7 +227,15 @@ pub fn Rework.start(edit self, found: Diagnosis) {
 // If one pin would go past the limit then the harness can't pass, so it's left with no steps at
 // all.
 fn Rework.add_jobs(edit self, jobs: [Job]) {
+  proved require every job in jobs { job is not :connector(_) }
   claim @jobs == old @jobs + jobs
+  claim if (old self).is_within_limit() { @is_within_limit() }
+  claim if @worn_pins.is_empty() {
+    adds_no_connector(old @steps, @steps)
+  } else {
+    @steps.is_empty()
+  }
+
   claim if are_workable(faults_of(jobs)) and @worn_pins.is_empty() {
     adds_steps_for(jobs, old @steps, @steps)
   }
@@ -189,7 +249,7 @@ fn Rework.add_jobs(edit self, jobs: [Job]) {
 
   proof assembly.looking_changes_nothing()
   for done, job in jobs {
-    invariant @jobs == old @jobs + jobs[..done]
+    invariant @jobs == old @jobs + jobs[..done] and adds_no_connector(old @steps, @steps)
     invariant if has_no_repair { are_inspections(@steps) }
     invariant if done == 0 {
       @steps == old @steps
@@ -216,7 +276,15 @@ fn Rework.add_jobs(edit self, jobs: [Job]) {
 
 // Lists a job, with a step for each of these actions.
 fn Rework.add_job(edit self, job: Job, actions: [Action]) {
-  for action in actions {
+  claim @jobs == old @jobs + [job]
+  claim (old @steps).is_prefix_of(@steps) and actions_of(@steps[(old @steps).size..]) == actions
+  claim every index in (old @steps).size..@steps.size { @steps[index].job == (old @jobs).size }
+
+  for issued, action in actions {
+    invariant every index in (old @steps).size..@steps.size { @steps[index].job == @jobs.size }
+    invariant (old @steps).is_prefix_of(@steps)
+      and actions_of(@steps[(old @steps).size..]) == actions[..issued]
+
     @steps_issued += 1
     @steps.push(Step { number: @steps_issued, job: @jobs.size, action })
   }
@@ -224,8 +292,23 @@ fn Rework.add_job(edit self, job: Job, actions: [Action]) {
   @jobs.push(job)
 }
 
+// Whether just the connectors that were worn are ordered, once each, and the design allows it.
+pub spec fn Rework.has_order_for(self, held: Rework, intended: Design) -> Bool {
+  @worn_pins.is_empty() and every connector: Text {
+    if any pin in held.worn_pins { pin.connector == connector } {
+      replacements_in(@steps, connector) == 1
+        and @times_replaced(connector) < intended.replacement_limit(connector)
+    } else {
+      replacements_in(@steps, connector) == 0
+    }
+  }
+}
+
 // Plans a held harness's jobs again, with a new connector for each that has a worn pin.
 pub fn Rework.order_connectors(edit self, intended: Design) {
+  claim if fails { identical(self, old self) }
+  claim if succeeds { @has_order_for(old self, intended) }
+
   worn = Set.of(@worn_pins.map(pin => pin.connector))
   if worn.any(name => (@replacements.get(name) else 0) >= intended.replacement_limit(name)) {
     fail error.conflict(
@@ -240,14 +323,27 @@ pub fn Rework.order_connectors(edit self, intended: Design) {
   }
 
   faults = @jobs.filter_map(job => if job is :repair(fault) { fault } else { none })
-  for new in retermination.plan(worn.keys().sorted(), faults) {
+  connectors = worn.keys().sorted()
+  prove connectors.all_distinct(name => name)
+  prove every name: Text { connectors.has(name) == worn.has(name) }
+  proof distinct_are_counted_once(connectors)
+  for done, new in retermination.plan(connectors, faults) {
+    invariant every step in ordered.steps { step.action is :inspect | :reterminate(_) }
+    invariant every connector: Text {
+      replacements_in(ordered.steps, connector) == connectors[..done].count_of(connector)
+    }
+
     ordered.add_job(:connector(new), [:reterminate(new)])
   }
 
+  spec first_steps = ordered.steps
   for fault in faults {
+    invariant adds_no_connector(first_steps, ordered.steps)
+
     ordered.add_job(:repair(fault), retermination.actions_left(fault, worn))
   }
 
+  proof connectors_are_unchanged(first_steps, ordered.steps)
   if not pins_past_limit(@reinsertions, ordered.steps, @reinsertion_limit).is_empty() {
     fail error.conflict("the repairs would wear out new connectors too", code: "still_worn")
   }
@@ -353,12 +449,7 @@ pub fn Rework.finish_step(edit self, number: Int, by: Finisher, found: List<Faul
     (old @steps).first() is some(next) and next.number == number and next.action == result
   }
 
-  claim if succeeds {
-    every pin: Pin {
-      count_of(@reinsertions, pin) == count_of(old @reinsertions, pin) + result.reinsertions_of(pin)
-    }
-  }
-
+  claim if succeeds { @has_counted(result, old self) }
   claim if succeeds and found is none { @steps == (old @steps)[1..] }
 
   // Whatever findings are accepted, the steps mend those as well as the faults that were waiting.
@@ -382,14 +473,8 @@ pub fn Rework.finish_step(edit self, number: Int, by: Finisher, found: List<Faul
 
   new_jobs = @jobs[step.job].follow_up(found)
 
-  count_reinsertions(edit @reinsertions, step.action)
-  if step.action is :reterminate(new) {
-    @reinsertions.retain((pin, _) => pin.connector != new.connector)
-    @replacements.increment(new.connector)
-  }
-
+  @count_next_step()
   if found is not none { @has_findings = true }
-  _ = @steps.remove(0)
   @holder = none
   @is_job_half_done = @steps.first()?.job == step.job
   prove @steps == (old @steps)[1..]
@@ -408,13 +493,37 @@ pub fn Rework.finish_step(edit self, number: Int, by: Finisher, found: List<Faul
   step.action
 }
 
+// Takes the first step out of those that are waiting, and counts what it did.
+fn Rework.count_next_step(edit self) {
+  require not @steps.is_empty()
+  claim @steps == (old @steps)[1..] and @has_counted((old @steps)[0].action, old self)
+  claim if (old self).is_within_limit() { @is_within_limit() }
+
+  action = @steps.remove(0).action
+  count_reinsertions(edit @reinsertions, action)
+  if action is :reterminate(new) {
+    @reinsertions.retain((pin, _) => pin.connector != new.connector)
+    @replacements.get_or_insert(new.connector, 0) += 1
+  }
+}
+
 // New connectors come before any reinsertion, so their pins count from zero.
 fn pins_past_limit(reinsertions: Map<Pin, Int>, steps: [Step], limit: Size) -> List<Pin> {
   claim result.is_empty() == fit_limit(reinsertions, steps, limit)
 
   replaced = Set.of(steps.filter_map(step => step.action.new_connector()))
   var counts = reinsertions.filter((pin, _) => not replaced.has(pin.connector))
-  for step in steps { count_reinsertions(edit counts, step.action) }
+  prove every name: Text { replaced.has(name) == (replacements_in(steps, name) > 0) }
+  for done, step in steps {
+    invariant every pin: Pin {
+      count_of(counts, pin)
+        == (if replaced.has(pin.connector) { 0 } else { count_of(reinsertions, pin) })
+          + steps[..done].sum(each => each.action.reinsertions_of(pin))
+    }
+
+    count_reinsertions(edit counts, step.action)
+  }
+
   counts.filter_map((pin, count) => if count > limit { pin } else { none })
 }
 

@@ -117,13 +117,29 @@ pub State is saved_state.Stored {
 
     tx.guard_rule("no pin is reinserted more often than its design allows", within_limit)
 
+    replacements_are_allowed = harnesses.all_changes(before.harnesses, (_, _, now) => {
+      harness = now else return true
+      intended = designs.get(harness.design) else return false
+      harness.rework.replacements.all((name, count) => count <= intended.replacement_limit(name))
+    })
+
+    tx.guard_rule(
+      "no connector is replaced more often than its design allows",
+      replacements_are_allowed,
+    )
+
     if not tx.skips_proof {
       proved require if before.has_true_passes() { after.has_true_passes() }
       proved require if before.respects_limits() { after.respects_limits() }
       proved require forgets_no_reinsertion(before, after)
       proved require counts_each_step_once(before, after)
-      proved require if before.withholds_repairs() { after.withholds_repairs() }
+      proved require if before.withholds_repairs() and before.respects_limits() {
+        after.withholds_repairs()
+      }
+
       proved require forgets_no_block(before, after)
+      proved require if before.respects_replacement_limits() { after.respects_replacement_limits() }
+      proved require only_supervisor_orders(before, after, tx.user_id)
     }
   }
 }
@@ -135,12 +151,17 @@ fn State.has_matching_test(self, serial: Str, harness: Harness) -> Bool {
     and wiring.matches(intended.groups, full.groups)
 }
 
-// Without this, a harness could stay within its limit by starting its count again.
+// A count goes down only when its connector's replacement is recorded as finished. Without this, a
+// harness could stay within its limit by starting its count again.
 spec fn forgets_no_reinsertion(before: State, after: State) -> Bool {
   every serial: Text {
     if before.harnesses.row(serial) is some(earlier) {
       after.harnesses.row(serial) is some(later) and every pin: Pin {
         count_of(later.rework.reinsertions, pin) >= count_of(earlier.rework.reinsertions, pin)
+          or any number: Int {
+            newly_finished(before, after, serial, number) is some(done)
+              and done.action.replaces(pin.connector)
+          }
       }
     }
   }
@@ -152,21 +173,34 @@ spec fn newly_finished(before: State, after: State, serial: Text, number: Int) -
   after.finished_steps.row((serial, number))
 }
 
-// Recording a step as finished adds just its reinsertions to the counts, and nothing else moves
-// them.
+// Recording a step as finished counts just what it did, and nothing else moves the counts.
 spec fn counts_each_step_once(before: State, after: State) -> Bool {
   every serial: Text {
-    if before.harnesses.row(serial)?.rework.reinsertions is some(earlier)
-        and after.harnesses.row(serial)?.rework.reinsertions is some(later) {
+    if before.harnesses.row(serial)?.rework is some(earlier)
+        and after.harnesses.row(serial)?.rework is some(later) {
       (every number: Int {
         if newly_finished(before, after, serial, number) is some(done) {
-          every pin: Pin {
-            count_of(later, pin) == count_of(earlier, pin) + done.action.reinsertions_of(pin)
-          }
+          later.has_counted(done.action, earlier)
         }
       })
-        and (identical(later, earlier)
+        and (later.has_counts_of(earlier)
           or any number: Int { newly_finished(before, after, serial, number) is not none })
+    }
+  }
+}
+
+// A harness gets a replacement only while it's held, and only from a supervisor.
+spec fn only_supervisor_orders(before: State, after: State, account_id: Text) -> Bool {
+  every serial: Text {
+    if after.harnesses.row(serial) is some(later) {
+      every connector: Text {
+        if before.harnesses.row(serial) is some(earlier) {
+          later.rework.times_ordered(connector) <= earlier.rework.times_ordered(connector)
+            or (earlier.status == :held and before.people.row(account_id)?.role == :supervisor)
+        } else {
+          later.rework.times_ordered(connector) == 0
+        }
+      }
     }
   }
 }
@@ -221,6 +255,17 @@ spec fn State.respects_limits(self) -> Bool {
   }
 }
 
+// The same goes for each connector's replacements.
+spec fn State.respects_replacement_limits(self) -> Bool {
+  every serial: Text {
+    if @harnesses.row(serial) is some(harness) {
+      @designs.row(harness.design) is some(intended) and every connector: Text {
+        harness.rework.times_ordered(connector) <= intended.replacement_limit(connector)
+      }
+    }
+  }
+}
+
 // No harness that needs an inspection has a repair step.
 spec fn State.withholds_repairs(self) -> Bool {
   every serial: Text {
@@ -230,4 +275,5 @@ spec fn State.withholds_repairs(self) -> Bool {
 
 pub proof fn new_state_is_valid() {
   claim State {}.has_true_passes() and State {}.respects_limits() and State {}.withholds_repairs()
+  claim State {}.respects_replacement_limits()
 }

@@ -110,3 +110,14 @@ test "reinsertions are held to the saved design's limit, whatever the harness wa
     }
   }
 }
+
+test "replacements are held to the saved design's limit, whatever the harness was told" {
+  (now, wen) = (Moment.epoch(), Worker { id: "wen", name: "wen", skills: [:crimp] })
+  var h1 = Harness("door", door(reinsertion_limit: 0), now)
+  _ = h1.record_test(door(), full(""), Diagnosis { faults: [:shift(at("A.6 A.1"))] }, now)
+  h1.order_connectors(plant.replaceable(door(), "A"), now)
+  h1.claim_step(2, wen, now)
+  _ = h1.finish_step(2, :worker(wen), none, now)
+  expect broken_rule(with_design(), state => state.harnesses.put("h1", h1))
+    == "no connector is replaced more often than its design allows"
+}

@@ -8,6 +8,25 @@ spec fn adds_steps_for(jobs: [Job], before: [Step], after: [Step]) -> Bool {
     and mends(actions_of(after[before.size..]), faults_of(jobs))
 }
 
+spec fn adds_no_connector(before: [Step], after: [Step]) -> Bool {
+  before.is_prefix_of(after)
+    and every index in before.size..after.size { after[index].action is not :reterminate(_) }
+}
+
+proof fn connectors_are_unchanged(before: [Step], after: [Step]) {
+  require adds_no_connector(before, after)
+  claim every name: Text {
+    replacements_in(after, name) == replacements_in(before, name)
+  }
+
+  claim if have_connectors_first(before) { have_connectors_first(after) }
+}
+
+proof fn distinct_are_counted_once(names: [Text]) {
+  require names.all_distinct(name => name)
+  claim every name in names { names.count_of(name) == 1 }
+}
+
 proof fn inspection_has_no_faults(inspection: Inspection, jobs: [Job]) {
   claim faults_of([Job.inspection(inspection)] + jobs) == faults_of(jobs)
 }
