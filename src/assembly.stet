@@ -1,8 +1,8 @@
 // What steps do to a physical harness, and what it means for them to mend it. Only claims use this.
 part proofs/assembly
 
-import ./fault { Between, Fault, can_follow, is_named }
-import ./repair { Action, Move }
+import ./fault { Between, Fault, are_untangled, can_follow, is_named }
+import ./repair { Action, Move, Retermination }
 import ./wiring { Pin }
 
 // A wire end is named by the pin that it belongs in.
@@ -74,12 +74,24 @@ spec fn Assembly.can_fill(self, moves: [Move]) -> Bool {
 
 // The moves are made all at once, so each takes the wire that its pin had in the old connector.
 spec fn Assembly.refilled(self, moves: [Move]) -> Assembly {
-  var ends = @ends.filter((pin, _) => not moves.any(move => move.from == pin))
-  for move in moves {
-    if @ends.get(move.from) is some(end) { ends = ends.with_entry(move.to, end) }
+  unmoved = @ends.filter((pin, _) => not moves.any(move => move.from == pin))
+  Assembly { ..self, ends: unmoved.union(@moved_ends(moves)) }
+}
+
+spec fn Assembly.moved_ends(self, moves: [Move]) -> SpecMap<Pin, Pin> {
+  claim every pin: Pin {
+    if result.has(pin) {
+      any move in moves { move.to == pin and @ends.get(move.from) == result.get(pin) }
+    }
   }
 
-  Assembly { ..self, ends }
+  claim every move in moves {
+    if @ends.has(move.from) { result.has(move.to) }
+  }
+
+  last = moves.last() else return SpecMap()
+  earlier = @moved_ends(moves[..moves.size - 1])
+  if @ends.get(last.from) is some(end) { earlier.with_entry(last.to, end) } else { earlier }
 }
 
 // Whether each of these pins but the last has the wire that belongs in the next.
@@ -94,6 +106,26 @@ spec fn Assembly.agrees_with(self, fault: Fault) -> Bool {
       @has_chain(at.pins) and at.pins.last() is some(last) and @ends.get(last) == at.pins[0]
     :shift(at) => @has_chain(at.pins) and at.pins.last() is some(last) and not @ends.has(last)
     :broken(_) | :short(_) => true
+  }
+}
+
+// Whether the fault says that the wire in the move's `from` belongs in its `to`.
+pub spec fn calls_for(fault: Fault, move: Move) -> Bool {
+  match fault {
+    :swap(at) | :cycle(at) =>
+      is_link(at.pins, move) or (at.pins.last() == move.from and at.pins.first() == move.to)
+    :shift(at) => is_link(at.pins, move)
+    :broken(_) | :short(_) => false
+  }
+}
+
+pub spec fn is_link(pins: [Pin], move: Move) -> Bool {
+  any index in 1..pins.size { pins[index - 1] == move.from and pins[index] == move.to }
+}
+
+pub spec fn are_moves_for(moves: [Move], faults: [Fault]) -> Bool {
+  every move: Move {
+    moves.has(move) == any fault in faults { calls_for(fault, move) }
   }
 }
 

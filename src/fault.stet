@@ -59,6 +59,17 @@ pub spec fn are_workable(faults: [Fault]) -> Bool {
   }
 }
 
+// Whether no pin is in two different swaps, cycles or shifts.
+pub spec fn are_untangled(faults: [Fault]) -> Bool {
+  every first in faults {
+    every second in faults {
+      if first != second and first.kind() == :misplaced and second.kind() == :misplaced {
+        every pin: Pin { not (first.names(pin) and second.names(pin)) }
+      }
+    }
+  }
+}
+
 pub spec fn are_apart(faults: [Fault]) -> Bool {
   every i, first in faults {
     every j, second in faults {

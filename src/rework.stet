@@ -9,13 +9,19 @@ import ./diagnosis { Diagnosis }
 import ./fault { Fault, Inspection, Mismatch, are_workable }
 import ./findings
 import ./repair { Action, Retermination }
-import ./retermination
+import ./retermination { mended_by }
 import ./roles { Skill }
 import ./wiring { Pin }
 
 pub type Job = repair(Fault) | inspection(Inspection) | connector(Retermination)
 
+fn Job.fault(self) -> Fault? {
+  if self is :repair(fault) { fault } else { none }
+}
+
 spec fn faults_of(jobs: [Job]) -> [Fault] {
+  claim result == jobs.filter_map(job => job.fault())
+
   last = jobs.last() else return []
   earlier = faults_of(jobs[..jobs.size - 1])
   if last is :repair(fault) { earlier + [fault] } else { earlier }
@@ -309,6 +315,22 @@ pub fn Rework.order_connectors(edit self, intended: Design) {
   claim if fails { identical(self, old self) }
   claim if succeeds { @has_order_for(old self, intended) }
 
+  // The steps mend all of the faults. An unreported inspection is first, and leaves them waiting.
+  spec waiting = faults_of(old @jobs)
+  claim if succeeds { faults_of(@jobs) == waiting }
+  claim if succeeds and are_workable(waiting) { mends(actions_of(@steps), waiting) }
+  claim if succeeds
+      and are_workable(waiting)
+      and (old @jobs).first() is some(:inspection(_))
+      and not old @has_findings {
+    @jobs.first() == (old @jobs).first()
+      and inspects_at(@steps, 0, job: 0)
+      and mends(actions_of(@steps[1..]), waiting)
+  } by {
+    prove actions_of(@steps) == [Action.inspect] + actions_of(@steps[1..])
+    assembly.looking_can_be_skipped(actions_of(@steps[1..]), waiting)
+  }
+
   worn = Set.of(@worn_pins.map(pin => pin.connector))
   if worn.any(name => (@replacements.get(name) else 0) >= intended.replacement_limit(name)) {
     fail error.conflict(
@@ -322,28 +344,10 @@ pub fn Rework.order_connectors(edit self, intended: Design) {
     ordered.add_job(@jobs[0], if @has_findings { [] } else { [:inspect] })
   }
 
-  faults = @jobs.filter_map(job => if job is :repair(fault) { fault } else { none })
-  connectors = worn.keys().sorted()
-  prove connectors.all_distinct(name => name)
-  prove every name: Text { connectors.has(name) == worn.has(name) }
-  proof distinct_are_counted_once(connectors)
-  for done, new in retermination.plan(connectors, faults) {
-    invariant every step in ordered.steps { step.action is :inspect | :reterminate(_) }
-    invariant every connector: Text {
-      replacements_in(ordered.steps, connector) == connectors[..done].count_of(connector)
-    }
-
-    ordered.add_job(:connector(new), [:reterminate(new)])
-  }
-
-  spec first_steps = ordered.steps
-  for fault in faults {
-    invariant adds_no_connector(first_steps, ordered.steps)
-
-    ordered.add_job(:repair(fault), retermination.actions_left(fault, worn))
-  }
-
-  proof connectors_are_unchanged(first_steps, ordered.steps)
+  faults = @jobs.filter_map(job => job.fault())
+  proof assembly.looking_changes_nothing()
+  prove faults == waiting and mends(actions_of(ordered.steps), [])
+  ordered.add_order(worn, faults)
   if not pins_past_limit(@reinsertions, ordered.steps, @reinsertion_limit).is_empty() {
     fail error.conflict("the repairs would wear out new connectors too", code: "still_worn")
   }
@@ -351,9 +355,82 @@ pub fn Rework.order_connectors(edit self, intended: Design) {
   self = ordered
 }
 
+// Lists a job for each of these connectors, and then one for each fault.
+fn Rework.add_order(edit self, worn: Set<Text>, faults: [Fault]) {
+  proved require are_inspections(@steps) and mends(actions_of(@steps), [])
+  claim (old @jobs).is_prefix_of(@jobs) and (old @steps).is_prefix_of(@steps)
+  claim faults_of(@jobs) == faults_of(old @jobs) + faults
+  claim have_connectors_first(@steps)
+  claim every name: Text {
+    replacements_in(@steps, name) == (if worn.has(name) { 1 } else { 0 })
+  }
+
+  claim if are_workable(faults) { mends(actions_of(@steps), faults) }
+
+  connectors = worn.keys().sorted()
+  prove connectors.all_distinct(name => name)
+  prove every name: Text { connectors.has(name) == worn.has(name) }
+  proof distinct_are_counted_once(connectors)
+  for done, new in retermination.plan(connectors, faults) {
+    invariant (old @jobs).is_prefix_of(@jobs) and (old @steps).is_prefix_of(@steps)
+    invariant faults_of(@jobs) == faults_of(old @jobs)
+    invariant every step in @steps { step.action is :inspect | :reterminate(_) }
+    invariant every name: Text {
+      replacements_in(@steps, name) == connectors[..done].count_of(name)
+    }
+
+    invariant if are_workable(faults) {
+      mends(actions_of(@steps), mended_by(faults, connectors[..done], 0))
+    }
+
+    spec earlier = actions_of(@steps)
+    @add_job(:connector(new), [:reterminate(new)])
+    prove actions_of(@steps) == earlier + [Action.reterminate(new)]
+    prove connectors[..done + 1] == connectors[..done] + [new.connector]
+    proof {
+      if are_workable(faults) {
+        retermination.one_more_connector(earlier, faults, connectors[..done], new)
+      }
+    }
+  }
+
+  spec first_steps = @steps
+  for done, fault in faults {
+    invariant (old @jobs).is_prefix_of(@jobs) and adds_no_connector(first_steps, @steps)
+    invariant faults_of(@jobs) == faults_of(old @jobs) + faults[..done]
+    invariant if are_workable(faults) {
+      mends(actions_of(@steps), mended_by(faults, connectors, done))
+    }
+
+    spec earlier = actions_of(@steps)
+    left = retermination.actions_left(fault, worn)
+    @add_job(:repair(fault), left)
+    prove actions_of(@steps) == earlier + left
+    proof {
+      if are_workable(faults) {
+        retermination.one_more_fault(earlier, faults, connectors, done, left)
+      }
+    }
+  }
+
+  proof connectors_are_unchanged(first_steps, @steps)
+  proof {
+    if are_workable(faults) {
+      assembly.order_is_ignored(
+        actions_of(@steps),
+        mended_by(faults, connectors, faults.size),
+        faults,
+      )
+    }
+  }
+}
+
 // Holds the harness as if there had been no order. Findings come before any repair, so all of its
 // faults are still waiting.
 fn Rework.withdraw_order(edit self) {
+  claim faults_of(@jobs) == faults_of(old @jobs) and @steps.is_empty() and not @worn_pins.is_empty()
+
+  proof connectors_have_no_faults(@jobs)
   jobs = @jobs.filter(job => job is not :connector(_))
   @jobs = []
   @add_jobs(jobs)
@@ -437,6 +514,20 @@ pub fn Rework.block_step(edit self, number: Int, worker_id: Str) {
   @cancel()
 }
 
+spec fn adds_findings(
+  inspected: Mismatch,
+  reported: [Fault],
+  before: [Fault],
+  after: [Fault],
+) -> Bool {
+  (every fault: Fault {
+    after.has(fault) == (before.has(fault) or reported.has(fault))
+  })
+    and if are_workable(before) and every fault in before { fault.is_outside(inspected) } {
+      are_workable(after)
+    }
+}
+
 // Returns what was done. An inspection, and no other step, ends with the faults that were `found`,
 // which become new jobs.
 pub fn Rework.finish_step(edit self, number: Int, by: Finisher, found: List<Fault>?) -> Action {
@@ -450,7 +541,9 @@ pub fn Rework.finish_step(edit self, number: Int, by: Finisher, found: List<Faul
   }
 
   claim if succeeds { @has_counted(result, old self) }
-  claim if succeeds and found is none { @steps == (old @steps)[1..] }
+  claim if succeeds and found is none {
+    @steps == (old @steps)[1..] and @worn_pins == old @worn_pins
+  }
 
   // Whatever findings are accepted, the steps mend those as well as the faults that were waiting.
   claim if succeeds and found is some(reported) and @worn_pins.is_empty() {
@@ -460,6 +553,12 @@ pub fn Rework.finish_step(edit self, number: Int, by: Finisher, found: List<Faul
         mends(actions_of(@steps), waiting + reported)
       }
     }
+  }
+
+  // Even if they hold the harness, its jobs have all of those faults, fit for an order to mend.
+  claim if succeeds and found is some(reported) {
+    (old @jobs)[(old @steps)[0].job] is :inspection(it)
+      and adds_findings(it.mismatch, reported, faults_of(old @jobs), faults_of(@jobs))
   }
 
   step = @next_step(number)
@@ -484,9 +583,13 @@ pub fn Rework.finish_step(edit self, number: Int, by: Finisher, found: List<Faul
     if not @worn_pins.is_empty() and @jobs.any(job => job is :connector(_)) { @withdraw_order() }
   }
 
+  prove faults_of(@jobs) == faults_of(old @jobs) + faults_of(new_jobs)
   proof {
-    if found is some(reported) and @worn_pins.is_empty() and @jobs[step.job] is :inspection(it) {
-      findings_are_mended_too(it.mismatch, reported, new_jobs, (old @steps)[1..], @steps)
+    if found is some(reported) and (old @jobs)[step.job] is :inspection(it) {
+      findings_can_follow(it.mismatch, reported, faults_of(old @jobs), faults_of(new_jobs))
+      if @worn_pins.is_empty() {
+        findings_are_mended_too(it.mismatch, reported, new_jobs, (old @steps)[1..], @steps)
+      }
     }
   }
 

@@ -62,6 +62,78 @@ pub proof fn cycle_is_mended(fault: Fault, pins: [Pin], actions: [Action]) {
   }
 }
 
+pub proof fn moves_mend(new: Retermination, faults: [Fault]) {
+  require are_moves_for(new.moves, faults), are_untangled(faults)
+  require every fault in faults { fault.kind() == :misplaced and fault.is_well_formed() }
+  claim mends([:reterminate(new)], faults)
+
+  moves_match_pins(new.moves, faults)
+  moves_never_meet(new.moves, faults)
+  prove every before: Assembly {
+    if before.has_faults(faults) {
+      before.after_all([:reterminate(new)]) is some(after) and are_mended(faults, before, after)
+    }
+  } by {
+    prove every move in new.moves { before.ends.get(move.from) == move.to }
+    prove before.can_fill(new.moves)
+    wires_go_home(before, new.moves)
+    prove are_mended(faults, before, before.refilled(new.moves))
+  }
+}
+
+proof fn wires_go_home(before: Assembly, moves: [Move]) {
+  require every move in moves { before.ends.get(move.from) == move.to }
+  claim every pin: Pin {
+    if any move in moves { move.to == pin } {
+      before.refilled(moves).ends.get(pin) == pin
+    } else if any move in moves { move.from == pin } {
+      before.refilled(moves).ends.get(pin) is none
+    } else {
+      before.refilled(moves).ends.get(pin) == before.ends.get(pin)
+    }
+  }
+}
+
+proof fn moves_never_meet(moves: [Move], faults: [Fault]) {
+  require are_moves_for(moves, faults), are_untangled(faults)
+  require every fault in faults { fault.is_well_formed() }
+  claim every move in moves {
+    every other in moves {
+      if move.to == other.to { move.from == other.from }
+    }
+  }
+}
+
+proof fn moves_match_pins(moves: [Move], faults: [Fault]) {
+  require are_moves_for(moves, faults)
+  require every fault in faults { fault.kind() == :misplaced and fault.is_well_formed() }
+  claim every move in moves {
+    is_refitted(faults, move.to) and is_named(faults, :misplaced, move.from)
+  }
+
+  claim every pin: Pin {
+    if is_refitted(faults, pin) {
+      any move in moves { move.to == pin }
+    } else if is_named(faults, :misplaced, pin) {
+      any move in moves { move.from == pin }
+    }
+  }
+
+  prove every fault in faults {
+    if fault is :swap(at) | :cycle(at) | :shift(at) {
+      moves.has(Move { from: at.pins[0], to: at.pins[1] }) and every index in 1..at.pins.size {
+        moves.has(Move { from: at.pins[index - 1], to: at.pins[index] })
+      }
+    }
+  }
+
+  prove every fault in faults {
+    if fault is :swap(at) | :cycle(at) {
+      moves.has(Move { from: at.pins[at.pins.size - 1], to: at.pins[0] })
+    }
+  }
+}
+
 pub proof fn looking_changes_nothing() { claim mends([], []) and mends([:inspect], []) }
 
 pub proof fn looking_can_be_skipped(actions: [Action], faults: [Fault]) {

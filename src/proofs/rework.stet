@@ -31,6 +31,12 @@ proof fn inspection_has_no_faults(inspection: Inspection, jobs: [Job]) {
   claim faults_of([Job.inspection(inspection)] + jobs) == faults_of(jobs)
 }
 
+proof fn connectors_have_no_faults(jobs: [Job]) {
+  claim faults_of(jobs.filter(job => job is not :connector(_))) == faults_of(jobs)
+
+  if jobs.size > 0 { connectors_have_no_faults(jobs[..jobs.size - 1]) }
+}
+
 proof fn first_jobs_are_workable(jobs: [Job], count: Int) {
   require 0 <= count <= jobs.size, are_workable(faults_of(jobs))
   claim are_workable(faults_of(jobs[..count]))
@@ -85,4 +91,15 @@ proof fn findings_are_mended_too(
     assembly.one_after_another(actions_of(before), waiting, added, faults_of(jobs))
     assembly.order_is_ignored(actions_of(after), waiting + faults_of(jobs), waiting + reported)
   }
+}
+
+proof fn findings_can_follow(
+  inspected: Mismatch,
+  reported: [Fault],
+  waiting: [Fault],
+  added: [Fault],
+) {
+  require are_workable(added), every fault: Fault { added.has(fault) == reported.has(fault) }
+  require every fault in reported { fault.is_within(inspected) }
+  claim adds_findings(inspected, reported, waiting, waiting + added)
 }
