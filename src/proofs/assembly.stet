@@ -75,9 +75,7 @@ pub proof fn moves_mend(new: Retermination, faults: [Fault]) {
     }
   } by {
     prove every move in new.moves { before.ends.get(move.from) == move.to }
-    prove before.can_fill(new.moves)
     wires_go_home(before, new.moves)
-    prove are_mended(faults, before, before.refilled(new.moves))
   }
 }
 

@@ -13,11 +13,6 @@ pub spec fn mended_by(faults: [Fault], replaced: [Text], count: Int) -> [Fault] 
   faults.filter(fault => lies_in_one_of(fault, replaced)) + faults[..count]
 }
 
-proof fn workable_are_untangled(faults: [Fault]) {
-  require are_workable(faults)
-  claim are_untangled(faults)
-}
-
 pub proof fn one_more_connector(
   actions: [Action],
   faults: [Fault],
@@ -30,7 +25,6 @@ pub proof fn one_more_connector(
 
   (earlier, own) =
     (mended_by(faults, replaced, 0), faults.filter(fault => lies_in(fault, new.connector)))
-  workable_are_untangled(faults)
   assembly.moves_mend(new, own)
   prove every fault in own { not earlier.has(fault) }
   assembly.one_after_another(actions, earlier, [:reterminate(new)], own)
@@ -62,8 +56,9 @@ pub proof fn one_more_fault(
   if lies_in_one_of(faults[count], replaced) {
     assembly.order_is_ignored(actions, earlier, later)
   } else {
-    workable_are_untangled(faults)
+    // New connectors have mended some faults ahead of their turn, but none that's in this one's
+    // way.
+    prove are_untangled(faults)
     assembly.one_after_another(actions, earlier, left, [faults[count]])
-    assembly.order_is_ignored(actions + left, earlier + [faults[count]], later)
   }
 }
