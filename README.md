@@ -43,6 +43,27 @@ call $bench POST /harnesses/H1/tests '{"scope":"full","groups":[["A.1","B.1"],["
 call $sol GET /faulty-pins
 ```
 
+### Saving a held harness
+
+A harness is `held` if its repairs would take a pin past the reinsertion limit. If its design allows, a supervisor can order a new connector for each that has one of its `worn_pins`. Going on from above:
+
+```sh
+call $admin POST /people '{"name":"leo","password":"leo long password","role":"worker","skills":["crimp"]}'
+leo=$(log_in leo)
+call $eva PUT /designs/door-r2 \
+  '{"connectors":{"A":4,"B":2,"C":2},"groups":[["A.1","B.1"],["A.2","C.1"]],"reinsertion_limit":0,"replacement_limits":{"A":1}}'
+call $bench POST /harnesses '{"serial":"H2","design":"door-r2"}'
+
+# The same swap holds this harness. The order gives it one step, which also mends the swap.
+call $bench POST /harnesses/H2/tests '{"scope":"full","groups":[["A.2","B.1"],["A.1","C.1"]]}'
+call $sol POST /harnesses/H2/replace-connectors
+call $leo POST /harnesses/H2/steps/4/claim
+call $leo POST /harnesses/H2/steps/4/finish
+call $bench POST /harnesses/H2/tests '{"scope":"full","groups":[["A.1","B.1"],["A.2","C.1"]]}'
+```
+
+A break can't be mended under a reinsertion limit of 0, since its new wire is a reinsertion even in a new connector.
+
 ### Replacing an administrator
 
 Start the service again on the same data, with a name that no person has and no administrator has ever had:
@@ -75,6 +96,7 @@ That one's password and tokens stop working for good, even after a start with th
 | worker | `POST /harnesses/:serial/steps/:number/blocked` | Says that the repair step they hold can't be done |
 | worker | `POST /harnesses/:serial/steps/:number/findings` | Finishes an inspection, with `{"faults":[…]}` |
 | supervisor | `POST /harnesses/:serial/steps/:number/finish`, `…/release` | Finishes anyone's claimed repair step if it was done, or releases any step that wasn't. The record shows the holder as `worker`, and the supervisor as `finished_by` |
+| supervisor | `POST /harnesses/:serial/replace-connectors` | Orders new connectors for a held harness. It takes no body |
 | supervisor | `POST /harnesses/:serial/scrap` | Scraps a harness for good |
 | supervisor | `GET /faulty-pins` | Pins by the number of harnesses that they went wrong in. `?design=` narrows it |
 | every role | `GET /designs`, `GET /designs/:name` | Designs |
@@ -83,11 +105,11 @@ That one's password and tokens stop working for good, even after a start with th
 
 A list has `items` and a `next` cursor, and takes `?from=CURSOR&limit=N`. A refusal has an `error` code and a `message`. Send an `Idempotency-Key` header with a write that you may retry, as a bench should with each test.
 
-**A design** gives each connector's number of pins (up to 250, and 5,000 in all), and the groups that are joined. A pin that's in no group is a spare, and has to stay unconnected.
+**A design** gives each connector's number of pins (up to 250, and 5,000 in all), and the groups that are joined. A pin that's in no group is a spare, and has to stay unconnected. The optional `replacement_limits` says how often each connector of one harness may be replaced, and one that isn't named has 0.
 
 **A test** lists the groups that were found connected, with no pin twice. A `full` test covers every pin. A partial one names those that it covers, as in `{"scope":"partial","probed":["A.1","B.1"],"groups":[]}`, and never passes a harness.
 
-**A job** has either a `fault` or an `inspection`, and the steps that are left.
+**A job** has a `fault`, an `inspection` or a `connector`, and the steps that are left.
 
 | Fault | Meaning | Steps | Skill |
 |-|-|-|-|
@@ -103,6 +125,12 @@ An inspection needs the skill `inspect`. It shows the expected and measured grou
 
 **A blocked step** counts as not done. All the harness's jobs are withdrawn, even a half-done one, and it becomes `awaiting_retest`, with `needs_inspection` true. While that's true, a failed full test makes one inspection of everything that differs from the design, and no repair. It turns false when findings are accepted, even empty ones, or a full test passes.
 
+**An order** puts a held harness back `in_rework`. Its steps are the inspection, if that's unreported, then one for each worn connector, in order of name, and then the usual steps of the remaining faults. It's refused with 409 and the first of these that applies: `not_held`, `no_replacement_left` if a worn connector is at its limit, or `still_worn` if the remaining steps would pass the reinsertion limit even with new connectors.
+
+A connector's step needs the skill `crimp`, and looks like `{"type":"reterminate","connector":"A","moves":[{"from":"A.3","to":"A.1"}]}`. The worker fits a new connector, and puts the wire from each `from` into its `to`. Every other wire keeps its pin number, or is left out if a move takes that pin. That mends each swap, cycle and shift that lies wholly in the connector, so those jobs have no steps. Finishing the step takes the connector's pins out of the harness's `reinsertions`, and adds one to its `replacements`.
+
+A full test or a blocked step withdraws what's left of an order. Findings that come after one get their usual steps, counted against the new connectors. If those would pass the limit, the order is withdrawn, and the harness is held until it gets a new one.
+
 NOTES.md has the finer rules.
 
 ## What's proved
@@ -110,8 +138,9 @@ NOTES.md has the finer rules.
 **For every route,** taking it on trust that the store keeps what it's given:
 
 - A harness is `passed` only if the latest full test that's saved for it joins exactly the pairs of pins that its design does.
-- A harness's counted reinsertions, plus those of its waiting steps, never exceed its design's limit for any pin, and no count ever goes down. A step that's done and then released or blocked isn't counted.
-- Recording a step as finished adds exactly its reinsertions to the counts, whoever finishes it. Nothing else changes them, so blocking a later step loses none.
+- A harness's counted reinsertions, plus those of its waiting steps, never exceed its design's limit for any pin, counting from when its connector is fitted. A count goes down only when that connector's replacement is recorded as finished. A step that's done and then released or blocked isn't counted.
+- Recording a step as finished adds exactly its reinsertions to the counts, whoever finishes it. A replacement instead sets its connector's pins to zero, and adds one to its `replacements`. Nothing else changes either count, so blocking a later step loses none.
+- A connector's finished and waiting replacements together never exceed its design's limit. That total goes up only by a supervisor's request about a held harness. Looking up a connector's limit in its design is only tested.
 - A harness that needs an inspection has no repair step. It needs one until findings are recorded or a full test passes it.
 - No design, test or finished step is changed or removed.
 
@@ -129,6 +158,7 @@ These would also hold if everything went to an inspector, and for misplaced wire
 
 - If the faults are as diagnosed, and no unreported wire is in a broken wire's pins, a failed test's steps can be done in order, and none puts a wire into an occupied pin. They leave each misplaced wire in its own pin, mend each break and short that was named, and change nothing else. This leaves out a harness that's held.
 - The same holds for any findings that are accepted from an inspector, together with the repairs that were already waiting. Findings name only the inspection's pins, but nothing checks that they're true or complete.
+- The same holds for an order's steps and all the faults that were waiting, whether a test or findings held the harness. A shift is as diagnosed only if its last pin is empty, so leaving out a broken wire that's in its way is only tested.
 
 **A harness's progress:**
 
@@ -136,13 +166,15 @@ These would also hold if everything went to an inspector, and for misplaced wire
 - Recording one that fails gives the harness the jobs of that test's diagnosis, and either a step to claim or the status `held`. If the harness needs an inspection, that's its only job, and it has the pins of every missing or extra connection.
 - A step can be blocked exactly when the worker holds it and it isn't an inspection. The harness then has no jobs, awaits a retest and needs an inspection.
 - Finishing a step queues the harness for a retest exactly when no step is left and it isn't held.
-- Finishing a step adds exactly its reinsertions to the count. Planning, withdrawing, claiming, releasing and blocking steps leave the count alone.
+- Finishing a step counts exactly what it did. Ordering, planning, withdrawing, claiming, releasing and blocking steps leave the counts alone.
+- An order that's accepted leaves the harness `in_rework`, with no worn pins and one replacement for just those connectors that had one. No step but an inspection can hold it again. An order that's refused changes nothing.
 - A step can be claimed exactly when it's the harness's next one, nobody holds it and the worker has its skill. Only a claimed step can be finished, by its holder or a supervisor. Looking up the caller, and which skill each step needs, are only tested.
 
 ## What's checked at run time
 
 - The search for swaps, cycles and shifts isn't proved. A proved check confirms that each of its answers explains the test and has no rival, and anything that it refuses goes to an inspector.
-- Every write is checked for the first and third of the rules for every route, for the counted reinsertions of the second, that a failed full test gets a job, and that only an administrator gives out roles and skills.
+- Every write is checked: that a pass has its matching test, that no design, test or finished step changes, that the counted reinsertions and replacements are within their limits, that a failed full test gets a job, and that only an administrator gives out roles and skills.
+- That a harness is still worn once findings have withdrawn its order is checked on every call.
 
 ## What's only tested
 
@@ -152,6 +184,7 @@ These would also hold if everything went to an inspector, and for misplaced wire
 - Who can remove an administrator, and that they stay removed.
 - That true findings are accepted, and that a repaired harness passes. A model harness goes through every mixture of up to four defects in five designs, and through random mishaps in five more. Its worker blocks any step that proves impossible, and given enough reinsertions it always passes in the end.
 - That a harness is held only if its planned steps would pass the limit. Another plan might not (see NOTES.md).
+- That an order is accepted when it should be, which refusal it gets, the order of its connectors and moves, that it doesn't repeat a reported inspection, and the worn pins after findings withdraw it. The model harness goes through orders too, and given enough new connectors and a reinsertion limit of 2 it always passes in the end.
 - When a job counts as under way, so that a full test has to wait for it.
 - That the routes diagnose a test against its harness's own design, and hand out the steps that were planned.
 - Reading requests and writing replies, roles, queues, the ranking, simultaneous claims, crashes and retries, and the largest designs.
