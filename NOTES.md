@@ -1,7 +1,9 @@
 # Notes
 
 ## Open questions for the owner
-None.
+The ticket on changing a harness's design clashes with the rules below in two cases. In both, the rule was kept.
+- May a passed harness stay passed under a design that joins other pins? The ticket keeps its status, but its latest test doesn't match that design (rule 1). For now the change is accepted, and the harness becomes `awaiting_retest`.
+- May a harness change to a design whose limits it has already passed? The ticket carries its counts over and lists no such refusal, but it could then pass with more reinsertions or replacements than its design allows (rules 3 and 11). For now that gets 409 `over_limit`, after the ticket's refusals. A count that's just at the limit is accepted.
 
 ## Rules that must always hold
 1. A harness is passed only while its latest full test shows exactly the design's groups of connected pins.
@@ -16,6 +18,9 @@ None.
 10. No test orders a repair of the wires of two connectors that look exchanged.
 11. No connector of a harness is replaced without a supervisor's order, or more often than its design allows.
 12. If the faults are as diagnosed, an order's steps can be done in turn and mend them all, and the harness then waits for a retest.
+13. A harness's design changes only at a supervisor's request, and a refused request changes nothing.
+14. A change of design loses no test, finished step or count.
+15. After a change of design, no worker gets a step that was worked out for the earlier one.
 
 ## Other rules
 - Only the simplest explanations of each part of a test count: those without damage first, and then those with the fewest misplaced wire ends, breaks and shorts in all. So five misplaced ends are repaired even where four defects with damage would measure the same. A tie is an inspection. So is a swap of two wires that run between the same two connectors, since no bench can tell which end it's at.
@@ -36,8 +41,10 @@ None.
 - A worker who has lost the skill can still release or block the step that they hold.
 - A wire that was set aside when a step was blocked is an open wire to the next test, and findings can only mend it as a break.
 - A worker may hold steps of several harnesses.
-- A harness's design and serial are permanent. It can be scrapped in any status, and then takes no tests.
-- The ranking counts a pin once for each harness, when a test or an inspector names it in a fault. A short names every pin of both groups.
+- A harness's serial is permanent. It can be scrapped in any status, and then takes no tests.
+- A test is judged by the design that its harness has when it's saved, even if that changed while it was on its way. Its `matches` stays as it was after a later change.
+- A harness whose jobs are all finished still lists them after a change of design, until its next full test.
+- The ranking counts each pin of each design once for each harness, when a test or an inspector names it in a fault while the harness has that design. A short names every pin of both groups.
 - An administrator only manages accounts, and can't see designs or harnesses.
 - The administrator chooses each first password, and could act as that person until they change it, even after being removed. A forgotten password takes a new account. Benches log in as people do, at least every 30 days.
 - An administrator can remove an earlier one, but never themselves or a later one. Those who were added before that was possible rank equally, so it takes a new one to remove any of them.
