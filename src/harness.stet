@@ -56,10 +56,35 @@ fn Harness.check_not_scrapped(self) {
   }
 }
 
+// Withdrawing a step that a worker may have done would lose count of its reinsertions.
+fn Harness.check_not_under_way(self) {
+  if @rework.is_under_way() {
+    fail error.conflict("a job on this harness is under way", code: "job_under_way")
+  }
+}
+
 pub fn Harness.scrap(edit self, now: Moment) {
   @check_not_scrapped()
   @rework.cancel()
   @become(:scrapped, now)
+}
+
+// Moves the harness from its `current` design to the `intended` one, which has this name.
+pub fn Harness.change_design(edit self, current: Design, name: Str, intended: Design, now: Moment) {
+  @check_not_scrapped()
+  @check_not_under_way()
+  if intended.connectors != current.connectors {
+    fail error.conflict("that design has different connectors", code: "different_connectors")
+  }
+
+  if name == @design { return }
+
+  @rework.adopt_limits(intended)
+  @design = name
+
+  // The test that passed it can't match a design that joins other pins.
+  loses_pass = @status == :passed and not wiring.matches(current.groups, intended.groups)
+  if loses_pass or @status is :in_rework | :held { @become(:awaiting_retest, now) }
 }
 
 // The status of a harness whose latest full test failed.
@@ -112,11 +137,7 @@ pub fn Harness.record_test(
   }
 
   @check_not_scrapped()
-
-  // Withdrawing a step that a worker may have done would lose count of its reinsertions.
-  if test is :full(_) and @rework.is_under_way() {
-    fail error.conflict("a job on this harness is under way", code: "job_under_way")
-  }
+  if test is :full(_) { @check_not_under_way() }
 
   matches = test.matches(intended)
   @test_count += 1

@@ -920,6 +920,210 @@ test "findings that would pass the limit withdraw an order, and the next one cov
   })
 }
 
+// ## Changing a harness's design
+
+const good_test = "A.1 B.1, A.2 C.1"
+
+// Harness h1 is under door-r1, from which each of the other designs differs in one thing.
+fn Crew.with_revisions() -> Crew {
+  first = small_door(reinsertion_limit: 1)
+  bench = open_plant_for("door-r1", first)
+  enter("door-r2", plant.replaceable(first, "A"))
+  enter("door-r3", small_door(reinsertion_limit: 2))
+  enter("door-left", Design { ..first, groups: groups(swap_test) })
+  Crew { bench, wen: hire("wen", :worker, Skill.all), sol: hire("sol", :supervisor) }
+}
+
+fn enter(name: Str, intended: Design) {
+  expect log_in("eva").put("/designs/{name}", json.encode(intended)).status() == 201
+}
+
+fn change_design(client: TestClient, name: Str, serial: Str = "h1") -> Reply {
+  client.post("/harnesses/{serial}/change-design", json.object().put("design", name).finish())
+}
+
+// Time passes first, so that a new `since` would show.
+fn Crew.change_to(self, name: Str) -> Reply {
+  wait(1m)
+  changed = change_design(@sol, name)
+  expect changed.status() == 200 and changed.text_at("design") == name
+  expect @harness().body == changed.body
+  changed
+}
+
+fn Crew.change_only_design(self, name: Str) {
+  before = @harness()
+  expect @change_to(name).body == before.body.replace(before.text_at("design"), name)
+}
+
+fn Crew.expect_no_change(self, name: Str, code: Str, status: Int = 409) {
+  before = @harness().body
+  refusal = change_design(@sol, name)
+  expect refusal.status() == status and refusal.text_at("error") == code
+  expect @harness().body == before
+}
+
+test "only a supervisor changes a design, and an untested harness keeps its place" {
+  with_server(() => {
+    crew = Crew.with_revisions()
+    for client in [crew.bench, log_in("eva"), crew.wen] {
+      expect change_design(client, "door-left").status() == 403
+    }
+
+    expect crew.harness().text_at("design") == "door-r1"
+    crew.change_only_design("door-left")
+    changed = crew.harness().body
+    kill()
+    start([])
+    expect crew.harness().body == changed
+    expect crew.bench.get("/harnesses?status=untested").text_at("items.0.design") == "door-left"
+    expect run_test(crew.bench, "h1", swap_test).text_at("harness.status") == "passed"
+  })
+}
+
+test "a change of design withdraws the jobs, unless it names the same design" {
+  with_server(() => {
+    crew = Crew.with_revisions()
+    _ = run_test(crew.bench, "h1", swap_test)
+    crew.change_only_design("door-r1")
+    before = crew.harness()
+    expect steps_by_job(before) == ["pull, move, insert"]
+
+    changed = crew.change_to("door-left")
+    expect changed.text_at("status") == "awaiting_retest" and changed.json_at("jobs") == "[]"
+    expect changed.text_at("since") > before.text_at("since")
+    expect crew.wen.get("/steps").int_at("items.size") == 0
+    expect act(crew.wen, "claim", 1).status() == 404
+
+    verdict = run_test(crew.bench, "h1", swap_test)
+    expect verdict.text_at("harness.status") == "passed"
+    expect verdict.json_at("harness.reinsertions") == `{}`
+    history = crew.sol.get("/harnesses/h1/tests")
+    expect history.int_at("items.size") == 2 and history.json_at("items.1.matches") == "false"
+  })
+}
+
+test "a held harness gets its new design's replacement limits" {
+  with_server(() => {
+    crew = Crew.with_revisions()
+    crew.repair(swap_test)
+    crew.hold(swap_test)
+    crew.expect_refusal("no_replacement_left")
+    finished = crew.sol.get("/harnesses/h1/steps").body
+
+    changed = crew.change_to("door-r2")
+    expect changed.json_at("worn_pins") == "[]" and changed.json_at("jobs") == "[]"
+    crew.expect_end(`{"A.1":1,"A.2":1}`, replacements: `{}`)
+    expect crew.sol.get("/harnesses/h1/steps").body == finished
+
+    crew.hold(swap_test)
+    expect crew.order().status() == 200
+    expect crew.wen.get("/steps").text_at("items.0.design") == "door-r2"
+
+    // An order that's still waiting is withdrawn, and has used up nothing.
+    expect crew.change_to("door-r1").json_at("jobs") == "[]"
+    crew.expect_end(`{"A.1":1,"A.2":1}`, replacements: `{}`)
+  })
+}
+
+test "a harness gets its new design's reinsertion limit, and can't change to one that it has passed" {
+  with_server(() => {
+    crew = Crew.with_revisions()
+    crew.repair(swap_test)
+    crew.hold(swap_test)
+    _ = crew.change_to("door-r3")
+    _ = run_test(crew.bench, "h1", swap_test)
+    expect steps_by_job(crew.harness()) == ["pull, move, insert"]
+    crew.expect_end(`{"A.1":2,"A.2":2}`, replacements: `{}`)
+
+    crew.hold(swap_test)
+    crew.expect_no_change("door-r1", "over_limit")
+  })
+}
+
+test "a repaired harness keeps its place in the queue, and gets a lower limit that it has just reached" {
+  with_server(() => {
+    crew = Crew.with_revisions()
+    _ = crew.change_to("door-r3")
+    crew.repair(swap_test)
+    crew.change_only_design("door-r1")
+    crew.hold(swap_test)
+  })
+}
+
+test "a finished replacement carries over, and only to a design that allows it" {
+  with_server(() => {
+    crew = Crew.with_revisions()
+    _ = crew.change_to("door-r2")
+    crew.repair(swap_test)
+    crew.hold(swap_test)
+    _ = crew.order()
+    crew.expect_end(`{}`, replacements: `{"A":1}`)
+    crew.expect_no_change("door-r3", "over_limit")
+
+    enter("fragile", plant.replaceable(small_door(reinsertion_limit: 0), "A"))
+    crew.change_only_design("fragile")
+    crew.hold(swap_test)
+    crew.expect_refusal("no_replacement_left")
+  })
+}
+
+test "a passed harness stays passed only if its new design joins the same pins" {
+  with_server(() => {
+    crew = Crew.with_revisions()
+    enter("reworded", Design { ..small_door(), groups: groups("C.1 A.2, B.1 A.1") })
+    expect run_test(crew.bench, "h1", good_test).text_at("harness.status") == "passed"
+    for name in ["door-r2", "reworded"] { crew.change_only_design(name) }
+
+    // Changing back doesn't pass it again.
+    for name in ["door-left", "door-r1"] {
+      expect crew.change_to(name).text_at("status") == "awaiting_retest"
+      expect crew.sol.get("/harnesses?status=passed").int_at("items.size") == 0
+    }
+  })
+}
+
+test "a change of design waits for a job that's under way, and doesn't undo a block" {
+  with_server(() => {
+    crew = Crew.with_revisions()
+    enter("lamps", plant.lamps())
+    _ = run_test(crew.bench, "h1", swap_test)
+    for verb in ["claim", "finish"] {
+      _ = act(crew.wen, verb, 1)
+      for name in ["door-r2", "door-r1", "lamps"] { crew.expect_no_change(name, "job_under_way") }
+    }
+
+    for verb in ["claim", "blocked"] { _ = act(crew.wen, verb, 2) }
+    expect crew.change_to("door-r2").json_at("needs_inspection") == "true"
+    expect sole_inspection(run_test(crew.bench, "h1", swap_test)).expected == groups(good_test)
+  })
+}
+
+test "a change needs a known design with the same connectors, and a harness that isn't scrapped" {
+  with_server(() => {
+    crew = Crew.with_revisions()
+    first = small_door(reinsertion_limit: 1)
+    enter("wider", Design { ..first, connectors: Map.of_pairs([("A", 6), ("B", 2), ("C", 2)]) })
+    enter("longer", Design {
+      ..first,
+      connectors: Map.of_pairs([("A", 4), ("B", 2), ("C", 2), ("D", 2)]),
+    })
+
+    enter("reversed", Design { ..first, connectors: Map.of_pairs([("C", 2), ("B", 2), ("A", 4)]) })
+
+    expect change_design(crew.sol, "door-r9", serial: "h2").status() == 404
+    crew.expect_no_change("door-r9", "unknown_design", status: 400)
+    for name in ["wider", "longer"] { crew.expect_no_change(name, "different_connectors") }
+    for name in ["reversed", "door-r1"] { crew.change_only_design(name) }
+    _ = register(crew.bench, "h2", "longer")
+    expect is_conflict(change_design(crew.sol, "door-r1", serial: "h2"), "different_connectors")
+
+    _ = crew.sol.post("/harnesses/h1/scrap", "")
+    crew.expect_no_change("door-r9", "unknown_design", status: 400)
+    for name in ["door-r1", "door-r2", "wider"] { crew.expect_no_change(name, "scrapped") }
+  })
+}
+
 // ## The supervisors' ranking
 
 test "pins are ranked by how many harnesses they went wrong in" {
@@ -1037,14 +1241,18 @@ fn set_up_shift(name: Str) -> Customer {
 
   expect supervisor.post("/harnesses/{name}-4/replace-connectors", "").status() == 200
 
+  _ = register(bench, "{name}-6", "{name}-fragile")
+  _ = run_test(bench, "{name}-6", door_groups)
+  expect change_design(supervisor, "{name}-door", serial: "{name}-6").status() == 200
+
   anyone = "POST PUT DELETE /* except /login /logout /password"
   step = "/harnesses/:serial/steps/:number"
-  order = "/harnesses/:serial/replace-connectors"
+  decisions = ["scrap", "replace-connectors", "change-design"].map(it => "/harnesses/:serial/{it}")
   Customer {
     people: [admin, supervisor, engineer, bench, worker],
     refused: [
       (admin, "/* except /login /logout /password /healthz /people/* /administrators/*"),
-      (supervisor, "{anyone} /harnesses/:serial/scrap {order} {step}/release {step}/finish"),
+      (supervisor, "{anyone} {decisions.join(" ")} {step}/release {step}/finish"),
       (engineer, "{anyone} /designs/*"),
       (bench, "{anyone} /harnesses /harnesses/:serial/tests"),
       (worker, "{anyone} /harnesses/:serial/steps/*"),

@@ -112,7 +112,7 @@ pub type Rework {
   pub readonly replacements: Map<Text, Int> = Map(),  // of each connector, by finished steps
   has_findings: Bool = false,  // whether the inspection among the jobs has been reported
 }
-  claim every pub method { @reinsertion_limit == old @reinsertion_limit }
+  claim every pub method except [adopt_limits] { @reinsertion_limit == old @reinsertion_limit }
   claim every pub method {
     if (old self).is_within_limit() { @is_within_limit() }
   }
@@ -194,6 +194,20 @@ pub fn Rework.cancel(edit self) {
   @is_job_half_done = false
   @worn_pins = []
   @has_findings = false
+}
+
+// Takes on another design's limits, and withdraws the jobs unless they're all finished.
+pub fn Rework.adopt_limits(edit self, intended: Design) {
+  if @reinsertions.any((_, count) => count > intended.reinsertion_limit)
+      or @replacements.any((name, count) => count > intended.replacement_limit(name)) {
+    fail error.conflict(
+      "this harness has had more reinsertions or replacements than that design allows",
+      code: "over_limit",
+    )
+  }
+
+  if not @steps.is_empty() or not @worn_pins.is_empty() { @cancel() }
+  @reinsertion_limit = intended.reinsertion_limit
 }
 
 pub spec fn Rework.has_jobs_for(self, found: Diagnosis) -> Bool {

@@ -83,15 +83,21 @@ pub State is saved_state.Stored {
     never_goes_back = harnesses.all_changes(before.harnesses, (_, was, now) => {
       earlier = was else return true
       later = now else return false
-      later.design == earlier.design
-        and (later.latest_full_test else 0) >= (earlier.latest_full_test else 0)
+      (later.latest_full_test else 0) >= (earlier.latest_full_test else 0)
     })
 
-    kept_latest = tx.keeps_rule(
-      "a harness knows its design and its latest full test",
-      knows_latest and never_goes_back,
-    )
+    kept_latest =
+      tx.keeps_rule("a harness knows its latest full test", knows_latest and never_goes_back)
     proved require kept_latest
+
+    by_supervisor = harnesses.all_changes(before.harnesses, (_, was, now) => {
+      earlier = was else return true
+      now?.design == earlier.design or before.people.get(tx.user_id)?.role == :supervisor
+    })
+
+    kept_by_supervisor =
+      tx.keeps_rule("only a supervisor changes a harness's design", by_supervisor)
+    proved require kept_by_supervisor
 
     passes_are_earned = harnesses.all_changes(before.harnesses, (serial, _, now) => {
       harness = now else return true

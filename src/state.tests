@@ -85,7 +85,7 @@ test "a pass needs a saved test that matches" {
 }
 
 test "a pass can't ignore a later test, or be brought back after one" {
-  rule = "a harness knows its design and its latest full test"
+  rule = "a harness knows its latest full test"
   var state = with_test(door_groups)
   passed = state.harnesses.get("h1") else panic("it was just tested")
   failed = TestRecord { bench: "b1", at: Moment.epoch(), report: full(""), matches: false }
@@ -93,6 +93,30 @@ test "a pass can't ignore a later test, or be brought back after one" {
 
   add_test(edit state, "")
   expect broken_rule(state, after => after.harnesses.put("h1", passed)) == rule
+}
+
+test "only a supervisor changes a harness's design" {
+  var state = with_test(door_groups)
+  role = each(roles.Role.all)
+  state.people.put("sol", Person { name: "sol", role, skills: [] })
+  state.designs.insert("door-b", door(3))
+  expect broken_rule(state, after => change_to_door_b(edit after), by: "sol")
+    == if role == :supervisor { none } else { some("only a supervisor changes a harness's design") }
+}
+
+test "a pass doesn't outlast a change to a saved design that joins other pins" {
+  var state = with_test(door_groups)
+  state.people.put("sol", Person { name: "sol", role: :supervisor, skills: [] })
+  state.designs.insert("door-b", Design { ..door(), groups: notation.groups(plant.swapped) })
+  expect broken_rule(state, after => change_to_door_b(edit after), by: "sol")
+    == "a harness passes only on its latest full test"
+}
+
+// The harness is told that the two designs are alike, whatever is saved.
+fn change_to_door_b(edit state: State) {
+  var h1 = state.harnesses.get("h1") else panic("it has been tested")
+  h1.change_design(door(), "door-b", door(), Moment.epoch())
+  state.harnesses.put("h1", h1)
 }
 
 test "reinsertions are held to the saved design's limit, whatever the harness was told" {

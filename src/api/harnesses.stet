@@ -7,10 +7,11 @@ import ./designs { whole_harness }
 import ./paging { Page, PageSize, Wanted }
 import ./views { HarnessView }
 import /src/access
+import /src/design { Design }
 import /src/diagnosis { Diagnosis }
 import /src/harness { Harness, Status }
 import /src/report { Report }
-import /src/state { database, TestRecord }
+import /src/state { database, State, TestRecord }
 import /src/wiring { Name }
 
 pub fn add_routes(edit router: http.Router<Text>) {
@@ -21,6 +22,7 @@ pub fn add_routes(edit router: http.Router<Text>) {
   router.read("GET /harnesses/:serial/tests", list_tests)
   router.write("POST /harnesses/:serial/scrap", scrap)
   router.write("POST /harnesses/:serial/replace-connectors", order_connectors)
+  router.write("POST /harnesses/:serial/change-design", change_design)
 }
 
 data Summary is Json {
@@ -41,13 +43,17 @@ fn summary(serial: Str, harness: Harness) -> Summary {
   }
 }
 
+fn design_named(state: State, name: Str) -> Design {
+  state.designs.get(name)
+    else fail error.bad_request("there's no such design", code: "unknown_design")
+}
+
 data NewHarness is Json { serial: Name, design: Name }
 
 fn register(caller: SignedIn<Text>, request: Request, new: NewHarness) -> Response {
   database.write(request, caller, (state, tx) => {
     _ = access.permit(state, tx.user_id, :test_harnesses)
-    design = state.designs.get(new.design)
-      else fail error.bad_request("there's no such design", code: "unknown_design")
+    design = design_named(state, new.design)
     if state.harnesses.has(new.serial) {
       fail error.conflict("that serial is in use", code: "taken")
     }
@@ -91,6 +97,24 @@ fn order_connectors(caller: SignedIn<Text>, request: Request, serial: Name) -> R
     _ = access.permit(state, tx.user_id, :supervise)
     var harness = error.found(state.harnesses.get(serial))
     harness.order_connectors(state.design_of(harness), tx.now)
+    state.harnesses.put(serial, harness)
+    http.json_of(200, views.of_harness(serial, harness))
+  })
+}
+
+data DesignChange is Json { design: Name }
+
+fn change_design(
+  caller: SignedIn<Text>,
+  request: Request,
+  serial: Name,
+  change: DesignChange,
+) -> Response {
+  database.write(request, caller, (state, tx) => {
+    _ = access.permit(state, tx.user_id, :supervise)
+    var harness = error.found(state.harnesses.get(serial))
+    intended = design_named(state, change.design)
+    harness.change_design(state.design_of(harness), change.design, intended, tx.now)
     state.harnesses.put(serial, harness)
     http.json_of(200, views.of_harness(serial, harness))
   })
