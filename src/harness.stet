@@ -22,6 +22,7 @@ pub type Harness {
   pub readonly rework: Rework,
   // A step was blocked, so a test alone can't say what to repair.
   pub readonly needs_inspection: Bool = false,
+  first_design: Text? = none,  // the one that it was registered with, once that has been changed
 } where (latest_full_test else 0) <= test_count
   // Nothing but a test passes a harness.
   claim every pub method except [record_test] {
@@ -43,6 +44,8 @@ pub spec fn Harness.withholds_repairs(self) -> Bool {
 pub fn Harness.new(design_name: Str, intended: Design, now: Moment) -> Harness {
   Harness { design: design_name, since: now, rework: Rework(intended.reinsertion_limit) }
 }
+
+pub fn Harness.has_first_design(self) -> Bool { @first_design is none or @first_design == @design }
 
 // A harness whose status stays the same keeps its place in the queue.
 fn Harness.become(edit self, status: Status, now: Moment) {
@@ -80,6 +83,7 @@ pub fn Harness.change_design(edit self, current: Design, name: Str, intended: De
   if name == @design { return }
 
   @rework.adopt_limits(intended)
+  if @first_design is none { @first_design = @design }
   @design = name
 
   // The test that passed it can't match a design that joins other pins.

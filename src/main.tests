@@ -1162,6 +1162,44 @@ test "an unclear fault counts only against the pins that its inspector names" {
   })
 }
 
+test "a harness counts once for each pin of each design, however often it changes" {
+  with_server(() => {
+    crew = Crew.with_revisions()
+    for name in ["door-r1", "door-r2", "door-r2", "door-r1", "door-r2"] {
+      _ = crew.change_to(name)
+      _ = run_test(crew.bench, "h1", swap_test)
+      kill()
+      start([])
+    }
+
+    ranking = crew.sol.get("/faulty-pins")
+    expect ranking.int_at("items.size") == 4
+    for index, row in ["door-r1 A.1", "door-r1 A.2", "door-r2 A.1", "door-r2 A.2"] {
+      item = json.parse(ranking.json_at("items.{index}"))
+      expect "{item.at("design").text()} {item.at("pin").text()}" == row
+      expect item.at("harnesses").int() == 1 and item.at("misplaced").int() == 1
+    }
+  })
+}
+
+test "findings count under the design that the harness then has" {
+  with_server(() => {
+    crew = Crew.with_revisions()
+    _ = crew.change_to("door-r2")
+    _ = run_test(crew.bench, "h1", swap_test)
+    for verb in ["claim", "blocked"] { _ = act(crew.wen, verb, 1) }
+    earlier = crew.sol.get("/faulty-pins?design=door-r2").body
+
+    _ = crew.change_to("door-r3")
+    _ = run_test(crew.bench, "h1", swap_test)
+    _ = act(crew.wen, "claim", 4)
+    _ = report_findings(crew.wen, 4, [:swap(at("A.1 A.2")), :broken(at("A.1 B.1"))])
+    expect crew.sol.get("/faulty-pins?design=door-r3").json_at("items.0")
+      == `{"design":"door-r3","pin":"A.1","harnesses":1,"misplaced":1,"broken":1,"shorted":0}`
+    expect crew.sol.get("/faulty-pins?design=door-r2").body == earlier
+  })
+}
+
 // ## The whole server
 
 // A failed test, its three steps and a test that passes, until a request goes wrong. Each request

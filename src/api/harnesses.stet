@@ -155,7 +155,7 @@ fn add_test(caller: SignedIn<Text>, request: Request, serial: Name, report: Repo
     test = harness.test_count
     record = TestRecord { bench: bench.name, at: tx.now, report, matches }
     state.tests.insert((serial, test), record)
-    if not harness.needs_inspection { state.pin_faults.add(harness.design, serial, found.faults) }
+    if not harness.needs_inspection { state.pin_faults.add(serial, harness, found.faults) }
     state.harnesses.put(serial, harness)
     Created(Verdict { test, matches, harness: views.of_harness(serial, harness) }).respond()
   })

@@ -146,7 +146,7 @@ fn finish(
     }
 
     state.finished_steps.insert((serial, number), record)
-    if found is some(faults) { state.pin_faults.add(harness.design, serial, faults) }
+    if found is some(faults) { state.pin_faults.add(serial, harness, faults) }
     state.harnesses.put(serial, harness)
     http.json_of(200, views.of_harness(serial, harness))
   })
