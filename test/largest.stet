@@ -259,6 +259,34 @@ fn try_orders(engineer: web.Client, bench: web.Client, worker: web.Client, super
   }
 }
 
+// Moves a harness to a copy of its design. Returns the harness.
+fn revise(engineer: web.Client, supervisor: web.Client, serial: Str) -> json.Tree {
+  current = send(engineer, "GET", "/harnesses/{serial}").at("design").text()
+  revision = "{current}-b"
+  _ = send(
+    engineer,
+    "PUT",
+    "/designs/{revision}",
+    json.encode(send(engineer, "GET", "/designs/{current}")),
+  )
+  change = json.object().put("design", revision).finish()
+  send(supervisor, "POST", "/harnesses/{serial}/change-design", change)
+}
+
+// These have the most connectors, the fullest ones and the longest order.
+fn try_design_changes(engineer: web.Client, bench: web.Client, supervisor: web.Client) {
+  for serial in ["routes", "tangle", "bus"] {
+    if job_count(revise(engineer, supervisor, serial)) != 0 { panic("a job outlasted its design") }
+    if serial == "tangle" { try_certain_tangle(bench, serial) }
+
+    right = send(bench, "GET", "/designs/{serial}").at("groups").decode<Groups>()
+    _ = run_test(bench, serial, right)
+    if revise(engineer, supervisor, serial).at("status").text() != "passed" {
+      panic("a pass was lost to a design that joins the same pins")
+    }
+  }
+}
+
 fn main() {
   var server = start()
   (engineer, bench, worker) = (hire("engineer"), hire("bench"), hire("worker"))
@@ -269,6 +297,7 @@ fn main() {
   try_many_alike(engineer, bench)
   supervisor = hire("supervisor")
   try_orders(engineer, bench, worker, supervisor)
+  try_design_changes(engineer, bench, supervisor)
   queue = send(worker, "GET", "/steps")
 
   _ = exec.stop(server, :kill, 0s)
