@@ -1124,6 +1124,52 @@ test "a change needs a known design with the same connectors, and a harness that
   })
 }
 
+test "a test that arrives as the design changes gets no step for the earlier design" {
+  with_server(() => {
+    crew = Crew.with_revisions()
+    bench = crew.bench.with_header("idempotency-key", "test-1")
+    replies = simulate(only: [], () => tasks.map_index(2, i => {
+      if i == 0 {
+        run_test(bench, "h1", "A.3 B.1, A.4 C.1")
+      } else {
+        change_design(crew.sol, "door-left")
+      }
+    }))
+
+    expect replies.map(reply => reply.status()) == [201, 200]
+    expect run_test(bench, "h1", "A.3 B.1, A.4 C.1").body == replies[0].body
+    expect crew.sol.get("/harnesses/h1/tests").int_at("items.size") == 1
+
+    judged_by = replies[0].text_at("harness.design")
+    expect crew.sol.get("/faulty-pins").body == crew.sol.get("/faulty-pins?design={judged_by}").body
+    harness = crew.harness()
+    if judged_by == "door-r1" {
+      expect harness.json_at("jobs") == "[]"
+    } else {
+      expect steps_by_job(harness) == ["move", "move"]
+      expect harness.contains(`"from":"A.3","to":"A.2"`)
+        and harness.contains(`"from":"A.4","to":"A.1"`)
+    }
+  })
+}
+
+test "when a step is claimed as the design changes, just one of the two is accepted" {
+  with_server(() => {
+    crew = Crew.with_revisions()
+    _ = run_test(crew.bench, "h1", swap_test)
+    statuses = simulate(only: [], () => tasks.map_index(2, i => {
+      (if i == 0 {
+        act(crew.wen, "claim", 1)
+      } else {
+        change_design(crew.sol, "door-left")
+      }).status()
+    }))
+
+    is_changed = crew.harness().text_at("design") == "door-left"
+    expect statuses == if is_changed { [404, 200] } else { [200, 409] }
+  })
+}
+
 // ## The supervisors' ranking
 
 test "pins are ranked by how many harnesses they went wrong in" {

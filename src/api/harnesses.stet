@@ -123,16 +123,34 @@ fn change_design(
 data Verdict is Json { test: Int, matches: Bool, harness: HarnessView }
 
 fn add_test(caller: SignedIn<Text>, request: Request, serial: Name, report: Report) -> Response {
-  // A full test's jobs come from the diagnosis of that same test.
-  claim before Harness.record_test(_, _, recorded, jobs, _) {
+  loop {
+    return diagnose_and_save(caller, request, serial, report) catch error.Error {
+      code: "design_changed",
+      ..,
+    } {
+      continue
+    }
+  }
+}
+
+// The slow part comes before the write, so that it doesn't hold up other writers. If the harness's
+// design changes meanwhile, this saves nothing and fails with `design_changed`.
+fn diagnose_and_save(
+  caller: SignedIn<Text>,
+  request: Request,
+  serial: Name,
+  report: Report,
+) -> Response {
+  // A full test's jobs come from the diagnosis of that same test, against the design that judges
+  // it.
+  claim before Harness.record_test(_, intended, recorded, jobs, _) {
     if recorded is :full(full) {
-      any diagnosis.diagnose(_, measured) returned given {
-        measured == full.groups and given == jobs
+      any diagnosis.diagnose(compared, measured) returned given {
+        compared == intended and measured == full.groups and given == jobs
       }
     }
   }
 
-  // A harness's design never changes, so the slow part needn't hold up other writers.
   design = database.read(request, state => {
     _ = access.permit(state, caller.id, :test_harnesses)
     state.design_of(error.found(state.harnesses.get(serial)))
@@ -151,7 +169,13 @@ fn add_test(caller: SignedIn<Text>, request: Request, serial: Name, report: Repo
   database.write(request, caller, (state, tx) => {
     bench = access.permit(state, tx.user_id, :test_harnesses)
     var harness = error.found(state.harnesses.get(serial))
-    matches = harness.record_test(state.design_of(harness), report, found, tx.now)
+    current = state.design_of(harness)
+    if current != design {
+      tx.rollback()  // so that this request may write again
+      fail error.conflict("the harness's design has changed", code: "design_changed")
+    }
+
+    matches = harness.record_test(current, report, found, tx.now)
     test = harness.test_count
     record = TestRecord { bench: bench.name, at: tx.now, report, matches }
     state.tests.insert((serial, test), record)
