@@ -27,9 +27,13 @@ type Life {
   is_disturbed: Bool = false,    // by a mishap since its last test, as it may be while it's held
 }
 
-fn Life.new(physical: Board, reinsertion_limit: Size, replacement_limit: Size = 0) -> Life {
+fn design_for(physical: Board, reinsertion_limit: Size, replacement_limit: Size) -> Design {
   plain = notation.design_of(physical.groups, reinsertion_limit)
-  intended = plant.replaceable(plain, plain.connectors.keys().join(" "), replacement_limit)
+  plant.replaceable(plain, plain.connectors.keys().join(" "), replacement_limit)
+}
+
+fn Life.new(physical: Board, reinsertion_limit: Size, replacement_limit: Size = 0) -> Life {
+  intended = design_for(physical, reinsertion_limit, replacement_limit)
   Life { intended, harness: Harness("any", intended, now), physical }
 }
 
@@ -89,6 +93,36 @@ fn Life.is_for_shift(self, step: Step) -> Bool {
 fn Life.order_connectors(edit self) {
   before = copy @harness
   @harness.order_connectors(@intended, now) catch _ { expect @harness == before }
+}
+
+// Returns whether the change was accepted. A refusal has to leave the harness as it was.
+fn Life.change_design(edit self, next: Design) -> Bool {
+  (before, pushed, cut_off) = (copy @harness, @physical.pushed, @physical.cut_off)
+  is_allowed = not before.rework.is_under_way()
+    and pushed.all(pin => pushed.count(it => it == pin) <= next.reinsertion_limit)
+    and cut_off.all(name => cut_off.count(it => it == name) <= next.replacement_limit(name))
+  @harness.change_design(@intended, "{before.design}-b", next, now) catch _ {
+    expect not is_allowed and @harness == before
+    return false
+  }
+
+  expect is_allowed and @harness.rework.steps.is_empty()
+  if before.status is :in_rework | :held {
+    expect @harness.status == :awaiting_retest and @harness.rework.jobs.is_empty()
+  }
+
+  if next.groups != @intended.groups { @last_test_matched = false }
+  @intended = next
+  true
+}
+
+// The harness is put under a design that has one wire fewer, and then back under its own.
+fn Life.misfile(edit self) {
+  own = copy @intended
+  if @change_design(Design { ..own, groups: copy own.groups[1..] }) {
+    is_back = @change_design(own)
+    expect is_back
+  }
 }
 
 fn Life.block_step(edit self) {
@@ -240,6 +274,8 @@ type Event =
   | do_all_steps(Inspector)
   | block_step
   | order
+  | change_limits(Limit, Limit)
+  | misfile
 
 fn pick<T: Copy>(items: [T], choice: Choice) -> T { items[choice % items.size] }
 
@@ -280,15 +316,19 @@ test "a harness passes only when it's right, and no pin or connector goes past i
         :do_all_steps(by) => life.do_all_steps(by)
         :block_step => life.block_step()
         :order => life.order_connectors()
+        :change_limits(reinsertions, replacements) =>
+          _ = life.change_design(design_for(life.physical, reinsertions, replacements))
+        :misfile => life.misfile()
       }
 
       expect (life.harness.status == :passed) == life.last_test_matched
       expect life.harness.needs_inspection == life.is_blocked
       for pin in life.intended.groups.flat_map(group => group) + pins(layout.spares) {
         pushes = life.physical.pushed.count(pushed => pushed == pin)
-        expect pushes <= limit and pushes == (life.harness.rework.reinsertions.get(pin) else 0)
+        expect pushes <= life.intended.reinsertion_limit
+          and pushes == (life.harness.rework.reinsertions.get(pin) else 0)
         fitted = life.physical.cut_off.count(name => name == pin.connector)
-        expect fitted <= replacement_limit
+        expect fitted <= life.intended.replacement_limit(pin.connector)
           and fitted == (life.harness.rework.replacements.get(pin.connector) else 0)
       }
     }
