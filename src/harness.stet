@@ -41,6 +41,9 @@ pub spec fn Harness.withholds_repairs(self) -> Bool {
   }
 }
 
+// Whether it has steps, or could get them by an order.
+pub spec fn Harness.has_work(self) -> Bool { not @rework.steps.is_empty() or @status == :held }
+
 pub fn Harness.new(design_name: Str, intended: Design, now: Moment) -> Harness {
   Harness { design: design_name, since: now, rework: Rework(intended.reinsertion_limit) }
 }
@@ -74,6 +77,24 @@ pub fn Harness.scrap(edit self, now: Moment) {
 
 // Moves the harness from its `current` design to the `intended` one, which has this name.
 pub fn Harness.change_design(edit self, current: Design, name: Str, intended: Design, now: Moment) {
+  claim succeeds
+    == (old @status != :scrapped
+      and not (old @rework).is_under_way()
+      and intended.connectors == current.connectors
+      and (name == old @design or (old @rework).counts_fit(intended)))
+  claim if fails or name == old @design { identical(self, old self) }
+  claim if succeeds { @design == name }
+
+  spec needs_retest = (old @status) is :in_rework | :held
+    or (old @status == :passed and not wiring.join_same_pins(current.groups, intended.groups))
+  claim if succeeds and name != old @design {
+    if needs_retest {
+      @status == :awaiting_retest
+    } else {
+      @status == old @status and @since == old @since
+    }
+  }
+
   @check_not_scrapped()
   @check_not_under_way()
   if intended.connectors != current.connectors {

@@ -196,8 +196,22 @@ pub fn Rework.cancel(edit self) {
   @has_findings = false
 }
 
+// Whether the steps that are finished have done no more than this design allows.
+pub spec fn Rework.counts_fit(self, intended: Design) -> Bool {
+  (every pin: Pin { count_of(@reinsertions, pin) <= intended.reinsertion_limit })
+    and every connector: Text {
+      @times_replaced(connector) <= intended.replacement_limit(connector)
+    }
+}
+
 // Takes on another design's limits, and withdraws the jobs unless they're all finished.
 pub fn Rework.adopt_limits(edit self, intended: Design) {
+  claim succeeds == (old self).counts_fit(intended)
+  claim if fails { identical(self, old self) }
+  claim if succeeds {
+    @reinsertion_limit == intended.reinsertion_limit and @steps.is_empty() and @worn_pins.is_empty()
+  }
+
   if @reinsertions.any((_, count) => count > intended.reinsertion_limit)
       or @replacements.any((name, count) => count > intended.replacement_limit(name)) {
     fail error.conflict(

@@ -146,6 +146,8 @@ pub State is saved_state.Stored {
       proved require forgets_no_block(before, after)
       proved require if before.respects_replacement_limits() { after.respects_replacement_limits() }
       proved require only_supervisor_orders(before, after, tx.user_id)
+      proved require new_design_loses_nothing(before, after)
+      proved require no_work_outlasts_its_design(before, after)
     }
   }
 }
@@ -223,6 +225,31 @@ spec fn forgets_no_block(before: State, after: State) -> Bool {
         or any number: Int {
           newly_finished(before, after, serial, number) is some(done) and done.found is not none
         }
+    }
+  }
+}
+
+spec fn new_design_loses_nothing(before: State, after: State) -> Bool {
+  every serial: Text {
+    if before.harnesses.row(serial) is some(earlier)
+        and after.harnesses.row(serial) is some(later)
+        and later.design != earlier.design {
+      later.rework.has_counts_of(earlier.rework)
+        and later.test_count == earlier.test_count
+        and later.needs_inspection == earlier.needs_inspection
+    }
+  }
+}
+
+// A change of design leaves a harness with no work, and it then takes a new full test to give it
+// any.
+spec fn no_work_outlasts_its_design(before: State, after: State) -> Bool {
+  every serial: Text {
+    if before.harnesses.row(serial) is some(earlier)
+        and after.harnesses.row(serial) is some(later)
+        and later.has_work() {
+      later.design == earlier.design
+        and (earlier.has_work() or later.latest_full_test != earlier.latest_full_test)
     }
   }
 }

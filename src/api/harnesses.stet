@@ -146,7 +146,7 @@ fn diagnose_and_save(
   claim before Harness.record_test(_, intended, recorded, jobs, _) {
     if recorded is :full(full) {
       any diagnosis.diagnose(compared, measured) returned given {
-        compared == intended and measured == full.groups and given == jobs
+        intended == compared and measured == full.groups and given == jobs
       }
     }
   }
