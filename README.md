@@ -64,6 +64,21 @@ call $bench POST /harnesses/H2/tests '{"scope":"full","groups":[["A.1","B.1"],["
 
 A break can't be mended under a reinsertion limit of 0, since its new wire is a reinsertion even in a new connector.
 
+### Changing a harness's design
+
+A supervisor can move a harness to another design that has the same connectors, as when it was registered under the wrong one:
+
+```sh
+call $eva PUT /designs/door-left \
+  '{"connectors":{"A":4,"B":2,"C":2},"groups":[["A.2","B.1"],["A.1","C.1"]],"reinsertion_limit":2}'
+call $bench POST /harnesses '{"serial":"H3","design":"door-r1"}'
+
+# A good left door looks like a swap. The change withdraws that job, and the same test then passes.
+call $bench POST /harnesses/H3/tests '{"scope":"full","groups":[["A.2","B.1"],["A.1","C.1"]]}'
+call $sol POST /harnesses/H3/change-design '{"design":"door-left"}'
+call $bench POST /harnesses/H3/tests '{"scope":"full","groups":[["A.2","B.1"],["A.1","C.1"]]}'
+```
+
 ### Replacing an administrator
 
 Start the service again on the same data, with a name that no person has and no administrator has ever had:
@@ -97,6 +112,7 @@ That one's password and tokens stop working for good, even after a start with th
 | worker | `POST /harnesses/:serial/steps/:number/findings` | Finishes an inspection, with `{"faults":[…]}` |
 | supervisor | `POST /harnesses/:serial/steps/:number/finish`, `…/release` | Finishes anyone's claimed repair step if it was done, or releases any step that wasn't. The record shows the holder as `worker`, and the supervisor as `finished_by` |
 | supervisor | `POST /harnesses/:serial/replace-connectors` | Orders new connectors for a held harness. It takes no body |
+| supervisor | `POST /harnesses/:serial/change-design` | Moves a harness to the `design` that the body names |
 | supervisor | `POST /harnesses/:serial/scrap` | Scraps a harness for good |
 | supervisor | `GET /faulty-pins` | Pins by the number of harnesses that they went wrong in. `?design=` narrows it |
 | every role | `GET /designs`, `GET /designs/:name` | Designs |
@@ -131,6 +147,8 @@ A connector's step needs the skill `crimp`, and looks like `{"type":"reterminate
 
 A full test or a blocked step withdraws what's left of an order. Findings that come after one get their usual steps, counted against the new connectors. If those would pass the limit, the order is withdrawn, and the harness is held until it gets a new one.
 
+**A change of design** withdraws the jobs and any order of a harness that's `in_rework` or `held`, and it becomes `awaiting_retest`. So does a `passed` one, if the new design joins other pins. Any other keeps its status and its `since`. Its tests, finished steps, counts and `needs_inspection` carry over, and the ranking keeps what it has counted. A change is refused with the first of these that applies: 400 `unknown_design`, or 409 `scrapped`, `job_under_way`, `different_connectors` unless both designs have the same connectors with as many pins, or `over_limit` if the harness's `reinsertions` or `replacements` are already above the new design's limits. Otherwise, naming the design that it has changes nothing.
+
 NOTES.md has the finer rules.
 
 ## What's proved
@@ -143,6 +161,7 @@ NOTES.md has the finer rules.
 - A connector's finished and waiting replacements together never exceed its design's limit. That total goes up only by a supervisor's request about a held harness. Looking up a connector's limit in its design is only tested.
 - A harness that needs an inspection has no repair step. It needs one until findings are recorded or a full test passes it.
 - No design, test or finished step is changed or removed.
+- A harness gets another design only by a supervisor's request, and keeps its counts and `needs_inspection`. It then has no step, and gets none until a new full test is recorded.
 
 **The diagnosis,** in the terms of src/explanation.stet:
 
@@ -168,12 +187,14 @@ These would also hold if everything went to an inspector, and for misplaced wire
 - Finishing a step queues the harness for a retest exactly when no step is left and it isn't held.
 - Finishing a step counts exactly what it did. Ordering, planning, withdrawing, claiming, releasing and blocking steps leave the counts alone.
 - An order that's accepted leaves the harness `in_rework`, with no worn pins and one replacement for just those connectors that had one. No step but an inspection can hold it again. An order that's refused changes nothing.
+- A change of design is accepted exactly when the harness isn't scrapped, no job is under way, the connectors are the same and its counts are within the new limits. It gets the status that's described above. A change that's refused, or that names the same design, leaves the harness as it was.
+- A full test is diagnosed against the same design that passes or fails it, even if the harness's design changes meanwhile.
 - A step can be claimed exactly when it's the harness's next one, nobody holds it and the worker has its skill. Only a claimed step can be finished, by its holder or a supervisor. Looking up the caller, and which skill each step needs, are only tested.
 
 ## What's checked at run time
 
 - The search for swaps, cycles and shifts isn't proved. A proved check confirms that each of its answers explains the test and has no rival, and anything that it refuses goes to an inspector.
-- Every write is checked: that a pass has its matching test, that no design, test or finished step changes, that the counted reinsertions and replacements are within their limits, that a failed full test gets a job, and that only an administrator gives out roles and skills.
+- Every write is checked: that a pass has its matching test, that no design, test or finished step changes, that the counted reinsertions and replacements are within their limits, that a failed full test gets a job, that only a supervisor changes a harness's design, and that only an administrator gives out roles and skills.
 - That a harness is still worn once findings have withdrawn its order is checked on every call.
 
 ## What's only tested
@@ -185,6 +206,7 @@ These would also hold if everything went to an inspector, and for misplaced wire
 - That true findings are accepted, and that a repaired harness passes. A model harness goes through every mixture of up to four defects in five designs, and through random mishaps in five more. Its worker blocks any step that proves impossible, and given enough reinsertions it always passes in the end.
 - That a harness is held only if its planned steps would pass the limit. Another plan might not (see NOTES.md).
 - That an order is accepted when it should be, which refusal it gets, the order of its connectors and moves, that it doesn't repeat a reported inspection, and the worn pins after findings withdraw it. The model harness goes through orders too, and given enough new connectors and a reinsertion limit of 2 it always passes in the end.
+- Which refusal a change of design gets, that the route looks up the design that was named, and that the withdrawn jobs are no longer listed. The model harness goes through changes of design too.
 - When a job counts as under way, so that a full test has to wait for it.
 - That the routes diagnose a test against its harness's own design, and hand out the steps that were planned.
 - Reading requests and writing replies, roles, queues, the ranking, simultaneous claims, crashes and retries, and the largest designs.
