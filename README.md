@@ -156,12 +156,14 @@ NOTES.md has the finer rules.
 **For every route,** taking it on trust that the store keeps what it's given:
 
 - A harness is `passed` only if the latest full test that's saved for it joins exactly the pairs of pins that its design does.
-- A harness's counted reinsertions, plus those of its waiting steps, never exceed its design's limit for any pin, counting from when its connector is fitted. A count goes down only when that connector's replacement is recorded as finished. A step that's done and then released or blocked isn't counted.
-- Recording a step as finished adds exactly its reinsertions to the counts, whoever finishes it. A replacement instead sets its connector's pins to zero, and adds one to its `replacements`. Nothing else changes either count, so blocking a later step loses none.
-- A connector's finished and waiting replacements together never exceed its design's limit. That total goes up only by a supervisor's request about a held harness. Looking up a connector's limit in its design is only tested.
-- A harness that needs an inspection has no repair step. It needs one until findings are recorded or a full test passes it.
-- No design, test or finished step is changed or removed.
-- A harness gets another design only by a supervisor's request, and keeps its counts and `needs_inspection`. It then has no step, and gets none until a new full test is recorded.
+- A pin's counted and waiting reinsertions together never exceed the limit of the design that its harness now has, counting from when its connector is fitted. A step that's done and then released or blocked isn't counted.
+- A connector's finished and waiting replacements together never exceed that design's limit. That total goes up only by a supervisor's request about a held harness. Looking up a connector's limit in a design is only tested.
+- Recording a step as finished adds exactly its reinsertions to the counts, whoever finishes it. A new connector instead sets its pins' counts to zero, and adds one to its `replacements`. Nothing else changes either count, so a blocked step or a change of design loses none.
+- A harness with `needs_inspection` has no repair step. It keeps that flag until findings are recorded or a full test passes it, even if its design changes.
+- No design, test or finished step is changed or removed once it's saved.
+- A harness gets another design only by a supervisor's request. It then has no step, and gets none until a new full test is recorded.
+
+The rest is proved of the code that makes each decision. That the routes give it the right harness, design and caller, and save and show its answer, is only tested.
 
 **The diagnosis,** in the terms of src/explanation.stet:
 
@@ -169,27 +171,30 @@ NOTES.md has the finer rules.
 - Outside the inspection, a harness with just the named faults would measure exactly as this one did.
 - No fault names a pin of a design group that reaches either of two connectors that look exchanged.
 - No two faults share a pin, and none has a pin of the inspection.
-- A test is split into parts that share no pin, and a fault is named only if it's in the one simplest explanation of its part. For misplaced wires, every other way to misassemble the part has more ends out of place. For a break or a short, misplaced wires alone can't explain the part, and nor can one break or short in other wires. An end is taken to be in its own connector. Explanations that span several parts are only tested.
+- A test is split into parts that share no pin, and a fault is named only if it's in the one simplest explanation of its part. A wire's end is taken to be in its own connector, and explanations that span several parts are only tested.
+  - For misplaced wires, every other way to misplace them that measures the same has more ends out of place. Explanations with breaks or shorts aren't compared, even if they have fewer defects.
+  - For a break or a short, misplaced wires alone can't explain the part, and nor can one break or short in other wires.
 
 These would also hold if everything went to an inspector, and for misplaced wires they rest on a check that runs on every call (see below).
 
-**The steps,** on the model of a harness in src/assembly.stet:
+**The steps,** on the model of a harness in src/assembly.stet. These assume that the faults are as diagnosed, that a shift's last pin is empty, and that no unreported wire is in a broken wire's pins:
 
-- If the faults are as diagnosed, and no unreported wire is in a broken wire's pins, a failed test's steps can be done in order, and none puts a wire into an occupied pin. They leave each misplaced wire in its own pin, mend each break and short that was named, and change nothing else. This leaves out a harness that's held.
+- Unless the harness is held, a failed test's steps can be done in order, and none puts a wire into an occupied pin. They leave each misplaced wire in its own pin, mend each break and short that was named, and change nothing else.
 - The same holds for any findings that are accepted from an inspector, together with the repairs that were already waiting. Findings name only the inspection's pins, but nothing checks that they're true or complete.
-- The same holds for an order's steps and all the faults that were waiting, whether a test or findings held the harness. A shift is as diagnosed only if its last pin is empty, so leaving out a broken wire that's in its way is only tested.
+- The same holds for an order's steps and all the faults that were waiting, whether a test or findings held the harness. That a new connector leaves out a broken wire that's in a shift's way is only tested.
 
-**A harness's progress:**
+**A harness's progress.** A full test or a change of design is refused while a job is under way. That a claimed step or a half-done job counts as under way is only tested.
 
-- Recording a full test that matches does pass the harness, unless it's scrapped or a job is under way. No step and no partial test passes one.
-- Recording one that fails gives the harness the jobs of that test's diagnosis, and either a step to claim or the status `held`. If the harness needs an inspection, that's its only job, and it has the pins of every missing or extra connection.
-- A step can be blocked exactly when the worker holds it and it isn't an inspection. The harness then has no jobs, awaits a retest and needs an inspection.
-- Finishing a step queues the harness for a retest exactly when no step is left and it isn't held.
-- Finishing a step counts exactly what it did. Ordering, planning, withdrawing, claiming, releasing and blocking steps leave the counts alone.
-- An order that's accepted leaves the harness `in_rework`, with no worn pins and one replacement for just those connectors that had one. No step but an inspection can hold it again. An order that's refused changes nothing.
-- A change of design is accepted exactly when the harness isn't scrapped, no job is under way, the connectors are the same and its counts are within the new limits. It gets the status that's described above. A change that's refused, or that names the same design, leaves the harness as it was.
 - A full test is diagnosed against the same design that passes or fails it, even if the harness's design changes meanwhile.
-- A step can be claimed exactly when it's the harness's next one, nobody holds it and the worker has its skill. Only a claimed step can be finished, by its holder or a supervisor. Looking up the caller, and which skill each step needs, are only tested.
+- A full test that matches passes the harness, unless it's scrapped or a job is under way. Nothing else passes one.
+- A full test that fails gives the harness the jobs of its diagnosis, and either a step to claim or the status `held`.
+- With `needs_inspection`, a failed full test instead gives one job: an inspection of the pins of every missing or extra connection.
+- A step can be claimed exactly when it's the harness's next one, nobody holds it and the worker has its skill. Only a claimed step can be finished, by its holder or a supervisor. Which skill each step needs, and who may release one, are only tested.
+- Finishing a step queues the harness for a retest exactly when it has no step left and no worn pins.
+- A step can be blocked exactly when the worker holds it and it isn't an inspection. The harness then has no jobs, awaits a retest and has `needs_inspection`.
+- An order that's accepted leaves the harness `in_rework` with no worn pins. It replaces just the connectors that had a worn pin, once each. Of its steps, only an inspection can leave the harness with worn pins again. An order that's refused changes nothing.
+- A change to another design is accepted exactly when the harness isn't scrapped, no job is under way, the connectors are the same, and its reinsertions and replacements are within the new limits. A change that's refused, or that names the same design, leaves the harness as it was.
+- After a change to another design, a harness awaits a retest if it was `in_rework` or `held`, or had passed and the new design joins other pins. Any other keeps its status and its `since`.
 
 ## What's checked at run time
 
@@ -207,6 +212,6 @@ These would also hold if everything went to an inspector, and for misplaced wire
 - That a harness is held only if its planned steps would pass the limit. Another plan might not (see NOTES.md).
 - That an order is accepted when it should be, which refusal it gets, the order of its connectors and moves, that it doesn't repeat a reported inspection, and the worn pins after findings withdraw it. The model harness goes through orders too, and given enough new connectors and a reinsertion limit of 2 it always passes in the end.
 - Which refusal a change of design gets, that the route looks up the design that was named, and that the withdrawn jobs are no longer listed. The model harness goes through changes of design too.
-- When a job counts as under way, so that a full test has to wait for it.
+- When a job counts as under way, so that a full test or a change of design has to wait for it.
 - That the routes diagnose a test against its harness's own design, and hand out the steps that were planned.
 - Reading requests and writing replies, roles, queues, the ranking, simultaneous claims, crashes and retries, and the largest designs.
