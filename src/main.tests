@@ -1170,6 +1170,128 @@ test "when a step is claimed as the design changes, just one of the two is accep
   })
 }
 
+// ## Shorts that come and go
+
+const short_test = "A.1 B.1 A.2 C.1"
+
+// Lamps whose first two wires touch, and whose last one is in a spare pin.
+const shorted_and_shifted = "A.1 B.1 A.2 B.2, A.3 C.1, A.4 C.2, A.6 D.1"
+
+fn Crew.expect_short_waiting(self, measured: Str) {
+  paths = ["/harnesses/h1", "/harnesses/h1/tests", "/faulty-pins"]
+  before = paths.map(path => @sol.get(path).body)
+  expect is_conflict(run_test(@bench, "h1", measured), "short_waiting")
+  expect paths.map(path => @sol.get(path).body) == before
+}
+
+fn Crew.do_step(self, step: Int) {
+  for verb in ["claim", "finish"] { expect act(@wen, verb, step).status() == 200 }
+}
+
+fn Crew.pass(self, measured: Str) {
+  verdict = run_test(@bench, "h1", measured)
+  expect verdict.text_at("harness.status") == "passed" and verdict.json_at("harness.jobs") == "[]"
+}
+
+test "a full test has to wait until a short is separated, but a retry or a partial one doesn't" {
+  with_server(() => {
+    crew = Crew(small_door(reinsertion_limit: 1))
+    keyed = crew.bench.with_header("idempotency-key", "test-1")
+    first = run_test(keyed, "h1", short_test)
+    expect steps_by_job(crew.harness()) == ["separate"]
+    crew.expect_short_waiting(good_test)
+
+    kill()
+    start([])
+    for measured in [good_test, swap_test, short_test] { crew.expect_short_waiting(measured) }
+    retry = run_test(keyed, "h1", short_test)
+    expect retry.status() == 201 and retry.body == first.body
+    expect crew.sol.get("/harnesses/h1/tests").int_at("items.size") == 1
+
+    spot_check = crew.bench.post("/harnesses/h1/tests", json.encode(partial("A.1 B.1", "A.1 B.1")))
+    expect spot_check.status() == 201 and spot_check.json_at("harness") == first.json_at("harness")
+
+    expect run_test(crew.bench, "h1", "A.1 B.3").text_at("error") == "unknown_pin"
+    _ = act(crew.wen, "claim", 1)
+    expect is_conflict(run_test(crew.bench, "h1", good_test), "job_under_way")
+    _ = act(crew.wen, "finish", 1)
+    crew.pass(good_test)
+  })
+}
+
+test "a short's step can be blocked, and a test can then pass the harness" {
+  with_server(() => {
+    crew = Crew(small_door(reinsertion_limit: 1))
+    _ = run_test(crew.bench, "h1", short_test)
+    for verb in ["claim", "blocked"] { expect act(crew.wen, verb, 1).status() == 200 }
+    crew.pass(good_test)
+  })
+}
+
+test "a harness with a short waiting can get another design, or be scrapped" {
+  with_server(() => {
+    crew = Crew(small_door(reinsertion_limit: 1))
+    enter("spliced", Design { ..small_door(reinsertion_limit: 1), groups: groups(short_test) })
+    _ = register(crew.bench, "h2", "any")
+    for serial in ["h1", "h2"] {
+      expect run_test(crew.bench, serial, short_test).status() == 201
+    }
+
+    expect crew.change_to("spliced").text_at("status") == "awaiting_retest"
+    crew.pass(short_test)
+    expect crew.sol.post("/harnesses/h2/scrap", "").status() == 200
+    expect is_conflict(run_test(crew.bench, "h2", good_test), "scrapped")
+  })
+}
+
+test "once a short is separated, a test can withdraw the other jobs" {
+  with_server(() => {
+    crew = Crew(Design { ..plant.lamps(), reinsertion_limit: 1 })
+    _ = run_test(crew.bench, "h1", shorted_and_shifted)
+    expect steps_by_job(crew.harness()) == ["separate", "move"]
+    crew.do_step(1)
+    crew.pass(plant.lamps_groups)
+  })
+}
+
+test "a held harness with a short can be tested again, until an order gives it steps" {
+  with_server(() => {
+    crew = Crew(Design { ..plant.lamps(), reinsertion_limit: 0 })
+    for _ in 0..2 { crew.hold(shorted_and_shifted) }
+    ordered = crew.order()
+    expect steps_by_job(ordered) == ["reterminate A A.6>A.5", "separate", ""]
+    for job in 0..2 {
+      crew.expect_short_waiting(plant.lamps_groups)
+      crew.do_step(ordered.int_at("jobs.{job}.steps.0.step"))
+    }
+
+    crew.pass(plant.lamps_groups)
+  })
+}
+
+test "a full test has to wait for a short that an inspector found" {
+  with_server(() => {
+    crew = Crew(plant.door())
+    _ = run_test(crew.bench, "h1", crossed)
+    _ = act(crew.wen, "claim", 1)
+    _ = report_findings(crew.wen, 1, [:short(between("A.1 B.1", "A.2 B.2"))])
+    crew.expect_short_waiting(door_groups)
+    crew.do_step(2)
+    crew.pass(door_groups)
+  })
+}
+
+test "when two benches report at once, a matching test doesn't hide the other's short" {
+  with_server(() => {
+    crew = Crew(small_door())
+    (benches, reports) = ([crew.bench, hire("other", :bench)], [short_test, good_test])
+    replies =
+      simulate(only: [], () => tasks.map_index(2, i => run_test(benches[i], "h1", reports[i])))
+    if replies[0].int_at("test") == 1 { expect is_conflict(replies[1], "short_waiting") }
+    expect steps_by_job(crew.harness()) == ["separate"]
+  })
+}
+
 // ## The supervisors' ranking
 
 test "pins are ranked by how many harnesses they went wrong in" {
