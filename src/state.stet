@@ -148,6 +148,9 @@ pub State is saved_state.Stored {
       proved require only_supervisor_orders(before, after, tx.user_id)
       proved require new_design_loses_nothing(before, after)
       proved require no_work_outlasts_its_design(before, after)
+      proved require if before.has_steps_only_in_rework() {
+        after.has_steps_only_in_rework() and forgets_no_short(before, after)
+      }
     }
   }
 }
@@ -254,6 +257,29 @@ spec fn no_work_outlasts_its_design(before: State, after: State) -> Bool {
   }
 }
 
+// A short can come and go, so no test may settle it. Its step is dropped only by a block, a change
+// of design, scrapping, or findings that hold the harness.
+spec fn forgets_no_short(before: State, after: State) -> Bool {
+  every serial: Text {
+    if before.harnesses.row(serial) is some(earlier)
+        and after.harnesses.row(serial) is some(later) {
+      every step in earlier.rework.steps {
+        if step.action is :separate(_) {
+          later.status != :passed
+            and later.latest_full_test == earlier.latest_full_test
+            and if not later.rework.steps.has(step) {
+              later.test_count == earlier.test_count
+                and (newly_finished(before, after, serial, step.number) is not none
+                  or later.needs_inspection
+                  or later.design != earlier.design
+                  or later.status is :scrapped | :held)
+            }
+        }
+      }
+    }
+  }
+}
+
 // ## What's true of every state
 // A new store starts out this way, and `State.rules` proves that every change keeps it so.
 
@@ -306,7 +332,15 @@ spec fn State.withholds_repairs(self) -> Bool {
   }
 }
 
+spec fn State.has_steps_only_in_rework(self) -> Bool {
+  every serial: Text {
+    if @harnesses.row(serial) is some(harness) and not harness.rework.steps.is_empty() {
+      harness.status == :in_rework and harness.rework.worn_pins.is_empty()
+    }
+  }
+}
+
 pub proof fn new_state_is_valid() {
   claim State {}.has_true_passes() and State {}.respects_limits() and State {}.withholds_repairs()
-  claim State {}.respects_replacement_limits()
+  claim State {}.respects_replacement_limits() and State {}.has_steps_only_in_rework()
 }
