@@ -21,6 +21,7 @@ The ticket on changing a harness's design clashes with the rules below in two ca
 13. A harness's design changes only at a supervisor's request, and a refused request changes nothing.
 14. A change of design loses no test, finished step or count.
 15. After a change of design, no worker gets a step that was worked out for the earlier one.
+16. No test withdraws an unfinished `separate` step, or passes a harness that has one.
 
 ## Other rules
 - Only the simplest explanations of each part of a test count: those without damage first, and then those with the fewest misplaced wire ends, breaks and shorts in all. So five misplaced ends are repaired even where four defects with damage would measure the same. A tie is an inspection. So is a swap of two wires that run between the same two connectors, since no bench can tell which end it's at.
@@ -34,7 +35,7 @@ The ticket on changing a harness's design clashes with the rules below in two ca
 - An order's jobs are listed after any inspection and before the faults. Their connectors' names are in ASCII order, so J10 comes before J2.
 - Each connector of an order is a job of its own, so a full test can come between two of them. Those that were finished stay counted, and the rest use up nothing.
 - Findings that come after an order never change its moves or add a connector to it. If their steps would pass the limit, the order is withdrawn, and the next one covers them too.
-- A full test withdraws the jobs that haven't begun, and can fail a harness that had passed. It's refused while a step is claimed or a job is half done.
+- A full test withdraws the jobs that haven't begun, and can fail a harness that had passed. It's refused while a step is claimed, a job is half done or a `separate` step is unfinished.
 - A partial test makes no jobs. If it fails on a passed harness, that harness queues for a full test.
 - A claim never expires, even if its worker loses the skill or is removed, since the step may have been done. They can't finish it then. A supervisor finishes it if it was done, and releases it if it wasn't.
 - A request about a step that isn't the harness's next gets 409 `out_of_order`, even a supervisor's finish.

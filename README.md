@@ -137,6 +137,8 @@ A list has `items` and a `next` cursor, and takes `?from=CURSOR&limit=N`. A refu
 
 An inspection needs the skill `inspect`. It shows the expected and measured groups, and up to two `candidates`. The inspector sends back a candidate or other faults, which become jobs, or an empty list if nothing is wrong.
 
+**A short can come and go,** so no test can tell that it's gone. While a harness has an unfinished `separate` step, next or not, a full test that nothing else refuses gets 409 `short_waiting`, and isn't saved. That includes a step from findings or in an order. But a held harness has no steps and can still be retested, and a break that comes and goes can still pass.
+
 **Two connectors look exchanged,** as when their plugs are mixed up on the bench, if they have the same number of pins, each has at least two wired pins, and every design group with a pin in either is measured exactly, but with the two names exchanged. Every part of the test that has a pin in either then goes to the inspection. Its candidates are still about misplaced wires, so the inspector sends an empty list if it was only the plugs. Other mix-ups, and one-wire connectors that are exchanged or unplugged, may still be called repairs.
 
 **A blocked step** counts as not done. All the harness's jobs are withdrawn, even a half-done one, and it becomes `awaiting_retest`, with `needs_inspection` true. While that's true, a failed full test makes one inspection of everything that differs from the design, and no repair. It turns false when findings are accepted, even empty ones, or a full test passes.
@@ -162,6 +164,7 @@ NOTES.md has the finer rules.
 - A harness with `needs_inspection` has no repair step. It keeps that flag until findings are recorded or a full test passes it, even if its design changes.
 - No design, test or finished step is changed or removed once it's saved.
 - A harness gets another design only by a supervisor's request. It then has no step, and gets none until a new full test is recorded.
+- A harness with a `separate` step isn't `passed`, and no full test is saved for it. No test withdraws that step. It stays until it's finished, a step is blocked, the design changes, or the harness is held or scrapped.
 
 The rest is proved of the code that makes each decision. That the routes give it the right harness, design and caller, and save and show its answer, is only tested.
 
@@ -186,7 +189,7 @@ These would also hold if everything went to an inspector, and for misplaced wire
 **A harness's progress.** A full test or a change of design is refused while a job is under way. That a claimed step or a half-done job counts as under way is only tested.
 
 - A full test is diagnosed against the same design that passes or fails it, even if the harness's design changes meanwhile.
-- A full test that matches passes the harness, unless it's scrapped or a job is under way. Nothing else passes one.
+- A full test that matches passes the harness, unless it's scrapped, a job is under way or it has a `separate` step. Nothing else passes one.
 - A full test that fails gives the harness the jobs of its diagnosis, and either a step to claim or the status `held`.
 - With `needs_inspection`, a failed full test instead gives one job: an inspection of the pins of every missing or extra connection.
 - A step can be claimed exactly when it's the harness's next one, nobody holds it and the worker has its skill. Only a claimed step can be finished, by its holder or a supervisor. Which skill each step needs, and who may release one, are only tested.

@@ -69,6 +69,13 @@ fn Harness.check_not_under_way(self) {
   }
 }
 
+// A short can come and go, so no test can tell that it's gone.
+fn Harness.check_no_short_waiting(self) {
+  if @rework.has_short_waiting() {
+    fail error.conflict("a short on this harness hasn't been separated", code: "short_waiting")
+  }
+}
+
 pub fn Harness.scrap(edit self, now: Moment) {
   @check_not_scrapped()
   @rework.cancel()
@@ -127,7 +134,9 @@ pub fn Harness.record_test(
   found: Diagnosis,
   now: Moment,
 ) -> Bool {
-  claim fails == (old @status == :scrapped or (test is :full(_) and (old @rework).is_under_way()))
+  claim fails
+    == (old @status == :scrapped
+      or (test is :full(_) and ((old @rework).is_under_way() or (old @rework).has_short_waiting())))
   claim if succeeds and test is :full(full) {
     (@status == :passed) == wiring.join_same_pins(intended.groups, full.groups)
   }
@@ -162,7 +171,10 @@ pub fn Harness.record_test(
   }
 
   @check_not_scrapped()
-  if test is :full(_) { @check_not_under_way() }
+  if test is :full(_) {
+    @check_not_under_way()
+    @check_no_short_waiting()
+  }
 
   matches = test.matches(intended)
   @test_count += 1

@@ -41,7 +41,14 @@ fn Life.run_test(edit self) {
   if @harness.rework.is_under_way() { return }
   measured = @physical.measure()
   found = diagnosis.diagnose(@intended, measured)
-  _ = @harness.record_test(@intended, :full(Full { groups: measured }), found, now)
+  before = copy @harness
+  must_wait = before.rework.steps.any(step => step.action is :separate(_))
+  _ = @harness.record_test(@intended, :full(Full { groups: measured }), found, now) catch e {
+    expect must_wait and e.code == "short_waiting" and @harness == before
+    return
+  }
+
+  expect not must_wait
   @last_test_matched = measured == @intended.groups
   if @last_test_matched { @is_blocked = false }
   @is_disturbed = false

@@ -472,6 +472,8 @@ pub spec fn Rework.only_inspects(self) -> Bool { are_inspections(@steps) }
 // Whether a worker has the harness, or has left it with a wire out of its pin.
 pub fn Rework.is_under_way(self) -> Bool { @holder is not none or @is_job_half_done }
 
+pub fn Rework.has_short_waiting(self) -> Bool { @steps.any(step => step.action is :separate(_)) }
+
 // Fails unless this is the number of the next step.
 fn Rework.next_step(self, number: Int) -> Step {
   position = @steps.find_where(step => step.number == number)
