@@ -66,6 +66,37 @@ test "a person replaces the password that they were given" {
   })
 }
 
+fn count_signed_in(clients: [TestClient]) -> Int {
+  clients.count(client => client.get("/designs").status() == 200)
+}
+
+test "an account keeps 200 tokens for their 30 days, and a logout ends only its own" {
+  with_server(() => {
+    _ = plant.add_person("bench", :bench)
+    benches = List.filled_by(200, _ => log_in("bench"))
+    expect count_signed_in(benches) == 200
+
+    kill()
+    start([])
+    expect count_signed_in(benches) == 200
+
+    _ = benches[100].post("/logout", "")
+    expect benches[100].get("/designs").status() == 401
+    wait(30 * 24h - 1h)
+    expect count_signed_in(benches) == 199
+    wait(1h)
+    expect count_signed_in(benches) == 0
+  })
+}
+
+test "a login beyond an account's 200 tokens ends just one of them" {
+  with_server(() => {
+    _ = plant.add_person("bench", :bench)
+    benches = List.filled_by(201, _ => log_in("bench"))
+    expect count_signed_in(benches[..200]) == 199 and count_signed_in(benches[200..]) == 1
+  })
+}
+
 // ## Administrators
 
 fn start_with_administrator(name: Str) {
