@@ -99,7 +99,7 @@ That one's password and tokens stop working for good, even after a start with th
 
 | Who | Route | What it does |
 |-|-|-|
-| anyone | `POST /login`, `GET /healthz` | A login returns a bearer `token`, which lasts 30 days |
+| anyone | `POST /login`, `GET /healthz` | A login returns a bearer `token`, which lasts 30 days. An account keeps 200 working, and beyond that a login may end an earlier one |
 | signed in | `POST /logout`, `POST /password` | The second takes `password` and `new_password` |
 | administrator | `POST /people`, `GET /people`, `PUT /people/:id`, `DELETE /people/:id` | Manages accounts. `PUT` takes `role` and `skills` |
 | administrator | `GET /administrators`, `DELETE /administrators/:id` | Lists them all on one page, earliest first, and removes an earlier one |
@@ -211,6 +211,7 @@ These would also hold if everything went to an inspector, and for misplaced wire
 - That just the parts with a pin in connectors that look exchanged go to the inspection because of them, and no other part's verdict changes. That's compared with trying every pair, on 30,000 random harnesses.
 - That a supervisor can finish a claimed step whatever has become of its holder, and that its record names both.
 - Who can remove an administrator, and that they stay removed.
+- That an account keeps 200 tokens for their 30 days.
 - That true findings are accepted, and that a repaired harness passes. A model harness goes through every mixture of up to four defects in five designs, and through random mishaps in five more. Its worker blocks any step that proves impossible, and given enough reinsertions it always passes in the end.
 - That a harness is held only if its planned steps would pass the limit. Another plan might not (see NOTES.md).
 - That an order is accepted when it should be, which refusal it gets, the order of its connectors and moves, that it doesn't repeat a reported inspection, and the worn pins after findings withdraw it. The model harness goes through orders too, and given enough new connectors and a reinsertion limit of 2 it always passes in the end.

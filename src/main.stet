@@ -44,9 +44,12 @@ fn main() {
     logged_params: ["id", "name", "serial", "number"],
   }
 
+  // Many benches may share one account.
+  store_options = saved_state.Options { members: members.Options { max_sessions_per_member: 200 } }
+
   // Check the settings first, since opening the data may upgrade it, and that can't be undone.
   http_config.validate(host)
-  with saved_state.Store = saved_state_disk.open(database) {
+  with saved_state.Store = saved_state_disk.open(database, store_options) {
     administrators.add_from_settings()
     cores.each(config.core_count(port), _ => {
       http.serve(
