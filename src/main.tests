@@ -1034,6 +1034,59 @@ test "a change of design withdraws the jobs, unless it names the same design" {
   })
 }
 
+// Each listed test's design and whether it matched, earliest first.
+fn Crew.verdicts(self) -> List<Text> {
+  tests = json.decode<List<ListedTest>>(@sol.get("/harnesses/h1/tests").json_at("items"))
+  tests.reversed().map(listed => "{listed.design} {listed.matches}")
+}
+
+data ListedTest is json.Json { design: Text, matches: Bool }
+
+test "each test, full or partial, is listed with the design that judged it" {
+  with_server(() => {
+    crew = Crew.with_revisions()
+    for name in ["door-r1", "door-left"] {
+      _ = crew.change_to(name)
+      _ = run_test(crew.bench, "h1", swap_test)
+      _ = crew.bench.post("/harnesses/h1/tests", json.encode(partial("A.1 B.1", "A.1 B.1")))
+    }
+
+    kill()
+    start([])
+    expect crew.verdicts() == ["door-r1 false", "door-r1 true", "door-left true", "door-left false"]
+  })
+}
+
+test "a harness shows its latest change of design, until another replaces it" {
+  with_server(() => {
+    (crew, sam) = (Crew.with_revisions(), hire("sam", :supervisor))
+    _ = run_test(crew.bench, "h1", swap_test)
+    expect not crew.change_to("door-r1").contains("last_design_change")
+
+    changed = crew.change_to("door-left")
+    record = json.object()
+      .put("from", "door-r1")
+      .put("supervisor", "sol")
+      .put("at", changed.text_at("since"))
+      .finish()
+    expect changed.json_at("last_design_change") == record
+
+    wait(1m)
+    expect run_test(crew.bench, "h1", swap_test).json_at("harness.last_design_change") == record
+    expect change_design(sam, "door-left").json_at("last_design_change") == record
+    enter("lamps", plant.lamps())
+    crew.expect_no_change("lamps", "different_connectors")
+    kill()
+    start([])
+    expect crew.harness().json_at("last_design_change") == record
+
+    back = change_design(sam, "door-r1")
+    expect back.text_at("last_design_change.from") == "door-left"
+    expect back.text_at("last_design_change.supervisor") == "sam"
+    expect back.text_at("last_design_change.at") == back.text_at("since")
+  })
+}
+
 test "a held harness gets its new design's replacement limits" {
   with_server(() => {
     crew = Crew.with_revisions()
@@ -1181,6 +1234,21 @@ test "a test that arrives as the design changes gets no step for the earlier des
       expect harness.contains(`"from":"A.3","to":"A.2"`)
         and harness.contains(`"from":"A.4","to":"A.1"`)
     }
+  })
+}
+
+test "a test that arrives as the design changes is listed with the design that judged it" {
+  // The twin differs from door-r1 only in its name.
+  next = each("door-left", "twin")
+  with_server(() => {
+    crew = Crew.with_revisions()
+    enter("twin", small_door(reinsertion_limit: 1))
+    replies = simulate(only: [], () => tasks.map_index(2, i => {
+      if i == 0 { run_test(crew.bench, "h1", swap_test) } else { change_design(crew.sol, next) }
+    }))
+
+    judged_by = replies[0].text_at("harness.design")
+    expect crew.verdicts() == ["{judged_by} {judged_by == "door-left"}"]
   })
 }
 
