@@ -13,6 +13,8 @@ import ./wiring
 // A harness is `held` if repairing it would take a pin past the limit on reinsertions.
 pub type Status = untested | in_rework | held | awaiting_retest | passed | scrapped
 
+pub data DesignChangeRecord { from: Text, supervisor: Text, at: Moment }
+
 pub type Harness {
   pub readonly design: Text,
   pub readonly status: Status = :untested,
@@ -23,6 +25,7 @@ pub type Harness {
   // A step was blocked, so a test alone can't say what to repair.
   pub readonly needs_inspection: Bool = false,
   first_design: Text? = none,  // the one that it was registered with, once that has been changed
+  pub readonly last_design_change: DesignChangeRecord? = none,
 } where (latest_full_test else 0) <= test_count
   // Nothing but a test passes a harness.
   claim every pub method except [record_test] {

@@ -11,7 +11,13 @@ import ./rework { count_of }
 import ./roles { Person }
 import ./wiring { Pin }
 
-pub data TestRecord { bench: Text, at: Moment, report: Report, matches: Bool }
+pub data TestRecord {
+  bench: Text,
+  at: Moment,
+  report: Report,
+  matches: Bool,
+  design: Text? = none,  // the one that judged it, which older rows don't have
+}
 
 pub data FinishedStep {
   action: Action,
@@ -148,6 +154,8 @@ pub State is saved_state.Stored {
       proved require only_supervisor_orders(before, after, tx.user_id)
       proved require new_design_loses_nothing(before, after)
       proved require no_work_outlasts_its_design(before, after)
+      proved require tests_name_their_design(before, after)
+      proved require keeps_latest_design_change(before, after, tx.user_id, tx.now)
       proved require if before.has_steps_only_in_rework() {
         after.has_steps_only_in_rework() and forgets_no_short(before, after)
       }
@@ -253,6 +261,43 @@ spec fn no_work_outlasts_its_design(before: State, after: State) -> Bool {
         and later.has_work() {
       later.design == earlier.design
         and (earlier.has_work() or later.latest_full_test != earlier.latest_full_test)
+    }
+  }
+}
+
+// A new test names the design that its harness has, and its verdict is that design's.
+spec fn tests_name_their_design(before: State, after: State) -> Bool {
+  every serial: Text {
+    every number: Int {
+      if before.tests.row((serial, number)) is none
+          and after.tests.row((serial, number)) is some(test) {
+        after.harnesses.row(serial) is some(harness)
+          and test.design == harness.design
+          and after.designs.row(harness.design) is some(intended)
+          and test.matches == test.report.matches(intended)
+      }
+    }
+  }
+}
+
+// Each change of design is put on record, and nothing else changes that record.
+spec fn keeps_latest_design_change(
+  before: State,
+  after: State,
+  account_id: Text,
+  now: Moment,
+) -> Bool {
+  every serial: Text {
+    if before.harnesses.row(serial) is some(earlier)
+        and after.harnesses.row(serial) is some(later) {
+      if later.design == earlier.design {
+        later.last_design_change == earlier.last_design_change
+      } else {
+        later.last_design_change is some(change)
+          and change.from == earlier.design
+          and before.people.row(account_id)?.name == change.supervisor
+          and change.at == now
+      }
     }
   }
 }

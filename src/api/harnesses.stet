@@ -202,7 +202,7 @@ fn list_tests(
       rows.page(
         wanted.from,
         wanted.limit,
-        ((_, test), TestRecord { bench, at, report, matches }) => {
+        ((_, test), TestRecord { bench, at, report, matches, design: _ }) => {
           TestView { test, bench, at, matches, report }
         },
       )
