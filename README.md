@@ -123,7 +123,7 @@ A list has `items` and a `next` cursor, and takes `?from=CURSOR&limit=N`. A refu
 
 **A design** gives each connector's number of pins (up to 250, and 5,000 in all), and the groups that are joined. A pin that's in no group is a spare, and has to stay unconnected. The optional `replacement_limits` says how often each connector of one harness may be replaced, and one that isn't named has 0.
 
-**A test** lists the groups that were found connected, with no pin twice. A `full` test covers every pin. A partial one names those that it covers, as in `{"scope":"partial","probed":["A.1","B.1"],"groups":[]}`, and never passes a harness.
+**A test** lists the groups that were found connected, with no pin twice. A `full` test covers every pin. A partial one names those that it covers, as in `{"scope":"partial","probed":["A.1","B.1"],"groups":[]}`, and never passes a harness. Each listed test shows the `design` that judged it.
 
 **A job** has a `fault`, an `inspection` or a `connector`, and the steps that are left.
 
@@ -149,7 +149,7 @@ A connector's step needs the skill `crimp`, and looks like `{"type":"reterminate
 
 A full test or a blocked step withdraws what's left of an order. Findings that come after one get their usual steps, counted against the new connectors. If those would pass the limit, the order is withdrawn, and the harness is held until it gets a new one.
 
-**A change of design** withdraws the jobs and any order of a harness that's `in_rework` or `held`, and it becomes `awaiting_retest`. So does a `passed` one, if the new design joins other pins. Any other keeps its status and its `since`. Its tests, finished steps, counts and `needs_inspection` carry over, and the ranking keeps what it has counted. A change is refused with the first of these that applies: 400 `unknown_design`, or 409 `scrapped`, `job_under_way`, `different_connectors` unless both designs have the same connectors with as many pins, or `over_limit` if the harness's `reinsertions` or `replacements` are already above the new design's limits. Otherwise, naming the design that it has changes nothing.
+**A change of design** withdraws the jobs and any order of a harness that's `in_rework` or `held`, and it becomes `awaiting_retest`. So does a `passed` one, if the new design joins other pins. Any other keeps its status and its `since`. Its tests, finished steps, counts and `needs_inspection` carry over, and the ranking keeps what it has counted. It shows its latest change as `last_design_change`, with the design that it came `from`, the `supervisor` and the time `at`. A change is refused with the first of these that applies: 400 `unknown_design`, or 409 `scrapped`, `job_under_way`, `different_connectors` unless both designs have the same connectors with as many pins, or `over_limit` if the harness's `reinsertions` or `replacements` are already above the new design's limits. Otherwise, naming the design that it has changes nothing.
 
 NOTES.md has the finer rules.
 
@@ -164,6 +164,8 @@ NOTES.md has the finer rules.
 - A harness with `needs_inspection` has no repair step. It keeps that flag until findings are recorded or a full test passes it, even if its design changes.
 - No design, test or finished step is changed or removed once it's saved.
 - A harness gets another design only by a supervisor's request. It then has no step, and gets none until a new full test is recorded.
+- Each change of design is saved as the harness's `last_design_change`, with the earlier design, that supervisor and the time. Nothing else changes that record.
+- A test is saved with the name of the design that its harness then has, and its `matches` is the verdict of that design. How a partial test is judged is only tested.
 - A harness with a `separate` step isn't `passed`, and no full test is saved for it. No test withdraws that step. It stays until it's finished, a step is blocked, the design changes, or the harness is held or scrapped.
 
 The rest is proved of the code that makes each decision. That the routes give it the right harness, design and caller, and save and show its answer, is only tested.

@@ -86,7 +86,14 @@ pub fn Harness.scrap(edit self, now: Moment) {
 }
 
 // Moves the harness from its `current` design to the `intended` one, which has this name.
-pub fn Harness.change_design(edit self, current: Design, name: Str, intended: Design, now: Moment) {
+pub fn Harness.change_design(
+  edit self,
+  current: Design,
+  name: Str,
+  intended: Design,
+  supervisor: Str,
+  now: Moment,
+) {
   claim succeeds
     == (old @status != :scrapped
       and not (old @rework).is_under_way()
@@ -115,6 +122,7 @@ pub fn Harness.change_design(edit self, current: Design, name: Str, intended: De
 
   @rework.adopt_limits(intended)
   if @first_design is none { @first_design = @design }
+  @last_design_change = DesignChangeRecord { from: @design, supervisor, at: now }
   @design = name
 
   // The test that passed it can't match a design that joins other pins.

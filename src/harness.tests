@@ -108,7 +108,7 @@ fn Life.change_design(edit self, next: Design) -> Bool {
   is_allowed = not before.rework.is_under_way()
     and pushed.all(pin => pushed.count(it => it == pin) <= next.reinsertion_limit)
     and cut_off.all(name => cut_off.count(it => it == name) <= next.replacement_limit(name))
-  @harness.change_design(@intended, "{before.design}-b", next, now) catch _ {
+  @harness.change_design(@intended, "{before.design}-b", next, "sol", now) catch _ {
     expect not is_allowed and @harness == before
     return false
   }

@@ -984,7 +984,15 @@ fn Crew.change_to(self, name: Str) -> Reply {
 
 fn Crew.change_only_design(self, name: Str) {
   before = @harness()
-  expect @change_to(name).body == before.body.replace(before.text_at("design"), name)
+  (earlier, changed) = (before.text_at("design"), @change_to(name))
+  expect changed.text_at("last_design_change.from") == earlier
+  expect without_last_change(changed) == without_last_change(before).replace(earlier, name)
+}
+
+fn without_last_change(harness: Reply) -> Text {
+  var fields = json.decode<Map<Text, json.RawJson>>(harness.body)
+  fields.retain((name, _) => name != "last_design_change")
+  json.encode(fields)
 }
 
 fn Crew.expect_no_change(self, name: Str, code: Str, status: Int = 409) {
@@ -1016,8 +1024,8 @@ test "a change of design withdraws the jobs, unless it names the same design" {
   with_server(() => {
     crew = Crew.with_revisions()
     _ = run_test(crew.bench, "h1", swap_test)
-    crew.change_only_design("door-r1")
     before = crew.harness()
+    expect crew.change_to("door-r1").body == before.body
     expect steps_by_job(before) == ["pull, move, insert"]
 
     changed = crew.change_to("door-left")

@@ -115,7 +115,7 @@ test "a pass doesn't outlast a change to a saved design that joins other pins" {
 // The harness is told that the two designs are alike, whatever is saved.
 fn change_to_door_b(edit state: State) {
   var h1 = state.harnesses.get("h1") else panic("it has been tested")
-  h1.change_design(door(), "door-b", door(), Moment.epoch())
+  h1.change_design(door(), "door-b", door(), "sol", Moment.epoch())
   state.harnesses.put("h1", h1)
 }
 

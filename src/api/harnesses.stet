@@ -111,10 +111,10 @@ fn change_design(
   change: DesignChange,
 ) -> Response {
   database.write(request, caller, (state, tx) => {
-    _ = access.permit(state, tx.user_id, :supervise)
+    supervisor = access.permit(state, tx.user_id, :supervise).name
     var harness = error.found(state.harnesses.get(serial))
     intended = design_named(state, change.design)
-    harness.change_design(state.design_of(harness), change.design, intended, tx.now)
+    harness.change_design(state.design_of(harness), change.design, intended, supervisor, tx.now)
     state.harnesses.put(serial, harness)
     http.json_of(200, views.of_harness(serial, harness))
   })
@@ -177,7 +177,7 @@ fn diagnose_and_save(
 
     matches = harness.record_test(current, report, found, tx.now)
     test = harness.test_count
-    record = TestRecord { bench: bench.name, at: tx.now, report, matches }
+    record = TestRecord { bench: bench.name, at: tx.now, report, matches, design: harness.design }
     state.tests.insert((serial, test), record)
     if not harness.needs_inspection { state.pin_faults.add(serial, harness, found.faults) }
     state.harnesses.put(serial, harness)
@@ -185,7 +185,14 @@ fn diagnose_and_save(
   })
 }
 
-data TestView is Json { test: Int, bench: Text, at: Moment, matches: Bool, report: Report }
+data TestView is Json {
+  test: Int,
+  bench: Text,
+  at: Moment,
+  design: Text?,
+  matches: Bool,
+  report: Report,
+}
 
 // The latest comes first.
 fn list_tests(
@@ -202,8 +209,8 @@ fn list_tests(
       rows.page(
         wanted.from,
         wanted.limit,
-        ((_, test), TestRecord { bench, at, report, matches, design: _ }) => {
-          TestView { test, bench, at, matches, report }
+        ((_, test), TestRecord { bench, at, report, matches, design }) => {
+          TestView { test, bench, at, design, matches, report }
         },
       )
     )
