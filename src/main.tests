@@ -691,6 +691,40 @@ test "a harness that passes after a blocked step no longer needs an inspection" 
   })
 }
 
+test "a harness shows its latest blocked step, until another replaces it" {
+  with_server(() => {
+    (crew, ana) = (Crew.with_revisions(), hire("ana", :worker, [:repin]))
+    expect not run_test(crew.bench, "h1", swap_test).contains("last_blocked")
+    for verb in ["claim", "finish"] { _ = act(ana, verb, 1) }
+    _ = act(ana, "claim", 2)
+    wait(1m)
+    blocked = act(ana, "blocked", 2)
+    record = `{"step":2,"action":{"type":"move","from":"A.1","to":"A.2"},"worker":"ana","at":TIME}`.replace(
+      "TIME",
+      blocked.json_at("since"),
+    )
+    expect blocked.json_at("last_blocked") == record and blocked.json_at("reinsertions") == `{}`
+    finished = ana.get("/harnesses/h1/steps")
+    expect finished.int_at("items.size") == 1 and finished.int_at("items.0.step") == 1
+
+    expect run_test(crew.bench, "h1", "A.1 C.1").json_at("harness.last_blocked") == record
+    _ = act(crew.wen, "claim", 4)
+    expect is_conflict(act(crew.wen, "blocked", 4), "needs_findings")
+    expect report_findings(crew.wen, 4, []).json_at("last_blocked") == record
+    crew.pass(good_test)
+    kill()
+    start([])
+    expect crew.harness().json_at("last_blocked") == record
+    expect crew.change_to("door-r2").json_at("last_blocked") == record
+
+    _ = run_test(crew.bench, "h1", swap_test)
+    for verb in ["claim", "blocked"] { _ = act(crew.wen, verb, 5) }
+    scrapped = crew.sol.post("/harnesses/h1/scrap", "")
+    expect scrapped.int_at("last_blocked.step") == 5
+    expect scrapped.text_at("last_blocked.worker") == "wen"
+  })
+}
+
 test "a test that arrives as a step is blocked orders no repair" {
   with_server(() => {
     (bench, wen) = (open_plant(), hire("wen", :worker, [:repin]))
