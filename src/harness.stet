@@ -14,6 +14,7 @@ import ./wiring
 pub type Status = untested | in_rework | held | awaiting_retest | passed | scrapped
 
 pub data DesignChangeRecord { from: Text, supervisor: Text, at: Moment }
+pub data BlockedStep { step: Int, action: Action, worker: Text, at: Moment }
 
 pub type Harness {
   pub readonly design: Text,
@@ -26,6 +27,7 @@ pub type Harness {
   pub readonly needs_inspection: Bool = false,
   first_design: Text? = none,  // the one that it was registered with, once that has been changed
   pub readonly last_design_change: DesignChangeRecord? = none,
+  pub readonly last_blocked: BlockedStep? = none,
 } where (latest_full_test else 0) <= test_count
   // Nothing but a test passes a harness.
   claim every pub method except [record_test] {

@@ -150,6 +150,7 @@ pub State is saved_state.Stored {
       }
 
       proved require forgets_no_block(before, after)
+      proved require if before.withholds_repairs() { keeps_latest_block(before, after, tx.now) }
       proved require if before.respects_replacement_limits() { after.respects_replacement_limits() }
       proved require only_supervisor_orders(before, after, tx.user_id)
       proved require new_design_loses_nothing(before, after)
@@ -236,6 +237,26 @@ spec fn forgets_no_block(before: State, after: State) -> Bool {
         or any number: Int {
           newly_finished(before, after, serial, number) is some(done) and done.found is not none
         }
+    }
+  }
+}
+
+// A block is what makes a harness need an inspection. Each is put on record, and nothing else
+// changes that record.
+spec fn keeps_latest_block(before: State, after: State, now: Moment) -> Bool {
+  every serial: Text {
+    if before.harnesses.row(serial) is some(earlier)
+        and after.harnesses.row(serial) is some(later) {
+      if later.needs_inspection and not earlier.needs_inspection {
+        later.last_blocked is some(blocked)
+          and earlier.rework.steps.first() is some(next)
+          and blocked.step == next.number
+          and blocked.action == next.action
+          and earlier.rework.holder?.name == blocked.worker
+          and blocked.at == now
+      } else {
+        later.last_blocked == earlier.last_blocked
+      }
     }
   }
 }
