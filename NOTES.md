@@ -23,7 +23,7 @@ The ticket on changing a harness's design clashes with the rules below in two ca
 15. After a change of design, no worker gets a step that was worked out for the earlier one.
 16. No test withdraws an unfinished `separate` step, or passes a harness that has one.
 17. A test's `design` is the one that its `matches` was judged by, even if the harness's design changed while it was on its way.
-18. A harness's latest change of design stays on record until another replaces it.
+18. A harness's latest blocked step and latest change of design stay on record until another of that kind replaces them.
 
 ## Other rules
 - Only the simplest explanations of each part of a test count: those without damage first, and then those with the fewest misplaced wire ends, breaks and shorts in all. So five misplaced ends are repaired even where four defects with damage would measure the same. A tie is an inspection. So is a swap of two wires that run between the same two connectors, since no bench can tell which end it's at.
@@ -46,6 +46,7 @@ The ticket on changing a harness's design clashes with the rules below in two ca
 - A worker may hold steps of several harnesses.
 - A harness's serial is permanent. It can be scrapped in any status, and then takes no tests.
 - A test is judged by the design that its harness has when it's saved, even if that changed while it was on its way. Its `design` and `matches` stay as they were after a later change.
+- A test's `design`, and a harness's `last_blocked` and `last_design_change`, are left out where there's nothing to show, as for what happened before they were recorded. The summaries in `GET /harnesses` never have the last two.
 - A harness whose jobs are all finished still lists them after a change of design, until its next full test.
 - The ranking counts each pin of each design once for each harness, when a test or an inspector names it in a fault while the harness has that design. A short names every pin of both groups.
 - An administrator only manages accounts, and can't see designs or harnesses.

@@ -141,7 +141,7 @@ An inspection needs the skill `inspect`. It shows the expected and measured grou
 
 **Two connectors look exchanged,** as when their plugs are mixed up on the bench, if they have the same number of pins, each has at least two wired pins, and every design group with a pin in either is measured exactly, but with the two names exchanged. Every part of the test that has a pin in either then goes to the inspection. Its candidates are still about misplaced wires, so the inspector sends an empty list if it was only the plugs. Other mix-ups, and one-wire connectors that are exchanged or unplugged, may still be called repairs.
 
-**A blocked step** counts as not done. All the harness's jobs are withdrawn, even a half-done one, and it becomes `awaiting_retest`, with `needs_inspection` true. While that's true, a failed full test makes one inspection of everything that differs from the design, and no repair. It turns false when findings are accepted, even empty ones, or a full test passes.
+**A blocked step** counts as not done. All the harness's jobs are withdrawn, even a half-done one, and it becomes `awaiting_retest`, with `needs_inspection` true. While that's true, a failed full test makes one inspection of everything that differs from the design, and no repair. It turns false when findings are accepted, even empty ones, or a full test passes. The harness shows its latest blocked step as `last_blocked`, with its `step`, `action`, `worker` and `at`, until another is blocked.
 
 **An order** puts a held harness back `in_rework`. Its steps are the inspection, if that's unreported, then one for each worn connector, in order of name, and then the usual steps of the remaining faults. It's refused with 409 and the first of these that applies: `not_held`, `no_replacement_left` if a worn connector is at its limit, or `still_worn` if the remaining steps would pass the reinsertion limit even with new connectors.
 
@@ -162,6 +162,7 @@ NOTES.md has the finer rules.
 - A connector's finished and waiting replacements together never exceed that design's limit. That total goes up only by a supervisor's request about a held harness. Looking up a connector's limit in a design is only tested.
 - Recording a step as finished adds exactly its reinsertions to the counts, whoever finishes it. A new connector instead sets its pins' counts to zero, and adds one to its `replacements`. Nothing else changes either count, so a blocked step or a change of design loses none.
 - A harness with `needs_inspection` has no repair step. It keeps that flag until findings are recorded or a full test passes it, even if its design changes.
+- Each blocked step is saved as the harness's `last_blocked`, with its number, its action, its holder and the time. Nothing else changes that record.
 - No design, test or finished step is changed or removed once it's saved.
 - A harness gets another design only by a supervisor's request. It then has no step, and gets none until a new full test is recorded.
 - Each change of design is saved as the harness's `last_design_change`, with the earlier design, that supervisor and the time. Nothing else changes that record.

@@ -240,7 +240,10 @@ pub fn Harness.block_step(edit self, number: Int, worker_id: Str, now: Moment) {
       and not @rework.is_under_way()
   }
 
-  @rework.block_step(number, worker_id)
+  holder = @rework.holder
+  action = @rework.block_step(number, worker_id)
+  worker = holder?.name else panic("only a claimed step can be blocked")
+  @last_blocked = BlockedStep { step: number, action, worker, at: now }
   @needs_inspection = true
   @become(:awaiting_retest, now)
 }

@@ -528,7 +528,8 @@ pub fn Rework.release_step(edit self, number: Int) {
 }
 
 // Withdraws every job, because the worker who holds this step has found that it can't be done.
-pub fn Rework.block_step(edit self, number: Int, worker_id: Str) {
+// Returns what wasn't done.
+pub fn Rework.block_step(edit self, number: Int, worker_id: Str) -> Action {
   claim succeeds
     == ((old @holder)?.id == worker_id
       and (old @steps).first() is some(next)
@@ -542,6 +543,7 @@ pub fn Rework.block_step(edit self, number: Int, worker_id: Str) {
   @check_holder(worker_id)
   if step.action == :inspect { fail needs_findings() }
   @cancel()
+  step.action
 }
 
 spec fn adds_findings(

@@ -1,7 +1,7 @@
 // How a harness is shown to callers.
 import json { Json }
 import /src/fault { Fault, Inspection }
-import /src/harness { DesignChangeRecord, Harness, Status }
+import /src/harness { BlockedStep, DesignChangeRecord, Harness, Status }
 import /src/repair { Action }
 import /src/rework { Rework, Step }
 import /src/roles { Skill }
@@ -46,6 +46,7 @@ pub data HarnessView is Json {
   reinsertions: Map<Pin, Int>,
   replacements: Map<Text, Int>,
   worn_pins: List<Pin>,
+  last_blocked: BlockedStep?,
   last_design_change: DesignChangeRecord?,
 }
 
@@ -66,6 +67,7 @@ pub fn of_harness(serial: Str, harness: Harness) -> HarnessView {
     reinsertions: work.reinsertions,
     replacements: work.replacements,
     worn_pins: work.worn_pins,
+    last_blocked: harness.last_blocked,
     last_design_change: harness.last_design_change,
   }
 }
