@@ -380,6 +380,22 @@ test "a step is released by its holder or a supervisor" {
   })
 }
 
+test "a release gets not_yours only for the next step" {
+  is_claimed = each(false, true)
+  with_server(() => {
+    _ = run_test(open_plant_for("door", small_door(reinsertion_limit: 1)), "h1", swap_test)
+    (wen, ana) = (hire("wen", :worker, [:repin]), hire("ana", :worker, [:repin]))
+    if is_claimed { expect act(wen, "claim", 1).status() == 200 }
+    expect is_conflict(act(ana, "release", 2), "out_of_order")
+    expect act(ana, "release", 99).status() == 404
+    expect is_conflict(act(ana, "release", 1), "not_yours")
+
+    if not is_claimed { _ = act(wen, "claim", 1) }
+    expect act(wen, "finish", 1).status() == 200
+    expect act(ana, "release", 1).status() == 404
+  })
+}
+
 test "a worker who loses a skill can't finish the step that they hold" {
   with_server(() => {
     _ = run_test(open_plant(), "h1", swapped)
