@@ -396,6 +396,36 @@ test "a release gets not_yours only for the next step" {
   })
 }
 
+test "every request about a step that isn't next gets the same refusal, whoever sends it" {
+  is_claimed = each(false, true)
+  with_server(() => {
+    (crew, ana, ivo) = (Crew(small_door()), hire("ana", :worker, [:repin]), hire("ivo", :worker))
+
+    // Steps 1 to 3 are withdrawn, 4 is finished, 5 is next and 6 is the last.
+    for _ in 0..2 { _ = run_test(crew.bench, "h1", swap_test) }
+    crew.do_step(4)
+    if is_claimed { expect act(crew.wen, "claim", 5).status() == 200 }
+
+    before = crew.harness().body
+    for step in [-1, 0, 1, 4, 6, 7] {
+      var replies = ["finish", "release"].map(verb => act(crew.sol, verb, step))
+      for worker in [crew.wen, ana, ivo] {
+        for verb in ["claim", "finish", "release", "blocked"] {
+          replies.push(act(worker, verb, step))
+        }
+
+        replies.push(report_findings(worker, step, []))
+      }
+
+      for reply in replies {
+        expect if step == 6 { is_conflict(reply, "out_of_order") } else { reply.status() == 404 }
+      }
+    }
+
+    expect crew.harness().body == before
+  })
+}
+
 test "a worker who loses a skill can't finish the step that they hold" {
   with_server(() => {
     _ = run_test(open_plant(), "h1", swapped)
