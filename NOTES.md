@@ -40,7 +40,7 @@ The ticket on changing a harness's design clashes with the rules below in two ca
 - A full test withdraws the jobs that haven't begun, and can fail a harness that had passed. It's refused while a step is claimed, a job is half done or a `separate` step is unfinished.
 - A partial test makes no jobs. If it fails on a passed harness, that harness queues for a full test.
 - A claim never expires, even if its worker loses the skill or is removed, since the step may have been done. They can't finish it then. A supervisor finishes it if it was done, and releases it if it wasn't.
-- A request about a step that isn't the harness's next gets 409 `out_of_order`, even a supervisor's finish.
+- A request about a step that comes after the harness's next gets 409 `out_of_order`, even a release or a supervisor's finish. One about a step that's finished, withdrawn or unknown gets 404.
 - A worker who has lost the skill can still release or block the step that they hold.
 - A wire that was set aside when a step was blocked is an open wire to the next test, and findings can only mend it as a break.
 - A worker may hold steps of several harnesses.

@@ -7,7 +7,7 @@ import ./diagnosis { Diagnosis }
 import ./fault { Fault, are_workable }
 import ./repair { Action }
 import ./report { Report }
-import ./rework { Finisher, Rework, Worker, actions_of }
+import ./rework { Finisher, Releaser, Rework, Worker, actions_of }
 import ./wiring
 
 // A harness is `held` if repairing it would take a pin past the limit on reinsertions.
@@ -230,7 +230,9 @@ pub fn Harness.claim_step(edit self, number: Int, worker: Worker, now: Moment) {
   @rework.claim_step(number, worker, now)
 }
 
-pub fn Harness.release_step(edit self, number: Int) { @rework.release_step(number) }
+pub fn Harness.release_step(edit self, number: Int, by: Releaser) {
+  @rework.release_step(number, by)
+}
 
 pub fn Harness.block_step(edit self, number: Int, worker_id: Str, now: Moment) {
   claim if succeeds {

@@ -98,6 +98,9 @@ pub data Holder { id: Text, name: Text, since: Moment }
 // A supervisor finishes a step on behalf of its holder, who may have left since they did it.
 pub type Finisher = worker(Worker) | supervisor(name: Text)
 
+// A supervisor can release anyone's step, as when its worker has gone home.
+pub type Releaser = worker(id: Text) | supervisor
+
 // A harness is on one table at a time, so only the first of its steps can be claimed.
 pub type Rework {
   pub readonly reinsertion_limit: Size,
@@ -492,7 +495,7 @@ fn check_qualified(worker: Worker, step: Step) {
   }
 }
 
-pub fn Rework.check_holder(self, worker_id: Str) {
+fn Rework.check_holder(self, worker_id: Str) {
   if @holder?.id != worker_id {
     fail error.conflict("you haven't claimed this step", code: "not_yours")
   }
@@ -521,9 +524,9 @@ pub fn Rework.claim_step(edit self, number: Int, worker: Worker, now: Moment) {
 }
 
 // Puts a step that wasn't done back in the queue.
-pub fn Rework.release_step(edit self, number: Int) {
+pub fn Rework.release_step(edit self, number: Int, by: Releaser) {
   _ = @next_step(number)
-  @check_claimed()
+  if by is :worker(id) { @check_holder(id) } else { @check_claimed() }
   @holder = none
 }
 

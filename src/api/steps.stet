@@ -78,13 +78,12 @@ fn claim_step(caller: SignedIn<Text>, request: Request, serial: Name, number: In
   })
 }
 
-// A supervisor can release anyone's step, as when its worker has gone home.
 fn release_step(caller: SignedIn<Text>, request: Request, serial: Name, number: Int) -> Response {
   database.write(request, caller, (state, tx) => {
     _ = access.permit(state, tx.user_id, :release_steps)
     var harness = error.found(state.harnesses.get(serial))
-    if not access.allows(state, tx.user_id, :supervise) { harness.rework.check_holder(tx.user_id) }
-    harness.release_step(number)
+    is_supervisor = access.allows(state, tx.user_id, :supervise)
+    harness.release_step(number, if is_supervisor { :supervisor } else { :worker(tx.user_id) })
     state.harnesses.put(serial, harness)
     http.json_of(200, views.of_harness(serial, harness))
   })
