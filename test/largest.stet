@@ -222,6 +222,25 @@ fn try_many_alike(engineer: web.Client, bench: web.Client) {
   }
 }
 
+// Every wire touches a neighbor.
+fn try_many_shorts(engineer: web.Client, bench: web.Client) {
+  right = assemble(2, (_, index) => index)
+  connectors = Map.of_pairs(List.filled_by(connector_count, i => (connector(i), pins_each)))
+  enter(engineer, bench, "shorts", connectors, right)
+
+  touching: Groups = List.filled_by(right.size / 2, i => right[2 * i] + right[2 * i + 1])
+  if job_count(run_test(bench, "shorts", touching)) != touching.size {
+    panic("the shorts weren't all named")
+  }
+
+  report = json.object().put("scope", "full").put("groups", right).finish()
+  retest = web.Request { method: "POST", body: :bytes("application/json", report) }
+  :response(reply) = bench.send("/harnesses/shorts/tests", retest) else panic("there was no reply")
+  if reply.status != 409 or not reply.body.contains("short_waiting") {
+    panic("a test didn't wait for the shorts")
+  }
+}
+
 // Orders new connectors for a held harness, and fits the first. Returns the harness as ordered.
 fn order(supervisor: web.Client, worker: web.Client, serial: Str) -> json.Tree {
   ordered = send(supervisor, "POST", "/harnesses/{serial}/replace-connectors")
@@ -295,6 +314,7 @@ fn main() {
   try_many_routes(engineer, bench)
   try_exchanged_plugs(engineer, bench)
   try_many_alike(engineer, bench)
+  try_many_shorts(engineer, bench)
   supervisor = hire("supervisor")
   try_orders(engineer, bench, worker, supervisor)
   try_design_changes(engineer, bench, supervisor)
