@@ -220,5 +220,6 @@ These would also hold if everything went to an inspector, and for misplaced wire
 - That an order is accepted when it should be, which refusal it gets, the order of its connectors and moves, that it doesn't repeat a reported inspection, and the worn pins after findings withdraw it. The model harness goes through orders too, and given enough new connectors and a reinsertion limit of 2 it always passes in the end.
 - Which refusal a change of design gets, that the route looks up the design that was named, and that the withdrawn jobs are no longer listed. The model harness goes through changes of design too.
 - When a job counts as under way, so that a full test or a change of design has to wait for it.
+- Which refusal a test or a request about a step gets.
 - That the routes diagnose a test against its harness's own design, and hand out the steps that were planned.
 - Reading requests and writing replies, roles, queues, the ranking, simultaneous claims, crashes and retries, and the largest designs.
