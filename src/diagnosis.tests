@@ -1,10 +1,11 @@
 import random
 import ./board { Board }
 import ./notation { at, between, design_of, groups, pins }
-import ./plant { door_groups }
+import ./samples/big_door
+import ./samples/lamps
 import ./wiring { Name, PinNumber }
 
-fn of_door(measured: Str) -> Diagnosis { diagnose(plant.door(), groups(measured)) }
+fn of_door(measured: Str) -> Diagnosis { diagnose(big_door.design(), groups(measured)) }
 
 fn certain(take faults: List<Fault>) -> Diagnosis { Diagnosis { faults } }
 
@@ -103,17 +104,18 @@ test "a connector whose wires are all open may be unplugged, so they aren't call
 const misplugged = "A.1 C.1, A.2 C.2, A.3 B.1, A.4 B.2"
 
 test "a break is still named beside two connectors that look exchanged" {
-  diagnosis = diagnose(plant.lamps(), groups(misplugged))
+  diagnosis = diagnose(lamps.design(), groups(misplugged))
   expect diagnosis.faults == [:broken(at("A.5 D.1"))]
-  expect diagnosis.inspection == diagnose(plant.lamps(), groups("{misplugged}, A.5 D.1")).inspection
+  expect diagnosis.inspection
+    == diagnose(lamps.design(), groups("{misplugged}, A.5 D.1")).inspection
 }
 
 test "swaps are still named unless they exchange all the wires of two connectors that are alike" {
-  expect diagnose(plant.lamps(), groups("A.1 C.1, A.2 B.2, A.3 B.1, A.4 C.2, A.5 D.1"))
+  expect diagnose(lamps.design(), groups("A.1 C.1, A.2 B.2, A.3 B.1, A.4 C.2, A.5 D.1"))
     == certain([:swap(at("A.1 A.3"))])
 
   unlike = Design {
-    ..plant.lamps(),
+    ..lamps.design(),
     connectors: Map.of_pairs([("A", 6), ("B", 2), ("C", 3), ("D", 2)]),
   }
 

@@ -4,10 +4,10 @@ import ./board { Board }
 import ./fault { AtPins }
 import ./inspector
 import ./notation { groups, pins }
-import ./plant { door_groups }
 import ./report { Full }
 import ./rework { Step }
 import ./roles { Skill }
+import ./samples/big_door
 import ./wiring { Group, Pin }
 
 const now = Moment.epoch()
@@ -29,7 +29,7 @@ type Life {
 
 fn design_for(physical: Board, reinsertion_limit: Size, replacement_limit: Size) -> Design {
   plain = notation.design_of(physical.groups, reinsertion_limit)
-  plant.replaceable(plain, plain.connectors.keys().join(" "), replacement_limit)
+  notation.replaceable(plain, plain.connectors.keys().join(" "), replacement_limit)
 }
 
 fn Life.new(physical: Board, reinsertion_limit: Size, replacement_limit: Size = 0) -> Life {
@@ -185,7 +185,7 @@ fn worn_out(wired: [Group], reinsertion_limit: Size) -> Life {
 }
 
 test "two wires have slipped along by one pin, and the one that's now in the way is broken" {
-  var door = board.assemble(groups(door_groups))
+  var door = board.assemble(groups(big_door.good))
   door.mix_up(notation.pin("A.5"), notation.pin("A.6"))
   door.mix_up(notation.pin("A.4"), notation.pin("A.5"))
   door.damage = [:open(notation.pin("A.4"))]
@@ -196,7 +196,7 @@ test "two wires have slipped along by one pin, and the one that's now in the way
 }
 
 test "a wire that's broken and shorted to a spare is mended once its shift has been blocked" {
-  var door = board.assemble(groups(door_groups))
+  var door = board.assemble(groups(big_door.good))
   door.damage = [:open(notation.pin("A.4")), board.touching(pins("A.4 D.1"), pins("A.6"))]
 
   var life = Life(door, reinsertion_limit: 1)
@@ -263,7 +263,7 @@ test "a harness passes after one repair, if nothing simpler explains its test" {
 // ## Random lives
 
 table Layout | groups: Str                                 | spares: Str {
-  door       | door_groups                                 | "A.6 B.4 D.2"
+  door       | big_door.good                               | "A.6 B.4 D.2"
   ribbon     | "A.1 B.1, A.2 B.2, A.3 B.3, A.4 B.4"        | "A.5 B.5"
   fan        | "A.1 B.1, A.2 C.1, A.3 D.1, A.4 E.1"        | "A.5 A.6"
   splices    | "A.1 B.1 C.1 D.1, A.2 B.2 C.2 D.2, A.3 B.3" | "C.3"

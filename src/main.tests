@@ -11,12 +11,15 @@ import ./fault { Mismatch }
 import ./inspector
 import ./notation { at, between, groups, partial, pin, pins }
 import ./plant {
-  act, crossed, door_groups, hire, log_in, open_plant, register, report_findings, run_test, swapped,
-  work_through_queue, open_plant_for, small_door,
+  act, hire, log_in, open_plant, register, report_findings, run_test, work_through_queue,
+  open_plant_for,
 }
 import ./repair { Action }
 import ./report { Full, Report }
 import ./roles { Skill }
+import ./samples/big_door
+import ./samples/lamps
+import ./samples/small_door
 import ./wiring { Pin }
 
 with scenarios
@@ -157,10 +160,10 @@ test "a later administrator manages people as the first did" {
 test "an engineer enters a design once, and everyone in the plant can read it" {
   with_server(() => {
     (eva, wen) = (hire("eva", :engineer), hire("wen", :worker))
-    door = json.encode(plant.door())
+    door = json.encode(big_door.design())
     expect wen.put("/designs/door", door).status() == 403
     expect eva.put("/designs/door", door).status() == 201
-    expect eva.put("/designs/door", json.encode(plant.door(9))).status() == 409
+    expect eva.put("/designs/door", json.encode(big_door.design(9))).status() == 409
     expect wen.get("/designs/door").body == door
     expect wen.get("/designs").int_at("items.0.groups") == 5
     expect wen.get("/designs/roof").status() == 404
@@ -228,7 +231,7 @@ test "a bench registers a harness once, under a design that exists" {
 test "the latest full test decides" {
   with_server(() => {
     bench = open_plant()
-    expect run_test(bench, "h1", door_groups).text_at("harness.status") == "passed"
+    expect run_test(bench, "h1", big_door.good).text_at("harness.status") == "passed"
     expect run_test(bench, "h1", "A.1 B.1").text_at("harness.status") == "in_rework"
     expect bench.get("/harnesses?status=passed").int_at("items.size") == 0
 
@@ -245,7 +248,7 @@ test "a partial test never passes a harness, but can take a pass away" {
     first = bench.post("/harnesses/h1/tests", good)
     expect first.json_at("matches") == "true" and first.text_at("harness.status") == "untested"
 
-    _ = run_test(bench, "h1", door_groups)
+    _ = run_test(bench, "h1", big_door.good)
     expect bench.post("/harnesses/h1/tests", good).text_at("harness.status") == "passed"
     bad = json.encode(partial("A.5 B.3", ""))
     expect bench.post("/harnesses/h1/tests", bad).text_at("harness.status") == "awaiting_retest"
@@ -255,8 +258,8 @@ test "a partial test never passes a harness, but can take a pass away" {
 test "a report that can't be of this harness is refused, and isn't saved" {
   with_server(() => {
     bench = open_plant()
-    expect run_test(bench, "h1", "{door_groups}, A.7").text_at("field") == "A.7"
-    expect run_test(bench, "h2", door_groups).status() == 404
+    expect run_test(bench, "h1", "{big_door.good}, A.7").text_at("field") == "A.7"
+    expect run_test(bench, "h2", big_door.good).status() == 404
     for report in [
       `{"groups":[]}`,
       `{"scope":"full"}`,
@@ -277,17 +280,17 @@ test "a report that can't be of this harness is refused, and isn't saved" {
 test "a failed test becomes a job, which a later test withdraws" {
   with_server(() => {
     bench = open_plant()
-    verdict = run_test(bench, "h1", swapped)
+    verdict = run_test(bench, "h1", big_door.swapped)
     expect verdict.json_at("harness.jobs.0.fault") == `{"type":"swap","pins":["A.3","A.4"]}`
     expect verdict.json_at("harness.jobs.0.steps.1")
       == `{"step":2,"skill":"repin","action":{"type":"move","from":"A.3","to":"A.4"}}`
-    expect run_test(bench, "h1", door_groups).int_at("harness.jobs.size") == 0
+    expect run_test(bench, "h1", big_door.good).int_at("harness.jobs.size") == 0
   })
 }
 
 test "a harness that can't be repaired within the limit is held" {
   with_server(() => {
-    verdict = run_test(open_plant(reinsertion_limit: 0), "h1", swapped)
+    verdict = run_test(open_plant(reinsertion_limit: 0), "h1", big_door.swapped)
     expect verdict.text_at("harness.status") == "held"
     expect verdict.json_at("harness.worn_pins") == `["A.4","A.3"]`
     expect verdict.int_at("harness.jobs.0.steps.size") == 0
@@ -298,7 +301,7 @@ test "a harness that can't be repaired within the limit is held" {
 
 test "steps are done in order, by the qualified worker who claimed each" {
   with_server(() => {
-    _ = run_test(open_plant(), "h1", swapped)
+    _ = run_test(open_plant(), "h1", big_door.swapped)
     (wen, ana) = (hire("wen", :worker, [:repin]), hire("ana", :worker, [:repin]))
     ivo = hire("ivo", :worker, [:inspect, :rewire, :insulate])
     expect ivo.get("/steps").int_at("items.size") == 0
@@ -322,7 +325,7 @@ test "steps are done in order, by the qualified worker who claimed each" {
 
 test "when several workers claim a step at once, one gets it" {
   with_server(() => {
-    _ = run_test(open_plant(), "h1", swapped)
+    _ = run_test(open_plant(), "h1", big_door.swapped)
     workers = ["wen", "ana", "ivo"].map(name => hire(name, :worker, [:repin]))
     statuses =
       simulate(only: [], () => tasks.map_index(3, i => act(workers[i], "claim", 1).status()))
@@ -335,7 +338,7 @@ test "repaired harnesses queue for another test, in the order that they were fin
     (bench, wen) = (open_plant(), hire("wen", :worker, [:repin]))
     _ = register(bench, "h2")
     for serial in ["h2", "h1"] {
-      _ = run_test(bench, serial, swapped)
+      _ = run_test(bench, serial, big_door.swapped)
       work_through_queue(wen)
       wait(1m)
     }
@@ -343,7 +346,7 @@ test "repaired harnesses queue for another test, in the order that they were fin
     first = bench.get("/harnesses?status=awaiting_retest&limit=1")
     second = bench.get("/harnesses?status=awaiting_retest&from={first.text_at("next")}")
     expect first.text_at("items.0.serial") == "h2" and second.text_at("items.0.serial") == "h1"
-    expect run_test(bench, "h2", door_groups).text_at("harness.status") == "passed"
+    expect run_test(bench, "h2", big_door.good).text_at("harness.status") == "passed"
     expect bench.get("/harnesses?status=awaiting_retest").int_at("items.size") == 1
   })
 }
@@ -352,12 +355,12 @@ test "reinsertions add up over a harness's life, even across a pass" {
   with_server(() => {
     (bench, wen) = (open_plant(reinsertion_limit: 2), hire("wen", :worker, [:repin]))
     for _ in 0..2 {
-      expect run_test(bench, "h1", swapped).text_at("harness.status") == "in_rework"
+      expect run_test(bench, "h1", big_door.swapped).text_at("harness.status") == "in_rework"
       work_through_queue(wen)
-      _ = run_test(bench, "h1", door_groups)
+      _ = run_test(bench, "h1", big_door.good)
     }
 
-    expect run_test(bench, "h1", swapped).text_at("harness.status") == "held"
+    expect run_test(bench, "h1", big_door.swapped).text_at("harness.status") == "held"
     expect wen.get("/harnesses/h1").json_at("reinsertions") == `{"A.4":2,"A.3":2}`
     expect wen.get("/steps").int_at("items.size") == 0 and act(wen, "claim", 7).status() == 404
   })
@@ -365,7 +368,7 @@ test "reinsertions add up over a harness's life, even across a pass" {
 
 test "a step is released by its holder or a supervisor" {
   with_server(() => {
-    _ = run_test(open_plant(), "h1", swapped)
+    _ = run_test(open_plant(), "h1", big_door.swapped)
     (wen, ana) = (hire("wen", :worker, [:repin]), hire("ana", :worker, [:repin]))
     sol = hire("sol", :supervisor)
     _ = act(wen, "claim", 1)
@@ -383,7 +386,11 @@ test "a step is released by its holder or a supervisor" {
 test "a release gets not_yours only for the next step" {
   is_claimed = each(false, true)
   with_server(() => {
-    _ = run_test(open_plant_for("door", small_door(reinsertion_limit: 1)), "h1", swap_test)
+    _ = run_test(
+      open_plant_for("door", small_door.design(reinsertion_limit: 1)),
+      "h1",
+      small_door.swapped,
+    )
     (wen, ana) = (hire("wen", :worker, [:repin]), hire("ana", :worker, [:repin]))
     if is_claimed { expect act(wen, "claim", 1).status() == 200 }
     expect is_conflict(act(ana, "release", 2), "out_of_order")
@@ -399,10 +406,11 @@ test "a release gets not_yours only for the next step" {
 test "every request about a step that isn't next gets the same refusal, whoever sends it" {
   is_claimed = each(false, true)
   with_server(() => {
-    (crew, ana, ivo) = (Crew(small_door()), hire("ana", :worker, [:repin]), hire("ivo", :worker))
+    (crew, ana, ivo) =
+      (Crew(small_door.design()), hire("ana", :worker, [:repin]), hire("ivo", :worker))
 
     // Steps 1 to 3 are withdrawn, 4 is finished, 5 is next and 6 is the last.
-    for _ in 0..2 { _ = run_test(crew.bench, "h1", swap_test) }
+    for _ in 0..2 { _ = run_test(crew.bench, "h1", small_door.swapped) }
     crew.do_step(4)
     if is_claimed { expect act(crew.wen, "claim", 5).status() == 200 }
 
@@ -428,7 +436,7 @@ test "every request about a step that isn't next gets the same refusal, whoever 
 
 test "a worker who loses a skill can't finish the step that they hold" {
   with_server(() => {
-    _ = run_test(open_plant(), "h1", swapped)
+    _ = run_test(open_plant(), "h1", big_door.swapped)
     id = plant.add_person("wen", :worker, [:repin])
     wen = log_in("wen")
     _ = act(wen, "claim", 1)
@@ -440,7 +448,7 @@ test "a worker who loses a skill can't finish the step that they hold" {
 
 test "a supervisor finishes the step of a worker who has left, and it counts toward the limit" {
   with_server(() => {
-    bench = open_plant_for("door", small_door(reinsertion_limit: 1))
+    bench = open_plant_for("door", small_door.design(reinsertion_limit: 1))
     (id, sol) = (plant.add_person("wen", :worker, [:repin]), hire("sol", :supervisor))
     expect run_test(bench, "h1", "A.3 B.1, A.2 C.1").json_at("harness.jobs.0.steps")
       == `[{"step":1,"skill":"repin","action":{"type":"move","from":"A.3","to":"A.1"}}]`
@@ -468,7 +476,7 @@ type Fate = stays | goes_home | loses_skill | changes_role | is_removed
 test "whatever becomes of its worker, a step that was done is counted once" {
   fate = each(Fate.all)
   with_server(() => {
-    var door = board.assemble(plant.door().groups)
+    var door = board.assemble(big_door.design().groups)
     door.mix_up(pin("A.3"), pin("A.4"))
     door.damage = [:open(pin("C.2")), board.touching(pins("A.1 B.1"), pins("A.2 B.2"))]
     (bench, admin, sol) = (open_plant(), log_in("admin"), hire("sol", :supervisor))
@@ -504,7 +512,7 @@ test "whatever becomes of its worker, a step that was done is counted once" {
 
 test "when a worker and two supervisors finish a step at once, it counts once" {
   with_server(() => {
-    _ = run_test(open_plant_for("door", small_door()), "h1", "A.3 B.1, A.2 C.1")
+    _ = run_test(open_plant_for("door", small_door.design()), "h1", "A.3 B.1, A.2 C.1")
     callers = [hire("wen", :worker, [:repin]), hire("sol", :supervisor), hire("sam", :supervisor)]
     _ = act(callers[0], "claim", 1)
     statuses =
@@ -517,10 +525,10 @@ test "when a worker and two supervisors finish a step at once, it counts once" {
 test "a full test has to wait for a job that's under way, but a partial one doesn't" {
   with_server(() => {
     (bench, wen) = (open_plant(), hire("wen", :worker, [:repin]))
-    _ = run_test(bench, "h1", swapped)
+    _ = run_test(bench, "h1", big_door.swapped)
     for verb in ["claim", "finish"] {
       _ = act(wen, verb, 1)
-      expect run_test(bench, "h1", door_groups).text_at("error") == "job_under_way"
+      expect run_test(bench, "h1", big_door.good).text_at("error") == "job_under_way"
     }
 
     spot_check = bench.post("/harnesses/h1/tests", json.encode(partial("A.4 D.1", "")))
@@ -531,13 +539,13 @@ test "a full test has to wait for a job that's under way, but a partial one does
 test "a supervisor scraps a harness for good" {
   with_server(() => {
     (bench, wen, sol) = (open_plant(), hire("wen", :worker, [:repin]), hire("sol", :supervisor))
-    _ = run_test(bench, "h1", swapped)
+    _ = run_test(bench, "h1", big_door.swapped)
     _ = act(wen, "claim", 1)
     expect wen.post("/harnesses/h1/scrap", "").status() == 403
     expect sol.post("/harnesses/h1/scrap", "").text_at("status") == "scrapped"
     expect wen.get("/steps/mine").int_at("items.size") == 0
       and act(wen, "finish", 1).status() == 404
-    expect run_test(bench, "h1", door_groups).text_at("error") == "scrapped"
+    expect run_test(bench, "h1", big_door.good).text_at("error") == "scrapped"
   })
 }
 
@@ -545,7 +553,7 @@ test "a supervisor scraps a harness for good" {
 
 test "an inspector says which explanation is true, and that becomes the repair" {
   with_server(() => {
-    verdict = run_test(open_plant(), "h1", crossed)
+    verdict = run_test(open_plant(), "h1", big_door.crossed)
     expect verdict.int_at("harness.jobs.size") == 1
     expect verdict.int_at("harness.jobs.0.inspection.candidates.size") == 2
 
@@ -563,7 +571,7 @@ test "an inspector says which explanation is true, and that becomes the repair" 
 
 test "a supervisor can't finish an inspection, or report its findings" {
   with_server(() => {
-    _ = run_test(open_plant(), "h1", crossed)
+    _ = run_test(open_plant(), "h1", big_door.crossed)
     _ = act(hire("ivo", :worker, [:inspect]), "claim", 1)
     sol = hire("sol", :supervisor)
     expect is_conflict(act(sol, "finish", 1), "needs_findings")
@@ -573,7 +581,7 @@ test "a supervisor can't finish an inspection, or report its findings" {
 
 test "an inspection that finds nothing sends the harness back to the bench" {
   with_server(() => {
-    _ = run_test(open_plant(), "h1", crossed)
+    _ = run_test(open_plant(), "h1", big_door.crossed)
     ivo = hire("ivo", :worker, [:inspect])
     _ = act(ivo, "claim", 1)
     expect report_findings(ivo, 1, []).text_at("status") == "awaiting_retest"
@@ -582,7 +590,7 @@ test "an inspection that finds nothing sends the harness back to the bench" {
 
 test "a good harness whose plugs were mixed up on the bench is inspected, and not repaired" {
   with_server(() => {
-    bench = open_plant_for("lamps", plant.lamps())
+    bench = open_plant_for("lamps", lamps.design())
     verdict = run_test(bench, "h1", "A.1 C.1, A.2 C.2, A.3 B.1, A.4 B.2, A.5 D.1")
     expect sole_inspection(verdict).expected.sorted()
       == groups("A.1 B.1, A.2 B.2, A.3 C.1, A.4 C.2")
@@ -592,7 +600,7 @@ test "a good harness whose plugs were mixed up on the bench is inspected, and no
     expect is_conflict(act(ivo, "blocked", 1), "needs_findings")
     expect is_conflict(act(sol, "finish", 1), "needs_findings")
     _ = report_findings(ivo, 1, [])
-    passed = run_test(bench, "h1", plant.lamps_groups)
+    passed = run_test(bench, "h1", lamps.good)
     expect passed.text_at("harness.status") == "passed"
     expect passed.json_at("harness.reinsertions") == `{}`
     expect sol.get("/faulty-pins").int_at("items.size") == 0
@@ -612,7 +620,7 @@ test "findings that would pass the limit hold the harness, and withdraw its othe
 
 test "a harness with every kind of fault passes after the steps that the server hands out" {
   with_server(() => {
-    var door = board.assemble(plant.door().groups)
+    var door = board.assemble(big_door.design().groups)
     for (a, b) in [("A.1", "A.3"), ("B.3", "B.4"), ("D.1", "D.2")] { door.mix_up(pin(a), pin(b)) }
     door.damage = [:open(pin("C.1")), board.touching(pins("A.2 B.2"), pins("A.5 B.3 C.2"))]
 
@@ -645,9 +653,6 @@ fn measure(bench: TestClient, physical: Board) -> Reply {
 
 // ## Blocked steps
 
-// A small door whose first wire is in a spare pin, or else is broken and shorted to it.
-const shifted = "A.3 B.1, A.2 C.1"
-
 fn sole_inspection(verdict: Reply) -> Mismatch {
   expect verdict.int_at("harness.jobs.size") == 1
   json.decode<Inspected>(verdict.json_at("harness.jobs.0.inspection")).mismatch
@@ -655,7 +660,7 @@ fn sole_inspection(verdict: Reply) -> Mismatch {
 
 test "only the worker who holds a step can block it" {
   with_server(() => {
-    _ = run_test(open_plant_for("door", small_door()), "h1", shifted)
+    _ = run_test(open_plant_for("door", small_door.design()), "h1", small_door.shifted)
     (wen, ana) = (hire("wen", :worker, [:repin]), hire("ana", :worker, [:repin]))
     sol = hire("sol", :supervisor)
     _ = act(wen, "claim", 1)
@@ -669,9 +674,9 @@ test "only the worker who holds a step can block it" {
 
 test "after a blocked step, a failed test gets only an inspection until an inspector reports" {
   with_server(() => {
-    bench = open_plant_for("door", small_door())
+    bench = open_plant_for("door", small_door.design())
     wen = hire("wen", :worker, [:inspect, :repin, :rewire, :insulate])
-    _ = run_test(bench, "h1", shifted)
+    _ = run_test(bench, "h1", small_door.shifted)
     _ = act(wen, "claim", 1)
     blocked = act(wen, "blocked", 1)
     expect blocked.status() == 200 and blocked.text_at("status") == "awaiting_retest"
@@ -684,7 +689,7 @@ test "after a blocked step, a failed test gets only an inspection until an inspe
     spot_check = json.encode(partial("A.2 C.1", "A.2 C.1"))
     expect bench.post("/harnesses/h1/tests", spot_check).json_at("harness") == blocked.body
     for _ in 0..2 {
-      expect sole_inspection(run_test(bench, "h1", shifted))
+      expect sole_inspection(run_test(bench, "h1", small_door.shifted))
         == Mismatch { expected: groups("A.1 B.1"), measured: groups("A.3 B.1") }
     }
 
@@ -705,7 +710,7 @@ test "after a blocked step, a failed test gets only an inspection until an inspe
 
 test "blocking a job that's half done keeps its finished steps, their counts and the ranking" {
   with_server(() => {
-    bench = open_plant_for("door", small_door())
+    bench = open_plant_for("door", small_door.design())
     (wen, sol) = (hire("wen", :worker, [:inspect, :repin]), hire("sol", :supervisor))
     _ = run_test(bench, "h1", "A.2 B.1, A.1 C.1")
     ranking = sol.get("/faulty-pins").body
@@ -730,17 +735,17 @@ test "blocking a job that's half done keeps its finished steps, their counts and
 test "a harness that passes after a blocked step no longer needs an inspection" {
   with_server(() => {
     (bench, wen) = (open_plant(), hire("wen", :worker, [:repin]))
-    _ = run_test(bench, "h1", swapped)
+    _ = run_test(bench, "h1", big_door.swapped)
     for verb in ["claim", "blocked"] { expect act(wen, verb, 1).status() == 200 }
-    expect run_test(bench, "h1", door_groups).json_at("harness.needs_inspection") == "false"
-    expect run_test(bench, "h1", swapped).text_at("harness.jobs.0.fault.type") == "swap"
+    expect run_test(bench, "h1", big_door.good).json_at("harness.needs_inspection") == "false"
+    expect run_test(bench, "h1", big_door.swapped).text_at("harness.jobs.0.fault.type") == "swap"
   })
 }
 
 test "a harness shows its latest blocked step, until another replaces it" {
   with_server(() => {
     (crew, ana) = (Crew.with_revisions(), hire("ana", :worker, [:repin]))
-    expect not run_test(crew.bench, "h1", swap_test).contains("last_blocked")
+    expect not run_test(crew.bench, "h1", small_door.swapped).contains("last_blocked")
     for verb in ["claim", "finish"] { _ = act(ana, verb, 1) }
     _ = act(ana, "claim", 2)
     wait(1m)
@@ -757,13 +762,13 @@ test "a harness shows its latest blocked step, until another replaces it" {
     _ = act(crew.wen, "claim", 4)
     expect is_conflict(act(crew.wen, "blocked", 4), "needs_findings")
     expect report_findings(crew.wen, 4, []).json_at("last_blocked") == record
-    crew.pass(good_test)
+    crew.pass(small_door.good)
     kill()
     start([])
     expect crew.harness().json_at("last_blocked") == record
     expect crew.change_to("door-r2").json_at("last_blocked") == record
 
-    _ = run_test(crew.bench, "h1", swap_test)
+    _ = run_test(crew.bench, "h1", small_door.swapped)
     for verb in ["claim", "blocked"] { _ = act(crew.wen, verb, 5) }
     scrapped = crew.sol.post("/harnesses/h1/scrap", "")
     expect scrapped.int_at("last_blocked.step") == 5
@@ -774,10 +779,10 @@ test "a harness shows its latest blocked step, until another replaces it" {
 test "a test that arrives as a step is blocked orders no repair" {
   with_server(() => {
     (bench, wen) = (open_plant(), hire("wen", :worker, [:repin]))
-    _ = run_test(bench, "h1", swapped)
+    _ = run_test(bench, "h1", big_door.swapped)
     _ = act(wen, "claim", 1)
     replies = simulate(only: [], () => tasks.map_index(2, i => {
-      if i == 0 { act(wen, "blocked", 1) } else { run_test(bench, "h1", swapped) }
+      if i == 0 { act(wen, "blocked", 1) } else { run_test(bench, "h1", big_door.swapped) }
     }))
 
     expect replies[0].status() == 200
@@ -788,17 +793,12 @@ test "a test that arrives as a step is blocked orders no repair" {
 
 // ## Replacing connectors
 
-const swap_test = "A.2 B.1, A.1 C.1"
-
-// Lamps whose first two wires are swapped, at A or at B, and whose last one is in a spare pin.
-const crossed_and_shifted = "A.1 B.2, A.2 B.1, A.3 C.1, A.4 C.2, A.6 D.1"
-
 // Those who work on harness h1. Wen has every skill, and Sol is a supervisor.
 type Crew { bench: TestClient, wen: TestClient, sol: TestClient }
 
 fn Crew.new(intended: Design, replaceable: Str = "A") -> Crew {
   Crew {
-    bench: open_plant_for("any", plant.replaceable(intended, replaceable)),
+    bench: open_plant_for("any", notation.replaceable(intended, replaceable)),
     wen: hire("wen", :worker, Skill.all),
     sol: hire("sol", :supervisor),
   }
@@ -833,8 +833,8 @@ fn Crew.expect_end(self, reinsertions: Str, replacements: Str) {
 
 // A.1 and A.2 have each had their one reinsertion.
 fn worn_door() -> Crew {
-  crew = Crew(small_door(reinsertion_limit: 1))
-  crew.repair(swap_test)
+  crew = Crew(small_door.design(reinsertion_limit: 1))
+  crew.repair(small_door.swapped)
   crew
 }
 
@@ -851,7 +851,7 @@ data ListedJob is json.Json { steps: List<StepView> }
 test "a supervisor saves a held harness by ordering a new connector" {
   with_server(() => {
     crew = worn_door()
-    crew.hold(swap_test)
+    crew.hold(small_door.swapped)
     ranking = crew.sol.get("/faulty-pins")
     expect crew.wen.post("/harnesses/h1/replace-connectors", "").status() == 403
 
@@ -884,14 +884,14 @@ test "a supervisor saves a held harness by ordering a new connector" {
 test "a new connector wears out like the first, and is replaced only as often as its design says" {
   with_server(() => {
     crew = worn_door()
-    crew.hold(swap_test)
+    crew.hold(small_door.swapped)
     _ = crew.order()
     work_through_queue(crew.wen)
 
-    _ = run_test(crew.bench, "h1", swap_test)
+    _ = run_test(crew.bench, "h1", small_door.swapped)
     expect steps_by_job(crew.harness()) == ["pull, move, insert"]
     crew.expect_end(`{"A.1":1,"A.2":1}`, replacements: `{"A":1}`)
-    crew.hold(swap_test)
+    crew.hold(small_door.swapped)
     crew.expect_refusal("no_replacement_left")
     _ = crew.sol.post("/harnesses/h1/scrap", "")
     crew.expect_refusal("not_held")
@@ -923,13 +923,13 @@ test "a new connector mends a shift, and leaves a break to its own step" {
 
 test "with a reinsertion limit of 0, a new connector mends a shift but not a break" {
   with_server(() => {
-    crew = Crew(small_door(reinsertion_limit: 0), "A B")
+    crew = Crew(small_door.design(reinsertion_limit: 0), "A B")
     crew.expect_refusal("not_held")
     crew.hold("A.2 C.1")
     crew.expect_refusal("still_worn")
     crew.hold("A.1 B.1")
     crew.expect_refusal("no_replacement_left")
-    crew.hold(shifted)
+    crew.hold(small_door.shifted)
     expect steps_by_job(crew.order()) == ["reterminate A A.3>A.1", ""]
     crew.expect_end(`{}`, replacements: `{"A":1}`)
   })
@@ -937,7 +937,7 @@ test "with a reinsertion limit of 0, a new connector mends a shift but not a bre
 
 test "a design without replacement limits allows no replacement" {
   with_server(() => {
-    held = run_test(open_plant(reinsertion_limit: 0), "h1", swapped)
+    held = run_test(open_plant(reinsertion_limit: 0), "h1", big_door.swapped)
     expect held.json_at("harness.replacements") == `{}`
     refusal = hire("sol", :supervisor).post("/harnesses/h1/replace-connectors", "")
     expect is_conflict(refusal, "no_replacement_left")
@@ -947,15 +947,15 @@ test "a design without replacement limits allows no replacement" {
 test "an order that's withdrawn by a test or a blocked step resets nothing and uses up nothing" {
   with_server(() => {
     crew = worn_door()
-    crew.hold(swap_test)
+    crew.hold(small_door.swapped)
     withdrawn = crew.order().int_at("jobs.0.steps.0.step")
-    crew.hold(swap_test)
+    crew.hold(small_door.swapped)
     expect steps_by_job(crew.harness()) == [""] and not crew.harness().contains("connector")
 
     step = crew.order().int_at("jobs.0.steps.0.step")
     expect act(crew.wen, "claim", withdrawn).status() == 404
     for verb in ["claim", "release", "claim"] { expect act(crew.wen, verb, step).status() == 200 }
-    expect is_conflict(run_test(crew.bench, "h1", swap_test), "job_under_way")
+    expect is_conflict(run_test(crew.bench, "h1", small_door.swapped), "job_under_way")
     expect act(crew.wen, "blocked", step).json_at("needs_inspection") == "true"
     crew.expect_end(`{"A.1":1,"A.2":1}`, replacements: `{}`)
   })
@@ -964,7 +964,7 @@ test "an order that's withdrawn by a test or a blocked step resets nothing and u
 test "a supervisor finishes a claimed replacement" {
   with_server(() => {
     crew = worn_door()
-    crew.hold(swap_test)
+    crew.hold(small_door.swapped)
     step = crew.order().int_at("jobs.0.steps.0.step")
     _ = act(crew.wen, "claim", step)
     expect act(crew.sol, "finish", step).status() == 200
@@ -974,8 +974,8 @@ test "a supervisor finishes a claimed replacement" {
 
 test "when several people order or finish a replacement at once, it happens once" {
   with_server(() => {
-    crew = Crew(small_door(reinsertion_limit: 0))
-    crew.hold(shifted)
+    crew = Crew(small_door.design(reinsertion_limit: 0))
+    crew.hold(small_door.shifted)
     (supervisors, finishers) = ([crew.sol, hire("sam", :supervisor)], [crew.wen, crew.sol])
     simulate(only: [], () => {
       orders = tasks.map_index(
@@ -994,11 +994,11 @@ test "when several people order or finish a replacement at once, it happens once
 
 test "findings that come after an order get their usual steps, against the new connector" {
   with_server(() => {
-    crew = Crew(Design { ..plant.lamps(), reinsertion_limit: 1 })
+    crew = Crew(lamps.design(reinsertion_limit: 1))
     crew.repair("A.1 C.1, A.2 B.2, A.3 B.1, A.4 C.2, A.6 D.1")
     crew.repair("A.1 B.1, A.2 B.2, A.3 C.1, A.4 C.2, A.5 D.2")
     crew.expect_end(`{"A.1":1,"A.3":1,"A.5":1,"D.1":1}`, replacements: `{}`)
-    crew.hold(crossed_and_shifted)
+    crew.hold(lamps.crossed_and_shifted)
     step = crew.order().int_at("jobs.0.steps.0.step")
     _ = act(crew.wen, "claim", step)
     reported = report_findings(crew.wen, step, [:swap(at("A.1 A.2"))])
@@ -1010,8 +1010,8 @@ test "findings that come after an order get their usual steps, against the new c
 
 test "findings that would pass the limit withdraw an order, and the next one covers them too" {
   with_server(() => {
-    crew = Crew(Design { ..plant.lamps(), reinsertion_limit: 0 }, "A B")
-    crew.hold(crossed_and_shifted)
+    crew = Crew(lamps.design(reinsertion_limit: 0), "A B")
+    crew.hold(lamps.crossed_and_shifted)
     expect crew.harness().json_at("worn_pins") == `["A.5"]`
     ordered = crew.order()
     expect steps_by_job(ordered) == ["inspect", "reterminate A A.6>A.5", ""]
@@ -1033,15 +1033,13 @@ test "findings that would pass the limit withdraw an order, and the next one cov
 
 // ## Changing a harness's design
 
-const good_test = "A.1 B.1, A.2 C.1"
-
 // Harness h1 is under door-r1, from which each of the other designs differs in one thing.
 fn Crew.with_revisions() -> Crew {
-  first = small_door(reinsertion_limit: 1)
+  first = small_door.design(reinsertion_limit: 1)
   bench = open_plant_for("door-r1", first)
-  enter("door-r2", plant.replaceable(first, "A"))
-  enter("door-r3", small_door(reinsertion_limit: 2))
-  enter("door-left", Design { ..first, groups: groups(swap_test) })
+  enter("door-r2", notation.replaceable(first, "A"))
+  enter("door-r3", small_door.design(reinsertion_limit: 2))
+  enter("door-left", Design { ..first, groups: groups(small_door.swapped) })
   Crew { bench, wen: hire("wen", :worker, Skill.all), sol: hire("sol", :supervisor) }
 }
 
@@ -1096,14 +1094,14 @@ test "only a supervisor changes a design, and an untested harness keeps its plac
     start([])
     expect crew.harness().body == changed
     expect crew.bench.get("/harnesses?status=untested").text_at("items.0.design") == "door-left"
-    expect run_test(crew.bench, "h1", swap_test).text_at("harness.status") == "passed"
+    expect run_test(crew.bench, "h1", small_door.swapped).text_at("harness.status") == "passed"
   })
 }
 
 test "a change of design withdraws the jobs, unless it names the same design" {
   with_server(() => {
     crew = Crew.with_revisions()
-    _ = run_test(crew.bench, "h1", swap_test)
+    _ = run_test(crew.bench, "h1", small_door.swapped)
     before = crew.harness()
     expect crew.change_to("door-r1").body == before.body
     expect steps_by_job(before) == ["pull, move, insert"]
@@ -1114,7 +1112,7 @@ test "a change of design withdraws the jobs, unless it names the same design" {
     expect crew.wen.get("/steps").int_at("items.size") == 0
     expect act(crew.wen, "claim", 1).status() == 404
 
-    verdict = run_test(crew.bench, "h1", swap_test)
+    verdict = run_test(crew.bench, "h1", small_door.swapped)
     expect verdict.text_at("harness.status") == "passed"
     expect verdict.json_at("harness.reinsertions") == `{}`
     history = crew.sol.get("/harnesses/h1/tests")
@@ -1135,7 +1133,7 @@ test "each test, full or partial, is listed with the design that judged it" {
     crew = Crew.with_revisions()
     for name in ["door-r1", "door-left"] {
       _ = crew.change_to(name)
-      _ = run_test(crew.bench, "h1", swap_test)
+      _ = run_test(crew.bench, "h1", small_door.swapped)
       _ = crew.bench.post("/harnesses/h1/tests", json.encode(partial("A.1 B.1", "A.1 B.1")))
     }
 
@@ -1148,7 +1146,7 @@ test "each test, full or partial, is listed with the design that judged it" {
 test "a harness shows its latest change of design, until another replaces it" {
   with_server(() => {
     (crew, sam) = (Crew.with_revisions(), hire("sam", :supervisor))
-    _ = run_test(crew.bench, "h1", swap_test)
+    _ = run_test(crew.bench, "h1", small_door.swapped)
     expect not crew.change_to("door-r1").contains("last_design_change")
 
     changed = crew.change_to("door-left")
@@ -1160,9 +1158,10 @@ test "a harness shows its latest change of design, until another replaces it" {
     expect changed.json_at("last_design_change") == record
 
     wait(1m)
-    expect run_test(crew.bench, "h1", swap_test).json_at("harness.last_design_change") == record
+    expect run_test(crew.bench, "h1", small_door.swapped).json_at("harness.last_design_change")
+      == record
     expect change_design(sam, "door-left").json_at("last_design_change") == record
-    enter("lamps", plant.lamps())
+    enter("lamps", lamps.design())
     crew.expect_no_change("lamps", "different_connectors")
     kill()
     start([])
@@ -1178,8 +1177,8 @@ test "a harness shows its latest change of design, until another replaces it" {
 test "a held harness gets its new design's replacement limits" {
   with_server(() => {
     crew = Crew.with_revisions()
-    crew.repair(swap_test)
-    crew.hold(swap_test)
+    crew.repair(small_door.swapped)
+    crew.hold(small_door.swapped)
     crew.expect_refusal("no_replacement_left")
     finished = crew.sol.get("/harnesses/h1/steps").body
 
@@ -1188,7 +1187,7 @@ test "a held harness gets its new design's replacement limits" {
     crew.expect_end(`{"A.1":1,"A.2":1}`, replacements: `{}`)
     expect crew.sol.get("/harnesses/h1/steps").body == finished
 
-    crew.hold(swap_test)
+    crew.hold(small_door.swapped)
     expect crew.order().status() == 200
     expect crew.wen.get("/steps").text_at("items.0.design") == "door-r2"
 
@@ -1201,14 +1200,14 @@ test "a held harness gets its new design's replacement limits" {
 test "a harness gets its new design's reinsertion limit, and can't change to one that it has passed" {
   with_server(() => {
     crew = Crew.with_revisions()
-    crew.repair(swap_test)
-    crew.hold(swap_test)
+    crew.repair(small_door.swapped)
+    crew.hold(small_door.swapped)
     _ = crew.change_to("door-r3")
-    _ = run_test(crew.bench, "h1", swap_test)
+    _ = run_test(crew.bench, "h1", small_door.swapped)
     expect steps_by_job(crew.harness()) == ["pull, move, insert"]
     crew.expect_end(`{"A.1":2,"A.2":2}`, replacements: `{}`)
 
-    crew.hold(swap_test)
+    crew.hold(small_door.swapped)
     crew.expect_no_change("door-r1", "over_limit")
   })
 }
@@ -1217,9 +1216,9 @@ test "a repaired harness keeps its place in the queue, and gets a lower limit th
   with_server(() => {
     crew = Crew.with_revisions()
     _ = crew.change_to("door-r3")
-    crew.repair(swap_test)
+    crew.repair(small_door.swapped)
     crew.change_only_design("door-r1")
-    crew.hold(swap_test)
+    crew.hold(small_door.swapped)
   })
 }
 
@@ -1227,15 +1226,15 @@ test "a finished replacement carries over, and only to a design that allows it" 
   with_server(() => {
     crew = Crew.with_revisions()
     _ = crew.change_to("door-r2")
-    crew.repair(swap_test)
-    crew.hold(swap_test)
+    crew.repair(small_door.swapped)
+    crew.hold(small_door.swapped)
     _ = crew.order()
     crew.expect_end(`{}`, replacements: `{"A":1}`)
     crew.expect_no_change("door-r3", "over_limit")
 
-    enter("fragile", plant.replaceable(small_door(reinsertion_limit: 0), "A"))
+    enter("fragile", notation.replaceable(small_door.design(reinsertion_limit: 0), "A"))
     crew.change_only_design("fragile")
-    crew.hold(swap_test)
+    crew.hold(small_door.swapped)
     crew.expect_refusal("no_replacement_left")
   })
 }
@@ -1243,8 +1242,8 @@ test "a finished replacement carries over, and only to a design that allows it" 
 test "a passed harness stays passed only if its new design joins the same pins" {
   with_server(() => {
     crew = Crew.with_revisions()
-    enter("reworded", Design { ..small_door(), groups: groups("C.1 A.2, B.1 A.1") })
-    expect run_test(crew.bench, "h1", good_test).text_at("harness.status") == "passed"
+    enter("reworded", Design { ..small_door.design(), groups: groups("C.1 A.2, B.1 A.1") })
+    expect run_test(crew.bench, "h1", small_door.good).text_at("harness.status") == "passed"
     for name in ["door-r2", "reworded"] { crew.change_only_design(name) }
 
     // Changing back doesn't pass it again.
@@ -1258,8 +1257,8 @@ test "a passed harness stays passed only if its new design joins the same pins" 
 test "a change of design waits for a job that's under way, and doesn't undo a block" {
   with_server(() => {
     crew = Crew.with_revisions()
-    enter("lamps", plant.lamps())
-    _ = run_test(crew.bench, "h1", swap_test)
+    enter("lamps", lamps.design())
+    _ = run_test(crew.bench, "h1", small_door.swapped)
     for verb in ["claim", "finish"] {
       _ = act(crew.wen, verb, 1)
       for name in ["door-r2", "door-r1", "lamps"] { crew.expect_no_change(name, "job_under_way") }
@@ -1267,14 +1266,15 @@ test "a change of design waits for a job that's under way, and doesn't undo a bl
 
     for verb in ["claim", "blocked"] { _ = act(crew.wen, verb, 2) }
     expect crew.change_to("door-r2").json_at("needs_inspection") == "true"
-    expect sole_inspection(run_test(crew.bench, "h1", swap_test)).expected == groups(good_test)
+    expect sole_inspection(run_test(crew.bench, "h1", small_door.swapped)).expected
+      == groups(small_door.good)
   })
 }
 
 test "a change needs a known design with the same connectors, and a harness that isn't scrapped" {
   with_server(() => {
     crew = Crew.with_revisions()
-    first = small_door(reinsertion_limit: 1)
+    first = small_door.design(reinsertion_limit: 1)
     enter("wider", Design { ..first, connectors: Map.of_pairs([("A", 6), ("B", 2), ("C", 2)]) })
     enter("longer", Design {
       ..first,
@@ -1330,9 +1330,13 @@ test "a test that arrives as the design changes is listed with the design that j
   next = each("door-left", "twin")
   with_server(() => {
     crew = Crew.with_revisions()
-    enter("twin", small_door(reinsertion_limit: 1))
+    enter("twin", small_door.design(reinsertion_limit: 1))
     replies = simulate(only: [], () => tasks.map_index(2, i => {
-      if i == 0 { run_test(crew.bench, "h1", swap_test) } else { change_design(crew.sol, next) }
+      if i == 0 {
+        run_test(crew.bench, "h1", small_door.swapped)
+      } else {
+        change_design(crew.sol, next)
+      }
     }))
 
     judged_by = replies[0].text_at("harness.design")
@@ -1343,7 +1347,7 @@ test "a test that arrives as the design changes is listed with the design that j
 test "when a step is claimed as the design changes, just one of the two is accepted" {
   with_server(() => {
     crew = Crew.with_revisions()
-    _ = run_test(crew.bench, "h1", swap_test)
+    _ = run_test(crew.bench, "h1", small_door.swapped)
     statuses = simulate(only: [], () => tasks.map_index(2, i => {
       (if i == 0 {
         act(crew.wen, "claim", 1)
@@ -1358,11 +1362,6 @@ test "when a step is claimed as the design changes, just one of the two is accep
 }
 
 // ## Shorts that come and go
-
-const short_test = "A.1 B.1 A.2 C.1"
-
-// Lamps whose first two wires touch, and whose last one is in a spare pin.
-const shorted_and_shifted = "A.1 B.1 A.2 B.2, A.3 C.1, A.4 C.2, A.6 D.1"
 
 fn Crew.expect_short_waiting(self, measured: Str) {
   paths = ["/harnesses/h1", "/harnesses/h1/tests", "/faulty-pins"]
@@ -1382,16 +1381,19 @@ fn Crew.pass(self, measured: Str) {
 
 test "a full test has to wait until a short is separated, but a retry or a partial one doesn't" {
   with_server(() => {
-    crew = Crew(small_door(reinsertion_limit: 1))
+    crew = Crew(small_door.design(reinsertion_limit: 1))
     keyed = crew.bench.with_header("idempotency-key", "test-1")
-    first = run_test(keyed, "h1", short_test)
+    first = run_test(keyed, "h1", small_door.shorted)
     expect steps_by_job(crew.harness()) == ["separate"]
-    crew.expect_short_waiting(good_test)
+    crew.expect_short_waiting(small_door.good)
 
     kill()
     start([])
-    for measured in [good_test, swap_test, short_test] { crew.expect_short_waiting(measured) }
-    retry = run_test(keyed, "h1", short_test)
+    for measured in [small_door.good, small_door.swapped, small_door.shorted] {
+      crew.expect_short_waiting(measured)
+    }
+
+    retry = run_test(keyed, "h1", small_door.shorted)
     expect retry.status() == 201 and retry.body == first.body
     expect crew.sol.get("/harnesses/h1/tests").int_at("items.size") == 1
 
@@ -1400,78 +1402,83 @@ test "a full test has to wait until a short is separated, but a retry or a parti
 
     expect run_test(crew.bench, "h1", "A.1 B.3").text_at("error") == "unknown_pin"
     _ = act(crew.wen, "claim", 1)
-    expect is_conflict(run_test(crew.bench, "h1", good_test), "job_under_way")
+    expect is_conflict(run_test(crew.bench, "h1", small_door.good), "job_under_way")
     _ = act(crew.wen, "finish", 1)
-    crew.pass(good_test)
+    crew.pass(small_door.good)
   })
 }
 
 test "a short's step can be blocked, and a test can then pass the harness" {
   with_server(() => {
-    crew = Crew(small_door(reinsertion_limit: 1))
-    _ = run_test(crew.bench, "h1", short_test)
+    crew = Crew(small_door.design(reinsertion_limit: 1))
+    _ = run_test(crew.bench, "h1", small_door.shorted)
     for verb in ["claim", "blocked"] { expect act(crew.wen, verb, 1).status() == 200 }
-    crew.pass(good_test)
+    crew.pass(small_door.good)
   })
 }
 
 test "a harness with a short waiting can get another design, or be scrapped" {
   with_server(() => {
-    crew = Crew(small_door(reinsertion_limit: 1))
-    enter("spliced", Design { ..small_door(reinsertion_limit: 1), groups: groups(short_test) })
+    crew = Crew(small_door.design(reinsertion_limit: 1))
+    enter("spliced", Design {
+      ..small_door.design(reinsertion_limit: 1),
+      groups: groups(small_door.shorted),
+    })
+
     _ = register(crew.bench, "h2", "any")
     for serial in ["h1", "h2"] {
-      expect run_test(crew.bench, serial, short_test).status() == 201
+      expect run_test(crew.bench, serial, small_door.shorted).status() == 201
     }
 
     expect crew.change_to("spliced").text_at("status") == "awaiting_retest"
-    crew.pass(short_test)
+    crew.pass(small_door.shorted)
     expect crew.sol.post("/harnesses/h2/scrap", "").status() == 200
-    expect is_conflict(run_test(crew.bench, "h2", good_test), "scrapped")
+    expect is_conflict(run_test(crew.bench, "h2", small_door.good), "scrapped")
   })
 }
 
 test "once a short is separated, a test can withdraw the other jobs" {
   with_server(() => {
-    crew = Crew(Design { ..plant.lamps(), reinsertion_limit: 1 })
-    _ = run_test(crew.bench, "h1", shorted_and_shifted)
+    crew = Crew(lamps.design(reinsertion_limit: 1))
+    _ = run_test(crew.bench, "h1", lamps.shorted_and_shifted)
     expect steps_by_job(crew.harness()) == ["separate", "move"]
     crew.do_step(1)
-    crew.pass(plant.lamps_groups)
+    crew.pass(lamps.good)
   })
 }
 
 test "a held harness with a short can be tested again, until an order gives it steps" {
   with_server(() => {
-    crew = Crew(Design { ..plant.lamps(), reinsertion_limit: 0 })
-    for _ in 0..2 { crew.hold(shorted_and_shifted) }
+    crew = Crew(lamps.design(reinsertion_limit: 0))
+    for _ in 0..2 { crew.hold(lamps.shorted_and_shifted) }
     ordered = crew.order()
     expect steps_by_job(ordered) == ["reterminate A A.6>A.5", "separate", ""]
     for job in 0..2 {
-      crew.expect_short_waiting(plant.lamps_groups)
+      crew.expect_short_waiting(lamps.good)
       crew.do_step(ordered.int_at("jobs.{job}.steps.0.step"))
     }
 
-    crew.pass(plant.lamps_groups)
+    crew.pass(lamps.good)
   })
 }
 
 test "a full test has to wait for a short that an inspector found" {
   with_server(() => {
-    crew = Crew(plant.door())
-    _ = run_test(crew.bench, "h1", crossed)
+    crew = Crew(big_door.design())
+    _ = run_test(crew.bench, "h1", big_door.crossed)
     _ = act(crew.wen, "claim", 1)
     _ = report_findings(crew.wen, 1, [:short(between("A.1 B.1", "A.2 B.2"))])
-    crew.expect_short_waiting(door_groups)
+    crew.expect_short_waiting(big_door.good)
     crew.do_step(2)
-    crew.pass(door_groups)
+    crew.pass(big_door.good)
   })
 }
 
 test "when two benches report at once, a matching test doesn't hide the other's short" {
   with_server(() => {
-    crew = Crew(small_door())
-    (benches, reports) = ([crew.bench, hire("other", :bench)], [short_test, good_test])
+    crew = Crew(small_door.design())
+    (benches, reports) =
+      ([crew.bench, hire("other", :bench)], [small_door.shorted, small_door.good])
     replies =
       simulate(only: [], () => tasks.map_index(2, i => run_test(benches[i], "h1", reports[i])))
     if replies[0].int_at("test") == 1 { expect is_conflict(replies[1], "short_waiting") }
@@ -1484,12 +1491,12 @@ test "when two benches report at once, a matching test doesn't hide the other's 
 test "pins are ranked by how many harnesses they went wrong in" {
   with_server(() => {
     (bench, sol) = (open_plant(), hire("sol", :supervisor))
-    _ = log_in("eva").put("/designs/roof", json.encode(plant.door()))
+    _ = log_in("eva").put("/designs/roof", json.encode(big_door.design()))
     _ = register(bench, "h2")
     _ = register(bench, "r1", "roof")
-    for _ in 0..3 { _ = run_test(bench, "h1", swapped) }
+    for _ in 0..3 { _ = run_test(bench, "h1", big_door.swapped) }
     for serial in ["h2", "r1"] {
-      _ = run_test(bench, serial, door_groups.replace("A.4 D.1", ""))
+      _ = run_test(bench, serial, big_door.good.replace("A.4 D.1", ""))
     }
 
     doors = sol.get("/faulty-pins?design=door")
@@ -1506,7 +1513,7 @@ test "pins are ranked by how many harnesses they went wrong in" {
 
 test "an unclear fault counts only against the pins that its inspector names" {
   with_server(() => {
-    _ = run_test(open_plant(), "h1", crossed)
+    _ = run_test(open_plant(), "h1", big_door.crossed)
     (sol, ivo) = (hire("sol", :supervisor), hire("ivo", :worker, [:inspect]))
     expect sol.get("/faulty-pins").int_at("items.size") == 0
 
@@ -1522,7 +1529,7 @@ test "a harness counts once for each pin of each design, however often it change
     crew = Crew.with_revisions()
     for name in ["door-r1", "door-r2", "door-r2", "door-r1", "door-r2"] {
       _ = crew.change_to(name)
-      _ = run_test(crew.bench, "h1", swap_test)
+      _ = run_test(crew.bench, "h1", small_door.swapped)
       kill()
       start([])
     }
@@ -1541,12 +1548,12 @@ test "findings count under the design that the harness then has" {
   with_server(() => {
     crew = Crew.with_revisions()
     _ = crew.change_to("door-r2")
-    _ = run_test(crew.bench, "h1", swap_test)
+    _ = run_test(crew.bench, "h1", small_door.swapped)
     for verb in ["claim", "blocked"] { _ = act(crew.wen, verb, 1) }
     earlier = crew.sol.get("/faulty-pins?design=door-r2").body
 
     _ = crew.change_to("door-r3")
-    _ = run_test(crew.bench, "h1", swap_test)
+    _ = run_test(crew.bench, "h1", small_door.swapped)
     _ = act(crew.wen, "claim", 4)
     _ = report_findings(crew.wen, 4, [:swap(at("A.1 A.2")), :broken(at("A.1 B.1"))])
     expect crew.sol.get("/faulty-pins?design=door-r3").json_at("items.0")
@@ -1565,8 +1572,8 @@ fn repair_and_pass(bench: TestClient, worker: TestClient) -> List<Reply> {
     client =
       (if i == 0 or i == 7 { bench } else { worker }).with_header("idempotency-key", "key-{i}")
     reply = match i {
-      0 => run_test(client, "h1", swapped)
-      7 => run_test(client, "h1", door_groups)
+      0 => run_test(client, "h1", big_door.swapped)
+      7 => run_test(client, "h1", big_door.good)
       else => act(client, if i % 2 == 1 { "claim" } else { "finish" }, (i + 1) / 2)
     }
 
@@ -1600,9 +1607,9 @@ fn set_up_shift(name: Str) -> Customer {
   (admin, engineer) = (log_in("admin"), hire("{name}-engineer", :engineer))
   (bench, supervisor) = (hire("{name}-bench", :bench), hire("{name}-supervisor", :supervisor))
   worker = hire("{name}-worker", :worker, [:inspect, :repin, :rewire, :insulate])
-  _ = engineer.put("/designs/{name}-door", json.encode(plant.door(reinsertion_limit: 1)))
+  _ = engineer.put("/designs/{name}-door", json.encode(big_door.design(reinsertion_limit: 1)))
   _ = register(bench, "{name}-1", "{name}-door")
-  _ = run_test(bench, "{name}-1", crossed)
+  _ = run_test(bench, "{name}-1", big_door.crossed)
   for (action, body) in [
     ("1/claim", ""),
     ("1/findings", `{"faults":[{"type":"swap","pins":["B.1","B.2"]}]}`),
@@ -1616,26 +1623,26 @@ fn set_up_shift(name: Str) -> Customer {
   }
 
   _ = register(bench, "{name}-2", "{name}-door")
-  _ = run_test(bench, "{name}-2", swapped)
+  _ = run_test(bench, "{name}-2", big_door.swapped)
 
   _ = register(bench, "{name}-3", "{name}-door")
-  _ = run_test(bench, "{name}-3", swapped)
+  _ = run_test(bench, "{name}-3", big_door.swapped)
   for verb in ["claim", "blocked"] {
     expect worker.post("/harnesses/{name}-3/steps/1/{verb}", "").status() == 200
   }
 
   // Both of these are held, and one gets an order.
-  fragile = plant.replaceable(plant.door(reinsertion_limit: 0), "A")
+  fragile = notation.replaceable(big_door.design(reinsertion_limit: 0), "A")
   _ = engineer.put("/designs/{name}-fragile", json.encode(fragile))
   for serial in ["{name}-4", "{name}-5"] {
     _ = register(bench, serial, "{name}-fragile")
-    _ = run_test(bench, serial, swapped)
+    _ = run_test(bench, serial, big_door.swapped)
   }
 
   expect supervisor.post("/harnesses/{name}-4/replace-connectors", "").status() == 200
 
   _ = register(bench, "{name}-6", "{name}-fragile")
-  _ = run_test(bench, "{name}-6", door_groups)
+  _ = run_test(bench, "{name}-6", big_door.good)
   expect change_design(supervisor, "{name}-door", serial: "{name}-6").status() == 200
 
   anyone = "POST PUT DELETE /* except /login /logout /password"

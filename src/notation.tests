@@ -19,6 +19,14 @@ pub fn design_of(wired: Wiring, reinsertion_limit: Size = 2) -> Design {
   Design { connectors, groups: wired, reinsertion_limit }
 }
 
+// The same design, in which each of these connectors may be replaced.
+pub fn replaceable(intended: Design, connectors: Str, times: Size = 1) -> Design {
+  Design {
+    ..intended,
+    replacement_limits: Map.of(connectors.words().list(), name => (Name(name), times)),
+  }
+}
+
 pub fn at(text: Str) -> AtPins { AtPins { pins: pins(text) } }
 
 pub fn between(first: Str, second: Str) -> Between {

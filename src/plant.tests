@@ -5,7 +5,7 @@ import ./design { Design }
 import ./fault { Fault }
 import ./notation
 import ./roles { Role, Skill }
-import ./wiring { Name }
+import ./samples/big_door
 
 pub const environment: List<Text> = ["ADMIN_NAME=admin", "ADMIN_PASSWORD=admin long password"]
 
@@ -30,52 +30,6 @@ pub fn hire(name: Str, role: Role, skills: [Skill] = []) -> TestClient {
   log_in(name)
 }
 
-// Two wires that run side by side from A to B, one each from A to C and D, and a splice. A.6, B.4
-// and D.2 are spares.
-pub const door_groups = "A.1 B.1, A.2 B.2, A.3 C.1, A.4 D.1, A.5 B.3 C.2"
-
-// A door whose wires in A.3 and A.4 are swapped.
-pub const swapped = "A.1 B.1, A.2 B.2, A.4 C.1, A.3 D.1, A.5 B.3 C.2"
-
-// A door whose first two wires are swapped, at A or at B.
-pub const crossed = "A.1 B.2, A.2 B.1, A.3 C.1, A.4 D.1, A.5 B.3 C.2"
-
-pub fn door(reinsertion_limit: Size = 2) -> Design {
-  Design {
-    connectors: Map.of_pairs([("A", 6), ("B", 4), ("C", 2), ("D", 2)]),
-    groups: notation.groups(door_groups),
-    reinsertion_limit,
-  }
-}
-
-// One wire from A to each of B and C.
-pub fn small_door(reinsertion_limit: Size = 2) -> Design {
-  Design {
-    connectors: Map.of_pairs([("A", 4), ("B", 2), ("C", 2)]),
-    groups: notation.groups("A.1 B.1, A.2 C.1"),
-    reinsertion_limit,
-  }
-}
-
-// B and C are alike, so their plugs can be mixed up on the bench.
-pub const lamps_groups = "A.1 B.1, A.2 B.2, A.3 C.1, A.4 C.2, A.5 D.1"
-
-pub fn lamps() -> Design {
-  Design {
-    connectors: Map.of_pairs([("A", 6), ("B", 2), ("C", 2), ("D", 2)]),
-    groups: notation.groups(lamps_groups),
-    reinsertion_limit: 2,
-  }
-}
-
-// The same design, in which each of these connectors may be replaced.
-pub fn replaceable(intended: Design, connectors: Str, times: Size = 1) -> Design {
-  Design {
-    ..intended,
-    replacement_limits: Map.of(connectors.words().list(), name => (Name(name), times)),
-  }
-}
-
 // Enters the design, and returns a bench that has registered harness h1.
 pub fn open_plant_for(name: Str, intended: Design) -> TestClient {
   expect hire("eva", :engineer).put("/designs/{name}", json.encode(intended)).status() == 201
@@ -85,7 +39,7 @@ pub fn open_plant_for(name: Str, intended: Design) -> TestClient {
 }
 
 pub fn open_plant(reinsertion_limit: Size = 2) -> TestClient {
-  open_plant_for("door", door(reinsertion_limit))
+  open_plant_for("door", big_door.design(reinsertion_limit))
 }
 
 pub fn register(bench: TestClient, serial: Str, design_name: Str = "door") -> Reply {

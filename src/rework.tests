@@ -1,6 +1,6 @@
 import ./fault { Mismatch }
 import ./notation { at, between, groups, pins }
-import ./plant
+import ./samples/big_door
 
 fn started(limit: Size, take faults: List<Fault>, take inspection: Inspection? = none) -> Rework {
   var work = Rework(limit)
@@ -40,7 +40,7 @@ test "jobs that share a pin are counted together" {
 }
 
 fn Rework.order(edit self) {
-  @order_connectors(plant.replaceable(plant.door(), "A B C D"))
+  @order_connectors(notation.replaceable(big_door.design(), "A B C D"))
 }
 
 fn Rework.do_step(edit self, found: List<Fault>? = none) {

@@ -2,8 +2,8 @@
 // would notice if a rule were weakened or removed.
 import ./diagnosis { Diagnosis }
 import ./notation { at, full }
-import ./plant { door, door_groups }
 import ./rework { Worker }
+import ./samples/big_door
 
 // Returns the name of the rule that refuses this edit, if any does.
 fn broken_rule(before: State, make_edit: fn(edit State), by: Str = "wen", role: Int = 0) -> Text? {
@@ -23,22 +23,23 @@ test "only the administrator gives out roles and skills" {
 
 fn with_design() -> State {
   var state = State {}
-  state.designs.insert("door", door())
+  state.designs.insert("door", big_door.design())
   state
 }
 
 test "a design never changes" {
   rule = "a design never changes"
-  expect broken_rule(with_design(), state => state.designs.put("door-b", door(3))) is none
-  expect broken_rule(with_design(), state => state.designs.put("door", door(3))) == rule
+  expect broken_rule(with_design(), state => state.designs.put("door-b", big_door.design(3)))
+    is none
+  expect broken_rule(with_design(), state => state.designs.put("door", big_door.design(3))) == rule
   expect broken_rule(with_design(), state => state.designs.remove("door")) == rule
 }
 
 // Tests harness h1 as a route would, except that it may save another report than it goes by.
 fn add_test(edit state: State, measured: Str, saved: Str? = none, found: Diagnosis = Diagnosis {}) {
   now = Moment.epoch()
-  var h1 = state.harnesses.get("h1") else Harness("door", door(), now)
-  matches = h1.record_test(door(), full(measured), found, now)
+  var h1 = state.harnesses.get("h1") else Harness("door", big_door.design(), now)
+  matches = h1.record_test(big_door.design(), full(measured), found, now)
   state.tests.put(("h1", h1.test_count), TestRecord {
     bench: "b1",
     at: now,
@@ -79,14 +80,14 @@ test "a failed full test gets a job" {
 }
 
 test "a pass needs a saved test that matches" {
-  expect broken_rule(with_design(), state => add_test(edit state, door_groups)) is none
-  expect broken_rule(with_design(), state => add_test(edit state, door_groups, saved: "A.1 B.1"))
+  expect broken_rule(with_design(), state => add_test(edit state, big_door.good)) is none
+  expect broken_rule(with_design(), state => add_test(edit state, big_door.good, saved: "A.1 B.1"))
     == "a harness passes only on its latest full test"
 }
 
 test "a pass can't ignore a later test, or be brought back after one" {
   rule = "a harness knows its latest full test"
-  var state = with_test(door_groups)
+  var state = with_test(big_door.good)
   passed = state.harnesses.get("h1") else panic("it was just tested")
   failed = TestRecord { bench: "b1", at: Moment.epoch(), report: full(""), matches: false }
   expect broken_rule(state, after => after.tests.put(("h1", 2), failed)) == rule
@@ -96,18 +97,22 @@ test "a pass can't ignore a later test, or be brought back after one" {
 }
 
 test "only a supervisor changes a harness's design" {
-  var state = with_test(door_groups)
+  var state = with_test(big_door.good)
   role = each(roles.Role.all)
   state.people.put("sol", Person { name: "sol", role, skills: [] })
-  state.designs.insert("door-b", door(3))
+  state.designs.insert("door-b", big_door.design(3))
   expect broken_rule(state, after => change_to_door_b(edit after), by: "sol")
     == if role == :supervisor { none } else { some("only a supervisor changes a harness's design") }
 }
 
 test "a pass doesn't outlast a change to a saved design that joins other pins" {
-  var state = with_test(door_groups)
+  var state = with_test(big_door.good)
   state.people.put("sol", Person { name: "sol", role: :supervisor, skills: [] })
-  state.designs.insert("door-b", Design { ..door(), groups: notation.groups(plant.swapped) })
+  state.designs.insert("door-b", Design {
+    ..big_door.design(),
+    groups: notation.groups(big_door.swapped),
+  })
+
   expect broken_rule(state, after => change_to_door_b(edit after), by: "sol")
     == "a harness passes only on its latest full test"
 }
@@ -115,15 +120,20 @@ test "a pass doesn't outlast a change to a saved design that joins other pins" {
 // The harness is told that the two designs are alike, whatever is saved.
 fn change_to_door_b(edit state: State) {
   var h1 = state.harnesses.get("h1") else panic("it has been tested")
-  h1.change_design(door(), "door-b", door(), "sol", Moment.epoch())
+  h1.change_design(big_door.design(), "door-b", big_door.design(), "sol", Moment.epoch())
   state.harnesses.put("h1", h1)
 }
 
 test "reinsertions are held to the saved design's limit, whatever the harness was told" {
   (now, wen) = (Moment.epoch(), Worker { id: "wen", name: "wen", skills: [:rewire] })
-  var h1 = Harness("door", door(reinsertion_limit: 3), now)
+  var h1 = Harness("door", big_door.design(reinsertion_limit: 3), now)
   for step in 1..=3 {
-    _ = h1.record_test(door(), full(""), Diagnosis { faults: [:broken(at("A.1 B.1"))] }, now)
+    _ = h1.record_test(
+      big_door.design(),
+      full(""),
+      Diagnosis { faults: [:broken(at("A.1 B.1"))] },
+      now,
+    )
     h1.claim_step(step, wen, now)
     _ = h1.finish_step(step, :worker(wen), none, now)
     rule = broken_rule(with_design(), state => state.harnesses.put("h1", h1))
@@ -137,9 +147,14 @@ test "reinsertions are held to the saved design's limit, whatever the harness wa
 
 test "replacements are held to the saved design's limit, whatever the harness was told" {
   (now, wen) = (Moment.epoch(), Worker { id: "wen", name: "wen", skills: [:crimp] })
-  var h1 = Harness("door", door(reinsertion_limit: 0), now)
-  _ = h1.record_test(door(), full(""), Diagnosis { faults: [:shift(at("A.6 A.1"))] }, now)
-  h1.order_connectors(plant.replaceable(door(), "A"), now)
+  var h1 = Harness("door", big_door.design(reinsertion_limit: 0), now)
+  _ = h1.record_test(
+    big_door.design(),
+    full(""),
+    Diagnosis { faults: [:shift(at("A.6 A.1"))] },
+    now,
+  )
+  h1.order_connectors(notation.replaceable(big_door.design(), "A"), now)
   h1.claim_step(2, wen, now)
   _ = h1.finish_step(2, :worker(wen), none, now)
   expect broken_rule(with_design(), state => state.harnesses.put("h1", h1))
