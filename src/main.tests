@@ -3,31 +3,35 @@ import json
 import tasks
 import server/access_test { Customer }
 import server/request_search
-import server/scenarios { Reply, TestClient, anonymous, kill, start, wait }
-import ./api/views { StepView }
-import ./board { Board }
+import server/scenarios { Reply, TestClient, anonymous, wait }
+import ./board
 import ./design { Design }
 import ./fault { Mismatch }
 import ./inspector
-import ./notation { at, between, groups, partial, pin, pins }
-import ./plant {
-  act, hire, log_in, open_plant, register, report_findings, run_test, work_through_queue,
-  open_plant_for,
-}
+import ./notation { at, between, groups, partial, pin, pins, replaceable }
 import ./repair { Action }
-import ./report { Full, Report }
-import ./roles { Skill }
 import ./samples/big_door
 import ./samples/lamps
 import ./samples/small_door
+import ./scenes/plant {
+  Crew, act, change_design, claim_and_block, claim_and_finish, claim_and_report, claim_step, enter,
+  hire, inspection_in, is_conflict, log_in, order, register, report_findings, restart, run_test,
+  scrap, sole_inspection, start_with_administrator, steps_by_job, with_server, work_through_queue,
+}
 import ./wiring { Pin }
 
 with scenarios
 
-fn with_server(scene: fn()) { scenarios.run(main, settings: plant.environment, scene) }
+// Enters the design, and returns a bench that has registered harness h1.
+fn open_plant_for(name: Str, intended: Design) -> TestClient {
+  expect enter(hire("eva", :engineer), name, intended).status() == 201
+  bench = hire("bench", :bench)
+  expect register(bench, "h1", name).status() == 201
+  bench
+}
 
-fn is_conflict(reply: Reply, code: Str) -> Bool {
-  reply.status() == 409 and reply.text_at("error") == code
+fn open_plant(reinsertion_limit: Size = 2) -> TestClient {
+  open_plant_for("door", big_door.design(reinsertion_limit))
 }
 
 // ## People
@@ -79,8 +83,7 @@ test "an account keeps 200 tokens for their 30 days, and a logout ends only its 
     benches = List.filled_by(200, _ => log_in("bench"))
     expect count_signed_in(benches) == 200
 
-    kill()
-    start([])
+    restart()
     expect count_signed_in(benches) == 200
 
     _ = benches[100].post("/logout", "")
@@ -101,10 +104,6 @@ test "a login beyond an account's 200 tokens ends just one of them" {
 }
 
 // ## Administrators
-
-fn start_with_administrator(name: Str) {
-  start(["ADMIN_NAME={name}", "ADMIN_PASSWORD={name} long password"])
-}
 
 fn administrator_path(client: TestClient, index: Int) -> Text {
   "/administrators/{client.get("/administrators").text_at("items.{index}.id")}"
@@ -231,8 +230,8 @@ test "a bench registers a harness once, under a design that exists" {
 test "the latest full test decides" {
   with_server(() => {
     bench = open_plant()
-    expect run_test(bench, "h1", big_door.good).text_at("harness.status") == "passed"
-    expect run_test(bench, "h1", "A.1 B.1").text_at("harness.status") == "in_rework"
+    expect run_test(bench, big_door.good).text_at("harness.status") == "passed"
+    expect run_test(bench, "A.1 B.1").text_at("harness.status") == "in_rework"
     expect bench.get("/harnesses?status=passed").int_at("items.size") == 0
 
     history = bench.get("/harnesses/h1/tests")
@@ -248,7 +247,7 @@ test "a partial test never passes a harness, but can take a pass away" {
     first = bench.post("/harnesses/h1/tests", good)
     expect first.json_at("matches") == "true" and first.text_at("harness.status") == "untested"
 
-    _ = run_test(bench, "h1", big_door.good)
+    _ = run_test(bench, big_door.good)
     expect bench.post("/harnesses/h1/tests", good).text_at("harness.status") == "passed"
     bad = json.encode(partial("A.5 B.3", ""))
     expect bench.post("/harnesses/h1/tests", bad).text_at("harness.status") == "awaiting_retest"
@@ -258,8 +257,8 @@ test "a partial test never passes a harness, but can take a pass away" {
 test "a report that can't be of this harness is refused, and isn't saved" {
   with_server(() => {
     bench = open_plant()
-    expect run_test(bench, "h1", "{big_door.good}, A.7").text_at("field") == "A.7"
-    expect run_test(bench, "h2", big_door.good).status() == 404
+    expect run_test(bench, "{big_door.good}, A.7").text_at("field") == "A.7"
+    expect run_test(bench, big_door.good, "h2").status() == 404
     for report in [
       `{"groups":[]}`,
       `{"scope":"full"}`,
@@ -280,17 +279,17 @@ test "a report that can't be of this harness is refused, and isn't saved" {
 test "a failed test becomes a job, which a later test withdraws" {
   with_server(() => {
     bench = open_plant()
-    verdict = run_test(bench, "h1", big_door.swapped)
+    verdict = run_test(bench, big_door.swapped)
     expect verdict.json_at("harness.jobs.0.fault") == `{"type":"swap","pins":["A.3","A.4"]}`
     expect verdict.json_at("harness.jobs.0.steps.1")
       == `{"step":2,"skill":"repin","action":{"type":"move","from":"A.3","to":"A.4"}}`
-    expect run_test(bench, "h1", big_door.good).int_at("harness.jobs.size") == 0
+    expect run_test(bench, big_door.good).int_at("harness.jobs.size") == 0
   })
 }
 
 test "a harness that can't be repaired within the limit is held" {
   with_server(() => {
-    verdict = run_test(open_plant(reinsertion_limit: 0), "h1", big_door.swapped)
+    verdict = run_test(open_plant(reinsertion_limit: 0), big_door.swapped)
     expect verdict.text_at("harness.status") == "held"
     expect verdict.json_at("harness.worn_pins") == `["A.4","A.3"]`
     expect verdict.int_at("harness.jobs.0.steps.size") == 0
@@ -301,7 +300,7 @@ test "a harness that can't be repaired within the limit is held" {
 
 test "steps are done in order, by the qualified worker who claimed each" {
   with_server(() => {
-    _ = run_test(open_plant(), "h1", big_door.swapped)
+    _ = run_test(open_plant(), big_door.swapped)
     (wen, ana) = (hire("wen", :worker, [:repin]), hire("ana", :worker, [:repin]))
     ivo = hire("ivo", :worker, [:inspect, :rewire, :insulate])
     expect ivo.get("/steps").int_at("items.size") == 0
@@ -325,7 +324,7 @@ test "steps are done in order, by the qualified worker who claimed each" {
 
 test "when several workers claim a step at once, one gets it" {
   with_server(() => {
-    _ = run_test(open_plant(), "h1", big_door.swapped)
+    _ = run_test(open_plant(), big_door.swapped)
     workers = ["wen", "ana", "ivo"].map(name => hire(name, :worker, [:repin]))
     statuses =
       simulate(only: [], () => tasks.map_index(3, i => act(workers[i], "claim", 1).status()))
@@ -338,7 +337,7 @@ test "repaired harnesses queue for another test, in the order that they were fin
     (bench, wen) = (open_plant(), hire("wen", :worker, [:repin]))
     _ = register(bench, "h2")
     for serial in ["h2", "h1"] {
-      _ = run_test(bench, serial, big_door.swapped)
+      _ = run_test(bench, big_door.swapped, serial)
       work_through_queue(wen)
       wait(1m)
     }
@@ -346,7 +345,7 @@ test "repaired harnesses queue for another test, in the order that they were fin
     first = bench.get("/harnesses?status=awaiting_retest&limit=1")
     second = bench.get("/harnesses?status=awaiting_retest&from={first.text_at("next")}")
     expect first.text_at("items.0.serial") == "h2" and second.text_at("items.0.serial") == "h1"
-    expect run_test(bench, "h2", big_door.good).text_at("harness.status") == "passed"
+    expect run_test(bench, big_door.good, "h2").text_at("harness.status") == "passed"
     expect bench.get("/harnesses?status=awaiting_retest").int_at("items.size") == 1
   })
 }
@@ -355,12 +354,12 @@ test "reinsertions add up over a harness's life, even across a pass" {
   with_server(() => {
     (bench, wen) = (open_plant(reinsertion_limit: 2), hire("wen", :worker, [:repin]))
     for _ in 0..2 {
-      expect run_test(bench, "h1", big_door.swapped).text_at("harness.status") == "in_rework"
+      expect run_test(bench, big_door.swapped).text_at("harness.status") == "in_rework"
       work_through_queue(wen)
-      _ = run_test(bench, "h1", big_door.good)
+      _ = run_test(bench, big_door.good)
     }
 
-    expect run_test(bench, "h1", big_door.swapped).text_at("harness.status") == "held"
+    expect run_test(bench, big_door.swapped).text_at("harness.status") == "held"
     expect wen.get("/harnesses/h1").json_at("reinsertions") == `{"A.4":2,"A.3":2}`
     expect wen.get("/steps").int_at("items.size") == 0 and act(wen, "claim", 7).status() == 404
   })
@@ -368,14 +367,14 @@ test "reinsertions add up over a harness's life, even across a pass" {
 
 test "a step is released by its holder or a supervisor" {
   with_server(() => {
-    _ = run_test(open_plant(), "h1", big_door.swapped)
+    _ = run_test(open_plant(), big_door.swapped)
     (wen, ana) = (hire("wen", :worker, [:repin]), hire("ana", :worker, [:repin]))
     sol = hire("sol", :supervisor)
-    _ = act(wen, "claim", 1)
+    claim_step(wen, 1)
     expect act(ana, "release", 1).text_at("error") == "not_yours"
     expect act(wen, "release", 1).status() == 200
 
-    _ = act(ana, "claim", 1)
+    claim_step(ana, 1)
     expect sol.get("/harnesses?status=in_rework").text_at("items.0.claimed_by") == "ana"
     expect act(sol, "release", 1).status() == 200
     expect act(sol, "release", 1).text_at("error") == "unclaimed"
@@ -388,16 +387,15 @@ test "a release gets not_yours only for the next step" {
   with_server(() => {
     _ = run_test(
       open_plant_for("door", small_door.design(reinsertion_limit: 1)),
-      "h1",
       small_door.swapped,
     )
     (wen, ana) = (hire("wen", :worker, [:repin]), hire("ana", :worker, [:repin]))
-    if is_claimed { expect act(wen, "claim", 1).status() == 200 }
+    if is_claimed { claim_step(wen, 1) }
     expect is_conflict(act(ana, "release", 2), "out_of_order")
     expect act(ana, "release", 99).status() == 404
     expect is_conflict(act(ana, "release", 1), "not_yours")
 
-    if not is_claimed { _ = act(wen, "claim", 1) }
+    if not is_claimed { claim_step(wen, 1) }
     expect act(wen, "finish", 1).status() == 200
     expect act(ana, "release", 1).status() == 404
   })
@@ -410,9 +408,9 @@ test "every request about a step that isn't next gets the same refusal, whoever 
       (Crew(small_door.design()), hire("ana", :worker, [:repin]), hire("ivo", :worker))
 
     // Steps 1 to 3 are withdrawn, 4 is finished, 5 is next and 6 is the last.
-    for _ in 0..2 { _ = run_test(crew.bench, "h1", small_door.swapped) }
-    crew.do_step(4)
-    if is_claimed { expect act(crew.wen, "claim", 5).status() == 200 }
+    for _ in 0..2 { _ = crew.run_test(small_door.swapped) }
+    claim_and_finish(crew.wen, 4)
+    if is_claimed { claim_step(crew.wen, 5) }
 
     before = crew.harness().body
     for step in [-1, 0, 1, 4, 6, 7] {
@@ -436,10 +434,10 @@ test "every request about a step that isn't next gets the same refusal, whoever 
 
 test "a worker who loses a skill can't finish the step that they hold" {
   with_server(() => {
-    _ = run_test(open_plant(), "h1", big_door.swapped)
+    _ = run_test(open_plant(), big_door.swapped)
     id = plant.add_person("wen", :worker, [:repin])
     wen = log_in("wen")
-    _ = act(wen, "claim", 1)
+    claim_step(wen, 1)
     _ = log_in("admin").put("/people/{id}", `{"role":"worker","skills":[]}`)
     expect act(wen, "finish", 1).text_at("error") == "unqualified"
     expect act(wen, "release", 1).status() == 200
@@ -450,11 +448,11 @@ test "a supervisor finishes the step of a worker who has left, and it counts tow
   with_server(() => {
     bench = open_plant_for("door", small_door.design(reinsertion_limit: 1))
     (id, sol) = (plant.add_person("wen", :worker, [:repin]), hire("sol", :supervisor))
-    expect run_test(bench, "h1", "A.3 B.1, A.2 C.1").json_at("harness.jobs.0.steps")
+    expect run_test(bench, "A.3 B.1, A.2 C.1").json_at("harness.jobs.0.steps")
       == `[{"step":1,"skill":"repin","action":{"type":"move","from":"A.3","to":"A.1"}}]`
     too_early = act(sol, "finish", 1)
 
-    _ = act(log_in("wen"), "claim", 1)
+    claim_step(log_in("wen"), 1)
     _ = log_in("admin").delete("/people/{id}")
     finished = act(sol, "finish", 1)
     expect finished.status() == 200 and finished.text_at("status") == "awaiting_retest"
@@ -464,7 +462,7 @@ test "a supervisor finishes the step of a worker who has left, and it counts tow
     expect record.text_at("items.0.finished_by") == "sol"
     expect is_conflict(too_early, "unclaimed") and act(sol, "finish", 1).status() == 404
 
-    verdict = run_test(bench, "h1", "A.2 C.1")
+    verdict = run_test(bench, "A.2 C.1")
     expect verdict.text_at("harness.status") == "held"
     expect verdict.json_at("harness.worn_pins") == `["A.1"]`
   })
@@ -486,7 +484,7 @@ test "whatever becomes of its worker, a step that was done is counted once" {
     for step in 1..=5 {
       name = "worker-{step}"
       (id, worker) = (plant.add_person(name, :worker, [:repin, :rewire, :insulate]), log_in(name))
-      _ = act(worker, "claim", step)
+      claim_step(worker, step)
       door.perform(json.decode<Action>(worker.get("/steps/mine").json_at("items.0.action")))
       match fate {
         :stays | :goes_home => {}
@@ -512,9 +510,9 @@ test "whatever becomes of its worker, a step that was done is counted once" {
 
 test "when a worker and two supervisors finish a step at once, it counts once" {
   with_server(() => {
-    _ = run_test(open_plant_for("door", small_door.design()), "h1", "A.3 B.1, A.2 C.1")
+    _ = run_test(open_plant_for("door", small_door.design()), "A.3 B.1, A.2 C.1")
     callers = [hire("wen", :worker, [:repin]), hire("sol", :supervisor), hire("sam", :supervisor)]
-    _ = act(callers[0], "claim", 1)
+    claim_step(callers[0], 1)
     statuses =
       simulate(only: [], () => tasks.map_index(3, i => act(callers[i], "finish", 1).status()))
     expect statuses.sorted() == [200, 404, 404]
@@ -525,10 +523,10 @@ test "when a worker and two supervisors finish a step at once, it counts once" {
 test "a full test has to wait for a job that's under way, but a partial one doesn't" {
   with_server(() => {
     (bench, wen) = (open_plant(), hire("wen", :worker, [:repin]))
-    _ = run_test(bench, "h1", big_door.swapped)
+    _ = run_test(bench, big_door.swapped)
     for verb in ["claim", "finish"] {
       _ = act(wen, verb, 1)
-      expect run_test(bench, "h1", big_door.good).text_at("error") == "job_under_way"
+      expect run_test(bench, big_door.good).text_at("error") == "job_under_way"
     }
 
     spot_check = bench.post("/harnesses/h1/tests", json.encode(partial("A.4 D.1", "")))
@@ -539,13 +537,13 @@ test "a full test has to wait for a job that's under way, but a partial one does
 test "a supervisor scraps a harness for good" {
   with_server(() => {
     (bench, wen, sol) = (open_plant(), hire("wen", :worker, [:repin]), hire("sol", :supervisor))
-    _ = run_test(bench, "h1", big_door.swapped)
-    _ = act(wen, "claim", 1)
-    expect wen.post("/harnesses/h1/scrap", "").status() == 403
-    expect sol.post("/harnesses/h1/scrap", "").text_at("status") == "scrapped"
+    _ = run_test(bench, big_door.swapped)
+    claim_step(wen, 1)
+    expect scrap(wen).status() == 403
+    expect scrap(sol).text_at("status") == "scrapped"
     expect wen.get("/steps/mine").int_at("items.size") == 0
       and act(wen, "finish", 1).status() == 404
-    expect run_test(bench, "h1", big_door.good).text_at("error") == "scrapped"
+    expect run_test(bench, big_door.good).text_at("error") == "scrapped"
   })
 }
 
@@ -553,25 +551,25 @@ test "a supervisor scraps a harness for good" {
 
 test "an inspector says which explanation is true, and that becomes the repair" {
   with_server(() => {
-    verdict = run_test(open_plant(), "h1", big_door.crossed)
+    verdict = run_test(open_plant(), big_door.crossed)
     expect verdict.int_at("harness.jobs.size") == 1
     expect verdict.int_at("harness.jobs.0.inspection.candidates.size") == 2
 
     ivo = hire("ivo", :worker, [:inspect, :repin])
-    _ = act(ivo, "claim", 1)
+    claim_step(ivo, 1)
     expect act(ivo, "finish", 1).text_at("error") == "needs_findings"
     expect report_findings(ivo, 1, [:swap(at("A.3 A.4"))]).text_at("field") == "faults[0]"
     expect report_findings(ivo, 1, [:swap(at("B.1 B.2"))]).int_at("jobs.1.steps.size") == 3
     expect ivo.get("/harnesses/h1/steps").text_at("items.0.found.0.type") == "swap"
 
-    _ = act(ivo, "claim", 2)
+    claim_step(ivo, 2)
     expect report_findings(ivo, 2, []).text_at("error") == "not_an_inspection"
   })
 }
 
 test "a supervisor can't finish an inspection, or report its findings" {
   with_server(() => {
-    _ = run_test(open_plant(), "h1", big_door.crossed)
+    _ = run_test(open_plant(), big_door.crossed)
     _ = act(hire("ivo", :worker, [:inspect]), "claim", 1)
     sol = hire("sol", :supervisor)
     expect is_conflict(act(sol, "finish", 1), "needs_findings")
@@ -581,26 +579,25 @@ test "a supervisor can't finish an inspection, or report its findings" {
 
 test "an inspection that finds nothing sends the harness back to the bench" {
   with_server(() => {
-    _ = run_test(open_plant(), "h1", big_door.crossed)
+    _ = run_test(open_plant(), big_door.crossed)
     ivo = hire("ivo", :worker, [:inspect])
-    _ = act(ivo, "claim", 1)
-    expect report_findings(ivo, 1, []).text_at("status") == "awaiting_retest"
+    expect claim_and_report(ivo, 1, []).text_at("status") == "awaiting_retest"
   })
 }
 
 test "a good harness whose plugs were mixed up on the bench is inspected, and not repaired" {
   with_server(() => {
     bench = open_plant_for("lamps", lamps.design())
-    verdict = run_test(bench, "h1", "A.1 C.1, A.2 C.2, A.3 B.1, A.4 B.2, A.5 D.1")
+    verdict = run_test(bench, "A.1 C.1, A.2 C.2, A.3 B.1, A.4 B.2, A.5 D.1")
     expect sole_inspection(verdict).expected.sorted()
       == groups("A.1 B.1, A.2 B.2, A.3 C.1, A.4 C.2")
 
     (ivo, sol) = (hire("ivo", :worker, [:inspect]), hire("sol", :supervisor))
-    _ = act(ivo, "claim", 1)
+    claim_step(ivo, 1)
     expect is_conflict(act(ivo, "blocked", 1), "needs_findings")
     expect is_conflict(act(sol, "finish", 1), "needs_findings")
     _ = report_findings(ivo, 1, [])
-    passed = run_test(bench, "h1", lamps.good)
+    passed = run_test(bench, lamps.good)
     expect passed.text_at("harness.status") == "passed"
     expect passed.json_at("harness.reinsertions") == `{}`
     expect sol.get("/faulty-pins").int_at("items.size") == 0
@@ -609,7 +606,7 @@ test "a good harness whose plugs were mixed up on the bench is inspected, and no
 
 test "findings that would pass the limit hold the harness, and withdraw its other steps" {
   with_server(() => {
-    _ = run_test(open_plant(reinsertion_limit: 1), "h1", "A.1 B.2, A.4 D.1, A.5 B.3 C.2")
+    _ = run_test(open_plant(reinsertion_limit: 1), "A.1 B.2, A.4 D.1, A.5 B.3 C.2")
     ivo = hire("ivo", :worker, [:inspect, :repin, :rewire])
     expect act(ivo, "claim", 1).text_at("jobs.1.steps.0.action.type") == "replace"
     held = report_findings(ivo, 1, [:swap(at("B.1 B.2")), :broken(at("A.2 B.2"))])
@@ -627,9 +624,8 @@ test "a harness with every kind of fault passes after the steps that the server 
     (bench, ivo) = (open_plant(), hire("ivo", :worker, [:inspect, :repin, :rewire, :insulate]))
     verdict = measure(bench, door)
     expect verdict.text_at("harness.jobs.1.fault.type") == "shift"
-    inspected = json.decode<Inspected>(verdict.json_at("harness.jobs.0.inspection")).mismatch
-    _ = act(ivo, "claim", 1)
-    expect report_findings(ivo, 1, inspector.findings(door, inspected)).int_at("jobs.size") == 6
+    inspected = inspection_in(verdict)
+    expect claim_and_report(ivo, 1, inspector.findings(door, inspected)).int_at("jobs.size") == 6
 
     loop {
       queue = ivo.get("/steps")
@@ -645,25 +641,21 @@ test "a harness with every kind of fault passes after the steps that the server 
   })
 }
 
-data Inspected is json.Json { mismatch: Mismatch }
-
-fn measure(bench: TestClient, physical: Board) -> Reply {
-  bench.post("/harnesses/h1/tests", json.encode(Report.full(Full { groups: physical.measure() })))
+fn measure(bench: TestClient, physical: board.Board) -> Reply {
+  bench.post(
+    "/harnesses/h1/tests",
+    json.object().put("scope", "full").put("groups", physical.measure()).finish(),
+  )
 }
 
 // ## Blocked steps
 
-fn sole_inspection(verdict: Reply) -> Mismatch {
-  expect verdict.int_at("harness.jobs.size") == 1
-  json.decode<Inspected>(verdict.json_at("harness.jobs.0.inspection")).mismatch
-}
-
 test "only the worker who holds a step can block it" {
   with_server(() => {
-    _ = run_test(open_plant_for("door", small_door.design()), "h1", small_door.shifted)
+    _ = run_test(open_plant_for("door", small_door.design()), small_door.shifted)
     (wen, ana) = (hire("wen", :worker, [:repin]), hire("ana", :worker, [:repin]))
     sol = hire("sol", :supervisor)
-    _ = act(wen, "claim", 1)
+    claim_step(wen, 1)
     expect is_conflict(act(ana, "blocked", 1), "not_yours")
     expect act(sol, "release", 1).json_at("reinsertions") == `{}`
     expect is_conflict(act(wen, "blocked", 1), "not_yours")
@@ -676,24 +668,22 @@ test "after a blocked step, a failed test gets only an inspection until an inspe
   with_server(() => {
     bench = open_plant_for("door", small_door.design())
     wen = hire("wen", :worker, [:inspect, :repin, :rewire, :insulate])
-    _ = run_test(bench, "h1", small_door.shifted)
-    _ = act(wen, "claim", 1)
-    blocked = act(wen, "blocked", 1)
+    _ = run_test(bench, small_door.shifted)
+    blocked = claim_and_block(wen, 1)
     expect blocked.status() == 200 and blocked.text_at("status") == "awaiting_retest"
     expect blocked.json_at("jobs") == "[]" and blocked.json_at("reinsertions") == `{}`
     expect blocked.json_at("needs_inspection") == "true"
 
-    kill()
-    start([])
+    restart()
     expect wen.get("/harnesses/h1").body == blocked.body
     spot_check = json.encode(partial("A.2 C.1", "A.2 C.1"))
     expect bench.post("/harnesses/h1/tests", spot_check).json_at("harness") == blocked.body
     for _ in 0..2 {
-      expect sole_inspection(run_test(bench, "h1", small_door.shifted))
+      expect sole_inspection(run_test(bench, small_door.shifted))
         == Mismatch { expected: groups("A.1 B.1"), measured: groups("A.3 B.1") }
     }
 
-    _ = act(wen, "claim", 3)
+    claim_step(wen, 3)
     expect report_findings(wen, 3, [:broken(at("A.2 C.1"))]).status() == 400
     expect wen.get("/harnesses/h1").json_at("needs_inspection") == "true"
     reported = report_findings(wen, 3, [:broken(at("A.1 B.1")), :short(between("A.1 B.1", "A.3"))])
@@ -702,7 +692,7 @@ test "after a blocked step, a failed test gets only an inspection until an inspe
     expect reported.json_at("needs_inspection") == "false"
 
     work_through_queue(wen)
-    verdict = run_test(bench, "h1", "A.1 B.1, A.2 C.1")
+    verdict = run_test(bench, "A.1 B.1, A.2 C.1")
     expect verdict.text_at("harness.status") == "passed"
     expect verdict.json_at("harness.reinsertions") == `{"A.1":1,"B.1":1}`
   })
@@ -712,22 +702,20 @@ test "blocking a job that's half done keeps its finished steps, their counts and
   with_server(() => {
     bench = open_plant_for("door", small_door.design())
     (wen, sol) = (hire("wen", :worker, [:inspect, :repin]), hire("sol", :supervisor))
-    _ = run_test(bench, "h1", "A.2 B.1, A.1 C.1")
+    _ = run_test(bench, "A.2 B.1, A.1 C.1")
     ranking = sol.get("/faulty-pins").body
     for step in 1..=3 {
-      _ = act(wen, "claim", step)
+      claim_step(wen, step)
       expect act(wen, if step < 3 { "finish" } else { "blocked" }, step).status() == 200
     }
 
     expect wen.get("/harnesses/h1").json_at("reinsertions") == `{"A.2":1}`
     expect wen.get("/harnesses/h1/steps").int_at("items.size") == 2
-    expect sole_inspection(run_test(bench, "h1", "A.2 C.1"))
-      == Mismatch { expected: groups("A.1 B.1") }
+    expect sole_inspection(run_test(bench, "A.2 C.1")) == Mismatch { expected: groups("A.1 B.1") }
     expect sol.get("/faulty-pins").body == ranking
 
-    _ = act(wen, "claim", 4)
-    _ = report_findings(wen, 4, [])
-    expect run_test(bench, "h1", "A.2 C.1").json_at("harness.jobs.0.fault")
+    _ = claim_and_report(wen, 4, [])
+    expect run_test(bench, "A.2 C.1").json_at("harness.jobs.0.fault")
       == `{"type":"break","pins":["A.1","B.1"]}`
   })
 }
@@ -735,19 +723,19 @@ test "blocking a job that's half done keeps its finished steps, their counts and
 test "a harness that passes after a blocked step no longer needs an inspection" {
   with_server(() => {
     (bench, wen) = (open_plant(), hire("wen", :worker, [:repin]))
-    _ = run_test(bench, "h1", big_door.swapped)
-    for verb in ["claim", "blocked"] { expect act(wen, verb, 1).status() == 200 }
-    expect run_test(bench, "h1", big_door.good).json_at("harness.needs_inspection") == "false"
-    expect run_test(bench, "h1", big_door.swapped).text_at("harness.jobs.0.fault.type") == "swap"
+    _ = run_test(bench, big_door.swapped)
+    _ = claim_and_block(wen, 1)
+    expect run_test(bench, big_door.good).json_at("harness.needs_inspection") == "false"
+    expect run_test(bench, big_door.swapped).text_at("harness.jobs.0.fault.type") == "swap"
   })
 }
 
 test "a harness shows its latest blocked step, until another replaces it" {
   with_server(() => {
     (crew, ana) = (Crew.with_revisions(), hire("ana", :worker, [:repin]))
-    expect not run_test(crew.bench, "h1", small_door.swapped).contains("last_blocked")
-    for verb in ["claim", "finish"] { _ = act(ana, verb, 1) }
-    _ = act(ana, "claim", 2)
+    expect not crew.run_test(small_door.swapped).contains("last_blocked")
+    claim_and_finish(ana, 1)
+    claim_step(ana, 2)
     wait(1m)
     blocked = act(ana, "blocked", 2)
     record = `{"step":2,"action":{"type":"move","from":"A.1","to":"A.2"},"worker":"ana","at":TIME}`.replace(
@@ -758,19 +746,18 @@ test "a harness shows its latest blocked step, until another replaces it" {
     finished = ana.get("/harnesses/h1/steps")
     expect finished.int_at("items.size") == 1 and finished.int_at("items.0.step") == 1
 
-    expect run_test(crew.bench, "h1", "A.1 C.1").json_at("harness.last_blocked") == record
-    _ = act(crew.wen, "claim", 4)
+    expect crew.run_test("A.1 C.1").json_at("harness.last_blocked") == record
+    claim_step(crew.wen, 4)
     expect is_conflict(act(crew.wen, "blocked", 4), "needs_findings")
     expect report_findings(crew.wen, 4, []).json_at("last_blocked") == record
     crew.pass(small_door.good)
-    kill()
-    start([])
+    restart()
     expect crew.harness().json_at("last_blocked") == record
     expect crew.change_to("door-r2").json_at("last_blocked") == record
 
-    _ = run_test(crew.bench, "h1", small_door.swapped)
-    for verb in ["claim", "blocked"] { _ = act(crew.wen, verb, 5) }
-    scrapped = crew.sol.post("/harnesses/h1/scrap", "")
+    _ = crew.run_test(small_door.swapped)
+    _ = claim_and_block(crew.wen, 5)
+    scrapped = scrap(crew.sol)
     expect scrapped.int_at("last_blocked.step") == 5
     expect scrapped.text_at("last_blocked.worker") == "wen"
   })
@@ -779,10 +766,10 @@ test "a harness shows its latest blocked step, until another replaces it" {
 test "a test that arrives as a step is blocked orders no repair" {
   with_server(() => {
     (bench, wen) = (open_plant(), hire("wen", :worker, [:repin]))
-    _ = run_test(bench, "h1", big_door.swapped)
-    _ = act(wen, "claim", 1)
+    _ = run_test(bench, big_door.swapped)
+    claim_step(wen, 1)
     replies = simulate(only: [], () => tasks.map_index(2, i => {
-      if i == 0 { act(wen, "blocked", 1) } else { run_test(bench, "h1", big_door.swapped) }
+      if i == 0 { act(wen, "blocked", 1) } else { run_test(bench, big_door.swapped) }
     }))
 
     expect replies[0].status() == 200
@@ -793,60 +780,12 @@ test "a test that arrives as a step is blocked orders no repair" {
 
 // ## Replacing connectors
 
-// Those who work on harness h1. Wen has every skill, and Sol is a supervisor.
-type Crew { bench: TestClient, wen: TestClient, sol: TestClient }
-
-fn Crew.new(intended: Design, replaceable: Str = "A") -> Crew {
-  Crew {
-    bench: open_plant_for("any", notation.replaceable(intended, replaceable)),
-    wen: hire("wen", :worker, Skill.all),
-    sol: hire("sol", :supervisor),
-  }
-}
-
-fn Crew.harness(self) -> Reply { @sol.get("/harnesses/h1") }
-fn Crew.order(self) -> Reply { @sol.post("/harnesses/h1/replace-connectors", "") }
-
-fn Crew.hold(self, measured: Str) {
-  expect run_test(@bench, "h1", measured).text_at("harness.status") == "held"
-}
-
-fn Crew.repair(self, measured: Str) {
-  expect run_test(@bench, "h1", measured).text_at("harness.status") == "in_rework"
-  work_through_queue(@wen)
-}
-
-fn Crew.expect_refusal(self, code: Str) {
-  before = @harness().body
-  expect is_conflict(@order(), code) and @harness().body == before
-}
-
-// Does the steps that are left, after which the harness has to await a retest with these counts.
-fn Crew.expect_end(self, reinsertions: Str, replacements: Str) {
-  work_through_queue(@wen)
-  harness = @harness()
-  expect harness.text_at("status") == "awaiting_retest"
-  expect json.decode<Map<Pin, Int>>(harness.json_at("reinsertions"))
-    == json.decode<Map<Pin, Int>>(reinsertions)
-  expect harness.json_at("replacements") == replacements
-}
-
 // A.1 and A.2 have each had their one reinsertion.
 fn worn_door() -> Crew {
-  crew = Crew(small_door.design(reinsertion_limit: 1))
+  crew = Crew(replaceable(small_door.design(reinsertion_limit: 1), "A"))
   crew.repair(small_door.swapped)
   crew
 }
-
-// The steps of each job, as in "reterminate A A.3>A.1" or "pull, move, insert". They have to be
-// listed in the order of their numbers.
-fn steps_by_job(harness: Reply) -> List<Text> {
-  jobs = json.decode<List<ListedJob>>(harness.json_at("jobs"))
-  expect jobs.flat_map(job => job.steps.map(it => it.step)).is_sorted()
-  jobs.map(job => job.steps.map(it => notation.in_brief(it.action)).join(", "))
-}
-
-data ListedJob is json.Json { steps: List<StepView> }
 
 test "a supervisor saves a held harness by ordering a new connector" {
   with_server(() => {
@@ -855,13 +794,13 @@ test "a supervisor saves a held harness by ordering a new connector" {
     ranking = crew.sol.get("/faulty-pins")
     expect crew.wen.post("/harnesses/h1/replace-connectors", "").status() == 403
 
-    ordered = crew.order()
+    ordered = order(crew.sol)
     expect ordered.status() == 200 and ordered.text_at("status") == "in_rework"
     expect steps_by_job(ordered) == ["reterminate A A.1>A.2 A.2>A.1", ""]
     expect ordered.json_at("jobs.1.fault") == `{"type":"swap","pins":["A.1","A.2"]}`
     expect ordered.json_at("worn_pins") == "[]" and ordered.json_at("replacements") == `{}`
     expect ordered.json_at("reinsertions") == `{"A.2":1,"A.1":1}`
-    crew.expect_refusal("not_held")
+    crew.expect_refusal("not_held", () => order(crew.sol))
 
     ivo = hire("ivo", :worker, [:inspect, :repin, :rewire, :insulate])
     refused = act(ivo, "claim", ordered.int_at("jobs.0.steps.0.step"))
@@ -870,12 +809,11 @@ test "a supervisor saves a held harness by ordering a new connector" {
 
     crew.expect_end(`{}`, replacements: `{"A":1}`)
     finished = crew.harness().body
-    kill()
-    start([])
+    restart()
     expect crew.harness().body == finished
     expect crew.sol.get("/harnesses/h1/steps").int_at("items.size") == 4
 
-    expect run_test(crew.bench, "h1", "A.1 B.1, A.2 C.1").text_at("harness.status") == "passed"
+    expect crew.run_test("A.1 B.1, A.2 C.1").text_at("harness.status") == "passed"
     expect crew.sol.get("/faulty-pins").body == ranking.body
     expect ranking.int_at("items.size") == 2 and ranking.int_at("items.0.harnesses") == 1
   })
@@ -885,16 +823,16 @@ test "a new connector wears out like the first, and is replaced only as often as
   with_server(() => {
     crew = worn_door()
     crew.hold(small_door.swapped)
-    _ = crew.order()
+    _ = order(crew.sol)
     work_through_queue(crew.wen)
 
-    _ = run_test(crew.bench, "h1", small_door.swapped)
+    _ = crew.run_test(small_door.swapped)
     expect steps_by_job(crew.harness()) == ["pull, move, insert"]
     crew.expect_end(`{"A.1":1,"A.2":1}`, replacements: `{"A":1}`)
     crew.hold(small_door.swapped)
-    crew.expect_refusal("no_replacement_left")
-    _ = crew.sol.post("/harnesses/h1/scrap", "")
-    crew.expect_refusal("not_held")
+    crew.expect_refusal("no_replacement_left", () => order(crew.sol))
+    _ = scrap(crew.sol)
+    crew.expect_refusal("not_held", () => order(crew.sol))
   })
 }
 
@@ -903,7 +841,7 @@ test "a break is mended after its connector is replaced, and counts from zero" {
     crew = worn_door()
     crew.hold("A.2 C.1")
     expect crew.harness().json_at("worn_pins") == `["A.1"]`
-    expect steps_by_job(crew.order()) == ["reterminate A", "replace A.1 B.1"]
+    expect steps_by_job(order(crew.sol)) == ["reterminate A", "replace A.1 B.1"]
     crew.expect_end(`{"A.1":1,"B.1":1}`, replacements: `{"A":1}`)
   })
 }
@@ -912,7 +850,7 @@ test "a new connector mends a shift, and leaves a break to its own step" {
   with_server(() => {
     crew = worn_door()
     crew.hold("A.3 B.1")
-    ordered = crew.order()
+    ordered = order(crew.sol)
     expect steps_by_job(ordered) == ["reterminate A A.3>A.1", "replace A.2 C.1", ""]
     action = `{"type":"reterminate","connector":"A","moves":[{"from":"A.3","to":"A.1"}]}`
     expect ordered.json_at("jobs.0")
@@ -923,23 +861,23 @@ test "a new connector mends a shift, and leaves a break to its own step" {
 
 test "with a reinsertion limit of 0, a new connector mends a shift but not a break" {
   with_server(() => {
-    crew = Crew(small_door.design(reinsertion_limit: 0), "A B")
-    crew.expect_refusal("not_held")
+    crew = Crew(replaceable(small_door.design(reinsertion_limit: 0), "A B"))
+    crew.expect_refusal("not_held", () => order(crew.sol))
     crew.hold("A.2 C.1")
-    crew.expect_refusal("still_worn")
+    crew.expect_refusal("still_worn", () => order(crew.sol))
     crew.hold("A.1 B.1")
-    crew.expect_refusal("no_replacement_left")
+    crew.expect_refusal("no_replacement_left", () => order(crew.sol))
     crew.hold(small_door.shifted)
-    expect steps_by_job(crew.order()) == ["reterminate A A.3>A.1", ""]
+    expect steps_by_job(order(crew.sol)) == ["reterminate A A.3>A.1", ""]
     crew.expect_end(`{}`, replacements: `{"A":1}`)
   })
 }
 
 test "a design without replacement limits allows no replacement" {
   with_server(() => {
-    held = run_test(open_plant(reinsertion_limit: 0), "h1", big_door.swapped)
+    held = run_test(open_plant(reinsertion_limit: 0), big_door.swapped)
     expect held.json_at("harness.replacements") == `{}`
-    refusal = hire("sol", :supervisor).post("/harnesses/h1/replace-connectors", "")
+    refusal = order(hire("sol", :supervisor))
     expect is_conflict(refusal, "no_replacement_left")
   })
 }
@@ -948,14 +886,14 @@ test "an order that's withdrawn by a test or a blocked step resets nothing and u
   with_server(() => {
     crew = worn_door()
     crew.hold(small_door.swapped)
-    withdrawn = crew.order().int_at("jobs.0.steps.0.step")
+    withdrawn = order(crew.sol).int_at("jobs.0.steps.0.step")
     crew.hold(small_door.swapped)
     expect steps_by_job(crew.harness()) == [""] and not crew.harness().contains("connector")
 
-    step = crew.order().int_at("jobs.0.steps.0.step")
+    step = order(crew.sol).int_at("jobs.0.steps.0.step")
     expect act(crew.wen, "claim", withdrawn).status() == 404
     for verb in ["claim", "release", "claim"] { expect act(crew.wen, verb, step).status() == 200 }
-    expect is_conflict(run_test(crew.bench, "h1", small_door.swapped), "job_under_way")
+    expect is_conflict(crew.run_test(small_door.swapped), "job_under_way")
     expect act(crew.wen, "blocked", step).json_at("needs_inspection") == "true"
     crew.expect_end(`{"A.1":1,"A.2":1}`, replacements: `{}`)
   })
@@ -965,8 +903,8 @@ test "a supervisor finishes a claimed replacement" {
   with_server(() => {
     crew = worn_door()
     crew.hold(small_door.swapped)
-    step = crew.order().int_at("jobs.0.steps.0.step")
-    _ = act(crew.wen, "claim", step)
+    step = order(crew.sol).int_at("jobs.0.steps.0.step")
+    claim_step(crew.wen, step)
     expect act(crew.sol, "finish", step).status() == 200
     crew.expect_end(`{}`, replacements: `{"A":1}`)
   })
@@ -974,16 +912,13 @@ test "a supervisor finishes a claimed replacement" {
 
 test "when several people order or finish a replacement at once, it happens once" {
   with_server(() => {
-    crew = Crew(small_door.design(reinsertion_limit: 0))
+    crew = Crew(replaceable(small_door.design(reinsertion_limit: 0), "A"))
     crew.hold(small_door.shifted)
     (supervisors, finishers) = ([crew.sol, hire("sam", :supervisor)], [crew.wen, crew.sol])
     simulate(only: [], () => {
-      orders = tasks.map_index(
-        2,
-        i => supervisors[i].post("/harnesses/h1/replace-connectors", "").status(),
-      )
+      orders = tasks.map_index(2, i => order(supervisors[i]).status())
       expect orders.sorted() == [200, 409]
-      _ = act(crew.wen, "claim", 2)
+      claim_step(crew.wen, 2)
       finishes = tasks.map_index(2, i => act(finishers[i], "finish", 2).status())
       expect finishes.sorted() == [200, 404]
     })
@@ -994,14 +929,13 @@ test "when several people order or finish a replacement at once, it happens once
 
 test "findings that come after an order get their usual steps, against the new connector" {
   with_server(() => {
-    crew = Crew(lamps.design(reinsertion_limit: 1))
+    crew = Crew(replaceable(lamps.design(reinsertion_limit: 1), "A"), "lamps")
     crew.repair("A.1 C.1, A.2 B.2, A.3 B.1, A.4 C.2, A.6 D.1")
     crew.repair("A.1 B.1, A.2 B.2, A.3 C.1, A.4 C.2, A.5 D.2")
     crew.expect_end(`{"A.1":1,"A.3":1,"A.5":1,"D.1":1}`, replacements: `{}`)
     crew.hold(lamps.crossed_and_shifted)
-    step = crew.order().int_at("jobs.0.steps.0.step")
-    _ = act(crew.wen, "claim", step)
-    reported = report_findings(crew.wen, step, [:swap(at("A.1 A.2"))])
+    step = order(crew.sol).int_at("jobs.0.steps.0.step")
+    reported = claim_and_report(crew.wen, step, [:swap(at("A.1 A.2"))])
     expect reported.text_at("status") == "in_rework"
     expect steps_by_job(reported) == ["", "reterminate A A.6>A.5", "", "pull, move, insert"]
     crew.expect_end(`{"A.1":1,"A.2":1,"D.1":1}`, replacements: `{"A":1}`)
@@ -1010,22 +944,20 @@ test "findings that come after an order get their usual steps, against the new c
 
 test "findings that would pass the limit withdraw an order, and the next one covers them too" {
   with_server(() => {
-    crew = Crew(lamps.design(reinsertion_limit: 0), "A B")
+    crew = Crew(replaceable(lamps.design(reinsertion_limit: 0), "A B"), "lamps")
     crew.hold(lamps.crossed_and_shifted)
     expect crew.harness().json_at("worn_pins") == `["A.5"]`
-    ordered = crew.order()
+    ordered = order(crew.sol)
     expect steps_by_job(ordered) == ["inspect", "reterminate A A.6>A.5", ""]
 
     step = ordered.int_at("jobs.0.steps.0.step")
-    _ = act(crew.wen, "claim", step)
-    held = report_findings(crew.wen, step, [:swap(at("B.1 B.2"))])
+    held = claim_and_report(crew.wen, step, [:swap(at("B.1 B.2"))])
     expect held.text_at("status") == "held" and steps_by_job(held) == ["", "", ""]
     expect json.decode<List<Pin>>(held.json_at("worn_pins")).sorted() == pins("A.5 B.1 B.2")
     expect not held.contains("connector")
 
-    kill()
-    start([])
-    expect steps_by_job(crew.order())
+    restart()
+    expect steps_by_job(order(crew.sol))
       == ["", "reterminate A A.6>A.5", "reterminate B B.1>B.2 B.2>B.1", "", ""]
     crew.expect_end(`{}`, replacements: `{"A":1,"B":1}`)
   })
@@ -1033,75 +965,41 @@ test "findings that would pass the limit withdraw an order, and the next one cov
 
 // ## Changing a harness's design
 
-// Harness h1 is under door-r1, from which each of the other designs differs in one thing.
-fn Crew.with_revisions() -> Crew {
-  first = small_door.design(reinsertion_limit: 1)
-  bench = open_plant_for("door-r1", first)
-  enter("door-r2", notation.replaceable(first, "A"))
-  enter("door-r3", small_door.design(reinsertion_limit: 2))
-  enter("door-left", Design { ..first, groups: groups(small_door.swapped) })
-  Crew { bench, wen: hire("wen", :worker, Skill.all), sol: hire("sol", :supervisor) }
-}
-
-fn enter(name: Str, intended: Design) {
-  expect log_in("eva").put("/designs/{name}", json.encode(intended)).status() == 201
-}
-
-fn change_design(client: TestClient, name: Str, serial: Str = "h1") -> Reply {
-  client.post("/harnesses/{serial}/change-design", json.object().put("design", name).finish())
-}
-
-// Time passes first, so that a new `since` would show.
-fn Crew.change_to(self, name: Str) -> Reply {
-  wait(1m)
-  changed = change_design(@sol, name)
-  expect changed.status() == 200 and changed.text_at("design") == name
-  expect @harness().body == changed.body
-  changed
-}
-
-fn Crew.change_only_design(self, name: Str) {
-  before = @harness()
-  (earlier, changed) = (before.text_at("design"), @change_to(name))
-  expect changed.text_at("last_design_change.from") == earlier
-  expect without_last_change(changed) == without_last_change(before).replace(earlier, name)
-}
-
 fn without_last_change(harness: Reply) -> Text {
   var fields = json.decode<Map<Text, json.RawJson>>(harness.body)
   fields.retain((name, _) => name != "last_design_change")
   json.encode(fields)
 }
 
-fn Crew.expect_no_change(self, name: Str, code: Str, status: Int = 409) {
-  before = @harness().body
-  refusal = change_design(@sol, name)
-  expect refusal.status() == status and refusal.text_at("error") == code
-  expect @harness().body == before
+// Changes h1's design, which has to leave the rest of the harness as it was.
+fn change_only_design(crew: Crew, name: Str) {
+  before = crew.harness()
+  (earlier, changed) = (before.text_at("design"), crew.change_to(name))
+  expect changed.text_at("last_design_change.from") == earlier
+  expect without_last_change(changed) == without_last_change(before).replace(earlier, name)
 }
 
 test "only a supervisor changes a design, and an untested harness keeps its place" {
   with_server(() => {
     crew = Crew.with_revisions()
-    for client in [crew.bench, log_in("eva"), crew.wen] {
+    for client in [crew.bench, crew.eva, crew.wen] {
       expect change_design(client, "door-left").status() == 403
     }
 
     expect crew.harness().text_at("design") == "door-r1"
-    crew.change_only_design("door-left")
+    change_only_design(crew, "door-left")
     changed = crew.harness().body
-    kill()
-    start([])
+    restart()
     expect crew.harness().body == changed
     expect crew.bench.get("/harnesses?status=untested").text_at("items.0.design") == "door-left"
-    expect run_test(crew.bench, "h1", small_door.swapped).text_at("harness.status") == "passed"
+    expect crew.run_test(small_door.swapped).text_at("harness.status") == "passed"
   })
 }
 
 test "a change of design withdraws the jobs, unless it names the same design" {
   with_server(() => {
     crew = Crew.with_revisions()
-    _ = run_test(crew.bench, "h1", small_door.swapped)
+    _ = crew.run_test(small_door.swapped)
     before = crew.harness()
     expect crew.change_to("door-r1").body == before.body
     expect steps_by_job(before) == ["pull, move, insert"]
@@ -1112,7 +1010,7 @@ test "a change of design withdraws the jobs, unless it names the same design" {
     expect crew.wen.get("/steps").int_at("items.size") == 0
     expect act(crew.wen, "claim", 1).status() == 404
 
-    verdict = run_test(crew.bench, "h1", small_door.swapped)
+    verdict = crew.run_test(small_door.swapped)
     expect verdict.text_at("harness.status") == "passed"
     expect verdict.json_at("harness.reinsertions") == `{}`
     history = crew.sol.get("/harnesses/h1/tests")
@@ -1133,12 +1031,11 @@ test "each test, full or partial, is listed with the design that judged it" {
     crew = Crew.with_revisions()
     for name in ["door-r1", "door-left"] {
       _ = crew.change_to(name)
-      _ = run_test(crew.bench, "h1", small_door.swapped)
+      _ = crew.run_test(small_door.swapped)
       _ = crew.bench.post("/harnesses/h1/tests", json.encode(partial("A.1 B.1", "A.1 B.1")))
     }
 
-    kill()
-    start([])
+    restart()
     expect crew.verdicts() == ["door-r1 false", "door-r1 true", "door-left true", "door-left false"]
   })
 }
@@ -1146,7 +1043,7 @@ test "each test, full or partial, is listed with the design that judged it" {
 test "a harness shows its latest change of design, until another replaces it" {
   with_server(() => {
     (crew, sam) = (Crew.with_revisions(), hire("sam", :supervisor))
-    _ = run_test(crew.bench, "h1", small_door.swapped)
+    _ = crew.run_test(small_door.swapped)
     expect not crew.change_to("door-r1").contains("last_design_change")
 
     changed = crew.change_to("door-left")
@@ -1158,13 +1055,11 @@ test "a harness shows its latest change of design, until another replaces it" {
     expect changed.json_at("last_design_change") == record
 
     wait(1m)
-    expect run_test(crew.bench, "h1", small_door.swapped).json_at("harness.last_design_change")
-      == record
+    expect crew.run_test(small_door.swapped).json_at("harness.last_design_change") == record
     expect change_design(sam, "door-left").json_at("last_design_change") == record
-    enter("lamps", lamps.design())
-    crew.expect_no_change("lamps", "different_connectors")
-    kill()
-    start([])
+    crew.enter("lamps", lamps.design())
+    crew.expect_refusal("different_connectors", () => change_design(crew.sol, "lamps"))
+    restart()
     expect crew.harness().json_at("last_design_change") == record
 
     back = change_design(sam, "door-r1")
@@ -1179,7 +1074,7 @@ test "a held harness gets its new design's replacement limits" {
     crew = Crew.with_revisions()
     crew.repair(small_door.swapped)
     crew.hold(small_door.swapped)
-    crew.expect_refusal("no_replacement_left")
+    crew.expect_refusal("no_replacement_left", () => order(crew.sol))
     finished = crew.sol.get("/harnesses/h1/steps").body
 
     changed = crew.change_to("door-r2")
@@ -1188,7 +1083,7 @@ test "a held harness gets its new design's replacement limits" {
     expect crew.sol.get("/harnesses/h1/steps").body == finished
 
     crew.hold(small_door.swapped)
-    expect crew.order().status() == 200
+    expect order(crew.sol).status() == 200
     expect crew.wen.get("/steps").text_at("items.0.design") == "door-r2"
 
     // An order that's still waiting is withdrawn, and has used up nothing.
@@ -1203,12 +1098,12 @@ test "a harness gets its new design's reinsertion limit, and can't change to one
     crew.repair(small_door.swapped)
     crew.hold(small_door.swapped)
     _ = crew.change_to("door-r3")
-    _ = run_test(crew.bench, "h1", small_door.swapped)
+    _ = crew.run_test(small_door.swapped)
     expect steps_by_job(crew.harness()) == ["pull, move, insert"]
     crew.expect_end(`{"A.1":2,"A.2":2}`, replacements: `{}`)
 
     crew.hold(small_door.swapped)
-    crew.expect_no_change("door-r1", "over_limit")
+    crew.expect_refusal("over_limit", () => change_design(crew.sol, "door-r1"))
   })
 }
 
@@ -1217,7 +1112,7 @@ test "a repaired harness keeps its place in the queue, and gets a lower limit th
     crew = Crew.with_revisions()
     _ = crew.change_to("door-r3")
     crew.repair(small_door.swapped)
-    crew.change_only_design("door-r1")
+    change_only_design(crew, "door-r1")
     crew.hold(small_door.swapped)
   })
 }
@@ -1228,23 +1123,23 @@ test "a finished replacement carries over, and only to a design that allows it" 
     _ = crew.change_to("door-r2")
     crew.repair(small_door.swapped)
     crew.hold(small_door.swapped)
-    _ = crew.order()
+    _ = order(crew.sol)
     crew.expect_end(`{}`, replacements: `{"A":1}`)
-    crew.expect_no_change("door-r3", "over_limit")
+    crew.expect_refusal("over_limit", () => change_design(crew.sol, "door-r3"))
 
-    enter("fragile", notation.replaceable(small_door.design(reinsertion_limit: 0), "A"))
-    crew.change_only_design("fragile")
+    crew.enter("fragile", notation.replaceable(small_door.design(reinsertion_limit: 0), "A"))
+    change_only_design(crew, "fragile")
     crew.hold(small_door.swapped)
-    crew.expect_refusal("no_replacement_left")
+    crew.expect_refusal("no_replacement_left", () => order(crew.sol))
   })
 }
 
 test "a passed harness stays passed only if its new design joins the same pins" {
   with_server(() => {
     crew = Crew.with_revisions()
-    enter("reworded", Design { ..small_door.design(), groups: groups("C.1 A.2, B.1 A.1") })
-    expect run_test(crew.bench, "h1", small_door.good).text_at("harness.status") == "passed"
-    for name in ["door-r2", "reworded"] { crew.change_only_design(name) }
+    crew.enter("reworded", Design { ..small_door.design(), groups: groups("C.1 A.2, B.1 A.1") })
+    expect crew.run_test(small_door.good).text_at("harness.status") == "passed"
+    for name in ["door-r2", "reworded"] { change_only_design(crew, name) }
 
     // Changing back doesn't pass it again.
     for name in ["door-left", "door-r1"] {
@@ -1257,17 +1152,18 @@ test "a passed harness stays passed only if its new design joins the same pins" 
 test "a change of design waits for a job that's under way, and doesn't undo a block" {
   with_server(() => {
     crew = Crew.with_revisions()
-    enter("lamps", lamps.design())
-    _ = run_test(crew.bench, "h1", small_door.swapped)
+    crew.enter("lamps", lamps.design())
+    _ = crew.run_test(small_door.swapped)
     for verb in ["claim", "finish"] {
       _ = act(crew.wen, verb, 1)
-      for name in ["door-r2", "door-r1", "lamps"] { crew.expect_no_change(name, "job_under_way") }
+      for name in ["door-r2", "door-r1", "lamps"] {
+        crew.expect_refusal("job_under_way", () => change_design(crew.sol, name))
+      }
     }
 
-    for verb in ["claim", "blocked"] { _ = act(crew.wen, verb, 2) }
+    _ = claim_and_block(crew.wen, 2)
     expect crew.change_to("door-r2").json_at("needs_inspection") == "true"
-    expect sole_inspection(run_test(crew.bench, "h1", small_door.swapped)).expected
-      == groups(small_door.good)
+    expect sole_inspection(crew.run_test(small_door.swapped)).expected == groups(small_door.good)
   })
 }
 
@@ -1275,24 +1171,36 @@ test "a change needs a known design with the same connectors, and a harness that
   with_server(() => {
     crew = Crew.with_revisions()
     first = small_door.design(reinsertion_limit: 1)
-    enter("wider", Design { ..first, connectors: Map.of_pairs([("A", 6), ("B", 2), ("C", 2)]) })
-    enter("longer", Design {
+    crew.enter("wider", Design {
+      ..first,
+      connectors: Map.of_pairs([("A", 6), ("B", 2), ("C", 2)]),
+    })
+
+    crew.enter("longer", Design {
       ..first,
       connectors: Map.of_pairs([("A", 4), ("B", 2), ("C", 2), ("D", 2)]),
     })
 
-    enter("reversed", Design { ..first, connectors: Map.of_pairs([("C", 2), ("B", 2), ("A", 4)]) })
+    crew.enter("reversed", Design {
+      ..first,
+      connectors: Map.of_pairs([("C", 2), ("B", 2), ("A", 4)]),
+    })
 
     expect change_design(crew.sol, "door-r9", serial: "h2").status() == 404
-    crew.expect_no_change("door-r9", "unknown_design", status: 400)
-    for name in ["wider", "longer"] { crew.expect_no_change(name, "different_connectors") }
-    for name in ["reversed", "door-r1"] { crew.change_only_design(name) }
+    crew.expect_refusal("unknown_design", status: 400, () => change_design(crew.sol, "door-r9"))
+    for name in ["wider", "longer"] {
+      crew.expect_refusal("different_connectors", () => change_design(crew.sol, name))
+    }
+
+    for name in ["reversed", "door-r1"] { change_only_design(crew, name) }
     _ = register(crew.bench, "h2", "longer")
     expect is_conflict(change_design(crew.sol, "door-r1", serial: "h2"), "different_connectors")
 
-    _ = crew.sol.post("/harnesses/h1/scrap", "")
-    crew.expect_no_change("door-r9", "unknown_design", status: 400)
-    for name in ["door-r1", "door-r2", "wider"] { crew.expect_no_change(name, "scrapped") }
+    _ = scrap(crew.sol)
+    crew.expect_refusal("unknown_design", status: 400, () => change_design(crew.sol, "door-r9"))
+    for name in ["door-r1", "door-r2", "wider"] {
+      crew.expect_refusal("scrapped", () => change_design(crew.sol, name))
+    }
   })
 }
 
@@ -1302,14 +1210,14 @@ test "a test that arrives as the design changes gets no step for the earlier des
     bench = crew.bench.with_header("idempotency-key", "test-1")
     replies = simulate(only: [], () => tasks.map_index(2, i => {
       if i == 0 {
-        run_test(bench, "h1", "A.3 B.1, A.4 C.1")
+        run_test(bench, "A.3 B.1, A.4 C.1")
       } else {
         change_design(crew.sol, "door-left")
       }
     }))
 
     expect replies.map(reply => reply.status()) == [201, 200]
-    expect run_test(bench, "h1", "A.3 B.1, A.4 C.1").body == replies[0].body
+    expect run_test(bench, "A.3 B.1, A.4 C.1").body == replies[0].body
     expect crew.sol.get("/harnesses/h1/tests").int_at("items.size") == 1
 
     judged_by = replies[0].text_at("harness.design")
@@ -1330,13 +1238,9 @@ test "a test that arrives as the design changes is listed with the design that j
   next = each("door-left", "twin")
   with_server(() => {
     crew = Crew.with_revisions()
-    enter("twin", small_door.design(reinsertion_limit: 1))
+    crew.enter("twin", small_door.design(reinsertion_limit: 1))
     replies = simulate(only: [], () => tasks.map_index(2, i => {
-      if i == 0 {
-        run_test(crew.bench, "h1", small_door.swapped)
-      } else {
-        change_design(crew.sol, next)
-      }
+      if i == 0 { crew.run_test(small_door.swapped) } else { change_design(crew.sol, next) }
     }))
 
     judged_by = replies[0].text_at("harness.design")
@@ -1347,7 +1251,7 @@ test "a test that arrives as the design changes is listed with the design that j
 test "when a step is claimed as the design changes, just one of the two is accepted" {
   with_server(() => {
     crew = Crew.with_revisions()
-    _ = run_test(crew.bench, "h1", small_door.swapped)
+    _ = crew.run_test(small_door.swapped)
     statuses = simulate(only: [], () => tasks.map_index(2, i => {
       (if i == 0 {
         act(crew.wen, "claim", 1)
@@ -1363,46 +1267,29 @@ test "when a step is claimed as the design changes, just one of the two is accep
 
 // ## Shorts that come and go
 
-fn Crew.expect_short_waiting(self, measured: Str) {
-  paths = ["/harnesses/h1", "/harnesses/h1/tests", "/faulty-pins"]
-  before = paths.map(path => @sol.get(path).body)
-  expect is_conflict(run_test(@bench, "h1", measured), "short_waiting")
-  expect paths.map(path => @sol.get(path).body) == before
-}
-
-fn Crew.do_step(self, step: Int) {
-  for verb in ["claim", "finish"] { expect act(@wen, verb, step).status() == 200 }
-}
-
-fn Crew.pass(self, measured: Str) {
-  verdict = run_test(@bench, "h1", measured)
-  expect verdict.text_at("harness.status") == "passed" and verdict.json_at("harness.jobs") == "[]"
-}
-
 test "a full test has to wait until a short is separated, but a retry or a partial one doesn't" {
   with_server(() => {
     crew = Crew(small_door.design(reinsertion_limit: 1))
     keyed = crew.bench.with_header("idempotency-key", "test-1")
-    first = run_test(keyed, "h1", small_door.shorted)
+    first = run_test(keyed, small_door.shorted)
     expect steps_by_job(crew.harness()) == ["separate"]
-    crew.expect_short_waiting(small_door.good)
+    crew.expect_refusal("short_waiting", () => crew.run_test(small_door.good))
 
-    kill()
-    start([])
+    restart()
     for measured in [small_door.good, small_door.swapped, small_door.shorted] {
-      crew.expect_short_waiting(measured)
+      crew.expect_refusal("short_waiting", () => crew.run_test(measured))
     }
 
-    retry = run_test(keyed, "h1", small_door.shorted)
+    retry = run_test(keyed, small_door.shorted)
     expect retry.status() == 201 and retry.body == first.body
     expect crew.sol.get("/harnesses/h1/tests").int_at("items.size") == 1
 
     spot_check = crew.bench.post("/harnesses/h1/tests", json.encode(partial("A.1 B.1", "A.1 B.1")))
     expect spot_check.status() == 201 and spot_check.json_at("harness") == first.json_at("harness")
 
-    expect run_test(crew.bench, "h1", "A.1 B.3").text_at("error") == "unknown_pin"
-    _ = act(crew.wen, "claim", 1)
-    expect is_conflict(run_test(crew.bench, "h1", small_door.good), "job_under_way")
+    expect crew.run_test("A.1 B.3").text_at("error") == "unknown_pin"
+    claim_step(crew.wen, 1)
+    expect is_conflict(crew.run_test(small_door.good), "job_under_way")
     _ = act(crew.wen, "finish", 1)
     crew.pass(small_door.good)
   })
@@ -1411,8 +1298,8 @@ test "a full test has to wait until a short is separated, but a retry or a parti
 test "a short's step can be blocked, and a test can then pass the harness" {
   with_server(() => {
     crew = Crew(small_door.design(reinsertion_limit: 1))
-    _ = run_test(crew.bench, "h1", small_door.shorted)
-    for verb in ["claim", "blocked"] { expect act(crew.wen, verb, 1).status() == 200 }
+    _ = crew.run_test(small_door.shorted)
+    _ = claim_and_block(crew.wen, 1)
     crew.pass(small_door.good)
   })
 }
@@ -1420,42 +1307,42 @@ test "a short's step can be blocked, and a test can then pass the harness" {
 test "a harness with a short waiting can get another design, or be scrapped" {
   with_server(() => {
     crew = Crew(small_door.design(reinsertion_limit: 1))
-    enter("spliced", Design {
+    crew.enter("spliced", Design {
       ..small_door.design(reinsertion_limit: 1),
       groups: groups(small_door.shorted),
     })
 
-    _ = register(crew.bench, "h2", "any")
+    _ = register(crew.bench, "h2")
     for serial in ["h1", "h2"] {
-      expect run_test(crew.bench, serial, small_door.shorted).status() == 201
+      expect crew.run_test(small_door.shorted, serial).status() == 201
     }
 
     expect crew.change_to("spliced").text_at("status") == "awaiting_retest"
     crew.pass(small_door.shorted)
-    expect crew.sol.post("/harnesses/h2/scrap", "").status() == 200
-    expect is_conflict(run_test(crew.bench, "h2", small_door.good), "scrapped")
+    expect scrap(crew.sol, "h2").status() == 200
+    expect is_conflict(crew.run_test(small_door.good, "h2"), "scrapped")
   })
 }
 
 test "once a short is separated, a test can withdraw the other jobs" {
   with_server(() => {
-    crew = Crew(lamps.design(reinsertion_limit: 1))
-    _ = run_test(crew.bench, "h1", lamps.shorted_and_shifted)
+    crew = Crew(lamps.design(reinsertion_limit: 1), "lamps")
+    _ = crew.run_test(lamps.shorted_and_shifted)
     expect steps_by_job(crew.harness()) == ["separate", "move"]
-    crew.do_step(1)
+    claim_and_finish(crew.wen, 1)
     crew.pass(lamps.good)
   })
 }
 
 test "a held harness with a short can be tested again, until an order gives it steps" {
   with_server(() => {
-    crew = Crew(lamps.design(reinsertion_limit: 0))
+    crew = Crew(replaceable(lamps.design(reinsertion_limit: 0), "A"), "lamps")
     for _ in 0..2 { crew.hold(lamps.shorted_and_shifted) }
-    ordered = crew.order()
+    ordered = order(crew.sol)
     expect steps_by_job(ordered) == ["reterminate A A.6>A.5", "separate", ""]
     for job in 0..2 {
-      crew.expect_short_waiting(lamps.good)
-      crew.do_step(ordered.int_at("jobs.{job}.steps.0.step"))
+      crew.expect_refusal("short_waiting", () => crew.run_test(lamps.good))
+      claim_and_finish(crew.wen, ordered.int_at("jobs.{job}.steps.0.step"))
     }
 
     crew.pass(lamps.good)
@@ -1465,11 +1352,10 @@ test "a held harness with a short can be tested again, until an order gives it s
 test "a full test has to wait for a short that an inspector found" {
   with_server(() => {
     crew = Crew(big_door.design())
-    _ = run_test(crew.bench, "h1", big_door.crossed)
-    _ = act(crew.wen, "claim", 1)
-    _ = report_findings(crew.wen, 1, [:short(between("A.1 B.1", "A.2 B.2"))])
-    crew.expect_short_waiting(big_door.good)
-    crew.do_step(2)
+    _ = crew.run_test(big_door.crossed)
+    _ = claim_and_report(crew.wen, 1, [:short(between("A.1 B.1", "A.2 B.2"))])
+    crew.expect_refusal("short_waiting", () => crew.run_test(big_door.good))
+    claim_and_finish(crew.wen, 2)
     crew.pass(big_door.good)
   })
 }
@@ -1479,8 +1365,7 @@ test "when two benches report at once, a matching test doesn't hide the other's 
     crew = Crew(small_door.design())
     (benches, reports) =
       ([crew.bench, hire("other", :bench)], [small_door.shorted, small_door.good])
-    replies =
-      simulate(only: [], () => tasks.map_index(2, i => run_test(benches[i], "h1", reports[i])))
+    replies = simulate(only: [], () => tasks.map_index(2, i => run_test(benches[i], reports[i])))
     if replies[0].int_at("test") == 1 { expect is_conflict(replies[1], "short_waiting") }
     expect steps_by_job(crew.harness()) == ["separate"]
   })
@@ -1494,9 +1379,9 @@ test "pins are ranked by how many harnesses they went wrong in" {
     _ = log_in("eva").put("/designs/roof", json.encode(big_door.design()))
     _ = register(bench, "h2")
     _ = register(bench, "r1", "roof")
-    for _ in 0..3 { _ = run_test(bench, "h1", big_door.swapped) }
+    for _ in 0..3 { _ = run_test(bench, big_door.swapped) }
     for serial in ["h2", "r1"] {
-      _ = run_test(bench, serial, big_door.good.replace("A.4 D.1", ""))
+      _ = run_test(bench, big_door.good.replace("A.4 D.1", ""), serial)
     }
 
     doors = sol.get("/faulty-pins?design=door")
@@ -1513,12 +1398,11 @@ test "pins are ranked by how many harnesses they went wrong in" {
 
 test "an unclear fault counts only against the pins that its inspector names" {
   with_server(() => {
-    _ = run_test(open_plant(), "h1", big_door.crossed)
+    _ = run_test(open_plant(), big_door.crossed)
     (sol, ivo) = (hire("sol", :supervisor), hire("ivo", :worker, [:inspect]))
     expect sol.get("/faulty-pins").int_at("items.size") == 0
 
-    _ = act(ivo, "claim", 1)
-    _ = report_findings(ivo, 1, [:swap(at("B.1 B.2"))])
+    _ = claim_and_report(ivo, 1, [:swap(at("B.1 B.2"))])
     ranking = sol.get("/faulty-pins")
     expect ranking.int_at("items.size") == 2 and not ranking.contains(`"A.`)
   })
@@ -1529,9 +1413,8 @@ test "a harness counts once for each pin of each design, however often it change
     crew = Crew.with_revisions()
     for name in ["door-r1", "door-r2", "door-r2", "door-r1", "door-r2"] {
       _ = crew.change_to(name)
-      _ = run_test(crew.bench, "h1", small_door.swapped)
-      kill()
-      start([])
+      _ = crew.run_test(small_door.swapped)
+      restart()
     }
 
     ranking = crew.sol.get("/faulty-pins")
@@ -1548,14 +1431,13 @@ test "findings count under the design that the harness then has" {
   with_server(() => {
     crew = Crew.with_revisions()
     _ = crew.change_to("door-r2")
-    _ = run_test(crew.bench, "h1", small_door.swapped)
-    for verb in ["claim", "blocked"] { _ = act(crew.wen, verb, 1) }
+    _ = crew.run_test(small_door.swapped)
+    _ = claim_and_block(crew.wen, 1)
     earlier = crew.sol.get("/faulty-pins?design=door-r2").body
 
     _ = crew.change_to("door-r3")
-    _ = run_test(crew.bench, "h1", small_door.swapped)
-    _ = act(crew.wen, "claim", 4)
-    _ = report_findings(crew.wen, 4, [:swap(at("A.1 A.2")), :broken(at("A.1 B.1"))])
+    _ = crew.run_test(small_door.swapped)
+    _ = claim_and_report(crew.wen, 4, [:swap(at("A.1 A.2")), :broken(at("A.1 B.1"))])
     expect crew.sol.get("/faulty-pins?design=door-r3").json_at("items.0")
       == `{"design":"door-r3","pin":"A.1","harnesses":1,"misplaced":1,"broken":1,"shorted":0}`
     expect crew.sol.get("/faulty-pins?design=door-r2").body == earlier
@@ -1572,8 +1454,8 @@ fn repair_and_pass(bench: TestClient, worker: TestClient) -> List<Reply> {
     client =
       (if i == 0 or i == 7 { bench } else { worker }).with_header("idempotency-key", "key-{i}")
     reply = match i {
-      0 => run_test(client, "h1", big_door.swapped)
-      7 => run_test(client, "h1", big_door.good)
+      0 => run_test(client, big_door.swapped)
+      7 => run_test(client, big_door.good)
       else => act(client, if i % 2 == 1 { "claim" } else { "finish" }, (i + 1) / 2)
     }
 
@@ -1609,7 +1491,7 @@ fn set_up_shift(name: Str) -> Customer {
   worker = hire("{name}-worker", :worker, [:inspect, :repin, :rewire, :insulate])
   _ = engineer.put("/designs/{name}-door", json.encode(big_door.design(reinsertion_limit: 1)))
   _ = register(bench, "{name}-1", "{name}-door")
-  _ = run_test(bench, "{name}-1", big_door.crossed)
+  _ = run_test(bench, big_door.crossed, "{name}-1")
   for (action, body) in [
     ("1/claim", ""),
     ("1/findings", `{"faults":[{"type":"swap","pins":["B.1","B.2"]}]}`),
@@ -1623,10 +1505,10 @@ fn set_up_shift(name: Str) -> Customer {
   }
 
   _ = register(bench, "{name}-2", "{name}-door")
-  _ = run_test(bench, "{name}-2", big_door.swapped)
+  _ = run_test(bench, big_door.swapped, "{name}-2")
 
   _ = register(bench, "{name}-3", "{name}-door")
-  _ = run_test(bench, "{name}-3", big_door.swapped)
+  _ = run_test(bench, big_door.swapped, "{name}-3")
   for verb in ["claim", "blocked"] {
     expect worker.post("/harnesses/{name}-3/steps/1/{verb}", "").status() == 200
   }
@@ -1636,13 +1518,13 @@ fn set_up_shift(name: Str) -> Customer {
   _ = engineer.put("/designs/{name}-fragile", json.encode(fragile))
   for serial in ["{name}-4", "{name}-5"] {
     _ = register(bench, serial, "{name}-fragile")
-    _ = run_test(bench, serial, big_door.swapped)
+    _ = run_test(bench, big_door.swapped, serial)
   }
 
   expect supervisor.post("/harnesses/{name}-4/replace-connectors", "").status() == 200
 
   _ = register(bench, "{name}-6", "{name}-fragile")
-  _ = run_test(bench, "{name}-6", big_door.good)
+  _ = run_test(bench, big_door.good, "{name}-6")
   expect change_design(supervisor, "{name}-door", serial: "{name}-6").status() == 200
 
   anyone = "POST PUT DELETE /* except /login /logout /password"
