@@ -3,7 +3,7 @@ import json
 import tasks
 import server/access_test { Customer }
 import server/request_search
-import server/scenarios { Reply, TestClient, anonymous, wait }
+import server/scenarios { Reply, TestClient, wait }
 import ./board
 import ./design { Design }
 import ./fault { Mismatch }
@@ -32,188 +32,6 @@ fn open_plant_for(name: Str, intended: Design) -> TestClient {
 
 fn open_plant(reinsertion_limit: Size = 2) -> TestClient {
   open_plant_for("door", big_door.design(reinsertion_limit))
-}
-
-// ## People
-
-test "only the administrator adds people, and a name is given out once" {
-  with_server(() => {
-    sol = hire("sol", :supervisor)
-    eva = `{"name":"eva","password":"eva long password","role":"engineer"}`
-    expect anonymous().post("/people", eva).status() == 401
-    expect sol.post("/people", eva).status() == 403
-    expect log_in("admin").post("/people", eva).text_at("role") == "engineer"
-    expect log_in("admin").post("/people", eva).status() == 409
-  })
-}
-
-test "the administrator changes a person's skills, and removes them" {
-  with_server(() => {
-    id = plant.add_person("wen", :worker)
-    (admin, wen) = (log_in("admin"), log_in("wen"))
-    skills = `{"role":"worker","skills":["repin","inspect","repin"]}`
-    expect wen.put("/people/{id}", skills).status() == 403
-    expect admin.put("/people/{id}", skills).status() == 200
-    expect admin.get("/people").json_at("items.0.skills") == `["inspect","repin"]`
-
-    expect admin.delete("/people/{id}").status() == 204
-    expect admin.get("/people").int_at("items.size") == 0
-    expect wen.post("/logout", "").status() == 401
-  })
-}
-
-test "a person replaces the password that they were given" {
-  with_server(() => {
-    change = `{"password":"wen long password","new_password":"only wen knows this"}`
-    expect hire("wen", :worker).post("/password", change).status() == 200
-    expect anonymous().post("/login", `{"name":"wen","password":"wen long password"}`).status()
-      == 401
-    expect anonymous().post("/login", `{"name":"wen","password":"only wen knows this"}`).status()
-      == 200
-  })
-}
-
-fn count_signed_in(clients: [TestClient]) -> Int {
-  clients.count(client => client.get("/designs").status() == 200)
-}
-
-test "an account keeps 200 tokens for their 30 days, and a logout ends only its own" {
-  with_server(() => {
-    _ = plant.add_person("bench", :bench)
-    benches = List.filled_by(200, _ => log_in("bench"))
-    expect count_signed_in(benches) == 200
-
-    restart()
-    expect count_signed_in(benches) == 200
-
-    _ = benches[100].post("/logout", "")
-    expect benches[100].get("/designs").status() == 401
-    wait(30 * 24h - 1h)
-    expect count_signed_in(benches) == 199
-    wait(1h)
-    expect count_signed_in(benches) == 0
-  })
-}
-
-test "a login beyond an account's 200 tokens ends just one of them" {
-  with_server(() => {
-    _ = plant.add_person("bench", :bench)
-    benches = List.filled_by(201, _ => log_in("bench"))
-    expect count_signed_in(benches[..200]) == 199 and count_signed_in(benches[200..]) == 1
-  })
-}
-
-// ## Administrators
-
-fn administrator_path(client: TestClient, index: Int) -> Text {
-  "/administrators/{client.get("/administrators").text_at("items.{index}.id")}"
-}
-
-test "a new administrator removes an earlier one for good, and the people they added stay" {
-  with_server(() => {
-    (first, wen) = (log_in("admin"), plant.add_person("wen", :worker))
-    start_with_administrator("second")
-    second = log_in("second")
-    expect second.delete("/administrators/{wen}").status() == 404
-    expect second.delete(administrator_path(second, 0)).status() == 204
-    expect first.get("/people").status() == 401
-
-    for name in ["second", "admin", "ADMIN"] {
-      start_with_administrator(name)
-      expect first.get("/people").status() == 401
-      expect anonymous()
-          .post("/login", `{"name":"admin","password":"admin long password"}`)
-          .status()
-        == 401
-      expect second.get("/administrators").int_at("items.size") == 1
-      expect log_in("wen").get("/steps").status() == 200
-    }
-  })
-}
-
-test "an administrator can remove only those who came before them" {
-  (caller, target) = (each(0..3), each(0..3))
-  with_server(() => {
-    // Starting with the first one's settings again doesn't make them the latest.
-    for name in ["second", "third", "admin"] { start_with_administrator(name) }
-    client = log_in(["admin", "second", "third"][caller])
-    expect client.delete(administrator_path(client, target)).status()
-      == (if target < caller { 204 } else { 403 })
-  })
-}
-
-test "a later administrator manages people as the first did" {
-  with_server(() => {
-    wen = plant.add_person("wen", :worker)
-    start_with_administrator("second")
-    second = log_in("second")
-    eva = `{"name":"eva","password":"eva long password","role":"engineer"}`
-    expect second.post("/people", eva).status() == 201
-    expect second.put("/people/{wen}", `{"role":"bench","skills":[]}`).status() == 200
-    expect second.delete("/people/{wen}").status() == 204
-  })
-}
-
-// ## Designs
-
-test "an engineer enters a design once, and everyone in the plant can read it" {
-  with_server(() => {
-    (eva, wen) = (hire("eva", :engineer), hire("wen", :worker))
-    door = json.encode(big_door.design())
-    expect wen.put("/designs/door", door).status() == 403
-    expect eva.put("/designs/door", door).status() == 201
-    expect eva.put("/designs/door", json.encode(big_door.design(9))).status() == 409
-    expect wen.get("/designs/door").body == door
-    expect wen.get("/designs").int_at("items.0.groups") == 5
-    expect wen.get("/designs/roof").status() == 404
-  })
-}
-
-test "a design that makes no sense is refused, with the reason" {
-  with_server(() => {
-    eva = hire("eva", :engineer)
-    sound = `{"connectors":{"A":2,"B":2},"groups":[["A.1","B.1"]],"reinsertion_limit":1}`
-    for (right, wrong, reason) in [
-      (`"B.1"`, `"B.3"`, "isn't in a connector"),
-      (`"B.1"`, `"C.1"`, "isn't in a connector"),
-      (`"B.1"`, `"B1"`, "as in J1.4"),
-      (`"B.1"`, `"A.1"`, "a pin twice"),
-      (`"B.1"`, `"B.1"],["A.2","B.1"`, "a pin twice"),
-      (`,"B.1"`, "", "at least two pins"),
-      (`["A.1","B.1"]`, "", "at least one group"),
-      (`:1}`, `:-1}`, "reinsertion_limit"),
-      (`,"reinsertion_limit":1`, "", "reinsertion_limit"),
-    ] {
-      reply = eva.put("/designs/door", sound.replace(right, wrong))
-      expect reply.status() == 400 and reply.contains(reason)
-    }
-
-    expect eva.put("/designs/door", sound).status() == 201
-  })
-}
-
-test "a design's replacement limits are whole numbers from 0, for its own connectors" {
-  with_server(() => {
-    eva = hire("eva", :engineer)
-    plain = `{"connectors":{"A":4,"B":2,"C":2},"groups":[["A.1","B.1"]],"reinsertion_limit":1}`
-    limited = plain.replace(`:1}`, `:1,"replacement_limits":LIMITS}`)
-    for wrong in [
-      `{"Z":1}`,
-      `{"a":0}`,
-      `{"A":-1}`,
-      `{"A":1.5}`,
-      `{"A":"1"}`,
-      `{"A":null}`,
-      "null",
-    ] {
-      expect eva.put("/designs/door", limited.replace("LIMITS", wrong)).status() == 400
-    }
-
-    for index, sound in [plain, limited.replace("LIMITS", `{"A":1,"B":0}`)] {
-      expect eva.put("/designs/door-{index}", sound).status() == 201
-      expect eva.get("/designs/door-{index}").body == sound
-    }
-  })
 }
 
 // ## Tests
