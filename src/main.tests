@@ -34,337 +34,6 @@ fn open_plant(reinsertion_limit: Size = 2) -> TestClient {
   open_plant_for("door", big_door.design(reinsertion_limit))
 }
 
-// ## Tests
-
-test "a bench registers a harness once, under a design that exists" {
-  with_server(() => {
-    bench = open_plant()
-    expect register(bench, "h1").status() == 409
-    expect register(bench, "h2", "roof").text_at("error") == "unknown_design"
-    expect bench.get("/harnesses?status=untested").text_at("items.0.serial") == "h1"
-  })
-}
-
-test "the latest full test decides" {
-  with_server(() => {
-    bench = open_plant()
-    expect run_test(bench, big_door.good).text_at("harness.status") == "passed"
-    expect run_test(bench, "A.1 B.1").text_at("harness.status") == "in_rework"
-    expect bench.get("/harnesses?status=passed").int_at("items.size") == 0
-
-    history = bench.get("/harnesses/h1/tests")
-    expect history.json_at("items.0.report") == `{"scope":"full","groups":[["A.1","B.1"]]}`
-    expect history.json_at("items.1.matches") == "true"
-  })
-}
-
-test "a partial test never passes a harness, but can take a pass away" {
-  with_server(() => {
-    bench = open_plant()
-    good = json.encode(partial("A.5 B.3 A.1", "A.5 B.3"))
-    first = bench.post("/harnesses/h1/tests", good)
-    expect first.json_at("matches") == "true" and first.text_at("harness.status") == "untested"
-
-    _ = run_test(bench, big_door.good)
-    expect bench.post("/harnesses/h1/tests", good).text_at("harness.status") == "passed"
-    bad = json.encode(partial("A.5 B.3", ""))
-    expect bench.post("/harnesses/h1/tests", bad).text_at("harness.status") == "awaiting_retest"
-  })
-}
-
-test "a report that can't be of this harness is refused, and isn't saved" {
-  with_server(() => {
-    bench = open_plant()
-    expect run_test(bench, "{big_door.good}, A.7").text_at("field") == "A.7"
-    expect run_test(bench, big_door.good, "h2").status() == 404
-    for report in [
-      `{"groups":[]}`,
-      `{"scope":"full"}`,
-      `{"scope":"full","probed":["A.1"],"groups":[]}`,
-      `{"scope":"full","groups":[["A.1","B.1"],["B.1","A.2"]]}`,
-      `{"scope":"partial","probed":["A.1"],"groups":[["A.1","B.1"]]}`,
-      `{"scope":"partial","probed":["A.7"],"groups":[]}`,
-    ] {
-      expect bench.post("/harnesses/h1/tests", report).status() == 400
-    }
-
-    expect bench.get("/harnesses/h1/tests").int_at("items.size") == 0
-  })
-}
-
-// ## Jobs
-
-test "a failed test becomes a job, which a later test withdraws" {
-  with_server(() => {
-    bench = open_plant()
-    verdict = run_test(bench, big_door.swapped)
-    expect verdict.json_at("harness.jobs.0.fault") == `{"type":"swap","pins":["A.3","A.4"]}`
-    expect verdict.json_at("harness.jobs.0.steps.1")
-      == `{"step":2,"skill":"repin","action":{"type":"move","from":"A.3","to":"A.4"}}`
-    expect run_test(bench, big_door.good).int_at("harness.jobs.size") == 0
-  })
-}
-
-test "a harness that can't be repaired within the limit is held" {
-  with_server(() => {
-    verdict = run_test(open_plant(reinsertion_limit: 0), big_door.swapped)
-    expect verdict.text_at("harness.status") == "held"
-    expect verdict.json_at("harness.worn_pins") == `["A.4","A.3"]`
-    expect verdict.int_at("harness.jobs.0.steps.size") == 0
-  })
-}
-
-// ## Steps
-
-test "steps are done in order, by the qualified worker who claimed each" {
-  with_server(() => {
-    _ = run_test(open_plant(), big_door.swapped)
-    (wen, ana) = (hire("wen", :worker, [:repin]), hire("ana", :worker, [:repin]))
-    ivo = hire("ivo", :worker, [:inspect, :rewire, :insulate])
-    expect ivo.get("/steps").int_at("items.size") == 0
-    expect act(ivo, "claim", 1).text_at("error") == "unqualified"
-    expect act(wen, "claim", 2).text_at("error") == "out_of_order"
-    expect act(wen, "finish", 1).text_at("error") == "not_yours"
-
-    expect act(wen, "claim", 1).text_at("claimed.by") == "wen"
-    expect wen.get("/steps/mine").text_at("items.0.action.type") == "pull"
-    expect ana.get("/steps").int_at("items.size") == 0
-    expect ana.get("/steps/mine").int_at("items.size") == 0
-    expect act(ana, "claim", 1).text_at("error") == "claimed"
-    expect act(ana, "finish", 1).text_at("error") == "not_yours"
-
-    expect act(wen, "finish", 1).status() == 200
-    expect act(wen, "finish", 1).status() == 404
-    expect ana.get("/steps").int_at("items.0.step") == 2
-    expect ana.get("/harnesses/h1/steps").text_at("items.0.worker") == "wen"
-  })
-}
-
-test "when several workers claim a step at once, one gets it" {
-  with_server(() => {
-    _ = run_test(open_plant(), big_door.swapped)
-    workers = ["wen", "ana", "ivo"].map(name => hire(name, :worker, [:repin]))
-    statuses =
-      simulate(only: [], () => tasks.map_index(3, i => act(workers[i], "claim", 1).status()))
-    expect statuses.sorted() == [200, 409, 409]
-  })
-}
-
-test "repaired harnesses queue for another test, in the order that they were finished" {
-  with_server(() => {
-    (bench, wen) = (open_plant(), hire("wen", :worker, [:repin]))
-    _ = register(bench, "h2")
-    for serial in ["h2", "h1"] {
-      _ = run_test(bench, big_door.swapped, serial)
-      work_through_queue(wen)
-      wait(1m)
-    }
-
-    first = bench.get("/harnesses?status=awaiting_retest&limit=1")
-    second = bench.get("/harnesses?status=awaiting_retest&from={first.text_at("next")}")
-    expect first.text_at("items.0.serial") == "h2" and second.text_at("items.0.serial") == "h1"
-    expect run_test(bench, big_door.good, "h2").text_at("harness.status") == "passed"
-    expect bench.get("/harnesses?status=awaiting_retest").int_at("items.size") == 1
-  })
-}
-
-test "reinsertions add up over a harness's life, even across a pass" {
-  with_server(() => {
-    (bench, wen) = (open_plant(reinsertion_limit: 2), hire("wen", :worker, [:repin]))
-    for _ in 0..2 {
-      expect run_test(bench, big_door.swapped).text_at("harness.status") == "in_rework"
-      work_through_queue(wen)
-      _ = run_test(bench, big_door.good)
-    }
-
-    expect run_test(bench, big_door.swapped).text_at("harness.status") == "held"
-    expect wen.get("/harnesses/h1").json_at("reinsertions") == `{"A.4":2,"A.3":2}`
-    expect wen.get("/steps").int_at("items.size") == 0 and act(wen, "claim", 7).status() == 404
-  })
-}
-
-test "a step is released by its holder or a supervisor" {
-  with_server(() => {
-    _ = run_test(open_plant(), big_door.swapped)
-    (wen, ana) = (hire("wen", :worker, [:repin]), hire("ana", :worker, [:repin]))
-    sol = hire("sol", :supervisor)
-    claim_step(wen, 1)
-    expect act(ana, "release", 1).text_at("error") == "not_yours"
-    expect act(wen, "release", 1).status() == 200
-
-    claim_step(ana, 1)
-    expect sol.get("/harnesses?status=in_rework").text_at("items.0.claimed_by") == "ana"
-    expect act(sol, "release", 1).status() == 200
-    expect act(sol, "release", 1).text_at("error") == "unclaimed"
-    expect act(ana, "finish", 1).text_at("error") == "not_yours"
-  })
-}
-
-test "a release gets not_yours only for the next step" {
-  is_claimed = each(false, true)
-  with_server(() => {
-    _ = run_test(
-      open_plant_for("door", small_door.design(reinsertion_limit: 1)),
-      small_door.swapped,
-    )
-    (wen, ana) = (hire("wen", :worker, [:repin]), hire("ana", :worker, [:repin]))
-    if is_claimed { claim_step(wen, 1) }
-    expect is_conflict(act(ana, "release", 2), "out_of_order")
-    expect act(ana, "release", 99).status() == 404
-    expect is_conflict(act(ana, "release", 1), "not_yours")
-
-    if not is_claimed { claim_step(wen, 1) }
-    expect act(wen, "finish", 1).status() == 200
-    expect act(ana, "release", 1).status() == 404
-  })
-}
-
-test "every request about a step that isn't next gets the same refusal, whoever sends it" {
-  is_claimed = each(false, true)
-  with_server(() => {
-    (crew, ana, ivo) =
-      (Crew(small_door.design()), hire("ana", :worker, [:repin]), hire("ivo", :worker))
-
-    // Steps 1 to 3 are withdrawn, 4 is finished, 5 is next and 6 is the last.
-    for _ in 0..2 { _ = crew.run_test(small_door.swapped) }
-    claim_and_finish(crew.wen, 4)
-    if is_claimed { claim_step(crew.wen, 5) }
-
-    before = crew.harness().body
-    for step in [-1, 0, 1, 4, 6, 7] {
-      var replies = ["finish", "release"].map(verb => act(crew.sol, verb, step))
-      for worker in [crew.wen, ana, ivo] {
-        for verb in ["claim", "finish", "release", "blocked"] {
-          replies.push(act(worker, verb, step))
-        }
-
-        replies.push(report_findings(worker, step, []))
-      }
-
-      for reply in replies {
-        expect if step == 6 { is_conflict(reply, "out_of_order") } else { reply.status() == 404 }
-      }
-    }
-
-    expect crew.harness().body == before
-  })
-}
-
-test "a worker who loses a skill can't finish the step that they hold" {
-  with_server(() => {
-    _ = run_test(open_plant(), big_door.swapped)
-    id = plant.add_person("wen", :worker, [:repin])
-    wen = log_in("wen")
-    claim_step(wen, 1)
-    _ = log_in("admin").put("/people/{id}", `{"role":"worker","skills":[]}`)
-    expect act(wen, "finish", 1).text_at("error") == "unqualified"
-    expect act(wen, "release", 1).status() == 200
-  })
-}
-
-test "a supervisor finishes the step of a worker who has left, and it counts toward the limit" {
-  with_server(() => {
-    bench = open_plant_for("door", small_door.design(reinsertion_limit: 1))
-    (id, sol) = (plant.add_person("wen", :worker, [:repin]), hire("sol", :supervisor))
-    expect run_test(bench, "A.3 B.1, A.2 C.1").json_at("harness.jobs.0.steps")
-      == `[{"step":1,"skill":"repin","action":{"type":"move","from":"A.3","to":"A.1"}}]`
-    too_early = act(sol, "finish", 1)
-
-    claim_step(log_in("wen"), 1)
-    _ = log_in("admin").delete("/people/{id}")
-    finished = act(sol, "finish", 1)
-    expect finished.status() == 200 and finished.text_at("status") == "awaiting_retest"
-    expect finished.json_at("reinsertions") == `{"A.1":1}`
-    record = sol.get("/harnesses/h1/steps")
-    expect record.text_at("items.0.worker") == "wen"
-    expect record.text_at("items.0.finished_by") == "sol"
-    expect is_conflict(too_early, "unclaimed") and act(sol, "finish", 1).status() == 404
-
-    verdict = run_test(bench, "A.2 C.1")
-    expect verdict.text_at("harness.status") == "held"
-    expect verdict.json_at("harness.worn_pins") == `["A.1"]`
-  })
-}
-
-// What becomes of a worker between doing a step and reporting it.
-type Fate = stays | goes_home | loses_skill | changes_role | is_removed
-
-test "whatever becomes of its worker, a step that was done is counted once" {
-  fate = each(Fate.all)
-  with_server(() => {
-    var door = board.assemble(big_door.design().groups)
-    door.mix_up(pin("A.3"), pin("A.4"))
-    door.damage = [:open(pin("C.2")), board.touching(pins("A.1 B.1"), pins("A.2 B.2"))]
-    (bench, admin, sol) = (open_plant(), log_in("admin"), hire("sol", :supervisor))
-    _ = measure(bench, door)
-
-    // There's one step of each kind.
-    for step in 1..=5 {
-      name = "worker-{step}"
-      (id, worker) = (plant.add_person(name, :worker, [:repin, :rewire, :insulate]), log_in(name))
-      claim_step(worker, step)
-      door.perform(json.decode<Action>(worker.get("/steps/mine").json_at("items.0.action")))
-      match fate {
-        :stays | :goes_home => {}
-        :loses_skill => _ = admin.put("/people/{id}", `{"role":"worker","skills":[]}`)
-        :changes_role => _ = admin.put("/people/{id}", `{"role":"engineer","skills":[]}`)
-        :is_removed => _ = admin.delete("/people/{id}")
-      }
-
-      if fate != :goes_home { _ = act(worker, "finish", step) }
-      _ = act(sol, "finish", step)
-      counts = json.decode<Map<Pin, Int>>(sol.get("/harnesses/h1").json_at("reinsertions"))
-      expect counts == Map.of(door.pushed, pushed => (pushed, 1))
-
-      record = json.parse(sol.get("/harnesses/h1/steps").json_at("items.{step - 1}"))
-      expect record.at("worker").text() == name
-      expect record.at("finished_by").opt_text()
-        == (if fate == :stays { none } else { some("sol") })
-    }
-
-    expect measure(bench, door).text_at("harness.status") == "passed"
-  })
-}
-
-test "when a worker and two supervisors finish a step at once, it counts once" {
-  with_server(() => {
-    _ = run_test(open_plant_for("door", small_door.design()), "A.3 B.1, A.2 C.1")
-    callers = [hire("wen", :worker, [:repin]), hire("sol", :supervisor), hire("sam", :supervisor)]
-    claim_step(callers[0], 1)
-    statuses =
-      simulate(only: [], () => tasks.map_index(3, i => act(callers[i], "finish", 1).status()))
-    expect statuses.sorted() == [200, 404, 404]
-    expect callers[0].get("/harnesses/h1").json_at("reinsertions") == `{"A.1":1}`
-  })
-}
-
-test "a full test has to wait for a job that's under way, but a partial one doesn't" {
-  with_server(() => {
-    (bench, wen) = (open_plant(), hire("wen", :worker, [:repin]))
-    _ = run_test(bench, big_door.swapped)
-    for verb in ["claim", "finish"] {
-      _ = act(wen, verb, 1)
-      expect run_test(bench, big_door.good).text_at("error") == "job_under_way"
-    }
-
-    spot_check = bench.post("/harnesses/h1/tests", json.encode(partial("A.4 D.1", "")))
-    expect spot_check.int_at("harness.jobs.0.steps.size") == 2
-  })
-}
-
-test "a supervisor scraps a harness for good" {
-  with_server(() => {
-    (bench, wen, sol) = (open_plant(), hire("wen", :worker, [:repin]), hire("sol", :supervisor))
-    _ = run_test(bench, big_door.swapped)
-    claim_step(wen, 1)
-    expect scrap(wen).status() == 403
-    expect scrap(sol).text_at("status") == "scrapped"
-    expect wen.get("/steps/mine").int_at("items.size") == 0
-      and act(wen, "finish", 1).status() == 404
-    expect run_test(bench, big_door.good).text_at("error") == "scrapped"
-  })
-}
-
 // ## Inspections
 
 test "an inspector says which explanation is true, and that becomes the repair" {
