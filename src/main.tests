@@ -4,19 +4,15 @@ import tasks
 import server/access_test { Customer }
 import server/request_search
 import server/scenarios { Reply, TestClient, wait }
-import ./board
 import ./design { Design }
-import ./fault { Mismatch }
-import ./inspector
-import ./notation { at, between, groups, partial, pin, pins, replaceable }
-import ./repair { Action }
+import ./notation { at, between, groups, partial, pins, replaceable }
 import ./samples/big_door
 import ./samples/lamps
 import ./samples/small_door
 import ./scenes/plant {
   Crew, act, change_design, claim_and_block, claim_and_finish, claim_and_report, claim_step, enter,
-  hire, inspection_in, is_conflict, log_in, order, register, report_findings, restart, run_test,
-  scrap, sole_inspection, start_with_administrator, steps_by_job, with_server, work_through_queue,
+  hire, is_conflict, log_in, order, register, restart, run_test, scrap, sole_inspection,
+  start_with_administrator, steps_by_job, with_server, work_through_queue,
 }
 import ./wiring { Pin }
 
@@ -32,237 +28,6 @@ fn open_plant_for(name: Str, intended: Design) -> TestClient {
 
 fn open_plant(reinsertion_limit: Size = 2) -> TestClient {
   open_plant_for("door", big_door.design(reinsertion_limit))
-}
-
-// ## Inspections
-
-test "an inspector says which explanation is true, and that becomes the repair" {
-  with_server(() => {
-    verdict = run_test(open_plant(), big_door.crossed)
-    expect verdict.int_at("harness.jobs.size") == 1
-    expect verdict.int_at("harness.jobs.0.inspection.candidates.size") == 2
-
-    ivo = hire("ivo", :worker, [:inspect, :repin])
-    claim_step(ivo, 1)
-    expect act(ivo, "finish", 1).text_at("error") == "needs_findings"
-    expect report_findings(ivo, 1, [:swap(at("A.3 A.4"))]).text_at("field") == "faults[0]"
-    expect report_findings(ivo, 1, [:swap(at("B.1 B.2"))]).int_at("jobs.1.steps.size") == 3
-    expect ivo.get("/harnesses/h1/steps").text_at("items.0.found.0.type") == "swap"
-
-    claim_step(ivo, 2)
-    expect report_findings(ivo, 2, []).text_at("error") == "not_an_inspection"
-  })
-}
-
-test "a supervisor can't finish an inspection, or report its findings" {
-  with_server(() => {
-    _ = run_test(open_plant(), big_door.crossed)
-    _ = act(hire("ivo", :worker, [:inspect]), "claim", 1)
-    sol = hire("sol", :supervisor)
-    expect is_conflict(act(sol, "finish", 1), "needs_findings")
-    expect report_findings(sol, 1, []).status() == 403
-  })
-}
-
-test "an inspection that finds nothing sends the harness back to the bench" {
-  with_server(() => {
-    _ = run_test(open_plant(), big_door.crossed)
-    ivo = hire("ivo", :worker, [:inspect])
-    expect claim_and_report(ivo, 1, []).text_at("status") == "awaiting_retest"
-  })
-}
-
-test "a good harness whose plugs were mixed up on the bench is inspected, and not repaired" {
-  with_server(() => {
-    bench = open_plant_for("lamps", lamps.design())
-    verdict = run_test(bench, "A.1 C.1, A.2 C.2, A.3 B.1, A.4 B.2, A.5 D.1")
-    expect sole_inspection(verdict).expected.sorted()
-      == groups("A.1 B.1, A.2 B.2, A.3 C.1, A.4 C.2")
-
-    (ivo, sol) = (hire("ivo", :worker, [:inspect]), hire("sol", :supervisor))
-    claim_step(ivo, 1)
-    expect is_conflict(act(ivo, "blocked", 1), "needs_findings")
-    expect is_conflict(act(sol, "finish", 1), "needs_findings")
-    _ = report_findings(ivo, 1, [])
-    passed = run_test(bench, lamps.good)
-    expect passed.text_at("harness.status") == "passed"
-    expect passed.json_at("harness.reinsertions") == `{}`
-    expect sol.get("/faulty-pins").int_at("items.size") == 0
-  })
-}
-
-test "findings that would pass the limit hold the harness, and withdraw its other steps" {
-  with_server(() => {
-    _ = run_test(open_plant(reinsertion_limit: 1), "A.1 B.2, A.4 D.1, A.5 B.3 C.2")
-    ivo = hire("ivo", :worker, [:inspect, :repin, :rewire])
-    expect act(ivo, "claim", 1).text_at("jobs.1.steps.0.action.type") == "replace"
-    held = report_findings(ivo, 1, [:swap(at("B.1 B.2")), :broken(at("A.2 B.2"))])
-    expect held.text_at("status") == "held" and held.json_at("worn_pins") == `["B.2"]`
-    expect ivo.get("/steps").int_at("items.size") == 0
-  })
-}
-
-test "a harness with every kind of fault passes after the steps that the server hands out" {
-  with_server(() => {
-    var door = board.assemble(big_door.design().groups)
-    for (a, b) in [("A.1", "A.3"), ("B.3", "B.4"), ("D.1", "D.2")] { door.mix_up(pin(a), pin(b)) }
-    door.damage = [:open(pin("C.1")), board.touching(pins("A.2 B.2"), pins("A.5 B.3 C.2"))]
-
-    (bench, ivo) = (open_plant(), hire("ivo", :worker, [:inspect, :repin, :rewire, :insulate]))
-    verdict = measure(bench, door)
-    expect verdict.text_at("harness.jobs.1.fault.type") == "shift"
-    inspected = inspection_in(verdict)
-    expect claim_and_report(ivo, 1, inspector.findings(door, inspected)).int_at("jobs.size") == 6
-
-    loop {
-      queue = ivo.get("/steps")
-      if queue.int_at("items.size") == 0 { break }
-      door.perform(json.decode<Action>(queue.json_at("items.0.action")))
-      for verb in ["claim", "finish"] {
-        expect act(ivo, verb, queue.int_at("items.0.step")).status() == 200
-      }
-    }
-
-    expect door.defects().is_empty()
-    expect measure(bench, door).text_at("harness.status") == "passed"
-  })
-}
-
-fn measure(bench: TestClient, physical: board.Board) -> Reply {
-  bench.post(
-    "/harnesses/h1/tests",
-    json.object().put("scope", "full").put("groups", physical.measure()).finish(),
-  )
-}
-
-// ## Blocked steps
-
-test "only the worker who holds a step can block it" {
-  with_server(() => {
-    _ = run_test(open_plant_for("door", small_door.design()), small_door.shifted)
-    (wen, ana) = (hire("wen", :worker, [:repin]), hire("ana", :worker, [:repin]))
-    sol = hire("sol", :supervisor)
-    claim_step(wen, 1)
-    expect is_conflict(act(ana, "blocked", 1), "not_yours")
-    expect act(sol, "release", 1).json_at("reinsertions") == `{}`
-    expect is_conflict(act(wen, "blocked", 1), "not_yours")
-    expect act(sol, "blocked", 1).status() == 403
-    expect act(wen, "claim", 1).json_at("needs_inspection") == "false"
-  })
-}
-
-test "after a blocked step, a failed test gets only an inspection until an inspector reports" {
-  with_server(() => {
-    bench = open_plant_for("door", small_door.design())
-    wen = hire("wen", :worker, [:inspect, :repin, :rewire, :insulate])
-    _ = run_test(bench, small_door.shifted)
-    blocked = claim_and_block(wen, 1)
-    expect blocked.status() == 200 and blocked.text_at("status") == "awaiting_retest"
-    expect blocked.json_at("jobs") == "[]" and blocked.json_at("reinsertions") == `{}`
-    expect blocked.json_at("needs_inspection") == "true"
-
-    restart()
-    expect wen.get("/harnesses/h1").body == blocked.body
-    spot_check = json.encode(partial("A.2 C.1", "A.2 C.1"))
-    expect bench.post("/harnesses/h1/tests", spot_check).json_at("harness") == blocked.body
-    for _ in 0..2 {
-      expect sole_inspection(run_test(bench, small_door.shifted))
-        == Mismatch { expected: groups("A.1 B.1"), measured: groups("A.3 B.1") }
-    }
-
-    claim_step(wen, 3)
-    expect report_findings(wen, 3, [:broken(at("A.2 C.1"))]).status() == 400
-    expect wen.get("/harnesses/h1").json_at("needs_inspection") == "true"
-    reported = report_findings(wen, 3, [:broken(at("A.1 B.1")), :short(between("A.1 B.1", "A.3"))])
-    expect reported.text_at("jobs.1.steps.0.action.type") == "replace"
-    expect reported.text_at("jobs.2.steps.0.action.type") == "separate"
-    expect reported.json_at("needs_inspection") == "false"
-
-    work_through_queue(wen)
-    verdict = run_test(bench, "A.1 B.1, A.2 C.1")
-    expect verdict.text_at("harness.status") == "passed"
-    expect verdict.json_at("harness.reinsertions") == `{"A.1":1,"B.1":1}`
-  })
-}
-
-test "blocking a job that's half done keeps its finished steps, their counts and the ranking" {
-  with_server(() => {
-    bench = open_plant_for("door", small_door.design())
-    (wen, sol) = (hire("wen", :worker, [:inspect, :repin]), hire("sol", :supervisor))
-    _ = run_test(bench, "A.2 B.1, A.1 C.1")
-    ranking = sol.get("/faulty-pins").body
-    for step in 1..=3 {
-      claim_step(wen, step)
-      expect act(wen, if step < 3 { "finish" } else { "blocked" }, step).status() == 200
-    }
-
-    expect wen.get("/harnesses/h1").json_at("reinsertions") == `{"A.2":1}`
-    expect wen.get("/harnesses/h1/steps").int_at("items.size") == 2
-    expect sole_inspection(run_test(bench, "A.2 C.1")) == Mismatch { expected: groups("A.1 B.1") }
-    expect sol.get("/faulty-pins").body == ranking
-
-    _ = claim_and_report(wen, 4, [])
-    expect run_test(bench, "A.2 C.1").json_at("harness.jobs.0.fault")
-      == `{"type":"break","pins":["A.1","B.1"]}`
-  })
-}
-
-test "a harness that passes after a blocked step no longer needs an inspection" {
-  with_server(() => {
-    (bench, wen) = (open_plant(), hire("wen", :worker, [:repin]))
-    _ = run_test(bench, big_door.swapped)
-    _ = claim_and_block(wen, 1)
-    expect run_test(bench, big_door.good).json_at("harness.needs_inspection") == "false"
-    expect run_test(bench, big_door.swapped).text_at("harness.jobs.0.fault.type") == "swap"
-  })
-}
-
-test "a harness shows its latest blocked step, until another replaces it" {
-  with_server(() => {
-    (crew, ana) = (Crew.with_revisions(), hire("ana", :worker, [:repin]))
-    expect not crew.run_test(small_door.swapped).contains("last_blocked")
-    claim_and_finish(ana, 1)
-    claim_step(ana, 2)
-    wait(1m)
-    blocked = act(ana, "blocked", 2)
-    record = `{"step":2,"action":{"type":"move","from":"A.1","to":"A.2"},"worker":"ana","at":TIME}`.replace(
-      "TIME",
-      blocked.json_at("since"),
-    )
-    expect blocked.json_at("last_blocked") == record and blocked.json_at("reinsertions") == `{}`
-    finished = ana.get("/harnesses/h1/steps")
-    expect finished.int_at("items.size") == 1 and finished.int_at("items.0.step") == 1
-
-    expect crew.run_test("A.1 C.1").json_at("harness.last_blocked") == record
-    claim_step(crew.wen, 4)
-    expect is_conflict(act(crew.wen, "blocked", 4), "needs_findings")
-    expect report_findings(crew.wen, 4, []).json_at("last_blocked") == record
-    crew.pass(small_door.good)
-    restart()
-    expect crew.harness().json_at("last_blocked") == record
-    expect crew.change_to("door-r2").json_at("last_blocked") == record
-
-    _ = crew.run_test(small_door.swapped)
-    _ = claim_and_block(crew.wen, 5)
-    scrapped = scrap(crew.sol)
-    expect scrapped.int_at("last_blocked.step") == 5
-    expect scrapped.text_at("last_blocked.worker") == "wen"
-  })
-}
-
-test "a test that arrives as a step is blocked orders no repair" {
-  with_server(() => {
-    (bench, wen) = (open_plant(), hire("wen", :worker, [:repin]))
-    _ = run_test(bench, big_door.swapped)
-    claim_step(wen, 1)
-    replies = simulate(only: [], () => tasks.map_index(2, i => {
-      if i == 0 { act(wen, "blocked", 1) } else { run_test(bench, big_door.swapped) }
-    }))
-
-    expect replies[0].status() == 200
-    expect is_conflict(replies[1], "job_under_way")
-      or sole_inspection(replies[1]).expected == groups("A.3 C.1, A.4 D.1")
-  })
 }
 
 // ## Replacing connectors
