@@ -1,9 +1,11 @@
 // Scenes about steps that a worker finds can't be done.
+import json
 import tasks
 import server/scenarios { wait }
 import ./plant {
   Crew, act, claim_and_block, claim_and_finish, claim_and_report, claim_step, hire, is_conflict,
-  report_findings, restart, scrap, sole_inspection, with_server, work_through_queue,
+  report_findings, restart, scrap, sole_inspection, take_skills_from, with_server,
+  work_through_queue,
 }
 import /src/fault { Mismatch }
 import /src/notation { at, between, groups }
@@ -23,6 +25,27 @@ test "only the worker who holds a step can block it" {
     expect is_conflict(act(crew.wen, "blocked", 1), "not_yours")
     expect act(crew.sol, "blocked", 1).status() == 403
     expect act(crew.wen, "claim", 1).json_at("needs_inspection") == "false"
+  })
+}
+
+test "a worker who has lost the skill can still block the step that they hold" {
+  with_server(() => {
+    crew = Crew(small_door.design(reinsertion_limit: 1))
+    _ = crew.run_test(small_door.swapped)
+    claim_step(crew.wen, 1)
+    take_skills_from(crew.wen_id)
+    blocked = act(crew.wen, "blocked", 1)
+    expect blocked.status() == 200 and blocked.text_at("status") == "awaiting_retest"
+    expect blocked.json_at("needs_inspection") == "true"
+    expect blocked.text_at("last_blocked.worker") == "wen"
+
+    summary = json.object()
+      .put("serial", "h1")
+      .put("design", "door")
+      .put("status", "awaiting_retest")
+      .put("since", blocked.text_at("since"))
+      .finish()
+    expect crew.wen.get("/harnesses?status=awaiting_retest").json_at("items.0") == summary
   })
 }
 

@@ -2,6 +2,7 @@
 import json
 import server/scenarios
 import ./plant { hire, with_server }
+import /src/notation { groups }
 import /src/samples/big_door
 
 with scenarios
@@ -63,5 +64,31 @@ test "a design's replacement limits are whole numbers from 0, for its own connec
       expect eva.put("/designs/door-{index}", sound).status() == 201
       expect eva.get("/designs/door-{index}").body == sound
     }
+  })
+}
+
+fn with_one_wire(connectors: Map<Text, Int>) -> Text {
+  json.object()
+    .put("connectors", connectors)
+    .put("groups", groups("J0.1 J1.1"))
+    .put("reinsertion_limit", 1)
+    .finish()
+}
+
+test "a design has up to 5,000 pins" {
+  with_server(() => {
+    eva = hire("eva", :engineer)
+    var connectors = Map.of_pairs(List.filled_by(20, i => ("J{i}", 250)))
+    expect eva.put("/designs/largest", with_one_wire(connectors)).status() == 201
+    connectors["K"] = 1
+    expect eva.put("/designs/larger", with_one_wire(connectors)).status() == 400
+  })
+}
+
+test "a list's limit is from 1 to 200" {
+  with_server(() => {
+    eva = hire("eva", :engineer)
+    expect [0, 1, 200, 201].map(limit => eva.get("/designs?limit={limit}").status())
+      == [400, 200, 200, 400]
   })
 }

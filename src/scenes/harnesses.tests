@@ -1,7 +1,8 @@
-// Scenes about registering harnesses and testing them.
+// Scenes about registering harnesses, testing them and scrapping them.
 import server/scenarios
-import ./plant { Crew, register, with_server }
+import ./plant { Crew, act, claim_step, register, scrap, with_server }
 import /src/samples/big_door
+import /src/samples/small_door
 
 with scenarios
 
@@ -11,6 +12,16 @@ test "a bench registers a harness once, under a design that exists" {
     expect register(crew.bench, "h1").status() == 409
     expect register(crew.bench, "h2", "roof").text_at("error") == "unknown_design"
     expect crew.bench.get("/harnesses?status=untested").text_at("items.0.serial") == "h1"
+  })
+}
+
+test "a serial has up to 40 characters and no space, and its case matters" {
+  with_server(() => {
+    crew = Crew(small_door.design(reinsertion_limit: 1))
+    expect register(crew.bench, "H1").status() == 201
+    expect register(crew.bench, "h".repeat(40)).status() == 201
+    expect register(crew.bench, "h".repeat(41)).status() == 400
+    expect register(crew.bench, "h 1").status() == 400
   })
 }
 
@@ -78,5 +89,31 @@ test "a harness that can't be repaired within the limit is held" {
     expect verdict.text_at("harness.status") == "held"
     expect verdict.json_at("harness.worn_pins") == `["A.4","A.3"]`
     expect verdict.int_at("harness.jobs.0.steps.size") == 0
+  })
+}
+
+test "a supervisor scraps a harness for good" {
+  with_server(() => {
+    crew = Crew(big_door.design(), skills: [:repin])
+    _ = crew.run_test(big_door.swapped)
+    claim_step(crew.wen, 1)
+    expect scrap(crew.wen).status() == 403
+    expect scrap(crew.sol).text_at("status") == "scrapped"
+    expect crew.wen.get("/steps/mine").int_at("items.size") == 0
+      and act(crew.wen, "finish", 1).status() == 404
+    expect crew.run_test(big_door.good).text_at("error") == "scrapped"
+  })
+}
+
+test "a harness that has passed can be scrapped once, and its serial stays taken" {
+  with_server(() => {
+    crew = Crew(small_door.design(reinsertion_limit: 1))
+    crew.pass(small_door.good)
+    scrapped = scrap(crew.sol)
+    expect scrapped.status() == 200 and scrapped.text_at("status") == "scrapped"
+    crew.expect_refusal("scrapped", () => scrap(crew.sol))
+    crew.expect_refusal("scrapped", () => crew.run_partial_test("A.1 B.1", "A.1 B.1"))
+    expect crew.sol.get("/harnesses/h1/tests").int_at("items.size") == 1
+    crew.expect_refusal("taken", () => register(crew.bench, "h1"))
   })
 }

@@ -6,7 +6,8 @@ import ./plant {
   Crew, act, claim_and_report, claim_step, hire, is_conflict, order, restart, scrap, steps_by_job,
   with_server, work_through_queue,
 }
-import /src/notation { at, pins, replaceable }
+import /src/design { Design }
+import /src/notation { at, groups, pins, replaceable }
 import /src/samples/big_door
 import /src/samples/lamps
 import /src/samples/small_door
@@ -104,6 +105,21 @@ test "with a reinsertion limit of 0, a new connector mends a shift but not a bre
     crew.hold(small_door.shifted)
     expect steps_by_job(order(crew.sol)) == ["reterminate A A.3>A.1", ""]
     crew.expect_end(`{}`, replacements: `{"A":1}`)
+  })
+}
+
+test "an order's connectors are in ASCII order" {
+  with_server(() => {
+    fragile = Design {
+      connectors: Map.of_pairs([("J2", 2), ("J10", 2), ("K", 2)]),
+      groups: groups("J2.1 K.1, J10.1 K.2"),
+      reinsertion_limit: 0,
+    }
+
+    crew = Crew(replaceable(fragile, "J2 J10"))
+    crew.hold("J2.2 K.1, J10.2 K.2")
+    expect steps_by_job(order(crew.sol))
+      == ["reterminate J10 J10.2>J10.1", "reterminate J2 J2.2>J2.1", "", ""]
   })
 }
 

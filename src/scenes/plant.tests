@@ -209,6 +209,22 @@ pub fn Crew.with_revisions() -> Crew {
 
 pub fn Crew.harness(self) -> Reply { @sol.get("/harnesses/h1") }
 
+data RankedPin is json.Json {
+  design: Text,
+  pin: Pin,
+  harnesses: Int,
+  misplaced: Int,
+  broken: Int,
+  shorted: Int,
+}
+
+pub fn Crew.ranking(self) -> List<Text> {
+  json.decode<List<RankedPin>>(@sol.get("/faulty-pins").json_at("items")).map(it => {
+    kinds = "{it.misplaced} misplaced, {it.broken} broken, {it.shorted} shorted"
+    "{it.design} {it.pin}: {it.harnesses} in all, {kinds}"
+  })
+}
+
 pub fn Crew.run_test(self, measured: Str, serial: Str = "h1") -> Reply {
   run_test(@bench, measured, serial)
 }

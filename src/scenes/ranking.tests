@@ -31,6 +31,20 @@ test "pins are ranked by how many harnesses they went wrong in" {
   })
 }
 
+test "a short counts against every pin of both groups, and a later break adds no harness" {
+  with_server(() => {
+    crew = Crew(small_door.design(reinsertion_limit: 1))
+    crew.repair(small_door.shorted)
+    _ = crew.run_test("A.2 C.1")
+    expect crew.ranking() == [
+      "door A.1: 1 in all, 0 misplaced, 1 broken, 1 shorted",
+      "door A.2: 1 in all, 0 misplaced, 0 broken, 1 shorted",
+      "door B.1: 1 in all, 0 misplaced, 1 broken, 1 shorted",
+      "door C.1: 1 in all, 0 misplaced, 0 broken, 1 shorted",
+    ]
+  })
+}
+
 test "an unclear fault counts only against the pins that its inspector names" {
   with_server(() => {
     crew = Crew(big_door.design(), skills: [:inspect])

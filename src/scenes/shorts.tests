@@ -80,6 +80,16 @@ test "once a short is separated, a test can withdraw the other jobs" {
   })
 }
 
+test "a matching test passes a held harness that had a short" {
+  with_server(() => {
+    crew = Crew(lamps.design(reinsertion_limit: 0), "lamps")
+    crew.hold(lamps.shorted_and_shifted)
+    verdict = crew.run_test(lamps.good)
+    expect verdict.status() == 201 and verdict.text_at("harness.status") == "passed"
+    expect verdict.json_at("harness.jobs") == "[]" and verdict.json_at("harness.worn_pins") == "[]"
+  })
+}
+
 test "a held harness with a short can be tested again, until an order gives it steps" {
   with_server(() => {
     crew = Crew(replaceable(lamps.design(reinsertion_limit: 0), "A"), "lamps")

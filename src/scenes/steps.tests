@@ -1,10 +1,10 @@
 // Scenes about the queue of repair steps, and claiming, releasing and finishing them.
 import json
 import tasks
-import server/scenarios { wait }
+import server/scenarios { TestClient, wait }
 import ./plant {
   Crew, act, add_person, claim_and_finish, claim_step, hire, is_conflict, log_in, register,
-  report_findings, scrap, take_skills_from, with_server, work_through_queue,
+  report_findings, take_skills_from, with_server, work_through_queue,
 }
 import /src/board
 import /src/notation { pin, pins }
@@ -48,6 +48,34 @@ test "when several workers claim a step at once, one gets it" {
     statuses =
       simulate(only: [], () => tasks.map_index(3, i => act(workers[i], "claim", 1).status()))
     expect statuses.sorted() == [200, 409, 409]
+  })
+}
+
+// The steps in a worker's list, as in "h1 4".
+fn listed_steps(worker: TestClient, path: Str) -> List<Text> {
+  list = worker.get(path)
+  List.filled_by(list.int_at("items.size"), i => {
+    "{list.text_at("items.{i}.serial")} {list.int_at("items.{i}.step")}"
+  })
+}
+
+test "the harness that failed first stays first in the queue, and a worker can hold several" {
+  with_server(() => {
+    crew = Crew(small_door.design(reinsertion_limit: 1))
+    _ = register(crew.bench, "h2")
+    since = crew.run_test(small_door.swapped, "h2").text_at("harness.since")
+    wait(1m)
+    _ = crew.run_test(small_door.swapped)
+    expect listed_steps(crew.wen, "/steps") == ["h2 1", "h1 1"]
+
+    wait(1m)
+    expect crew.run_test(small_door.swapped, "h2").text_at("harness.since") == since
+    expect listed_steps(crew.wen, "/steps") == ["h2 4", "h1 1"]
+
+    claim_step(crew.wen, 4, "h2")
+    claim_step(crew.wen, 1)
+    expect listed_steps(crew.wen, "/steps/mine") == ["h1 1", "h2 4"]
+    expect listed_steps(crew.wen, "/steps").is_empty()
   })
 }
 
@@ -248,18 +276,5 @@ test "a full test has to wait for a job that's under way, but a partial one does
 
     spot_check = crew.run_partial_test("A.4 D.1", "")
     expect spot_check.int_at("harness.jobs.0.steps.size") == 2
-  })
-}
-
-test "a supervisor scraps a harness for good" {
-  with_server(() => {
-    crew = Crew(big_door.design(), skills: [:repin])
-    _ = crew.run_test(big_door.swapped)
-    claim_step(crew.wen, 1)
-    expect scrap(crew.wen).status() == 403
-    expect scrap(crew.sol).text_at("status") == "scrapped"
-    expect crew.wen.get("/steps/mine").int_at("items.size") == 0
-      and act(crew.wen, "finish", 1).status() == 404
-    expect crew.run_test(big_door.good).text_at("error") == "scrapped"
   })
 }
