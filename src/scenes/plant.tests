@@ -181,17 +181,21 @@ pub fn steps_by_job(harness: Reply) -> List<Text> {
 // Those who work on harness h1. Eva is an engineer, Wen is a worker and Sol is a supervisor.
 pub data Crew { eva: TestClient, bench: TestClient, wen: TestClient, wen_id: Text, sol: TestClient }
 
-// Hires the crew, enters the design and registers h1. The `skills` are Wen's.
-pub fn Crew.new(intended: Design, design_name: Str = "door", skills: [Skill] = Skill.all) -> Crew {
+// The `skills` are Wen's.
+pub fn Crew.hired(skills: [Skill] = Skill.all) -> Crew {
   wen_id = add_person("wen", :worker, skills)
-  crew = Crew {
+  Crew {
     eva: hire("eva", :engineer),
     bench: hire("bench", :bench),
     wen: log_in("wen"),
     wen_id,
     sol: hire("sol", :supervisor),
   }
+}
 
+// Hires the crew, who enter the design and register h1.
+pub fn Crew.new(intended: Design, design_name: Str = "door", skills: [Skill] = Skill.all) -> Crew {
+  crew = Crew.hired(skills)
   crew.enter(design_name, intended)
   expect register(crew.bench, "h1", design_name).status() == 201
   crew
