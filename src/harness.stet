@@ -25,7 +25,9 @@ pub type Harness {
   pub readonly rework: Rework,
   // A step was blocked, so a test alone can't say what to repair.
   pub readonly needs_inspection: Bool = false,
-  first_design: Text? = none,  // the one that it was registered with, once that has been changed
+  // The design that it was registered with, once that has been changed. Only the ranking needs it,
+  // to know which design the rows of `PinFaults.counted` are about.
+  first_design: Text? = none,
   pub readonly last_design_change: DesignChangeRecord? = none,
   pub readonly last_blocked: BlockedStep? = none,
 } where (latest_full_test else 0) <= test_count

@@ -18,14 +18,17 @@ pub Rankings is store.Indexes<(Text, Pin), Tally> {
   }
 }
 
+type CountedKinds<K: store.SavedKey> = store.Table<K, List<Kind>, store.OnDisk>
+
 pub type PinFaults {
   // By design and pin.
   pub readonly tallies: store.Table<(Text, Pin), Tally, store.InMemory, Rankings> = store.Table(),
-  // What has been counted already under each harness's first design, by serial and pin. These keys
-  // are from before a design could change, so they don't name it.
-  counted: store.Table<(Text, Pin), List<Kind>, store.OnDisk> = store.Table(),
-  // The same under any other design, by serial, design and pin.
-  counted_later: store.Table<(Text, Text, Pin), List<Kind>, store.OnDisk> = store.Table(),
+  // The kinds of fault that each harness has already been counted for. They take two tables because
+  // saved data has keys from before a design could change, which don't name one. So those under a
+  // harness's first design are by serial and pin, and the others by serial, design and pin. Only
+  // `mark_counted` uses them.
+  counted: CountedKinds<(Text, Pin)> = store.Table(),
+  counted_later: CountedKinds<(Text, Text, Pin)> = store.Table(),
 }
 
 pub PinFaults is store.Tables
@@ -39,27 +42,38 @@ pub fn PinFaults.add(edit self, serial: Str, harness: Harness, faults: [Fault]) 
 }
 
 fn PinFaults.add_pin(edit self, serial: Str, harness: Harness, pin: Pin, kind: Kind) {
-  design = harness.design
-  kinds = if harness.has_first_design() {
-    @counted.get((serial, pin)) else []
-  } else {
-    @counted_later.get((serial, design, pin)) else []
-  }
+  earlier = @mark_counted(serial, harness, pin, kind)
+  if earlier.has(kind) { return }
 
-  if kinds.has(kind) { return }
-
-  var tally = @tallies.get((design, pin)) else Tally {}
-  if kinds.is_empty() { tally.harnesses += 1 }
+  var tally = @tallies.get((harness.design, pin)) else Tally {}
+  if earlier.is_empty() { tally.harnesses += 1 }
   match kind {
     :misplaced => tally.misplaced += 1
     :broken => tally.broken += 1
     :shorted => tally.shorted += 1
   }
 
-  @tallies.put((design, pin), tally)
+  @tallies.put((harness.design, pin), tally)
+}
+
+// Returns the kinds that this pin of the harness had already been counted for, under its design.
+fn PinFaults.mark_counted(
+  edit self,
+  serial: Str,
+  harness: Harness,
+  pin: Pin,
+  kind: Kind,
+) -> List<Kind> {
   if harness.has_first_design() {
-    @counted.put((serial, pin), kinds + [kind])
+    add_kind(edit @counted, (serial, pin), kind)
   } else {
-    @counted_later.put((serial, design, pin), kinds + [kind])
+    add_kind(edit @counted_later, (serial, harness.design, pin), kind)
   }
+}
+
+// Returns the kinds that the key had before.
+fn add_kind<K: store.SavedKey>(edit counted: CountedKinds<K>, key: K, kind: Kind) -> List<Kind> {
+  earlier = counted.get(key) else []
+  if not earlier.has(kind) { counted.put(key, earlier + [kind]) }
+  earlier
 }
