@@ -109,23 +109,9 @@ spec fn Assembly.agrees_with(self, fault: Fault) -> Bool {
   }
 }
 
-// Whether the fault says that the wire in the move's `from` belongs in its `to`.
-pub spec fn calls_for(fault: Fault, move: Move) -> Bool {
-  match fault {
-    :swap(at) | :cycle(at) =>
-      is_link(at.pins, move) or (at.pins.last() == move.from and at.pins.first() == move.to)
-    :shift(at) => is_link(at.pins, move)
-    :broken(_) | :short(_) => false
-  }
-}
-
-pub spec fn is_link(pins: [Pin], move: Move) -> Bool {
-  any index in 1..pins.size { pins[index - 1] == move.from and pins[index] == move.to }
-}
-
 pub spec fn are_moves_for(moves: [Move], faults: [Fault]) -> Bool {
   every move: Move {
-    moves.has(move) == any fault in faults { calls_for(fault, move) }
+    moves.has(move) == any fault in faults { fault.misplaces(move.from, move.to) }
   }
 }
 

@@ -2,9 +2,7 @@
 // claims rest on this check, which uses none of its code.
 part proofs/certainty
 
-import ./explanation {
-  Misassembly, are_moves_of, are_only_misplacement, explain, misplaces, reaches,
-}
+import ./explanation { Misassembly, are_moves_of, are_only_misplacement, explain, reaches }
 import ./fault { Fault, Mismatch, are_apart, is_named, share_no_pin }
 import ./misplacement { Moves }
 import ./mismatches
@@ -42,7 +40,7 @@ fn moves_of(faults: [Fault]) -> Moves? {
   pairs = faults.flat_map(fault => links_of(fault))
   prove every place: Pin {
     every home: Pin {
-      pairs.has((place, home)) == any fault in faults { misplaces(fault, place, home) }
+      pairs.has((place, home)) == any fault in faults { fault.misplaces(place, home) }
     }
   }
 
@@ -58,7 +56,7 @@ fn moves_of(faults: [Fault]) -> Moves? {
 // Each pin that has a misplaced wire, and the pin where that wire belongs.
 fn links_of(fault: Fault) -> List<(Pin, Pin)> {
   claim every place: Pin {
-    every home: Pin { result.has((place, home)) == misplaces(fault, place, home) }
+    every home: Pin { result.has((place, home)) == fault.misplaces(place, home) }
   }
 
   :swap(at) | :cycle(at) | :shift(at) = fault else return []

@@ -3,24 +3,10 @@ import ./design { Design }
 import ./fault { Fault, Mismatch, is_named }
 import ./wiring { Group, Pin, are_joined, has_pin }
 
-// Whether a fault says that the wire in `place` belongs in `home`.
-pub spec fn misplaces(fault: Fault, place: Pin, home: Pin) -> Bool {
-  match fault {
-    :swap(at) | :cycle(at) =>
-      are_adjacent(at.pins, place, home) or (at.pins.last() == place and at.pins.first() == home)
-    :shift(at) => are_adjacent(at.pins, place, home)
-    :broken(_) | :short(_) => false
-  }
-}
-
-pub spec fn are_adjacent(pins: [Pin], first: Pin, second: Pin) -> Bool {
-  any index in 1..pins.size { pins[index - 1] == first and pins[index] == second }
-}
-
 // Whether, with just these faults, a probe at `place` reaches the wire that belongs in `home`.
 pub spec fn reaches(faults: [Fault], place: Pin, home: Pin) -> Bool {
   is_there = if is_named(faults, :misplaced, place) {
-    any fault in faults { misplaces(fault, place, home) }
+    any fault in faults { fault.misplaces(place, home) }
   } else {
     place == home
   }
@@ -97,7 +83,7 @@ pub spec fn Misassembly.has_no_rival(self, mismatch: Mismatch) -> Bool {
 pub spec fn are_moves_of(homes: SpecMap<Pin, Pin>, faults: [Fault]) -> Bool {
   every place: Pin {
     every home: Pin {
-      (homes.get(place) == home) == any fault in faults { misplaces(fault, place, home) }
+      (homes.get(place) == home) == any fault in faults { fault.misplaces(place, home) }
     }
   }
 }

@@ -37,6 +37,21 @@ pub spec fn is_named(faults: [Fault], kind: Kind, pin: Pin) -> Bool {
   any fault in faults { fault.kind() == kind and fault.names(pin) }
 }
 
+// Whether this says that the wire in `place` belongs in `home`.
+pub spec fn Fault.misplaces(self, place: Pin, home: Pin) -> Bool {
+  match self {
+    :swap(at) | :cycle(at) =>
+      are_adjacent(at.pins, place, home) or (at.pins.last() == place and at.pins.first() == home)
+    :shift(at) => are_adjacent(at.pins, place, home)
+    :broken(_) | :short(_) => false
+  }
+}
+
+// Whether `second` comes straight after `first`.
+pub spec fn are_adjacent(pins: [Pin], first: Pin, second: Pin) -> Bool {
+  any index in 1..pins.size { pins[index - 1] == first and pins[index] == second }
+}
+
 // A swap, a cycle or a shift has at least two pins, and none twice.
 pub spec fn Fault.is_well_formed(self) -> Bool {
   match self {

@@ -1,8 +1,8 @@
 // Works out how to fill new connectors, so that the wires that were misplaced in them end up right.
 part proofs/retermination
 
-import ./assembly { are_moves_for, calls_for, is_link, mends }
-import ./fault { AtPins, Fault, are_untangled, are_workable }
+import ./assembly { are_moves_for, mends }
+import ./fault { AtPins, Fault, are_adjacent, are_untangled, are_workable }
 import ./repair { Action, Move, Retermination }
 import ./wiring { Pin }
 
@@ -20,8 +20,9 @@ spec fn lies_in_one_of(fault: Fault, connectors: [Text]) -> Bool {
 // Whether it has just the moves of the faults that lie in its connector.
 pub spec fn has_moves_for(new: Retermination, faults: [Fault]) -> Bool {
   every move: Move {
-    new.moves.has(move)
-      == any fault in faults { lies_in(fault, new.connector) and calls_for(fault, move) }
+    new.moves.has(move) == any fault in faults {
+      lies_in(fault, new.connector) and fault.misplaces(move.from, move.to)
+    }
   }
 }
 
@@ -73,7 +74,7 @@ fn mending(connector: Str, faults: [Fault]) -> Retermination {
 
 // From where each of the fault's misplaced wires is, to where it belongs.
 fn moves_for(fault: Fault) -> List<Move> {
-  claim every move: Move { result.has(move) == calls_for(fault, move) }
+  claim every move: Move { result.has(move) == fault.misplaces(move.from, move.to) }
 
   match fault {
     :swap(AtPins { pins }) | :cycle(AtPins { pins }) => to_next_pins(pins + [pins[0]])
@@ -83,7 +84,7 @@ fn moves_for(fault: Fault) -> List<Move> {
 }
 
 fn to_next_pins(pins: [Pin]) -> List<Move> {
-  claim every move: Move { result.has(move) == is_link(pins, move) }
+  claim every move: Move { result.has(move) == are_adjacent(pins, move.from, move.to) }
 
   List.filled_by(pins.size - 1, index => Move { from: pins[index], to: pins[index + 1] })
 }

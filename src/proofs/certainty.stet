@@ -10,28 +10,26 @@ proof fn links_are_named(fault: Fault) {
   require fault.kind() == :misplaced, fault.is_well_formed()
   claim every place: Pin {
     every home: Pin {
-      if misplaces(fault, place, home) {
-        fault.names(place) and fault.names(home) and place != home
-      }
+      if fault.misplaces(place, home) { fault.names(place) and fault.names(home) and place != home }
     }
   }
 
   claim every place: Pin {
     every home: Pin {
       every other: Pin {
-        if misplaces(fault, place, home) and misplaces(fault, place, other) { home == other }
+        if fault.misplaces(place, home) and fault.misplaces(place, other) { home == other }
       }
     }
   }
 
   claim every pin: Pin {
     if fault.names(pin) {
-      any other: Pin { misplaces(fault, pin, other) or misplaces(fault, other, pin) }
+      any other: Pin { fault.misplaces(pin, other) or fault.misplaces(other, pin) }
     }
   }
 
   :swap(at) | :cycle(at) | :shift(at) = fault else return
-  prove every index in 1..at.pins.size { misplaces(fault, at.pins[index - 1], at.pins[index]) }
+  prove every index in 1..at.pins.size { fault.misplaces(at.pins[index - 1], at.pins[index]) }
 }
 
 proof fn homes_are_unique(faults: [Fault]) {
@@ -39,18 +37,18 @@ proof fn homes_are_unique(faults: [Fault]) {
   claim every place: Pin {
     every home: Pin {
       every other: Pin {
-        if (any fault in faults { misplaces(fault, place, home) })
-            and any fault in faults { misplaces(fault, place, other) } {
+        if (any fault in faults { fault.misplaces(place, home) })
+            and any fault in faults { fault.misplaces(place, other) } {
           home == other
         }
       }
     }
   } by {
-    if faults.find_where(fault => misplaces(fault, place, home)) is some(index) {
+    if faults.find_where(fault => fault.misplaces(place, home)) is some(index) {
       links_are_named(faults[index])
     }
 
-    if faults.find_where(fault => misplaces(fault, place, other)) is some(index) {
+    if faults.find_where(fault => fault.misplaces(place, other)) is some(index) {
       links_are_named(faults[index])
     }
   }
@@ -73,7 +71,7 @@ proof fn what_is_named(homes: SpecMap<Pin, Pin>, faults: [Fault]) {
   prove every fault in faults {
     (every place: Pin {
       every home: Pin {
-        if misplaces(fault, place, home) { fault.names(place) and fault.names(home) }
+        if fault.misplaces(place, home) { fault.names(place) and fault.names(home) }
       }
     })
       and every pin: Pin {
