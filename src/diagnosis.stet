@@ -136,10 +136,10 @@ fn sort_out(
   }
 
   dead = doubts.dead_connectors(intended.groups, measured)
-  doubted = doubts.about_damage(damaged, combined(unclear), dead)
-  surely_damaged = unless_doubted(damaged, doubted, edit unclear)
-  blocked = doubts.about_shifts(misplaced, combined(unclear))
-  surely_misplaced = unless_doubted(misplaced, blocked, edit unclear)
+  doubted_damage = doubts.about_damage(damaged, combined(unclear), dead)
+  surely_damaged = unless_doubted(damaged, doubted_damage, edit unclear)
+  doubted_shifts = doubts.about_shifts(misplaced, combined(unclear))
+  surely_misplaced = unless_doubted(misplaced, doubted_shifts, edit unclear)
 
   // This comes last, so that it changes nothing for the other parts.
   explained = surely_misplaced + surely_damaged

@@ -44,7 +44,7 @@ pub Harness is store.Row
 // A harness that was held could get repairs by an order.
 pub spec fn Harness.withholds_repairs(self) -> Bool {
   if @needs_inspection {
-    @rework.only_inspects() and @rework.worn_pins.is_empty() and @status != :held
+    @rework.only_inspects() and not @rework.is_held() and @status != :held
   }
 }
 
@@ -134,19 +134,19 @@ pub fn Harness.change_design(
   if loses_pass or @status is :in_rework | :held { @become(:awaiting_retest, now) }
 }
 
-// The status of a harness whose latest full test failed.
-fn status_after_failure(work: Rework) -> Status {
-  if not work.worn_pins.is_empty() { return :held }
+// The status that this work gives a harness, after a failed full test or a finished step.
+fn status_for(work: Rework) -> Status {
+  if work.is_held() { return :held }
   if work.steps.is_empty() { :awaiting_retest } else { :in_rework }
 }
 
-// Returns whether the test matches the design. `found` gives a full test's jobs, unless the harness
-// needs an inspection. It has no say in whether the test passes.
+// Returns whether the test matches the design. `diagnosed` gives a full test's jobs, unless the
+// harness needs an inspection. It has no say in whether the test passes.
 pub fn Harness.record_test(
   edit self,
   intended: Design,
   test: Report,
-  found: Diagnosis,
+  diagnosed: Diagnosis,
   now: Moment,
 ) -> Bool {
   claim fails
@@ -161,22 +161,22 @@ pub fn Harness.record_test(
     @needs_inspection == (old @needs_inspection and not (test is :full(_) and @status == :passed))
   }
 
-  // A failed full test gets the jobs that were found, and steps that mend them unless it's held.
-  // `diagnose` claims that what it finds for such a test is workable, and isn't empty.
+  // A failed full test gets the jobs that were diagnosed, and steps that mend them unless it's
+  // held. `diagnose` claims that what it finds for such a test is workable, and isn't empty.
   claim if succeeds
       and test is :full(_)
       and @status != :passed
       and not @needs_inspection
-      and are_workable(found.faults)
-      and not found.is_empty() {
-    @rework.has_jobs_for(found)
+      and are_workable(diagnosed.faults)
+      and not diagnosed.is_empty() {
+    @rework.has_jobs_for(diagnosed)
       and not @rework.jobs.is_empty()
-      and if @rework.worn_pins.is_empty() {
+      and if @rework.is_held() {
+        @status == :held
+      } else {
         @status == :in_rework
           and @rework.is_ready()
-          and mends(actions_of(@rework.steps), found.faults)
-      } else {
-        @status == :held
+          and mends(actions_of(@rework.steps), diagnosed.faults)
       }
   }
 
@@ -202,9 +202,9 @@ pub fn Harness.record_test(
         @become(:passed, now)
       } else {
         @rework.start(
-          if @needs_inspection { diagnosis.inspect_all(intended, full.groups) } else { found }
+          if @needs_inspection { diagnosis.inspect_all(intended, full.groups) } else { diagnosed }
         )
-        @become(status_after_failure(@rework), now)
+        @become(status_for(@rework), now)
       }
     }
     // A partial test can cast doubt on a pass, but only a full one shows what to repair.
@@ -262,7 +262,7 @@ pub fn Harness.finish_step(
 ) -> Action {
   // The last step sends the harness back to the bench, and no earlier one does.
   claim if succeeds {
-    (@status == :awaiting_retest) == (@rework.steps.is_empty() and @rework.worn_pins.is_empty())
+    (@status == :awaiting_retest) == (@rework.steps.is_empty() and not @rework.is_held())
   }
 
   claim if succeeds {
@@ -271,6 +271,6 @@ pub fn Harness.finish_step(
 
   action = @rework.finish_step(number, by, found)
   if found is not none { @needs_inspection = false }
-  @become(status_after_failure(@rework), now)
+  @become(status_for(@rework), now)
   action
 }

@@ -40,10 +40,10 @@ fn Life.new(physical: Board, reinsertion_limit: Size, replacement_limit: Size = 
 fn Life.run_test(edit self) {
   if @harness.rework.is_under_way() { return }
   measured = @physical.measure()
-  found = diagnosis.diagnose(@intended, measured)
+  diagnosed = diagnosis.diagnose(@intended, measured)
   before = copy @harness
   must_wait = before.rework.steps.any(step => step.action is :separate(_))
-  _ = @harness.record_test(@intended, :full(Full { groups: measured }), found, now) catch e {
+  _ = @harness.record_test(@intended, :full(Full { groups: measured }), diagnosed, now) catch e {
     expect must_wait and e.code == "short_waiting" and @harness == before
     return
   }
@@ -53,7 +53,7 @@ fn Life.run_test(edit self) {
   if @last_test_matched { @is_blocked = false }
   @is_disturbed = false
   @jobs_from_test = @harness.rework.jobs.size
-  @is_as_diagnosed = @physical.has_all(found.faults)
+  @is_as_diagnosed = @physical.has_all(diagnosed.faults)
   expect @last_test_matched or @harness.status is :in_rework | :held
 }
 

@@ -103,6 +103,9 @@ pub type Releaser = worker(id: Text) | supervisor
 
 // A harness is on one table at a time, so only the first of its steps can be claimed.
 pub type Rework {
+  // A copy of the design's, since every method has to keep within it, and findings are planned
+  // without looking the design up. The replacement limits aren't copied, since only
+  // `order_connectors` and `adopt_limits` need them, and those are given the design.
   pub readonly reinsertion_limit: Size,
   // by finished steps, since each connector was fitted
   pub readonly reinsertions: Map<Pin, Int> = Map(),
@@ -212,7 +215,7 @@ pub fn Rework.adopt_limits(edit self, intended: Design) {
   claim succeeds == (old self).counts_fit(intended)
   claim if fails { identical(self, old self) }
   claim if succeeds {
-    @reinsertion_limit == intended.reinsertion_limit and @steps.is_empty() and @worn_pins.is_empty()
+    @reinsertion_limit == intended.reinsertion_limit and @steps.is_empty() and not @is_held()
   }
 
   if @reinsertions.any((_, count) => count > intended.reinsertion_limit)
@@ -223,36 +226,36 @@ pub fn Rework.adopt_limits(edit self, intended: Design) {
     )
   }
 
-  if not @steps.is_empty() or not @worn_pins.is_empty() { @cancel() }
+  if not @steps.is_empty() or @is_held() { @cancel() }
   @reinsertion_limit = intended.reinsertion_limit
 }
 
-pub spec fn Rework.has_jobs_for(self, found: Diagnosis) -> Bool {
-  faults_of(@jobs) == found.faults
-    and if found.inspection is some(inspection) { @jobs.first() == Job.inspection(inspection) }
+pub spec fn Rework.has_jobs_for(self, diagnosed: Diagnosis) -> Bool {
+  faults_of(@jobs) == diagnosed.faults
+    and if diagnosed.inspection is some(inspection) { @jobs.first() == Job.inspection(inspection) }
 }
 
 // Replaces the jobs with those for a new test. An inspection comes first, since it may show that
 // the harness can't be repaired.
-pub fn Rework.start(edit self, found: Diagnosis) {
-  claim @has_jobs_for(found) and @holder is none
-  claim if found.faults.is_empty() { @jobs.size <= 1 and @only_inspects() }
-  claim if found.faults.is_empty() and (old self).is_within_limit() { @worn_pins.is_empty() }
+pub fn Rework.start(edit self, diagnosed: Diagnosis) {
+  claim @has_jobs_for(diagnosed) and @holder is none
+  claim if diagnosed.faults.is_empty() { @jobs.size <= 1 and @only_inspects() }
+  claim if diagnosed.faults.is_empty() and (old self).is_within_limit() { not @is_held() }
 
   // Unless the harness is held, its steps mend the faults, and any job gives it a step.
-  claim if are_workable(found.faults) and @worn_pins.is_empty() {
-    mends(actions_of(@steps), found.faults) and @steps.is_empty() == found.is_empty()
+  claim if are_workable(diagnosed.faults) and not @is_held() {
+    mends(actions_of(@steps), diagnosed.faults) and @steps.is_empty() == diagnosed.is_empty()
   }
 
   // An inspection is the first step, and leaves all of the repairs waiting.
-  claim if are_workable(found.faults) and @worn_pins.is_empty() and found.inspection is not none {
-    inspects_at(@steps, 0, job: 0) and mends(actions_of(@steps[1..]), found.faults)
+  claim if are_workable(diagnosed.faults) and not @is_held() and diagnosed.inspection is not none {
+    inspects_at(@steps, 0, job: 0) and mends(actions_of(@steps[1..]), diagnosed.faults)
   } by {
-    assembly.looking_can_be_skipped(actions_of(@steps[1..]), found.faults)
+    assembly.looking_can_be_skipped(actions_of(@steps[1..]), diagnosed.faults)
   }
 
-  var jobs = repairs_of(found.faults)
-  if found.inspection is some(inspection) {
+  var jobs = repairs_of(diagnosed.faults)
+  if diagnosed.inspection is some(inspection) {
     proof inspection_has_no_faults(inspection, jobs)
     jobs.insert(0, :inspection(inspection))
   }
@@ -261,23 +264,19 @@ pub fn Rework.start(edit self, found: Diagnosis) {
   @add_jobs(jobs)
 }
 
-// If one pin would go past the limit then the harness can't pass, so it's left with no steps at
-// all.
+// Lists these jobs, with their steps. If a pin would then go past the limit, the harness is held
+// instead: it keeps its jobs, for an order to plan again, but has no steps at all.
 fn Rework.add_jobs(edit self, jobs: [Job]) {
   proved require every job in jobs { job is not :connector(_) }
   claim @jobs == old @jobs + jobs
   claim if (old self).is_within_limit() { @is_within_limit() }
-  claim if @worn_pins.is_empty() {
-    adds_no_connector(old @steps, @steps)
-  } else {
-    @steps.is_empty()
-  }
+  claim if @is_held() { @steps.is_empty() } else { adds_no_connector(old @steps, @steps) }
 
-  claim if are_workable(faults_of(jobs)) and @worn_pins.is_empty() {
+  claim if are_workable(faults_of(jobs)) and not @is_held() {
     adds_steps_for(jobs, old @steps, @steps)
   }
 
-  claim if jobs.first() is some(:inspection(_)) and @worn_pins.is_empty() {
+  claim if jobs.first() is some(:inspection(_)) and not @is_held() {
     inspects_at(@steps, (old @steps).size, job: (old @jobs).size)
   }
 
@@ -308,7 +307,7 @@ fn Rework.add_jobs(edit self, jobs: [Job]) {
   }
 
   @worn_pins = pins_past_limit(@reinsertions, @steps, @reinsertion_limit)
-  if not @worn_pins.is_empty() { @steps = [] }
+  if @is_held() { @steps = [] }
 }
 
 // Lists a job, with a step for each of these actions.
@@ -331,7 +330,7 @@ fn Rework.add_job(edit self, job: Job, actions: [Action]) {
 
 // Whether just the connectors that were worn are ordered, once each, and the design allows it.
 pub spec fn Rework.has_order_for(self, held: Rework, intended: Design) -> Bool {
-  @worn_pins.is_empty() and every connector: Text {
+  not @is_held() and every connector: Text {
     if any pin in held.worn_pins { pin.connector == connector } {
       replacements_in(@steps, connector) == 1
         and @times_replaced(connector) < intended.replacement_limit(connector)
@@ -459,14 +458,17 @@ fn Rework.add_order(edit self, worn: Set<Text>, faults: [Fault]) {
 // Holds the harness as if there had been no order. Findings come before any repair, so all of its
 // faults are still waiting.
 fn Rework.withdraw_order(edit self) {
-  claim faults_of(@jobs) == faults_of(old @jobs) and @steps.is_empty() and not @worn_pins.is_empty()
+  claim faults_of(@jobs) == faults_of(old @jobs) and @steps.is_empty() and @is_held()
 
   proof connectors_have_no_faults(@jobs)
   jobs = @jobs.filter(job => job is not :connector(_))
   @jobs = []
   @add_jobs(jobs)
-  if @worn_pins.is_empty() { panic("an order's pins are still worn without it") }
+  if not @is_held() { panic("an order's pins are still worn without it") }
 }
+
+// Whether the jobs have no steps because those would take a pin past the reinsertion limit.
+pub fn Rework.is_held(self) -> Bool { not @worn_pins.is_empty() }
 
 pub fn Rework.is_ready(self) -> Bool { not @steps.is_empty() and @holder is none }
 
@@ -581,7 +583,7 @@ pub fn Rework.finish_step(edit self, number: Int, by: Finisher, found: List<Faul
   }
 
   // Whatever findings are accepted, the steps mend those as well as the faults that were waiting.
-  claim if succeeds and found is some(reported) and @worn_pins.is_empty() {
+  claim if succeeds and found is some(reported) and not @is_held() {
     (old @jobs)[(old @steps)[0].job] is :inspection(it) and every waiting: List<Fault> {
       if mends(actions_of((old @steps)[1..]), waiting)
           and every fault in waiting { fault.is_outside(it.mismatch) } {
@@ -615,14 +617,14 @@ pub fn Rework.finish_step(edit self, number: Int, by: Finisher, found: List<Faul
   proof assembly.looking_changes_nothing()
   if not new_jobs.is_empty() {
     @add_jobs(new_jobs)
-    if not @worn_pins.is_empty() and @jobs.any(job => job is :connector(_)) { @withdraw_order() }
+    if @is_held() and @jobs.any(job => job is :connector(_)) { @withdraw_order() }
   }
 
   prove faults_of(@jobs) == faults_of(old @jobs) + faults_of(new_jobs)
   proof {
     if found is some(reported) and (old @jobs)[step.job] is :inspection(it) {
       findings_can_follow(it.mismatch, reported, faults_of(old @jobs), faults_of(new_jobs))
-      if @worn_pins.is_empty() {
+      if not @is_held() {
         findings_are_mended_too(it.mismatch, reported, new_jobs, (old @steps)[1..], @steps)
       }
     }

@@ -142,10 +142,10 @@ pub State is saved_state.Stored {
 
     if not tx.skips_proof {
       proved require if before.has_true_passes() { after.has_true_passes() }
-      proved require if before.respects_limits() { after.respects_limits() }
+      proved require if before.respects_reinsertion_limits() { after.respects_reinsertion_limits() }
       proved require forgets_no_reinsertion(before, after)
       proved require counts_each_step_once(before, after)
-      proved require if before.withholds_repairs() and before.respects_limits() {
+      proved require if before.withholds_repairs() and before.respects_reinsertion_limits() {
         after.withholds_repairs()
       }
 
@@ -371,7 +371,7 @@ spec fn State.has_true_passes(self) -> Bool {
 
 // For every harness, the steps that are finished and those that are waiting, taken together, keep
 // each pin within its design's limit.
-spec fn State.respects_limits(self) -> Bool {
+spec fn State.respects_reinsertion_limits(self) -> Bool {
   every serial: Text {
     if @harnesses.row(serial) is some(harness) {
       harness.rework.is_within_limit()
@@ -401,12 +401,14 @@ spec fn State.withholds_repairs(self) -> Bool {
 spec fn State.has_steps_only_in_rework(self) -> Bool {
   every serial: Text {
     if @harnesses.row(serial) is some(harness) and not harness.rework.steps.is_empty() {
-      harness.status == :in_rework and harness.rework.worn_pins.is_empty()
+      harness.status == :in_rework and not harness.rework.is_held()
     }
   }
 }
 
 pub proof fn new_state_is_valid() {
-  claim State {}.has_true_passes() and State {}.respects_limits() and State {}.withholds_repairs()
+  claim State {}.has_true_passes()
+    and State {}.respects_reinsertion_limits()
+    and State {}.withholds_repairs()
   claim State {}.respects_replacement_limits() and State {}.has_steps_only_in_rework()
 }

@@ -36,10 +36,15 @@ test "a design never changes" {
 }
 
 // Tests harness h1 as a route would, except that it may save another report than it goes by.
-fn add_test(edit state: State, measured: Str, saved: Str? = none, found: Diagnosis = Diagnosis {}) {
+fn add_test(
+  edit state: State,
+  measured: Str,
+  saved: Str? = none,
+  diagnosed: Diagnosis = Diagnosis {},
+) {
   now = Moment.epoch()
   var h1 = state.harnesses.get("h1") else Harness("door", big_door.design(), now)
-  matches = h1.record_test(big_door.design(), full(measured), found, now)
+  matches = h1.record_test(big_door.design(), full(measured), diagnosed, now)
   state.tests.put(("h1", h1.test_count), TestRecord {
     bench: "b1",
     at: now,
@@ -73,8 +78,8 @@ test "a finished step is never changed or removed" {
 }
 
 test "a failed full test gets a job" {
-  found = Diagnosis { faults: [:broken(at("A.1 B.1"))] }
-  expect broken_rule(with_design(), state => add_test(edit state, "", found: found)) is none
+  diagnosed = Diagnosis { faults: [:broken(at("A.1 B.1"))] }
+  expect broken_rule(with_design(), state => add_test(edit state, "", diagnosed: diagnosed)) is none
   expect broken_rule(with_design(), state => add_test(edit state, ""))
     == "a failed full test gets a job"
 }

@@ -161,7 +161,7 @@ fn diagnose_and_save(
     fail error.with_field(refusal, "{pin}")
   }
 
-  found = match report {
+  diagnosed = match report {
     :full(full) => request.compute(() => diagnosis.diagnose(design, full.groups))
     :partial(_) => Diagnosis {}
   }
@@ -175,11 +175,11 @@ fn diagnose_and_save(
       fail error.conflict("the harness's design has changed", code: "design_changed")
     }
 
-    matches = harness.record_test(current, report, found, tx.now)
+    matches = harness.record_test(current, report, diagnosed, tx.now)
     test = harness.test_count
     record = TestRecord { bench: bench.name, at: tx.now, report, matches, design: harness.design }
     state.tests.insert((serial, test), record)
-    if not harness.needs_inspection { state.pin_faults.add(serial, harness, found.faults) }
+    if not harness.needs_inspection { state.pin_faults.add(serial, harness, diagnosed.faults) }
     state.harnesses.put(serial, harness)
     Created(Verdict { test, matches, harness: views.of_harness(serial, harness) }).respond()
   })
