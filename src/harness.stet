@@ -5,16 +5,14 @@ import ./assembly { mends }
 import ./design { Design }
 import ./diagnosis { Diagnosis }
 import ./fault { Fault, are_workable }
-import ./repair { Action }
 import ./report { Report }
-import ./rework { Finisher, Releaser, Rework, Worker, actions_of }
+import ./rework { BlockedStep, FinishedStep, Finisher, Releaser, Rework, Worker, actions_of }
 import ./wiring
 
 // A harness is `held` if repairing it would take a pin past the limit on reinsertions.
 pub type Status = untested | in_rework | held | awaiting_retest | passed | scrapped
 
 pub data DesignChangeRecord { from: Text, supervisor: Text, at: Moment }
-pub data BlockedStep { step: Int, action: Action, worker: Text, at: Moment }
 
 pub type Harness {
   pub readonly design: Text,
@@ -244,33 +242,37 @@ pub fn Harness.block_step(edit self, number: Int, worker_id: Str, now: Moment) {
       and not @rework.is_under_way()
   }
 
-  holder = @rework.holder
-  action = @rework.block_step(number, worker_id)
-  worker = holder?.name else panic("only a claimed step can be blocked")
-  @last_blocked = BlockedStep { step: number, action, worker, at: now }
+  @last_blocked = @rework.block_step(number, worker_id, now)
   @needs_inspection = true
   @become(:awaiting_retest, now)
 }
 
-// Returns what was done.
-pub fn Harness.finish_step(
+// The last step sends the harness back to the bench, and no earlier one does.
+spec fn Harness.is_retested_when_done(self) -> Bool {
+  (@status == :awaiting_retest) == (@rework.steps.is_empty() and not @rework.is_held())
+}
+
+pub fn Harness.finish_repair(edit self, number: Int, by: Finisher, now: Moment) -> FinishedStep {
+  claim if succeeds {
+    @is_retested_when_done() and @needs_inspection == old @needs_inspection
+  }
+
+  done = @rework.finish_repair(number, by, now)
+  @become(status_for(@rework), now)
+  done
+}
+
+pub fn Harness.finish_inspection(
   edit self,
   number: Int,
-  by: Finisher,
-  found: List<Fault>?,
+  worker: Worker,
+  reported: List<Fault>,
   now: Moment,
-) -> Action {
-  // The last step sends the harness back to the bench, and no earlier one does.
-  claim if succeeds {
-    (@status == :awaiting_retest) == (@rework.steps.is_empty() and not @rework.is_held())
-  }
+) -> FinishedStep {
+  claim if succeeds { @is_retested_when_done() and not @needs_inspection }
 
-  claim if succeeds {
-    @needs_inspection == (old @needs_inspection and found is none)
-  }
-
-  action = @rework.finish_step(number, by, found)
-  if found is not none { @needs_inspection = false }
+  done = @rework.finish_inspection(number, worker, reported, now)
+  @needs_inspection = false
   @become(status_for(@rework), now)
-  action
+  done
 }

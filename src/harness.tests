@@ -1,7 +1,7 @@
 // Takes a model harness through mishaps, tests and repairs, and compares what was done to it with
 // what the Harness says.
 import ./board { Board }
-import ./fault { AtPins }
+import ./fault { AtPins, Inspection }
 import ./inspector
 import ./notation { groups, pins }
 import ./report { Full }
@@ -70,23 +70,26 @@ fn Life.do_step(edit self, by: Inspector) {
     return @block_step()
   }
 
-  found: List<Fault>? = match (@harness.rework.jobs[step.job], by) {
-    (:repair(_) | :connector(_), _) => none
-    (:inspection(it), :careful) => inspector.findings(@physical, it.mismatch)
-    (:inspection(it), :hasty) => it.candidates.first() else []
-  }
-
-  if by == :hasty and found is some(faults) and not @physical.has_all(faults) {
-    @is_as_diagnosed = false
-  }
-
-  if found is not none { @is_blocked = false }
   @harness.claim_step(step.number, worker, now)
   @physical.perform(step.action)
-  _ = @harness.finish_step(step.number, :worker(worker), found, now) catch e {
+  match @harness.rework.jobs[step.job] {
+    :repair(_) | :connector(_) => _ = @harness.finish_repair(step.number, :worker(worker), now)
+    :inspection(it) => @report_findings(step.number, it, by)
+  }
+}
+
+fn Life.report_findings(edit self, number: Int, inspection: Inspection, by: Inspector) {
+  reported: List<Fault> = match by {
+    :careful => inspector.findings(@physical, inspection.mismatch)
+    :hasty => inspection.candidates.first() else []
+  }
+
+  if by == :hasty and not @physical.has_all(reported) { @is_as_diagnosed = false }
+  @is_blocked = false
+  _ = @harness.finish_inspection(number, worker, reported, now) catch e {
     // Findings that contradict the test are refused, so the inspector leaves those to the next one.
     expect @is_disturbed and by == :careful and e.status == 400
-    @harness.finish_step(step.number, :worker(worker), [], now)
+    @harness.finish_inspection(number, worker, [], now)
   }
 }
 

@@ -41,35 +41,6 @@ fn Job.actions(self) -> List<Action> {
   }
 }
 
-// The jobs for what a worker says that they found in a step of this one.
-fn Job.follow_up(self, found: List<Fault>?) -> List<Job> {
-  claim if succeeds and found is none { result.is_empty() }
-  claim if succeeds {
-    every job in result { job is :repair(_) }
-  }
-
-  claim if succeeds and found is some(reported) {
-    are_workable(faults_of(result))
-      and every fault: Fault { faults_of(result).has(fault) == reported.has(fault) }
-  }
-
-  claim if succeeds and found is some(reported) {
-    self is :inspection(it) and every fault in reported { fault.is_within(it.mismatch) }
-  }
-
-  :inspection(inspection) = self else {
-    if found is none { return [] }
-    fail error.conflict("this step isn't an inspection", code: "not_an_inspection")
-  }
-
-  faults = found else fail needs_findings()
-  repairs_of(findings.accept(inspection.mismatch, faults))
-}
-
-fn needs_findings() -> error.Error {
-  error.conflict("send this inspection's findings", code: "needs_findings")
-}
-
 fn repairs_of(faults: [Fault]) -> List<Job> {
   claim result.size == faults.size and faults_of(result) == faults
 
@@ -101,6 +72,18 @@ pub type Finisher = worker(Worker) | supervisor(name: Text)
 // A supervisor can release anyone's step, as when its worker has gone home.
 pub type Releaser = worker(id: Text) | supervisor
 
+// The record of a step that was done.
+pub data FinishedStep {
+  action: Action,
+  worker: Text,  // who held it
+  at: Moment,
+  found: List<Fault>?,        // an inspection's findings
+  finished_by: Text? = none,  // a supervisor who finished it for the worker
+}
+
+// The record of a step that couldn't be done.
+pub data BlockedStep { step: Int, action: Action, worker: Text, at: Moment }
+
 // A harness is on one table at a time, so only the first of its steps can be claimed.
 pub type Rework {
   // A copy of the design's, since every method has to keep within it, and findings are planned
@@ -122,7 +105,7 @@ pub type Rework {
   claim every pub method {
     if (old self).is_within_limit() { @is_within_limit() }
   }
-  claim every pub method except [finish_step] { @has_counts_of(old self) }
+  claim every pub method except [finish_repair, finish_inspection] { @has_counts_of(old self) }
   claim every pub method except [order_connectors] {
     every connector: Text {
       @times_ordered(connector) <= (old self).times_ordered(connector)
@@ -497,16 +480,21 @@ fn check_qualified(worker: Worker, step: Step) {
   }
 }
 
-fn Rework.check_holder(self, worker_id: Str) {
-  if @holder?.id != worker_id {
-    fail error.conflict("you haven't claimed this step", code: "not_yours")
+fn check_not_inspection(step: Step) {
+  if step.action == :inspect {
+    fail error.conflict("send this inspection's findings", code: "needs_findings")
   }
 }
 
-fn Rework.check_claimed(self) {
-  if @holder is none {
-    fail error.conflict("nobody has claimed this step", code: "unclaimed")
-  }
+// The next step's holder, who has to be this worker.
+fn Rework.matching_holder(self, worker_id: Str) -> Holder {
+  if @holder is some(holder) and holder.id == worker_id { return holder }
+  fail error.conflict("you haven't claimed this step", code: "not_yours")
+}
+
+// The next step's holder, whoever that is.
+fn Rework.any_holder(self) -> Holder {
+  @holder else fail error.conflict("nobody has claimed this step", code: "unclaimed")
 }
 
 pub fn Rework.claim_step(edit self, number: Int, worker: Worker, now: Moment) {
@@ -528,13 +516,12 @@ pub fn Rework.claim_step(edit self, number: Int, worker: Worker, now: Moment) {
 // Puts a step that wasn't done back in the queue.
 pub fn Rework.release_step(edit self, number: Int, by: Releaser) {
   _ = @next_step(number)
-  if by is :worker(id) { @check_holder(id) } else { @check_claimed() }
+  _ = if by is :worker(id) { @matching_holder(id) } else { @any_holder() }
   @holder = none
 }
 
 // Withdraws every job, because the worker who holds this step has found that it can't be done.
-// Returns what wasn't done.
-pub fn Rework.block_step(edit self, number: Int, worker_id: Str) -> Action {
+pub fn Rework.block_step(edit self, number: Int, worker_id: Str, now: Moment) -> BlockedStep {
   claim succeeds
     == ((old @holder)?.id == worker_id
       and (old @steps).first() is some(next)
@@ -545,10 +532,10 @@ pub fn Rework.block_step(edit self, number: Int, worker_id: Str) -> Action {
   }
 
   step = @next_step(number)
-  @check_holder(worker_id)
-  if step.action == :inspect { fail needs_findings() }
+  holder = @matching_holder(worker_id)
+  check_not_inspection(step)
   @cancel()
-  step.action
+  BlockedStep { step: number, action: step.action, worker: holder.name, at: now }
 }
 
 spec fn adds_findings(
@@ -565,25 +552,50 @@ spec fn adds_findings(
     }
 }
 
-// Returns what was done. An inspection, and no other step, ends with the faults that were `found`,
-// which become new jobs.
-pub fn Rework.finish_step(edit self, number: Int, by: Finisher, found: List<Fault>?) -> Action {
-  claim if succeeds { old @holder is not none }
+// Whether the step with this number and action was next and was claimed, and has now been counted.
+spec fn Rework.has_finished(self, number: Int, action: Action, earlier: Rework) -> Bool {
+  earlier.holder is not none
+    and earlier.steps.first() is some(next)
+    and next.number == number
+    and next.action == action
+    and @has_counted(action, earlier)
+}
+
+// Finishes any step but an inspection.
+pub fn Rework.finish_repair(edit self, number: Int, by: Finisher, now: Moment) -> FinishedStep {
+  claim if succeeds { @has_finished(number, result.action, old self) }
+  claim if succeeds { @steps == (old @steps)[1..] and @worn_pins == old @worn_pins }
   claim if succeeds and by is :worker(worker) {
-    (old @holder)?.id == worker.id and worker.skills.has(result.skill())
+    (old @holder)?.id == worker.id and worker.skills.has(result.action.skill())
   }
 
+  step = @next_step(number)
+  holder = if by is :worker(worker) { @matching_holder(worker.id) } else { @any_holder() }
+
+  // They may have lost the skill since they claimed it.
+  if by is :worker(worker) { check_qualified(worker, step) }
+  check_not_inspection(step)
+
+  @advance()
+  finished_by = if by is :supervisor(name) { some(name) } else { none }
+  FinishedStep { action: step.action, worker: holder.name, at: now, found: none, finished_by }
+}
+
+// Finishes an inspection with the faults that the worker has `reported`, which become new jobs.
+pub fn Rework.finish_inspection(
+  edit self,
+  number: Int,
+  worker: Worker,
+  reported: List<Fault>,
+  now: Moment,
+) -> FinishedStep {
+  claim if succeeds { @has_finished(number, result.action, old self) }
   claim if succeeds {
-    (old @steps).first() is some(next) and next.number == number and next.action == result
-  }
-
-  claim if succeeds { @has_counted(result, old self) }
-  claim if succeeds and found is none {
-    @steps == (old @steps)[1..] and @worn_pins == old @worn_pins
+    (old @holder)?.id == worker.id and worker.skills.has(result.action.skill())
   }
 
   // Whatever findings are accepted, the steps mend those as well as the faults that were waiting.
-  claim if succeeds and found is some(reported) and not @is_held() {
+  claim if succeeds and not @is_held() {
     (old @jobs)[(old @steps)[0].job] is :inspection(it) and every waiting: List<Fault> {
       if mends(actions_of((old @steps)[1..]), waiting)
           and every fault in waiting { fault.is_outside(it.mismatch) } {
@@ -593,44 +605,51 @@ pub fn Rework.finish_step(edit self, number: Int, by: Finisher, found: List<Faul
   }
 
   // Even if they hold the harness, its jobs have all of those faults, fit for an order to mend.
-  claim if succeeds and found is some(reported) {
+  claim if succeeds {
     (old @jobs)[(old @steps)[0].job] is :inspection(it)
       and adds_findings(it.mismatch, reported, faults_of(old @jobs), faults_of(@jobs))
   }
 
   step = @next_step(number)
-  match by {
-    :worker(worker) => {
-      @check_holder(worker.id)
-      check_qualified(worker, step)  // They may have lost the skill since they claimed it.
-    }
-    :supervisor(_) => @check_claimed()
-  }
+  holder = @matching_holder(worker.id)
+  check_qualified(worker, step)
+  :inspection(inspection) = @jobs[step.job]
+    else fail error.conflict("this step isn't an inspection", code: "not_an_inspection")
 
-  new_jobs = @jobs[step.job].follow_up(found)
+  spec inspected = inspection.mismatch
+  repairs = repairs_of(findings.accept(inspection.mismatch, reported))
 
-  @count_next_step()
-  if found is not none { @has_findings = true }
-  @holder = none
-  @is_job_half_done = @steps.first()?.job == step.job
+  @advance()
   prove @steps == (old @steps)[1..]
   proof assembly.looking_changes_nothing()
-  if not new_jobs.is_empty() {
-    @add_jobs(new_jobs)
-    if @is_held() and @jobs.any(job => job is :connector(_)) { @withdraw_order() }
-  }
-
-  prove faults_of(@jobs) == faults_of(old @jobs) + faults_of(new_jobs)
+  @add_findings(repairs)
+  prove faults_of(@jobs) == faults_of(old @jobs) + faults_of(repairs)
   proof {
-    if found is some(reported) and (old @jobs)[step.job] is :inspection(it) {
-      findings_can_follow(it.mismatch, reported, faults_of(old @jobs), faults_of(new_jobs))
-      if not @is_held() {
-        findings_are_mended_too(it.mismatch, reported, new_jobs, (old @steps)[1..], @steps)
-      }
+    findings_can_follow(inspected, reported, faults_of(old @jobs), faults_of(repairs))
+    if not @is_held() {
+      findings_are_mended_too(inspected, reported, repairs, (old @steps)[1..], @steps)
     }
   }
 
-  step.action
+  FinishedStep { action: step.action, worker: holder.name, at: now, found: reported }
+}
+
+// Lists the repairs that an inspector's findings call for.
+fn Rework.add_findings(edit self, repairs: [Job]) {
+  proved require every job in repairs { job is :repair(_) }
+
+  @has_findings = true
+  if repairs.is_empty() { return }
+  @add_jobs(repairs)
+  if @is_held() and @jobs.any(job => job is :connector(_)) { @withdraw_order() }
+}
+
+// Counts the next step as done, and frees the one after it for anyone to claim.
+fn Rework.advance(edit self) {
+  job = @steps[0].job
+  @count_next_step()
+  @holder = none
+  @is_job_half_done = @steps.first()?.job == job
 }
 
 // Takes the first step out of those that are waiting, and counts what it did.

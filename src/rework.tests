@@ -43,10 +43,17 @@ fn Rework.order(edit self) {
   @order_connectors(notation.replaceable(big_door.design(), "A B C D"))
 }
 
-fn Rework.do_step(edit self, found: List<Fault>? = none) {
-  (number, wen) = (@steps[0].number, Worker { id: "wen", name: "wen", skills: copy Skill.all })
-  @claim_step(number, wen, Moment.epoch())
-  _ = @finish_step(number, :worker(wen), found)
+const now = Moment.epoch()
+const wen: Worker = Worker { id: "wen", name: "wen", skills: copy Skill.all }
+
+fn Rework.do_step(edit self) {
+  @claim_step(@steps[0].number, wen, now)
+  _ = @finish_repair(@steps[0].number, :worker(wen), now)
+}
+
+fn Rework.inspect(edit self, reported: List<Fault>) {
+  @claim_step(@steps[0].number, wen, now)
+  _ = @finish_inspection(@steps[0].number, wen, reported, now)
 }
 
 fn Rework.in_brief(self) -> Text {
@@ -77,13 +84,13 @@ test "a test between two replacements keeps the first, and withdraws the second"
 
 test "an order includes an inspection only if the latest test's is unreported" {
   var work = started(0, [], crossed_pair())
-  work.do_step(found: [:swap(at("B.1 B.2"))])
+  work.inspect(reported: [:swap(at("B.1 B.2"))])
   work.order()
   expect work.in_brief() == "reterminate B B.1>B.2 B.2>B.1"
 
   work.start(Diagnosis { faults: [:shift(at("D.2 D.1"))], inspection: crossed_pair() })
   work.order()
   expect work.in_brief() == "inspect, reterminate D D.2>D.1"
-  work.do_step(found: [])
+  work.inspect(reported: [])
   expect work.in_brief() == "reterminate D D.2>D.1"
 }

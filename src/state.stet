@@ -2,12 +2,10 @@
 import server/saved_state { Tx }
 import server/store
 import ./design { Design }
-import ./fault { Fault }
 import ./harness { Harness }
 import ./pin_faults { PinFaults }
-import ./repair { Action }
 import ./report { Report }
-import ./rework { count_of }
+import ./rework { FinishedStep, count_of }
 import ./roles { Person }
 import ./wiring { Pin }
 
@@ -17,14 +15,6 @@ pub data TestRecord {
   report: Report,
   matches: Bool,
   design: Text? = none,  // the one that judged it, which older rows don't have
-}
-
-pub data FinishedStep {
-  action: Action,
-  worker: Text,
-  at: Moment,
-  found: List<Fault>?,
-  finished_by: Text? = none,  // a supervisor who finished it for the worker
 }
 
 pub data HarnessIndexes {

@@ -140,7 +140,7 @@ test "reinsertions are held to the saved design's limit, whatever the harness wa
       now,
     )
     h1.claim_step(step, wen, now)
-    _ = h1.finish_step(step, :worker(wen), none, now)
+    _ = h1.finish_repair(step, :worker(wen), now)
     rule = broken_rule(with_design(), state => state.harnesses.put("h1", h1))
     expect if step <= 2 {
       rule is none
@@ -161,7 +161,7 @@ test "replacements are held to the saved design's limit, whatever the harness wa
   )
   h1.order_connectors(notation.replaceable(big_door.design(), "A"), now)
   h1.claim_step(2, wen, now)
-  _ = h1.finish_step(2, :worker(wen), none, now)
+  _ = h1.finish_repair(2, :worker(wen), now)
   expect broken_rule(with_design(), state => state.harnesses.put("h1", h1))
     == "no connector is replaced more often than its design allows"
 }

@@ -12,7 +12,7 @@ import /src/harness { Harness }
 import /src/repair { Action }
 import /src/rework { Finisher, Worker }
 import /src/roles { Skill }
-import /src/state { database, FinishedStep, State }
+import /src/state { database, State }
 import /src/wiring { Name }
 
 pub fn add_routes(edit router: http.Router<Text>) {
@@ -20,7 +20,7 @@ pub fn add_routes(edit router: http.Router<Text>) {
   router.read("GET /steps/mine", list_claimed)
   router.write("POST /harnesses/:serial/steps/:number/claim", claim_step)
   router.write("POST /harnesses/:serial/steps/:number/release", release_step)
-  router.write("POST /harnesses/:serial/steps/:number/finish", finish_step)
+  router.write("POST /harnesses/:serial/steps/:number/finish", finish_repair)
   router.write("POST /harnesses/:serial/steps/:number/blocked", block_step)
   router.with(whole_harness, group => {
     group.write("POST /harnesses/:serial/steps/:number/findings", finish_inspection)
@@ -99,8 +99,22 @@ fn block_step(caller: SignedIn<Text>, request: Request, serial: Name, number: In
   })
 }
 
-fn finish_step(caller: SignedIn<Text>, request: Request, serial: Name, number: Int) -> Response {
-  finish(caller, request, serial, number, found: none)
+fn finisher_for(state: State, id: Str) -> Finisher {
+  if access.allows(state, id, :supervise) {
+    return :supervisor(access.permit(state, id, :supervise).name)
+  }
+
+  :worker(worker_for(state, id))
+}
+
+fn finish_repair(caller: SignedIn<Text>, request: Request, serial: Name, number: Int) -> Response {
+  database.write(request, caller, (state, tx) => {
+    by = finisher_for(state, tx.user_id)
+    var harness = error.found(state.harnesses.get(serial))
+    state.finished_steps.insert((serial, number), harness.finish_repair(number, by, tx.now))
+    state.harnesses.put(serial, harness)
+    http.json_of(200, views.of_harness(serial, harness))
+  })
 }
 
 data Findings is Json { faults: List<Fault> }
@@ -112,40 +126,12 @@ fn finish_inspection(
   number: Int,
   findings: Findings,
 ) -> Response {
-  finish(caller, request, serial, number, found: findings.faults)
-}
-
-// A supervisor can finish anyone's step, but can't report findings.
-fn finisher_for(state: State, id: Str, found: List<Fault>?) -> Finisher {
-  if found is none and access.allows(state, id, :supervise) {
-    return :supervisor(access.permit(state, id, :supervise).name)
-  }
-
-  :worker(worker_for(state, id))
-}
-
-fn finish(
-  caller: SignedIn<Text>,
-  request: Request,
-  serial: Name,
-  number: Int,
-  found: List<Fault>?,
-) -> Response {
   database.write(request, caller, (state, tx) => {
-    by = finisher_for(state, tx.user_id, found)
+    worker = worker_for(state, tx.user_id)
     var harness = error.found(state.harnesses.get(serial))
-    holder = harness.rework.holder
-    action = harness.finish_step(number, by, found, tx.now)
-    record = FinishedStep {
-      action,
-      worker: holder?.name else panic("only a claimed step can be finished"),
-      at: tx.now,
-      found,
-      finished_by: if by is :supervisor(name) { name } else { none },
-    }
-
-    state.finished_steps.insert((serial, number), record)
-    if found is some(faults) { state.pin_faults.add(serial, harness, faults) }
+    done = harness.finish_inspection(number, worker, findings.faults, tx.now)
+    state.finished_steps.insert((serial, number), done)
+    state.pin_faults.add(serial, harness, findings.faults)
     state.harnesses.put(serial, harness)
     http.json_of(200, views.of_harness(serial, harness))
   })

@@ -1,9 +1,9 @@
 // How a harness is shown to callers.
 import json { Json }
 import /src/fault { Fault, Inspection }
-import /src/harness { BlockedStep, DesignChangeRecord, Harness, Status }
+import /src/harness { DesignChangeRecord, Harness, Status }
 import /src/repair { Action }
-import /src/rework { Rework, Step }
+import /src/rework { BlockedStep, Rework, Step }
 import /src/roles { Skill }
 import /src/wiring { Pin }
 
