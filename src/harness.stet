@@ -6,7 +6,7 @@ import ./design { Design }
 import ./diagnosis { Diagnosis }
 import ./fault { Fault, are_workable }
 import ./report { Report }
-import ./rework { BlockedStep, FinishedStep, Finisher, Releaser, Rework, Worker, actions_of }
+import ./rework { BlockedStep, FinishedStep, Requester, Rework, Worker, actions_of }
 import ./wiring
 
 // A harness is `held` if repairing it would take a pin past the limit on reinsertions.
@@ -230,7 +230,7 @@ pub fn Harness.claim_step(edit self, number: Int, worker: Worker, now: Moment) {
   @rework.claim_step(number, worker, now)
 }
 
-pub fn Harness.release_step(edit self, number: Int, by: Releaser) {
+pub fn Harness.release_step(edit self, number: Int, by: Requester) {
   @rework.release_step(number, by)
 }
 
@@ -252,7 +252,7 @@ spec fn Harness.is_retested_when_done(self) -> Bool {
   (@status == :awaiting_retest) == (@rework.steps.is_empty() and not @rework.is_held())
 }
 
-pub fn Harness.finish_repair(edit self, number: Int, by: Finisher, now: Moment) -> FinishedStep {
+pub fn Harness.finish_repair(edit self, number: Int, by: Requester, now: Moment) -> FinishedStep {
   claim if succeeds {
     @is_retested_when_done() and @needs_inspection == old @needs_inspection
   }

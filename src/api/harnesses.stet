@@ -4,6 +4,7 @@ import json { Json }
 import server/http { Created, Reply, Request, Response, SignedIn }
 import server/verbs { Verbs }
 import ./designs { whole_harness }
+import ./editing { edit_harness }
 import ./paging { Page, PageSize, Wanted }
 import ./views { HarnessView }
 import /src/access
@@ -83,22 +84,14 @@ fn show(caller: SignedIn<Text>, request: Request, serial: Name) -> HarnessView {
 }
 
 fn scrap(caller: SignedIn<Text>, request: Request, serial: Name) -> Response {
-  database.write(request, caller, (state, tx) => {
-    _ = access.permit(state, tx.user_id, :supervise)
-    var harness = error.found(state.harnesses.get(serial))
-    harness.scrap(tx.now)
-    state.harnesses.put(serial, harness)
-    http.json_of(200, views.of_harness(serial, harness))
+  edit_harness(caller, request, serial, :supervise, (harness, editor, _) => {
+    harness.scrap(editor.now)
   })
 }
 
 fn order_connectors(caller: SignedIn<Text>, request: Request, serial: Name) -> Response {
-  database.write(request, caller, (state, tx) => {
-    _ = access.permit(state, tx.user_id, :supervise)
-    var harness = error.found(state.harnesses.get(serial))
-    harness.order_connectors(state.design_of(harness), tx.now)
-    state.harnesses.put(serial, harness)
-    http.json_of(200, views.of_harness(serial, harness))
+  edit_harness(caller, request, serial, :supervise, (harness, editor, state) => {
+    harness.order_connectors(state.design_of(harness), editor.now)
   })
 }
 
@@ -110,13 +103,10 @@ fn change_design(
   serial: Name,
   change: DesignChange,
 ) -> Response {
-  database.write(request, caller, (state, tx) => {
-    supervisor = access.permit(state, tx.user_id, :supervise).name
-    var harness = error.found(state.harnesses.get(serial))
+  edit_harness(caller, request, serial, :supervise, (harness, editor, state) => {
     intended = design_named(state, change.design)
-    harness.change_design(state.design_of(harness), change.design, intended, supervisor, tx.now)
-    state.harnesses.put(serial, harness)
-    http.json_of(200, views.of_harness(serial, harness))
+    current = state.design_of(harness)
+    harness.change_design(current, change.design, intended, editor.person.name, editor.now)
   })
 }
 

@@ -4,15 +4,15 @@ import json { Json }
 import server/http { Request, Response, SignedIn }
 import server/verbs { Verbs }
 import ./designs { whole_harness }
+import ./editing { Editor, edit_harness }
 import ./paging { Page, Wanted }
-import ./views
 import /src/access
 import /src/fault { Fault }
 import /src/harness { Harness }
 import /src/repair { Action }
-import /src/rework { Finisher, Worker }
+import /src/rework { Requester, Worker }
 import /src/roles { Skill }
-import /src/state { database, State }
+import /src/state { database }
 import /src/wiring { Name }
 
 pub fn add_routes(edit router: http.Router<Text>) {
@@ -27,11 +27,6 @@ pub fn add_routes(edit router: http.Router<Text>) {
   })
 
   router.read("GET /harnesses/:serial/steps", list_finished)
-}
-
-fn worker_for(state: State, id: Str) -> Worker {
-  person = access.permit(state, id, :do_steps)
-  Worker { id, name: person.name, skills: person.skills }
 }
 
 data QueuedStep is Json { serial: Text, design: Text, step: Int, skill: Skill, action: Action }
@@ -50,7 +45,7 @@ fn next_step_of(serial: Str, harness: Harness) -> QueuedStep {
 // The steps that the caller could claim now. The harness that has been in rework longest is first.
 fn list_ready(caller: SignedIn<Text>, request: Request, wanted: Wanted) -> Page<QueuedStep> {
   database.read(request, state => {
-    worker = worker_for(state, caller.id)
+    worker = access.permit(state, caller.id, :do_steps)
     rows = state.harnesses.all_by(it => it.ready)
     Page.of(rows.page<QueuedStep>(wanted.from, wanted.limit, (serial, harness) => {
       step = next_step_of(serial, harness)
@@ -61,59 +56,45 @@ fn list_ready(caller: SignedIn<Text>, request: Request, wanted: Wanted) -> Page<
 
 fn list_claimed(caller: SignedIn<Text>, request: Request, wanted: Wanted) -> Page<QueuedStep> {
   database.read(request, state => {
-    rows = state.harnesses.all_with_key(it => it.holder, worker_for(state, caller.id).id)
+    _ = access.permit(state, caller.id, :do_steps)
+    rows = state.harnesses.all_with_key(it => it.holder, caller.id)
     Page.of(
       rows.page(wanted.from, wanted.limit, (serial, harness) => next_step_of(serial, harness))
     )
   })
 }
 
+fn as_worker(editor: Editor) -> Worker {
+  Worker { id: editor.id, name: editor.person.name, skills: editor.person.skills }
+}
+
+fn as_requester(editor: Editor) -> Requester {
+  if editor.person.role == :supervisor { return :supervisor(editor.person.name) }
+  :worker(as_worker(editor))
+}
+
 fn claim_step(caller: SignedIn<Text>, request: Request, serial: Name, number: Int) -> Response {
-  database.write(request, caller, (state, tx) => {
-    worker = worker_for(state, tx.user_id)
-    var harness = error.found(state.harnesses.get(serial))
-    harness.claim_step(number, worker, tx.now)
-    state.harnesses.put(serial, harness)
-    http.json_of(200, views.of_harness(serial, harness))
+  edit_harness(caller, request, serial, :do_steps, (harness, editor, _) => {
+    harness.claim_step(number, as_worker(editor), editor.now)
   })
 }
 
 fn release_step(caller: SignedIn<Text>, request: Request, serial: Name, number: Int) -> Response {
-  database.write(request, caller, (state, tx) => {
-    _ = access.permit(state, tx.user_id, :release_steps)
-    var harness = error.found(state.harnesses.get(serial))
-    is_supervisor = access.allows(state, tx.user_id, :supervise)
-    harness.release_step(number, if is_supervisor { :supervisor } else { :worker(tx.user_id) })
-    state.harnesses.put(serial, harness)
-    http.json_of(200, views.of_harness(serial, harness))
+  edit_harness(caller, request, serial, :finish_or_release, (harness, editor, _) => {
+    harness.release_step(number, as_requester(editor))
   })
 }
 
 fn block_step(caller: SignedIn<Text>, request: Request, serial: Name, number: Int) -> Response {
-  database.write(request, caller, (state, tx) => {
-    _ = access.permit(state, tx.user_id, :do_steps)
-    var harness = error.found(state.harnesses.get(serial))
-    harness.block_step(number, tx.user_id, tx.now)
-    state.harnesses.put(serial, harness)
-    http.json_of(200, views.of_harness(serial, harness))
+  edit_harness(caller, request, serial, :do_steps, (harness, editor, _) => {
+    harness.block_step(number, editor.id, editor.now)
   })
 }
 
-fn finisher_for(state: State, id: Str) -> Finisher {
-  if access.allows(state, id, :supervise) {
-    return :supervisor(access.permit(state, id, :supervise).name)
-  }
-
-  :worker(worker_for(state, id))
-}
-
 fn finish_repair(caller: SignedIn<Text>, request: Request, serial: Name, number: Int) -> Response {
-  database.write(request, caller, (state, tx) => {
-    by = finisher_for(state, tx.user_id)
-    var harness = error.found(state.harnesses.get(serial))
-    state.finished_steps.insert((serial, number), harness.finish_repair(number, by, tx.now))
-    state.harnesses.put(serial, harness)
-    http.json_of(200, views.of_harness(serial, harness))
+  edit_harness(caller, request, serial, :finish_or_release, (harness, editor, state) => {
+    done = harness.finish_repair(number, as_requester(editor), editor.now)
+    state.finished_steps.insert((serial, number), done)
   })
 }
 
@@ -126,14 +107,10 @@ fn finish_inspection(
   number: Int,
   findings: Findings,
 ) -> Response {
-  database.write(request, caller, (state, tx) => {
-    worker = worker_for(state, tx.user_id)
-    var harness = error.found(state.harnesses.get(serial))
-    done = harness.finish_inspection(number, worker, findings.faults, tx.now)
+  edit_harness(caller, request, serial, :do_steps, (harness, editor, state) => {
+    done = harness.finish_inspection(number, as_worker(editor), findings.faults, editor.now)
     state.finished_steps.insert((serial, number), done)
     state.pin_faults.add(serial, harness, findings.faults)
-    state.harnesses.put(serial, harness)
-    http.json_of(200, views.of_harness(serial, harness))
   })
 }
 

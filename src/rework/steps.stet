@@ -3,11 +3,9 @@ part of rework
 
 pub data Worker { id: Text, name: Text, skills: List<Skill> }
 
-// A supervisor finishes a step on behalf of its holder, who may have left since they did it.
-pub type Finisher = worker(Worker) | supervisor(name: Text)
-
-// A supervisor can release anyone's step, as when its worker has gone home.
-pub type Releaser = worker(id: Text) | supervisor
+// Who asks to finish or release a step. A supervisor can do either for anyone, as when the step's
+// holder has gone home.
+pub type Requester = worker(Worker) | supervisor(name: Text)
 
 // The record of a step that was done.
 pub data FinishedStep {
@@ -53,9 +51,13 @@ fn Rework.matching_holder(self, worker_id: Str) -> Holder {
   fail error.conflict("you haven't claimed this step", code: "not_yours")
 }
 
-// The next step's holder, whoever that is.
-fn Rework.any_holder(self) -> Holder {
-  @holder else fail error.conflict("nobody has claimed this step", code: "unclaimed")
+// The next step's holder, who can be anyone if a supervisor is asking.
+fn Rework.holder_for(self, by: Requester) -> Holder {
+  match by {
+    :worker(worker) => @matching_holder(worker.id)
+    :supervisor(_) =>
+      @holder else fail error.conflict("nobody has claimed this step", code: "unclaimed")
+  }
 }
 
 // ## Claiming, releasing and blocking
@@ -77,9 +79,9 @@ pub fn Rework.claim_step(edit self, number: Int, worker: Worker, now: Moment) {
 }
 
 // Puts a step that wasn't done back in the queue.
-pub fn Rework.release_step(edit self, number: Int, by: Releaser) {
+pub fn Rework.release_step(edit self, number: Int, by: Requester) {
   _ = @next_step(number)
-  _ = if by is :worker(id) { @matching_holder(id) } else { @any_holder() }
+  _ = @holder_for(by)
   @holder = none
 }
 
@@ -113,7 +115,7 @@ spec fn Rework.has_finished(self, number: Int, action: Action, earlier: Rework) 
 }
 
 // Finishes any step but an inspection.
-pub fn Rework.finish_repair(edit self, number: Int, by: Finisher, now: Moment) -> FinishedStep {
+pub fn Rework.finish_repair(edit self, number: Int, by: Requester, now: Moment) -> FinishedStep {
   claim if succeeds { @has_finished(number, result.action, old self) }
   claim if succeeds { @steps == (old @steps)[1..] and @worn_pins == old @worn_pins }
   claim if succeeds and by is :worker(worker) {
@@ -121,7 +123,7 @@ pub fn Rework.finish_repair(edit self, number: Int, by: Finisher, now: Moment) -
   }
 
   step = @next_step(number)
-  holder = if by is :worker(worker) { @matching_holder(worker.id) } else { @any_holder() }
+  holder = @holder_for(by)
 
   // They may have lost the skill since they claimed it.
   if by is :worker(worker) { check_qualified(worker, step) }
