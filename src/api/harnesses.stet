@@ -110,27 +110,26 @@ fn change_design(
   })
 }
 
+// The status that ends a write whose diagnosis is out of date. Nothing else here gives it.
+const out_of_date = 412
+
 data Verdict is Json { test: Int, matches: Bool, harness: HarnessView }
 
+// The diagnosis can take seconds, so it comes before the write, where it would hold up other
+// writers. It has to be done again if the harness's design changes in between.
 fn add_test(caller: SignedIn<Text>, request: Request, serial: Name, report: Report) -> Response {
   loop {
-    return diagnose_and_save(caller, request, serial, report) catch error.Error {
-      code: "design_changed",
-      ..,
-    } {
-      continue
-    }
+    if diagnose_and_save(caller, request, serial, report) is some(response) { return response }
   }
 }
 
-// The slow part comes before the write, so that it doesn't hold up other writers. If the harness's
-// design changes meanwhile, this saves nothing and fails with `design_changed`.
+// Saves nothing, and returns none, if the harness's design changes during the diagnosis.
 fn diagnose_and_save(
   caller: SignedIn<Text>,
   request: Request,
   serial: Name,
   report: Report,
-) -> Response {
+) -> Response? {
   // A full test's jobs come from the diagnosis of that same test, against the design that judges
   // it.
   claim before Harness.record_test(_, intended, recorded, jobs, _) {
@@ -156,23 +155,29 @@ fn diagnose_and_save(
     :partial(_) => Diagnosis {}
   }
 
-  database.write(request, caller, (state, tx) => {
+  response = database.write(request, caller, (state, tx) => {
     bench = access.permit(state, tx.user_id, :test_harnesses)
     var harness = error.found(state.harnesses.get(serial))
     current = state.design_of(harness)
     if current != design {
-      tx.rollback()  // so that this request may write again
-      fail error.conflict("the harness's design has changed", code: "design_changed")
+      // The store lets a request write again only after a rollback and a 4xx.
+      tx.rollback()
+      return http.empty(out_of_date)
     }
 
     matches = harness.record_test(current, report, diagnosed, tx.now)
     test = harness.test_count
     record = TestRecord { bench: bench.name, at: tx.now, report, matches, design: harness.design }
     state.tests.insert((serial, test), record)
+
+    // A harness that needs an inspection gets no jobs from the diagnosis, so its faults aren't
+    // counted.
     if not harness.needs_inspection { state.pin_faults.add(serial, harness, diagnosed.faults) }
     state.harnesses.put(serial, harness)
     Created(Verdict { test, matches, harness: views.of_harness(serial, harness) }).respond()
   })
+
+  if response.status == out_of_date { none } else { response }
 }
 
 data TestView is Json {
