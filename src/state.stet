@@ -31,12 +31,14 @@ pub HarnessIndexes is store.Indexes<Text, Harness> {
   }
 }
 
+pub type Designs = store.Table<Text, Design>
+pub type Harnesses = store.Table<Text, Harness, store.OnDisk, HarnessIndexes>
+
 // The tables that grow with every harness are on disk.
 pub type State {
-  pub people: store.Table<Text, Person> = store.Table(),   // by account id
-  pub designs: store.Table<Text, Design> = store.Table(),  // by name
-  // by serial
-  pub harnesses: store.Table<Text, Harness, store.OnDisk, HarnessIndexes> = store.Table(),
+  pub people: store.Table<Text, Person> = store.Table(),  // by account id
+  pub designs: Designs = store.Table(),                   // by name
+  pub harnesses: Harnesses = store.Table(),               // by serial
   // by serial and number
   pub tests: store.Table<(Text, Int), TestRecord, store.OnDisk> = store.Table(),
   pub finished_steps: store.Table<(Text, Int), FinishedStep, store.OnDisk> = store.Table(),
@@ -47,8 +49,8 @@ pub State is store.Tables
 
 pub const database = saved_state.Database<State>.new()
 
-pub fn State.design_of(self, harness: Harness) -> Design {
-  @designs.get(harness.design) else panic("a design is never removed")
+pub fn design_of(designs: Designs, harness: Harness) -> Design {
+  designs.get(harness.design) else panic("a design is never removed")
 }
 
 pub State is saved_state.Stored {

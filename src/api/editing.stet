@@ -1,28 +1,18 @@
 // What the routes that change a harness have in common.
 import error
-import server/http { Request, Response, SignedIn }
+import server/http { Response }
 import ./views
-import /src/access { Permission }
 import /src/harness { Harness }
-import /src/roles { Person }
-import /src/state { database, State }
+import /src/state { Harnesses }
 
-// Who is changing a harness, and when.
-pub data Editor { id: Text, person: Person, now: Moment }
-
-// In one write, checks the caller's permission, changes the harness and replies with the result.
+// Changes a harness, and replies with the result. Fails with 404 if there's no such harness.
 pub fn edit_harness(
-  caller: SignedIn<Text>,
-  request: Request,
+  edit harnesses: Harnesses,
   serial: Str,
-  permission: Permission,
-  change: fn(edit Harness, Editor, edit State) fails error.Error,
+  change: fn(edit Harness) fails error.Error,
 ) -> Response {
-  database.write(request, caller, (state, tx) => {
-    person = access.permit(state, tx.user_id, permission)
-    var harness = error.found(state.harnesses.get(serial))
-    change(edit harness, Editor { id: tx.user_id, person, now: tx.now }, edit state)
-    state.harnesses.put(serial, harness)
-    http.json_of(200, views.of_harness(serial, harness))
-  })
+  var harness = error.found(harnesses.get(serial))
+  change(edit harness)
+  harnesses.put(serial, harness)
+  http.json_of(200, views.of_harness(serial, harness))
 }

@@ -12,7 +12,7 @@ import /src/design { Design }
 import /src/diagnosis { Diagnosis }
 import /src/harness { Harness, Status }
 import /src/report { Report }
-import /src/state { database, State, TestRecord }
+import /src/state { Designs, TestRecord, database, design_of }
 import /src/wiring { Name }
 
 pub fn add_routes(edit router: http.Router<Text>) {
@@ -44,9 +44,8 @@ fn summary(serial: Str, harness: Harness) -> Summary {
   }
 }
 
-fn design_named(state: State, name: Str) -> Design {
-  state.designs.get(name)
-    else fail error.bad_request("there's no such design", code: "unknown_design")
+fn design_named(designs: Designs, name: Str) -> Design {
+  designs.get(name) else fail error.bad_request("there's no such design", code: "unknown_design")
 }
 
 data NewHarness is Json { serial: Name, design: Name }
@@ -54,7 +53,7 @@ data NewHarness is Json { serial: Name, design: Name }
 fn register(caller: SignedIn<Text>, request: Request, new: NewHarness) -> Response {
   database.write(request, caller, (state, tx) => {
     _ = access.permit(state, tx.user_id, :test_harnesses)
-    design = design_named(state, new.design)
+    design = design_named(state.designs, new.design)
     if state.harnesses.has(new.serial) {
       fail error.conflict("that serial is in use", code: "taken")
     }
@@ -84,14 +83,18 @@ fn show(caller: SignedIn<Text>, request: Request, serial: Name) -> HarnessView {
 }
 
 fn scrap(caller: SignedIn<Text>, request: Request, serial: Name) -> Response {
-  edit_harness(caller, request, serial, :supervise, (harness, editor, _) => {
-    harness.scrap(editor.now)
+  database.write(request, caller, (state, tx) => {
+    _ = access.permit(state, tx.user_id, :supervise)
+    edit_harness(edit state.harnesses, serial, harness => harness.scrap(tx.now))
   })
 }
 
 fn order_connectors(caller: SignedIn<Text>, request: Request, serial: Name) -> Response {
-  edit_harness(caller, request, serial, :supervise, (harness, editor, state) => {
-    harness.order_connectors(state.design_of(harness), editor.now)
+  database.write(request, caller, (state, tx) => {
+    _ = access.permit(state, tx.user_id, :supervise)
+    edit_harness(edit state.harnesses, serial, harness => {
+      harness.order_connectors(design_of(state.designs, harness), tx.now)
+    })
   })
 }
 
@@ -103,10 +106,13 @@ fn change_design(
   serial: Name,
   change: DesignChange,
 ) -> Response {
-  edit_harness(caller, request, serial, :supervise, (harness, editor, state) => {
-    intended = design_named(state, change.design)
-    current = state.design_of(harness)
-    harness.change_design(current, change.design, intended, editor.person.name, editor.now)
+  database.write(request, caller, (state, tx) => {
+    supervisor = access.permit(state, tx.user_id, :supervise).name
+    edit_harness(edit state.harnesses, serial, harness => {
+      intended = design_named(state.designs, change.design)
+      current = design_of(state.designs, harness)
+      harness.change_design(current, change.design, intended, supervisor, tx.now)
+    })
   })
 }
 
@@ -142,7 +148,7 @@ fn diagnose_and_save(
 
   design = database.read(request, state => {
     _ = access.permit(state, caller.id, :test_harnesses)
-    state.design_of(error.found(state.harnesses.get(serial)))
+    design_of(state.designs, error.found(state.harnesses.get(serial)))
   })
 
   if report.unknown_pin(design) is some(pin) {
@@ -158,7 +164,7 @@ fn diagnose_and_save(
   response = database.write(request, caller, (state, tx) => {
     bench = access.permit(state, tx.user_id, :test_harnesses)
     var harness = error.found(state.harnesses.get(serial))
-    current = state.design_of(harness)
+    current = design_of(state.designs, harness)
     if current != design {
       // The store lets a request write again only after a rollback and a 4xx.
       tx.rollback()

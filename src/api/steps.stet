@@ -4,7 +4,7 @@ import json { Json }
 import server/http { Request, Response, SignedIn }
 import server/verbs { Verbs }
 import ./designs { whole_harness }
-import ./editing { Editor, edit_harness }
+import ./editing { edit_harness }
 import ./paging { Page, Wanted }
 import /src/access
 import /src/fault { Fault }
@@ -12,7 +12,7 @@ import /src/harness { Harness }
 import /src/repair { Action }
 import /src/rework { Requester, Worker }
 import /src/roles { Skill }
-import /src/state { database }
+import /src/state { database, State }
 import /src/wiring { Name }
 
 pub fn add_routes(edit router: http.Router<Text>) {
@@ -64,37 +64,48 @@ fn list_claimed(caller: SignedIn<Text>, request: Request, wanted: Wanted) -> Pag
   })
 }
 
-fn as_worker(editor: Editor) -> Worker {
-  Worker { id: editor.id, name: editor.person.name, skills: editor.person.skills }
+fn worker_for(state: State, id: Str) -> Worker {
+  person = access.permit(state, id, :do_steps)
+  Worker { id, name: person.name, skills: person.skills }
 }
 
-fn as_requester(editor: Editor) -> Requester {
-  if editor.person.role == :supervisor { return :supervisor(editor.person.name) }
-  :worker(as_worker(editor))
+fn requester_for(state: State, id: Str) -> Requester {
+  person = access.permit(state, id, :finish_or_release)
+  if person.role == :supervisor { :supervisor(person.name) } else { :worker(worker_for(state, id)) }
 }
 
 fn claim_step(caller: SignedIn<Text>, request: Request, serial: Name, number: Int) -> Response {
-  edit_harness(caller, request, serial, :do_steps, (harness, editor, _) => {
-    harness.claim_step(number, as_worker(editor), editor.now)
+  database.write(request, caller, (state, tx) => {
+    worker = worker_for(state, tx.user_id)
+    edit_harness(edit state.harnesses, serial, harness => {
+      harness.claim_step(number, worker, tx.now)
+    })
   })
 }
 
 fn release_step(caller: SignedIn<Text>, request: Request, serial: Name, number: Int) -> Response {
-  edit_harness(caller, request, serial, :finish_or_release, (harness, editor, _) => {
-    harness.release_step(number, as_requester(editor))
+  database.write(request, caller, (state, tx) => {
+    by = requester_for(state, tx.user_id)
+    edit_harness(edit state.harnesses, serial, harness => harness.release_step(number, by))
   })
 }
 
 fn block_step(caller: SignedIn<Text>, request: Request, serial: Name, number: Int) -> Response {
-  edit_harness(caller, request, serial, :do_steps, (harness, editor, _) => {
-    harness.block_step(number, editor.id, editor.now)
+  database.write(request, caller, (state, tx) => {
+    _ = access.permit(state, tx.user_id, :do_steps)
+    edit_harness(edit state.harnesses, serial, harness => {
+      harness.block_step(number, tx.user_id, tx.now)
+    })
   })
 }
 
 fn finish_repair(caller: SignedIn<Text>, request: Request, serial: Name, number: Int) -> Response {
-  edit_harness(caller, request, serial, :finish_or_release, (harness, editor, state) => {
-    done = harness.finish_repair(number, as_requester(editor), editor.now)
-    state.finished_steps.insert((serial, number), done)
+  database.write(request, caller, (state, tx) => {
+    by = requester_for(state, tx.user_id)
+    edit_harness(edit state.harnesses, serial, harness => {
+      done = harness.finish_repair(number, by, tx.now)
+      state.finished_steps.insert((serial, number), done)
+    })
   })
 }
 
@@ -107,10 +118,13 @@ fn finish_inspection(
   number: Int,
   findings: Findings,
 ) -> Response {
-  edit_harness(caller, request, serial, :do_steps, (harness, editor, state) => {
-    done = harness.finish_inspection(number, as_worker(editor), findings.faults, editor.now)
-    state.finished_steps.insert((serial, number), done)
-    state.pin_faults.add(serial, harness, findings.faults)
+  database.write(request, caller, (state, tx) => {
+    worker = worker_for(state, tx.user_id)
+    edit_harness(edit state.harnesses, serial, harness => {
+      done = harness.finish_inspection(number, worker, findings.faults, tx.now)
+      state.finished_steps.insert((serial, number), done)
+      state.pin_faults.add(serial, harness, findings.faults)
+    })
   })
 }
 

@@ -82,7 +82,17 @@ pub fn Rework.start(edit self, diagnosed: Diagnosis) {
 // Lists the repairs that an inspector's findings call for.
 fn Rework.add_findings(edit self, repairs: [Job]) {
   proved require every job in repairs { job is :repair(_) }
+  claim faults_of(@jobs) == faults_of(old @jobs) + faults_of(repairs)
+  claim if (old self).is_within_limit() { @is_within_limit() }
+  claim every connector: Text {
+    @times_ordered(connector) <= (old self).times_ordered(connector)
+  }
 
+  claim if are_workable(faults_of(repairs)) and not @is_held() {
+    adds_steps_for(repairs, old @steps, @steps)
+  }
+
+  proof assembly.looking_changes_nothing()
   @has_findings = true
   if repairs.is_empty() { return }
   @add_jobs(repairs)

@@ -188,9 +188,7 @@ pub fn Rework.finish_inspection(
 
   @advance()
   prove @steps == (old @steps)[1..]
-  proof assembly.looking_changes_nothing()
   @add_findings(repairs)
-  prove faults_of(@jobs) == faults_of(old @jobs) + faults_of(repairs)
   proof {
     findings_can_follow(inspected, reported, faults_of(old @jobs), faults_of(repairs))
     if not @is_held() {
