@@ -1,7 +1,7 @@
 // Scenes about moving a harness to another design.
 import json
 import tasks
-import server/scenarios { Reply, wait }
+import server/scenarios { Reply, set_disk_fault, wait }
 import ./plant {
   Crew, act, change_design, claim_and_block, hire, is_conflict, order, register, restart, run_test,
   scrap, sole_inspection, steps_by_job, with_server,
@@ -293,6 +293,28 @@ test "a test that arrives as the design changes is listed with the design that j
 
     judged_by = replies[0].text_at("harness.design")
     expect verdicts(crew) == ["{judged_by} {judged_by == "door-left"}"]
+  })
+}
+
+test "a test is diagnosed again if a change of design is saved first" {
+  with_server(() => {
+    crew = Crew.with_revisions()
+    (bench, measured) = (crew.bench.with_header("idempotency-key", "test-1"), "A.3 B.1, A.4 C.1")
+
+    // The test reads the earlier design while the change is still waiting for the disk.
+    set_disk_fault(:slow(2s))
+    replies = tasks.map_index(2, i => {
+      if i == 0 { return change_design(crew.sol, "door-left") }
+      wait(1s)
+      run_test(bench, measured)
+    })
+
+    set_disk_fault(:ok)
+    expect replies.map(reply => reply.status()) == [200, 201]
+    expect run_test(bench, measured).body == replies[1].body
+    expect verdicts(crew) == ["door-left false"]
+    expect replies[1].contains(`"from":"A.3","to":"A.2"`)
+    expect replies[1].contains(`"from":"A.4","to":"A.1"`)
   })
 }
 
