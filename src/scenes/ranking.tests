@@ -1,5 +1,4 @@
 // Scenes about the supervisors' ranking of faulty pins.
-import json
 import server/scenarios
 import ./plant { Crew, claim_and_block, claim_and_report, register, restart, with_server }
 import /src/notation { at }
@@ -66,13 +65,10 @@ test "a harness counts once for each pin of each design, however often it change
       restart()
     }
 
-    ranking = crew.sol.get("/faulty-pins")
-    expect ranking.int_at("items.size") == 4
-    for index, row in ["door-r1 A.1", "door-r1 A.2", "door-r2 A.1", "door-r2 A.2"] {
-      item = json.parse(ranking.json_at("items.{index}"))
-      expect "{item.at("design").text()} {item.at("pin").text()}" == row
-      expect item.at("harnesses").int() == 1 and item.at("misplaced").int() == 1
-    }
+    expect crew.ranking()
+      == ["door-r1 A.1", "door-r1 A.2", "door-r2 A.1", "door-r2 A.2"].map(pin => {
+        "{pin}: 1 in all, 1 misplaced, 0 broken, 0 shorted"
+      })
   })
 }
 
