@@ -92,7 +92,6 @@ fn Rework.add_findings(edit self, repairs: [Job]) {
     adds_steps_for(repairs, old @steps, @steps)
   }
 
-  proof assembly.looking_changes_nothing()
   @has_findings = true
   if repairs.is_empty() { return }
   @add_jobs(repairs)

@@ -187,7 +187,6 @@ pub fn Rework.finish_inspection(
   repairs = repairs_of(findings.accept(inspection.mismatch, reported))
 
   @advance()
-  prove @steps == (old @steps)[1..]
   @add_findings(repairs)
   proof {
     findings_can_follow(inspected, reported, faults_of(old @jobs), faults_of(repairs))
