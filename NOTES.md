@@ -58,7 +58,7 @@ Comments in the code refer to these by number.
 - Naming the design that a harness already has changes nothing, but is refused like any other change if the harness is scrapped or a job is under way.
 
 ### What's shown
-- A test's `design`, and a harness's `last_blocked` and `last_design_change`, are left out where there's nothing to show, as for what happened before they were recorded.
+- A harness's `last_blocked` has the `step`, its `action`, the `worker` and the time `at`. Its `last_design_change` has the design that it came `from`, the `supervisor` and `at`. Those two, and a test's `design`, are left out where there's nothing to show, as for what happened before they were recorded.
 - A design is shown as it was entered. A null for its `replacement_limits` gets 400.
 - The ranking counts each pin of each design once for each harness, when a test or an inspector names it in a fault while the harness has that design. A short names every pin of both groups. A count stays even if the design changes or the findings prove mistaken.
 

@@ -117,7 +117,7 @@ A test only shows one moment, though. A break that comes and goes can pass. So c
 
 ### An unclear fault is inspected: proved for each part of a test
 
-A test is split into parts that share no pin. It's proved that a fault is named only if it's in the one simplest explanation of its part, and that everything which the named faults don't explain is inspected. It's also proved that no fault is named in the wires of two connectors that look exchanged, as when their plugs are mixed up on the bench. src/explanation.stet defines these terms.
+A test is split into parts that share no pin. It's proved that a fault is named only if it's in the one simplest explanation of its part, and that everything which the named faults don't explain is inspected. It's also proved that no fault is named in the wires of two connectors that look exchanged, as when their plugs are mixed up on the bench. src/explanation.stet defines these terms. A failed full test is proved to get the jobs of that diagnosis, or after a block just an inspection.
 
 That proof has limits:
 
@@ -137,6 +137,7 @@ A step that's done and then released or blocked isn't counted, so that can let a
 ### What else is proved
 
 - **The steps mend the faults,** on the model of a harness in src/assembly.stet. Unless the harness is held, the steps for a test, for findings or for an order can be done in turn, put no wire into an occupied pin, and change nothing else. That assumes that the faults are as diagnosed, that a shift's last pin is empty, and that no unreported wire is in a broken wire's pins. Nothing checks that findings are true or complete.
+- **An order replaces just the connectors that have a worn pin,** once each.
 - **A step goes to one qualified worker, in turn.** Only a claimed step can be finished, by its holder or a supervisor, and only its holder can block it. Finishing the last one queues the harness for a retest, unless findings hold it.
 - **A harness gets no repair step after a block,** by any route, until findings are recorded or a full test passes it.
 - **Only a supervisor changes a design,** by any route. The harness keeps its counts, and gets no step until a new full test. A change or an order that's refused changes nothing.
