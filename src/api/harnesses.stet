@@ -121,8 +121,8 @@ const out_of_date = 412
 
 data Verdict is Json { test: Int, matches: Bool, harness: HarnessView }
 
-// The diagnosis can take seconds, so it comes before the write, where it would hold up other
-// writers. It has to be done again if the harness's design changes in between.
+// The diagnosis can take seconds, which inside the write would hold up other writers. So it comes
+// first, and has to be done again if the harness's design changes in between.
 fn add_test(caller: SignedIn<Text>, request: Request, serial: Name, report: Report) -> Response {
   loop {
     if diagnose_and_save(caller, request, serial, report) is some(response) { return response }
